@@ -1,0 +1,44 @@
+// A mine dispatcher. It answers each empty truck with a shovel and a destination.
+
+import cores
+import settings
+import system
+import server/config
+import server/http
+import server/saved_state
+import ./access
+import ./mine_routes
+import ./state { database }
+
+fn add_routes(edit router: http.Router<Text>) {
+  mine_routes.add_routes(edit router)
+  router.health("/healthz", () => true)
+}
+
+fn main() {
+  system.private_file_modes()  // so that this machine's other users can't read what it saves
+  host = settings.host("HOST") else "127.0.0.1"
+  port = settings.port("PORT") else 8080
+  tokens = access.Tokens.from_settings()
+  http_config = http.Config {
+    max_body: 65_536,
+    staff_role: access.controller_role,
+    logged_params: ["name"],
+  }
+
+  // Check the settings first, since opening the data may upgrade it, and that can't be undone.
+  http_config.validate(host)
+  with saved_state.Store = database.open() {
+    cores.each(config.core_count(port), _ => {
+      http.serve(
+        host,
+        port,
+        http_config,
+        request => tokens.sign_in(request),
+        http.coded_errors,
+        add_routes,
+        store: database.upkeep(),
+      )
+    })
+  }
+}
