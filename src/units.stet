@@ -21,3 +21,8 @@ pub fn Material.grade(self) -> Grade? {
     :waste => none
   }
 }
+
+pub type Tonnes = Decimal(1)
+
+// What a truck can carry. The largest haul trucks carry about 450 t.
+pub type Payload = Tonnes where 0 < it <= 1_000
