@@ -40,3 +40,39 @@ test "ore needs a grade, and waste has none" {
     }
   })
 }
+
+fn enter(path: Str, body: Str) { expect controller().put(path, body).status() == 204 }
+
+test "the crusher's bin starts on target, and keeps its grade until one is entered" {
+  with_server(() => {
+    enter("/crusher", `{"min_grade":61,"max_grade":63,"bin_tonnes":2000,"tip_seconds":60}`)
+    expect controller().get("/places").json_at("places.0.blend.bin_grade") == "62.00"
+    enter("/crusher", `{"min_grade":50,"max_grade":52,"bin_tonnes":900,"tip_seconds":60}`)
+    expect controller().get("/places").json_at("places.0.blend.bin_grade") == "62.00"
+    enter(
+      "/crusher",
+      `{"min_grade":50,"max_grade":52,"bin_tonnes":900,"bin_grade":55.5,"tip_seconds":60}`,
+    )
+    expect controller().get("/places").json_at("places.0.blend.bin_grade") == "55.50"
+
+    backwards = `{"min_grade":63,"max_grade":61,"bin_tonnes":2000,"tip_seconds":60}`
+    expect controller().put("/crusher", backwards).status() == 400
+  })
+}
+
+test "a place keeps its kind, and nothing else can pass for the crusher" {
+  with_server(() => {
+    enter("/stockpiles/rom", `{"tip_seconds":60}`)
+    expect controller().put("/dumps/rom", `{"tip_seconds":60}`).text_at("error") == "name_taken"
+    expect controller().put("/dumps/crusher", `{"tip_seconds":60}`).text_at("error") == "name_taken"
+    expect controller().get("/places").int_at("places.size") == 1
+  })
+}
+
+test "a mine has at most 100 places" {
+  with_server(() => {
+    for i in 0..100 { enter("/dumps/d{i}", `{"tip_seconds":60}`) }
+    expect controller().put("/shovels/w1", waste_shovel).text_at("error") == "too_many_places"
+    enter("/dumps/d0", `{"tip_seconds":90}`)
+  })
+}

@@ -3,11 +3,30 @@ import error
 import json { Json }
 import server/http { Request, Response, Staff }
 import server/verbs { Verbs }
+import ./blend { BinSize, Range }
+import ./mine
 import ./place { Place }
-import ./state { database }
+import ./state { database, State }
 import ./units { Grade, Material, Name, Seconds }
 
-pub fn add_routes(edit router: http.Router<Text>) { router.write("PUT /shovels/:name", put_shovel) }
+pub fn add_routes(edit router: http.Router<Text>) {
+  router.read("GET /places", list_places)
+  router.write("PUT /shovels/:name", put_shovel)
+  router.write("PUT /stockpiles/:name", put_stockpile)
+  router.write("PUT /dumps/:name", put_dump)
+  router.write("PUT /crusher", put_crusher)
+}
+
+fn change_mine(
+  caller: Staff<Text>,
+  request: Request,
+  change: fn(edit State) fails error.Error,
+) -> Response {
+  database.write(request, caller, (state, _) => {
+    change(edit state)
+    http.empty(204)
+  })
+}
 
 type MaterialName = ore | waste
 data ShovelForm is Json { material: MaterialName, grade: Grade?, load_seconds: Seconds }
@@ -24,8 +43,69 @@ fn ShovelForm.to_material(self) -> Material {
 
 fn put_shovel(caller: Staff<Text>, request: Request, name: Name, form: ShovelForm) -> Response {
   shovel = Place { kind: :shovel(form.to_material()), service_seconds: form.load_seconds }
-  database.write(request, caller, (state, _) => {
-    state.places.put(name, shovel)
-    http.empty(204)
+  change_mine(caller, request, state => mine.put_place(edit state, name, shovel))
+}
+
+data TipForm is Json { tip_seconds: Seconds }
+
+fn put_stockpile(caller: Staff<Text>, request: Request, name: Name, form: TipForm) -> Response {
+  stockpile = Place { kind: :stockpile, service_seconds: form.tip_seconds }
+  change_mine(caller, request, state => mine.put_place(edit state, name, stockpile))
+}
+
+fn put_dump(caller: Staff<Text>, request: Request, name: Name, form: TipForm) -> Response {
+  dump = Place { kind: :dump, service_seconds: form.tip_seconds }
+  change_mine(caller, request, state => mine.put_place(edit state, name, dump))
+}
+
+data CrusherForm is Json {
+  min_grade: Grade,
+  max_grade: Grade,
+  bin_tonnes: BinSize,
+  bin_grade: Grade?,
+  tip_seconds: Seconds,
+}
+
+fn put_crusher(caller: Staff<Text>, request: Request, form: CrusherForm) -> Response {
+  if form.min_grade > form.max_grade { fail error.bad_request("min_grade is above max_grade.") }
+  range = Range { min: form.min_grade, max: form.max_grade }
+  change_mine(caller, request, state => {
+    mine.put_crusher(edit state, range, form.bin_tonnes, form.bin_grade, form.tip_seconds)
   })
+}
+
+data PlaceView is Json {
+  name: Text,
+  kind: Text,
+  service_seconds: Int,
+  material: Text?,
+  grade: Grade?,
+  blend: BlendView?,
+}
+
+data BlendView { min_grade: Grade, max_grade: Grade, bin_tonnes: BinSize, bin_grade: Grade? }
+data PlacesView is Json { places: List<PlaceView> }
+
+fn list_places(_: Staff<Text>, request: Request) -> PlacesView {
+  database.read(request, state => {
+    PlacesView {
+      places: state.places.all().to_list().map(((name, place)) => view_place(name, place)),
+    }
+  })
+}
+
+fn view_place(name: Name, place: Place) -> PlaceView {
+  PlaceView {
+    name,
+    kind: place.kind.word(),
+    service_seconds: place.service_seconds,
+    material: place.material().map(material => Text(material.word())),
+    grade: place.material()?.grade(),
+    blend: place.crusher().map(crusher => BlendView {
+      min_grade: crusher.range.min,
+      max_grade: crusher.range.max,
+      bin_tonnes: crusher.bin.tonnes,
+      bin_grade: crusher.bin.mix().grade(),
+    }),
+  }
 }

@@ -1,7 +1,27 @@
 // The places where trucks are loaded and unloaded.
-import ./units { Material, Seconds }
+import ./blend { Crusher }
+import ./units { Material, Name, Seconds }
 
-pub type Kind = shovel(Material)
+// There is one crusher, and no other place may have its name.
+pub const crusher_name: Name = "crusher"
+
+// Stockpiles take only ore, and dumps take only waste.
+pub type Kind = shovel(Material) | crusher(Crusher) | stockpile | dump
+
+pub table Kind.word(self) -> Str {
+  :shovel(_)  => "shovel"
+  :crusher(_) => "crusher"
+  :stockpile  => "stockpile"
+  :dump       => "dump"
+}
 
 // A place serves one truck at a time, and takes `service_seconds` to load or to tip it.
 pub data Place { kind: Kind, service_seconds: Seconds }
+
+pub fn Place.material(self) -> Material? {
+  if @kind is :shovel(material) { material } else { none }
+}
+
+pub fn Place.crusher(self) -> Crusher? {
+  if @kind is :crusher(crusher) { crusher } else { none }
+}

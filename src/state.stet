@@ -2,11 +2,14 @@
 import server/saved_state { Tx }
 import server/store
 import ./access
-import ./place { Place }
+import ./blend { Crusher }
+import ./place { crusher_name, Place }
 import ./units { Name }
 
 pub type State { pub places: store.Table<Name, Place> = store.Table() }
 pub State is store.Tables
+
+pub fn State.crusher(self) -> Crusher? { @places.get(crusher_name)?.crusher() }
 
 pub const database = saved_state.Database<State>.new()
 

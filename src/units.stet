@@ -15,6 +15,11 @@ pub type Seconds = Int where 1 <= it <= 86_400
 
 pub type Material = ore(Grade) | waste
 
+pub table Material.word(self) -> Str {
+  :ore(_) => "ore"
+  :waste  => "waste"
+}
+
 pub fn Material.grade(self) -> Grade? {
   match self {
     :ore(grade) => grade

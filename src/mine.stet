@@ -1,0 +1,44 @@
+// The changes that controllers make to the mine.
+import error
+import ./blend { Bin, BinSize, Crusher, Range }
+import ./place { crusher_name, Place }
+import ./state { State }
+import ./units { Grade, Name, Seconds }
+
+// Each assignment weighs every place, so this bounds its time.
+pub const max_places = 100
+
+// Adds a place, or changes one.
+pub fn put_place(edit state: State, name: Name, place: Place) {
+  if (name == crusher_name) != (place.kind is :crusher(_)) {
+    fail error.conflict("That name is kept for the crusher.", code: "name_taken")
+  }
+
+  if state.places.get(name) is some(existing) {
+    if existing.kind.word() != place.kind.word() {
+      fail error.conflict("Another kind of place has that name.", code: "name_taken")
+    }
+  } else if state.places.size() >= max_places {
+    fail error.conflict("The mine has too many places.", code: "too_many_places")
+  }
+
+  state.places.put(name, place)
+}
+
+// Without a `bin_grade`, the bin keeps the grade that it has. A new one starts on target.
+pub fn put_crusher(
+  edit state: State,
+  range: Range,
+  bin_tonnes: BinSize,
+  bin_grade: Grade?,
+  tip_seconds: Seconds,
+) {
+  bin = match (bin_grade, state.crusher()) {
+    (some(grade), _) => Bin.filled(bin_tonnes, grade)
+    (none, some(crusher)) => crusher.bin.resized(bin_tonnes)
+    (none, none) => Bin.filled(bin_tonnes, range.middle())
+  }
+
+  place = Place { kind: :crusher(Crusher { range, bin }), service_seconds: tip_seconds }
+  put_place(edit state, crusher_name, place)
+}
