@@ -23,7 +23,7 @@ fn main() {
   http_config = http.Config {
     max_body: 65_536,
     staff_role: access.controller_role,
-    logged_params: ["name"],
+    logged_params: ["name", "from", "to"],
   }
 
   // Check the settings first, since opening the data may upgrade it, and that can't be undone.

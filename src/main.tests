@@ -76,3 +76,19 @@ test "a mine has at most 100 places" {
     enter("/dumps/d0", `{"tip_seconds":90}`)
   })
 }
+
+test "a road is entered and removed in both directions" {
+  with_server(() => {
+    enter("/shovels/w1", waste_shovel)
+    enter("/dumps/east", `{"tip_seconds":60}`)
+    expect controller().put("/roads/w1/west", `{"seconds":600}`).status() == 404
+    expect controller().put("/roads/w1/w1", `{"seconds":600}`).status() == 400
+
+    enter("/roads/w1/east", `{"seconds":600,"return_seconds":400}`)
+    expect controller().get("/roads").json_at("roads")
+      == `[{"from":"east","to":"w1","seconds":400},{"from":"w1","to":"east","seconds":600}]`
+
+    expect controller().delete("/roads/east/w1").status() == 204
+    expect controller().get("/roads").int_at("roads.size") == 0
+  })
+}

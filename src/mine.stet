@@ -42,3 +42,24 @@ pub fn put_crusher(
   place = Place { kind: :crusher(Crusher { range, bin }), service_seconds: tip_seconds }
   put_place(edit state, crusher_name, place)
 }
+
+// The way back has its own time, since a loaded truck climbs out of the pit more slowly than it
+// came down.
+pub fn put_road(
+  edit state: State,
+  from: Name,
+  to: Name,
+  seconds: Seconds,
+  return_seconds: Seconds,
+) {
+  if not state.places.has(from) or not state.places.has(to) { fail error.not_found() }
+  error.check(from != to, "A road joins two different places.")
+  state.roads.put((from, to), seconds)
+  state.roads.put((to, from), return_seconds)
+}
+
+pub fn remove_road(edit state: State, from: Name, to: Name) {
+  if not state.roads.has((from, to)) { fail error.not_found() }
+  state.roads.remove((from, to))
+  state.roads.remove((to, from))
+}

@@ -5,6 +5,7 @@ import server/http { Request, Response, Staff }
 import server/verbs { Verbs }
 import ./blend { BinSize, Range }
 import ./mine
+import ./network { Road }
 import ./place { Place }
 import ./state { database, State }
 import ./units { Grade, Material, Name, Seconds }
@@ -15,6 +16,9 @@ pub fn add_routes(edit router: http.Router<Text>) {
   router.write("PUT /stockpiles/:name", put_stockpile)
   router.write("PUT /dumps/:name", put_dump)
   router.write("PUT /crusher", put_crusher)
+  router.read("GET /roads", list_roads)
+  router.write("PUT /roads/:from/:to", put_road)
+  router.write("DELETE /roads/:from/:to", remove_road)
 }
 
 fn change_mine(
@@ -108,4 +112,28 @@ fn view_place(name: Name, place: Place) -> PlaceView {
       bin_grade: crusher.bin.mix().grade(),
     }),
   }
+}
+
+data RoadForm is Json { seconds: Seconds, return_seconds: Seconds? }
+
+fn put_road(
+  caller: Staff<Text>,
+  request: Request,
+  from: Name,
+  to: Name,
+  form: RoadForm,
+) -> Response {
+  change_mine(caller, request, state => {
+    mine.put_road(edit state, from, to, form.seconds, form.return_seconds else form.seconds)
+  })
+}
+
+fn remove_road(caller: Staff<Text>, request: Request, from: Name, to: Name) -> Response {
+  change_mine(caller, request, state => mine.remove_road(edit state, from, to))
+}
+
+data RoadsView is Json { roads: List<Road> }
+
+fn list_roads(_: Staff<Text>, request: Request) -> RoadsView {
+  database.read(request, state => RoadsView { roads: state.road_list() })
 }

@@ -3,13 +3,22 @@ import server/saved_state { Tx }
 import server/store
 import ./access
 import ./blend { Crusher }
+import ./network { Road }
 import ./place { crusher_name, Place }
-import ./units { Name }
+import ./units { Name, Seconds }
 
-pub type State { pub places: store.Table<Name, Place> = store.Table() }
+pub type State {
+  pub places: store.Table<Name, Place> = store.Table(),
+  pub roads: store.Table<(Name, Name), Seconds> = store.Table(),  // by where from and where to
+}
+
 pub State is store.Tables
 
 pub fn State.crusher(self) -> Crusher? { @places.get(crusher_name)?.crusher() }
+
+pub fn State.road_list(self) -> List<Road> {
+  @roads.all().to_list().map((((from, to), seconds)) => Road { from, to, seconds })
+}
 
 pub const database = saved_state.Database<State>.new()
 
@@ -17,10 +26,11 @@ pub State is saved_state.Stored {
   // This runs after every change. If a rule is broken, nothing is saved.
   fn rules(before: State, after: State, edit tx: Tx) {
     // A new table won't compile until it's listed here.
-    State { places } = after
+    State { places, roads } = after
     is_controller = tx.role >= access.controller_role
 
-    places_untouched = places.all_changes(before.places, (_, _, _) => false)
-    tx.guard_rule("only a controller changes the mine", is_controller or places_untouched)
+    mine_untouched = places.all_changes(before.places, (_, _, _) => false)
+      and roads.all_changes(before.roads, (_, _, _) => false)
+    tx.guard_rule("only a controller changes the mine", is_controller or mine_untouched)
   }
 }
