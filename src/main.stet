@@ -9,9 +9,11 @@ import server/saved_state
 import ./access
 import ./mine_routes
 import ./state { database }
+import ./truck_routes
 
 fn add_routes(edit router: http.Router<Text>) {
   mine_routes.add_routes(edit router)
+  truck_routes.add_routes(edit router)
   router.health("/healthz", () => true)
 }
 

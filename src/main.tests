@@ -6,7 +6,12 @@ with scenarios
 fn token_of(name: Str) -> Text { "the-secret-token-of-{name}" }
 
 fn with_server(scene: fn()) {
-  scenarios.run(main, settings: ["CONTROLLER_TOKENS=kim:{token_of("kim")}"], scene)
+  trucks = ["t1", "t2", "t3", "t4"].map(name => "{name}:{token_of(name)}").join(",")
+  scenarios.run(
+    main,
+    settings: ["CONTROLLER_TOKENS=kim:{token_of("kim")}", "TRUCK_TOKENS={trucks}"],
+    scene,
+  )
 }
 
 fn client(name: Str) -> TestClient {
@@ -90,5 +95,18 @@ test "a road is entered and removed in both directions" {
 
     expect controller().delete("/roads/east/w1").status() == 204
     expect controller().get("/roads").int_at("roads.size") == 0
+  })
+}
+
+test "a truck sees only itself, and can't change the mine" {
+  with_server(() => {
+    for name in ["t1", "t2"] { enter("/trucks/{name}", `{"payload_tonnes":200}`) }
+    expect controller().get("/trucks").int_at("trucks.size") == 2
+    expect client("t1").get("/trucks/t1").text_at("status") == "parked"
+    expect client("t3").get("/trucks/t3").status() == 404
+    expect client("t1").get("/trucks/t2").status() == 403
+    expect client("t1").get("/trucks").status() == 403
+    expect client("t1").put("/trucks/t1", `{"payload_tonnes":300}`).status() == 403
+    expect client("t1").put("/shovels/w1", waste_shovel).status() == 403
   })
 }

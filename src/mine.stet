@@ -3,10 +3,13 @@ import error
 import ./blend { Bin, BinSize, Crusher, Range }
 import ./place { crusher_name, Place }
 import ./state { State }
-import ./units { Grade, Name, Seconds }
+import ./truck { Truck }
+import ./units { Grade, Name, Payload, Seconds }
 
-// Each assignment weighs every place, so this bounds its time.
+// A breakdown may reassign every truck, and each assignment weighs every place and every other
+// truck. These bound the time that takes, and are well above the size of any one pit.
 pub const max_places = 100
+pub const max_trucks = 500
 
 // Adds a place, or changes one.
 pub fn put_place(edit state: State, name: Name, place: Place) {
@@ -62,4 +65,13 @@ pub fn remove_road(edit state: State, from: Name, to: Name) {
   if not state.roads.has((from, to)) { fail error.not_found() }
   state.roads.remove((from, to))
   state.roads.remove((to, from))
+}
+
+// Adds a truck, or changes what it usually carries.
+pub fn put_truck(edit state: State, name: Name, payload: Payload) {
+  if not state.trucks.has(name) and state.trucks.size() >= max_trucks {
+    fail error.conflict("The mine has too many trucks.", code: "too_many_trucks")
+  }
+
+  state.trucks.put(name, Truck { ..(state.trucks.get(name) else Truck { payload }), payload })
 }

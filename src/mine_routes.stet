@@ -8,7 +8,7 @@ import ./mine
 import ./network { Road }
 import ./place { Place }
 import ./state { database, State }
-import ./units { Grade, Material, Name, Seconds }
+import ./units { Grade, Material, Name, Payload, Seconds }
 
 pub fn add_routes(edit router: http.Router<Text>) {
   router.read("GET /places", list_places)
@@ -19,6 +19,7 @@ pub fn add_routes(edit router: http.Router<Text>) {
   router.read("GET /roads", list_roads)
   router.write("PUT /roads/:from/:to", put_road)
   router.write("DELETE /roads/:from/:to", remove_road)
+  router.write("PUT /trucks/:name", put_truck)
 }
 
 fn change_mine(
@@ -136,4 +137,10 @@ data RoadsView is Json { roads: List<Road> }
 
 fn list_roads(_: Staff<Text>, request: Request) -> RoadsView {
   database.read(request, state => RoadsView { roads: state.road_list() })
+}
+
+data TruckForm is Json { payload_tonnes: Payload }
+
+fn put_truck(caller: Staff<Text>, request: Request, name: Name, form: TruckForm) -> Response {
+  change_mine(caller, request, state => mine.put_truck(edit state, name, form.payload_tonnes))
 }

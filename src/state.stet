@@ -5,11 +5,13 @@ import ./access
 import ./blend { Crusher }
 import ./network { Road }
 import ./place { crusher_name, Place }
+import ./truck { Truck }
 import ./units { Name, Seconds }
 
 pub type State {
   pub places: store.Table<Name, Place> = store.Table(),
   pub roads: store.Table<(Name, Name), Seconds> = store.Table(),  // by where from and where to
+  pub trucks: store.Table<Name, Truck> = store.Table(),
 }
 
 pub State is store.Tables
@@ -26,11 +28,12 @@ pub State is saved_state.Stored {
   // This runs after every change. If a rule is broken, nothing is saved.
   fn rules(before: State, after: State, edit tx: Tx) {
     // A new table won't compile until it's listed here.
-    State { places, roads } = after
+    State { places, roads, trucks } = after
     is_controller = tx.role >= access.controller_role
 
     mine_untouched = places.all_changes(before.places, (_, _, _) => false)
       and roads.all_changes(before.roads, (_, _, _) => false)
+      and trucks.all_changes(before.trucks, (_, was, truck) => was?.payload == truck?.payload)
     tx.guard_rule("only a controller changes the mine", is_controller or mine_untouched)
   }
 }

@@ -1,0 +1,56 @@
+// A truck, and where it is in its cycle of loading and tipping.
+import ./units { Material, Name, Payload }
+
+pub data Load { shovel: Name, material: Material, tonnes: Payload }
+
+// How far a truck has got with the place that it was sent to. `from` is where it last stood.
+pub type Step = driving(from: Name, due: Moment) | queued(since: Moment) | serving(since: Moment)
+
+// The truck needs an assignment, and none can be given yet.
+pub data Waiting { at: Name, load: Load?, since: Moment }
+
+// An empty truck's trip to a shovel. `load` is what it's expected to pick up. `destination` is a
+// plan, which is settled once the real load is known.
+pub data Fetch { load: Load, destination: Name?, step: Step }
+
+// A loaded truck's trip to its destination.
+pub data Haul { load: Load, destination: Name, step: Step }
+
+pub type Status = parked | waiting(Waiting) | fetching(Fetch) | hauling(Haul)
+
+// `payload` is what the truck usually carries.
+pub data Truck { payload: Payload, status: Status = :parked }
+
+pub fn Truck.on_board(self) -> Load? {
+  match @status {
+    :parked | :fetching(_) => none
+    :waiting(waiting) => waiting.load
+    :hauling(haul) => haul.load
+  }
+}
+
+pub fn Truck.destination(self) -> Name? {
+  match @status {
+    :parked | :waiting(_) => none
+    :fetching(fetch) => fetch.destination
+    :hauling(haul) => haul.destination
+  }
+}
+
+// The place that the truck is heading for or standing at, and how far it has got.
+pub data Stop { place: Name, step: Step }
+
+pub fn Truck.stop(self) -> Stop? {
+  match @status {
+    :parked | :waiting(_) => none
+    :fetching(fetch) => Stop { place: fetch.load.shovel, step: fetch.step }
+    :hauling(haul) => Stop { place: haul.destination, step: haul.step }
+  }
+}
+
+// Where the truck last said it was. A parked truck says so when it next asks for work.
+pub fn Truck.last_place(self) -> Name? {
+  if @status is :waiting(waiting) { return waiting.at }
+  stop = try @stop()
+  if stop.step is :driving(from, _) { from } else { stop.place }
+}
