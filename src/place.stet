@@ -18,6 +18,8 @@ pub table Kind.word(self) -> Str {
 // A place serves one truck at a time, and takes `service_seconds` to load or to tip it.
 pub data Place { kind: Kind, service_seconds: Seconds }
 
+pub fn Place.service(self) -> Duration { Duration.from_seconds(@service_seconds) }
+
 pub fn Place.material(self) -> Material? {
   if @kind is :shovel(material) { material } else { none }
 }

@@ -7,6 +7,15 @@ pub type Queue { free_at: Moment, service: Duration, visits: List<Visit> = [] }
 
 pub fn Queue.new(free_at: Moment, service: Duration) -> Queue { Queue { free_at, service } }
 
+// Adds a truck that is being served, and returns when it should be done. These come before any
+// other truck is added.
+pub fn Queue.add_serving(edit self, since: Moment) -> Moment {
+  require @visits.is_empty()
+
+  @free_at = max(@free_at, since + @service)
+  @free_at
+}
+
 // What would happen to one more truck. `delay_to_others` is the waiting that it would add for the
 // trucks that it gets in front of.
 pub data Turn { wait: Duration, leaves: Moment, delay_to_others: Duration }

@@ -1,0 +1,68 @@
+// The queue at every place, predicted from the trucks that are already under way.
+import ./network { Network }
+import ./place { Place }
+import ./queue { Queue }
+import ./truck { Step, Truck }
+import ./units { Name }
+
+pub data Site { name: Name, place: Place, queue: Queue }
+
+pub type Forecast { pub readonly now: Moment, pub readonly sites: Map<Name, Site> }
+
+pub fn Forecast.new(
+  places: [(Name, Place)],
+  trucks: [Truck],
+  network: Network,
+  now: Moment,
+) -> Forecast {
+  var forecast = Forecast { now, sites: Map() }
+  for (name, place) in places {
+    forecast.sites.put(name, Site { name, place, queue: Queue(now, place.service()) })
+  }
+
+  // With the trucks in order, none gets in front of one whose time has been worked out.
+  under_way = trucks
+    .filter_map(truck => truck.stop().map(stop => (stop, copy truck)))
+    .sorted_by(((stop, _)) => (stop.step is not :serving(_), arrival(stop.step, now)))
+
+  var onward = List<(Name, Moment)>()
+  for (stop, truck) in under_way {
+    leaves = forecast.add_visit(stop.place, stop.step)
+
+    // An empty truck will go on to its destination, and queue there too.
+    if truck.status is :fetching(_)
+        and truck.destination() is some(destination)
+        and network.drive(stop.place, destination) is some(haul) {
+      onward.push((destination, leaves + haul))
+    }
+  }
+
+  for (destination, arrives) in onward.sorted_by(((_, arrives)) => arrives) {
+    forecast.queue_at(destination).add(arrives)
+  }
+
+  forecast
+}
+
+// A truck that is overdue is expected at any moment.
+pub fn arrival(step: Step, now: Moment) -> Moment {
+  match step {
+    :driving(_, due) => max(due, now)
+    :queued(since) | :serving(since) => since
+  }
+}
+
+// Returns when the truck should leave.
+fn Forecast.add_visit(edit self, place: Name, step: Step) -> Moment {
+  arrives = arrival(step, @now)
+  edit queue = @queue_at(place)
+  if step is :serving(since) { return queue.add_serving(since) }
+  leaves = queue.turn(arrives).leaves
+  queue.add(arrives)
+  leaves
+}
+
+fn Forecast.queue_at(self, place: Name) -> edit Queue {
+  edit site = @sites.get(place) else panic("trucks are sent only to places that exist")
+  site.queue
+}
