@@ -1,0 +1,84 @@
+// Chooses where a truck should load and tip. It only chooses, and dispatch.stet sends the truck.
+import ./forecast { Forecast, Site }
+import ./network { Network }
+import ./outlook { Outlook }
+import ./place { crusher_name, Kind }
+import ./queue { Turn }
+import ./truck { Load }
+import ./units { Name, Payload, Percent }
+
+// Waiting up to this long isn't a reason to turn away from the work that matters most.
+const tolerable_waiting = 1m
+
+// `outlook` is none if the mine has no crusher yet.
+pub data Planner { network: read Network, forecast: Forecast, outlook: Outlook? }
+
+// What a trip is good for, from the most useful to the least. Stockpiled ore has to be dug again.
+type Purpose = feed_crusher | clear_waste | stockpile_ore
+
+pub data Delivery { destination: Name, arrives: Moment, turn: Turn, purpose: Purpose }
+
+// Ore goes to the crusher if the blend allows, and otherwise to a stockpile. Of several stockpiles
+// or dumps, it picks the one that costs the fleet least time. Returns none if none can take it.
+pub fn Planner.choose_destination(self, load: Load, from: Name, leaves: Moment) -> Delivery? {
+  var deliveries = List<Delivery>()
+  for name, site in @forecast.sites {
+    purpose = purpose_of(site.place.kind, load) else continue
+    if name == crusher_name and not @crusher_accepts(load) { continue }
+    arrives = leaves + (@network.drive(from, name) else continue)
+    deliveries.push(Delivery {
+      destination: name,
+      arrives,
+      turn: site.queue.turn(arrives),
+      purpose,
+    })
+  }
+
+  deliveries.min_by(
+    delivery => (Int(delivery.purpose), delivery.turn.leaves + delivery.turn.delay_to_others)
+  )
+}
+
+fn purpose_of(kind: Kind, load: Load) -> Purpose? {
+  match (kind, load.material) {
+    (:crusher(_), :ore(_)) => :feed_crusher
+    (:stockpile, :ore(_)) => :stockpile_ore
+    (:dump, :waste) => :clear_waste
+    else => none
+  }
+}
+
+fn Planner.crusher_accepts(self, load: Load) -> Bool {
+  @outlook is some(outlook) and outlook.accepts(load)
+}
+
+// A whole trip for an empty truck. `arrives` and `turn` are at the shovel.
+pub data Plan { load: Load, arrives: Moment, turn: Turn, delivery: Delivery }
+
+// Returns none if no shovel can be reached whose material has somewhere to go.
+pub fn Planner.choose_shovel(self, payload: Payload, from: Name) -> Plan? {
+  var plans = List<Plan>()
+  for _, site in @forecast.sites { plans.push(@plan_at(site, payload, from) else continue) }
+
+  plans.min_by(plan => @rank(plan))
+}
+
+fn Planner.plan_at(self, shovel: Site, payload: Payload, from: Name) -> Plan? {
+  load = Load { shovel: shovel.name, material: try shovel.place.material(), tonnes: payload }
+  arrives = @forecast.now + try @network.drive(from, shovel.name)
+  turn = shovel.queue.turn(arrives)
+  Plan { load, arrives, turn, delivery: try @choose_destination(load, shovel.name, turn.leaves) }
+}
+
+// Lower is better: short queues first, then the most useful work, then a blend that stays clear of
+// the range's edges, and then the quickest trip.
+fn Planner.rank(self, plan: Plan) -> (Duration, Int, Percent, Moment) {
+  waiting = plan.turn.added_waiting() + plan.delivery.turn.added_waiting()
+  drift: Percent = if plan.delivery.purpose is :feed_crusher and @outlook is some(outlook) {
+    outlook.drift_with(plan.load)
+  } else {
+    0
+  }
+
+  (max(waiting, tolerable_waiting), Int(plan.delivery.purpose), drift, plan.delivery.turn.leaves)
+}

@@ -1,0 +1,78 @@
+import ./blend { Bin, Crusher, Range }
+import ./network { Road }
+import ./place { Place }
+import ./truck { Fetch, Truck }
+import ./units { Grade, Material }
+
+const now = Moment.epoch()
+
+// A shovel, and how many minutes it is from each destination.
+data Pit { name: Name, material: Material, minutes: Int = 10 }
+
+// The crusher needs 61% to 63%, and its bin holds 1,000 t.
+data Scene {
+  pits: List<Pit>,
+  bin_grade: Grade = 62,
+  destinations: List<(Name, Kind)> = [("rom", :stockpile), ("tip", :dump)],
+  trucks: List<Truck> = [],
+}
+
+// Returns the shovel and the destination for a 200 t truck at the crusher.
+fn Scene.choice(self) -> Text {
+  crusher = Crusher { range: Range { min: 61, max: 63 }, bin: Bin.filled(1_000, @bin_grade) }
+  var places = List<(Name, Place)>(), roads = List<Road>()
+  for (name, kind) in @destinations + [(crusher_name, Kind.crusher(crusher))] {
+    places.push((name, Place { kind, service_seconds: 60 }))
+    for pit in @pits {
+      roads.push(Road { from: pit.name, to: name, seconds: pit.minutes * 60 })
+      roads.push(Road { from: name, to: pit.name, seconds: pit.minutes * 60 })
+    }
+  }
+
+  for pit in @pits {
+    places.push((pit.name, Place { kind: :shovel(pit.material), service_seconds: 180 }))
+  }
+
+  network = Network(roads)
+  forecast = Forecast(places, @trucks, network, now)
+  planner = Planner { network, forecast, outlook: Outlook(crusher, @trucks) }
+  plan = planner.choose_shovel(200, crusher_name) else return "nothing"
+  "{plan.load.shovel} to {plan.delivery.destination}"
+}
+
+fn heading_for(pit: Pit) -> Truck {
+  load = Load { shovel: pit.name, material: pit.material, tonnes: 200 }
+  fetch = Fetch { load, destination: none, step: :driving(crusher_name, now + 1m * pit.minutes) }
+  Truck { payload: 200, status: :fetching(fetch) }
+}
+
+const near = Pit { name: "near", material: :ore(62), minutes: 5 }
+const far = Pit { name: "far", material: :ore(62), minutes: 15 }
+const low = Pit { name: "low", material: :ore(58) }
+const high = Pit { name: "high", material: :ore(66) }
+const rock = Pit { name: "rock", material: :waste, minutes: 1 }
+
+test "a truck goes to the nearer shovel, unless it would queue there" {
+  expect Scene { pits: [far, near] }.choice() == "near to crusher"
+  expect Scene { pits: [far, near], trucks: [heading_for(near)] }.choice() == "far to crusher"
+}
+
+test "the crusher is fed first, and waste is cleared by the trucks that it can't use" {
+  expect Scene { pits: [rock, far] }.choice() == "far to crusher"
+  expect Scene { pits: [rock, far], trucks: [heading_for(far)] }.choice() == "rock to tip"
+  expect Scene { pits: [rock, low], bin_grade: 61 }.choice() == "rock to tip"
+}
+
+test "the blend is steered away from the edges of the range" {
+  expect Scene { pits: [high, low], bin_grade: 62.2 }.choice() == "low to crusher"
+  expect Scene { pits: [high, low], bin_grade: 61.8 }.choice() == "high to crusher"
+}
+
+test "ore that would spoil the blend goes to a stockpile, or isn't dug" {
+  expect Scene { pits: [low], bin_grade: 61 }.choice() == "low to rom"
+  expect Scene { pits: [low], bin_grade: 61, destinations: [("tip", :dump)] }.choice() == "nothing"
+}
+
+test "waste isn't dug without a dump" {
+  expect Scene { pits: [rock], destinations: [("rom", :stockpile)] }.choice() == "nothing"
+}
