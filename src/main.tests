@@ -1,5 +1,7 @@
 // These tests run the real server on a simulated network, disk and clock.
-import server/scenarios { TestClient, anonymous, as_user, kill, start, stored_rows }
+import json
+import tasks
+import server/scenarios { Reply, TestClient, anonymous, as_user, kill, start, stored_rows }
 
 with scenarios
 
@@ -108,5 +110,70 @@ test "a truck sees only itself, and can't change the mine" {
     expect client("t1").get("/trucks").status() == 403
     expect client("t1").put("/trucks/t1", `{"payload_tonnes":300}`).status() == 403
     expect client("t1").put("/shovels/w1", waste_shovel).status() == 403
+  })
+}
+
+// ## Dispatch
+
+fn enter_ore(name: Str, grade: Str) {
+  enter("/shovels/{name}", "\{\"material\":\"ore\",\"grade\":{grade},\"load_seconds\":180}")
+}
+
+// The crusher needs 61% to 63%, and has room in that range for one 200 t load of 58% ore.
+fn enter_mine() {
+  enter("/crusher", `{"min_grade":61,"max_grade":63,"bin_tonnes":1000,"tip_seconds":60}`)
+  enter("/stockpiles/rom", `{"tip_seconds":60}`)
+  enter("/dumps/east", `{"tip_seconds":60}`)
+  enter_ore("low", "58")
+  for place in ["crusher", "rom", "east"] {
+    enter("/roads/low/{place}", `{"seconds":600,"return_seconds":300}`)
+  }
+
+  for name in ["t1", "t2", "t3", "t4"] { enter("/trucks/{name}", `{"payload_tonnes":200}`) }
+}
+
+fn with_mine(scene: fn()) {
+  with_server(() => {
+    enter_mine()
+    scene()
+  })
+}
+
+fn report_at(truck: Str, event: Str, place: Str) -> Reply {
+  client(truck).post("/trucks/{truck}/{event}", json.object().put("at", place).finish())
+}
+
+fn ask(truck: Str) -> Reply { report_at(truck, "ask", "crusher") }
+fn show(truck: Str) -> Reply { client(truck).get("/trucks/{truck}") }
+
+fn trip_in(reply: Reply) -> Text {
+  "{reply.text_at("shovel")} to {reply.text_at("destination")}"
+}
+
+test "an empty truck gets a shovel and a destination, and the same ones if it asks again" {
+  with_mine(() => {
+    first = ask("t1")
+    expect trip_in(first) == "low to crusher" and first.text_at("status") == "to_shovel"
+    expect first.text_at("due").starts_with("2027-03-01T09:05:")
+    expect ask("t1").body == first.body
+    expect trip_in(ask("t2")) == "low to rom"
+    expect report_at("t3", "ask", "nowhere").text_at("error") == "unknown_place"
+    expect client("t1").post("/trucks/t3/ask", `{"at":"crusher"}`).status() == 403
+  })
+}
+
+test "a truck that can't be given work waits, and gets some as soon as there is any" {
+  with_mine(() => {
+    enter("/dumps/west", `{"tip_seconds":60}`)
+    expect report_at("t1", "ask", "west").text_at("status") == "waiting"
+    enter("/roads/west/east", `{"seconds":100}`)
+    expect trip_in(show("t1")) == "low to crusher"
+  })
+}
+
+test "when trucks ask at once, only one gets the last room in the blend" {
+  with_mine(() => {
+    trips = simulate(only: [], () => tasks.map(["t1", "t2", "t3"], truck => trip_in(ask(truck))))
+    expect trips.sorted() == ["low to crusher", "low to rom", "low to rom"]
   })
 }

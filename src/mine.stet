@@ -73,5 +73,5 @@ pub fn put_truck(edit state: State, name: Name, payload: Payload) {
     fail error.conflict("The mine has too many trucks.", code: "too_many_trucks")
   }
 
-  state.trucks.put(name, Truck { ..(state.trucks.get(name) else Truck { payload }), payload })
+  state.put_truck(name, Truck { ..(state.trucks.get(name) else Truck { payload }), payload })
 }

@@ -4,6 +4,7 @@ import json { Json }
 import server/http { Request, Response, Staff }
 import server/verbs { Verbs }
 import ./blend { BinSize, Range }
+import ./dispatch
 import ./mine
 import ./network { Road }
 import ./place { Place }
@@ -27,8 +28,9 @@ fn change_mine(
   request: Request,
   change: fn(edit State) fails error.Error,
 ) -> Response {
-  database.write(request, caller, (state, _) => {
+  database.write(request, caller, (state, tx) => {
     change(edit state)
+    dispatch.settle(edit state, tx.now)
     http.empty(204)
   })
 }

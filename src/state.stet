@@ -4,6 +4,7 @@ import server/store
 import ./access
 import ./blend { Crusher }
 import ./network { Road }
+import ./outlook { Outlook }
 import ./place { crusher_name, Place }
 import ./truck { Truck }
 import ./units { Name, Seconds }
@@ -11,7 +12,7 @@ import ./units { Name, Seconds }
 pub type State {
   pub places: store.Table<Name, Place> = store.Table(),
   pub roads: store.Table<(Name, Name), Seconds> = store.Table(),  // by where from and where to
-  pub trucks: store.Table<Name, Truck> = store.Table(),
+  pub readonly trucks: store.Table<Name, Truck> = store.Table(),
 }
 
 pub State is store.Tables
@@ -21,6 +22,14 @@ pub fn State.crusher(self) -> Crusher? { @places.get(crusher_name)?.crusher() }
 pub fn State.road_list(self) -> List<Road> {
   @roads.all().to_list().map((((from, to), seconds)) => Road { from, to, seconds })
 }
+
+// For a name that has come from the table itself.
+pub fn State.truck(self, name: Name) -> Truck { @trucks.get(name) else panic("that truck exists") }
+
+pub fn State.outlook(self) -> Outlook? { Outlook(try @crusher(), @trucks.all().values()) }
+
+// Every change to a truck goes through here.
+pub fn State.put_truck(edit self, name: Name, truck: Truck) { @trucks.put(name, truck) }
 
 pub const database = saved_state.Database<State>.new()
 

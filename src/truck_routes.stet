@@ -1,16 +1,20 @@
 // The routes for one truck, which it or a controller may call.
 import error
 import json { Json }
-import server/http { Request, SignedIn, Staff }
+import server/http { Request, Response, SignedIn, Staff }
+import server/saved_state { Tx }
 import server/verbs { Verbs }
 import ./access
-import ./state { database }
+import ./cycle
+import ./dispatch
+import ./state { database, State }
 import ./truck_view { TruckView, view_truck }
 import ./units { Name }
 
 pub fn add_routes(edit router: http.Router<Text>) {
   router.read("GET /trucks", list)
   router.read("GET /trucks/:name", show)
+  router.write("POST /trucks/:name/ask", ask)
 }
 
 data TrucksView is Json { trucks: List<TruckView> }
@@ -26,4 +30,25 @@ fn list(_: Staff<Text>, request: Request) -> TrucksView {
 fn show(caller: SignedIn<Text>, request: Request, name: Name) -> TruckView {
   access.check_speaks_for(caller.id, caller.role, name)
   database.read(request, state => view_truck(name, error.found(state.trucks.get(name))))
+}
+
+// Records a report, and answers with the truck and its assignment as they then stand.
+fn report(
+  caller: SignedIn<Text>,
+  request: Request,
+  name: Name,
+  record: fn(edit State, edit Tx) fails error.Error,
+) -> Response {
+  database.write(request, caller, (state, tx) => {
+    access.check_speaks_for(tx.user_id, tx.role, name)
+    record(edit state, edit tx)
+    dispatch.settle(edit state, tx.now)
+    http.json_of(200, view_truck(name, state.truck(name)))
+  })
+}
+
+data PlaceForm is Json { at: Name }
+
+fn ask(caller: SignedIn<Text>, request: Request, name: Name, form: PlaceForm) -> Response {
+  report(caller, request, name, (state, tx) => cycle.ask(edit state, name, form.at, tx.now))
 }
