@@ -1,11 +1,15 @@
 // What a truck reports as it goes around its cycle. Each report is refused unless it's the next
 // step.
 import error
-import ./state { State }
-import ./truck { Truck, Waiting }
-import ./units { Name }
+import ./state { State, Tip }
+import ./truck { Load, Truck, Waiting }
+import ./units { Name, Payload }
 
 fn find_truck(state: State, name: Name) -> Truck { error.found(state.trucks.get(name)) }
+
+fn out_of_step() -> error.Error {
+  error.conflict("That isn't the truck's next step. Read its assignment.", code: "out_of_step")
+}
 
 // The truck asks for an assignment from where it stands. If it has one from that place already, it
 // keeps it, so asking twice does no harm.
@@ -15,9 +19,59 @@ pub fn ask(edit state: State, name: Name, at: Name, now: Moment) {
     fail error.bad_request("There is no such place.", code: "unknown_place")
   }
 
+  if truck.is_being_served() { fail out_of_step() }
   if truck.last_place() == at { return }
   state.put_truck(name, Truck {
     ..truck,
     status: :waiting(Waiting { at, load: truck.on_board(), since: now }),
   })
+}
+
+// The truck has reached the place that it was sent to, and joins the queue.
+pub fn arrive(edit state: State, name: Name, at: Name, now: Moment) {
+  truck = find_truck(state, name)
+  if not (truck.stop() is some(stop) and stop.place == at and stop.step is :driving(_, _)) {
+    fail out_of_step()
+  }
+
+  state.put_truck(name, truck.with_step(:queued(now)))
+}
+
+// The truck asks to begin loading or tipping. It has to name the place, so that one that has been
+// diverted and doesn't know it yet is stopped here. Once it has begun, it's never diverted.
+pub fn begin(edit state: State, name: Name, at: Name, now: Moment) {
+  truck = find_truck(state, name)
+  if not (truck.stop() is some(stop) and stop.place == at and stop.step is :queued(_)) {
+    fail out_of_step()
+  }
+
+  state.put_truck(name, truck.with_step(:serving(now)))
+}
+
+// The truck has been loaded. Its destination is chosen afresh, now that the real load is known.
+pub fn finish_loading(edit state: State, name: Name, tonnes: Payload, now: Moment) {
+  truck = find_truck(state, name)
+  :fetching(fetch) = truck.status else fail out_of_step()
+  if fetch.step is not :serving(_) { fail out_of_step() }
+
+  waiting = Waiting { at: fetch.load.shovel, load: Load { ..fetch.load, tonnes }, since: now }
+  state.put_truck(name, Truck { ..truck, status: :waiting(waiting) })
+  state.tonnes_loaded += tonnes
+}
+
+// The truck has tipped its whole load. `id` has to be new.
+pub fn finish_tipping(edit state: State, name: Name, id: Str, now: Moment) {
+  truck = find_truck(state, name)
+  :hauling(haul) = truck.status else fail out_of_step()
+  if haul.step is not :serving(_) { fail out_of_step() }
+
+  (load, destination) = (haul.load, haul.destination)
+  state.put_truck(name, Truck { ..truck, status: :parked })
+  state.tips.insert((now, id), Tip { truck: name, load, destination })
+  state.tonnes_tipped.put(destination, (state.tonnes_tipped.get(destination) else 0) + load.tonnes)
+
+  place = state.places.get(destination) else panic("trucks are sent only to places that exist")
+  if place.kind is :crusher(crusher) and load.material is :ore(grade) {
+    state.places.put(destination, place.with_bin(crusher.bin.after_tip(load.tonnes, grade)))
+  }
 }

@@ -1,7 +1,7 @@
 // These tests run the real server on a simulated network, disk and clock.
 import json
 import tasks
-import server/scenarios { Reply, TestClient, anonymous, as_user, kill, start, stored_rows }
+import server/scenarios { Reply, TestClient, anonymous, as_user, kill, start }
 
 with scenarios
 
@@ -31,7 +31,7 @@ test "only a controller can enter a shovel, and it survives a crash" {
     expect controller().put("/shovels/w1", waste_shovel).status() == 204
     kill()
     start([])
-    expect stored_rows("places").size == 1
+    expect controller().get("/places").int_at("places.size") == 1
   })
 }
 
@@ -175,5 +175,73 @@ test "when trucks ask at once, only one gets the last room in the blend" {
   with_mine(() => {
     trips = simulate(only: [], () => tasks.map(["t1", "t2", "t3"], truck => trip_in(ask(truck))))
     expect trips.sorted() == ["low to crusher", "low to rom", "low to rom"]
+  })
+}
+
+// ## The haul cycle
+
+fn loaded(truck: Str, tonnes: Str) -> Reply {
+  client(truck).post("/trucks/{truck}/loaded", "\{\"tonnes\":{tonnes}}")
+}
+
+fn tipped(truck: Str) -> Reply { client(truck).post("/trucks/{truck}/tipped", "") }
+
+fn pull_in(truck: Str, place: Str) {
+  expect report_at(truck, "arrive", place).status() == 200
+  expect report_at(truck, "begin", place).status() == 200
+}
+
+// Takes an empty truck from the crusher through its loading, and returns its destination.
+fn fetch(truck: Str, tonnes: Str = "200") -> Text {
+  pull_in(truck, ask(truck).text_at("shovel"))
+  loaded(truck, tonnes).text_at("destination")
+}
+
+fn place(name: Str, field: Str) -> Text {
+  places = controller().get("/places")
+  for i in 0..places.int_at("places.size") {
+    if places.text_at("places.{i}.name") == name { return places.json_at("places.{i}.{field}") }
+  }
+
+  panic("there's no such place")
+}
+
+test "a load is carried to the crusher, through a crash, and changes its blend" {
+  with_mine(() => {
+    expect fetch("t1", "250.0") == "crusher"
+    kill()
+    start([])
+    expect show("t1").json_at("load")
+      == `{"shovel":"low","material":"ore","grade":58.00,"tonnes":250.0}`
+    pull_in("t1", "crusher")
+    expect tipped("t1").text_at("status") == "parked"
+    expect place("crusher", "blend.bin_grade") == "61.20"
+    expect trip_in(ask("t1")) == "low to rom"
+  })
+}
+
+test "a load that is heavier than planned is diverted if the blend would drift" {
+  with_mine(() => {
+    expect ask("t1").text_at("destination") == "crusher"
+    expect fetch("t1", "333.4") == "rom"
+    expect fetch("t2", "333.3") == "crusher"
+  })
+}
+
+test "a report that isn't the truck's next step is refused" {
+  with_mine(() => {
+    expect report_at("t1", "arrive", "low").text_at("error") == "out_of_step"
+    _ = ask("t1")
+    expect report_at("t1", "arrive", "rom").status() == 409
+    expect report_at("t1", "begin", "low").status() == 409
+    expect loaded("t1", "200").status() == 409
+    pull_in("t1", "low")
+    expect ask("t1").status() == 409 and tipped("t1").status() == 409
+    expect loaded("t1", "0").status() == 400
+    expect loaded("t1", "200").status() == 200
+    expect loaded("t1", "200").status() == 409 and tipped("t1").status() == 409
+    pull_in("t1", "crusher")
+    expect tipped("t1").status() == 200
+    expect tipped("t1").status() == 409
   })
 }

@@ -1,5 +1,5 @@
 // The places where trucks are loaded and unloaded.
-import ./blend { Crusher }
+import ./blend { Bin, Crusher }
 import ./units { Material, Name, Seconds }
 
 // There is one crusher, and no other place may have its name.
@@ -26,4 +26,10 @@ pub fn Place.material(self) -> Material? {
 
 pub fn Place.crusher(self) -> Crusher? {
   if @kind is :crusher(crusher) { crusher } else { none }
+}
+
+// Any place but the crusher has no bin, and stays as it is.
+pub fn Place.with_bin(self, bin: Bin) -> Place {
+  :crusher(crusher) = @kind else return self
+  Place { ..self, kind: :crusher(Crusher { ..crusher, bin }) }
 }

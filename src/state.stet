@@ -4,15 +4,23 @@ import server/store
 import ./access
 import ./blend { Crusher }
 import ./network { Road }
-import ./outlook { Outlook }
+import ./outlook { crusher_load, Outlook }
 import ./place { crusher_name, Place }
-import ./truck { Truck }
-import ./units { Name, Seconds }
+import ./truck { Load, Truck }
+import ./units { Name, Seconds, Tonnes }
+
+// The record of a load that has been tipped.
+pub data Tip { truck: Name, load: Load, destination: Name }
 
 pub type State {
   pub places: store.Table<Name, Place> = store.Table(),
   pub roads: store.Table<(Name, Name), Seconds> = store.Table(),  // by where from and where to
   pub readonly trucks: store.Table<Name, Truck> = store.Table(),
+  pub tonnes_loaded: Tonnes = 0,
+  pub tonnes_tipped: store.Table<Name, Tonnes> = store.Table(),  // by destination
+
+  // This grows by thousands of rows a day, so it's on disk. Its key is the time and an id.
+  pub tips: store.Table<(Moment, Text), Tip, store.OnDisk> = store.Table(),
 }
 
 pub State is store.Tables
@@ -37,12 +45,48 @@ pub State is saved_state.Stored {
   // This runs after every change. If a rule is broken, nothing is saved.
   fn rules(before: State, after: State, edit tx: Tx) {
     // A new table won't compile until it's listed here.
-    State { places, roads, trucks } = after
-    is_controller = tx.role >= access.controller_role
+    State { places, roads, trucks, tonnes_loaded, tonnes_tipped, tips } = after
 
-    mine_untouched = places.all_changes(before.places, (_, _, _) => false)
+    carried = trucks.total_change(before.trucks, truck => truck.tonnes_on_board().units)
+    tipped = tips.total_change(before.tips, tip => tip.load.tonnes.units)
+    loaded = i128(tonnes_loaded.units) - i128(before.tonnes_loaded.units)
+    tx.guard_rule("every tonne loaded is on a truck or has been tipped", loaded == carried + tipped)
+
+    totals_add_up = tips.totals_match(
+      before.tips,
+      key: tip => tip.destination,
+      amount: tip => tip.load.tonnes.units,
+      totals: tonnes_tipped,
+      totals_before: before.tonnes_tipped,
+      total: tonnes => tonnes.units,
+    )
+    tx.guard_rule("a destination's tonnes are the sum of its loads", totals_add_up)
+    tx.guard_rule("a recorded load never changes", tips.all_old_rows(before.tips, _ => false))
+
+    no_waste_crushed = trucks.all_changes(before.trucks, (_, _, truck) => {
+      not (truck is some(sent) and crusher_load(sent)?.material is some(:waste))
+    })
+
+    tx.guard_rule("waste is never sent to the crusher", no_waste_crushed)
+
+    is_controller = tx.role >= access.controller_role
+    mine_untouched = places.all_changes(
+      before.places,
+      (_, was, place) => differs_only_in_bin(was, place),
+    )
       and roads.all_changes(before.roads, (_, _, _) => false)
       and trucks.all_changes(before.trucks, (_, was, truck) => was?.payload == truck?.payload)
     tx.guard_rule("only a controller changes the mine", is_controller or mine_untouched)
+
+    // One truck's report may get another reassigned, but never loads or empties it.
+    only_own_load = trucks.all_changes(before.trucks, (name, was, truck) => {
+      name == tx.user_id or was?.on_board() == truck?.on_board()
+    })
+
+    tx.guard_rule("a truck reports only its own loads", is_controller or only_own_load)
   }
+}
+
+fn differs_only_in_bin(was: Place?, place: Place?) -> Bool {
+  place?.crusher() is some(crusher) and was?.with_bin(crusher.bin) == place
 }

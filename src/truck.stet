@@ -1,5 +1,5 @@
 // A truck, and where it is in its cycle of loading and tipping.
-import ./units { Material, Name, Payload }
+import ./units { Material, Name, Payload, Tonnes }
 
 pub data Load { shovel: Name, material: Material, tonnes: Payload }
 
@@ -29,6 +29,8 @@ pub fn Truck.on_board(self) -> Load? {
   }
 }
 
+pub fn Truck.tonnes_on_board(self) -> Tonnes { @on_board()?.tonnes else 0 }
+
 pub fn Truck.destination(self) -> Name? {
   match @status {
     :parked | :waiting(_) => none
@@ -46,6 +48,18 @@ pub fn Truck.stop(self) -> Stop? {
     :fetching(fetch) => Stop { place: fetch.load.shovel, step: fetch.step }
     :hauling(haul) => Stop { place: haul.destination, step: haul.step }
   }
+}
+
+pub fn Truck.is_being_served(self) -> Bool { @stop()?.step is some(:serving(_)) }
+
+pub fn Truck.with_step(self, step: Step) -> Truck {
+  status: Status = match @status {
+    :fetching(fetch) => :fetching(Fetch { ..fetch, step })
+    :hauling(haul) => :hauling(Haul { ..haul, step })
+    :parked | :waiting(_) => panic("only a truck on a trip has a step")
+  }
+
+  Truck { ..self, status }
 }
 
 // Where the truck last said it was. A parked truck says so when it next asks for work.

@@ -9,12 +9,16 @@ import ./cycle
 import ./dispatch
 import ./state { database, State }
 import ./truck_view { TruckView, view_truck }
-import ./units { Name }
+import ./units { Name, Payload }
 
 pub fn add_routes(edit router: http.Router<Text>) {
   router.read("GET /trucks", list)
   router.read("GET /trucks/:name", show)
   router.write("POST /trucks/:name/ask", ask)
+  router.write("POST /trucks/:name/arrive", arrive)
+  router.write("POST /trucks/:name/begin", begin)
+  router.write("POST /trucks/:name/loaded", loaded)
+  router.write("POST /trucks/:name/tipped", tipped)
 }
 
 data TrucksView is Json { trucks: List<TruckView> }
@@ -51,4 +55,32 @@ data PlaceForm is Json { at: Name }
 
 fn ask(caller: SignedIn<Text>, request: Request, name: Name, form: PlaceForm) -> Response {
   report(caller, request, name, (state, tx) => cycle.ask(edit state, name, form.at, tx.now))
+}
+
+fn arrive(caller: SignedIn<Text>, request: Request, name: Name, form: PlaceForm) -> Response {
+  report(caller, request, name, (state, tx) => cycle.arrive(edit state, name, form.at, tx.now))
+}
+
+fn begin(caller: SignedIn<Text>, request: Request, name: Name, form: PlaceForm) -> Response {
+  report(caller, request, name, (state, tx) => cycle.begin(edit state, name, form.at, tx.now))
+}
+
+data LoadForm is Json { tonnes: Payload }
+
+fn loaded(caller: SignedIn<Text>, request: Request, name: Name, form: LoadForm) -> Response {
+  report(
+    caller,
+    request,
+    name,
+    (state, tx) => cycle.finish_loading(edit state, name, form.tonnes, tx.now),
+  )
+}
+
+fn tipped(caller: SignedIn<Text>, request: Request, name: Name) -> Response {
+  report(
+    caller,
+    request,
+    name,
+    (state, tx) => cycle.finish_tipping(edit state, name, tx.new_id(), tx.now),
+  )
 }

@@ -1,0 +1,80 @@
+// These break each rule in `State.rules` on purpose. The routes never do, so nothing else would
+// notice if a rule were weakened or removed.
+import ./truck { Haul }
+import ./units { Material }
+
+fn load_of(material: Material) -> Load { Load { shovel: "pit", material, tonnes: 200 } }
+
+fn hauling(material: Material, destination: Name) -> Truck {
+  haul = Haul { load: load_of(material), destination, step: :queued(Moment.epoch()) }
+  Truck { payload: 200, status: :hauling(haul) }
+}
+
+fn record_tip(edit state: State, id: Str, total: Tonnes) {
+  state.tips.put((Moment.epoch(), id), Tip {
+    truck: "t1",
+    load: load_of(:waste),
+    destination: "east",
+  })
+
+  state.tonnes_tipped.put("east", total)
+}
+
+// Returns the rule that a truck breaks by this edit, or "". Before it, t1 has tipped 200 t of waste
+// at the dump, and is there with 200 t more.
+fn broken_by(truck: Str, make_edit: fn(edit State)) -> Text {
+  var before = State { tonnes_loaded: 400 }
+  before.places.put("east", Place { kind: :dump, service_seconds: 60 })
+  before.trucks.put("t1", hauling(:waste, "east"))
+  record_tip(edit before, "first", 200)
+
+  var after = copy before, tx = saved_state.fake_tx(truck, Moment.epoch())
+  make_edit(edit after)
+  saved_state.run_rules(before, after, edit tx)
+  tx.broken_rule?.text() else ""
+}
+
+fn tip_second_load(edit state: State, total: Tonnes = 400) {
+  state.trucks.put("t1", Truck { payload: 200 })
+  record_tip(edit state, "second", total)
+}
+
+test "a truck may tip its own load" {
+  expect broken_by("t1", state => tip_second_load(edit state)) == ""
+}
+
+test "tonnes can't vanish or appear" {
+  rule = "every tonne loaded is on a truck or has been tipped"
+  expect broken_by("t1", state => state.trucks.put("t1", Truck { payload: 200 })) == rule
+  expect broken_by("t1", state => record_tip(edit state, "second", 400)) == rule
+  expect broken_by("t1", state => { state.tonnes_loaded += 0.1 }) == rule
+}
+
+test "a destination's tonnes are the sum of its loads" {
+  expect broken_by("t1", state => tip_second_load(edit state, total: 399.9))
+    == "a destination's tonnes are the sum of its loads"
+}
+
+test "a recorded load never changes" {
+  forged = Tip { truck: "t2", load: load_of(:waste), destination: "east" }
+  expect broken_by("t1", state => state.tips.put((Moment.epoch(), "first"), forged))
+    == "a recorded load never changes"
+}
+
+test "waste is never sent to the crusher" {
+  expect broken_by("t1", state => state.trucks.put("t1", hauling(:waste, crusher_name)))
+    == "waste is never sent to the crusher"
+}
+
+test "a truck can't change the mine, or another truck's load" {
+  rule = "only a controller changes the mine"
+  expect broken_by("t1", state => state.places.put("west", Place {
+    kind: :dump,
+    service_seconds: 60,
+  })) == rule
+
+  expect broken_by("t1", state => state.roads.put(("east", "west"), 60)) == rule
+  expect broken_by("t1", state => state.trucks.put("t2", Truck { payload: 200 })) == rule
+  expect broken_by("t2", state => tip_second_load(edit state))
+    == "a truck reports only its own loads"
+}
