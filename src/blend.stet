@@ -14,6 +14,10 @@ pub fn Mix.plus(self, other: Mix) -> Mix {
   Mix { mass: @mass + other.mass, iron: @iron + other.iron }
 }
 
+pub fn Mix.minus(self, other: Mix) -> Mix {
+  Mix { mass: @mass - other.mass, iron: @iron - other.iron }
+}
+
 // The average grade, rounded for display, or none if there is no ore.
 pub fn Mix.grade(self) -> Grade? {
   if @mass == 0 { return none }

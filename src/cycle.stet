@@ -19,6 +19,10 @@ pub fn ask(edit state: State, name: Name, at: Name, now: Moment) {
     fail error.bad_request("There is no such place.", code: "unknown_place")
   }
 
+  if truck.is_down {
+    fail error.conflict("The truck is broken down.", code: "broken_down")
+  }
+
   if truck.is_being_served() { fail out_of_step() }
   if truck.last_place() == at { return }
   state.put_truck(name, Truck {
@@ -74,4 +78,26 @@ pub fn finish_tipping(edit state: State, name: Name, id: Str, now: Moment) {
   if place.kind is :crusher(crusher) and load.material is :ore(grade) {
     state.places.put(destination, place.with_bin(crusher.bin.after_tip(load.tonnes, grade)))
   }
+}
+
+// The truck has given up a loading or a tipping before any rock moved.
+pub fn abort(edit state: State, name: Name, now: Moment) {
+  truck = find_truck(state, name)
+  if not truck.is_being_served() { fail out_of_step() }
+  state.put_truck(name, truck.withdrawn(now))
+}
+
+pub fn break_down(edit state: State, name: Name) {
+  state.put_truck(name, Truck { ..find_truck(state, name), is_down: true })
+}
+
+// The time that it was broken down doesn't count as waiting.
+pub fn repair(edit state: State, name: Name, now: Moment) {
+  truck = find_truck(state, name)
+  if not truck.is_down { return }
+  repaired = Truck { ..truck, is_down: false }
+  state.put_truck(
+    name,
+    if truck.status is :waiting(_) { repaired.withdrawn(now) } else { repaired },
+  )
 }

@@ -3,18 +3,21 @@
 import ./forecast { Forecast }
 import ./network { Network }
 import ./planner { Planner }
+import ./review
 import ./state { State }
 import ./truck { Fetch, Haul, Status, Truck, Waiting }
 import ./units { Name, Payload }
 
 pub fn settle(edit state: State, now: Moment) {
   network = Network(state.road_list())
+  review.check_trips(edit state, network, now)
+  review.check_blend(edit state, now)
 
   // One truck's load may make room in the blend for another that has just been passed over.
   while assign_trucks(edit state, network, now) {}
 }
 
-// Returns whether any truck was given something.
+// Returns whether any truck's assignment changed.
 fn assign_trucks(edit state: State, network: Network, now: Moment) -> Bool {
   var planner = planner_for(state, network, now), has_assigned = false
   for name in unassigned(state) {
@@ -33,25 +36,46 @@ fn planner_for(state: State, network: Network, now: Moment) -> Planner {
   Planner { network, forecast, outlook: state.outlook() }
 }
 
-// The trucks that need an assignment. Real loads get the first claim on the crusher, and then the
-// trucks that have waited longest.
+// The trucks that need an assignment, in the order that they get one.
 fn unassigned(state: State) -> List<Name> {
   state.trucks.all()
     .to_list()
-    .filter_map(((name, truck)) => match truck.status {
-      :waiting(waiting) => some((waiting.load is none, waiting.since, copy name))
-      :parked | :fetching(_) | :hauling(_) => none
-    })
+    .filter_map(((name, truck)) => priority(truck).map(rank => (rank, copy name)))
     .sorted()
-    .map(((_, _, name)) => copy name)
+    .map(((_, name)) => copy name)
+}
+
+// Real loads get the first claim on the crusher, and then those that will be real soonest. Returns
+// none if the truck needs nothing.
+fn priority(truck: Truck) -> (Int, Moment)? {
+  if truck.is_down { return none }
+  match truck.status {
+    :waiting(waiting) if waiting.load is not none => (0, waiting.since)
+    :fetching(fetch) if fetch.destination is none => (1, fetch.step.time())
+    :waiting(waiting) => (2, waiting.since)
+    :parked | :fetching(_) | :hauling(_) => none
+  }
 }
 
 // Returns none if the truck has to stay as it is.
 fn next_status(planner: Planner, truck: Truck) -> Status? {
   match truck.status {
     :waiting(waiting) => new_trip(planner, truck.payload, waiting)
-    :parked | :fetching(_) | :hauling(_) => none
+    :fetching(fetch) => new_destination(planner, truck, fetch)
+    :parked | :hauling(_) => none
   }
+}
+
+// The truck keeps its shovel, and its place in the queue, unless the load would have nowhere to go.
+fn new_destination(planner: Planner, truck: Truck, fetch: Fetch) -> Status? {
+  now = planner.forecast.now
+  shovel = planner.forecast.sites.get(fetch.load.shovel) else panic("the truck's shovel exists")
+  leaves = max(fetch.step.time(), now) + shovel.place.service()
+  if planner.choose_destination(fetch.load, shovel.name, leaves) is some(delivery) {
+    return :fetching(Fetch { ..fetch, destination: delivery.destination })
+  }
+
+  if truck.is_being_served() { none } else { truck.withdrawn(now).status }
 }
 
 fn new_trip(planner: Planner, payload: Payload, waiting: Waiting) -> Status? {

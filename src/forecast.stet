@@ -22,6 +22,7 @@ pub fn Forecast.new(
 
   // With the trucks in order, none gets in front of one whose time has been worked out.
   under_way = trucks
+    .filter(truck => not truck.is_down)
     .filter_map(truck => truck.stop().map(stop => (stop, copy truck)))
     .sorted_by(((stop, _)) => (stop.step is not :serving(_), arrival(stop.step, now)))
 
@@ -45,7 +46,7 @@ pub fn Forecast.new(
 }
 
 // A truck that is overdue is expected at any moment.
-pub fn arrival(step: Step, now: Moment) -> Moment {
+fn arrival(step: Step, now: Moment) -> Moment {
   match step {
     :driving(_, due) => max(due, now)
     :queued(since) | :serving(since) => since

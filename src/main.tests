@@ -245,3 +245,106 @@ test "a report that isn't the truck's next step is refused" {
     expect tipped("t1").status() == 409
   })
 }
+
+// ## Breakdowns and other changes
+
+fn command(path: Str) { expect controller().post(path, "").status() is 200 | 204 }
+
+fn enter_high_shovel() {
+  enter_ore("high", "66")
+  enter("/roads/high/crusher", `{"seconds":600}`)
+}
+
+test "a broken shovel's trucks go to another, but one that is being loaded can finish" {
+  with_mine(() => {
+    for truck in ["t1", "t2", "t3"] { _ = ask(truck) }
+    pull_in("t1", "low")
+    _ = report_at("t2", "arrive", "low")
+    enter_high_shovel()
+    command("/places/low/breakdown")
+
+    expect show("t2").text_at("shovel") == "high" and show("t3").text_at("shovel") == "high"
+    expect report_at("t2", "begin", "low").status() == 409
+    expect loaded("t1", "80").json_at("load.tonnes") == "80.0"
+
+    // Entering a new grade doesn't repair it.
+    enter_ore("low", "59")
+    expect place("low", "is_down") == "true"
+  })
+}
+
+test "a broken crusher's loads go to a stockpile, or wait on their trucks" {
+  with_mine(() => {
+    expect fetch("t1") == "crusher"
+    _ = report_at("t1", "arrive", "crusher")
+    command("/places/crusher/breakdown")
+    expect show("t1").text_at("destination") == "rom"
+    expect report_at("t1", "begin", "crusher").status() == 409
+
+    command("/places/rom/breakdown")
+    expect show("t1").text_at("status") == "waiting"
+      and show("t1").json_at("load.tonnes") == "200.0"
+    command("/places/crusher/repair")
+    expect show("t1").text_at("destination") == "crusher"
+  })
+}
+
+test "a broken truck keeps its load, and a load that relied on it is diverted" {
+  with_mine(() => {
+    expect fetch("t1") == "crusher"
+    enter_high_shovel()
+    expect fetch("t2") == "crusher" and show("t2").text_at("load.shovel") == "high"
+    command("/places/high/breakdown")
+    expect fetch("t3") == "crusher"
+
+    broken = client("t2").post("/trucks/t2/breakdown", "")
+    expect broken.text_at("status") == "waiting" and broken.json_at("load.tonnes") == "200.0"
+    expect [show("t1"), show("t3")].map(reply => reply.text_at("destination")).sorted()
+      == ["crusher", "rom"]
+    expect ask("t2").text_at("error") == "broken_down"
+
+    expect client("t2").post("/trucks/t2/repair", "").status() == 403
+    command("/trucks/t2/repair")
+    expect show("t2").text_at("destination") == "crusher"
+  })
+}
+
+test "a new range diverts a load on its way, but not one that is being tipped" {
+  with_mine(() => {
+    expect fetch("t1", "100") == "crusher" and fetch("t2", "100") == "crusher"
+    pull_in("t1", "crusher")
+    enter("/crusher", `{"min_grade":62,"max_grade":63,"bin_tonnes":1000,"tip_seconds":60}`)
+    expect show("t1").text_at("status") == "tipping"
+    expect show("t2").text_at("destination") == "rom"
+
+    expect client("t1").post("/trucks/t1/abort", "").text_at("destination") == "rom"
+  })
+}
+
+test "a load is waste if its shovel was in waste at any time while it was loaded" {
+  with_mine(() => {
+    expect trip_in(ask("t1")) == "low to crusher"
+    pull_in("t1", "low")
+    enter("/shovels/low", waste_shovel)
+    expect trip_in(show("t1")) == "low to east"
+    enter_ore("low", "62")
+    expect loaded("t1", "200").text_at("destination") == "east"
+  })
+}
+
+test "a load keeps the grade that it was dug at" {
+  with_mine(() => {
+    _ = fetch("t1")
+    enter("/shovels/low", waste_shovel)
+    expect show("t1").json_at("load.grade") == "58.00"
+      and show("t1").text_at("destination") == "crusher"
+  })
+}
+
+test "a truck is diverted when its only road is closed" {
+  with_mine(() => {
+    expect fetch("t1") == "crusher"
+    expect controller().delete("/roads/low/crusher").status() == 204
+    expect show("t1").text_at("destination") == "rom"
+  })
+}

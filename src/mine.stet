@@ -11,7 +11,7 @@ import ./units { Grade, Name, Payload, Seconds }
 pub const max_places = 100
 pub const max_trucks = 500
 
-// Adds a place, or changes one.
+// Adds a place, or changes one. One that is broken down stays so.
 pub fn put_place(edit state: State, name: Name, place: Place) {
   if (name == crusher_name) != (place.kind is :crusher(_)) {
     fail error.conflict("That name is kept for the crusher.", code: "name_taken")
@@ -25,7 +25,11 @@ pub fn put_place(edit state: State, name: Name, place: Place) {
     fail error.conflict("The mine has too many places.", code: "too_many_places")
   }
 
-  state.places.put(name, place)
+  state.places.put(name, Place { ..place, is_down: state.places.get(name)?.is_down == true })
+}
+
+pub fn set_place_down(edit state: State, name: Name, is_down: Bool) {
+  state.places.put(name, Place { ..error.found(state.places.get(name)), is_down })
 }
 
 // Without a `bin_grade`, the bin keeps the grade that it has. A new one starts on target.

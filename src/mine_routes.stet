@@ -17,6 +17,8 @@ pub fn add_routes(edit router: http.Router<Text>) {
   router.write("PUT /stockpiles/:name", put_stockpile)
   router.write("PUT /dumps/:name", put_dump)
   router.write("PUT /crusher", put_crusher)
+  router.write("POST /places/:name/breakdown", break_down)
+  router.write("POST /places/:name/repair", repair)
   router.read("GET /roads", list_roads)
   router.write("PUT /roads/:from/:to", put_road)
   router.write("DELETE /roads/:from/:to", remove_road)
@@ -81,9 +83,18 @@ fn put_crusher(caller: Staff<Text>, request: Request, form: CrusherForm) -> Resp
   })
 }
 
+fn break_down(caller: Staff<Text>, request: Request, name: Name) -> Response {
+  change_mine(caller, request, state => mine.set_place_down(edit state, name, is_down: true))
+}
+
+fn repair(caller: Staff<Text>, request: Request, name: Name) -> Response {
+  change_mine(caller, request, state => mine.set_place_down(edit state, name, is_down: false))
+}
+
 data PlaceView is Json {
   name: Text,
   kind: Text,
+  is_down: Bool,
   service_seconds: Int,
   material: Text?,
   grade: Grade?,
@@ -105,6 +116,7 @@ fn view_place(name: Name, place: Place) -> PlaceView {
   PlaceView {
     name,
     kind: place.kind.word(),
+    is_down: place.is_down,
     service_seconds: place.service_seconds,
     material: place.material().map(material => Text(material.word())),
     grade: place.material()?.grade(),

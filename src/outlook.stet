@@ -24,6 +24,13 @@ pub fn Outlook.new(crusher: Crusher, trucks: [Truck]) -> Outlook {
   outlook
 }
 
+// The outlook if one of the trucks that it counts weren't coming.
+pub fn Outlook.without(self, truck: Truck) -> Outlook {
+  ore = ore_in(crusher_load(truck) else return self)
+  loaded = if truck.status is :hauling(_) { @loaded.minus(ore) } else { @loaded }
+  Outlook { ..self, loaded, planned: @planned.minus(ore) }
+}
+
 // A planned load may never be dug, so it can't make up for a real one. But it's likely to be, so
 // it isn't ignored either. The rule has to pass both with and without them.
 pub fn Outlook.accepts(self, load: Load) -> Bool {

@@ -16,7 +16,7 @@ pub table Kind.word(self) -> Str {
 }
 
 // A place serves one truck at a time, and takes `service_seconds` to load or to tip it.
-pub data Place { kind: Kind, service_seconds: Seconds }
+pub data Place { kind: Kind, service_seconds: Seconds, is_down: Bool = false }
 
 pub fn Place.service(self) -> Duration { Duration.from_seconds(@service_seconds) }
 

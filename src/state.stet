@@ -27,6 +27,8 @@ pub State is store.Tables
 
 pub fn State.crusher(self) -> Crusher? { @places.get(crusher_name)?.crusher() }
 
+pub fn State.is_open(self, place: Name) -> Bool { @places.get(place)?.is_down == false }
+
 pub fn State.road_list(self) -> List<Road> {
   @roads.all().to_list().map((((from, to), seconds)) => Road { from, to, seconds })
 }
@@ -69,6 +71,12 @@ pub State is saved_state.Stored {
 
     tx.guard_rule("waste is never sent to the crusher", no_waste_crushed)
 
+    // A change to a place can break this too, so it looks at every truck.
+    tx.guard_rule(
+      "no truck is left heading for a breakdown",
+      trucks.all().values().all(truck => avoids_breakdowns(truck, after)),
+    )
+
     is_controller = tx.role >= access.controller_role
     mine_untouched = places.all_changes(
       before.places,
@@ -89,4 +97,16 @@ pub State is saved_state.Stored {
 
 fn differs_only_in_bin(was: Place?, place: Place?) -> Bool {
   place?.crusher() is some(crusher) and was?.with_bin(crusher.bin) == place
+}
+
+// A truck may finish loading or tipping at a place that broke down after it began.
+fn avoids_breakdowns(truck: Truck, state: State) -> Bool {
+  ahead: List<Name?> = match truck.status {
+    :fetching(fetch) if fetch.step is :serving(_) => [fetch.destination]
+    :fetching(fetch) => [fetch.load.shovel, fetch.destination]
+    :hauling(haul) if haul.step is not :serving(_) => [haul.destination]
+    else => []
+  }
+
+  ahead.all(name => name is not some(place) or state.is_open(place))
 }

@@ -78,3 +78,9 @@ test "a truck can't change the mine, or another truck's load" {
   expect broken_by("t2", state => tip_second_load(edit state))
     == "a truck reports only its own loads"
 }
+
+test "no truck is left heading for a breakdown" {
+  broken = Place { kind: :dump, service_seconds: 60, is_down: true }
+  expect broken_by("t1", state => state.places.put("east", broken))
+    == "no truck is left heading for a breakdown"
+}

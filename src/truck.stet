@@ -6,6 +6,13 @@ pub data Load { shovel: Name, material: Material, tonnes: Payload }
 // How far a truck has got with the place that it was sent to. `from` is where it last stood.
 pub type Step = driving(from: Name, due: Moment) | queued(since: Moment) | serving(since: Moment)
 
+// When the truck is due, or when it began this step.
+pub fn Step.time(self) -> Moment {
+  match self {
+    :driving(_, time) | :queued(time) | :serving(time) => time
+  }
+}
+
 // The truck needs an assignment, and none can be given yet.
 pub data Waiting { at: Name, load: Load?, since: Moment }
 
@@ -19,7 +26,7 @@ pub data Haul { load: Load, destination: Name, step: Step }
 pub type Status = parked | waiting(Waiting) | fetching(Fetch) | hauling(Haul)
 
 // `payload` is what the truck usually carries.
-pub data Truck { payload: Payload, status: Status = :parked }
+pub data Truck { payload: Payload, status: Status = :parked, is_down: Bool = false }
 
 pub fn Truck.on_board(self) -> Load? {
   match @status {
@@ -67,4 +74,10 @@ pub fn Truck.last_place(self) -> Name? {
   if @status is :waiting(waiting) { return waiting.at }
   stop = try @stop()
   if stop.step is :driving(from, _) { from } else { stop.place }
+}
+
+// The truck without its assignment. It keeps its load.
+pub fn Truck.withdrawn(self, now: Moment) -> Truck {
+  at = @last_place() else return self
+  Truck { ..self, status: :waiting(Waiting { at, load: @on_board(), since: now }) }
 }

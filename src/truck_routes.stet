@@ -19,6 +19,9 @@ pub fn add_routes(edit router: http.Router<Text>) {
   router.write("POST /trucks/:name/begin", begin)
   router.write("POST /trucks/:name/loaded", loaded)
   router.write("POST /trucks/:name/tipped", tipped)
+  router.write("POST /trucks/:name/abort", abort)
+  router.write("POST /trucks/:name/breakdown", break_down)
+  router.write("POST /trucks/:name/repair", repair)
 }
 
 data TrucksView is Json { trucks: List<TruckView> }
@@ -83,4 +86,21 @@ fn tipped(caller: SignedIn<Text>, request: Request, name: Name) -> Response {
     name,
     (state, tx) => cycle.finish_tipping(edit state, name, tx.new_id(), tx.now),
   )
+}
+
+fn abort(caller: SignedIn<Text>, request: Request, name: Name) -> Response {
+  report(caller, request, name, (state, tx) => cycle.abort(edit state, name, tx.now))
+}
+
+fn break_down(caller: SignedIn<Text>, request: Request, name: Name) -> Response {
+  report(caller, request, name, (state, _) => cycle.break_down(edit state, name))
+}
+
+// Only a controller can put a truck back to work.
+fn repair(caller: Staff<Text>, request: Request, name: Name) -> Response {
+  database.write(request, caller, (state, tx) => {
+    cycle.repair(edit state, name, tx.now)
+    dispatch.settle(edit state, tx.now)
+    http.json_of(200, view_truck(name, state.truck(name)))
+  })
 }

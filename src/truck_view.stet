@@ -19,6 +19,7 @@ pub data TruckView is Json {
   name: Name,
   payload_tonnes: Payload,
   status: Activity,
+  is_down: Bool,
   last_place: Name?,
   shovel: Name?,
   destination: Name?,
@@ -40,6 +41,7 @@ pub fn view_truck(name: Name, truck: Truck) -> TruckView {
     name,
     payload_tonnes: truck.payload,
     status: activity(truck),
+    is_down: truck.is_down,
     last_place: truck.last_place(),
     shovel: if truck.status is :fetching(fetch) { fetch.load.shovel } else { none },
     destination: truck.destination(),

@@ -1,0 +1,84 @@
+// Withdraws the assignments that no longer hold, so that dispatch.stet can make new ones.
+import ./network { Network }
+import ./outlook { crusher_load }
+import ./state { State }
+import ./truck { Fetch, Load, Truck }
+import ./units { Name }
+
+// Withdraws each trip that a breakdown, a closed road or a change at its shovel has overtaken.
+pub fn check_trips(edit state: State, network: Network, now: Moment) {
+  for name in state.trucks.all().keys() {
+    truck = state.truck(name)
+    if not can_go_on(state, network, truck) {
+      state.put_truck(name, truck.withdrawn(now))
+    } else if truck.status is :fetching(fetch) {
+      load = expected_load(state, truck, fetch)
+      if load != fetch.load or not can_deliver(state, network, truck, fetch) {
+        state.put_truck(name, Truck {
+          ..truck,
+          status: :fetching(Fetch { ..fetch, load, destination: none }),
+        })
+      }
+    }
+  }
+}
+
+// A truck that has begun loading or tipping is left to say how that ended, since only it knows
+// what it has on board.
+fn can_go_on(state: State, network: Network, truck: Truck) -> Bool {
+  stop = truck.stop() else return true
+  is_ready = not truck.is_down and state.is_open(stop.place)
+  match stop.step {
+    :driving(from, _) => is_ready and network.drive(from, stop.place) is not none
+    :queued(_) => is_ready
+    :serving(_) => true
+  }
+}
+
+fn can_deliver(state: State, network: Network, truck: Truck, fetch: Fetch) -> Bool {
+  destination = fetch.destination else return true
+  not truck.is_down
+    and state.is_open(destination)
+    and network.drive(fetch.load.shovel, destination) is not none
+}
+
+// A load is waste if its shovel was in waste at any time while it was being loaded.
+fn expected_load(state: State, truck: Truck, fetch: Fetch) -> Load {
+  digging = state.places.get(fetch.load.shovel)?.material() else panic("the truck's shovel exists")
+  has_waste = fetch.step is :serving(_) and fetch.load.material is :waste
+  Load { ..fetch.load, material: if has_waste { :waste } else { digging }, tonnes: truck.payload }
+}
+
+// Turns loads away from the crusher until it would accept each of the rest, counting the others.
+// That's needed when the range changes, or when a load that others relied on won't come.
+pub fn check_blend(edit state: State, now: Moment) {
+  while next_to_divert(state) is some(name) {
+    truck = state.truck(name)
+    if truck.status is :fetching(fetch) {
+      state.put_truck(name, Truck {
+        ..truck,
+        status: :fetching(Fetch { ..fetch, destination: none }),
+      })
+    } else {
+      state.put_truck(name, truck.withdrawn(now))
+    }
+  }
+}
+
+// Empty trucks are the cheapest to divert, and then those that are furthest away.
+fn next_to_divert(state: State) -> Name? {
+  outlook = try state.outlook()
+  var unwanted = List<(Bool, Moment, Name)>()
+  for row in state.trucks.all() {
+    truck = row.value()
+    load = crusher_load(truck) else continue
+    stop = truck.stop() else panic("a truck with a destination is on a trip")
+    is_empty = truck.status is :fetching(_)
+    is_tipping = not is_empty and stop.step is :serving(_)
+    if not is_tipping and not outlook.without(truck).accepts(load) {
+      unwanted.push((is_empty, stop.step.time(), row.key()))
+    }
+  }
+
+  (try unwanted.max()).2
+}
