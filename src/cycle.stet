@@ -25,10 +25,11 @@ pub fn ask(edit state: State, name: Name, at: Name, now: Moment) {
 
   if truck.is_being_served() { fail out_of_step() }
   if truck.last_place() == at { return }
-  state.put_truck(name, Truck {
-    ..truck,
-    status: :waiting(Waiting { at, load: truck.on_board(), since: now }),
-  })
+  state.put_truck(
+    name,
+    Truck { ..truck, status: :waiting(Waiting { at, load: truck.on_board(), since: now }) },
+    now,
+  )
 }
 
 // The truck has reached the place that it was sent to, and joins the queue.
@@ -38,7 +39,7 @@ pub fn arrive(edit state: State, name: Name, at: Name, now: Moment) {
     fail out_of_step()
   }
 
-  state.put_truck(name, truck.with_step(:queued(now)))
+  state.put_truck(name, truck.with_step(:queued(now)), now)
 }
 
 // The truck asks to begin loading or tipping. It has to name the place, so that one that has been
@@ -49,7 +50,7 @@ pub fn begin(edit state: State, name: Name, at: Name, now: Moment) {
     fail out_of_step()
   }
 
-  state.put_truck(name, truck.with_step(:serving(now)))
+  state.put_truck(name, truck.with_step(:serving(now)), now)
 }
 
 // The truck has been loaded. Its destination is chosen afresh, now that the real load is known.
@@ -59,7 +60,7 @@ pub fn finish_loading(edit state: State, name: Name, tonnes: Payload, now: Momen
   if fetch.step is not :serving(_) { fail out_of_step() }
 
   waiting = Waiting { at: fetch.load.shovel, load: Load { ..fetch.load, tonnes }, since: now }
-  state.put_truck(name, Truck { ..truck, status: :waiting(waiting) })
+  state.put_truck(name, Truck { ..truck, status: :waiting(waiting) }, now)
   state.tonnes_loaded += tonnes
 }
 
@@ -70,7 +71,7 @@ pub fn finish_tipping(edit state: State, name: Name, id: Str, now: Moment) {
   if haul.step is not :serving(_) { fail out_of_step() }
 
   (load, destination) = (haul.load, haul.destination)
-  state.put_truck(name, Truck { ..truck, status: :parked })
+  state.put_truck(name, Truck { ..truck, status: :parked }, now)
   state.tips.insert((now, id), Tip { truck: name, load, destination })
   state.tonnes_tipped.put(destination, (state.tonnes_tipped.get(destination) else 0) + load.tonnes)
 
@@ -84,11 +85,11 @@ pub fn finish_tipping(edit state: State, name: Name, id: Str, now: Moment) {
 pub fn abort(edit state: State, name: Name, now: Moment) {
   truck = find_truck(state, name)
   if not truck.is_being_served() { fail out_of_step() }
-  state.put_truck(name, truck.withdrawn(now))
+  state.put_truck(name, truck.withdrawn(now), now)
 }
 
-pub fn break_down(edit state: State, name: Name) {
-  state.put_truck(name, Truck { ..find_truck(state, name), is_down: true })
+pub fn break_down(edit state: State, name: Name, now: Moment) {
+  state.put_truck(name, Truck { ..find_truck(state, name), is_down: true }, now)
 }
 
 // The time that it was broken down doesn't count as waiting.
@@ -99,5 +100,6 @@ pub fn repair(edit state: State, name: Name, now: Moment) {
   state.put_truck(
     name,
     if truck.status is :waiting(_) { repaired.withdrawn(now) } else { repaired },
+    now,
   )
 }

@@ -23,7 +23,7 @@ fn assign_trucks(edit state: State, network: Network, now: Moment) -> Bool {
   for name in unassigned(state) {
     truck = state.truck(name)
     status = next_status(planner, truck) else continue
-    state.put_truck(name, Truck { ..truck, status })
+    state.put_truck(name, Truck { ..truck, status }, now)
     planner = planner_for(state, network, now)
     has_assigned = true
   }

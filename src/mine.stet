@@ -72,10 +72,10 @@ pub fn remove_road(edit state: State, from: Name, to: Name) {
 }
 
 // Adds a truck, or changes what it usually carries.
-pub fn put_truck(edit state: State, name: Name, payload: Payload) {
+pub fn put_truck(edit state: State, name: Name, payload: Payload, now: Moment) {
   if not state.trucks.has(name) and state.trucks.size() >= max_trucks {
     fail error.conflict("The mine has too many trucks.", code: "too_many_trucks")
   }
 
-  state.put_truck(name, Truck { ..(state.trucks.get(name) else Truck { payload }), payload })
+  state.put_truck(name, Truck { ..(state.trucks.get(name) else Truck { payload }), payload }, now)
 }

@@ -28,10 +28,10 @@ pub fn add_routes(edit router: http.Router<Text>) {
 fn change_mine(
   caller: Staff<Text>,
   request: Request,
-  change: fn(edit State) fails error.Error,
+  change: fn(edit State, Moment) fails error.Error,
 ) -> Response {
   database.write(request, caller, (state, tx) => {
-    change(edit state)
+    change(edit state, tx.now)
     dispatch.settle(edit state, tx.now)
     http.empty(204)
   })
@@ -52,19 +52,19 @@ fn ShovelForm.to_material(self) -> Material {
 
 fn put_shovel(caller: Staff<Text>, request: Request, name: Name, form: ShovelForm) -> Response {
   shovel = Place { kind: :shovel(form.to_material()), service_seconds: form.load_seconds }
-  change_mine(caller, request, state => mine.put_place(edit state, name, shovel))
+  change_mine(caller, request, (state, _) => mine.put_place(edit state, name, shovel))
 }
 
 data TipForm is Json { tip_seconds: Seconds }
 
 fn put_stockpile(caller: Staff<Text>, request: Request, name: Name, form: TipForm) -> Response {
   stockpile = Place { kind: :stockpile, service_seconds: form.tip_seconds }
-  change_mine(caller, request, state => mine.put_place(edit state, name, stockpile))
+  change_mine(caller, request, (state, _) => mine.put_place(edit state, name, stockpile))
 }
 
 fn put_dump(caller: Staff<Text>, request: Request, name: Name, form: TipForm) -> Response {
   dump = Place { kind: :dump, service_seconds: form.tip_seconds }
-  change_mine(caller, request, state => mine.put_place(edit state, name, dump))
+  change_mine(caller, request, (state, _) => mine.put_place(edit state, name, dump))
 }
 
 data CrusherForm is Json {
@@ -78,17 +78,17 @@ data CrusherForm is Json {
 fn put_crusher(caller: Staff<Text>, request: Request, form: CrusherForm) -> Response {
   if form.min_grade > form.max_grade { fail error.bad_request("min_grade is above max_grade.") }
   range = Range { min: form.min_grade, max: form.max_grade }
-  change_mine(caller, request, state => {
+  change_mine(caller, request, (state, _) => {
     mine.put_crusher(edit state, range, form.bin_tonnes, form.bin_grade, form.tip_seconds)
   })
 }
 
 fn break_down(caller: Staff<Text>, request: Request, name: Name) -> Response {
-  change_mine(caller, request, state => mine.set_place_down(edit state, name, is_down: true))
+  change_mine(caller, request, (state, _) => mine.set_place_down(edit state, name, is_down: true))
 }
 
 fn repair(caller: Staff<Text>, request: Request, name: Name) -> Response {
-  change_mine(caller, request, state => mine.set_place_down(edit state, name, is_down: false))
+  change_mine(caller, request, (state, _) => mine.set_place_down(edit state, name, is_down: false))
 }
 
 data PlaceView is Json {
@@ -138,13 +138,13 @@ fn put_road(
   to: Name,
   form: RoadForm,
 ) -> Response {
-  change_mine(caller, request, state => {
+  change_mine(caller, request, (state, _) => {
     mine.put_road(edit state, from, to, form.seconds, form.return_seconds else form.seconds)
   })
 }
 
 fn remove_road(caller: Staff<Text>, request: Request, from: Name, to: Name) -> Response {
-  change_mine(caller, request, state => mine.remove_road(edit state, from, to))
+  change_mine(caller, request, (state, _) => mine.remove_road(edit state, from, to))
 }
 
 data RoadsView is Json { roads: List<Road> }
@@ -156,5 +156,9 @@ fn list_roads(_: Staff<Text>, request: Request) -> RoadsView {
 data TruckForm is Json { payload_tonnes: Payload }
 
 fn put_truck(caller: Staff<Text>, request: Request, name: Name, form: TruckForm) -> Response {
-  change_mine(caller, request, state => mine.put_truck(edit state, name, form.payload_tonnes))
+  change_mine(
+    caller,
+    request,
+    (state, now) => mine.put_truck(edit state, name, form.payload_tonnes, now),
+  )
 }

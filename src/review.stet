@@ -10,14 +10,15 @@ pub fn check_trips(edit state: State, network: Network, now: Moment) {
   for name in state.trucks.all().keys() {
     truck = state.truck(name)
     if not can_go_on(state, network, truck) {
-      state.put_truck(name, truck.withdrawn(now))
+      state.put_truck(name, truck.withdrawn(now), now)
     } else if truck.status is :fetching(fetch) {
       load = expected_load(state, truck, fetch)
       if load != fetch.load or not can_deliver(state, network, truck, fetch) {
-        state.put_truck(name, Truck {
-          ..truck,
-          status: :fetching(Fetch { ..fetch, load, destination: none }),
-        })
+        state.put_truck(
+          name,
+          Truck { ..truck, status: :fetching(Fetch { ..fetch, load, destination: none }) },
+          now,
+        )
       }
     }
   }
@@ -55,12 +56,13 @@ pub fn check_blend(edit state: State, now: Moment) {
   while next_to_divert(state) is some(name) {
     truck = state.truck(name)
     if truck.status is :fetching(fetch) {
-      state.put_truck(name, Truck {
-        ..truck,
-        status: :fetching(Fetch { ..fetch, destination: none }),
-      })
+      state.put_truck(
+        name,
+        Truck { ..truck, status: :fetching(Fetch { ..fetch, destination: none }) },
+        now,
+      )
     } else {
-      state.put_truck(name, truck.withdrawn(now))
+      state.put_truck(name, truck.withdrawn(now), now)
     }
   }
 }

@@ -6,11 +6,15 @@ import ./blend { Crusher }
 import ./network { Road }
 import ./outlook { crusher_load, Outlook }
 import ./place { crusher_name, Place }
+import ./shift
 import ./truck { Load, Truck }
 import ./units { Name, Seconds, Tonnes }
+import ./waiting { Wait, wait_of, WaitTotals }
 
 // The record of a load that has been tipped.
 pub data Tip { truck: Name, load: Load, destination: Name }
+
+pub type WaitTable = store.Table<(Moment, Name, Name), WaitTotals, store.OnDisk>
 
 pub type State {
   pub places: store.Table<Name, Place> = store.Table(),
@@ -19,8 +23,10 @@ pub type State {
   pub tonnes_loaded: Tonnes = 0,
   pub tonnes_tipped: store.Table<Name, Tonnes> = store.Table(),  // by destination
 
-  // This grows by thousands of rows a day, so it's on disk. Its key is the time and an id.
+  // These two grow by thousands of rows a day, so they're on disk. A tip's key is its time and an
+  // id. The waits that have ended are added up by the shift's start, the truck and the place.
   pub tips: store.Table<(Moment, Text), Tip, store.OnDisk> = store.Table(),
+  pub readonly waits: WaitTable = store.Table(),
 }
 
 pub State is store.Tables
@@ -39,7 +45,22 @@ pub fn State.truck(self, name: Name) -> Truck { @trucks.get(name) else panic("th
 pub fn State.outlook(self) -> Outlook? { Outlook(try @crusher(), @trucks.all().values()) }
 
 // Every change to a truck goes through here.
-pub fn State.put_truck(edit self, name: Name, truck: Truck) { @trucks.put(name, truck) }
+pub fn State.put_truck(edit self, name: Name, truck: Truck, now: Moment) {
+  if @trucks.get(name) is some(was) and wait_of(was) is some(wait) and wait_of(truck) != wait {
+    record_wait(edit @waits, name, wait, now)
+  }
+
+  @trucks.put(name, truck)
+}
+
+fn record_wait(edit waits: WaitTable, truck: Name, wait: Wait, ends: Moment) {
+  for (during, length) in shift.split(wait.since, ends) {
+    key = (during.starts, truck, wait.place)
+    var totals = waits.get(key) else WaitTotals {}
+    totals.add(wait.cause, length)
+    waits.put(key, totals)
+  }
+}
 
 pub const database = saved_state.Database<State>.new()
 
@@ -47,7 +68,7 @@ pub State is saved_state.Stored {
   // This runs after every change. If a rule is broken, nothing is saved.
   fn rules(before: State, after: State, edit tx: Tx) {
     // A new table won't compile until it's listed here.
-    State { places, roads, trucks, tonnes_loaded, tonnes_tipped, tips } = after
+    State { places, roads, trucks, tonnes_loaded, tonnes_tipped, tips, waits: _ } = after
 
     carried = trucks.total_change(before.trucks, truck => truck.tonnes_on_board().units)
     tipped = tips.total_change(before.tips, tip => tip.load.tonnes.units)

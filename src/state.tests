@@ -84,3 +84,15 @@ test "no truck is left heading for a breakdown" {
   expect broken_by("t1", state => state.places.put("east", broken))
     == "no truck is left heading for a breakdown"
 }
+
+test "a wait is recorded when it ends, and only then" {
+  var state = State {}
+  (start, truck) = (Moment.epoch(), hauling(:waste, "east"))
+  key: (Moment, Name, Name) = (shift.Shift.at(start).starts, "t1", "east")
+  state.put_truck("t1", truck, start)
+  state.put_truck("t1", Truck { ..truck, payload: 250 }, start + 1m)
+  expect state.waits.get(key) is none
+  state.put_truck("t1", truck.withdrawn(start + 2m), start + 2m)
+  state.put_truck("t1", Truck { ..truck.withdrawn(start + 2m), is_down: true }, start + 5m)
+  expect state.waits.get(key) == WaitTotals { at_destinations: 2m, unassigned: 3m }
+}

@@ -93,7 +93,7 @@ fn abort(caller: SignedIn<Text>, request: Request, name: Name) -> Response {
 }
 
 fn break_down(caller: SignedIn<Text>, request: Request, name: Name) -> Response {
-  report(caller, request, name, (state, _) => cycle.break_down(edit state, name))
+  report(caller, request, name, (state, tx) => cycle.break_down(edit state, name, tx.now))
 }
 
 // Only a controller can put a truck back to work.
