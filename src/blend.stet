@@ -68,3 +68,10 @@ pub fn Bin.after_tip(self, tonnes: Payload, grade: Grade) -> Bin {
 }
 
 pub data Crusher { range: Range, bin: Bin }
+
+pub data Reading { grade: Grade, is_in_range: Bool }
+
+pub fn Crusher.reading(self) -> Reading {
+  grade = @bin.mix().grade() else panic("the bin is never empty")
+  Reading { grade, is_in_range: @range.contains(@bin.mix()) }
+}

@@ -1,6 +1,7 @@
 // What a truck reports as it goes around its cycle. Each report is refused unless it's the next
 // step.
 import error
+import ./blend { Crusher, Reading }
 import ./state { State, Tip }
 import ./truck { Load, Truck, Waiting }
 import ./units { Name, Payload }
@@ -72,13 +73,19 @@ pub fn finish_tipping(edit state: State, name: Name, id: Str, now: Moment) {
 
   (load, destination) = (haul.load, haul.destination)
   state.put_truck(name, Truck { ..truck, status: :parked }, now)
-  state.tips.insert((now, id), Tip { truck: name, load, destination })
+  bin = feed_bin(edit state, destination, load)
+  state.tips.insert((now, id), Tip { truck: name, load, destination, bin })
   state.tonnes_tipped.put(destination, (state.tonnes_tipped.get(destination) else 0) + load.tonnes)
+}
 
+// Stirs a load into the crusher's bin. Returns none at any other destination.
+fn feed_bin(edit state: State, destination: Name, load: Load) -> Reading? {
   place = state.places.get(destination) else panic("trucks are sent only to places that exist")
-  if place.kind is :crusher(crusher) and load.material is :ore(grade) {
-    state.places.put(destination, place.with_bin(crusher.bin.after_tip(load.tonnes, grade)))
-  }
+  crusher = try place.crusher()
+  grade = load.material.grade() else panic("waste is never sent to the crusher")
+  bin = crusher.bin.after_tip(load.tonnes, grade)
+  state.places.put(destination, place.with_bin(bin))
+  Crusher { ..crusher, bin }.reading()
 }
 
 // The truck has given up a loading or a tipping before any rock moved.

@@ -9,12 +9,14 @@ import server/saved_state
 import server/saved_state_disk
 import ./access
 import ./mine_routes
+import ./report_routes
 import ./state { database }
 import ./truck_routes
 
 fn add_routes(edit router: http.Router<Text>) {
   mine_routes.add_routes(edit router)
   truck_routes.add_routes(edit router)
+  report_routes.add_routes(edit router)
   router.health("/healthz", () => true)
 }
 

@@ -1,7 +1,7 @@
 // These tests run the real server on a simulated network, disk and clock.
 import json
 import tasks
-import server/scenarios { Reply, TestClient, anonymous, as_user, kill, start }
+import server/scenarios { Reply, TestClient, anonymous, as_user, kill, move_clock, start }
 
 with scenarios
 
@@ -346,5 +346,90 @@ test "a truck is diverted when its only road is closed" {
     expect fetch("t1") == "crusher"
     expect controller().delete("/roads/low/crusher").status() == 204
     expect show("t1").text_at("destination") == "rom"
+  })
+}
+
+// ## Reports
+
+fn tip_at(truck: Str, destination: Str) {
+  pull_in(truck, destination)
+  expect tipped(truck).status() == 200
+}
+
+test "the shift report shows tonnage, waiting and the blend achieved" {
+  with_mine(() => {
+    _ = ask("t1")
+    _ = report_at("t1", "arrive", "low")
+    move_clock(90s)
+    expect report_at("t1", "begin", "low").status() == 200
+    expect loaded("t1", "250").text_at("destination") == "crusher"
+    _ = report_at("t1", "arrive", "crusher")
+    move_clock(30s)
+    expect report_at("t1", "begin", "crusher").status() == 200 and tipped("t1").status() == 200
+
+    tip_at("t2", fetch("t2", "210.5"))
+    enter_ore("low", "66")
+    tip_at("t1", fetch("t1", "150"))
+    enter("/shovels/low", waste_shovel)
+    tip_at("t3", fetch("t3", "190"))
+    _ = fetch("t4", "99")
+
+    report = controller().get("/shifts/current")
+    expect report.text_at("date") == "2027-03-01" and report.text_at("shift") == "day"
+    expect report.int_at("loads") == 4
+    expect report.json_at("tonnes")
+      == `{"total":800.5,"crusher":400.0,"stockpiles":210.5,"dumps":190.0}`
+    expect report.json_at("waiting_seconds")
+      == `{"total":120,"at_shovels":90,"at_destinations":30,"unassigned":0}`
+    expect report.json_at("blend")
+      == `{"grade":61.00,"lowest":61.20,"highest":61.83,"loads_out_of_range":0}`
+    expect report.json_at("shovels")
+      == `[{"name":"low","loads":4,"tonnes":800.5,"grade":59.97,"waiting_seconds":90}]`
+    expect report.json_at("destinations.0")
+      == `{"name":"crusher","loads":2,"tonnes":400.0,"grade":61.00,"waiting_seconds":30}`
+    expect report.json_at("trucks.0")
+      == `{"name":"t1","loads":2,"tonnes":400.0,"grade":61.00,"waiting_seconds":120}`
+    expect controller().get("/tonnes").body
+      == `{"loaded":899.5,"on_trucks":99.0,"tipped":{"crusher":400.0,"east":190.0,"rom":210.5}}`
+
+    first = controller().get("/shifts/2027-03-01/day/tips?limit=3")
+    expect first.int_at("tips.size") == 3 and first.json_at("tips.0.load.tonnes") == "250.0"
+    rest = controller().get("/shifts/2027-03-01/day/tips?from={first.text_at("next")}")
+    expect rest.int_at("tips.size") == 1 and rest.text_at("tips.0.destination") == "east"
+  })
+}
+
+// A scene begins at 17:00 in Western Australia.
+fn minutes_waited(half: Str) -> Int {
+  seconds = controller().get("/shifts/2027-03-01/{half}").int_at("waiting_seconds.total")
+  (seconds + 30) / 60
+}
+
+test "a handover splits a wait, and a load counts in the shift that tips it" {
+  with_mine(() => {
+    _ = fetch("t1")
+    _ = report_at("t1", "arrive", "crusher")
+    move_clock(80m)
+    expect minutes_waited("day") == 60 and minutes_waited("night") == 20
+
+    expect report_at("t1", "begin", "crusher").status() == 200 and tipped("t1").status() == 200
+    move_clock(1h)
+    expect minutes_waited("day") == 60 and minutes_waited("night") == 20
+    expect controller().get("/shifts/2027-03-01/day").int_at("loads") == 0
+    expect controller().get("/shifts/2027-03-01/night").int_at("loads") == 1
+    expect controller().get("/shifts/9999-12-31/night").int_at("loads") == 0
+    expect controller().get("/shifts/2027-03-01/noon").status() == 404
+  })
+}
+
+test "the report counts the loads that left the blend out of range" {
+  with_mine(() => {
+    enter(
+      "/crusher",
+      `{"min_grade":61,"max_grade":63,"bin_tonnes":1000,"bin_grade":52,"tip_seconds":60}`,
+    )
+    tip_at("t1", fetch("t1"))
+    expect controller().get("/shifts/current").json_at("blend")
+      == `{"grade":58.00,"lowest":53.00,"highest":53.00,"loads_out_of_range":1}`
   })
 }

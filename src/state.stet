@@ -2,7 +2,7 @@
 import server/saved_state { Tx }
 import server/store
 import ./access
-import ./blend { Crusher }
+import ./blend { Crusher, Reading }
 import ./network { Road }
 import ./outlook { crusher_load, Outlook }
 import ./place { crusher_name, Place }
@@ -11,8 +11,8 @@ import ./truck { Load, Truck }
 import ./units { Name, Seconds, Tonnes }
 import ./waiting { Wait, wait_of, WaitTotals }
 
-// The record of a load that has been tipped.
-pub data Tip { truck: Name, load: Load, destination: Name }
+// The record of a load that has been tipped. At the crusher, `bin` is the blend that it left.
+pub data Tip { truck: Name, load: Load, destination: Name, bin: Reading? = none }
 
 pub type WaitTable = store.Table<(Moment, Name, Name), WaitTotals, store.OnDisk>
 
