@@ -349,6 +349,24 @@ test "a truck is diverted when its only road is closed" {
   })
 }
 
+test "a truck can't be removed with a load, or a place with a truck at it" {
+  with_mine(() => {
+    _ = ask("t1")
+    pull_in("t1", "low")
+    expect controller().delete("/trucks/t1").text_at("error") == "in_use"
+    expect controller().delete("/places/low").text_at("error") == "in_use"
+    expect loaded("t1", "200").text_at("destination") == "crusher"
+    expect controller().delete("/trucks/t1").text_at("error") == "in_use"
+
+    expect controller().delete("/places/crusher").status() == 204
+    expect not controller().get("/roads").contains("crusher")
+    tip_at("t1", "rom")
+    expect controller().delete("/trucks/t1").status() == 204
+    expect controller().delete("/places/rom").status() == 204
+    expect controller().get("/tonnes").json_at("tipped.rom") == "200.0"
+  })
+}
+
 // ## Reports
 
 fn tip_at(truck: Str, destination: Str) {

@@ -32,6 +32,19 @@ pub fn set_place_down(edit state: State, name: Name, is_down: Bool) {
   state.places.put(name, Place { ..error.found(state.places.get(name)), is_down })
 }
 
+// Removes a place and its roads. What was tipped there stays on record.
+pub fn remove_place(edit state: State, name: Name) {
+  if not state.places.has(name) { fail error.not_found() }
+  if state.trucks.all().values().any(truck => truck.last_place() == name) {
+    fail error.conflict("A truck was last seen there.", code: "in_use")
+  }
+
+  state.places.remove(name)
+  for (from, to) in state.roads.all().keys() {
+    if from == name or to == name { state.roads.remove((from, to)) }
+  }
+}
+
 // Without a `bin_grade`, the bin keeps the grade that it has. A new one starts on target.
 pub fn put_crusher(
   edit state: State,
@@ -78,4 +91,13 @@ pub fn put_truck(edit state: State, name: Name, payload: Payload, now: Moment) {
   }
 
   state.put_truck(name, Truck { ..(state.trucks.get(name) else Truck { payload }), payload }, now)
+}
+
+pub fn remove_truck(edit state: State, name: Name, now: Moment) {
+  truck = error.found(state.trucks.get(name))
+  if truck.on_board() is not none or truck.is_being_served() {
+    fail error.conflict("The truck has a load, or is being loaded.", code: "in_use")
+  }
+
+  state.remove_truck(name, now)
 }

@@ -19,10 +19,12 @@ pub fn add_routes(edit router: http.Router<Text>) {
   router.write("PUT /crusher", put_crusher)
   router.write("POST /places/:name/breakdown", break_down)
   router.write("POST /places/:name/repair", repair)
+  router.write("DELETE /places/:name", remove_place)
   router.read("GET /roads", list_roads)
   router.write("PUT /roads/:from/:to", put_road)
   router.write("DELETE /roads/:from/:to", remove_road)
   router.write("PUT /trucks/:name", put_truck)
+  router.write("DELETE /trucks/:name", remove_truck)
 }
 
 fn change_mine(
@@ -89,6 +91,10 @@ fn break_down(caller: Staff<Text>, request: Request, name: Name) -> Response {
 
 fn repair(caller: Staff<Text>, request: Request, name: Name) -> Response {
   change_mine(caller, request, (state, _) => mine.set_place_down(edit state, name, is_down: false))
+}
+
+fn remove_place(caller: Staff<Text>, request: Request, name: Name) -> Response {
+  change_mine(caller, request, (state, _) => mine.remove_place(edit state, name))
 }
 
 data PlaceView is Json {
@@ -161,4 +167,8 @@ fn put_truck(caller: Staff<Text>, request: Request, name: Name, form: TruckForm)
     request,
     (state, now) => mine.put_truck(edit state, name, form.payload_tonnes, now),
   )
+}
+
+fn remove_truck(caller: Staff<Text>, request: Request, name: Name) -> Response {
+  change_mine(caller, request, (state, now) => mine.remove_truck(edit state, name, now))
 }

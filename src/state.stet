@@ -53,6 +53,11 @@ pub fn State.put_truck(edit self, name: Name, truck: Truck, now: Moment) {
   @trucks.put(name, truck)
 }
 
+pub fn State.remove_truck(edit self, name: Name, now: Moment) {
+  if wait_of(@truck(name)) is some(wait) { record_wait(edit @waits, name, wait, now) }
+  @trucks.remove(name)
+}
+
 fn record_wait(edit waits: WaitTable, truck: Name, wait: Wait, ends: Moment) {
   for (during, length) in shift.split(wait.since, ends) {
     key = (during.starts, truck, wait.place)
