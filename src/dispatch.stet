@@ -1,6 +1,5 @@
 // Keeps every working truck assigned. `settle` runs at the end of each change, whatever it was, so
 // the other modules only record what has happened.
-import ./forecast { Forecast }
 import ./network { Network }
 import ./planner { Planner }
 import ./review
@@ -32,8 +31,7 @@ fn assign_trucks(edit state: State, network: Network, now: Moment) -> Bool {
 }
 
 fn planner_for(state: State, network: Network, now: Moment) -> Planner {
-  forecast = Forecast(state.places.all().to_list(), state.trucks.all().values(), network, now)
-  Planner { network, forecast, outlook: state.outlook() }
+  Planner { network, forecast: state.forecast(network, now), outlook: state.outlook() }
 }
 
 // The trucks that need an assignment, in the order that they get one.

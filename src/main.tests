@@ -451,3 +451,15 @@ test "the report counts the loads that left the blend out of range" {
       == `{"grade":58.00,"lowest":53.00,"highest":53.00,"loads_out_of_range":1}`
   })
 }
+
+test "controllers see the queues and the projected blend" {
+  with_mine(() => {
+    expect fetch("t1", "100") == "crusher"
+    expect trip_in(ask("t2")) == "low to crusher" and trip_in(ask("t3")) == "low to rom"
+    _ = report_at("t2", "arrive", "low")
+    expect place("low", "trucks_queued") == "1" and place("low", "trucks_on_way") == "1"
+    expect place("low", "wait_seconds") == "180"
+    expect place("crusher", "blend.projected_grade") == "61.64"
+    expect place("crusher", "blend.planned_grade") == "61.08"
+  })
+}

@@ -8,6 +8,7 @@ import ./dispatch
 import ./mine
 import ./network { Road }
 import ./place { Place }
+import ./place_view { PlaceView, view_places }
 import ./state { database, State }
 import ./units { Grade, Material, Name, Payload, Seconds }
 
@@ -97,42 +98,11 @@ fn remove_place(caller: Staff<Text>, request: Request, name: Name) -> Response {
   change_mine(caller, request, (state, _) => mine.remove_place(edit state, name))
 }
 
-data PlaceView is Json {
-  name: Text,
-  kind: Text,
-  is_down: Bool,
-  service_seconds: Int,
-  material: Text?,
-  grade: Grade?,
-  blend: BlendView?,
-}
-
-data BlendView { min_grade: Grade, max_grade: Grade, bin_tonnes: BinSize, bin_grade: Grade? }
 data PlacesView is Json { places: List<PlaceView> }
 
 fn list_places(_: Staff<Text>, request: Request) -> PlacesView {
-  database.read(request, state => {
-    PlacesView {
-      places: state.places.all().to_list().map(((name, place)) => view_place(name, place)),
-    }
-  })
-}
-
-fn view_place(name: Name, place: Place) -> PlaceView {
-  PlaceView {
-    name,
-    kind: place.kind.word(),
-    is_down: place.is_down,
-    service_seconds: place.service_seconds,
-    material: place.material().map(material => Text(material.word())),
-    grade: place.material()?.grade(),
-    blend: place.crusher().map(crusher => BlendView {
-      min_grade: crusher.range.min,
-      max_grade: crusher.range.max,
-      bin_tonnes: crusher.bin.tonnes,
-      bin_grade: crusher.bin.mix().grade(),
-    }),
-  }
+  now = Clock.now()
+  database.read(request, state => PlacesView { places: view_places(state, now) })
 }
 
 data RoadForm is Json { seconds: Seconds, return_seconds: Seconds? }

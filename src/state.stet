@@ -3,7 +3,8 @@ import server/saved_state { Tx }
 import server/store
 import ./access
 import ./blend { Crusher, Reading }
-import ./network { Road }
+import ./forecast { Forecast }
+import ./network { Network, Road }
 import ./outlook { crusher_load, Outlook }
 import ./place { crusher_name, Place }
 import ./shift
@@ -43,6 +44,10 @@ pub fn State.road_list(self) -> List<Road> {
 pub fn State.truck(self, name: Name) -> Truck { @trucks.get(name) else panic("that truck exists") }
 
 pub fn State.outlook(self) -> Outlook? { Outlook(try @crusher(), @trucks.all().values()) }
+
+pub fn State.forecast(self, network: Network, now: Moment) -> Forecast {
+  Forecast(@places.all().to_list(), @trucks.all().values(), network, now)
+}
 
 // Every change to a truck goes through here.
 pub fn State.put_truck(edit self, name: Name, truck: Truck, now: Moment) {
