@@ -32,6 +32,9 @@ pub type State {
 
 pub State is store.Tables
 
+// A mine with nothing in it.
+pub fn State.new() -> State { State {} }
+
 pub fn State.crusher(self) -> Crusher? { @places.get(crusher_name)?.crusher() }
 
 pub fn State.is_open(self, place: Name) -> Bool { @places.get(place)?.is_down == false }

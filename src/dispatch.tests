@@ -1,0 +1,201 @@
+// Runs a small mine through random reports, breakdowns and changes. An auditor keeps its own books,
+// in floats and from the brief's words, and checks each outcome.
+import error
+import random { Rng }
+import ./blend { Range }
+import ./cycle
+import ./mine
+import ./place { Place }
+import ./units { Grade, Material, Percent, Tonnes }
+
+const truck_names: List<Name> = ["t1", "t2", "t3", "t4", "t5", "t6"]
+const shovel_names: List<Name> = ["s1", "s2", "s3"]
+const destination_names: List<Name> = ["crusher", "rom", "east"]
+const bin_tonnes = 1_000
+
+// `grade` is none for waste.
+data Cargo { tonnes: F64, grade: F64? }
+
+type Audit {
+  rng: Rng,
+  state: State = State(),
+  now: Moment = Moment.epoch(),
+  low: F64 = 61.0,
+  high: F64 = 63.0,
+  bin_grade: F64 = 62.0,
+  digging: Map<Name, F64?> = Map(),   // by shovel
+  has_waste: Set<Name> = Set(),       // trucks whose shovel was in waste as it loaded them
+  cargo: Map<Name, Cargo> = Map(),    // by truck
+  tipped: Map<Name, Tonnes> = Map(),  // by destination
+}
+
+fn Audit.pick(edit self, names: [Name]) -> Name { names[@rng.below(names.size)] }
+
+fn Audit.new(seed: u64) -> Audit {
+  var audit = Audit { rng: random.new(seed) }
+  mine.put_crusher(edit audit.state, Range { min: 61, max: 63 }, bin_tonnes, none, 60)
+  mine.put_place(edit audit.state, "rom", Place { kind: :stockpile, service_seconds: 60 })
+  mine.put_place(edit audit.state, "east", Place { kind: :dump, service_seconds: 60 })
+  for shovel in shovel_names {
+    audit.move_shovel(shovel)
+    for destination in destination_names {
+      mine.put_road(edit audit.state, shovel, destination, 300 + audit.rng.below(600), 300)
+    }
+  }
+
+  for name in truck_names { mine.put_truck(edit audit.state, name, 200, audit.now) }
+  audit
+}
+
+fn Audit.move_shovel(edit self, name: Name) {
+  grade = Grade(Percent.units(5_600 + @rng.below(1_200)))
+  material: Material = if @rng.below(4) == 0 { :waste } else { :ore(grade) }
+  mine.put_place(edit @state, name, Place { kind: :shovel(material), service_seconds: 180 })
+  @digging.put(name, if material is :waste { none } else { F64(grade) })
+}
+
+fn Audit.change_range(edit self) {
+  low = 59 + @rng.below(5)
+  high = low + @rng.below(3)
+  mine.put_crusher(
+    edit @state,
+    Range { min: Grade(Percent(low)), max: Grade(Percent(high)) },
+    bin_tonnes,
+    none,
+    60,
+  )
+  @low = F64(low)
+  @high = F64(high)
+}
+
+// Has a truck take its next step.
+fn Audit.advance(edit self, name: Name) {
+  truck = @state.truck(name)
+  stop = truck.stop() else return cycle.ask(edit @state, name, @pick(destination_names), @now)
+  match stop.step {
+    :driving(_, _) => cycle.arrive(edit @state, name, stop.place, @now)
+    :queued(_) => {
+      cycle.begin(edit @state, name, stop.place, @now)
+      _ = @has_waste.swap_remove(name)
+    }
+    :serving(_) => if @cargo.has(name) { @tip(name, stop.place) } else { @load(name, stop.place) }
+  }
+}
+
+fn Audit.load(edit self, name: Name, shovel: Name) {
+  tonnes = Payload(Tonnes.units(500 + @rng.below(3_000)))
+  cycle.finish_loading(edit @state, name, tonnes, @now)
+  @cargo.put(name, Cargo {
+    tonnes: F64(tonnes),
+    grade: if @has_waste.has(name) { none } else { @digging[shovel] },
+  })
+}
+
+fn Audit.tip(edit self, name: Name, destination: Name) {
+  cycle.finish_tipping(edit @state, name, name, @now)
+  cargo = @cargo.swap_remove(name) else panic("it's loaded")
+  @tipped.get_or_insert(destination, 0) += Tonnes.from_float(cargo.tonnes, :half_even)
+    else panic("it fits")
+  if destination == "crusher" { @bin_grade = @blend_with([cargo]) }
+}
+
+fn Audit.do_something(edit self) {
+  (truck, place) = (@pick(truck_names), @pick(shovel_names + destination_names))
+  match @rng.below(40) {
+    0 => @move_shovel(@pick(shovel_names))
+    1 => @change_range()
+    2 => mine.set_place_down(edit @state, place, is_down: true)
+    3..=5 => mine.set_place_down(edit @state, place, is_down: false)
+    6 => cycle.break_down(edit @state, truck, @now)
+    7..=9 => cycle.repair(edit @state, truck, @now)
+    10 => cycle.abort(edit @state, truck, @now)
+    11 => cycle.ask(edit @state, truck, place, @now)
+    else => @advance(truck)
+  }
+}
+
+fn Audit.blend_with(self, loads: [Cargo]) -> F64 {
+  iron = loads.sum(cargo => cargo.tonnes * (cargo.grade else panic("waste went to the crusher")))
+  (@bin_grade * F64(bin_tonnes) + iron) / (F64(bin_tonnes) + loads.sum(cargo => cargo.tonnes))
+}
+
+fn Audit.distance_with(self, trucks: [Name]) -> F64 {
+  grade = @blend_with(trucks.map(name => @cargo[name]))
+  max(max(@low - grade, grade - @high), 0.0)
+}
+
+// The auditor doesn't round its bin, and the dispatcher does, by a millionth of a percent a load.
+const rounding = 1e-4
+
+fn Audit.check_blend(self, unsettled: State) {
+  bound =
+    truck_names.filter(name => @cargo.has(name) and @state.truck(name).destination() == "crusher")
+  sent_earlier = bound.filter(name => @state.truck(name) == unsettled.truck(name))
+  expect @distance_with(bound) <= @distance_with(sent_earlier) + rounding
+}
+
+fn Audit.check_truck(self, name: Name) {
+  truck = @state.truck(name)
+  expect truck.on_board().map(load => Cargo {
+    tonnes: F64(load.tonnes),
+    grade: load.material.grade().map(grade => F64(grade)),
+  }) == @cargo.get(name)
+
+  if truck.destination() is some(destination) {
+    is_waste = match truck.status {
+      :fetching(fetch) =>
+        @digging[fetch.load.shovel] is none or (truck.is_being_served() and @has_waste.has(name))
+      else => @cargo[name].grade is none
+    }
+
+    expect is_waste == (destination == "east")
+  }
+
+  if truck.stop() is some(stop) and stop.step is not :serving(_) {
+    expect not truck.is_down and @state.is_open(stop.place)
+  }
+
+  // No truck stands idle while there's plainly somewhere for it to go.
+  if truck.status is :waiting(_) and not truck.is_down {
+    if @cargo.get(name) is some(cargo) {
+      expect not @has_outlet(cargo.grade)
+    } else {
+      expect not shovel_names.any(
+        shovel => @state.is_open(shovel) and @has_outlet(@digging[shovel])
+      )
+    }
+  }
+}
+
+fn Audit.has_outlet(self, grade: F64?) -> Bool {
+  @state.is_open(if grade is none { "east" } else { "rom" })
+}
+
+fn Audit.step(edit self) {
+  @now += 1s * (1 + @rng.below(60))
+  @do_something() catch error.Error { status: 409, .. } {}
+  for name in truck_names {
+    if @state.truck(name).stop() is some(stop)
+        and stop.step is :serving(_)
+        and @digging.get(stop.place) == some(none) {
+      @has_waste.add(name)
+    }
+  }
+
+  unsettled = copy @state
+  settle(edit @state, @now)
+  @check_blend(unsettled)
+  for name in truck_names { @check_truck(name) }
+  expect @state.tonnes_tipped.all().to_map() == @tipped
+}
+
+test "whatever happens, the auditor agrees" (seed: u64) {
+  var audit = Audit(seed)
+  for _ in 0..200 { audit.step() }
+}
+
+test "a long run reaches every destination, and the auditor agrees" {
+  var audit = Audit(1)
+  for _ in 0..5_000 { audit.step() }
+  expect destination_names.all(name => audit.tipped[name] > 5_000)
+}
