@@ -1,13 +1,20 @@
-// The queue at every place, predicted from the trucks that are already under way.
+// The queue at every place and the crusher's feed, predicted from the trucks already under way.
+import ./feed { Feed }
 import ./network { Network }
-import ./place { Place }
+import ./outlook { crusher_load }
+import ./place { crusher_name, Place }
 import ./queue { Queue }
-import ./truck { Step, Truck }
+import ./truck { Load, Step, Truck }
 import ./units { Name }
 
 pub data Site { name: Name, place: Place, queue: Queue }
 
-pub type Forecast { pub readonly now: Moment, pub readonly sites: Map<Name, Site> }
+// `feed` is none if the mine has no crusher.
+pub type Forecast {
+  pub readonly now: Moment,
+  pub readonly sites: Map<Name, Site>,
+  pub readonly feed: Feed? = none,
+}
 
 pub fn Forecast.new(
   places: [(Name, Place)],
@@ -26,20 +33,29 @@ pub fn Forecast.new(
     .filter_map(truck => truck.stop().map(stop => (stop, copy truck)))
     .sorted_by(((stop, _)) => (stop.step is not :serving(_), arrival(stop.step, now)))
 
-  var onward = List<(Name, Moment)>()
+  var onward = List<(Name, Moment)>(), to_crusher = List<(Moment, Load)>()
   for (stop, truck) in under_way {
     leaves = forecast.add_visit(stop.place, stop.step)
+    destination = truck.destination() else continue
+    var arrives = arrival(stop.step, now)
 
     // An empty truck will go on to its destination, and queue there too.
-    if truck.status is :fetching(_)
-        and truck.destination() is some(destination)
-        and network.drive(stop.place, destination) is some(haul) {
-      onward.push((destination, leaves + haul))
+    if truck.status is :fetching(_) {
+      arrives = leaves
+        + (network.drive(stop.place, destination)
+          else panic("review.stet withdraws a trip that has no road"))
+      onward.push((destination, arrives))
     }
+
+    if crusher_load(truck) is some(load) { to_crusher.push((arrives, load)) }
   }
 
   for (destination, arrives) in onward.sorted_by(((_, arrives)) => arrives) {
     forecast.queue_at(destination).add(arrives)
+  }
+
+  if forecast.sites.get(crusher_name)?.place.crusher() is some(crusher) {
+    forecast.feed = Feed(crusher, to_crusher)
   }
 
   forecast

@@ -1,6 +1,6 @@
 import ./network { Road }
 import ./place { Kind }
-import ./truck { Fetch, Haul, Load }
+import ./truck { Fetch, Haul }
 
 fn minute(n: Int) -> Moment { Moment.epoch() + 1m * n }
 

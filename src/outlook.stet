@@ -2,7 +2,6 @@
 import ./blend { Crusher, Mix, Range }
 import ./place { crusher_name }
 import ./truck { Load, Truck }
-import ./units { Percent }
 
 // `loaded` is the bin and the loaded trucks that are bound for the crusher. `planned` also has the
 // loads that empty trucks have been sent to fetch for it.
@@ -37,12 +36,6 @@ pub fn Outlook.accepts(self, load: Load) -> Bool {
   load.material is :ore(_)
     and @range.allows(@loaded, ore_in(load))
     and @range.allows(@planned, ore_in(load))
-}
-
-// How far this load would leave the blend from the middle half of the range.
-pub fn Outlook.drift_with(self, load: Load) -> Percent {
-  grade = @planned.plus(ore_in(load)).grade() else panic("the bin is never empty")
-  max((grade - @range.middle()).abs() - (@range.max - @range.min).div(4, :down), 0)
 }
 
 // The load that a truck is bringing to the crusher, or has been sent to fetch for it.

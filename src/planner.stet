@@ -25,8 +25,8 @@ pub fn Planner.choose_destination(self, load: Load, from: Name, leaves: Moment) 
   for name, site in @forecast.sites {
     purpose = purpose_of(site.place.kind, load) else continue
     if site.place.is_down { continue }
-    if name == crusher_name and not @crusher_accepts(load) { continue }
     arrives = leaves + (@network.drive(from, name) else continue)
+    if name == crusher_name and not @crusher_accepts(load, arrives) { continue }
     deliveries.push(Delivery {
       destination: name,
       arrives,
@@ -49,8 +49,8 @@ fn purpose_of(kind: Kind, load: Load) -> Purpose? {
   }
 }
 
-fn Planner.crusher_accepts(self, load: Load) -> Bool {
-  @outlook is some(outlook) and outlook.accepts(load)
+fn Planner.crusher_accepts(self, load: Load, arrives: Moment) -> Bool {
+  @outlook?.accepts(load) == true and @forecast.feed?.suits(load, arrives) == true
 }
 
 // A whole trip for an empty truck. `arrives` and `turn` are at the shovel.
@@ -76,8 +76,8 @@ fn Planner.plan_at(self, shovel: Site, payload: Payload, from: Name) -> Plan? {
 // the range's edges, and then the quickest trip.
 fn Planner.rank(self, plan: Plan) -> (Duration, Int, Percent, Moment) {
   waiting = plan.turn.added_waiting() + plan.delivery.turn.added_waiting()
-  drift: Percent = if plan.delivery.purpose is :feed_crusher and @outlook is some(outlook) {
-    outlook.drift_with(plan.load)
+  drift: Percent = if plan.delivery.purpose is :feed_crusher and @forecast.feed is some(feed) {
+    feed.drift(plan.load, plan.delivery.arrives)
   } else {
     0
   }

@@ -1,0 +1,170 @@
+// Drives a fleet through a whole shift, to see that the dispatcher's choices are good ones and not
+// just legal. Drives, loadings and payloads all miss their estimates by up to a tenth.
+import random { Rng }
+import time { Date }
+import ./blend { Range }
+import ./cycle
+import ./dispatch
+import ./mine
+import ./place { Kind, Place }
+import ./report { Report }
+import ./shift { Shift }
+import ./state { State }
+import ./units { Material, Name, Payload, Seconds, Tonnes }
+
+// No shovel's ore is in the crusher's range by itself. The number is the haul in seconds.
+const shovels: List<(Name, Material, Seconds)> = [
+  ("low", :ore(58), 420),
+  ("mid", :ore(60.5), 600),
+  ("high", :ore(65), 780),
+  ("rock", :waste, 480),
+]
+
+const tick = 5s
+
+// `done_at` is when each truck will end its drive, loading or tipping.
+type Fleet {
+  rng: Rng,
+  state: State,
+  now: Moment,
+  trucks: List<Name>,
+  done_at: Map<Name, Moment> = Map(),
+}
+
+fn the_shift() -> Shift {
+  Shift.on(Date.of(2027, 3, 1) else panic("that's a date"), :day)
+}
+
+fn Fleet.new(size: Int) -> Fleet {
+  var state = State()
+  now = the_shift().starts
+  mine.put_crusher(edit state, Range { min: 61.5, max: 62.5 }, 4_000, none, 60)
+  mine.put_place(edit state, "rom", Place { kind: :stockpile, service_seconds: 45 })
+  mine.put_place(edit state, "east", Place { kind: :dump, service_seconds: 45 })
+  for (name, material, haul) in shovels {
+    mine.put_place(edit state, name, Place { kind: :shovel(material), service_seconds: 200 })
+    for destination in ["crusher", "rom", "east"] {
+      mine.put_road(edit state, name, destination, haul, haul * 2 / 3)
+    }
+  }
+
+  trucks = List.filled_by(size, i => Name("t{i}"))
+  for name in trucks {
+    mine.put_truck(edit state, name, 230, now)
+    cycle.ask(edit state, name, "rom", now)
+  }
+
+  dispatch.settle(edit state, now)
+  Fleet { rng: random.new(7), state, now, trucks }
+}
+
+fn Fleet.is_done(edit self, name: Name, estimate: Duration) -> Bool {
+  if not @done_at.has(name) {
+    @done_at.put(name, @now + estimate * (90 + @rng.below(21)) / 100)
+  }
+
+  @now >= @done_at[name] and @done_at.swap_remove(name) is not none
+}
+
+fn Fleet.is_next_at(self, place: Name, since: Moment) -> Bool {
+  @state.trucks.all().values().filter_map(truck => truck.stop()).all(stop => {
+    stop.place != place or match stop.step {
+      :driving(_, _) => true
+      :queued(other) => since <= other
+      :serving(_) => false
+    }
+  })
+}
+
+fn Fleet.move(edit self, name: Name) {
+  truck = @state.truck(name)
+  stop = truck.stop() else return
+  match stop.step {
+    :driving(_, due) => {
+      if not @is_done(name, due - @now) { return }
+      cycle.arrive(edit @state, name, stop.place, @now)
+    }
+    :queued(since) => {
+      if not @is_next_at(stop.place, since) { return }
+      cycle.begin(edit @state, name, stop.place, @now)
+    }
+    :serving(_) => {
+      if not @is_done(name, @state.places.get(stop.place)?.service() else panic("it exists")) {
+        return
+      }
+
+      if truck.on_board() is none {
+        cycle.finish_loading(edit @state, name, Payload(Tonnes(207 + @rng.below(47))), @now)
+      } else {
+        cycle.finish_tipping(edit @state, name, name, @now)
+        cycle.ask(edit @state, name, stop.place, @now)
+      }
+    }
+  }
+
+  @settle()
+}
+
+// A truck that is sent somewhere else starts a new drive.
+fn Fleet.settle(edit self) {
+  before = copy @state
+  dispatch.settle(edit @state, @now)
+  @done_at.retain((name, _) => before.truck(name).stop() == @state.truck(name).stop())
+}
+
+fn Fleet.run(edit self, length: Duration) {
+  for _ in 0..length / tick {
+    @now += tick
+    for name in copy @trucks { @move(name) }
+  }
+}
+
+fn Fleet.set_down(edit self, place: Name, is_down: Bool) {
+  mine.set_place_down(edit @state, place, is_down)
+  @settle()
+}
+
+fn Fleet.report(self) -> Report { report.for_shift(@state, the_shift(), @now) }
+
+// The projection is only a prediction, so the bin may stray a little, and seldom.
+fn expect_good_blend(shift: Report) {
+  blend = shift.blend else panic("the crusher got nothing")
+  expect 61.5 <= blend.grade <= 62.5
+  expect blend.lowest >= 61.4 and blend.highest <= 62.6
+  expect blend.loads_out_of_range * 100 <= shift.loads
+}
+
+fn whole_shift(trucks: Int) -> Report {
+  var fleet = Fleet(trucks)
+  fleet.run(12h)
+  fleet.report()
+}
+
+test "a small fleet feeds the crusher, and hardly queues" {
+  shift = whole_shift(12)
+  expect_good_blend(shift)
+  expect shift.tonnes.crusher > 78_000 and shift.tonnes.stockpiles < 2_000
+  expect shift.waiting_seconds.total < 60 * shift.loads
+}
+
+// Four shovels that take 200 s can load 864 trucks in a shift.
+test "a fleet that is too large keeps every shovel busy, and still feeds the crusher" {
+  set_time_limit(120s)
+  shift = whole_shift(40)
+  expect_good_blend(shift)
+  expect shift.loads > 790 and shift.tonnes.crusher > 105_000
+}
+
+test "the blend holds while the only high-grade shovel is down for three hours" {
+  var fleet = Fleet(20)
+  fleet.run(4h)
+  fleet.set_down("high", true)
+  fleet.run(3h)
+  fleet.set_down("high", false)
+  fleet.run(5h)
+
+  shift = fleet.report()
+  expect_good_blend(shift)
+  expect shift.tonnes.stockpiles > 20_000 and shift.tonnes.crusher > 75_000
+  expect shift.waiting_seconds.unassigned == 0
+}
