@@ -1,6 +1,8 @@
 // These tests run the real server on a simulated network, disk and clock.
 import json
 import tasks
+import server/access_test { Customer }
+import server/request_search
 import server/scenarios { Reply, TestClient, anonymous, as_user, kill, move_clock, start }
 
 with scenarios
@@ -8,7 +10,9 @@ with scenarios
 fn token_of(name: Str) -> Text { "the-secret-token-of-{name}" }
 
 fn with_server(scene: fn()) {
-  trucks = ["t1", "t2", "t3", "t4"].map(name => "{name}:{token_of(name)}").join(",")
+  var names: List<Text> = ["t1", "t2", "t3", "t4"]
+  for name in access_test.names { names.push(name) }
+  trucks = names.map(name => "{name}:{token_of(name)}").join(",")
   scenarios.run(
     main,
     settings: ["CONTROLLER_TOKENS=kim:{token_of("kim")}", "TRUCK_TOKENS={trucks}"],
@@ -462,4 +466,89 @@ test "controllers see the queues and the projected blend" {
     expect place("crusher", "blend.projected_grade") == "61.64"
     expect place("crusher", "blend.planned_grade") == "61.08"
   })
+}
+
+// ## Failures and misuse
+
+fn send_once(truck: Str, event: Str, body: Str) -> Reply {
+  client(truck).with_header("idempotency-key", event).post("/trucks/{truck}/{event}", body)
+}
+
+fn load_and_tip_together() -> (Reply, Reply) {
+  tasks.all(() => send_once("t1", "tipped", ""), () => send_once("t2", "loaded", `{"tonnes":180}`))
+}
+
+// This runs many times, each with a different crash, power loss or disk fault.
+test "whatever fails, no tonne is lost or counted twice" {
+  set_time_limit(120s)
+  with_mine(() => {
+    pull_in("t1", fetch("t1"))
+    pull_in("t2", ask("t2").text_at("shovel"))
+    (tip, load) = simulate(() => load_and_tip_together())
+    if tip.end is :status(200) { expect show("t1").text_at("status") == "parked" }
+    if load.end is :status(200) { expect show("t2").json_at("load.tonnes") == "180.0" }
+
+    // A truck that got no reply can't tell whether it was heard, so it reports again.
+    (tip_again, load_again) = load_and_tip_together()
+    expect tip_again.status() == 200 and load_again.status() == 200
+    expect controller().get("/tonnes").body
+      == `{"loaded":380.0,"on_trucks":180.0,"tipped":{"crusher":200.0}}`
+    expect controller().get("/shifts/current").int_at("loads") == 1
+    expect place("crusher", "blend.bin_grade") == "61.33"
+  })
+}
+
+test "when a truck pulls in as the crusher breaks down, it's either let in or diverted" {
+  with_mine(() => {
+    _ = report_at("t1", "arrive", fetch("t1"))
+    (begun, _) = simulate(only: [], () => {
+      tasks.all(
+        () => report_at("t1", "begin", "crusher"),
+        () => command("/places/crusher/breakdown"),
+      )
+    })
+
+    truck = show("t1")
+    outcome = "{begun.status()} {truck.text_at("status")} {truck.text_at("destination")}"
+    expect outcome == "200 tipping crusher" or outcome == "409 to_destination rom"
+  })
+}
+
+// To the next two tests, each truck is a customer. It goes once around the cycle, so that they know
+// a request that works for each route.
+fn set_up_truck(name: Str) -> Customer {
+  enter("/shovels/low", waste_shovel)
+  enter_ore("low", "59")
+  enter("/trucks/{name}", `{"payload_tonnes":200}`)
+  command("/trucks/{name}/breakdown")
+  command("/trucks/{name}/repair")
+  pull_in(name, ask(name).text_at("shovel"))
+  expect client(name).post("/trucks/{name}/abort", "").status() == 200
+  tip_at(name, fetch(name))
+  pull_in(name, fetch(name))
+  Customer {
+    people: [client(name)],
+    staff: [controller()],
+    staff_only: [
+      "/* except /healthz /trucks/*",
+      "GET /trucks",
+      "PUT DELETE /trucks/:name",
+      "/trucks/:name/repair",
+    ],
+  }
+}
+
+test "each route keeps trucks apart, and the controllers' routes refuse them" {
+  set_time_limit(5m)
+  access_test.run(with_mine, set_up_truck)
+}
+
+fn set_up_with_controller(name: Str) -> Customer {
+  Customer { people: [controller()] + set_up_truck(name).people }
+}
+
+// This fails if any request breaks a rule in state.stet, causes a panic or gets a 500.
+test "no sequence of requests breaks a rule" (seed: request_search.Seed) {
+  set_time_limit(5m)
+  request_search.run(with_mine, seed, set_up_with_controller)
 }
