@@ -4,7 +4,7 @@ import ./units { Grade, Payload, Percent, Tonnes }
 
 // A quantity of ore. `mass` is in tenths of a tonne, and `iron` is the mass times the grade in
 // hundredths of a percent.
-pub data Mix { mass: Int = 0, iron: Int = 0 }
+pub data Mix { mass: Int = 0, iron: Int = 0 } where mass >= 0
 
 pub fn Mix.of(tonnes: Tonnes, grade: Grade) -> Mix {
   Mix { mass: tonnes.units, iron: tonnes.units * grade.units }
@@ -38,8 +38,47 @@ fn Range.gap(self, mix: Mix) -> Int {
 
 pub fn Range.contains(self, mix: Mix) -> Bool { @gap(mix) == 0 }
 
+// A grade is iron over mass, so these compare grades by multiplying out.
+pub spec fn is_in_range(range: Range, mass: Int, iron: Int) -> Bool {
+  range.min.units * mass <= iron <= range.max.units * mass
+}
+
+spec fn miss(range: Range, mass: Int, iron: Int) -> Int {
+  if iron < range.min.units * mass { return range.min.units * mass - iron }
+  if iron > range.max.units * mass { iron - range.max.units * mass } else { 0 }
+}
+
+// The brief's words: with the load added, the blend stays in range or moves toward it.
+pub spec fn follows_blend_rule(
+  range: Range,
+  mass: Int,
+  iron: Int,
+  load_mass: Int,
+  load_iron: Int,
+) -> Bool {
+  is_in_range(range, mass + load_mass, iron + load_iron)
+    or miss(range, mass + load_mass, iron + load_iron) * mass
+      < miss(range, mass, iron) * (mass + load_mass)
+}
+
 // The blend rule: with the load added, the blend is in range, or nearer to it than it was.
 pub fn Range.allows(self, blend: Mix, load: Mix) -> Bool {
+  claim result == follows_blend_rule(self, blend.mass, blend.iron, load.mass, load.iron)
+
+  // The harm that it's there to stop: a good blend is never spoiled, a poor one is never made
+  // poorer, and a rich one never richer.
+  claim if result and blend.mass > 0 and load.mass > 0 {
+    (if is_in_range(self, blend.mass, blend.iron) {
+      is_in_range(self, blend.mass + load.mass, blend.iron + load.iron)
+    })
+      and (if blend.iron < @min.units * blend.mass {
+        load.iron * blend.mass > blend.iron * load.mass
+      })
+      and (if blend.iron > @max.units * blend.mass {
+        load.iron * blend.mass < blend.iron * load.mass
+      })
+  }
+
   with_load = blend.plus(load)
   @contains(with_load) or @gap(with_load) * blend.mass < @gap(blend) * with_load.mass
 }

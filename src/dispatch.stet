@@ -1,6 +1,7 @@
 // Keeps every working truck assigned. `settle` runs at the end of each change, whatever it was, so
 // the other modules only record what has happened.
 import ./network { Network }
+import ./outlook { on_its_way }
 import ./planner { Planner }
 import ./review
 import ./state { State }
@@ -20,6 +21,8 @@ pub fn settle(edit state: State, now: Moment) {
 fn assign_trucks(edit state: State, network: Network, now: Moment) -> Bool {
   var planner = planner_for(state, network, now), has_assigned = false
   for name in unassigned(state) {
+    invariant planner.outlook == state.outlook()
+
     truck = state.truck(name)
     status = next_status(planner, truck) else continue
     state.put_truck(name, Truck { ..truck, status }, now)
@@ -57,10 +60,15 @@ fn priority(truck: Truck) -> (Int, Moment)? {
 
 // Returns none if the truck has to stay as it is.
 fn next_status(planner: Planner, truck: Truck) -> Status? {
+  claim if result is some(status)
+      and on_its_way(Truck { ..truck, status }, counts_planned: true) is some(load) {
+    planner.may_send(load, "crusher")
+  }
+
   match truck.status {
     :waiting(waiting) => new_trip(planner, truck.payload, waiting)
-    :fetching(fetch) => new_destination(planner, truck, fetch)
-    :parked | :hauling(_) => none
+    :fetching(fetch) if fetch.destination is none => new_destination(planner, truck, fetch)
+    :parked | :fetching(_) | :hauling(_) => none
   }
 }
 

@@ -1,5 +1,5 @@
 // The crusher's projected blend, which counts the loads on their way to it.
-import ./blend { Crusher, Mix, Range }
+import ./blend { Crusher, follows_blend_rule, Mix, Range }
 import ./place { crusher_name }
 import ./truck { Load, Truck }
 
@@ -8,6 +8,8 @@ import ./truck { Load, Truck }
 pub data Outlook { range: Range, loaded: Mix, planned: Mix }
 
 pub fn Outlook.new(crusher: Crusher, trucks: [Truck]) -> Outlook {
+  claim result.describes(crusher, trucks)
+
   var outlook = Outlook {
     range: crusher.range,
     loaded: crusher.bin.mix(),
@@ -33,6 +35,8 @@ pub fn Outlook.without(self, truck: Truck) -> Outlook {
 // A planned load may never be dug, so it can't make up for a real one. But it's likely to be, so
 // it isn't ignored either. The rule has to pass both with and without them.
 pub fn Outlook.accepts(self, load: Load) -> Bool {
+  claim result == @has_room_for(load)
+
   load.material is :ore(_)
     and @range.allows(@loaded, ore_in(load))
     and @range.allows(@planned, ore_in(load))
@@ -52,4 +56,43 @@ pub fn ore_in(load: Load) -> Mix {
     :ore(grade) => Mix.of(load.tonnes, grade)
     :waste => Mix {}
   }
+}
+
+// ## What the claims mean by it
+
+// The load that a truck has on board for the crusher, or with `counts_planned` is to fetch for it.
+pub spec fn on_its_way(truck: Truck, counts_planned: Bool) -> Load? {
+  if truck.status is :hauling(haul) and haul.destination == "crusher" { return haul.load }
+  if counts_planned and truck.status is :fetching(fetch) and fetch.destination == "crusher" {
+    return fetch.load
+  }
+
+  none
+}
+
+spec fn ore_mass(load: Load?) -> Int {
+  if load is some(ore) and ore.material is :ore(_) { ore.tonnes.units } else { 0 }
+}
+
+spec fn ore_iron(load: Load?) -> Int {
+  if load is some(ore) and ore.material is :ore(grade) { ore.tonnes.units * grade.units } else { 0 }
+}
+
+spec fn is_projection(mix: Mix, crusher: Crusher, trucks: [Truck], counts_planned: Bool) -> Bool {
+  mix.mass
+      == crusher.bin.tonnes.units + trucks.sum(truck => ore_mass(on_its_way(truck, counts_planned)))
+    and mix.iron
+      == crusher.bin.iron + trucks.sum(truck => ore_iron(on_its_way(truck, counts_planned)))
+}
+
+pub spec fn Outlook.describes(self, crusher: Crusher, trucks: [Truck]) -> Bool {
+  @range == crusher.range
+    and is_projection(@loaded, crusher, trucks, counts_planned: false)
+    and is_projection(@planned, crusher, trucks, counts_planned: true)
+}
+
+pub spec fn Outlook.has_room_for(self, load: Load) -> Bool {
+  load.material is :ore(_)
+    and follows_blend_rule(@range, @loaded.mass, @loaded.iron, ore_mass(load), ore_iron(load))
+    and follows_blend_rule(@range, @planned.mass, @planned.iron, ore_mass(load), ore_iron(load))
 }

@@ -21,6 +21,8 @@ pub data Delivery { destination: Name, arrives: Moment, turn: Turn, purpose: Pur
 // Ore goes to the crusher if the blend allows, and otherwise to a stockpile. Of several stockpiles
 // or dumps, it picks the one that costs the fleet least time. Returns none if none can take it.
 pub fn Planner.choose_destination(self, load: Load, from: Name, leaves: Moment) -> Delivery? {
+  claim if result is some(delivery) { @may_send(load, delivery.destination) }
+
   var deliveries = List<Delivery>()
   for name, site in @forecast.sites {
     purpose = purpose_of(site.place.kind, load) else continue
@@ -38,6 +40,10 @@ pub fn Planner.choose_destination(self, load: Load, from: Name, leaves: Moment) 
   deliveries.min_by(
     delivery => (Int(delivery.purpose), delivery.turn.leaves + delivery.turn.delay_to_others)
   )
+}
+
+pub spec fn Planner.may_send(self, load: Load, destination: Name) -> Bool {
+  destination != "crusher" or (@outlook is some(outlook) and outlook.has_room_for(load))
 }
 
 fn purpose_of(kind: Kind, load: Load) -> Purpose? {
@@ -58,13 +64,21 @@ pub data Plan { load: Load, arrives: Moment, turn: Turn, delivery: Delivery }
 
 // Returns none if no shovel can be reached whose material has somewhere to go.
 pub fn Planner.choose_shovel(self, payload: Payload, from: Name) -> Plan? {
+  claim if result is some(plan) { @may_send(plan.load, plan.delivery.destination) }
+
   var plans = List<Plan>()
-  for _, site in @forecast.sites { plans.push(@plan_at(site, payload, from) else continue) }
+  for _, site in @forecast.sites {
+    invariant every plan in plans { @may_send(plan.load, plan.delivery.destination) }
+
+    plans.push(@plan_at(site, payload, from) else continue)
+  }
 
   plans.min_by(plan => @rank(plan))
 }
 
 fn Planner.plan_at(self, shovel: Site, payload: Payload, from: Name) -> Plan? {
+  claim if result is some(plan) { @may_send(plan.load, plan.delivery.destination) }
+
   if shovel.place.is_down { return none }
   load = Load { shovel: shovel.name, material: try shovel.place.material(), tonnes: payload }
   arrives = @forecast.now + try @network.drive(from, shovel.name)

@@ -5,7 +5,7 @@ import ./access
 import ./blend { Crusher, Reading }
 import ./forecast { Forecast }
 import ./network { Network, Road }
-import ./outlook { crusher_load, Outlook }
+import ./outlook { crusher_load, on_its_way, Outlook }
 import ./place { crusher_name, Place }
 import ./shift
 import ./truck { Load, Truck }
@@ -46,7 +46,14 @@ pub fn State.road_list(self) -> List<Road> {
 // For a name that has come from the table itself.
 pub fn State.truck(self, name: Name) -> Truck { @trucks.get(name) else panic("that truck exists") }
 
-pub fn State.outlook(self) -> Outlook? { Outlook(try @crusher(), @trucks.all().values()) }
+pub fn State.outlook(self) -> Outlook? {
+  claim if result is some(outlook) {
+    @places.row("crusher")?.kind is some(:crusher(crusher))
+      and outlook.describes(crusher, @trucks.entries().map(((_, truck)) => truck))
+  }
+
+  Outlook(try @crusher(), @trucks.all().values())
+}
 
 pub fn State.forecast(self, network: Network, now: Moment) -> Forecast {
   Forecast(@places.all().to_list(), @trucks.all().values(), network, now)
@@ -54,11 +61,28 @@ pub fn State.forecast(self, network: Network, now: Moment) -> Forecast {
 
 // Every change to a truck goes through here.
 pub fn State.put_truck(edit self, name: Name, truck: Truck, now: Moment) {
+  // Whenever a load is sent to the crusher, or planned for it, the projected blend has room for it.
+  proved require if on_its_way(truck, counts_planned: true) is some(load) {
+    (@trucks.row(name) is some(was) and has_same_load_for_crusher(was, truck))
+      or (@outlook() is some(outlook) and outlook.has_room_for(load) and not @is_counted(name))
+  }
+
   if @trucks.get(name) is some(was) and wait_of(was) is some(wait) and wait_of(truck) != wait {
     record_wait(edit @waits, name, wait, now)
   }
 
   @trucks.put(name, truck)
+}
+
+// A load that the outlook has already would be counted twice.
+spec fn State.is_counted(self, name: Name) -> Bool {
+  @trucks.row(name) is some(truck) and on_its_way(truck, counts_planned: true) is not none
+}
+
+// A plan that becomes a real load isn't the same, and has to pass the rule again.
+spec fn has_same_load_for_crusher(was: Truck, truck: Truck) -> Bool {
+  on_its_way(was, counts_planned: true) == on_its_way(truck, counts_planned: true)
+    and on_its_way(was, counts_planned: false) == on_its_way(truck, counts_planned: false)
 }
 
 pub fn State.remove_truck(edit self, name: Name, now: Moment) {
