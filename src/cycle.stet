@@ -56,6 +56,12 @@ pub fn begin(edit state: State, name: Name, at: Name, now: Moment) {
 
 // The truck has been loaded. Its destination is chosen afresh, now that the real load is known.
 pub fn finish_loading(edit state: State, name: Name, tonnes: Payload, now: Moment) {
+  claim if succeeds { state.carried_since(old state) == tonnes.units }
+  claim if succeeds {
+    state.tonnes_loaded == (old state).tonnes_loaded + tonnes
+      and state.trucks.row(name)?.on_board()?.tonnes == tonnes
+  }
+
   truck = find_truck(state, name)
   :fetching(fetch) = truck.status else fail out_of_step()
   if fetch.step is not :serving(_) { fail out_of_step() }
@@ -67,6 +73,14 @@ pub fn finish_loading(edit state: State, name: Name, tonnes: Payload, now: Momen
 
 // The truck has tipped its whole load. `id` has to be new.
 pub fn finish_tipping(edit state: State, name: Name, id: Str, now: Moment) {
+  claim if succeeds {
+    (old state).trucks.row(name)?.status is some(:hauling(trip))
+      and state.tips.row((now, id)) is some(tip)
+      and tip.truck == name
+      and tip.load == trip.load
+      and tip.destination == trip.destination
+  }
+
   truck = find_truck(state, name)
   :hauling(haul) = truck.status else fail out_of_step()
   if haul.step is not :serving(_) { fail out_of_step() }

@@ -9,18 +9,25 @@ import ./truck { Fetch, Haul, Status, Truck, Waiting }
 import ./units { Name, Payload }
 
 pub fn settle(edit state: State, now: Moment) {
+  claim state.has_moved_no_rock(old state)
+
   network = Network(state.road_list())
   review.check_trips(edit state, network, now)
   review.check_blend(edit state, now)
 
   // One truck's load may make room in the blend for another that has just been passed over.
-  while assign_trucks(edit state, network, now) {}
+  while assign_trucks(edit state, network, now) {
+    invariant state.has_moved_no_rock(old state)
+  }
 }
 
 // Returns whether any truck's assignment changed.
 fn assign_trucks(edit state: State, network: Network, now: Moment) -> Bool {
+  claim state.has_moved_no_rock(old state)
+
   var planner = planner_for(state, network, now), has_assigned = false
   for name in unassigned(state) {
+    invariant state.has_moved_no_rock(old state)
     invariant planner.outlook == state.outlook()
 
     truck = state.truck(name)
@@ -60,6 +67,7 @@ fn priority(truck: Truck) -> (Int, Moment)? {
 
 // Returns none if the truck has to stay as it is.
 fn next_status(planner: Planner, truck: Truck) -> Status? {
+  claim if result is some(status) { Truck { ..truck, status }.on_board() == truck.on_board() }
   claim if result is some(status)
       and on_its_way(Truck { ..truck, status }, counts_planned: true) is some(load) {
     planner.may_send(load, "crusher")

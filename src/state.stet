@@ -85,6 +85,20 @@ spec fn has_same_load_for_crusher(was: Truck, truck: Truck) -> Bool {
     and on_its_way(was, counts_planned: false) == on_its_way(truck, counts_planned: false)
 }
 
+fn tenths_on_board(truck: Truck) -> Int { truck.tonnes_on_board().units }
+
+// How much more is on trucks than there was, in tenths of a tonne.
+pub spec fn State.carried_since(self, was: State) -> Int? {
+  @trucks.sum_change(was.trucks, tenths_on_board)
+}
+
+pub spec fn State.has_moved_no_rock(self, was: State) -> Bool {
+  @carried_since(was) == 0
+    and @tonnes_loaded == was.tonnes_loaded
+    and identical(@tips, was.tips)
+    and identical(@tonnes_tipped, was.tonnes_tipped)
+}
+
 pub fn State.remove_truck(edit self, name: Name, now: Moment) {
   if wait_of(@truck(name)) is some(wait) { record_wait(edit @waits, name, wait, now) }
   @trucks.remove(name)
@@ -107,10 +121,14 @@ pub State is saved_state.Stored {
     // A new table won't compile until it's listed here.
     State { places, roads, trucks, tonnes_loaded, tonnes_tipped, tips, waits: _ } = after
 
-    carried = trucks.total_change(before.trucks, truck => truck.tonnes_on_board().units)
+    carried = trucks.total_change(before.trucks, tenths_on_board)
     tipped = tips.total_change(before.tips, tip => tip.load.tonnes.units)
     loaded = i128(tonnes_loaded.units) - i128(before.tonnes_loaded.units)
-    tx.guard_rule("every tonne loaded is on a truck or has been tipped", loaded == carried + tipped)
+    kept_every_tonne = tx.keeps_rule(
+      "every tonne loaded is on a truck or has been tipped",
+      loaded == carried + tipped,
+    )
+    proved require kept_every_tonne
 
     totals_add_up = tips.totals_match(
       before.tips,
@@ -120,8 +138,12 @@ pub State is saved_state.Stored {
       totals_before: before.tonnes_tipped,
       total: tonnes => tonnes.units,
     )
-    tx.guard_rule("a destination's tonnes are the sum of its loads", totals_add_up)
-    tx.guard_rule("a recorded load never changes", tips.all_old_rows(before.tips, _ => false))
+    kept_totals = tx.keeps_rule("a destination's tonnes are the sum of its loads", totals_add_up)
+    proved require kept_totals
+
+    kept_records =
+      tx.keeps_rule("a recorded load never changes", tips.all_old_rows(before.tips, _ => false))
+    proved require kept_records
 
     no_waste_crushed = trucks.all_changes(before.trucks, (_, _, truck) => {
       not (truck is some(sent) and crusher_load(sent)?.material is some(:waste))
