@@ -27,6 +27,7 @@ fn main() {
   tokens = access.Tokens.from_settings()
   http_config = http.Config {
     max_body: 65_536,
+    cpu: 1s,  // Reassigning the largest fleet takes about 0.1 s, and must never be cut short.
     staff_role: access.controller_role,
     logged_params: ["name", "from", "to"],
   }

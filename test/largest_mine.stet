@@ -1,0 +1,84 @@
+// Runs the built server at its limits of 100 places and 500 trucks, with every shovel joined to
+// every destination. A breakdown then reassigns the whole fleet in one change, and the server is
+// killed.
+import exec
+import json { Json }
+import settings
+import web
+
+const token = "a-token-for-this-test-only"
+const shovels = 50
+const stockpiles = 49
+const trucks = 500
+
+data Truck is Json { name: Text, status: Text, shovel: Text?, destination: Text? }
+data Fleet is Json { trucks: List<Truck> }
+
+// Starts the server, and waits until it says that it's ready.
+fn start() -> exec.Child {
+  program = settings.program("PROGRAM") else panic("PROGRAM isn't set")
+  options = exec.Start {
+    output: :pipe,
+    env: [exec.Variable { name: "CONTROLLER_TOKENS", value: "kim:{token}" }],
+    overrides: exec.any_environment(),
+  }
+
+  :started(server) = exec.start(program, options) else panic("the server didn't start")
+  if Exec.stream(server, :output)?.next() is none { panic("the server didn't start") }
+  server
+}
+
+// This fails unless the reply is a 2xx.
+fn send(api: web.Client, method: Literal, path: Url, body: Str = "\{}") {
+  _ = api.request(path, web.Request { method, body: :bytes("application/json", body.bytes) })
+}
+
+fn enter_mine(api: web.Client) {
+  send(
+    api,
+    "PUT",
+    "/crusher",
+    `{"min_grade":61,"max_grade":63,"bin_tonnes":100000,"tip_seconds":1}`,
+  )
+  for i in 0..stockpiles { send(api, "PUT", "/stockpiles/p{i}", `{"tip_seconds":60}`) }
+  for i in 0..shovels {
+    shovel = json.object().put("material", "ore").put("grade", 61 + i % 3).put("load_seconds", 180)
+    send(api, "PUT", "/shovels/s{i}", shovel.finish())
+    send(api, "PUT", "/roads/s{i}/crusher", json.object().put("seconds", 600 + i).finish())
+    for j in 0..stockpiles {
+      send(api, "PUT", "/roads/s{i}/p{j}", json.object().put("seconds", 300 + i * j).finish())
+    }
+  }
+
+  for i in 0..trucks { send(api, "PUT", "/trucks/t{i}", `{"payload_tonnes":1000}`) }
+}
+
+fn count_bound_for(api: web.Client, destination: Str) -> Int {
+  api.get_json<Fleet>("/trucks").trucks
+    .count(truck => truck.destination?.starts_with(destination) == true)
+}
+
+fn main() {
+  url = settings.url("URL") else panic("URL isn't set")
+  api = web.Client { site: web.site(url), auth: web.bearer_from_secret(copy token, url) }
+  var server = start()
+  enter_mine(api)
+  for i in 0..trucks { send(api, "POST", "/trucks/t{i}/ask", `{"at":"crusher"}`) }
+  if count_bound_for(api, "crusher") != trucks { panic("some good ore isn't for the crusher") }
+
+  for i in 0..shovels { send(api, "POST", "/places/s{i}/breakdown") }
+  if count_bound_for(api, "") != 0 { panic("a truck has work, with every shovel down") }
+
+  // The first shovel to be repaired gets the whole fleet. When it breaks down again, every truck
+  // has to choose among all of the others at once.
+  for i in 0..shovels { send(api, "POST", "/places/s{i}/repair") }
+  send(api, "POST", "/places/crusher/breakdown")
+  send(api, "POST", "/places/s0/breakdown")
+  if count_bound_for(api, "p") != trucks { panic("a truck wasn't reassigned") }
+
+  before = api.get_json<Fleet>("/trucks")
+  _ = exec.stop(server, :kill, 0s)
+  server = start()
+  if api.get_json<Fleet>("/trucks") != before { panic("the assignments were lost") }
+  if exec.stop(server, :term, 10s) is not :exited(0) { panic("the server didn't stop cleanly") }
+}
