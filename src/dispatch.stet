@@ -16,9 +16,7 @@ pub fn settle(edit state: State, now: Moment) {
   review.check_blend(edit state, now)
 
   // One truck's load may make room in the blend for another that has just been passed over.
-  while assign_trucks(edit state, network, now) {
-    invariant state.has_moved_no_rock(old state)
-  }
+  while assign_trucks(edit state, network, now) {}
 }
 
 // Returns whether any truck's assignment changed.

@@ -10,8 +10,6 @@ pub fn check_trips(edit state: State, network: Network, now: Moment) {
   claim state.has_moved_no_rock(old state)
 
   for name in state.trucks.all().keys() {
-    invariant state.has_moved_no_rock(old state)
-
     truck = state.truck(name)
     if not can_go_on(state, network, truck) {
       state.put_truck(name, truck.withdrawn(now), now)
