@@ -25,3 +25,30 @@ The brief leaves these open. Each says what the program does until the owner dec
 3. Every tonne loaded is on a truck or at a recorded destination, and a recorded load never changes.
 4. No truck is left heading for a shovel or a destination that has broken down.
 5. Only controllers change the mine, and a truck speaks only for itself.
+
+## Other rules
+- An empty truck's destination is only a plan. It's chosen again from the real load.
+- Ore that passes the blend rule is still diverted if it wouldn't suit the bin as predicted for its
+  arrival and the ten minutes after. A long queue at the crusher doesn't divert a load.
+- After every change, a load that the crusher would no longer accept is diverted: empty trucks first,
+  and then the furthest. A load on its way to a stockpile isn't called back.
+- A truck that has begun loading or tipping is never sent elsewhere, even by a breakdown. It has to
+  report `loaded`, `tipped` or `abort`. A tip is always of the whole load.
+- A truck with nowhere to go waits, keeping its load, and is assigned by the first change that allows
+  it. An empty truck isn't sent to dig what has nowhere to go.
+- A broken truck keeps its load, which stops counting toward the blend unless it's being tipped. It's
+  reassigned when a controller reports its repair. A silent truck counts until it's reported broken.
+- A load has the grade of its shovel when loading ends. It's waste if the shovel was in waste at any
+  time during the loading.
+- Stockpiles take only ore, and dumps only waste. Each place serves one truck at a time.
+- A drive takes the quickest way over the entered roads, through other places if need be. A diverted
+  truck's drive is timed from the last place that it reported.
+- A load counts in the shift that tips it. A wait is split at the handover. Waiting is time in a queue
+  or without an assignment, and not time parked or broken down.
+- Entering the crusher again keeps its bin's grade, unless `bin_grade` is sent. Entering a broken
+  place again doesn't repair it.
+- A truck can't be removed with a load or while loading, nor a place that a working or broken truck
+  last reported from. Records of what was tipped are kept for good.
+- A mine has at most 100 places and 500 trucks. A name is 1 to 40 letters, digits or hyphens, and case
+  matters. A load is at most 1,000 t, the bin is 100 t to 100,000 t, and a time is 1 s to a day.
+- Changing a token takes a restart.

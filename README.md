@@ -1,3 +1,104 @@
 # Next Load for the Truck
 
-An HTTP service that dispatches a mine's trucks. SPEC.md has the brief, and NOTES.md the rules.
+An HTTP service that dispatches an iron mine's trucks. It answers each empty truck with a shovel and
+a destination, keeping queues short while the crusher gets the blend that it needs. It reassigns
+trucks after breakdowns, accounts for every tonne, and reports on each shift.
+
+SPEC.md is the brief. NOTES.md has the questions that it leaves open, and the finer rules.
+
+## Running it
+
+Build it with `stet build`, which writes tmp/main. Controllers and trucks sign in with bearer
+tokens, listed as `name:token,name:token`. A truck's token goes under the truck's name.
+
+    KIM=$(openssl rand -hex 16) T1=$(openssl rand -hex 16)
+    CONTROLLER_TOKENS=kim:$KIM TRUCK_TOKENS=t1:$T1 tmp/main &
+
+It listens on `HOST` and `PORT` (127.0.0.1:8080), and keeps its data in `DATA` (data/). Once it's
+ready, enter a small mine, take a truck once around, and read the report:
+
+    enter() { curl -X PUT -H "Authorization: Bearer $KIM" 127.0.0.1:8080/$1 --json "$2"; }
+    enter crusher '{"min_grade": 61, "max_grade": 63, "bin_tonnes": 4000, "tip_seconds": 60}'
+    enter stockpiles/rom '{"tip_seconds": 45}'
+    enter shovels/north '{"material": "ore", "grade": 64.5, "load_seconds": 200}'
+    enter roads/north/crusher '{"seconds": 600, "return_seconds": 400}'
+    enter roads/north/rom '{"seconds": 540}'
+    enter trucks/t1 '{"payload_tonnes": 230}'
+
+    t1() { curl -H "Authorization: Bearer $T1" 127.0.0.1:8080/trucks/t1/$1 --json "$2"; echo; }
+    t1 ask '{"at": "crusher"}'      # ..."shovel":"north","destination":"crusher"...
+    t1 arrive '{"at": "north"}'
+    t1 begin '{"at": "north"}'
+    t1 loaded '{"tonnes": 228.4}'   # This settles the destination.
+    t1 arrive '{"at": "crusher"}'
+    t1 begin '{"at": "crusher"}'
+    t1 tipped '{}'
+
+    curl -H "Authorization: Bearer $KIM" 127.0.0.1:8080/shifts/current
+
+## Routes
+
+Grades are percent iron, to two places, and tonnes have one place. An error is
+`{"error": code, "message": text}`. Send an `idempotency-key` header with a write to retry it safely.
+
+A truck may call these for itself, and a controller for any truck. Each answers with the truck's
+`status`, `shovel`, `destination`, `due` time and `load`, as far as it has them.
+
+| Route | Body | Meaning |
+|-|-|-|
+| `GET /trucks/:name` | | Read the assignment. Poll this while driving or `waiting`, since it can change |
+| `POST /trucks/:name/ask` | `at` | Ask for an assignment from this place |
+| `POST /trucks/:name/arrive` | `at` | It has joined the queue |
+| `POST /trucks/:name/begin` | `at` | Ask to begin loading or tipping. **Don't begin without a 200** |
+| `POST /trucks/:name/loaded` | `tonnes` | It has been loaded |
+| `POST /trucks/:name/tipped` | | It has tipped, and is `parked` until it asks again |
+| `POST /trucks/:name/abort` | | It gave up loading or tipping before any rock moved |
+| `POST /trucks/:name/breakdown` | | It has broken down |
+
+A report that isn't the truck's next step gets 409 `out_of_step`, as when it has been diverted. It
+should then read its assignment, or `ask` from where it stands.
+
+The rest are for controllers. A field with `?` is optional.
+
+| Route | Body or reply |
+|-|-|
+| `PUT /shovels/:name` | `material` (`ore` or `waste`), `grade` (for ore), `load_seconds` |
+| `PUT /crusher` | `min_grade`, `max_grade`, `bin_tonnes`, `bin_grade?`, `tip_seconds` |
+| `PUT /stockpiles/:name`, `PUT /dumps/:name` | `tip_seconds` |
+| `PUT /roads/:from/:to` | `seconds`, `return_seconds?` (the same, if it's left out) |
+| `PUT /trucks/:name` | `payload_tonnes` |
+| `POST /places/:name/breakdown`, `POST /places/:name/repair`, `POST /trucks/:name/repair` | The crusher's name is `crusher` |
+| `DELETE /places/:name`, `DELETE /roads/:from/:to`, `DELETE /trucks/:name` | |
+| `GET /places`, `GET /roads`, `GET /trucks` | The mine, with its predicted queues and blend |
+| `GET /shifts/current`, `GET /shifts/:date/:half` | Tonnage, waiting time and blend. `:half` is `day` or `night` |
+| `GET /shifts/:date/:half/tips?limit=&from=` | Each load that was tipped. Pass a page's `next` as `from` |
+| `GET /tonnes` | All that was ever loaded, and where it is now |
+
+## How it chooses
+
+Ore goes to the crusher if the blend allows, and otherwise to the quickest stockpile. Waste goes to
+the quickest dump. Among the shovels, it takes the trip that adds the least waiting for the whole
+fleet, with anything up to a minute counted alike. Then it prefers feeding the crusher to clearing
+waste, and that to stockpiling. Then it prefers a blend in the middle half of the range, and last the
+quickest trip.
+
+## What's proved, and what isn't
+
+**Proved,** for every route, taking the store library on trust:
+- Only ore is ever sent to the crusher, or planned for it.
+- When a load is sent or planned there, the bin and the loads on their way stay in range with it, or
+  move toward the range. It never takes that projection out of range, or further off to one side.
+- The tonnes that trucks report loading equal those on trucks plus those recorded as tipped. Each
+  destination's total is the sum of its loads, and a recorded load never changes.
+
+**Checked on every change,** which is refused if it breaks one of these:
+- No truck is heading for a place that has broken down.
+- Only a controller changes the places, roads or fleet, and a truck changes only its own load.
+
+**Only tested:**
+- That a load has its shovel's material and grade, and how the bin's grade follows the loads tipped.
+- That a truck gets work when there is some, and that loads are diverted when the blend would drift.
+- The queue predictions, the quality of the choices, and the replies and reports. In simulated shifts
+  with a range one point wide, the crusher's average was in range, and the bin strayed outside it
+  after at most 1 load in 100, by at most 0.1 of a point.
+- Who may call each route, and that crashes and retries lose or repeat nothing.

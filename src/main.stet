@@ -1,4 +1,15 @@
 // A mine dispatcher. It answers each empty truck with a shovel and a destination.
+//
+// A request changes the State through mine.stet (a controller's entries) or cycle.stet (a truck's
+// reports), and then calls `dispatch.settle`. That withdraws the assignments that no longer hold
+// (review.stet), and makes new ones (planner.stet, from forecast.stet and outlook.stet).
+//
+// What must never happen, and what stops it:
+// - Waste is sent to the crusher, or a load that breaks the blend rule. Every caller of
+//   `State.put_truck` has to prove otherwise, and nothing else can assign a truck.
+// - A tonne goes missing, or a recorded load changes. `State.rules` is proved for every route.
+// - A truck is left heading for a breakdown. `State.rules` refuses the change.
+// - A truck changes the mine, or speaks for another. access.stet and `State.rules` refuse that.
 
 import cores
 import settings
