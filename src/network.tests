@@ -17,9 +17,12 @@ type Stop = a | b | c | d | e
 fn slow_drive(roads: [Road], from: Str, to: Str, legs: Int) -> Int? {
   if from == to { return 0 }
   if legs == 0 { return none }
-  roads
-    .filter(road => road.from == from)
-    .filter_map(road => slow_drive(roads, road.to, to, legs - 1).map(rest => road.seconds + rest))
+  Stop.all
+    .filter_map(next => {
+      direct = roads.filter(road => road.from == from and road.to == next.name)
+      first_leg = try direct.map(road => Int(road.seconds)).min()
+      first_leg + try slow_drive(roads, next.name, to, legs - 1)
+    })
     .min()
 }
 
