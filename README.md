@@ -4,7 +4,7 @@ An HTTP service that dispatches an iron mine's trucks. It answers each empty tru
 a destination, keeping queues short while the crusher gets the blend that it needs. It reassigns
 trucks after breakdowns, accounts for every tonne, and reports on each shift.
 
-SPEC.md is the brief. NOTES.md has the questions that it leaves open, and the finer rules.
+SPEC.md is the brief. NOTES.md has the finer rules.
 
 ## Running it
 
