@@ -468,6 +468,92 @@ test "controllers see the queues and the projected blend" {
   })
 }
 
+// ## One truck at a time
+
+// t1 and t2 are queued at north, which is the only shovel, and t3 is parked.
+fn with_queue(scene: fn()) {
+  with_server(() => {
+    enter("/crusher", `{"min_grade":61,"max_grade":63,"bin_tonnes":4000,"tip_seconds":60}`)
+    enter("/stockpiles/rom", `{"tip_seconds":45}`)
+    enter("/shovels/north", `{"material":"ore","grade":62,"load_seconds":200}`)
+    enter("/roads/north/crusher", `{"seconds":600}`)
+    enter("/roads/north/rom", `{"seconds":540}`)
+    for name in ["t1", "t2", "t3"] { enter("/trucks/{name}", `{"payload_tonnes":230}`) }
+    for name in ["t1", "t2"] {
+      expect ask(name).status() == 200 and report_at(name, "arrive", "north").status() == 200
+    }
+
+    scene()
+  })
+}
+
+fn outcome_of(reply: Reply) -> Text {
+  "{reply.status()} {reply.text_at(if reply.status() == 200 { "status" } else { "error" })}"
+}
+
+fn begin(truck: Str, place: Str) -> Text { outcome_of(report_at(truck, "begin", place)) }
+
+fn load_both_and_queue_at(destination: Str) {
+  for truck in ["t1", "t2"] {
+    expect begin(truck, "north") == "200 loading" and loaded(truck, "230").status() == 200
+    expect report_at(truck, "arrive", destination).status() == 200
+  }
+}
+
+test "a truck waits until the one before it is loaded, and the report counts all of its wait" {
+  with_queue(() => {
+    expect begin("t1", "north") == "200 loading"
+    move_clock(5s)
+    expect begin("t2", "north") == "409 place_busy"
+    expect show("t2").text_at("status") == "queued_to_load"
+    expect begin("t3", "north") == "409 out_of_step" and begin("t1", "north") == "409 out_of_step"
+
+    move_clock(195s)
+    expect loaded("t1", "230").status() == 200
+    expect begin("t2", "north") == "200 loading"
+    expect controller().get("/shifts/current").int_at("waiting_seconds.at_shovels") == 200
+  })
+}
+
+test "the first truck to begin holds the place, through a restart, until it aborts" {
+  with_queue(() => {
+    expect begin("t2", "north") == "200 loading"
+    expect begin("t1", "north") == "409 place_busy"
+    kill()
+    start([])
+    expect begin("t1", "north") == "409 place_busy"
+    expect client("t2").post("/trucks/t2/abort", "").status() == 200
+    expect begin("t1", "north") == "200 loading"
+  })
+}
+
+test "when two trucks ask to begin at once, only one is let in" {
+  with_queue(() => {
+    outcomes = simulate(only: [], () => tasks.map(["t1", "t2"], truck => begin(truck, "north")))
+    expect outcomes.sorted() == ["200 loading", "409 place_busy"]
+  })
+}
+
+test "each kind of destination takes one truck at a time, even from a controller" {
+  with_queue(() => {
+    destination = each("crusher", "rom", "east")
+    if destination == "rom" { command("/places/crusher/breakdown") }
+    if destination == "east" {
+      enter("/dumps/east", `{"tip_seconds":60}`)
+      enter("/roads/north/east", `{"seconds":600}`)
+      enter("/shovels/north", waste_shovel)
+    }
+
+    load_both_and_queue_at(destination)
+    expect begin("t1", destination) == "200 tipping"
+    expect begin("t2", destination) == "409 place_busy"
+    body = json.object().put("at", destination).finish()
+    expect outcome_of(controller().post("/trucks/t2/begin", body)) == "409 place_busy"
+    expect tipped("t1").status() == 200
+    expect begin("t2", destination) == "200 tipping"
+  })
+}
+
 // ## Failures and misuse
 
 fn send_once(truck: Str, event: Str, body: Str) -> Reply {
