@@ -3,7 +3,7 @@
 import error
 import ./blend { Crusher, Reading }
 import ./state { State, Tip }
-import ./truck { Load, Truck, Waiting }
+import ./truck { is_queued_at, Load, Truck, Waiting }
 import ./units { Name, Payload }
 
 fn find_truck(state: State, name: Name) -> Truck { error.found(state.trucks.get(name)) }
@@ -46,6 +46,12 @@ pub fn arrive(edit state: State, name: Name, at: Name, now: Moment) {
 // The truck asks to begin loading or tipping. It has to name the place, so that one that has been
 // diverted and doesn't know it yet is stopped here. Once it has begun, it's never diverted.
 pub fn begin(edit state: State, name: Name, at: Name, now: Moment) {
+  claim succeeds
+    == ((old state).trucks.row(name) is some(was)
+      and is_queued_at(was, at)
+      and (old state).is_free(at))
+  claim if succeeds { state.is_serving(at, name) } else { identical(state, old state) }
+
   truck = find_truck(state, name)
   if not (truck.stop() is some(stop) and stop.place == at and stop.step is :queued(_)) {
     fail out_of_step()

@@ -25,6 +25,7 @@ type Audit {
   bin_grade: F64 = 62.0,
   digging: Map<Name, F64?> = Map(),   // by shovel
   has_waste: Set<Name> = Set(),       // trucks whose shovel was in waste as it loaded them
+  holding: Map<Name, Name> = Map(),   // by truck, the place where it has begun and not yet ended
   cargo: Map<Name, Cargo> = Map(),    // by truck
   tipped: Map<Name, Tonnes> = Map(),  // by destination
 }
@@ -74,17 +75,33 @@ fn Audit.advance(edit self, name: Name) {
   stop = truck.stop() else return cycle.ask(edit @state, name, @pick(destination_names), @now)
   match stop.step {
     :driving(_, _) => cycle.arrive(edit @state, name, stop.place, @now)
-    :queued(_) => {
-      cycle.begin(edit @state, name, stop.place, @now)
-      _ = @has_waste.swap_remove(name)
-    }
+    :queued(_) => @begin(name, stop.place)
     :serving(_) => if @cargo.has(name) { @tip(name, stop.place) } else { @load(name, stop.place) }
   }
+}
+
+// A queued truck is let in if nobody holds the place, and only then.
+fn Audit.begin(edit self, name: Name, place: Name) {
+  is_held = @holding.values().has(place)
+  cycle.begin(edit @state, name, place, @now) catch e {
+    expect is_held and e.client_code() == "place_busy"
+    return
+  }
+
+  expect not is_held
+  @holding.put(name, place)
+  _ = @has_waste.swap_remove(name)
+}
+
+fn Audit.abort(edit self, name: Name) {
+  cycle.abort(edit @state, name, @now)
+  _ = @holding.swap_remove(name)
 }
 
 fn Audit.load(edit self, name: Name, shovel: Name) {
   tonnes = Payload(Tonnes.units(500 + @rng.below(3_000)))
   cycle.finish_loading(edit @state, name, tonnes, @now)
+  _ = @holding.swap_remove(name)
   @cargo.put(name, Cargo {
     tonnes: F64(tonnes),
     grade: if @has_waste.has(name) { none } else { @digging[shovel] },
@@ -93,6 +110,7 @@ fn Audit.load(edit self, name: Name, shovel: Name) {
 
 fn Audit.tip(edit self, name: Name, destination: Name) {
   cycle.finish_tipping(edit @state, name, name, @now)
+  _ = @holding.swap_remove(name)
   cargo = @cargo.swap_remove(name) else panic("it's loaded")
   @tipped.get_or_insert(destination, 0) += Tonnes.from_float(cargo.tonnes, :half_even)
     else panic("it fits")
@@ -108,7 +126,7 @@ fn Audit.do_something(edit self) {
     3..=5 => mine.set_place_down(edit @state, place, is_down: false)
     6 => cycle.break_down(edit @state, truck, @now)
     7..=9 => cycle.repair(edit @state, truck, @now)
-    10 => cycle.abort(edit @state, truck, @now)
+    10 => @abort(truck)
     11 => cycle.ask(edit @state, truck, place, @now)
     else => @advance(truck)
   }
@@ -140,6 +158,9 @@ fn Audit.check_truck(self, name: Name) {
     tonnes: F64(load.tonnes),
     grade: load.material.grade().map(grade => F64(grade)),
   }) == @cargo.get(name)
+
+  served_at = if truck.is_being_served() { truck.stop()?.place } else { none }
+  expect served_at == @holding.get(name)
 
   if truck.destination() is some(destination) {
     is_waste = match truck.status {

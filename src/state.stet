@@ -8,7 +8,7 @@ import ./network { Network, Road }
 import ./outlook { crusher_load, on_its_way, Outlook }
 import ./place { crusher_name, Place }
 import ./shift
-import ./truck { Load, Truck }
+import ./truck { is_served_at, Load, Truck }
 import ./units { Name, Seconds, Tonnes }
 import ./waiting { Wait, wait_of, WaitTotals }
 
@@ -67,6 +67,12 @@ pub fn State.put_truck(edit self, name: Name, truck: Truck, now: Moment) {
       or (@outlook() is some(outlook) and outlook.has_room_for(load) and not @is_counted(name))
   }
 
+  // A truck takes a place only if it's free. This is about the change and not about the rows, since
+  // older data may have two trucks at one place, and both may finish.
+  proved require every place: Name {
+    if is_served_at(truck, place) { @is_serving(place, name) or @is_free(place) }
+  }
+
   if @trucks.get(name) is some(was) and wait_of(was) is some(wait) and wait_of(truck) != wait {
     record_wait(edit @waits, name, wait, now)
   }
@@ -83,6 +89,14 @@ spec fn State.is_counted(self, name: Name) -> Bool {
 spec fn has_same_load_for_crusher(was: Truck, truck: Truck) -> Bool {
   on_its_way(was, counts_planned: true) == on_its_way(truck, counts_planned: true)
     and on_its_way(was, counts_planned: false) == on_its_way(truck, counts_planned: false)
+}
+
+pub spec fn State.is_serving(self, place: Name, name: Name) -> Bool {
+  @trucks.row(name) is some(truck) and is_served_at(truck, place)
+}
+
+pub spec fn State.is_free(self, place: Name) -> Bool {
+  every name: Name { not @is_serving(place, name) }
 }
 
 fn tenths_on_board(truck: Truck) -> Int { truck.tonnes_on_board().units }

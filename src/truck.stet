@@ -81,3 +81,22 @@ pub fn Truck.withdrawn(self, now: Moment) -> Truck {
   at = @last_place() else return self
   Truck { ..self, status: :waiting(Waiting { at, load: @on_board(), since: now }) }
 }
+
+// ## What the claims mean by it
+
+pub spec fn is_queued_at(truck: Truck, place: Name) -> Bool {
+  step_at(truck, place) is some(:queued(_))
+}
+
+// The truck is loading or tipping there, whether or not it has broken down since it began.
+pub spec fn is_served_at(truck: Truck, place: Name) -> Bool {
+  step_at(truck, place) is some(:serving(_))
+}
+
+spec fn step_at(truck: Truck, place: Name) -> Step? {
+  match truck.status {
+    :fetching(fetch) if fetch.load.shovel == place => fetch.step
+    :hauling(haul) if haul.destination == place => haul.step
+    else => none
+  }
+}
