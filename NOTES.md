@@ -10,6 +10,8 @@ None.
 3. Every tonne loaded is on a truck or at a recorded destination, and a recorded load never changes.
 4. No truck is left heading for a shovel or a destination that has broken down.
 5. Only controllers change the mine, and a truck speaks only for itself.
+6. No truck is told to begin at a place where another is loading or tipping.
+7. A truck that's queued at a free, working place is let in.
 
 ## Other rules
 - The blend is measured over the crusher's bin, which is well mixed, and whose size the controller
@@ -37,7 +39,11 @@ None.
   reassigned when a controller reports its repair. A silent truck counts until it's reported broken.
 - A load has the grade of its shovel when loading ends. It's waste if the shovel was in waste at any
   time during the loading.
-- Stockpiles take only ore, and dumps only waste. Each place serves one truck at a time.
+- Stockpiles take only ore, and dumps only waste.
+- Each place serves one truck at a time. A truck holds it from an accepted `begin` until `loaded`,
+  `tipped` or `abort`. Once it's free, any truck queued there may begin, whichever came first.
+- Older data may have two trucks being served at one place. Both may finish, and no third begins
+  until they have.
 - A drive takes the quickest way over the entered roads, through other places if need be. A diverted
   truck's drive is timed from the last place that it reported.
 - A load counts in the shift that tips it. A wait is split at the handover. Waiting is time in a queue

@@ -58,6 +58,9 @@ A truck may call these for itself, and a controller for any truck. Each answers 
 A report that isn't the truck's next step gets 409 `out_of_step`, as when it has been diverted. It
 should then read its assignment, or `ask` from where it stands.
 
+While another truck is loading or tipping at the place, `begin` gets 409 `place_busy`. The truck
+stays queued, its wait runs on, and it should try again.
+
 The rest are for controllers. A field with `?` is optional.
 
 | Route | Body or reply |
@@ -90,6 +93,8 @@ quickest trip.
   move toward the range. It never takes that projection out of range, or further off to one side.
 - The tonnes that trucks report loading equal those on trucks plus those recorded as tipped. Each
   destination's total is the sum of its loads, and a recorded load never changes.
+- A truck starts loading or tipping only at a place where no other is recorded as doing so, and a
+  truck that's queued at such a place is let in.
 
 **Checked on every change,** which is refused if it breaks one of these:
 - No truck is heading for a place that has broken down.
@@ -97,6 +102,7 @@ quickest trip.
 
 **Only tested:**
 - That a load has its shovel's material and grade, and how the bin's grade follows the loads tipped.
+- That a truck holds its place until `loaded`, `tipped` or `abort` is reported for it.
 - That a truck gets work when there is some, and that loads are diverted when the blend would drift.
 - The queue predictions, the quality of the choices, and the replies and reports. In simulated shifts
   with a range one point wide, the crusher's average was in range, and the bin strayed outside it

@@ -57,6 +57,10 @@ pub fn begin(edit state: State, name: Name, at: Name, now: Moment) {
     fail out_of_step()
   }
 
+  if state.is_held(at) {
+    fail error.conflict("Another truck is loading or tipping there.", code: "place_busy")
+  }
+
   state.put_truck(name, truck.with_step(:serving(now)), now)
 }
 

@@ -39,6 +39,12 @@ pub fn State.crusher(self) -> Crusher? { @places.get(crusher_name)?.crusher() }
 
 pub fn State.is_open(self, place: Name) -> Bool { @places.get(place)?.is_down == false }
 
+pub fn State.is_held(self, place: Name) -> Bool {
+  claim result == not @is_free(place)
+
+  @trucks.all().values().any(truck => truck.held_place() == place)
+}
+
 pub fn State.road_list(self) -> List<Road> {
   @roads.all().to_list().map((((from, to), seconds)) => Road { from, to, seconds })
 }

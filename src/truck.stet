@@ -59,6 +59,11 @@ pub fn Truck.stop(self) -> Stop? {
 
 pub fn Truck.is_being_served(self) -> Bool { @stop()?.step is some(:serving(_)) }
 
+// A truck holds its place from `begin` until `loaded`, `tipped` or `abort`, even if it breaks down.
+pub fn Truck.held_place(self) -> Name? {
+  if @is_being_served() { @stop()?.place } else { none }
+}
+
 pub fn Truck.with_step(self, step: Step) -> Truck {
   status: Status = match @status {
     :fetching(fetch) => :fetching(Fetch { ..fetch, step })
