@@ -554,6 +554,61 @@ test "each kind of destination takes one truck at a time, even from a controller
   })
 }
 
+fn break_down(truck: Str) -> Reply { client(truck).post("/trucks/{truck}/breakdown", "") }
+
+fn task_of(reply: Reply) -> Text { "{reply.text_at("status")}: {trip_in(reply)}" }
+
+test "trucks go to another shovel for as long as a broken truck holds theirs" {
+  with_queue(() => {
+    expect begin("t1", "north") == "200 loading"
+    enter("/shovels/south", `{"material":"ore","grade":62,"load_seconds":200}`)
+    enter("/roads/south/crusher", `{"seconds":900}`)
+    expect break_down("t1").text_at("status") == "loading"
+    expect task_of(show("t2")) == "to_shovel: south to crusher"
+    expect ask("t3").text_at("shovel") == "south"
+    expect place("north", "is_down") == "false"
+
+    command("/trucks/t1/abort")
+    expect report_at("t3", "ask", "rom").text_at("shovel") == "north"
+  })
+}
+
+test "trucks wait if a broken truck holds the only shovel, and queue again once it's repaired" {
+  with_queue(() => {
+    expect begin("t1", "north") == "200 loading" and break_down("t1").status() == 200
+    expect show("t2").text_at("status") == "waiting"
+
+    expect controller().post("/trucks/t1/repair", "").text_at("status") == "loading"
+    expect task_of(show("t2")) == "to_shovel: north to crusher"
+    expect report_at("t2", "arrive", "north").status() == 200
+    expect begin("t2", "north") == "409 place_busy"
+  })
+}
+
+test "loads go to a stockpile for as long as a broken truck holds the crusher" {
+  with_queue(() => {
+    load_both_and_queue_at("crusher")
+    expect trip_in(ask("t3")) == "north to crusher"
+    expect begin("t1", "crusher") == "200 tipping" and break_down("t1").status() == 200
+    expect show("t2").text_at("status") == "to_destination"
+      and show("t2").text_at("destination") == "rom"
+    expect trip_in(show("t3")) == "north to rom"
+
+    command("/trucks/t1/tipped")
+    expect controller().get("/tonnes").body
+      == `{"loaded":460.0,"on_trucks":230.0,"tipped":{"crusher":230.0}}`
+    pull_in("t3", "north")
+    expect loaded("t3", "230").text_at("destination") == "crusher"
+  })
+}
+
+test "a truck that breaks down in the queue holds nothing" {
+  with_queue(() => {
+    expect break_down("t1").status() == 200
+    expect begin("t2", "north") == "200 loading"
+  })
+}
+
 // ## Failures and misuse
 
 fn send_once(truck: Str, event: Str, body: Str) -> Reply {
