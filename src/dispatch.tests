@@ -173,7 +173,7 @@ fn Audit.check_truck(self, name: Name) {
   }
 
   if truck.stop() is some(stop) and stop.step is not :serving(_) {
-    expect not truck.is_down and @state.is_open(stop.place)
+    expect not truck.is_down and @is_open(stop.place)
   }
 
   // No truck stands idle while there's plainly somewhere for it to go.
@@ -181,15 +181,30 @@ fn Audit.check_truck(self, name: Name) {
     if @cargo.get(name) is some(cargo) {
       expect not @has_outlet(cargo.grade)
     } else {
-      expect not shovel_names.any(
-        shovel => @state.is_open(shovel) and @has_outlet(@digging[shovel])
-      )
+      expect not shovel_names.any(shovel => @is_open(shovel) and @has_outlet(@digging[shovel]))
     }
   }
 }
 
 fn Audit.has_outlet(self, grade: F64?) -> Bool {
-  @state.is_open(if grade is none { "east" } else { "rom" })
+  @is_open(if grade is none { "east" } else { "rom" })
+}
+
+fn Audit.blocked(self) -> List<Name> {
+  @holding.filter_map((name, place) => if @state.truck(name).is_down { copy place } else { none })
+}
+
+fn Audit.is_open(self, place: Name) -> Bool {
+  @state.places.get(place)?.is_down == false and not @blocked().has(place)
+}
+
+// Trucks go just where they would if each place that a broken truck holds had broken down itself.
+fn Audit.check_blocked_places(self, unsettled: State) {
+  var twin = copy unsettled
+  for place in @blocked() { mine.set_place_down(edit twin, place, is_down: true) }
+  settle(edit twin, @now)
+  expect @state.trucks.all().to_list() == twin.trucks.all().to_list()
+  expect @state.places.all().to_list() == unsettled.places.all().to_list()
 }
 
 fn Audit.step(edit self) {
@@ -206,6 +221,7 @@ fn Audit.step(edit self) {
   unsettled = copy @state
   settle(edit @state, @now)
   @check_blend(unsettled)
+  @check_blocked_places(unsettled)
   for name in truck_names { @check_truck(name) }
   expect @state.tonnes_tipped.all().to_map() == @tipped
 }

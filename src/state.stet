@@ -8,7 +8,7 @@ import ./network { Network, Road }
 import ./outlook { crusher_load, on_its_way, Outlook }
 import ./place { crusher_name, Place }
 import ./shift
-import ./truck { is_served_at, Load, Truck }
+import ./truck { blocked_places, is_served_at, Load, Truck }
 import ./units { Name, Seconds, Tonnes }
 import ./waiting { Wait, wait_of, WaitTotals }
 
@@ -171,10 +171,18 @@ pub State is saved_state.Stored {
 
     tx.guard_rule("waste is never sent to the crusher", no_waste_crushed)
 
-    // A change to a place can break this too, so it looks at every truck.
+    // A change to a place or to another truck can break these too, so they look at every truck.
+    fleet = trucks.all().values()
+    ahead = fleet.flat_map(truck => places_ahead(truck))
     tx.guard_rule(
       "no truck is left heading for a breakdown",
-      trucks.all().values().all(truck => avoids_breakdowns(truck, after)),
+      ahead.all(name => after.is_open(name)),
+    )
+
+    blocked = blocked_places(fleet)
+    tx.guard_rule(
+      "no truck is left heading for a place that a broken truck holds",
+      not ahead.any(name => blocked.has(name)),
     )
 
     is_controller = tx.role >= access.controller_role
@@ -199,8 +207,9 @@ fn differs_only_in_bin(was: Place?, place: Place?) -> Bool {
   place?.crusher() is some(crusher) and was?.with_bin(crusher.bin) == place
 }
 
-// A truck may finish loading or tipping at a place that broke down after it began.
-fn avoids_breakdowns(truck: Truck, state: State) -> Bool {
+// Where a truck is queued, driving to or planned for. That leaves out a place where it has begun,
+// since it may finish there whatever breaks down.
+fn places_ahead(truck: Truck) -> List<Name> {
   ahead: List<Name?> = match truck.status {
     :fetching(fetch) if fetch.step is :serving(_) => [fetch.destination]
     :fetching(fetch) => [fetch.load.shovel, fetch.destination]
@@ -208,5 +217,5 @@ fn avoids_breakdowns(truck: Truck, state: State) -> Bool {
     else => []
   }
 
-  ahead.all(name => name is not some(place) or state.is_open(place))
+  ahead.filter_map(name => copy name)
 }

@@ -1,6 +1,6 @@
 // These break each rule in `State.rules` on purpose. The routes never do, so nothing else would
 // notice if a rule were weakened or removed.
-import ./truck { Haul }
+import ./truck { Fetch, Haul, Step }
 import ./units { Material }
 
 fn load_of(material: Material) -> Load { Load { shovel: "pit", material, tonnes: 200 } }
@@ -83,6 +83,23 @@ test "no truck is left heading for a breakdown" {
   broken = Place { kind: :dump, service_seconds: 60, is_down: true }
   expect broken_by("t1", state => state.places.put("east", broken))
     == "no truck is left heading for a breakdown"
+}
+
+fn fetching(step: Step) -> Truck {
+  Truck {
+    payload: 200,
+    status: :fetching(Fetch { load: load_of(:waste), destination: none, step }),
+  }
+}
+
+test "no truck is left heading for a place that a broken truck holds" {
+  now = Moment.epoch()
+  step = each(Step.queued(now), Step.driving("east", now))
+  expect broken_by("t1", state => {
+    state.places.put("pit", Place { kind: :shovel(:waste), service_seconds: 180 })
+    state.trucks.put("t2", Truck { ..fetching(:serving(now)), is_down: true })
+    state.trucks.put("t3", fetching(step))
+  }) == "no truck is left heading for a place that a broken truck holds"
 }
 
 test "a wait is recorded when it ends, and only then" {

@@ -64,6 +64,11 @@ pub fn Truck.held_place(self) -> Name? {
   if @is_being_served() { @stop()?.place } else { none }
 }
 
+// The places that broken trucks hold.
+pub fn blocked_places(trucks: [Truck]) -> Set<Name> {
+  Set.of(trucks.filter_map(truck => if truck.is_down { truck.held_place() } else { none }))
+}
+
 pub fn Truck.with_step(self, step: Step) -> Truck {
   status: Status = match @status {
     :fetching(fetch) => :fetching(Fetch { ..fetch, step })
