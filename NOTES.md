@@ -12,6 +12,7 @@ None.
 5. Only controllers change the mine, and a truck speaks only for itself.
 6. No truck is told to begin at a place where another is loading or tipping.
 7. A truck that's queued at a free, working place is let in.
+8. No truck is left heading for, or queued at, a place that a broken truck holds.
 
 ## Other rules
 - The blend is measured over the crusher's bin, which is well mixed, and whose size the controller
@@ -37,6 +38,11 @@ None.
   it. An empty truck isn't sent to dig what has nowhere to go.
 - A broken truck keeps its load, which stops counting toward the blend unless it's being tipped. It's
   reassigned when a controller reports its repair. A silent truck counts until it's reported broken.
+- A truck that breaks down while loading or tipping still holds its place. Until it's repaired or its
+  hold ends, other trucks are dispatched exactly as if the place had broken down, though the place's
+  `is_down` doesn't change. One that breaks down while driving or queued holds nothing.
+- Older data may have trucks heading for a place that a broken truck holds. They're reassigned at the
+  next change.
 - A load has the grade of its shovel when loading ends. It's waste if the shovel was in waste at any
   time during the loading.
 - Stockpiles take only ore, and dumps only waste.

@@ -53,7 +53,7 @@ A truck may call these for itself, and a controller for any truck. Each answers 
 | `POST /trucks/:name/loaded` | `tonnes` | It has been loaded |
 | `POST /trucks/:name/tipped` | | It has tipped, and is `parked` until it asks again |
 | `POST /trucks/:name/abort` | | It gave up loading or tipping before any rock moved |
-| `POST /trucks/:name/breakdown` | | It has broken down |
+| `POST /trucks/:name/breakdown` | | It has broken down. If it's loading or tipping, others are kept away from the place |
 
 A report that isn't the truck's next step gets 409 `out_of_step`, as when it has been diverted. It
 should then read its assignment, or `ask` from where it stands.
@@ -97,12 +97,13 @@ quickest trip.
   truck that's queued at such a place is let in.
 
 **Checked on every change,** which is refused if it breaks one of these:
-- No truck is heading for a place that has broken down.
+- No truck is heading for a place that has broken down, or that a broken truck holds.
 - Only a controller changes the places, roads or fleet, and a truck changes only its own load.
 
 **Only tested:**
 - That a load has its shovel's material and grade, and how the bin's grade follows the loads tipped.
 - That a truck holds its place until `loaded`, `tipped` or `abort` is reported for it.
+- That trucks are dispatched around a place that a broken truck holds just as if it had broken down.
 - That a truck gets work when there is some, and that loads are diverted when the blend would drift.
 - The queue predictions, the quality of the choices, and the replies and reports. In simulated shifts
   with a range one point wide, the crusher's average was in range, and the bin strayed outside it

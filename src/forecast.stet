@@ -2,12 +2,12 @@
 import ./feed { Feed }
 import ./network { Network }
 import ./outlook { crusher_load }
-import ./place { crusher_name, Place }
+import ./place { crusher_name, open_places, Place }
 import ./queue { Queue }
 import ./truck { Load, Step, Truck }
 import ./units { Name }
 
-pub data Site { name: Name, place: Place, queue: Queue }
+pub data Site { name: Name, place: Place, is_open: Bool, queue: Queue }
 
 // `feed` is none if the mine has no crusher.
 pub type Forecast {
@@ -23,8 +23,10 @@ pub fn Forecast.new(
   now: Moment,
 ) -> Forecast {
   var forecast = Forecast { now, sites: Map() }
+  open = open_places(places, trucks)
   for (name, place) in places {
-    forecast.sites.put(name, Site { name, place, queue: Queue(now, place.service()) })
+    queue = Queue(now, place.service())
+    forecast.sites.put(name, Site { name, place, is_open: open.has(name), queue })
   }
 
   // With the trucks in order, none gets in front of one whose time has been worked out.

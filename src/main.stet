@@ -10,7 +10,8 @@
 // - A truck is let in where another is loading or tipping. That's proved at `State.put_truck` too.
 // - A truck that's queued at a free place is turned away. `cycle.begin` claims that it isn't.
 // - A tonne goes missing, or a recorded load changes. `State.rules` is proved for every route.
-// - A truck is left heading for a breakdown. `State.rules` refuses the change.
+// - A truck is left heading for a place that has broken down, or that a broken truck holds.
+//   `State.rules` refuses the change.
 // - A truck changes the mine, or speaks for another. access.stet and `State.rules` refuse that.
 
 import cores

@@ -1,5 +1,6 @@
 // The places where trucks are loaded and unloaded.
 import ./blend { Bin, Crusher }
+import ./truck { blocked_places, Truck }
 import ./units { Material, Name, Seconds }
 
 // There is one crusher, and no other place may have its name.
@@ -32,4 +33,15 @@ pub fn Place.crusher(self) -> Crusher? {
 pub fn Place.with_bin(self, bin: Bin) -> Place {
   :crusher(crusher) = @kind else return self
   Place { ..self, kind: :crusher(Crusher { ..crusher, bin }) }
+}
+
+// The places that trucks may be sent to. One that a broken truck holds counts as broken down.
+pub fn open_places(places: [(Name, Place)], trucks: [Truck]) -> Set<Name> {
+  blocked = blocked_places(trucks)
+  var open = Set<Name>()
+  for (name, place) in places {
+    if not place.is_down and not blocked.has(name) { open.add(name) }
+  }
+
+  open
 }

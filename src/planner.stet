@@ -26,7 +26,7 @@ pub fn Planner.choose_destination(self, load: Load, from: Name, leaves: Moment) 
   var deliveries = List<Delivery>()
   for name, site in @forecast.sites {
     purpose = purpose_of(site.place.kind, load) else continue
-    if site.place.is_down { continue }
+    if not site.is_open { continue }
     arrives = leaves + (@network.drive(from, name) else continue)
     if name == crusher_name and not @crusher_accepts(load, arrives) { continue }
     deliveries.push(Delivery {
@@ -79,7 +79,7 @@ pub fn Planner.choose_shovel(self, payload: Payload, from: Name) -> Plan? {
 fn Planner.plan_at(self, shovel: Site, payload: Payload, from: Name) -> Plan? {
   claim if result is some(plan) { @may_send(plan.load, plan.delivery.destination) }
 
-  if shovel.place.is_down { return none }
+  if not shovel.is_open { return none }
   load = Load { shovel: shovel.name, material: try shovel.place.material(), tonnes: payload }
   arrives = @forecast.now + try @network.drive(from, shovel.name)
   turn = shovel.queue.turn(arrives)

@@ -1,6 +1,7 @@
 // Withdraws the assignments that no longer hold, so that dispatch.stet can make new ones.
 import ./network { Network }
 import ./outlook { crusher_load }
+import ./place { open_places }
 import ./state { State }
 import ./truck { Fetch, Load, Truck }
 import ./units { Name }
@@ -9,13 +10,14 @@ import ./units { Name }
 pub fn check_trips(edit state: State, network: Network, now: Moment) {
   claim state.has_moved_no_rock(old state)
 
+  open = open_places(state.places.all().to_list(), state.trucks.all().values())
   for name in state.trucks.all().keys() {
     truck = state.truck(name)
-    if not can_go_on(state, network, truck) {
+    if not can_go_on(open, network, truck) {
       state.put_truck(name, truck.withdrawn(now), now)
     } else if truck.status is :fetching(fetch) {
       load = expected_load(state, truck, fetch)
-      if load != fetch.load or not can_deliver(state, network, truck, fetch) {
+      if load != fetch.load or not can_deliver(open, network, truck, fetch) {
         state.put_truck(
           name,
           Truck { ..truck, status: :fetching(Fetch { ..fetch, load, destination: none }) },
@@ -28,9 +30,9 @@ pub fn check_trips(edit state: State, network: Network, now: Moment) {
 
 // A truck that has begun loading or tipping is left to say how that ended, since only it knows
 // what it has on board.
-fn can_go_on(state: State, network: Network, truck: Truck) -> Bool {
+fn can_go_on(open: Set<Name>, network: Network, truck: Truck) -> Bool {
   stop = truck.stop() else return true
-  is_ready = not truck.is_down and state.is_open(stop.place)
+  is_ready = not truck.is_down and open.has(stop.place)
   match stop.step {
     :driving(from, _) => is_ready and network.drive(from, stop.place) is not none
     :queued(_) => is_ready
@@ -38,10 +40,10 @@ fn can_go_on(state: State, network: Network, truck: Truck) -> Bool {
   }
 }
 
-fn can_deliver(state: State, network: Network, truck: Truck, fetch: Fetch) -> Bool {
+fn can_deliver(open: Set<Name>, network: Network, truck: Truck, fetch: Fetch) -> Bool {
   destination = fetch.destination else return true
   not truck.is_down
-    and state.is_open(destination)
+    and open.has(destination)
     and network.drive(fetch.load.shovel, destination) is not none
 }
 

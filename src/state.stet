@@ -37,7 +37,7 @@ pub fn State.new() -> State { State {} }
 
 pub fn State.crusher(self) -> Crusher? { @places.get(crusher_name)?.crusher() }
 
-pub fn State.is_open(self, place: Name) -> Bool { @places.get(place)?.is_down == false }
+pub fn State.is_working(self, place: Name) -> Bool { @places.get(place)?.is_down == false }
 
 pub fn State.is_held(self, place: Name) -> Bool {
   claim result == not @is_free(place)
@@ -176,7 +176,7 @@ pub State is saved_state.Stored {
     ahead = fleet.flat_map(truck => places_ahead(truck))
     tx.guard_rule(
       "no truck is left heading for a breakdown",
-      ahead.all(name => after.is_open(name)),
+      ahead.all(name => after.is_working(name)),
     )
 
     blocked = blocked_places(fleet)
