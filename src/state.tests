@@ -1,5 +1,8 @@
 // These break each rule in `State.rules` on purpose. The routes never do, so nothing else would
 // notice if a rule were weakened or removed.
+import error
+import ./cycle
+import ./dispatch
 import ./truck { Fetch, Haul, Step }
 import ./units { Material }
 
@@ -112,4 +115,57 @@ test "a wait is recorded when it ends, and only then" {
   state.put_truck("t1", truck.withdrawn(start + 2m), start + 2m)
   state.put_truck("t1", Truck { ..truck.withdrawn(start + 2m), is_down: true }, start + 5m)
   expect state.waits.get(key) == WaitTotals { at_destinations: 2m, unassigned: 3m }
+}
+
+// ## Data from before a truck held its place
+
+// t1 and t2 are both being loaded at the only shovel, and t3 is queued there.
+fn crowded_pit() -> State {
+  var state = State {}
+  now = Moment.epoch()
+  state.places.put("pit", Place { kind: :shovel(:waste), service_seconds: 180 })
+  state.places.put("east", Place { kind: :dump, service_seconds: 60 })
+  state.roads.put(("pit", "east"), 600)
+  state.roads.put(("east", "pit"), 600)
+  state.trucks.put("t1", fetching(:serving(now)))
+  state.trucks.put("t2", fetching(:serving(now)))
+  state.trucks.put("t3", fetching(:queued(now)))
+  state
+}
+
+// Takes a truck's report as its route does, and expects the rules to let it be saved.
+fn take_report(edit state: State, truck: Str, record: fn(edit State, Moment) fails error.Error) {
+  before = copy state
+  var tx = saved_state.fake_tx(truck, Moment.epoch())
+  record(edit state, tx.now)
+  dispatch.settle(edit state, tx.now)
+  saved_state.run_rules(before, state, edit tx)
+  expect tx.broken_rule is none
+}
+
+test "two trucks at one place may both finish, and no third begins until they have" {
+  var state = crowded_pit()
+  for name in [Name("t1"), Name("t2")] {
+    expect cycle.begin(edit state, "t3", "pit", Moment.epoch()) fails error.Error {
+      code: "place_busy",
+      ..,
+    }
+
+    take_report(edit state, name, (next, now) => cycle.finish_loading(edit next, name, 200, now))
+  }
+
+  take_report(edit state, "t3", (next, now) => cycle.begin(edit next, "t3", "pit", now))
+  expect state.truck("t3").held_place() == "pit"
+}
+
+test "trucks that were left behind a broken one are reassigned at the next change" {
+  var state = crowded_pit()
+  state.trucks.put("t1", Truck { ..state.truck("t1"), is_down: true })
+  state.trucks.put("t4", fetching(:driving("east", Moment.epoch())))
+  state.trucks.put("t5", Truck { payload: 200 })
+
+  take_report(edit state, "t5", (next, now) => cycle.break_down(edit next, "t5", now))
+  expect state.truck("t3").status is :waiting(_) and state.truck("t4").status is :waiting(_)
+  take_report(edit state, "t2", (next, now) => cycle.finish_loading(edit next, "t2", 200, now))
+  expect state.truck("t2").destination() == "east"
 }
