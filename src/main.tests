@@ -615,6 +615,19 @@ fn send_once(truck: Str, event: Str, body: Str) -> Reply {
   client(truck).with_header("idempotency-key", event).post("/trucks/{truck}/{event}", body)
 }
 
+test "a repeated begin gets 200 only while the truck still holds the place" {
+  with_queue(() => {
+    for _ in 0..2 {
+      expect outcome_of(send_once("t1", "begin", `{"at":"north"}`)) == "200 loading"
+    }
+
+    // t1 heard neither reply, and hasn't moved, so a controller frees the shovel.
+    command("/trucks/t1/abort")
+    expect begin("t2", "north") == "200 loading"
+    expect outcome_of(send_once("t1", "begin", `{"at":"north"}`)) == "409 out_of_step"
+  })
+}
+
 fn load_and_tip_together() -> (Reply, Reply) {
   tasks.all(() => send_once("t1", "tipped", ""), () => send_once("t2", "loaded", `{"tonnes":180}`))
 }
