@@ -1,5 +1,6 @@
 // These tests run the real server on a simulated network, disk and clock.
 import json
+import random
 import tasks
 import server/access_test { Customer }
 import server/request_search
@@ -625,6 +626,38 @@ test "a repeated begin gets 200 only while the truck still holds the place" {
     command("/trucks/t1/abort")
     expect begin("t2", "north") == "200 loading"
     expect outcome_of(send_once("t1", "begin", `{"at":"north"}`)) == "409 out_of_step"
+  })
+}
+
+fn trucks_served_at(place: Str) -> List<Text> {
+  ["t1", "t2"].map(name => Text(name)).filter(name => {
+    truck = show(name)
+    truck.text_at("status") is "loading" | "tipping" and truck.text_at("last_place") == place
+  })
+}
+
+// The claims are about the saved data, and this is about what trucks are told. There are few keys,
+// so that many of the reports are repeats.
+test "a truck that's told to begin always has the place to itself" (seed: u64) {
+  set_time_limit(120s)
+  with_queue(() => {
+    var rng = random.new(seed)
+    for _ in 0..40 {
+      truck = "t{1 + rng.below(2)}"
+      at = ["north", "north", "crusher"][rng.below(3)]
+      event = ["begin", "begin", "arrive", "arrive", "abort", "loaded", "tipped"][rng.below(7)]
+      body = match event {
+        "begin" | "arrive" => json.object().put("at", at).finish()
+        "loaded" => Text(`{"tonnes":230}`)
+        else => Text("")
+      }
+
+      sender = if rng.below(2) == 0 { client(truck) } else { controller() }
+      key = "{truck}-{event}-{at}-{rng.below(2)}"
+      reply = sender.with_header("idempotency-key", key).post("/trucks/{truck}/{event}", body)
+      expect reply.status() is 200 | 409
+      if event == "begin" and reply.status() == 200 { expect trucks_served_at(at) == [truck] }
+    }
   })
 }
 
