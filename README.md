@@ -59,7 +59,8 @@ A report that isn't the truck's next step gets 409 `out_of_step`, as when it has
 should then read its assignment, or `ask` from where it stands.
 
 While another truck is loading or tipping at the place, `begin` gets 409 `place_busy`. The truck
-stays queued, its wait runs on, and it should try again.
+stays queued, its wait runs on, and it should try again. A `begin` that's repeated under its
+`idempotency-key` gets its 200 again only while the truck holds the place, and then `out_of_step`.
 
 The rest are for controllers. A field with `?` is optional.
 
@@ -102,7 +103,8 @@ quickest trip.
 
 **Only tested:**
 - That a load has its shovel's material and grade, and how the bin's grade follows the loads tipped.
-- That a truck holds its place until `loaded`, `tipped` or `abort` is reported for it.
+- That a truck holds its place until `loaded`, `tipped` or `abort` is reported for it, and that
+  a repeated `begin` gets 200 only during that time.
 - That trucks are dispatched around a place that a broken truck holds just as if it had broken down.
 - That a truck gets work when there is some, and that loads are diverted when the blend would drift.
 - The queue predictions, the quality of the choices, and the replies and reports. In simulated shifts

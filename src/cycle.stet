@@ -8,7 +8,7 @@ import ./units { Name, Payload }
 
 fn find_truck(state: State, name: Name) -> Truck { error.found(state.trucks.get(name)) }
 
-fn out_of_step() -> error.Error {
+pub fn out_of_step() -> error.Error {
   error.conflict("That isn't the truck's next step. Read its assignment.", code: "out_of_step")
 }
 

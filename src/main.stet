@@ -7,7 +7,8 @@
 // What must never happen, and what stops it:
 // - Waste is sent to the crusher, or a load that breaks the blend rule. Every caller of
 //   `State.put_truck` has to prove otherwise, and nothing else can assign a truck.
-// - A truck is let in where another is loading or tipping. That's proved at `State.put_truck` too.
+// - A truck is let in where another is loading or tipping. That's proved at `State.put_truck` too,
+//   and the route for `begin` checks a stored reply before it repeats one.
 // - A truck that's queued at a free place is turned away. `cycle.begin` claims that it isn't.
 // - A tonne goes missing, or a recorded load changes. `State.rules` is proved for every route.
 // - A truck is left heading for a place that has broken down, or that a broken truck holds.

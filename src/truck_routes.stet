@@ -65,7 +65,16 @@ fn arrive(caller: SignedIn<Text>, request: Request, name: Name, form: PlaceForm)
 }
 
 fn begin(caller: SignedIn<Text>, request: Request, name: Name, form: PlaceForm) -> Response {
-  report(caller, request, name, (state, tx) => cycle.begin(edit state, name, form.at, tx.now))
+  response =
+    report(caller, request, name, (state, tx) => cycle.begin(edit state, name, form.at, tx.now))
+
+  // A repeat gets the first reply. But a truck moves in on a 200, and its hold may have ended
+  // since.
+  if response.is_repeat and database.state().trucks.get(name)?.held_place() != form.at {
+    fail cycle.out_of_step()
+  }
+
+  response
 }
 
 data LoadForm is Json { tonnes: Payload }
