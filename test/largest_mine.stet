@@ -1,6 +1,6 @@
 // Runs the built server at its limits of 100 places and 500 trucks, with every shovel joined to
-// every destination. A breakdown then reassigns the whole fleet in one change, and the server is
-// killed.
+// every destination. A shovel's breakdown, and then a truck's, each reassign the whole fleet in one
+// change, and the server is killed.
 import exec
 import json { Json }
 import settings
@@ -58,6 +58,15 @@ fn count_bound_for(api: web.Client, destination: Str) -> Int {
     .count(truck => truck.destination?.starts_with(destination) == true)
 }
 
+// Gathers the fleet at s1, and has the truck that's being loaded there break down.
+fn block_the_fleet(api: web.Client) {
+  for i in 2..shovels { send(api, "POST", "/places/s{i}/breakdown") }
+  for i in 2..shovels { send(api, "POST", "/places/s{i}/repair") }
+  for i in 0..trucks { send(api, "POST", "/trucks/t{i}/arrive", `{"at":"s1"}`) }
+  send(api, "POST", "/trucks/t0/begin", `{"at":"s1"}`)
+  send(api, "POST", "/trucks/t0/breakdown")
+}
+
 fn main() {
   url = settings.url("URL") else panic("URL isn't set")
   api = web.Client { site: web.site(url), auth: web.bearer_from_secret(copy token, url) }
@@ -75,6 +84,12 @@ fn main() {
   send(api, "POST", "/places/crusher/breakdown")
   send(api, "POST", "/places/s0/breakdown")
   if count_bound_for(api, "p") != trucks { panic("a truck wasn't reassigned") }
+
+  block_the_fleet(api)
+  left = api.get_json<Fleet>("/trucks").trucks.count(truck => truck.shovel == "s1")
+  if left != 1 or count_bound_for(api, "p") != trucks - 1 {
+    panic("a truck was left behind the broken one")
+  }
 
   before = api.get_json<Fleet>("/trucks")
   _ = exec.stop(server, :kill, 0s)
