@@ -94,8 +94,9 @@ quickest trip.
   move toward the range. It never takes that projection out of range, or further off to one side.
 - The tonnes that trucks report loading equal those on trucks plus those recorded as tipped. Each
   destination's total is the sum of its loads, and a recorded load never changes.
-- A truck starts loading or tipping only at a place where no other is recorded as doing so, and a
-  truck that's queued at such a place is let in.
+- A truck starts loading or tipping only at a place where no other is recorded as doing so. The
+  check behind `begin` accepts every truck that's queued at such a place, and a refusal changes
+  nothing. Turning that decision into the reply is only tested.
 
 **Checked on every change,** which is refused if it breaks one of these:
 - No truck is heading for a place that has broken down, or that a broken truck holds.
