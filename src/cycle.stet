@@ -77,7 +77,7 @@ pub fn finish_loading(edit state: State, name: Name, tonnes: Payload, now: Momen
   if fetch.step is not :serving(_) { fail out_of_step() }
 
   waiting = Waiting { at: fetch.load.shovel, load: Load { ..fetch.load, tonnes }, since: now }
-  state.put_truck(name, Truck { ..truck, status: :waiting(waiting) }, now)
+  state.end_hold(name, Truck { ..truck, status: :waiting(waiting) })
   state.tonnes_loaded += tonnes
 }
 
@@ -96,7 +96,7 @@ pub fn finish_tipping(edit state: State, name: Name, id: Str, now: Moment) {
   if haul.step is not :serving(_) { fail out_of_step() }
 
   (load, destination) = (haul.load, haul.destination)
-  state.put_truck(name, Truck { ..truck, status: :parked }, now)
+  state.end_hold(name, Truck { ..truck, status: :parked })
   bin = feed_bin(edit state, destination, load)
   state.tips.insert((now, id), Tip { truck: name, load, destination, bin })
   state.tonnes_tipped.put(destination, (state.tonnes_tipped.get(destination) else 0) + load.tonnes)
@@ -116,7 +116,7 @@ fn feed_bin(edit state: State, destination: Name, load: Load) -> Reading? {
 pub fn abort(edit state: State, name: Name, now: Moment) {
   truck = find_truck(state, name)
   if not truck.is_being_served() { fail out_of_step() }
-  state.put_truck(name, truck.withdrawn(now), now)
+  state.end_hold(name, truck.withdrawn(now))
 }
 
 pub fn break_down(edit state: State, name: Name, now: Moment) {

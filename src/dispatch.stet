@@ -5,7 +5,7 @@ import ./outlook { on_its_way }
 import ./planner { Planner }
 import ./review
 import ./state { State }
-import ./truck { Fetch, Haul, Status, Truck, Waiting }
+import ./truck { Fetch, Haul, is_only_reassigned, Status, Truck, Waiting }
 import ./units { Name, Payload }
 
 pub fn settle(edit state: State, now: Moment) {
@@ -65,7 +65,7 @@ fn priority(truck: Truck) -> (Int, Moment)? {
 
 // Returns none if the truck has to stay as it is.
 fn next_status(planner: Planner, truck: Truck) -> Status? {
-  claim if result is some(status) { Truck { ..truck, status }.on_board() == truck.on_board() }
+  claim if result is some(status) { is_only_reassigned(truck, Truck { ..truck, status }) }
   claim if result is some(status)
       and on_its_way(Truck { ..truck, status }, counts_planned: true) is some(load) {
     planner.may_send(load, "crusher")

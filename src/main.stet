@@ -9,6 +9,8 @@
 //   `State.put_truck` has to prove otherwise, and nothing else can assign a truck.
 // - A truck is let in where another is loading or tipping. That's proved at `State.put_truck` too,
 //   and the route for `begin` checks a stored reply before it repeats one.
+// - A place is freed while a truck is still being served there. `State.put_truck` can't end a hold,
+//   and the claims below say which routes can.
 // - A truck that's queued at a free place is turned away. `cycle.begin` claims that it isn't.
 // - A tonne goes missing, or a recorded load changes. `State.rules` is proved for every route.
 // - A truck is left heading for a place that has broken down, or that a broken truck holds.
@@ -23,10 +25,17 @@ import server/http
 import server/saved_state
 import server/saved_state_disk
 import ./access
+import ./cycle
 import ./mine_routes
 import ./report_routes
-import ./state { database }
+import ./state { database, State }
 import ./truck_routes
+
+// Only `loaded`, `tipped` and `abort` end a truck's hold on a place, each from its own route.
+claim never uses State.end_hold except [cycle.finish_loading, cycle.finish_tipping, cycle.abort]
+claim never uses cycle.finish_loading except [truck_routes.loaded]
+claim never uses cycle.finish_tipping except [truck_routes.tipped]
+claim never uses cycle.abort except [truck_routes.abort]
 
 fn add_routes(edit router: http.Router<Text>) {
   mine_routes.add_routes(edit router)

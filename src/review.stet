@@ -77,18 +77,26 @@ pub fn check_blend(edit state: State, now: Moment) {
 
 // Empty trucks are the cheapest to divert, and then those that are furthest away.
 fn next_to_divert(state: State) -> Name? {
+  claim if result is some(name) { not is_tipping(state, name) }
+
   outlook = try state.outlook()
   var unwanted = List<(Bool, Moment, Name)>()
   for row in state.trucks.all() {
+    invariant every (_, _, name) in unwanted { not is_tipping(state, name) }
+
     truck = row.value()
     load = crusher_load(truck) else continue
     stop = truck.stop() else panic("a truck with a destination is on a trip")
     is_empty = truck.status is :fetching(_)
-    is_tipping = not is_empty and stop.step is :serving(_)
-    if not is_tipping and not outlook.without(truck).accepts(load) {
+    has_begun = not is_empty and stop.step is :serving(_)
+    if not has_begun and not outlook.without(truck).accepts(load) {
       unwanted.push((is_empty, stop.step.time(), row.key()))
     }
   }
 
   (try unwanted.max()).2
+}
+
+spec fn is_tipping(state: State, name: Name) -> Bool {
+  state.trucks.row(name)?.status is some(:hauling(haul)) and haul.step is :serving(_)
 }

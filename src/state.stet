@@ -65,7 +65,7 @@ pub fn State.forecast(self, network: Network, now: Moment) -> Forecast {
   Forecast(@places.all().to_list(), @trucks.all().values(), network, now)
 }
 
-// Every change to a truck goes through here.
+// Every change to a truck goes through here, apart from the end of a hold.
 pub fn State.put_truck(edit self, name: Name, truck: Truck, now: Moment) {
   // Whenever a load is sent to the crusher, or planned for it, the projected blend has room for it.
   proved require if on_its_way(truck, counts_planned: true) is some(load) {
@@ -79,9 +79,23 @@ pub fn State.put_truck(edit self, name: Name, truck: Truck, now: Moment) {
     if is_served_at(truck, place) { @is_serving(place, name) or @is_free(place) }
   }
 
+  // And it keeps that place, whatever else happens to it.
+  proved require every place: Name {
+    if @is_serving(place, name) { is_served_at(truck, place) }
+  }
+
   if @trucks.get(name) is some(was) and wait_of(was) is some(wait) and wait_of(truck) != wait {
     record_wait(edit @waits, name, wait, now)
   }
+
+  @trucks.put(name, truck)
+}
+
+// Frees the place where a truck has been loading or tipping, and leaves it without an assignment.
+// main.stet says who may call this. A truck that's being served has no wait to record.
+pub fn State.end_hold(edit self, name: Name, truck: Truck) {
+  proved require @trucks.row(name) is some(was) and was.is_being_served()
+  proved require truck.status is :parked | :waiting(_)
 
   @trucks.put(name, truck)
 }
@@ -120,6 +134,8 @@ pub spec fn State.has_moved_no_rock(self, was: State) -> Bool {
 }
 
 pub fn State.remove_truck(edit self, name: Name, now: Moment) {
+  proved require every place: Name { not @is_serving(place, name) }
+
   if wait_of(@truck(name)) is some(wait) { record_wait(edit @waits, name, wait, now) }
   @trucks.remove(name)
 }

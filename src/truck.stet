@@ -110,3 +110,20 @@ spec fn step_at(truck: Truck, place: Name) -> Step? {
     else => none
   }
 }
+
+// Where the truck is loading or tipping, if anywhere.
+spec fn hold_of(truck: Truck) -> Name? {
+  match truck.status {
+    :fetching(fetch) if fetch.step is :serving(_) => fetch.load.shovel
+    :hauling(haul) if haul.step is :serving(_) => haul.destination
+    else => none
+  }
+}
+
+// All that the dispatcher may do to a truck is change where it's going.
+pub spec fn is_only_reassigned(was: Truck, truck: Truck) -> Bool {
+  truck.payload == was.payload
+    and truck.is_down == was.is_down
+    and truck.on_board() == was.on_board()
+    and hold_of(truck) == hold_of(was)
+}
