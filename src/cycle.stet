@@ -1,9 +1,11 @@
 // What a truck reports as it goes around its cycle. Each report is refused unless it's the next
-// step.
+// step. Its claims say just when it's accepted, and that a refusal changes nothing.
 import error
 import ./blend { Crusher, Reading }
 import ./state { State, Tip }
-import ./truck { is_queued_at, Load, Truck, Waiting }
+import ./truck {
+  hold_of, is_driving_to, is_loading, is_queued_at, is_tipping, Load, Truck, Waiting,
+}
 import ./units { Name, Payload }
 
 fn find_truck(state: State, name: Name) -> Truck { error.found(state.trucks.get(name)) }
@@ -15,6 +17,19 @@ pub fn out_of_step() -> error.Error {
 // The truck asks for an assignment from where it stands. If it has one from that place already, it
 // keeps it, so asking twice does no harm.
 pub fn ask(edit state: State, name: Name, at: Name, now: Moment) {
+  claim succeeds
+    == ((old state).trucks.row(name) is some(was)
+      and not was.is_down
+      and hold_of(was) is none
+      and (old state).places.row(at) is not none)
+  claim if succeeds {
+    state.trucks.row(name) is some(asked)
+      and asked.status is not :parked
+      and asked.last_place() == at
+  } else {
+    identical(state, old state)
+  }
+
   truck = find_truck(state, name)
   if not state.places.has(at) {
     fail error.bad_request("There is no such place.", code: "unknown_place")
@@ -35,6 +50,13 @@ pub fn ask(edit state: State, name: Name, at: Name, now: Moment) {
 
 // The truck has reached the place that it was sent to, and joins the queue.
 pub fn arrive(edit state: State, name: Name, at: Name, now: Moment) {
+  claim succeeds == ((old state).trucks.row(name) is some(was) and is_driving_to(was, at))
+  claim if succeeds {
+    state.trucks.row(name) is some(arrived) and is_queued_at(arrived, at)
+  } else {
+    identical(state, old state)
+  }
+
   truck = find_truck(state, name)
   if not (truck.stop() is some(stop) and stop.place == at and stop.step is :driving(_, _)) {
     fail out_of_step()
@@ -66,6 +88,8 @@ pub fn begin(edit state: State, name: Name, at: Name, now: Moment) {
 
 // The truck has been loaded. Its destination is chosen afresh, now that the real load is known.
 pub fn finish_loading(edit state: State, name: Name, tonnes: Payload, now: Moment) {
+  claim succeeds == ((old state).trucks.row(name) is some(was) and is_loading(was))
+  claim if succeeds { state.holds_nothing(name) } else { identical(state, old state) }
   claim if succeeds { state.carried_since(old state) == tonnes.units }
   claim if succeeds {
     state.tonnes_loaded == (old state).tonnes_loaded + tonnes
@@ -83,6 +107,8 @@ pub fn finish_loading(edit state: State, name: Name, tonnes: Payload, now: Momen
 
 // The truck has tipped its whole load. `id` has to be new.
 pub fn finish_tipping(edit state: State, name: Name, id: Str, now: Moment) {
+  claim succeeds == ((old state).trucks.row(name) is some(was) and is_tipping(was))
+  claim if succeeds { state.holds_nothing(name) } else { identical(state, old state) }
   claim if succeeds {
     (old state).trucks.row(name)?.status is some(:hauling(trip))
       and state.tips.row((now, id)) is some(tip)
@@ -114,17 +140,34 @@ fn feed_bin(edit state: State, destination: Name, load: Load) -> Reading? {
 
 // The truck has given up a loading or a tipping before any rock moved.
 pub fn abort(edit state: State, name: Name, now: Moment) {
+  claim succeeds == ((old state).trucks.row(name) is some(was) and hold_of(was) is not none)
+  claim if succeeds {
+    state.holds_nothing(name) and state.has_moved_no_rock(old state)
+  } else {
+    identical(state, old state)
+  }
+
   truck = find_truck(state, name)
   if not truck.is_being_served() { fail out_of_step() }
   state.end_hold(name, truck.withdrawn(now))
 }
 
 pub fn break_down(edit state: State, name: Name, now: Moment) {
+  claim succeeds == ((old state).trucks.row(name) is not none)
+  claim if succeeds { state.trucks.row(name)?.is_down == true } else { identical(state, old state) }
+
   state.put_truck(name, Truck { ..find_truck(state, name), is_down: true }, now)
 }
 
 // The time that it was broken down doesn't count as waiting.
 pub fn repair(edit state: State, name: Name, now: Moment) {
+  claim succeeds == ((old state).trucks.row(name) is not none)
+  claim if succeeds {
+    state.trucks.row(name)?.is_down == false
+  } else {
+    identical(state, old state)
+  }
+
   truck = find_truck(state, name)
   if not truck.is_down { return }
   repaired = Truck { ..truck, is_down: false }

@@ -13,6 +13,20 @@ pub const max_trucks = 500
 
 // Adds a place, or changes one. One that is broken down stays so.
 pub fn put_place(edit state: State, name: Name, place: Place) {
+  claim succeeds
+    == ((name == "crusher") == (place.kind is :crusher(_)) and match (old state).places.row(name) {
+      some(was) => was.kind.word() == place.kind.word()
+      none => (old state).places.size() < 100
+    })
+
+  claim if succeeds {
+    state.places.differs_only_at((old state).places, name)
+      and state.places.row(name) is some(entered)
+      and entered.kind == place.kind
+      and entered.service_seconds == place.service_seconds
+      and entered.is_down == ((old state).places.row(name)?.is_down == true)
+  }
+
   if (name == crusher_name) != (place.kind is :crusher(_)) {
     fail error.conflict("That name is kept for the crusher.", code: "name_taken")
   }
@@ -29,6 +43,13 @@ pub fn put_place(edit state: State, name: Name, place: Place) {
 }
 
 pub fn set_place_down(edit state: State, name: Name, is_down: Bool) {
+  claim succeeds == ((old state).places.row(name) is not none)
+  claim if succeeds {
+    state.places.differs_only_at((old state).places, name)
+      and (old state).places.row(name) is some(was)
+      and state.places.row(name) == Place { ..was, is_down }
+  }
+
   state.places.put(name, Place { ..error.found(state.places.get(name)), is_down })
 }
 

@@ -3,7 +3,7 @@ import ./network { Network }
 import ./outlook { crusher_load }
 import ./place { open_places }
 import ./state { State }
-import ./truck { Fetch, Load, Truck }
+import ./truck { Fetch, is_tipping, Load, Truck }
 import ./units { Name }
 
 // Withdraws each trip that a breakdown, a closed road or a change at its shovel has overtaken.
@@ -77,12 +77,12 @@ pub fn check_blend(edit state: State, now: Moment) {
 
 // Empty trucks are the cheapest to divert, and then those that are furthest away.
 fn next_to_divert(state: State) -> Name? {
-  claim if result is some(name) { not is_tipping(state, name) }
+  claim if result is some(name) { may_divert(state, name) }
 
   outlook = try state.outlook()
   var unwanted = List<(Bool, Moment, Name)>()
   for row in state.trucks.all() {
-    invariant every (_, _, name) in unwanted { not is_tipping(state, name) }
+    invariant every (_, _, name) in unwanted { may_divert(state, name) }
 
     truck = row.value()
     load = crusher_load(truck) else continue
@@ -97,6 +97,6 @@ fn next_to_divert(state: State) -> Name? {
   (try unwanted.max()).2
 }
 
-spec fn is_tipping(state: State, name: Name) -> Bool {
-  state.trucks.row(name)?.status is some(:hauling(haul)) and haul.step is :serving(_)
+spec fn may_divert(state: State, name: Name) -> Bool {
+  state.trucks.row(name) is some(truck) and not is_tipping(truck)
 }

@@ -119,6 +119,10 @@ pub spec fn State.is_free(self, place: Name) -> Bool {
   every name: Name { not @is_serving(place, name) }
 }
 
+pub spec fn State.holds_nothing(self, name: Name) -> Bool {
+  every place: Name { not @is_serving(place, name) }
+}
+
 fn tenths_on_board(truck: Truck) -> Int { truck.tonnes_on_board().units }
 
 // How much more is on trucks than there was, in tenths of a tonne.
@@ -134,7 +138,7 @@ pub spec fn State.has_moved_no_rock(self, was: State) -> Bool {
 }
 
 pub fn State.remove_truck(edit self, name: Name, now: Moment) {
-  proved require every place: Name { not @is_serving(place, name) }
+  proved require @holds_nothing(name)
 
   if wait_of(@truck(name)) is some(wait) { record_wait(edit @waits, name, wait, now) }
   @trucks.remove(name)

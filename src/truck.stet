@@ -94,6 +94,10 @@ pub fn Truck.withdrawn(self, now: Moment) -> Truck {
 
 // ## What the claims mean by it
 
+pub spec fn is_driving_to(truck: Truck, place: Name) -> Bool {
+  step_at(truck, place) is some(:driving(_, _))
+}
+
 pub spec fn is_queued_at(truck: Truck, place: Name) -> Bool {
   step_at(truck, place) is some(:queued(_))
 }
@@ -111,8 +115,16 @@ spec fn step_at(truck: Truck, place: Name) -> Step? {
   }
 }
 
+pub spec fn is_loading(truck: Truck) -> Bool {
+  truck.status is :fetching(fetch) and fetch.step is :serving(_)
+}
+
+pub spec fn is_tipping(truck: Truck) -> Bool {
+  truck.status is :hauling(haul) and haul.step is :serving(_)
+}
+
 // Where the truck is loading or tipping, if anywhere.
-spec fn hold_of(truck: Truck) -> Name? {
+pub spec fn hold_of(truck: Truck) -> Name? {
   match truck.status {
     :fetching(fetch) if fetch.step is :serving(_) => fetch.load.shovel
     :hauling(haul) if haul.step is :serving(_) => haul.destination
