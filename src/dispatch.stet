@@ -9,7 +9,7 @@ import ./truck { Fetch, Haul, is_only_reassigned, Status, Truck, Waiting }
 import ./units { Name, Payload }
 
 pub fn settle(edit state: State, now: Moment) {
-  claim state.has_moved_no_rock(old state)
+  claim state.has_only_reassigned(old state)
 
   network = Network(state.road_list())
   review.check_trips(edit state, network, now)
@@ -21,11 +21,11 @@ pub fn settle(edit state: State, now: Moment) {
 
 // Returns whether any truck's assignment changed.
 fn assign_trucks(edit state: State, network: Network, now: Moment) -> Bool {
-  claim state.has_moved_no_rock(old state)
+  claim state.has_only_reassigned(old state)
 
   var planner = planner_for(state, network, now), has_assigned = false
   for name in unassigned(state) {
-    invariant state.has_moved_no_rock(old state)
+    invariant state.has_only_reassigned(old state)
     invariant planner.outlook == state.outlook()
 
     truck = state.truck(name)

@@ -8,7 +8,7 @@ import ./units { Name }
 
 // Withdraws each trip that a breakdown, a closed road or a change at its shovel has overtaken.
 pub fn check_trips(edit state: State, network: Network, now: Moment) {
-  claim state.has_moved_no_rock(old state)
+  claim state.has_only_reassigned(old state)
 
   open = open_places(state.places.all().to_list(), state.trucks.all().values())
   for name in state.trucks.all().keys() {
@@ -57,10 +57,10 @@ fn expected_load(state: State, truck: Truck, fetch: Fetch) -> Load {
 // Turns loads away from the crusher until it would accept each of the rest, counting the others.
 // That's needed when the range changes, or when a load that others relied on won't come.
 pub fn check_blend(edit state: State, now: Moment) {
-  claim state.has_moved_no_rock(old state)
+  claim state.has_only_reassigned(old state)
 
   while next_to_divert(state) is some(name) {
-    invariant state.has_moved_no_rock(old state)
+    invariant state.has_only_reassigned(old state)
 
     truck = state.truck(name)
     if truck.status is :fetching(fetch) {

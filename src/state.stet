@@ -8,7 +8,7 @@ import ./network { Network, Road }
 import ./outlook { crusher_load, on_its_way, Outlook }
 import ./place { crusher_name, Place }
 import ./shift
-import ./truck { blocked_places, is_served_at, Load, Truck }
+import ./truck { blocked_places, is_only_reassigned, is_served_at, Load, Truck }
 import ./units { Name, Seconds, Tonnes }
 import ./waiting { Wait, wait_of, WaitTotals }
 
@@ -135,6 +135,20 @@ pub spec fn State.has_moved_no_rock(self, was: State) -> Bool {
     and @tonnes_loaded == was.tonnes_loaded
     and identical(@tips, was.tips)
     and identical(@tonnes_tipped, was.tonnes_tipped)
+}
+
+// Nothing has changed but where trucks are going.
+pub spec fn State.has_only_reassigned(self, was: State) -> Bool {
+  @has_moved_no_rock(was)
+    and identical(@places, was.places)
+    and identical(@roads, was.roads)
+    and every name: Name {
+      match (was.trucks.row(name), @trucks.row(name)) {
+        (some(earlier), some(truck)) => is_only_reassigned(earlier, truck)
+        (none, none) => true
+        else => false
+      }
+    }
 }
 
 pub fn State.remove_truck(edit self, name: Name, now: Moment) {
