@@ -30,6 +30,8 @@ pub fn ask(edit state: State, name: Name, at: Name, now: Moment) {
     identical(state, old state)
   }
 
+  claim state.has_same_trucks_but(name, old state)
+
   truck = find_truck(state, name)
   if not state.places.has(at) {
     fail error.bad_request("There is no such place.", code: "unknown_place")
@@ -57,6 +59,8 @@ pub fn arrive(edit state: State, name: Name, at: Name, now: Moment) {
     identical(state, old state)
   }
 
+  claim state.has_same_trucks_but(name, old state)
+
   truck = find_truck(state, name)
   if not (truck.stop() is some(stop) and stop.place == at and stop.step is :driving(_, _)) {
     fail out_of_step()
@@ -73,6 +77,7 @@ pub fn begin(edit state: State, name: Name, at: Name, now: Moment) {
       and is_queued_at(was, at)
       and (old state).is_free(at))
   claim if succeeds { state.is_serving(at, name) } else { identical(state, old state) }
+  claim state.has_same_trucks_but(name, old state)
 
   truck = find_truck(state, name)
   if not (truck.stop() is some(stop) and stop.place == at and stop.step is :queued(_)) {
@@ -96,6 +101,8 @@ pub fn finish_loading(edit state: State, name: Name, tonnes: Payload, now: Momen
       and state.trucks.row(name)?.on_board()?.tonnes == tonnes
   }
 
+  claim state.has_same_trucks_but(name, old state)
+
   truck = find_truck(state, name)
   :fetching(fetch) = truck.status else fail out_of_step()
   if fetch.step is not :serving(_) { fail out_of_step() }
@@ -116,6 +123,8 @@ pub fn finish_tipping(edit state: State, name: Name, id: Str, now: Moment) {
       and tip.load == trip.load
       and tip.destination == trip.destination
   }
+
+  claim state.has_same_trucks_but(name, old state)
 
   truck = find_truck(state, name)
   :hauling(haul) = truck.status else fail out_of_step()
@@ -147,6 +156,8 @@ pub fn abort(edit state: State, name: Name, now: Moment) {
     identical(state, old state)
   }
 
+  claim state.has_same_trucks_but(name, old state)
+
   truck = find_truck(state, name)
   if not truck.is_being_served() { fail out_of_step() }
   state.end_hold(name, truck.withdrawn(now))
@@ -155,6 +166,7 @@ pub fn abort(edit state: State, name: Name, now: Moment) {
 pub fn break_down(edit state: State, name: Name, now: Moment) {
   claim succeeds == ((old state).trucks.row(name) is not none)
   claim if succeeds { state.trucks.row(name)?.is_down == true } else { identical(state, old state) }
+  claim state.has_same_trucks_but(name, old state)
 
   state.put_truck(name, Truck { ..find_truck(state, name), is_down: true }, now)
 }
@@ -167,6 +179,8 @@ pub fn repair(edit state: State, name: Name, now: Moment) {
   } else {
     identical(state, old state)
   }
+
+  claim state.has_same_trucks_but(name, old state)
 
   truck = find_truck(state, name)
   if not truck.is_down { return }

@@ -15,7 +15,8 @@
 // - A tonne goes missing, or a recorded load changes. `State.rules` is proved for every route.
 // - A truck is left heading for a place that has broken down, or that a broken truck holds.
 //   `State.rules` refuses the change.
-// - A truck changes the mine, or speaks for another. access.stet and `State.rules` refuse that.
+// - A truck changes the mine, or speaks for another. access.stet refuses that, and `State.rules`
+//   is proved for every route.
 
 import cores
 import settings

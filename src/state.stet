@@ -7,6 +7,7 @@ import ./forecast { Forecast }
 import ./network { Network, Road }
 import ./outlook { crusher_load, on_its_way, Outlook }
 import ./place { crusher_name, Place }
+import ./rules
 import ./shift
 import ./truck { blocked_places, is_only_reassigned, is_served_at, Load, Truck }
 import ./units { Name, Seconds, Tonnes }
@@ -137,6 +138,10 @@ pub spec fn State.has_moved_no_rock(self, was: State) -> Bool {
     and identical(@tonnes_tipped, was.tonnes_tipped)
 }
 
+pub spec fn State.has_same_trucks_but(self, name: Name, was: State) -> Bool {
+  every other: Name { other == name or @trucks.row(other) == was.trucks.row(other) }
+}
+
 // Nothing has changed but where trucks are going.
 pub spec fn State.has_only_reassigned(self, was: State) -> Bool {
   @has_moved_no_rock(was)
@@ -173,7 +178,7 @@ pub State is saved_state.Stored {
   // This runs after every change. If a rule is broken, nothing is saved.
   fn rules(before: State, after: State, edit tx: Tx) {
     // A new table won't compile until it's listed here.
-    State { places, roads, trucks, tonnes_loaded, tonnes_tipped, tips, waits: _ } = after
+    State { places: _, roads: _, trucks, tonnes_loaded, tonnes_tipped, tips, waits: _ } = after
 
     carried = trucks.total_change(before.trucks, tenths_on_board)
     tipped = tips.total_change(before.tips, tip => tip.load.tonnes.units)
@@ -220,25 +225,18 @@ pub State is saved_state.Stored {
     )
 
     is_controller = tx.role >= access.controller_role
-    mine_untouched = places.all_changes(
-      before.places,
-      (_, was, place) => differs_only_in_bin(was, place),
+    kept_mine = tx.keeps_rule(
+      "only a controller changes the mine",
+      is_controller or rules.leaves_mine_alone(before, after),
     )
-      and roads.all_changes(before.roads, (_, _, _) => false)
-      and trucks.all_changes(before.trucks, (_, was, truck) => was?.payload == truck?.payload)
-    tx.guard_rule("only a controller changes the mine", is_controller or mine_untouched)
+    proved require kept_mine
 
-    // One truck's report may get another reassigned, but never loads or empties it.
-    only_own_load = trucks.all_changes(before.trucks, (name, was, truck) => {
-      name == tx.user_id or was?.on_board() == truck?.on_board()
-    })
-
-    tx.guard_rule("a truck reports only its own loads", is_controller or only_own_load)
+    kept_to_itself = tx.keeps_rule(
+      "a truck speaks only for itself",
+      is_controller or rules.leaves_others_alone(before, after, tx.user_id),
+    )
+    proved require kept_to_itself
   }
-}
-
-fn differs_only_in_bin(was: Place?, place: Place?) -> Bool {
-  place?.crusher() is some(crusher) and was?.with_bin(crusher.bin) == place
 }
 
 // Where a truck is queued, driving to or planned for. That leaves out a place where it has begun,

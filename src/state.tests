@@ -23,18 +23,26 @@ fn record_tip(edit state: State, id: Str, total: Tonnes) {
   state.tonnes_tipped.put("east", total)
 }
 
-// Returns the rule that a truck breaks by this edit, or "". Before it, t1 has tipped 200 t of waste
-// at the dump, and is there with 200 t more.
-fn broken_by(truck: Str, make_edit: fn(edit State)) -> Text {
-  var before = State { tonnes_loaded: 400 }
-  before.places.put("east", Place { kind: :dump, service_seconds: 60 })
-  before.trucks.put("t1", hauling(:waste, "east"))
-  record_tip(edit before, "first", 200)
+// t1 has tipped 200 t of waste at the dump, and is queued there with 200 t more.
+fn at_the_dump() -> State {
+  var state = State { tonnes_loaded: 400 }
+  state.places.put("east", Place { kind: :dump, service_seconds: 60 })
+  state.trucks.put("t1", hauling(:waste, "east"))
+  record_tip(edit state, "first", 200)
+  state
+}
 
-  var after = copy before, tx = saved_state.fake_tx(truck, Moment.epoch())
+// Returns the first rule that this edit breaks, or "". The caller is a truck, unless it's kim.
+fn State.rule_broken_by(self, caller: Str, make_edit: fn(edit State)) -> Text {
+  role = if caller == "kim" { access.controller_role } else { 0 }
+  var after = copy self, tx = saved_state.fake_tx(caller, Moment.epoch(), role)
   make_edit(edit after)
-  saved_state.run_rules(before, after, edit tx)
+  saved_state.run_rules(self, after, edit tx)
   tx.broken_rule?.text() else ""
+}
+
+fn broken_by(caller: Str, make_edit: fn(edit State)) -> Text {
+  at_the_dump().rule_broken_by(caller, make_edit)
 }
 
 fn tip_second_load(edit state: State, total: Tonnes = 400) {
@@ -78,8 +86,30 @@ test "a truck can't change the mine, or another truck's load" {
 
   expect broken_by("t1", state => state.roads.put(("east", "west"), 60)) == rule
   expect broken_by("t1", state => state.trucks.put("t2", Truck { payload: 200 })) == rule
-  expect broken_by("t2", state => tip_second_load(edit state))
-    == "a truck reports only its own loads"
+  expect broken_by("t2", state => tip_second_load(edit state)) == "a truck speaks only for itself"
+}
+
+test "only a controller repairs a truck" {
+  var before = at_the_dump()
+  before.trucks.put("t2", Truck { payload: 200, is_down: true })
+  (caller, rule) = each(("t2", "only a controller changes the mine"), ("kim", ""))
+  expect before.rule_broken_by(caller, state => state.trucks.put("t2", Truck { payload: 200 }))
+    == rule
+}
+
+test "a truck can't begin or end another's hold, or say that it has broken down" {
+  now = Moment.epoch()
+  tipping = hauling(:waste, "east").with_step(:serving(now))
+  (was, truck) = each(
+    (hauling(:waste, "east"), tipping),
+    (tipping, tipping.withdrawn(now)),
+    (tipping, Truck { ..tipping, is_down: true }),
+  )
+
+  var before = at_the_dump()
+  before.trucks.put("t1", was)
+  (caller, rule) = each(("t2", "a truck speaks only for itself"), ("t1", ""), ("kim", ""))
+  expect before.rule_broken_by(caller, state => state.trucks.put("t1", truck)) == rule
 }
 
 test "no truck is left heading for a breakdown" {

@@ -39,16 +39,17 @@ fn show(caller: SignedIn<Text>, request: Request, name: Name) -> TruckView {
   database.read(request, state => view_truck(name, error.found(state.trucks.get(name))))
 }
 
-// Records a report, and answers with the truck and its assignment as they then stand.
+// Records a report, and answers with the truck and its assignment as they then stand. `record` is
+// given the name that was checked.
 fn report(
   caller: SignedIn<Text>,
   request: Request,
   name: Name,
-  record: fn(edit State, edit Tx) fails error.Error,
+  record: fn(edit State, Name, edit Tx) fails error.Error,
 ) -> Response {
   database.write(request, caller, (state, tx) => {
     access.check_speaks_for(tx.user_id, tx.role, name)
-    record(edit state, edit tx)
+    record(edit state, name, edit tx)
     dispatch.settle(edit state, tx.now)
     http.json_of(200, view_truck(name, state.truck(name)))
   })
@@ -57,16 +58,25 @@ fn report(
 data PlaceForm is Json { at: Name }
 
 fn ask(caller: SignedIn<Text>, request: Request, name: Name, form: PlaceForm) -> Response {
-  report(caller, request, name, (state, tx) => cycle.ask(edit state, name, form.at, tx.now))
+  report(caller, request, name, (state, truck, tx) => cycle.ask(edit state, truck, form.at, tx.now))
 }
 
 fn arrive(caller: SignedIn<Text>, request: Request, name: Name, form: PlaceForm) -> Response {
-  report(caller, request, name, (state, tx) => cycle.arrive(edit state, name, form.at, tx.now))
+  report(
+    caller,
+    request,
+    name,
+    (state, truck, tx) => cycle.arrive(edit state, truck, form.at, tx.now),
+  )
 }
 
 fn begin(caller: SignedIn<Text>, request: Request, name: Name, form: PlaceForm) -> Response {
-  response =
-    report(caller, request, name, (state, tx) => cycle.begin(edit state, name, form.at, tx.now))
+  response = report(
+    caller,
+    request,
+    name,
+    (state, truck, tx) => cycle.begin(edit state, truck, form.at, tx.now),
+  )
 
   // A repeat gets the first reply. But a truck moves in on a 200, and its hold may have ended
   // since.
@@ -84,7 +94,7 @@ fn loaded(caller: SignedIn<Text>, request: Request, name: Name, form: LoadForm) 
     caller,
     request,
     name,
-    (state, tx) => cycle.finish_loading(edit state, name, form.tonnes, tx.now),
+    (state, truck, tx) => cycle.finish_loading(edit state, truck, form.tonnes, tx.now),
   )
 }
 
@@ -93,16 +103,16 @@ fn tipped(caller: SignedIn<Text>, request: Request, name: Name) -> Response {
     caller,
     request,
     name,
-    (state, tx) => cycle.finish_tipping(edit state, name, tx.new_id(), tx.now),
+    (state, truck, tx) => cycle.finish_tipping(edit state, truck, tx.new_id(), tx.now),
   )
 }
 
 fn abort(caller: SignedIn<Text>, request: Request, name: Name) -> Response {
-  report(caller, request, name, (state, tx) => cycle.abort(edit state, name, tx.now))
+  report(caller, request, name, (state, truck, tx) => cycle.abort(edit state, truck, tx.now))
 }
 
 fn break_down(caller: SignedIn<Text>, request: Request, name: Name) -> Response {
-  report(caller, request, name, (state, tx) => cycle.break_down(edit state, name, tx.now))
+  report(caller, request, name, (state, truck, tx) => cycle.break_down(edit state, truck, tx.now))
 }
 
 // Only a controller can put a truck back to work.
