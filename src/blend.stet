@@ -103,6 +103,10 @@ pub fn Bin.resized(self, tonnes: BinSize) -> Bin { Bin.drawn_from(@mix(), tonnes
 
 // The bin once a load has been stirred in, and as many tonnes have been drawn off.
 pub fn Bin.after_tip(self, tonnes: Payload, grade: Grade) -> Bin {
+  // The bin's grade never moves away from the load's, or past it.
+  spec all_load = @tonnes.units * grade.units
+  claim min(@iron, all_load) <= result.iron <= max(@iron, all_load)
+
   Bin.drawn_from(@mix().plus(Mix.of(tonnes, grade)), @tonnes)
 }
 

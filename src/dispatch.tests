@@ -146,6 +146,10 @@ fn Audit.distance_with(self, trucks: [Name]) -> F64 {
 const rounding = 1e-4
 
 fn Audit.check_blend(self, unsettled: State) {
+  bin = @state.crusher()?.bin else panic("the crusher is never removed")
+  expect bin.tonnes == bin_tonnes
+  expect (F64(bin.iron) / F64(bin_tonnes * 1_000) - @bin_grade).abs() < rounding
+
   bound =
     truck_names.filter(name => @cargo.has(name) and @state.truck(name).destination() == "crusher")
   sent_earlier = bound.filter(name => @state.truck(name) == unsettled.truck(name))

@@ -7,6 +7,8 @@
 // What must never happen, and what stops it:
 // - Waste is sent to the crusher, or a load that breaks the blend rule. Every caller of
 //   `State.put_truck` has to prove otherwise, and nothing else can assign a truck.
+// - The bin that the blend rule reads drifts from what was tipped. `State.rules` is proved for
+//   every route.
 // - A truck is let in where another is loading or tipping. That's proved at `State.put_truck` too,
 //   and the route for `begin` checks a stored reply before it repeats one.
 // - A place is freed while a truck is still being served there. `State.put_truck` can't end a hold,

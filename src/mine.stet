@@ -1,6 +1,6 @@
 // The changes that controllers make to the mine.
 import error
-import ./blend { Bin, BinSize, Crusher, Range }
+import ./blend { Bin, BinSize, Crusher, is_in_range, Range }
 import ./place { crusher_name, Place }
 import ./state { State }
 import ./truck { Truck }
@@ -74,6 +74,18 @@ pub fn put_crusher(
   bin_grade: Grade?,
   tip_seconds: Seconds,
 ) {
+  claim if succeeds {
+    state.crusher() is some(entered)
+      and entered.range == range
+      and entered.bin.tonnes == bin_tonnes
+      and match (bin_grade, (old state).crusher()) {
+        (some(grade), _) => entered.bin.iron == bin_tonnes.units * grade.units
+        (none, some(was)) =>
+          entered.bin.iron == was.bin.iron * bin_tonnes.units / was.bin.tonnes.units
+        (none, none) => is_in_range(range, bin_tonnes.units, entered.bin.iron)
+      }
+  }
+
   bin = match (bin_grade, state.crusher()) {
     (some(grade), _) => Bin.filled(bin_tonnes, grade)
     (none, some(crusher)) => crusher.bin.resized(bin_tonnes)

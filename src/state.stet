@@ -224,7 +224,15 @@ pub State is saved_state.Stored {
       not ahead.any(name => blocked.has(name)),
     )
 
+    // A controller may enter the crusher again, or remove it.
     is_controller = tx.role >= access.controller_role
+    kept_bin = tx.keeps_rule(
+      "the bin follows the loads tipped",
+      rules.bin_follows_tips(before, after)
+        or (is_controller and rules.crushed_nothing(before, after)),
+    )
+    proved require kept_bin
+
     kept_mine = tx.keeps_rule(
       "only a controller changes the mine",
       is_controller or rules.leaves_mine_alone(before, after),

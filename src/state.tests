@@ -1,6 +1,7 @@
 // These break each rule in `State.rules` on purpose. The routes never do, so nothing else would
 // notice if a rule were weakened or removed.
 import error
+import ./blend { Bin, Range }
 import ./cycle
 import ./dispatch
 import ./truck { Fetch, Haul, Step }
@@ -133,6 +134,49 @@ test "no truck is left heading for a place that a broken truck holds" {
     state.trucks.put("t2", Truck { ..fetching(:serving(now)), is_down: true })
     state.trucks.put("t3", fetching(step))
   }) == "no truck is left heading for a place that a broken truck holds"
+}
+
+fn put_bin(edit state: State, bin: Bin) {
+  crusher = Crusher { range: Range { min: 61, max: 63 }, bin }
+  state.places.put(crusher_name, Place { kind: :crusher(crusher), service_seconds: 60 })
+}
+
+// t1 is tipping 200 t of 57% ore into 800 t of 62%, which makes 61%.
+fn at_the_crusher() -> State {
+  var state = State { tonnes_loaded: 200 }
+  put_bin(edit state, Bin.filled(800, 62))
+  state.trucks.put("t1", hauling(:ore(57), crusher_name).with_step(:serving(Moment.epoch())))
+  state
+}
+
+fn tip_at_crusher(edit state: State, leaves: Bin) {
+  tip = Tip { truck: "t1", load: load_of(:ore(57)), destination: crusher_name }
+  state.trucks.put("t1", Truck { payload: 200 })
+  state.tips.put((Moment.epoch(), "first"), tip)
+  state.tonnes_tipped.put(crusher_name, 200)
+  put_bin(edit state, leaves)
+}
+
+test "a tip leaves just the bin that comes of stirring it in, whoever reports it" {
+  rule = "the bin follows the loads tipped"
+  right = Bin.filled(800, 61)
+  (bin, broken) = each(
+    (right, ""),
+    (Bin.filled(800, 62), rule),
+    (Bin.filled(1_000, 61), rule),
+    (Bin { ..right, iron: right.iron + 1 }, rule),
+    (Bin { ..right, iron: right.iron - 1 }, rule),
+  )
+
+  expect at_the_crusher()
+      .rule_broken_by(each("t1", "kim"), state => tip_at_crusher(edit state, bin))
+    == broken
+}
+
+test "without a tip, only a controller changes the bin" {
+  bin = each(Bin.filled(800, 62.01), Bin.filled(801, 62))
+  (caller, rule) = each(("t1", "the bin follows the loads tipped"), ("kim", ""))
+  expect at_the_crusher().rule_broken_by(caller, state => put_bin(edit state, bin)) == rule
 }
 
 test "a wait is recorded when it ends, and only then" {
