@@ -5,11 +5,12 @@ import ./outlook { on_its_way }
 import ./planner { Planner }
 import ./review
 import ./state { State }
-import ./truck { Fetch, Haul, is_only_reassigned, Status, Truck, Waiting }
+import ./truck { Fetch, Haul, is_bound_for, is_only_reassigned, Status, Truck, Waiting }
 import ./units { Name, Payload }
 
 pub fn settle(edit state: State, now: Moment) {
   claim state.has_only_reassigned(old state)
+  claim state.is_clear_for_all()
 
   network = Network(state.road_list())
   review.check_trips(edit state, network, now)
@@ -21,12 +22,16 @@ pub fn settle(edit state: State, now: Moment) {
 
 // Returns whether any truck's assignment changed.
 fn assign_trucks(edit state: State, network: Network, now: Moment) -> Bool {
+  proved require state.is_clear_for_all()
   claim state.has_only_reassigned(old state)
+  claim state.is_clear_for_all()
 
   var planner = planner_for(state, network, now), has_assigned = false
   for name in unassigned(state) {
     invariant state.has_only_reassigned(old state)
     invariant planner.outlook == state.outlook()
+    invariant state.is_shown_by(planner.forecast)
+    invariant state.is_clear_for_all()
 
     truck = state.truck(name)
     status = next_status(planner, truck) else continue
@@ -71,6 +76,15 @@ fn next_status(planner: Planner, truck: Truck) -> Status? {
     planner.may_send(load, "crusher")
   }
 
+  claim if result is some(status) {
+    not truck.is_down and every place: Name {
+      if is_bound_for(Truck { ..truck, status }, place) {
+        is_bound_for(truck, place) or planner.forecast.is_open(place)
+      }
+    }
+  }
+
+  if truck.is_down { return none }
   match truck.status {
     :waiting(waiting) => new_trip(planner, truck.payload, waiting)
     :fetching(fetch) if fetch.destination is none => new_destination(planner, truck, fetch)

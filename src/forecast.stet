@@ -2,7 +2,7 @@
 import ./feed { Feed }
 import ./network { Network }
 import ./outlook { crusher_load }
-import ./place { crusher_name, open_places, Place }
+import ./place { crusher_name, is_open_among, open_places, Place }
 import ./queue { Queue }
 import ./truck { Load, Step, Truck }
 import ./units { Name }
@@ -22,6 +22,15 @@ pub fn Forecast.new(
   network: Network,
   now: Moment,
 ) -> Forecast {
+  claim every name: Name {
+    match result.sites.get(name) {
+      some(site) => site.name == name
+        and places.has((name, site.place))
+        and site.is_open == is_open_among(places, trucks, name)
+      none => every (other, _) in places { other != name }
+    }
+  }
+
   var forecast = Forecast { now, sites: Map() }
   open = open_places(places, trucks)
   for (name, place) in places {
@@ -85,3 +94,5 @@ fn Forecast.queue_at(self, place: Name) -> edit Queue {
   edit site = @sites.get(place) else panic("trucks are sent only to places that exist")
   site.queue
 }
+
+pub spec fn Forecast.is_open(self, place: Name) -> Bool { @sites.get(place)?.is_open == true }

@@ -16,7 +16,7 @@
 // - A truck that's queued at a free place is turned away. `cycle.begin` claims that it isn't.
 // - A tonne goes missing, or a recorded load changes. `State.rules` is proved for every route.
 // - A truck is left heading for a place that has broken down, or that a broken truck holds.
-//   `State.rules` refuses the change.
+//   `dispatch.settle` claims that none is, so `State.rules` is proved for every route.
 // - A truck changes the mine, or speaks for another. access.stet refuses that, and `State.rules`
 //   is proved for every route.
 

@@ -1,6 +1,6 @@
 // The places where trucks are loaded and unloaded.
 import ./blend { Bin, Crusher }
-import ./truck { blocked_places, Truck }
+import ./truck { blocked_places, is_blocking, Truck }
 import ./units { Material, Name, Seconds }
 
 // There is one crusher, and no other place may have its name.
@@ -37,6 +37,8 @@ pub fn Place.with_bin(self, bin: Bin) -> Place {
 
 // The places that trucks may be sent to. One that a broken truck holds counts as broken down.
 pub fn open_places(places: [(Name, Place)], trucks: [Truck]) -> Set<Name> {
+  claim every name: Name { result.has(name) == is_open_among(places, trucks, name) }
+
   blocked = blocked_places(trucks)
   var open = Set<Name>()
   for (name, place) in places {
@@ -44,4 +46,9 @@ pub fn open_places(places: [(Name, Place)], trucks: [Truck]) -> Set<Name> {
   }
 
   open
+}
+
+pub spec fn is_open_among(places: [(Name, Place)], trucks: [Truck], name: Name) -> Bool {
+  (any (other, place) in places { other == name and not place.is_down })
+    and not (any truck in trucks { is_blocking(truck, name) })
 }

@@ -1,5 +1,5 @@
 // Chooses where a truck should load and tip. It only chooses, and dispatch.stet sends the truck.
-import ./forecast { Forecast, Site }
+import ./forecast { Forecast }
 import ./network { Network }
 import ./outlook { Outlook }
 import ./place { crusher_name, Kind }
@@ -21,7 +21,9 @@ pub data Delivery { destination: Name, arrives: Moment, turn: Turn, purpose: Pur
 // Ore goes to the crusher if the blend allows, and otherwise to a stockpile. Of several stockpiles
 // or dumps, it picks the one that costs the fleet least time. Returns none if none can take it.
 pub fn Planner.choose_destination(self, load: Load, from: Name, leaves: Moment) -> Delivery? {
-  claim if result is some(delivery) { @may_send(load, delivery.destination) }
+  claim if result is some(delivery) {
+    @may_send(load, delivery.destination) and @forecast.is_open(delivery.destination)
+  }
 
   var deliveries = List<Delivery>()
   for name, site in @forecast.sites {
@@ -62,28 +64,35 @@ fn Planner.crusher_accepts(self, load: Load, arrives: Moment) -> Bool {
 // A whole trip for an empty truck. `arrives` and `turn` are at the shovel.
 pub data Plan { load: Load, arrives: Moment, turn: Turn, delivery: Delivery }
 
+pub spec fn Planner.allows(self, plan: Plan) -> Bool {
+  @may_send(plan.load, plan.delivery.destination)
+    and @forecast.is_open(plan.load.shovel)
+    and @forecast.is_open(plan.delivery.destination)
+}
+
 // Returns none if no shovel can be reached whose material has somewhere to go.
 pub fn Planner.choose_shovel(self, payload: Payload, from: Name) -> Plan? {
-  claim if result is some(plan) { @may_send(plan.load, plan.delivery.destination) }
+  claim if result is some(plan) { @allows(plan) }
 
   var plans = List<Plan>()
-  for _, site in @forecast.sites {
-    invariant every plan in plans { @may_send(plan.load, plan.delivery.destination) }
+  for name, _ in @forecast.sites {
+    invariant every plan in plans { @allows(plan) }
 
-    plans.push(@plan_at(site, payload, from) else continue)
+    plans.push(@plan_at(name, payload, from) else continue)
   }
 
   plans.min_by(plan => @rank(plan))
 }
 
-fn Planner.plan_at(self, shovel: Site, payload: Payload, from: Name) -> Plan? {
-  claim if result is some(plan) { @may_send(plan.load, plan.delivery.destination) }
+fn Planner.plan_at(self, name: Name, payload: Payload, from: Name) -> Plan? {
+  claim if result is some(plan) { @allows(plan) }
 
+  shovel = try @forecast.sites.get(name)
   if not shovel.is_open { return none }
-  load = Load { shovel: shovel.name, material: try shovel.place.material(), tonnes: payload }
-  arrives = @forecast.now + try @network.drive(from, shovel.name)
+  load = Load { shovel: name, material: try shovel.place.material(), tonnes: payload }
+  arrives = @forecast.now + try @network.drive(from, name)
   turn = shovel.queue.turn(arrives)
-  Plan { load, arrives, turn, delivery: try @choose_destination(load, shovel.name, turn.leaves) }
+  Plan { load, arrives, turn, delivery: try @choose_destination(load, name, turn.leaves) }
 }
 
 // Lower is better: short queues first, then the most useful work, then a blend that stays clear of

@@ -1,7 +1,6 @@
 // Withdraws the assignments that no longer hold, so that dispatch.stet can make new ones.
 import ./network { Network }
 import ./outlook { crusher_load }
-import ./place { open_places }
 import ./state { State }
 import ./truck { Fetch, is_tipping, Load, Truck }
 import ./units { Name }
@@ -9,9 +8,16 @@ import ./units { Name }
 // Withdraws each trip that a breakdown, a closed road or a change at its shovel has overtaken.
 pub fn check_trips(edit state: State, network: Network, now: Moment) {
   claim state.has_only_reassigned(old state)
+  claim state.is_clear_for_all()
 
-  open = open_places(state.places.all().to_list(), state.trucks.all().values())
-  for name in state.trucks.all().keys() {
+  open = state.open_places()
+  names = state.trucks.all().keys()
+  for done, name in names {
+    invariant state.has_only_reassigned(old state)
+    invariant every i in 0..done {
+      state.trucks.row(names[i]) is some(checked) and (old state).is_clear_for(checked)
+    }
+
     truck = state.truck(name)
     if not can_go_on(open, network, truck) {
       state.put_truck(name, truck.withdrawn(now), now)
@@ -57,10 +63,13 @@ fn expected_load(state: State, truck: Truck, fetch: Fetch) -> Load {
 // Turns loads away from the crusher until it would accept each of the rest, counting the others.
 // That's needed when the range changes, or when a load that others relied on won't come.
 pub fn check_blend(edit state: State, now: Moment) {
+  proved require state.is_clear_for_all()
   claim state.has_only_reassigned(old state)
+  claim state.is_clear_for_all()
 
   while next_to_divert(state) is some(name) {
     invariant state.has_only_reassigned(old state)
+    invariant state.is_clear_for_all()
 
     truck = state.truck(name)
     if truck.status is :fetching(fetch) {

@@ -2,6 +2,65 @@
 // the dispatcher's helpers, since a slip in one of those would then be in its rule too.
 import ./place { Place }
 import ./state { State, Tip }
+import ./truck { is_blocking, is_bound_for, Truck }
+import ./units { Name }
+
+pub fn avoids_breakdowns(state: State) -> Bool {
+  claim if state.is_clear_for_all() { result }
+
+  state.trucks.all().values().all(truck => {
+    places_ahead(truck).all(place => state.places.get(place)?.is_down == false)
+  })
+}
+
+pub fn avoids_broken_trucks(state: State) -> Bool {
+  claim if state.is_clear_for_all() { result }
+
+  fleet = state.trucks.all().values()
+  blocked = held_by_broken_trucks(fleet)
+  prove every place: Name {
+    if blocked.has(place) { not state.is_open(place) }
+  }
+
+  prove if state.is_clear_for_all() {
+    every truck in fleet { state.is_clear_for(truck) }
+  }
+
+  fleet.all(truck => places_ahead(truck).all(place => not blocked.has(place)))
+}
+
+fn held_by_broken_trucks(fleet: [Truck]) -> Set<Name> {
+  claim every place: Name {
+    result.has(place) == any truck in fleet { is_blocking(truck, place) }
+  }
+
+  var held = Set<Name>()
+  for truck in fleet {
+    if not truck.is_down { continue }
+    match truck.status {
+      :fetching(fetch) if fetch.step is :serving(_) => held.add(fetch.load.shovel)
+      :hauling(haul) if haul.step is :serving(_) => held.add(haul.destination)
+      else => {}
+    }
+  }
+
+  held
+}
+
+// Where a truck is queued, driving to or planned for. That leaves out a place where it has begun,
+// since it may finish there whatever breaks down.
+fn places_ahead(truck: Truck) -> List<Name> {
+  claim every place: Name { result.has(place) == is_bound_for(truck, place) }
+
+  ahead: List<Name?> = match truck.status {
+    :fetching(fetch) if fetch.step is :serving(_) => [fetch.destination]
+    :fetching(fetch) => [fetch.load.shovel, fetch.destination]
+    :hauling(haul) if haul.step is not :serving(_) => [haul.destination]
+    else => []
+  }
+
+  ahead.filter_map(name => copy name)
+}
 
 // The bin keeps its size, and has the grade that comes of stirring in what this change tipped at
 // the crusher. Its iron is a whole number, so that may be rounded by less than one.

@@ -6,10 +6,10 @@ import ./blend { Crusher, Reading }
 import ./forecast { Forecast }
 import ./network { Network, Road }
 import ./outlook { crusher_load, on_its_way, Outlook }
-import ./place { crusher_name, Place }
+import ./place { crusher_name, open_places, Place }
 import ./rules
 import ./shift
-import ./truck { blocked_places, is_only_reassigned, is_served_at, Load, Truck }
+import ./truck { is_blocking, is_bound_for, is_only_reassigned, is_served_at, Load, Truck }
 import ./units { Name, Seconds, Tonnes }
 import ./waiting { Wait, wait_of, WaitTotals }
 
@@ -38,7 +38,11 @@ pub fn State.new() -> State { State {} }
 
 pub fn State.crusher(self) -> Crusher? { @places.get(crusher_name)?.crusher() }
 
-pub fn State.is_working(self, place: Name) -> Bool { @places.get(place)?.is_down == false }
+pub fn State.open_places(self) -> Set<Name> {
+  claim every place: Name { result.has(place) == @is_open(place) }
+
+  open_places(@places.all().to_list(), @trucks.all().values())
+}
 
 pub fn State.is_held(self, place: Name) -> Bool {
   claim result == not @is_free(place)
@@ -63,6 +67,8 @@ pub fn State.outlook(self) -> Outlook? {
 }
 
 pub fn State.forecast(self, network: Network, now: Moment) -> Forecast {
+  claim @is_shown_by(result)
+
   Forecast(@places.all().to_list(), @trucks.all().values(), network, now)
 }
 
@@ -122,6 +128,36 @@ pub spec fn State.is_free(self, place: Name) -> Bool {
 
 pub spec fn State.holds_nothing(self, name: Name) -> Bool {
   every place: Name { not @is_serving(place, name) }
+}
+
+// The place exists and hasn't broken down, and no broken truck holds it.
+pub spec fn State.is_open(self, place: Name) -> Bool {
+  @places.row(place)?.is_down == false and every name: Name {
+    not (@trucks.row(name) is some(truck) and is_blocking(truck, place))
+  }
+}
+
+// If the truck is on its way anywhere, it's working, and that place is open.
+pub spec fn State.is_clear_for(self, truck: Truck) -> Bool {
+  every place: Name {
+    if is_bound_for(truck, place) { @is_open(place) and not truck.is_down }
+  }
+}
+
+pub spec fn State.is_clear_for_all(self) -> Bool {
+  every name: Name {
+    if @trucks.row(name) is some(truck) { @is_clear_for(truck) }
+  }
+}
+
+pub spec fn State.is_shown_by(self, forecast: Forecast) -> Bool {
+  every name: Name {
+    match forecast.sites.get(name) {
+      some(site) =>
+        site.name == name and @places.row(name) == site.place and site.is_open == @is_open(name)
+      none => @places.row(name) is none
+    }
+  }
 }
 
 fn tenths_on_board(truck: Truck) -> Int { truck.tonnes_on_board().units }
@@ -211,18 +247,15 @@ pub State is saved_state.Stored {
     tx.guard_rule("waste is never sent to the crusher", no_waste_crushed)
 
     // A change to a place or to another truck can break these too, so they look at every truck.
-    fleet = trucks.all().values()
-    ahead = fleet.flat_map(truck => places_ahead(truck))
-    tx.guard_rule(
-      "no truck is left heading for a breakdown",
-      ahead.all(name => after.is_working(name)),
-    )
+    kept_from_breakdowns =
+      tx.keeps_rule("no truck is left heading for a breakdown", rules.avoids_breakdowns(after))
+    proved require kept_from_breakdowns
 
-    blocked = blocked_places(fleet)
-    tx.guard_rule(
+    kept_from_blockages = tx.keeps_rule(
       "no truck is left heading for a place that a broken truck holds",
-      not ahead.any(name => blocked.has(name)),
+      rules.avoids_broken_trucks(after),
     )
+    proved require kept_from_blockages
 
     // A controller may enter the crusher again, or remove it.
     is_controller = tx.role >= access.controller_role
@@ -245,17 +278,4 @@ pub State is saved_state.Stored {
     )
     proved require kept_to_itself
   }
-}
-
-// Where a truck is queued, driving to or planned for. That leaves out a place where it has begun,
-// since it may finish there whatever breaks down.
-fn places_ahead(truck: Truck) -> List<Name> {
-  ahead: List<Name?> = match truck.status {
-    :fetching(fetch) if fetch.step is :serving(_) => [fetch.destination]
-    :fetching(fetch) => [fetch.load.shovel, fetch.destination]
-    :hauling(haul) if haul.step is not :serving(_) => [haul.destination]
-    else => []
-  }
-
-  ahead.filter_map(name => copy name)
 }

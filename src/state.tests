@@ -136,6 +136,28 @@ test "no truck is left heading for a place that a broken truck holds" {
   }) == "no truck is left heading for a place that a broken truck holds"
 }
 
+// t2 is being loaded at the pit for the dump, where t1 is tipping.
+fn both_being_served() -> State {
+  var state = at_the_dump()
+  step = Step.serving(Moment.epoch())
+  fetch = Fetch { load: load_of(:waste), destination: "east", step }
+  state.places.put("pit", Place { kind: :shovel(:waste), service_seconds: 180 })
+  state.trucks.put("t1", state.truck("t1").with_step(step))
+  state.trucks.put("t2", Truck { payload: 200, status: :fetching(fetch) })
+  state
+}
+
+test "a truck may finish where it has begun, but can't stay planned for a closed place" {
+  (name, rule) = each((Name("pit"), ""), (Name("east"), "no truck is left heading for a breakdown"))
+  expect both_being_served().rule_broken_by("kim", state => {
+    _ = state.places.update(name, place => place.is_down = true)
+  }) == rule
+
+  expect both_being_served().rule_broken_by("t1", state => {
+    _ = state.trucks.update("t1", truck => truck.is_down = true)
+  }) == "no truck is left heading for a place that a broken truck holds"
+}
+
 fn put_bin(edit state: State, bin: Bin) {
   crusher = Crusher { range: Range { min: 61, max: 63 }, bin }
   state.places.put(crusher_name, Place { kind: :crusher(crusher), service_seconds: 60 })

@@ -66,6 +66,10 @@ pub fn Truck.held_place(self) -> Name? {
 
 // The places that broken trucks hold.
 pub fn blocked_places(trucks: [Truck]) -> Set<Name> {
+  claim every place: Name {
+    result.has(place) == any truck in trucks { is_blocking(truck, place) }
+  }
+
   Set.of(trucks.filter_map(truck => if truck.is_down { truck.held_place() } else { none }))
 }
 
@@ -113,6 +117,17 @@ spec fn step_at(truck: Truck, place: Name) -> Step? {
     :hauling(haul) if haul.destination == place => haul.step
     else => none
   }
+}
+
+// The truck is driving to the place, queued at it or planned for it.
+pub spec fn is_bound_for(truck: Truck, place: Name) -> Bool {
+  is_driving_to(truck, place)
+    or is_queued_at(truck, place)
+    or (truck.status is :fetching(fetch) and fetch.destination == place)
+}
+
+pub spec fn is_blocking(truck: Truck, place: Name) -> Bool {
+  truck.is_down and is_served_at(truck, place)
 }
 
 pub spec fn is_loading(truck: Truck) -> Bool {
