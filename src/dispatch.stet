@@ -11,13 +11,16 @@ import ./units { Name, Payload }
 pub fn settle(edit state: State, now: Moment) {
   claim state.has_only_reassigned(old state)
   claim state.is_clear_for_all()
+  claim state.is_labelled_since(old state)
 
   network = Network(state.road_list())
   review.check_trips(edit state, network, now)
   review.check_blend(edit state, now)
 
   // One truck's load may make room in the blend for another that has just been passed over.
-  while assign_trucks(edit state, network, now) {}
+  while assign_trucks(edit state, network, now) {
+    invariant state.is_labelled_since(old state)
+  }
 }
 
 // Returns whether any truck's assignment changed.
@@ -25,6 +28,7 @@ fn assign_trucks(edit state: State, network: Network, now: Moment) -> Bool {
   proved require state.is_clear_for_all()
   claim state.has_only_reassigned(old state)
   claim state.is_clear_for_all()
+  claim state.has_kept_labels(old state)
 
   var planner = planner_for(state, network, now), has_assigned = false
   for name in unassigned(state) {
@@ -32,6 +36,7 @@ fn assign_trucks(edit state: State, network: Network, now: Moment) -> Bool {
     invariant planner.outlook == state.outlook()
     invariant state.is_shown_by(planner.forecast)
     invariant state.is_clear_for_all()
+    invariant state.has_kept_labels(old state)
 
     truck = state.truck(name)
     status = next_status(planner, truck) else continue
@@ -81,6 +86,13 @@ fn next_status(planner: Planner, truck: Truck) -> Status? {
       if is_bound_for(Truck { ..truck, status }, place) {
         is_bound_for(truck, place) or planner.forecast.is_open(place)
       }
+    }
+  }
+
+  claim if result is some(:fetching(fetch)) {
+    match truck.status {
+      :fetching(earlier) => fetch.load == earlier.load and fetch.step == earlier.step
+      else => fetch.step is :driving(_, _) and planner.forecast.digs(fetch.load)
     }
   }
 

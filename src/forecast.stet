@@ -96,3 +96,7 @@ fn Forecast.queue_at(self, place: Name) -> edit Queue {
 }
 
 pub spec fn Forecast.is_open(self, place: Name) -> Bool { @sites.get(place)?.is_open == true }
+
+pub spec fn Forecast.digs(self, load: Load) -> Bool {
+  @sites.get(load.shovel)?.place.kind is some(:shovel(material)) and material == load.material
+}

@@ -67,6 +67,7 @@ pub data Plan { load: Load, arrives: Moment, turn: Turn, delivery: Delivery }
 pub spec fn Planner.allows(self, plan: Plan) -> Bool {
   @may_send(plan.load, plan.delivery.destination)
     and @forecast.is_open(plan.load.shovel)
+    and @forecast.digs(plan.load)
     and @forecast.is_open(plan.delivery.destination)
 }
 

@@ -9,13 +9,20 @@ import ./units { Name }
 pub fn check_trips(edit state: State, network: Network, now: Moment) {
   claim state.has_only_reassigned(old state)
   claim state.is_clear_for_all()
+  claim state.is_labelled_since(old state)
 
   open = state.open_places()
   names = state.trucks.all().keys()
   for done, name in names {
     invariant state.has_only_reassigned(old state)
+    invariant every i in done..names.size {
+      state.trucks.row(names[i]) == (old state).trucks.row(names[i])
+    }
+
     invariant every i in 0..done {
-      state.trucks.row(names[i]) is some(checked) and (old state).is_clear_for(checked)
+      state.trucks.row(names[i]) is some(checked)
+        and (old state).is_clear_for(checked)
+        and (old state).is_labelled((old state).trucks.row(names[i]), checked)
     }
 
     truck = state.truck(name)
@@ -66,10 +73,12 @@ pub fn check_blend(edit state: State, now: Moment) {
   proved require state.is_clear_for_all()
   claim state.has_only_reassigned(old state)
   claim state.is_clear_for_all()
+  claim state.has_kept_labels(old state)
 
   while next_to_divert(state) is some(name) {
     invariant state.has_only_reassigned(old state)
     invariant state.is_clear_for_all()
+    invariant state.has_kept_labels(old state)
 
     truck = state.truck(name)
     if truck.status is :fetching(fetch) {

@@ -62,6 +62,21 @@ fn places_ahead(truck: Truck) -> List<Name> {
   ahead.filter_map(name => copy name)
 }
 
+// Each truck that's to be loaded expects what its shovel is digging. But once it's being loaded,
+// waste stays waste.
+pub fn labels_follow_shovels(before: State, after: State) -> Bool {
+  claim if after.is_labelled_since(before) { result }
+
+  after.trucks.all().to_list().all(((name, truck)) => {
+    :fetching(fetch) = truck.status else return true
+    some(:shovel(digging)) = after.places.get(fetch.load.shovel)?.kind else return false
+    has_waste = fetch.step is :serving(_)
+      and before.trucks.get(name)?.status is some(:fetching(earlier))
+      and earlier.load.material is :waste
+    fetch.load.material == if has_waste { :waste } else { digging }
+  })
+}
+
 // The bin keeps its size, and has the grade that comes of stirring in what this change tipped at
 // the crusher. Its iron is a whole number, so that may be rounded by less than one.
 pub fn bin_follows_tips(before: State, after: State) -> Bool {

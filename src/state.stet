@@ -150,6 +150,35 @@ pub spec fn State.is_clear_for_all(self) -> Bool {
   }
 }
 
+// If the truck is to be loaded, it expects what its shovel is digging. But if it's being loaded,
+// and `was` expected waste there, that stays waste.
+pub spec fn State.is_labelled(self, was: Truck?, truck: Truck) -> Bool {
+  :fetching(fetch) = truck.status else return true
+  some(:shovel(digging)) = @places.row(fetch.load.shovel)?.kind else return false
+  has_waste = fetch.step is :serving(_)
+    and was?.status is some(:fetching(earlier))
+    and earlier.load.material is :waste
+  fetch.load.material == if has_waste { :waste } else { digging }
+}
+
+pub spec fn State.is_labelled_since(self, was: State) -> Bool {
+  every name: Name {
+    if @trucks.row(name) is some(truck) { @is_labelled(was.trucks.row(name), truck) }
+  }
+}
+
+// Each truck that's to be loaded has the label that it had, or is on a new trip with a true one.
+pub spec fn State.has_kept_labels(self, was: State) -> Bool {
+  every name: Name {
+    if @trucks.row(name) is some(truck) and truck.status is :fetching(fetch) {
+      (was.trucks.row(name)?.status is some(:fetching(earlier))
+          and earlier.load == fetch.load
+          and earlier.step == fetch.step)
+        or (fetch.step is :driving(_, _) and @is_labelled(none, truck))
+    }
+  }
+}
+
 pub spec fn State.is_shown_by(self, forecast: Forecast) -> Bool {
   every name: Name {
     match forecast.sites.get(name) {
@@ -256,6 +285,12 @@ pub State is saved_state.Stored {
       rules.avoids_broken_trucks(after),
     )
     proved require kept_from_blockages
+
+    kept_labels = tx.keeps_rule(
+      "a truck expects what its shovel is digging",
+      rules.labels_follow_shovels(before, after),
+    )
+    proved require kept_labels
 
     // A controller may enter the crusher again, or remove it.
     is_controller = tx.role >= access.controller_role

@@ -158,6 +158,39 @@ test "a truck may finish where it has begun, but can't stay planned for a closed
   }) == "no truck is left heading for a place that a broken truck holds"
 }
 
+fn with_material(truck: Truck, material: Material) -> Truck {
+  :fetching(fetch) = truck.status else panic("it's on its way to load")
+  Truck { ..truck, status: :fetching(Fetch { ..fetch, load: load_of(material) }) }
+}
+
+// Whether t2 may go from one label to another, as the pit goes from the first to `digging`.
+fn may_relabel(step: Step, was: Material, digging: Material, label: Material) -> Bool {
+  var before = State {}
+  before.places.put("pit", Place { kind: :shovel(was), service_seconds: 180 })
+  before.trucks.put("t2", with_material(fetching(step), was))
+  broken = before.rule_broken_by("kim", state => {
+    state.places.put("pit", Place { kind: :shovel(digging), service_seconds: 180 })
+    state.trucks.put("t2", with_material(fetching(step), label))
+  })
+
+  expect broken is "" | "a truck expects what its shovel is digging"
+  broken == ""
+}
+
+test "a truck's label follows its shovel, except from waste while it's being loaded" {
+  (queued, loading) = (Step.queued(Moment.epoch()), Step.serving(Moment.epoch()))
+  (step, was, digging, right) = each(
+    (queued, Material.waste, Material.ore(62), Material.ore(62)),
+    (queued, Material.ore(62), Material.waste, Material.waste),
+    (loading, Material.ore(62), Material.ore(58), Material.ore(58)),
+    (loading, Material.ore(62), Material.waste, Material.waste),
+    (loading, Material.waste, Material.ore(62), Material.waste),
+  )
+
+  label = each(Material.waste, Material.ore(58), Material.ore(62))
+  expect may_relabel(step, was, digging, label) == (label == right)
+}
+
 fn put_bin(edit state: State, bin: Bin) {
   crusher = Crusher { range: Range { min: 61, max: 63 }, bin }
   state.places.put(crusher_name, Place { kind: :crusher(crusher), service_seconds: 60 })
