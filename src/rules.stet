@@ -77,6 +77,37 @@ pub fn labels_follow_shovels(before: State, after: State) -> Bool {
   })
 }
 
+// A truck gets the load that it was being loaded with, and keeps it until it's recorded as tipped.
+pub fn loads_keep_their_labels(before: State, after: State) -> Bool {
+  after.trucks.all_changes(before.trucks, (name, was, truck) => {
+    match (was?.on_board(), truck?.on_board()) {
+      (none, none) => true
+      (none, some(load)) => was?.status is some(:fetching(fetch))
+        and fetch.step is :serving(_)
+        and load.shovel == fetch.load.shovel
+        and load.material == fetch.load.material
+      (some(earlier), some(load)) => load == earlier
+      (some(load), none) => load.tonnes.units
+        == after.tips.total_change(before.tips, tip => if tip.truck == name {
+          tip.load.tonnes.units
+        } else {
+          0
+        })
+    }
+  })
+}
+
+// Each new record is of the load that its truck had, at the place that it was sent to.
+pub fn tips_were_carried(before: State, after: State) -> Bool {
+  after.tips.all_changes(before.tips, (_, _, recorded) => {
+    recorded is some(tip)
+      and before.trucks.get(tip.truck)?.status is some(:hauling(haul))
+      and haul.load == tip.load
+      and haul.destination == tip.destination
+      and after.trucks.get(tip.truck)?.on_board() is none
+  })
+}
+
 // The bin keeps its size, and has the grade that comes of stirring in what this change tipped at
 // the crusher. Its iron is a whole number, so that may be rounded by less than one.
 pub fn bin_follows_tips(before: State, after: State) -> Bool {

@@ -292,6 +292,12 @@ pub State is saved_state.Stored {
     )
     proved require kept_labels
 
+    kept_loads = tx.keeps_rule(
+      "a load is the same from its shovel to its record",
+      rules.loads_keep_their_labels(before, after) and rules.tips_were_carried(before, after),
+    )
+    proved require kept_loads
+
     // A controller may enter the crusher again, or remove it.
     is_controller = tx.role >= access.controller_role
     kept_bin = tx.keeps_rule(

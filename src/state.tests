@@ -4,7 +4,7 @@ import error
 import ./blend { Bin, Range }
 import ./cycle
 import ./dispatch
-import ./truck { Fetch, Haul, Step }
+import ./truck { Fetch, Haul, Step, Waiting }
 import ./units { Material }
 
 fn load_of(material: Material) -> Load { Load { shovel: "pit", material, tonnes: 200 } }
@@ -189,6 +189,54 @@ test "a truck's label follows its shovel, except from waste while it's being loa
 
   label = each(Material.waste, Material.ore(58), Material.ore(62))
   expect may_relabel(step, was, digging, label) == (label == right)
+}
+
+const same_load_rule = "a load is the same from its shovel to its record"
+
+fn load_t2(edit state: State, load: Load) {
+  waiting = Waiting { at: "pit", load, since: Moment.epoch() }
+  state.trucks.put("t2", Truck { payload: 200, status: :waiting(waiting) })
+  state.tonnes_loaded += load.tonnes
+}
+
+test "a truck gets only the load that it was being loaded with" {
+  (load, rule) = each(
+    (Load { ..load_of(:waste), tonnes: 187.5 }, ""),
+    (load_of(:ore(62)), same_load_rule),
+    (Load { ..load_of(:waste), shovel: "other" }, same_load_rule),
+  )
+
+  var before = both_being_served()
+  expect before.rule_broken_by("t2", state => load_t2(edit state, load)) == rule
+  before.trucks.put("t2", fetching(:queued(Moment.epoch())))
+  expect before.rule_broken_by("t2", state => load_t2(edit state, load)) == same_load_rule
+}
+
+test "a load on board can't be relabelled, or written off" {
+  expect broken_by("kim", state => state.trucks.put("t1", hauling(:ore(62), "east")))
+    == same_load_rule
+  expect broken_by("kim", state => {
+    state.trucks.put("t1", Truck { payload: 200 })
+    state.tonnes_loaded -= 200
+  }) == same_load_rule
+}
+
+test "a tip is recorded as its own truck's load, at its own destination" {
+  right = Tip { truck: "t1", load: load_of(:waste), destination: "east" }
+  tip = each(
+    Tip { ..right, truck: "t2" },
+    Tip { ..right, load: load_of(:ore(62)) },
+    Tip { ..right, destination: "west" },
+  )
+
+  expect broken_by("kim", state => {
+    state.trucks.put("t1", Truck { payload: 200 })
+    state.tips.put((Moment.epoch(), "second"), tip)
+    state.tonnes_tipped.put(
+      tip.destination,
+      (state.tonnes_tipped.get(tip.destination) else 0) + 200,
+    )
+  }) == same_load_rule
 }
 
 fn put_bin(edit state: State, bin: Bin) {
