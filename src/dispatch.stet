@@ -5,7 +5,7 @@ import ./outlook { on_its_way }
 import ./planner { Planner }
 import ./review
 import ./state { State }
-import ./truck { Fetch, Haul, is_bound_for, is_only_reassigned, Status, Truck, Waiting }
+import ./truck { cargo_of, Fetch, Haul, is_bound_for, is_only_reassigned, Status, Truck, Waiting }
 import ./units { Name, Payload }
 
 pub fn settle(edit state: State, now: Moment) {
@@ -87,6 +87,11 @@ fn next_status(planner: Planner, truck: Truck) -> Status? {
         is_bound_for(truck, place) or planner.forecast.is_open(place)
       }
     }
+  }
+
+  claim if result is some(status)
+      and cargo_of(Truck { ..truck, status }) is some((material, destination)) {
+    planner.forecast.can_take(destination, material)
   }
 
   claim if result is some(:fetching(fetch)) {

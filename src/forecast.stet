@@ -2,10 +2,10 @@
 import ./feed { Feed }
 import ./network { Network }
 import ./outlook { crusher_load }
-import ./place { crusher_name, is_open_among, open_places, Place }
+import ./place { crusher_name, is_open_among, open_places, Place, takes }
 import ./queue { Queue }
 import ./truck { Load, Step, Truck }
-import ./units { Name }
+import ./units { Material, Name }
 
 pub data Site { name: Name, place: Place, is_open: Bool, queue: Queue }
 
@@ -99,4 +99,8 @@ pub spec fn Forecast.is_open(self, place: Name) -> Bool { @sites.get(place)?.is_
 
 pub spec fn Forecast.digs(self, load: Load) -> Bool {
   @sites.get(load.shovel)?.place.kind is some(:shovel(material)) and material == load.material
+}
+
+pub spec fn Forecast.can_take(self, destination: Name, material: Material) -> Bool {
+  @sites.get(destination) is some(site) and site.is_open and takes(site.place.kind, material)
 }

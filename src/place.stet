@@ -52,3 +52,7 @@ pub spec fn is_open_among(places: [(Name, Place)], trucks: [Truck], name: Name) 
   (any (other, place) in places { other == name and not place.is_down })
     and not (any truck in trucks { is_blocking(truck, name) })
 }
+
+pub spec fn takes(kind: Kind, material: Material) -> Bool {
+  if material is :waste { kind is :dump } else { kind is :stockpile | :crusher(_) }
+}

@@ -2,7 +2,7 @@
 import ./forecast { Forecast }
 import ./network { Network }
 import ./outlook { Outlook }
-import ./place { crusher_name, Kind }
+import ./place { crusher_name, Kind, takes }
 import ./queue { Turn }
 import ./truck { Load }
 import ./units { Name, Payload, Percent }
@@ -22,11 +22,17 @@ pub data Delivery { destination: Name, arrives: Moment, turn: Turn, purpose: Pur
 // or dumps, it picks the one that costs the fleet least time. Returns none if none can take it.
 pub fn Planner.choose_destination(self, load: Load, from: Name, leaves: Moment) -> Delivery? {
   claim if result is some(delivery) {
-    @may_send(load, delivery.destination) and @forecast.is_open(delivery.destination)
+    @may_send(load, delivery.destination)
+      and @forecast.can_take(delivery.destination, load.material)
   }
 
   var deliveries = List<Delivery>()
   for name, site in @forecast.sites {
+    invariant every delivery in deliveries {
+      @may_send(load, delivery.destination)
+        and @forecast.can_take(delivery.destination, load.material)
+    }
+
     purpose = purpose_of(site.place.kind, load) else continue
     if not site.is_open { continue }
     arrives = leaves + (@network.drive(from, name) else continue)
@@ -49,6 +55,8 @@ pub spec fn Planner.may_send(self, load: Load, destination: Name) -> Bool {
 }
 
 fn purpose_of(kind: Kind, load: Load) -> Purpose? {
+  claim (result is not none) == takes(kind, load.material)
+
   match (kind, load.material) {
     (:crusher(_), :ore(_)) => :feed_crusher
     (:stockpile, :ore(_)) => :stockpile_ore
@@ -68,7 +76,7 @@ pub spec fn Planner.allows(self, plan: Plan) -> Bool {
   @may_send(plan.load, plan.delivery.destination)
     and @forecast.is_open(plan.load.shovel)
     and @forecast.digs(plan.load)
-    and @forecast.is_open(plan.delivery.destination)
+    and @forecast.can_take(plan.delivery.destination, plan.load.material)
 }
 
 // Returns none if no shovel can be reached whose material has somewhere to go.

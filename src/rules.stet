@@ -5,6 +5,14 @@ import ./state { State, Tip }
 import ./truck { is_blocking, is_bound_for, Truck }
 import ./units { Name }
 
+pub fn places_keep_their_kinds(before: State, after: State) -> Bool {
+  after.places.all_changes(before.places, (name, was, changed) => {
+    place = changed else return true
+    if was is some(earlier) { return place.kind.word() == earlier.kind.word() }
+    (name == "crusher") == (place.kind is :crusher(_))
+  })
+}
+
 pub fn avoids_breakdowns(state: State) -> Bool {
   claim if state.is_clear_for_all() { result }
 

@@ -6,10 +6,12 @@ import ./blend { Crusher, Reading }
 import ./forecast { Forecast }
 import ./network { Network, Road }
 import ./outlook { crusher_load, on_its_way, Outlook }
-import ./place { crusher_name, open_places, Place }
+import ./place { crusher_name, open_places, Place, takes }
 import ./rules
 import ./shift
-import ./truck { is_blocking, is_bound_for, is_only_reassigned, is_served_at, Load, Truck }
+import ./truck {
+  cargo_of, is_blocking, is_bound_for, is_only_reassigned, is_served_at, Load, Truck,
+}
 import ./units { Name, Seconds, Tonnes }
 import ./waiting { Wait, wait_of, WaitTotals }
 
@@ -78,6 +80,12 @@ pub fn State.put_truck(edit self, name: Name, truck: Truck, now: Moment) {
   proved require if on_its_way(truck, counts_planned: true) is some(load) {
     (@trucks.row(name) is some(was) and has_same_load_for_crusher(was, truck))
       or (@outlook() is some(outlook) and outlook.has_room_for(load) and not @is_counted(name))
+  }
+
+  // Any load is sent, or planned, only for a place that takes its material.
+  proved require if cargo_of(truck) is some((material, destination)) {
+    (@trucks.row(name) is some(was) and cargo_of(was) == cargo_of(truck))
+      or (@places.row(destination) is some(place) and takes(place.kind, material))
   }
 
   // A truck takes a place only if it's free. This is about the change and not about the rows, since
@@ -274,6 +282,13 @@ pub State is saved_state.Stored {
     })
 
     tx.guard_rule("waste is never sent to the crusher", no_waste_crushed)
+
+    // The rules about the crusher know it by its name.
+    kept_kinds = tx.keeps_rule(
+      "a place keeps its kind, and only the crusher has that name",
+      rules.places_keep_their_kinds(before, after),
+    )
+    proved require kept_kinds
 
     // A change to a place or to another truck can break these too, so they look at every truck.
     kept_from_breakdowns =

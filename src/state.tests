@@ -4,6 +4,7 @@ import error
 import ./blend { Bin, Range }
 import ./cycle
 import ./dispatch
+import ./place { Kind }
 import ./truck { Fetch, Haul, Step, Waiting }
 import ./units { Material }
 
@@ -76,6 +77,14 @@ test "a recorded load never changes" {
 test "waste is never sent to the crusher" {
   expect broken_by("t1", state => state.trucks.put("t1", hauling(:waste, crusher_name)))
     == "waste is never sent to the crusher"
+}
+
+test "a place keeps its kind, and nothing else can pass for the crusher" {
+  crusher = Kind.crusher(Crusher { range: Range { min: 61, max: 63 }, bin: Bin.filled(800, 62) })
+  (name, kind) =
+    each((Name("east"), Kind.stockpile), (Name("west"), crusher), (crusher_name, Kind.dump))
+  expect broken_by("kim", state => state.places.put(name, Place { kind, service_seconds: 60 }))
+    == "a place keeps its kind, and only the crusher has that name"
 }
 
 test "a truck can't change the mine, or another truck's load" {

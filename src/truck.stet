@@ -126,6 +126,15 @@ pub spec fn is_bound_for(truck: Truck, place: Name) -> Bool {
     or (truck.status is :fetching(fetch) and fetch.destination == place)
 }
 
+// What the truck is carrying or is to fetch, and where to.
+pub spec fn cargo_of(truck: Truck) -> (Material, Name)? {
+  match truck.status {
+    :fetching(fetch) if fetch.destination is some(destination) => (fetch.load.material, destination)
+    :hauling(haul) => (haul.load.material, haul.destination)
+    else => none
+  }
+}
+
 pub spec fn is_blocking(truck: Truck, place: Name) -> Bool {
   truck.is_down and is_served_at(truck, place)
 }
