@@ -13,7 +13,7 @@ pub fn settle(edit state: State, now: Moment) {
   claim state.is_clear_for_all()
   claim state.is_labelled_since(old state)
 
-  network = Network(state.road_list())
+  network = state.network()
   review.check_trips(edit state, network, now)
   review.check_blend(edit state, now)
 

@@ -2,7 +2,6 @@
 import json { Json }
 import ./blend { BinSize, Crusher }
 import ./forecast { Site }
-import ./network { Network }
 import ./outlook { Outlook }
 import ./state { State }
 import ./truck { Truck }
@@ -34,7 +33,7 @@ pub data BlendView {
 
 pub fn view_places(state: State, now: Moment) -> List<PlaceView> {
   trucks = state.trucks.all().values()
-  forecast = state.forecast(Network(state.road_list()), now)
+  forecast = state.forecast(state.network(), now)
   forecast.sites.map((_, site) => view_site(site, trucks, now))
 }
 

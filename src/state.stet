@@ -56,6 +56,51 @@ pub fn State.road_list(self) -> List<Road> {
   @roads.all().to_list().map((((from, to), seconds)) => Road { from, to, seconds })
 }
 
+pub fn State.network(self) -> Network {
+  claim @is_mapped_by(result)
+
+  network = Network(@road_list())
+  prove every stops: List<Name> {
+    if @is_route(stops) { network.joins(stops[0], stops[stops.size - 1]) }
+  } by {
+    @route_is_joined(network, stops, stops.size - 1)
+  }
+
+  network
+}
+
+// An entered road leads from each stop to the next.
+spec fn State.is_route(self, stops: [Name]) -> Bool {
+  stops.size > 0 and every i in 1..stops.size { @roads.row((stops[i - 1], stops[i])) is not none }
+}
+
+pub spec fn State.has_way(self, from: Name, to: Name) -> Bool {
+  any stops: List<Name> {
+    @is_route(stops) and stops[0] == from and stops[stops.size - 1] == to
+  }
+}
+
+pub spec fn State.is_mapped_by(self, network: Network) -> Bool {
+  every from: Name {
+    every to: Name {
+      if @has_way(from, to) { network.joins(from, to) }
+    }
+  }
+}
+
+proof fn State.route_is_joined(self, network: Network, stops: [Name], last: Int) {
+  require @is_route(stops), 0 <= last < stops.size, network.joins_onward()
+  require every from: Name {
+    every to: Name {
+      if @roads.row((from, to)) is not none { network.joins(from, to) }
+    }
+  }
+
+  claim network.joins(stops[0], stops[last])
+
+  if last > 0 { @route_is_joined(network, stops, last - 1) }
+}
+
 // For a name that has come from the table itself.
 pub fn State.truck(self, name: Name) -> Truck { @trucks.get(name) else panic("that truck exists") }
 
