@@ -6,12 +6,14 @@ import ./planner { Planner }
 import ./review
 import ./state { State }
 import ./truck { cargo_of, Fetch, Haul, is_bound_for, is_only_reassigned, Status, Truck, Waiting }
-import ./units { Name, Payload }
+import ./units { Material, Name, Payload }
+import ./work
 
 pub fn settle(edit state: State, now: Moment) {
   claim state.has_only_reassigned(old state)
   claim state.is_clear_for_all()
   claim state.is_labelled_since(old state)
+  claim work.is_all_handed_out(state)
 
   network = state.network()
   review.check_trips(edit state, network, now)
@@ -20,18 +22,27 @@ pub fn settle(edit state: State, now: Moment) {
   // One truck's load may make room in the blend for another that has just been passed over.
   while assign_trucks(edit state, network, now) {
     invariant state.is_labelled_since(old state)
+    invariant state.is_mapped_by(network)
   }
 }
 
 // Returns whether any truck's assignment changed.
 fn assign_trucks(edit state: State, network: Network, now: Moment) -> Bool {
-  proved require state.is_clear_for_all()
+  proved require state.is_clear_for_all() and state.is_mapped_by(network)
   claim state.has_only_reassigned(old state)
   claim state.is_clear_for_all()
   claim state.has_kept_labels(old state)
+  claim result or work.is_all_handed_out(state)
 
   var planner = planner_for(state, network, now), has_assigned = false
-  for name in unassigned(state) {
+  names = unassigned(state)
+  for done, name in names {
+    invariant has_assigned or (identical(state, old state) and state.is_mapped_by(planner.network))
+    invariant has_assigned or every i in 0..done {
+      (old state).trucks.row(names[i]) is some(skipped)
+        and not work.is_passed_over(old state, skipped)
+    }
+
     invariant state.has_only_reassigned(old state)
     invariant planner.outlook == state.outlook()
     invariant state.is_shown_by(planner.forecast)
@@ -39,6 +50,10 @@ fn assign_trucks(edit state: State, network: Network, now: Moment) -> Bool {
     invariant state.has_kept_labels(old state)
 
     truck = state.truck(name)
+    proof {
+      if not has_assigned { planner_sees_work(state, planner, truck) }
+    }
+
     status = next_status(planner, truck) else continue
     state.put_truck(name, Truck { ..truck, status }, now)
     planner = planner_for(state, network, now)
@@ -54,11 +69,21 @@ fn planner_for(state: State, network: Network, now: Moment) -> Planner {
 
 // The trucks that need an assignment, in the order that they get one.
 fn unassigned(state: State) -> List<Name> {
-  state.trucks.all()
-    .to_list()
-    .filter_map(((name, truck)) => priority(truck).map(rank => (rank, copy name)))
-    .sorted()
-    .map(((_, name)) => copy name)
+  claim every name: Name {
+    if state.trucks.row(name) is some(truck) and priority(truck) is not none { result.has(name) }
+  }
+
+  rows = state.trucks.all().to_list()
+  var ranked = List<((Int, Moment), Name)>()
+  for done, (name, truck) in rows {
+    invariant every (earlier, seen) in rows[..done] {
+      priority(seen) is none or any (_, listed) in ranked { listed == earlier }
+    }
+
+    ranked.push((priority(truck) else continue, name))
+  }
+
+  ranked.sorted().map(((_, name)) => copy name)
 }
 
 // Real loads get the first claim on the crusher, and then those that will be real soonest. Returns
@@ -101,6 +126,8 @@ fn next_status(planner: Planner, truck: Truck) -> Status? {
     }
   }
 
+  claim if has_work_for(planner, truck) { result is not none }
+
   if truck.is_down { return none }
   match truck.status {
     :waiting(waiting) => new_trip(planner, truck.payload, waiting)
@@ -114,7 +141,7 @@ fn new_destination(planner: Planner, truck: Truck, fetch: Fetch) -> Status? {
   now = planner.forecast.now
   shovel = planner.forecast.sites.get(fetch.load.shovel) else panic("the truck's shovel exists")
   leaves = max(fetch.step.time(), now) + shovel.place.service()
-  if planner.choose_destination(fetch.load, shovel.name, leaves) is some(delivery) {
+  if planner.choose_destination(fetch.load, fetch.load.shovel, leaves) is some(delivery) {
     return :fetching(Fetch { ..fetch, destination: delivery.destination })
   }
 
@@ -137,4 +164,27 @@ fn new_trip(planner: Planner, payload: Payload, waiting: Waiting) -> Status? {
     destination: plan.delivery.destination,
     step: :driving(waiting.at, plan.arrives),
   })
+}
+
+spec fn has_work_for(planner: Planner, truck: Truck) -> Bool {
+  not truck.is_down and match truck.status {
+    :waiting(waiting) => match waiting.load {
+      some(load) => planner.has_outlet(load.material, waiting.at)
+      none => any shovel: Name { planner.can_dig(shovel, waiting.at) }
+    }
+    :fetching(fetch) =>
+      fetch.destination is none and planner.has_outlet(fetch.load.material, fetch.load.shovel)
+    :parked | :hauling(_) => false
+  }
+}
+
+proof fn planner_sees_work(state: State, planner: Planner, truck: Truck) {
+  require state.is_shown_by(planner.forecast), state.is_mapped_by(planner.network)
+  claim if work.is_passed_over(state, truck) { has_work_for(planner, truck) }
+
+  prove every material: Material {
+    every from: Name {
+      if work.has_outlet(state, material, from) { planner.has_outlet(material, from) }
+    }
+  }
 }

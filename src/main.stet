@@ -15,7 +15,9 @@
 //   and the route for `begin` checks a stored reply before it repeats one.
 // - A place is freed while a truck is still being served there. `State.put_truck` can't end a hold,
 //   and the claims below say which routes can.
-// - A truck that's queued at a free place is turned away. `cycle.begin` claims that it isn't.
+// - A truck that's queued at a free place is turned away, or any other valid report is refused.
+//   Each one in cycle.stet claims that it isn't.
+// - A truck is left idle while there's work for it. `State.rules` is proved for every route.
 // - A tonne goes missing, or a recorded load changes. `State.rules` is proved for every route.
 // - A truck is left heading for a place that has broken down, or that a broken truck holds.
 //   `dispatch.settle` claims that none is, so `State.rules` is proved for every route.

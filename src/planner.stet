@@ -5,7 +5,7 @@ import ./outlook { Outlook }
 import ./place { crusher_name, Kind, takes }
 import ./queue { Turn }
 import ./truck { Load }
-import ./units { Name, Payload, Percent }
+import ./units { Material, Name, Payload, Percent }
 
 // Waiting up to this long isn't a reason to turn away from the work that matters most.
 const tolerable_waiting = 1m
@@ -26,11 +26,17 @@ pub fn Planner.choose_destination(self, load: Load, from: Name, leaves: Moment) 
       and @forecast.can_take(delivery.destination, load.material)
   }
 
+  claim if @has_outlet(load.material, from) { result is not none }
+
   var deliveries = List<Delivery>()
   for name, site in @forecast.sites {
     invariant every delivery in deliveries {
       @may_send(load, delivery.destination)
         and @forecast.can_take(delivery.destination, load.material)
+    }
+
+    invariant deliveries.size > 0 or every outlet: Name {
+      _rest.has(outlet) or not @is_outlet(outlet, load.material, from)
     }
 
     purpose = purpose_of(site.place.kind, load) else continue
@@ -52,6 +58,21 @@ pub fn Planner.choose_destination(self, load: Load, from: Name, leaves: Moment) 
 
 pub spec fn Planner.may_send(self, load: Load, destination: Name) -> Bool {
   destination != "crusher" or (@outlook is some(outlook) and outlook.has_room_for(load))
+}
+
+pub spec fn Planner.has_outlet(self, material: Material, from: Name) -> Bool {
+  any outlet: Name { @is_outlet(outlet, material, from) }
+}
+
+spec fn Planner.is_outlet(self, place: Name, material: Material, from: Name) -> Bool {
+  place != "crusher" and @forecast.can_take(place, material) and @network.joins(from, place)
+}
+
+pub spec fn Planner.can_dig(self, shovel: Name, from: Name) -> Bool {
+  @forecast.is_open(shovel)
+    and @network.joins(from, shovel)
+    and @forecast.sites.get(shovel)?.place.kind is some(:shovel(material))
+    and @has_outlet(material, shovel)
 }
 
 fn purpose_of(kind: Kind, load: Load) -> Purpose? {
@@ -82,6 +103,7 @@ pub spec fn Planner.allows(self, plan: Plan) -> Bool {
 // Returns none if no shovel can be reached whose material has somewhere to go.
 pub fn Planner.choose_shovel(self, payload: Payload, from: Name) -> Plan? {
   claim if result is some(plan) { @allows(plan) }
+  claim if any shovel: Name { @can_dig(shovel, from) } { result is not none }
 
   var plans = List<Plan>()
   for name, _ in @forecast.sites {
@@ -95,6 +117,7 @@ pub fn Planner.choose_shovel(self, payload: Payload, from: Name) -> Plan? {
 
 fn Planner.plan_at(self, name: Name, payload: Payload, from: Name) -> Plan? {
   claim if result is some(plan) { @allows(plan) }
+  claim if @can_dig(name, from) { result is not none }
 
   shovel = try @forecast.sites.get(name)
   if not shovel.is_open { return none }

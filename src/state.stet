@@ -14,6 +14,7 @@ import ./truck {
 }
 import ./units { Name, Seconds, Tonnes }
 import ./waiting { Wait, wait_of, WaitTotals }
+import ./work
 
 // The record of a load that has been tipped. At the crusher, `bin` is the blend that it left.
 pub data Tip { truck: Name, load: Load, destination: Name, bin: Reading? = none }
@@ -378,5 +379,11 @@ pub State is saved_state.Stored {
       is_controller or rules.leaves_others_alone(before, after, tx.user_id),
     )
     proved require kept_to_itself
+
+    // These never run. The tests that break a rule on purpose skip them.
+    if not tx.skips_proof {
+      proved require after.is_clear_for_all()
+      proved require work.is_all_handed_out(after)
+    }
   }
 }

@@ -1,0 +1,42 @@
+// What the claims mean by there being work for a truck. They leave out the crusher, since whether
+// it takes a load depends on the blend.
+import ./state { State }
+import ./truck { Truck }
+import ./units { Material, Name }
+
+// No working truck stands waiting, or lacks a destination, while there's somewhere for it to go.
+pub spec fn is_all_handed_out(state: State) -> Bool {
+  every name: Name {
+    if state.trucks.row(name) is some(truck) { not is_passed_over(state, truck) }
+  }
+}
+
+pub spec fn is_passed_over(state: State, truck: Truck) -> Bool {
+  not truck.is_down and match truck.status {
+    :waiting(waiting) => match waiting.load {
+      some(load) => has_outlet(state, load.material, waiting.at)
+      none => any shovel: Name { state.has_way(waiting.at, shovel) and can_dig(state, shovel) }
+    }
+    :fetching(fetch) =>
+      fetch.destination is none and has_outlet(state, fetch.load.material, fetch.load.shovel)
+    :parked | :hauling(_) => false
+  }
+}
+
+pub spec fn can_dig(state: State, shovel: Name) -> Bool {
+  state.is_open(shovel)
+    and state.places.row(shovel)?.kind is some(:shovel(material))
+    and has_outlet(state, material, shovel)
+}
+
+// The roads lead to an open dump for waste, or to an open stockpile for ore. `State.rules` sees
+// that neither has the crusher's name.
+pub spec fn has_outlet(state: State, material: Material, from: Name) -> Bool {
+  any outlet: Name {
+    state.is_open(outlet)
+      and state.has_way(from, outlet)
+      and state.places.row(outlet) is some(place)
+      and outlet != "crusher"
+      and if material is :waste { place.kind is :dump } else { place.kind is :stockpile }
+  }
+}
