@@ -9,32 +9,51 @@ import ./truck { cargo_of, Fetch, Haul, is_bound_for, is_only_reassigned, Status
 import ./units { Material, Name, Payload }
 import ./work
 
+// Loads could go on displacing each other from the crusher. After this many rounds no more are sent
+// there, so that a change comes to an end.
+const feeding_rounds = 3
+
 pub fn settle(edit state: State, now: Moment) {
   claim state.has_only_reassigned(old state)
   claim state.is_clear_for_all()
   claim state.is_labelled_since(old state)
   claim work.is_all_handed_out(state)
+  claim state.has_room_for_all()
 
   network = state.network()
   review.check_trips(edit state, network, now)
-  review.check_blend(edit state, now)
+  _ = review.check_blend(edit state, now)
 
-  // One truck's load may make room in the blend for another that has just been passed over.
-  while assign_trucks(edit state, network, now) {
+  var round = 0
+  loop {
+    invariant state.has_only_reassigned(old state)
+    invariant state.is_clear_for_all()
     invariant state.is_labelled_since(old state)
     invariant state.is_mapped_by(network)
+
+    // One truck's load may make room in the blend for another that has just been passed over.
+    while assign_trucks(edit state, network, now, may_feed: round < feeding_rounds) {
+      invariant state.has_only_reassigned(old state)
+      invariant state.is_clear_for_all()
+      invariant state.is_labelled_since(old state)
+      invariant state.is_mapped_by(network)
+    }
+
+    // It may also leave an earlier load unwanted.
+    if not review.check_blend(edit state, now) { break }
+    round += 1
   }
 }
 
-// Returns whether any truck's assignment changed.
-fn assign_trucks(edit state: State, network: Network, now: Moment) -> Bool {
+// Returns whether any truck's assignment changed. Without `may_feed`, none is sent to the crusher.
+fn assign_trucks(edit state: State, network: Network, now: Moment, may_feed: Bool) -> Bool {
   proved require state.is_clear_for_all() and state.is_mapped_by(network)
   claim state.has_only_reassigned(old state)
   claim state.is_clear_for_all()
   claim state.has_kept_labels(old state)
   claim result or work.is_all_handed_out(state)
 
-  var planner = planner_for(state, network, now), has_assigned = false
+  var planner = planner_for(state, network, now, may_feed), has_assigned = false
   names = unassigned(state)
   for done, name in names {
     invariant has_assigned or (identical(state, old state) and state.is_mapped_by(planner.network))
@@ -44,7 +63,7 @@ fn assign_trucks(edit state: State, network: Network, now: Moment) -> Bool {
     }
 
     invariant state.has_only_reassigned(old state)
-    invariant planner.outlook == state.outlook()
+    invariant planner.outlook is none or planner.outlook == state.outlook()
     invariant state.is_shown_by(planner.forecast)
     invariant state.is_clear_for_all()
     invariant state.has_kept_labels(old state)
@@ -56,15 +75,16 @@ fn assign_trucks(edit state: State, network: Network, now: Moment) -> Bool {
 
     status = next_status(planner, truck) else continue
     state.put_truck(name, Truck { ..truck, status }, now)
-    planner = planner_for(state, network, now)
+    planner = planner_for(state, network, now, may_feed)
     has_assigned = true
   }
 
   has_assigned
 }
 
-fn planner_for(state: State, network: Network, now: Moment) -> Planner {
-  Planner { network, forecast: state.forecast(network, now), outlook: state.outlook() }
+fn planner_for(state: State, network: Network, now: Moment, may_feed: Bool) -> Planner {
+  outlook = if may_feed { state.outlook() } else { none }
+  Planner { network, forecast: state.forecast(network, now), outlook }
 }
 
 // The trucks that need an assignment, in the order that they get one.

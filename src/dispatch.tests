@@ -154,6 +154,12 @@ fn Audit.check_blend(self, unsettled: State) {
     truck_names.filter(name => @cargo.has(name) and @state.truck(name).destination() == "crusher")
   sent_earlier = bound.filter(name => @state.truck(name) == unsettled.truck(name))
   expect @distance_with(bound) <= @distance_with(sent_earlier) + rounding
+
+  // Nor does any load that can still be turned away make the blend worse than it would be without.
+  for name in bound.filter(name => not @holding.has(name)) {
+    others = bound.filter(other => other != name)
+    expect @distance_with(bound) <= @distance_with(others) + rounding
+  }
 }
 
 fn Audit.check_truck(self, name: Name) {
@@ -239,4 +245,17 @@ test "a long run reaches every destination, and the auditor agrees" {
   var audit = Audit(1)
   for _ in 0..5_000 { audit.step() }
   expect destination_names.all(name => audit.tipped[name] > 5_000)
+}
+
+test "once the feeding rounds are over, even good ore is planned for a stockpile" {
+  var state = Audit(1).state
+  now = Moment.epoch()
+  for name in shovel_names {
+    mine.put_place(edit state, name, Place { kind: :shovel(:ore(62)), service_seconds: 180 })
+  }
+
+  cycle.ask(edit state, "t1", "rom", now)
+  (may_feed, destination) = each((true, "crusher"), (false, "rom"))
+  expect assign_trucks(edit state, state.network(), now, may_feed)
+  expect state.truck("t1").destination() == destination
 }

@@ -7,6 +7,8 @@
 // What must never happen, and what stops it:
 // - Waste is sent to the crusher, or a load that breaks the blend rule. Every caller of
 //   `State.put_truck` has to prove otherwise, and nothing else can assign a truck.
+// - A load stays on its way to the crusher once the blend has no room for it. `State.rules` is
+//   proved for every route.
 // - A load is labelled as something that its shovel wasn't digging, or is relabelled later.
 //   `State.rules` is proved for every route.
 // - The bin that the blend rule reads drifts from what was tipped. `State.rules` is proved for

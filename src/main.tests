@@ -326,6 +326,22 @@ test "a new range diverts a load on its way, but not one that is being tipped" {
   })
 }
 
+test "a load that a newer one has made unwanted is diverted before it can begin" {
+  with_mine(() => {
+    enter(
+      "/crusher",
+      `{"min_grade":61,"max_grade":63,"bin_tonnes":1000,"bin_grade":57.5,"tip_seconds":60}`,
+    )
+    expect fetch("t1") == "crusher" and report_at("t1", "arrive", "crusher").status() == 200
+
+    // With t2's 66% counted, the blend is 58.9%, and t1's 58% would pull it away from the range.
+    enter_high_shovel()
+    expect trip_in(ask("t2")) == "high to crusher"
+    expect report_at("t1", "begin", "crusher").status() == 409
+    expect show("t1").text_at("destination") == "rom"
+  })
+}
+
 test "a load is waste if its shovel was in waste at any time while it was loaded" {
   with_mine(() => {
     expect trip_in(ask("t1")) == "low to crusher"

@@ -1,7 +1,7 @@
 // The crusher's projected blend, which counts the loads on their way to it.
 import ./blend { Crusher, follows_blend_rule, Mix, Range }
 import ./place { crusher_name }
-import ./truck { Load, Truck }
+import ./truck { is_tipping, Load, Truck }
 
 // `loaded` is the bin and the loaded trucks that are bound for the crusher. `planned` also has the
 // loads that empty trucks have been sent to fetch for it.
@@ -78,11 +78,17 @@ spec fn ore_iron(load: Load?) -> Int {
   if load is some(ore) and ore.material is :ore(grade) { ore.tonnes.units * grade.units } else { 0 }
 }
 
+spec fn projected_mass(crusher: Crusher, trucks: [Truck], counts_planned: Bool) -> Int {
+  crusher.bin.tonnes.units + trucks.sum(truck => ore_mass(on_its_way(truck, counts_planned)))
+}
+
+spec fn projected_iron(crusher: Crusher, trucks: [Truck], counts_planned: Bool) -> Int {
+  crusher.bin.iron + trucks.sum(truck => ore_iron(on_its_way(truck, counts_planned)))
+}
+
 spec fn is_projection(mix: Mix, crusher: Crusher, trucks: [Truck], counts_planned: Bool) -> Bool {
-  mix.mass
-      == crusher.bin.tonnes.units + trucks.sum(truck => ore_mass(on_its_way(truck, counts_planned)))
-    and mix.iron
-      == crusher.bin.iron + trucks.sum(truck => ore_iron(on_its_way(truck, counts_planned)))
+  mix.mass == projected_mass(crusher, trucks, counts_planned)
+    and mix.iron == projected_iron(crusher, trucks, counts_planned)
 }
 
 pub spec fn Outlook.describes(self, crusher: Crusher, trucks: [Truck]) -> Bool {
@@ -95,4 +101,27 @@ pub spec fn Outlook.has_room_for(self, load: Load) -> Bool {
   load.material is :ore(_)
     and follows_blend_rule(@range, @loaded.mass, @loaded.iron, ore_mass(load), ore_iron(load))
     and follows_blend_rule(@range, @planned.mass, @planned.iron, ore_mass(load), ore_iron(load))
+}
+
+// If the truck is for the crusher and can still be turned away, the rule passes for its load,
+// counting all of the others.
+pub spec fn is_still_wanted(truck: Truck, crusher: Crusher, trucks: [Truck]) -> Bool {
+  load = on_its_way(truck, counts_planned: true) else return true
+  is_tipping(truck)
+    or (load.material is :ore(_)
+      and suits_the_others(load, truck, crusher, trucks, counts_planned: false)
+      and suits_the_others(load, truck, crusher, trucks, counts_planned: true))
+}
+
+spec fn suits_the_others(
+  load: Load,
+  truck: Truck,
+  crusher: Crusher,
+  trucks: [Truck],
+  counts_planned: Bool,
+) -> Bool {
+  own = on_its_way(truck, counts_planned)
+  mass = projected_mass(crusher, trucks, counts_planned) - ore_mass(own)
+  iron = projected_iron(crusher, trucks, counts_planned) - ore_iron(own)
+  follows_blend_rule(crusher.range, mass, iron, ore_mass(load), ore_iron(load))
 }

@@ -10,7 +10,7 @@ import ./units { Material, Name, Payload, Percent }
 // Waiting up to this long isn't a reason to turn away from the work that matters most.
 const tolerable_waiting = 1m
 
-// `outlook` is none if the mine has no crusher yet.
+// Without an `outlook`, as when the mine has no crusher yet, nothing is sent there.
 pub data Planner { network: read Network, forecast: Forecast, outlook: Outlook? }
 
 // What a trip is good for, from the most useful to the least. Stockpiled ore has to be dug again.

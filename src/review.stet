@@ -68,14 +68,19 @@ fn expected_load(state: State, truck: Truck, fetch: Fetch) -> Load {
 }
 
 // Turns loads away from the crusher until it would accept each of the rest, counting the others.
-// That's needed when the range changes, or when a load that others relied on won't come.
-pub fn check_blend(edit state: State, now: Moment) {
+// That's needed when the range changes, or when a load that others relied on won't come. Returns
+// whether it turned any away.
+pub fn check_blend(edit state: State, now: Moment) -> Bool {
   proved require state.is_clear_for_all()
   claim state.has_only_reassigned(old state)
   claim state.is_clear_for_all()
   claim state.has_kept_labels(old state)
+  claim state.has_room_for_all()
+  claim result or identical(state, old state)
 
+  var has_diverted = false
   while next_to_divert(state) is some(name) {
+    invariant has_diverted or identical(state, old state)
     invariant state.has_only_reassigned(old state)
     invariant state.is_clear_for_all()
     invariant state.has_kept_labels(old state)
@@ -90,25 +95,30 @@ pub fn check_blend(edit state: State, now: Moment) {
     } else {
       state.put_truck(name, truck.withdrawn(now), now)
     }
+
+    has_diverted = true
   }
+
+  has_diverted
 }
 
 // Empty trucks are the cheapest to divert, and then those that are furthest away.
 fn next_to_divert(state: State) -> Name? {
-  claim if result is some(name) { may_divert(state, name) }
+  claim if result is some(chosen) { may_divert(state, chosen) } else { state.has_room_for_all() }
 
   outlook = try state.outlook()
   var unwanted = List<(Bool, Moment, Name)>()
-  for row in state.trucks.all() {
-    invariant every (_, _, name) in unwanted { may_divert(state, name) }
+  rows = state.trucks.all().to_list()
+  for done, (name, truck) in rows {
+    invariant unwanted.size > 0 or every (_, seen) in rows[..done] { state.has_room_for(seen) }
+    invariant every (_, _, listed) in unwanted { may_divert(state, listed) }
 
-    truck = row.value()
     load = crusher_load(truck) else continue
     stop = truck.stop() else panic("a truck with a destination is on a trip")
     is_empty = truck.status is :fetching(_)
     has_begun = not is_empty and stop.step is :serving(_)
     if not has_begun and not outlook.without(truck).accepts(load) {
-      unwanted.push((is_empty, stop.step.time(), row.key()))
+      unwanted.push((is_empty, stop.step.time(), name))
     }
   }
 

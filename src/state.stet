@@ -5,7 +5,7 @@ import ./access
 import ./blend { Crusher, Reading }
 import ./forecast { Forecast }
 import ./network { Network, Road }
-import ./outlook { crusher_load, on_its_way, Outlook }
+import ./outlook { crusher_load, is_still_wanted, on_its_way, Outlook }
 import ./place { crusher_name, open_places, Place, takes }
 import ./rules
 import ./shift
@@ -106,6 +106,7 @@ proof fn State.route_is_joined(self, network: Network, stops: [Name], last: Int)
 pub fn State.truck(self, name: Name) -> Truck { @trucks.get(name) else panic("that truck exists") }
 
 pub fn State.outlook(self) -> Outlook? {
+  claim (result is not none) == (@places.row("crusher")?.kind is some(:crusher(_)))
   claim if result is some(outlook) {
     @places.row("crusher")?.kind is some(:crusher(crusher))
       and outlook.describes(crusher, @trucks.entries().map(((_, truck)) => truck))
@@ -159,6 +160,17 @@ pub fn State.end_hold(edit self, name: Name, truck: Truck) {
   proved require truck.status is :parked | :waiting(_)
 
   @trucks.put(name, truck)
+}
+
+pub spec fn State.has_room_for_all(self) -> Bool {
+  every name: Name {
+    if @trucks.row(name) is some(truck) { @has_room_for(truck) }
+  }
+}
+
+pub spec fn State.has_room_for(self, truck: Truck) -> Bool {
+  some(:crusher(crusher)) = @places.row("crusher")?.kind else return true
+  is_still_wanted(truck, crusher, @trucks.entries().map(((_, other)) => other))
 }
 
 // A load that the outlook has already would be counted twice.
@@ -383,6 +395,7 @@ pub State is saved_state.Stored {
     // These never run. The tests that break a rule on purpose skip them.
     if not tx.skips_proof {
       proved require after.is_clear_for_all()
+      proved require after.has_room_for_all()
       proved require work.is_all_handed_out(after)
     }
   }
