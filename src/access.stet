@@ -37,6 +37,8 @@ pub fn Tokens.sign_in(self, request: http.SignInRequest) -> auth.SignIn<Text> {
 
 // A controller may speak for any truck, as when its radio is out.
 pub fn check_speaks_for(caller_id: Str, role: Int, truck: Str) {
+  claim succeeds == (role >= controller_role or caller_id == truck)
+
   if role < controller_role and caller_id != truck {
     fail error.forbidden("A truck speaks only for itself.")
   }

@@ -14,6 +14,7 @@ import ./work
 const feeding_rounds = 3
 
 pub fn settle(edit state: State, now: Moment) {
+  claim succeeds  // It never refuses the change that it follows.
   claim state.has_only_reassigned(old state)
   claim state.is_clear_for_all()
   claim state.is_labelled_since(old state)
