@@ -187,6 +187,7 @@ fn new_trip(planner: Planner, payload: Payload, waiting: Waiting) -> Status? {
   })
 }
 
+// `work.is_passed_over`, as the planner sees it.
 spec fn has_work_for(planner: Planner, truck: Truck) -> Bool {
   not truck.is_down and match truck.status {
     :waiting(waiting) => match waiting.load {
