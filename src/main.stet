@@ -7,24 +7,21 @@
 // What must never happen, and what stops it:
 // - Waste is sent to the crusher, or a load that breaks the blend rule. Every caller of
 //   `State.put_truck` has to prove otherwise, and nothing else can assign a truck.
-// - A load stays on its way to the crusher once the blend has no room for it. `State.rules` is
-//   proved for every route.
-// - A load is labelled as something that its shovel wasn't digging, or is relabelled later.
-//   `State.rules` is proved for every route.
-// - The bin that the blend rule reads drifts from what was tipped. `State.rules` is proved for
-//   every route.
 // - A truck is let in where another is loading or tipping. That's proved at `State.put_truck` too,
 //   and the route for `begin` checks a stored reply before it repeats one.
 // - A place is freed while a truck is still being served there. `State.put_truck` can't end a hold,
 //   and the claims below say which routes can.
 // - A truck that's queued at a free place is turned away, or any other valid report is refused.
 //   Each one in cycle.stet claims that it isn't.
-// - A truck is left idle while there's work for it. `State.rules` is proved for every route.
-// - A tonne goes missing, or a recorded load changes. `State.rules` is proved for every route.
+//
+// `State.rules` is proved for every route, and stops the rest:
+// - A tonne goes missing, or a recorded load changes.
+// - A load is labelled as something that its shovel wasn't digging, or is relabelled later.
+// - The bin that the blend rule reads drifts from what was tipped.
+// - A load stays on its way to the crusher once the blend has no room for it.
 // - A truck is left heading for a place that has broken down, or that a broken truck holds.
-//   `dispatch.settle` claims that none is, so `State.rules` is proved for every route.
-// - A truck changes the mine, or speaks for another. access.stet refuses that, and `State.rules`
-//   is proved for every route.
+// - A truck is left idle while there's work for it.
+// - A truck changes the mine, or speaks for another. access.stet gives the refusal.
 
 import cores
 import settings

@@ -8,8 +8,11 @@ import ./units { Name }
 pub fn places_keep_their_kinds(before: State, after: State) -> Bool {
   after.places.all_changes(before.places, (name, was, changed) => {
     place = changed else return true
-    if was is some(earlier) { return place.kind.word() == earlier.kind.word() }
-    (name == "crusher") == (place.kind is :crusher(_))
+    match (was?.kind, place.kind) {
+      (none, kind) => (name == "crusher") == (kind is :crusher(_))
+      (some(:shovel(_)), :shovel(_)) | (some(:crusher(_)), :crusher(_)) => true
+      (some(earlier), kind) => kind == earlier
+    }
   })
 }
 
@@ -37,6 +40,7 @@ pub fn avoids_broken_trucks(state: State) -> Bool {
   fleet.all(truck => places_ahead(truck).all(place => not blocked.has(place)))
 }
 
+// Keep this apart from `blocked_places`, which is what it checks.
 fn held_by_broken_trucks(fleet: [Truck]) -> Set<Name> {
   claim every place: Name {
     result.has(place) == any truck in fleet { is_blocking(truck, place) }
@@ -95,14 +99,14 @@ pub fn loads_keep_their_labels(before: State, after: State) -> Bool {
         and load.shovel == fetch.load.shovel
         and load.material == fetch.load.material
       (some(earlier), some(load)) => load == earlier
-      (some(load), none) => load.tonnes.units
-        == after.tips.total_change(before.tips, tip => if tip.truck == name {
-          tip.load.tonnes.units
-        } else {
-          0
-        })
+      (some(load), none) =>
+        load.tonnes.units == after.tips.total_change(before.tips, tip => mass_from(name, tip))
     }
   })
+}
+
+fn mass_from(truck: Name, tip: Tip) -> Int {
+  if tip.truck == truck { tip.load.tonnes.units } else { 0 }
 }
 
 // Each new record is of the load that its truck had, at the place that it was sent to.
