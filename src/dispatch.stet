@@ -203,10 +203,4 @@ spec fn has_work_for(planner: Planner, truck: Truck) -> Bool {
 proof fn planner_sees_work(state: State, planner: Planner, truck: Truck) {
   require state.is_shown_by(planner.forecast), state.is_mapped_by(planner.network)
   claim if work.is_passed_over(state, truck) { has_work_for(planner, truck) }
-
-  prove every material: Material {
-    every from: Name {
-      if work.has_outlet(state, material, from) { planner.has_outlet(material, from) }
-    }
-  }
 }

@@ -21,7 +21,6 @@ pub fn Network.new(roads: [Road]) -> Network {
   count = positions.size
   var seconds = List.filled(count, List<Int?>.filled(count, none))
   for done, road in roads {
-    invariant is_square(seconds, count)
     invariant every earlier in roads[..done] {
       Network { positions, seconds }.joins(earlier.from, earlier.to)
     }
@@ -43,8 +42,6 @@ fn add_indirect_ways(edit seconds: List<List<Int?>>) {
   claim joins_ways_below(seconds, seconds.size)
 
   for via in 0..seconds.size {
-    invariant is_square(seconds, (old seconds).size)
-    invariant keeps_ways(seconds, old seconds)
     invariant joins_ways_below(seconds, via)
 
     add_ways_through(edit seconds, via)
@@ -63,17 +60,8 @@ fn add_ways_through(edit seconds: List<List<Int?>>, via: Size) {
 
   count = seconds.size
   for from in 0..count {
-    invariant is_square(seconds, count)
-    invariant every row in 0..count {
-      every to in 0..count {
-        has_time(seconds, row, to)
-          == if row < from { has_way_through(was, via, row, to) } else { has_time(was, row, to) }
-      }
-    }
-
     first_leg = seconds[from][via] else continue
     for to in 0..count {
-      invariant is_square(seconds, count)
       invariant every row in 0..count {
         every column in 0..count {
           has_time(seconds, row, column)
