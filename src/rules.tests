@@ -27,7 +27,12 @@ const materials: List<Material> = [
 
 const payloads: List<Payload> = [0.1, 200, 200, 1_000]
 
-type Upheaval { rng: Rng, state: State = State(), now: Moment = Moment.epoch() }
+type Upheaval {
+  rng: Rng,
+  state: State = State(),
+  now: Moment = Moment.epoch(),
+  has_entered_crusher: Bool = false,
+}
 
 fn Upheaval.pick<T: Copy>(edit self, choices: [T]) -> T { choices[@rng.below(choices.size)] }
 
@@ -41,6 +46,7 @@ fn Upheaval.new(seed: u64) -> Upheaval {
 // A place comes with a road to one other, if that exists.
 fn Upheaval.enter_place(edit self, name: Name) {
   if name == "crusher" {
+    @has_entered_crusher = true
     bin_grade = @pick(materials).grade()
     mine.put_crusher(edit @state, Range { min: 61, max: 63 }, @pick([100, 4_000]), bin_grade, 60)
   } else {
@@ -89,6 +95,7 @@ fn Upheaval.do_something(edit self) {
 
 fn Upheaval.step(edit self) {
   @now += @pick([0s, 30s, 30s, 13h, -2m])  // A clock can be set back.
+  @has_entered_crusher = false
   before = copy @state
   @do_something() catch error.Error { status: 400 | 404 | 409, .. } { return }
   dispatch.settle(edit @state, @now)
@@ -96,6 +103,13 @@ fn Upheaval.step(edit self) {
   var tx = saved_state.fake_tx("kim", @now, access.controller_role)
   saved_state.run_rules(before, @state, edit tx)
   expect tx.broken_rule is none
+
+  // The rules let a controller set the bin by any request that tips nothing.
+  if before.crusher() is some(was)
+      and @state.crusher() is some(crusher)
+      and not @has_entered_crusher {
+    expect crusher.bin == was.bin or @state.tips.size() > before.tips.size()
+  }
 
   // Nothing is left for the next change to put right.
   var again = copy @state
