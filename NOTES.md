@@ -13,6 +13,8 @@ None.
 6. No truck is told to begin at a place where another is loading or tipping.
 7. A truck that's queued at a free, working place is let in.
 8. No truck is left heading for, or queued at, a place that a broken truck holds.
+9. A report that is a truck's next step is accepted, and so is the report of a breakdown.
+10. No working truck is left waiting while it could make a trip to a stockpile or a dump.
 
 ## Other rules
 - The blend is measured over the crusher's bin, which is well mixed, and whose size the controller

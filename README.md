@@ -88,27 +88,57 @@ quickest trip.
 
 ## What's proved, and what isn't
 
-**Proved,** for every route, taking the store library on trust:
-- Only ore is ever sent to the crusher, or planned for it.
-- When a load is sent or planned there, the bin and the loads on their way stay in range with it, or
-  move toward the range. It never takes that projection out of range, or further off to one side.
-- The tonnes that trucks report loading equal those on trucks plus those recorded as tipped. Each
-  destination's total is the sum of its loads, and a recorded load never changes.
-- A truck starts loading or tipping only at a place where no other is recorded as doing so. The
-  check behind `begin` accepts every truck that's queued at such a place, and a refusal changes
-  nothing. Turning that decision into the reply is only tested.
+**Proved for every route:**
+- **Waste.** Only ore is ever sent to the crusher, or planned for it. Waste is sent only to a dump,
+  and ore never is.
+- **Labels.** A load has the material and grade that were entered for its shovel when its loading
+  ended, or is waste if the shovel was in waste at any time during the loading. It keeps them, and
+  its tonnes, until it's recorded as tipped at the place that it was sent to.
+- **The blend.** When a load is sent or planned for the crusher, the bin and the loads on their way
+  stay in range with it, or move toward the range. It never takes that projection out of range, or
+  further off to one side. After every change, the same is true of each such load, counting all of
+  the others, unless it has begun tipping.
+- **The bin.** Each load tipped at the crusher is stirred into the bin, which keeps its size.
+  Nothing else changes the bin, except a controller's request that tips nothing there.
+- **Tonnes.** The tonnes that trucks report loading equal those on trucks plus those recorded as
+  tipped. Each destination's total is the sum of its loads, and a recorded load never changes.
+- **One truck at a time.** A truck starts loading or tipping only at a place where no other is doing
+  so. It holds that place until the handler of `loaded`, `tipped` or `abort` ends its hold.
+- **Breakdowns.** After every change, no truck is driving to, queued at or planned for a place that
+  has broken down, or that a broken truck holds. A broken truck is on its way nowhere.
+- **Work.** After every change, no working truck is `waiting` with a load if the roads lead to an open
+  stockpile or dump that takes it. None is `waiting` empty if they lead to an open shovel, and from
+  there to such a place.
+- **Who changes what.** Only a controller changes the places, roads or fleet, or repairs a truck. A
+  truck's request never changes another's load or hold, or marks it broken.
 
-**Checked on every change,** which is refused if it breaks one of these:
-- No truck is heading for a place that has broken down, or that a broken truck holds.
-- Only a controller changes the places, roads or fleet, and a truck changes only its own load.
+**Proved of the function behind a route:**
+- Each of a truck's reports is accepted just when it's a step that the truck may take, and a refusal
+  changes nothing. So `begin` accepts every truck that's queued at a free place.
+- A breakdown or a repair is accepted for every truck or place that exists. Entering a place is
+  accepted unless its name is taken by another kind, or the mine is full.
+- Entering the crusher again keeps its bin's grade, unless `bin_grade` is sent.
+
+**Where the proofs stop:**
+- They take the store library on trust, and the role that a caller was given at sign-in.
+- They cover the changes that come to an end. That none panics, loops or runs out of time is only
+  tested, on random changes to a small mine and on the largest one. Such a change would save nothing.
+- They're about the stored data. Reading a request, passing it to the right function and writing the
+  reply are only tested. That includes giving a repeated `begin` its 200 only during the hold.
+- The rules about loads read a truck's load by `Truck.on_board`, as the code does.
+- Older data may have two trucks being served at one place, and both may finish.
+
+The rules in `State.rules` that have a name are also checked on every change, which is refused if it
+breaks one. No rule rests on that check alone.
 
 **Only tested:**
-- That a load has its shovel's material and grade, and how the bin's grade follows the loads tipped.
-- That a truck holds its place until `loaded`, `tipped` or `abort` is reported for it, and that
-  a repeated `begin` gets 200 only during that time.
+- That the crusher gets the ore that the blend allows, and that a truck gets work when only the
+  crusher can take its load.
+- That no controller's route but those that enter or remove the crusher sets its bin, and that valid
+  entries of roads and trucks, and removals, are accepted.
+- That a drive follows the entered roads, by the quickest way.
 - That trucks are dispatched around a place that a broken truck holds just as if it had broken down.
-- That a truck gets work when there is some, and that loads are diverted when the blend would drift.
-- The queue predictions, the quality of the choices, and the replies and reports. In simulated shifts
-  with a range one point wide, the crusher's average was in range, and the bin strayed outside it
-  after at most 1 load in 100, by at most 0.1 of a point.
+- The queue predictions, the quality of the choices, and the reports. In simulated shifts with a
+  range one point wide, the crusher's average was in range, and the bin strayed outside it after at
+  most 1 load in 100, by at most 0.1 of a point.
 - Who may call each route, and that crashes and retries lose or repeat nothing.
