@@ -342,6 +342,51 @@ test "a load that a newer one has made unwanted is diverted before it can begin"
   })
 }
 
+// The bin is on the edge of the range, so t1's 58% may come only because t2's 66% does. Both are
+// queued at the crusher.
+fn queue_poor_load_behind_rich_one() {
+  enter(
+    "/crusher",
+    `{"min_grade":61,"max_grade":63,"bin_tonnes":1000,"bin_grade":61,"tip_seconds":60}`,
+  )
+  for (truck, grade) in [("t2", "66"), ("t1", "58")] {
+    enter_ore("low", grade)
+    expect fetch(truck) == "crusher" and report_at(truck, "arrive", "crusher").status() == 200
+  }
+}
+
+test "a load stays for the crusher when the one that it relies on aborts, and is sent back" {
+  with_mine(() => {
+    queue_poor_load_behind_rich_one()
+    expect begin("t2", "crusher") == "200 tipping"
+    expect client("t2").post("/trucks/t2/abort", "").text_at("destination") == "crusher"
+    expect show("t1").text_at("destination") == "crusher"
+    expect show("t1").text_at("status") == "queued_to_tip"
+  })
+}
+
+test "a load stays for the crusher when a plan that it relies on comes true" {
+  with_mine(() => {
+    enter(
+      "/crusher",
+      `{"min_grade":61,"max_grade":63,"bin_tonnes":1000,"bin_grade":58,"tip_seconds":60}`,
+    )
+    enter_ore("low", "59.5")
+    enter_ore("high", "66")
+    enter("/roads/high/crusher", `{"seconds":3600}`)
+    enter("/trucks/t3", `{"payload_tonnes":500}`)
+    command("/places/low/breakdown")
+    expect trip_in(ask("t2")) == "high to crusher" and trip_in(ask("t3")) == "high to crusher"
+
+    // With both of those, t1's 59.5% leaves the blend in range. With only t3's, it doesn't.
+    command("/places/low/repair")
+    expect fetch("t1") == "crusher" and show("t1").text_at("load.shovel") == "low"
+    pull_in("t2", "high")
+    expect loaded("t2", "200").text_at("destination") == "crusher"
+    expect show("t1").text_at("destination") == "crusher"
+  })
+}
+
 test "a load is waste if its shovel was in waste at any time while it was loaded" {
   with_mine(() => {
     expect trip_in(ask("t1")) == "low to crusher"
