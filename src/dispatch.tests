@@ -247,6 +247,32 @@ test "a long run reaches every destination, and the auditor agrees" {
   expect destination_names.all(name => audit.tipped[name] > 5_000)
 }
 
+fn loads_for_crusher(state: State) -> Set<Name> {
+  Set.of(truck_names.filter(name => state.truck(name).destination() == "crusher"))
+}
+
+// Any truck may give up its assignment. If it's for the crusher again, with the same load, and no
+// other has joined it, the blend is as it was.
+test "a change that leaves the blend as it was turns no load away" (seed: u64) {
+  var audit = Audit(seed)
+  for _ in 0..200 {
+    audit.step()
+    bound = loads_for_crusher(audit.state)
+    for name in bound.keys().filter(name => audit.cargo.has(name)) {
+      var state = copy audit.state
+      if audit.holding.has(name) {
+        cycle.abort(edit state, name, audit.now)
+      } else {
+        cycle.ask(edit state, name, "east", audit.now)
+      }
+
+      settle(edit state, audit.now)
+      still_bound = loads_for_crusher(state)
+      if still_bound.has(name) and bound.has_all(still_bound) { expect still_bound == bound }
+    }
+  }
+}
+
 test "once the feeding rounds are over, even good ore is planned for a stockpile" {
   var state = Audit(1).state
   now = Moment.epoch()

@@ -4,6 +4,7 @@ import ./outlook { crusher_load }
 import ./state { State }
 import ./truck { Fetch, is_tipping, Load, Truck }
 import ./units { Name }
+import ./work
 
 // Withdraws each trip that a breakdown, a closed road or a change at its shovel has overtaken.
 pub fn check_trips(edit state: State, network: Network, now: Moment) {
@@ -71,6 +72,8 @@ fn expected_load(state: State, truck: Truck, fetch: Fetch) -> Load {
 // That's needed when the range changes, or when a load that others relied on won't come. Returns
 // whether it turned any away.
 pub fn check_blend(edit state: State, now: Moment) -> Bool {
+  // The projection leaves out a load that's between assignments, though others may rely on it.
+  proved require work.is_all_handed_out(state)
   proved require state.is_clear_for_all()
   claim state.has_only_reassigned(old state)
   claim state.is_clear_for_all()
