@@ -34,9 +34,10 @@ None.
   arrival and the ten minutes after. A long queue at the crusher doesn't divert a load.
 - After every change, a load that the crusher would no longer accept is diverted: empty trucks first,
   and then the furthest. That includes a load that the change's own new assignments have displaced.
-  A load on its way to a stockpile isn't called back.
-- If new loads displace earlier ones three times over in one change, that change sends no more to the
-  crusher. A truck that has nowhere else to go then waits for the next change.
+  It's judged once the trucks that need an assignment have one, so their loads count too. A load on
+  its way to a stockpile isn't called back.
+- A change that has had to divert loads three times over sends no more to the crusher. A truck that
+  has nowhere else to go then waits for the next change.
 - A truck that has begun loading or tipping is never sent elsewhere, even by a breakdown. It has to
   report `loaded`, `tipped` or `abort`. A tip is always of the whole load.
 - A truck with nowhere to go waits, keeping its load, and is assigned by the first change that allows

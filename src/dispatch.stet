@@ -23,7 +23,6 @@ pub fn settle(edit state: State, now: Moment) {
 
   network = state.network()
   review.check_trips(edit state, network, now)
-  _ = review.check_blend(edit state, now)
 
   var round = 0
   loop {
@@ -40,7 +39,7 @@ pub fn settle(edit state: State, now: Moment) {
       invariant state.is_mapped_by(network)
     }
 
-    // It may also leave an earlier load unwanted.
+    // The change itself, or a new assignment, may have left an earlier load unwanted.
     if not review.check_blend(edit state, now) { break }
     round += 1
   }
