@@ -387,6 +387,41 @@ test "a load stays for the crusher when a plan that it relies on comes true" {
   })
 }
 
+// The new range has room for t2's 50 t of 58%, but not for t1's 200 t. t2 is behind t1, so it's the
+// first to be looked at, while t1 still counts.
+fn narrow_the_range() {
+  enter("/crusher", `{"min_grade":61.5,"max_grade":63,"bin_tonnes":1000,"tip_seconds":60}`)
+  expect show("t1").text_at("destination") == "rom"
+  expect show("t2").text_at("destination") == "crusher"
+}
+
+fn send_large_load_and_small_one() {
+  enter("/trucks/t2", `{"payload_tonnes":50}`)
+  expect fetch("t1") == "crusher" and fetch("t2", "50") == "crusher"
+}
+
+test "a truck that a change leaves for the same place is still queued there" {
+  with_mine(() => {
+    send_large_load_and_small_one()
+    for truck in ["t1", "t2"] { expect report_at(truck, "arrive", "crusher").status() == 200 }
+    move_clock(20s)
+    narrow_the_range()
+    move_clock(30s)
+    expect begin("t2", "crusher") == "200 tipping"
+    expect controller().get("/shifts/current").int_at("waiting_seconds.at_destinations") == 20 + 50
+  })
+}
+
+test "a truck that a change leaves for the same place is still due when it was" {
+  with_mine(() => {
+    send_large_load_and_small_one()
+    due = show("t2").text_at("due")
+    move_clock(9m)
+    narrow_the_range()
+    expect show("t2").text_at("due") == due
+  })
+}
+
 test "a load is waste if its shovel was in waste at any time while it was loaded" {
   with_mine(() => {
     expect trip_in(ask("t1")) == "low to crusher"
