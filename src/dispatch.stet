@@ -20,6 +20,7 @@ pub fn settle(edit state: State, now: Moment) {
   claim state.is_labelled_since(old state)
   claim work.is_all_handed_out(state)
   claim state.has_room_for_all()
+  claim state.has_kept_progress(old state)
 
   network = state.network()
   review.check_trips(edit state, network, now)

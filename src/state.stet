@@ -12,7 +12,8 @@ import ./place { crusher_name, open_places, Place, takes }
 import ./rules
 import ./shift
 import ./truck {
-  cargo_of, is_blocking, is_bound_for, is_only_reassigned, is_served_at, Load, Truck,
+  cargo_of, is_blocking, is_bound_for, is_only_reassigned, is_served_at, keeps_progress, Load,
+  Truck,
 }
 import ./units { Name, Seconds, Tonnes }
 import ./waiting { Wait, wait_of, WaitTotals }

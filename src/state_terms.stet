@@ -125,6 +125,14 @@ pub spec fn State.has_only_reassigned(self, was: State) -> Bool {
     }
 }
 
+pub spec fn State.has_kept_progress(self, was: State) -> Bool {
+  every name: Name {
+    if was.trucks.row(name) is some(earlier) and @trucks.row(name) is some(truck) {
+      keeps_progress(earlier, truck)
+    }
+  }
+}
+
 // ## What the planner is shown
 
 pub spec fn State.is_shown_by(self, forecast: Forecast) -> Bool {
