@@ -57,7 +57,8 @@ None.
 - Older data may have two trucks being served at one place. Both may finish, and no third begins
   until they have.
 - A drive takes the quickest way over the entered roads, through other places if need be. A diverted
-  truck's drive is timed from the last place that it reported.
+  truck's drive is timed from the last place that it reported. One that a change leaves for the same
+  place stays in its queue, or keeps its `due` time.
 - A load counts in the shift that tips it. A wait is split at the handover. Waiting is time in a queue
   or without an assignment, and not time parked or broken down.
 - Entering the crusher again keeps its bin's grade, unless `bin_grade` is sent. Entering a broken

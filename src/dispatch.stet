@@ -4,8 +4,10 @@ import ./network { Network }
 import ./outlook { on_its_way }
 import ./planner { Planner }
 import ./review
-import ./state { State }
-import ./truck { cargo_of, Fetch, Haul, is_bound_for, is_only_reassigned, Status, Truck, Waiting }
+import ./state { State, TruckTable }
+import ./truck {
+  cargo_of, Fetch, Haul, is_bound_for, is_only_reassigned, keeps_progress, Status, Truck, Waiting,
+}
 import ./units { Material, Name, Payload }
 import ./work
 
@@ -20,9 +22,10 @@ pub fn settle(edit state: State, now: Moment) {
   claim state.is_labelled_since(old state)
   claim work.is_all_handed_out(state)
   claim state.has_room_for_all()
-  claim state.has_kept_progress(old state)
+  claim state.has_kept_progress((old state).trucks)
 
   network = state.network()
+  began = copy state.trucks
   review.check_trips(edit state, network, now)
 
   var round = 0
@@ -33,7 +36,7 @@ pub fn settle(edit state: State, now: Moment) {
     invariant state.is_mapped_by(network)
 
     // One truck's load may make room in the blend for another that has just been passed over.
-    while assign_trucks(edit state, network, now, may_feed: round < feeding_rounds) {
+    while assign_trucks(edit state, began, network, now, may_feed: round < feeding_rounds) {
       invariant state.has_only_reassigned(old state)
       invariant state.is_clear_for_all()
       invariant state.is_labelled_since(old state)
@@ -47,11 +50,19 @@ pub fn settle(edit state: State, now: Moment) {
 }
 
 // Returns whether any truck's assignment changed. Without `may_feed`, none is sent to the crusher.
-fn assign_trucks(edit state: State, network: Network, now: Moment, may_feed: Bool) -> Bool {
+// `began` is the fleet before any of its trips were withdrawn.
+fn assign_trucks(
+  edit state: State,
+  began: TruckTable,
+  network: Network,
+  now: Moment,
+  may_feed: Bool,
+) -> Bool {
   proved require state.is_clear_for_all() and state.is_mapped_by(network)
   claim state.has_only_reassigned(old state)
   claim state.is_clear_for_all()
   claim state.has_kept_labels(old state)
+  claim if (old state).has_kept_progress(began) { state.has_kept_progress(began) }
   claim result or work.is_all_handed_out(state)
 
   var planner = planner_for(state, network, now, may_feed), has_assigned = false
@@ -68,13 +79,14 @@ fn assign_trucks(edit state: State, network: Network, now: Moment, may_feed: Boo
     invariant state.is_shown_by(planner.forecast)
     invariant state.is_clear_for_all()
     invariant state.has_kept_labels(old state)
+    invariant if (old state).has_kept_progress(began) { state.has_kept_progress(began) }
 
     truck = state.truck(name)
     proof {
       if not has_assigned { planner_sees_work(state, planner, truck) }
     }
 
-    status = next_status(planner, truck) else continue
+    status = next_status(planner, truck, began.get(name)) else continue
     state.put_truck(name, Truck { ..truck, status }, now)
     planner = planner_for(state, network, now, may_feed)
     has_assigned = true
@@ -119,8 +131,8 @@ fn priority(truck: Truck) -> (Int, Moment)? {
   }
 }
 
-// Returns none if the truck has to stay as it is.
-fn next_status(planner: Planner, truck: Truck) -> Status? {
+// Returns none if the truck has to stay as it is. `was` is the truck before any trip was withdrawn.
+fn next_status(planner: Planner, truck: Truck, was: Truck?) -> Status? {
   claim if result is some(status) { is_only_reassigned(truck, Truck { ..truck, status }) }
   claim if result is some(status)
       and on_its_way(Truck { ..truck, status }, counts_planned: true) is some(load) {
@@ -143,15 +155,22 @@ fn next_status(planner: Planner, truck: Truck) -> Status? {
   claim if result is some(:fetching(fetch)) {
     match truck.status {
       :fetching(earlier) => fetch.load == earlier.load and fetch.step == earlier.step
-      else => fetch.step is :driving(_, _) and planner.forecast.digs(fetch.load)
+      else => fetch.step is not :serving(_) and planner.forecast.digs(fetch.load)
     }
+  }
+
+  claim if result is some(status) and was is some(earlier) and keeps_progress(earlier, truck) {
+    keeps_progress(earlier, Truck { ..truck, status })
   }
 
   claim if has_work_for(planner, truck) { result is not none }
 
   if truck.is_down { return none }
   match truck.status {
-    :waiting(waiting) => new_trip(planner, truck.payload, waiting)
+    :waiting(waiting) => {
+      status = try new_trip(planner, truck.payload, waiting)
+      Truck { ..truck, status }.resuming(was, planner.forecast.now).status
+    }
     :fetching(fetch) if fetch.destination is none => new_destination(planner, truck, fetch)
     :parked | :fetching(_) | :hauling(_) => none
   }

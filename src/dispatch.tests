@@ -282,6 +282,6 @@ test "once the feeding rounds are over, even good ore is planned for a stockpile
 
   cycle.ask(edit state, "t1", "rom", now)
   (may_feed, destination) = each((true, "crusher"), (false, "rom"))
-  expect assign_trucks(edit state, state.network(), now, may_feed)
+  expect assign_trucks(edit state, copy state.trucks, state.network(), now, may_feed)
   expect state.truck("t1").destination() == destination
 }

@@ -9,6 +9,7 @@ import ./work
 // Withdraws each trip that a breakdown, a closed road or a change at its shovel has overtaken.
 pub fn check_trips(edit state: State, network: Network, now: Moment) {
   claim state.has_only_reassigned(old state)
+  claim state.has_only_withdrawn(old state)
   claim state.is_clear_for_all()
   claim state.is_labelled_since(old state)
 
@@ -76,6 +77,7 @@ pub fn check_blend(edit state: State, now: Moment) -> Bool {
   proved require work.is_all_handed_out(state)
   proved require state.is_clear_for_all()
   claim state.has_only_reassigned(old state)
+  claim state.has_only_withdrawn(old state)
   claim state.is_clear_for_all()
   claim state.has_kept_labels(old state)
   claim state.has_room_for_all()

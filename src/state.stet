@@ -22,6 +22,7 @@ import ./work
 // The record of a load that has been tipped. At the crusher, `bin` is the blend that it left.
 pub data Tip { truck: Name, load: Load, destination: Name, bin: Reading? = none }
 
+pub type TruckTable = store.Table<Name, Truck>
 pub type WaitTable = store.Table<(Moment, Name, Name), WaitTotals, store.OnDisk>
 
 pub type State {

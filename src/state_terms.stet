@@ -63,7 +63,7 @@ pub spec fn State.has_kept_labels(self, was: State) -> Bool {
       (was.trucks.row(name)?.status is some(:fetching(earlier))
           and earlier.load == fetch.load
           and earlier.step == fetch.step)
-        or (fetch.step is :driving(_, _) and @is_labelled(none, truck))
+        or (fetch.step is not :serving(_) and @is_labelled(none, truck))
     }
   }
 }
@@ -125,11 +125,18 @@ pub spec fn State.has_only_reassigned(self, was: State) -> Bool {
     }
 }
 
-pub spec fn State.has_kept_progress(self, was: State) -> Bool {
+pub spec fn State.has_kept_progress(self, was: TruckTable) -> Bool {
   every name: Name {
-    if was.trucks.row(name) is some(earlier) and @trucks.row(name) is some(truck) {
+    if was.row(name) is some(earlier) and @trucks.row(name) is some(truck) {
       keeps_progress(earlier, truck)
     }
+  }
+}
+
+// Each truck is at the step where it was, or has lost its trip.
+pub spec fn State.has_only_withdrawn(self, was: State) -> Bool {
+  every name: Name {
+    @trucks.row(name)?.stop() is none or @trucks.row(name)?.stop() == was.trucks.row(name)?.stop()
   }
 }
 

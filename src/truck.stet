@@ -96,6 +96,18 @@ pub fn Truck.withdrawn(self, now: Moment) -> Truck {
   Truck { ..self, status: :waiting(Waiting { at, load: @on_board(), since: now }) }
 }
 
+// The truck on its new trip, which carries on from the one that it `was` on if that was to the same
+// place. Its wait in the queue was recorded when that was withdrawn, so the rest counts from `now`.
+pub fn Truck.resuming(self, was: Truck?, now: Moment) -> Truck {
+  earlier = was?.stop() else return self
+  if @stop()?.place != earlier.place { return self }
+  match earlier.step {
+    :driving(_, _) => @with_step(earlier.step)
+    :queued(_) => @with_step(:queued(now))
+    :serving(_) => panic("a truck that has begun is never withdrawn")
+  }
+}
+
 // ## What the claims mean by it
 
 pub spec fn is_driving_to(truck: Truck, place: Name) -> Bool {
