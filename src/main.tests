@@ -541,6 +541,18 @@ test "a handover splits a wait, and a load counts in the shift that tips it" {
   })
 }
 
+// These four cost as much as 500 trucks that wait for a year.
+test "a repair is accepted however long the trucks have waited for it" {
+  with_mine(() => {
+    command("/places/low/breakdown")
+    for truck in ["t1", "t2", "t3", "t4"] { expect ask(truck).text_at("status") == "waiting" }
+    move_clock(24h * 365 * 125)
+    expect controller().post("/places/low/repair", "").status() == 204
+    expect show("t1").text_at("shovel") == "low"
+    expect minutes_waited("day") == 4 * 60 and minutes_waited("night") == 4 * 720
+  })
+}
+
 test "the report counts the loads that left the blend out of range" {
   with_mine(() => {
     enter(
