@@ -37,8 +37,13 @@ pub fn Shift.overlap(self, from: Moment, to: Moment) -> Duration {
   max(min(to, @ends()) - max(from, @starts), 0s)
 }
 
+// The most that may be split. A part for each shift of any span would be work without a limit.
+pub const longest_split = 24h
+
 // Shares a span of time among the shifts that it touches. It's empty if the clock has gone back.
 pub fn split(from: Moment, to: Moment) -> List<(Shift, Duration)> {
+  proved require to - from <= longest_split
+
   var parts = List<(Shift, Duration)>(), shift = Shift.at(from)
   while shift.overlap(from, to) > 0s {
     parts.push((shift, shift.overlap(from, to)))

@@ -5,6 +5,8 @@ import ./blend { Bin, Range }
 import ./cycle
 import ./dispatch
 import ./place { Kind }
+import ./report
+import ./shift { Shift }
 import ./truck { Fetch, Haul, Step, Waiting }
 import ./units { Material }
 
@@ -294,13 +296,39 @@ test "without a tip, only a controller changes the bin" {
 test "a wait is recorded when it ends, and only then" {
   var state = State {}
   (start, truck) = (Moment.epoch(), hauling(:waste, "east"))
-  key: (Moment, Name, Name) = (shift.Shift.at(start).starts, "t1", "east")
+  key: (Moment, Name, Name) = (Shift.at(start).starts, "t1", "east")
   state.put_truck("t1", truck, start)
   state.put_truck("t1", Truck { ..truck, payload: 250 }, start + 1m)
   expect state.waits.get(key) is none
   state.put_truck("t1", truck.withdrawn(start + 2m), start + 2m)
   state.put_truck("t1", Truck { ..truck.withdrawn(start + 2m), is_down: true }, start + 5m)
   expect state.waits.get(key) == WaitTotals { at_destinations: 2m, unassigned: 3m }
+}
+
+// Up to about 30 years.
+type Minutes = Int where 0 <= it <= 16_000_000
+
+test "a wait of any length takes only a few rows, and each shift reports its own part" (
+  begins: Minutes,
+  lasts: Minutes,
+  shift_after: Minutes,
+) {
+  since = Moment.epoch() + 1m * begins
+  ends = since + 1m * lasts
+  truck = hauling(:waste, "east").with_step(:queued(since))
+  var state = State {}
+  state.put_truck("t1", truck, since)
+  going_on = copy state
+  state.put_truck("t1", truck.with_step(:serving(ends)), ends)
+  expect state.waits.size() <= 3
+
+  for moment in [since - 12h, since, since + 12h, since + 1m * shift_after, ends, ends + 12h] {
+    during = Shift.at(moment)
+    minutes = List.filled_by(720, i => during.starts + 1m * i).count(at => since <= at < ends)
+    shown = report.for_shift(state, during, ends)
+    expect shown.waiting_seconds.at_destinations == minutes * 60
+    expect shown == report.for_shift(going_on, during, ends)
+  }
 }
 
 // ## Data from before a truck held its place
