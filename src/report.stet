@@ -7,7 +7,7 @@ import ./place { crusher_name }
 import ./shift { Half, Shift }
 import ./state { State, Tip }
 import ./units { Grade, Name, Tonnes }
-import ./waiting { wait_of, WaitTotals }
+import ./waiting { Wait, wait_of, WaitTotals }
 
 pub data Report is Json {
   date: Date,
@@ -104,14 +104,23 @@ fn waits_in(state: State, shift: Shift, now: Moment) -> List<(Name, Name, WaitTo
     waits.push((truck, place, totals))
   }
 
+  for row in state.long_waits.all().from(shift.starts) {
+    ((ends, truck), wait) = (row.key(), row.value())
+    if wait.since < shift.ends() { waits.push((truck, wait.place, part_in(shift, wait, ends))) }
+  }
+
   for (name, truck) in state.trucks.all().to_list() {
     wait = wait_of(truck) else continue
-    var totals = WaitTotals {}
-    totals.add(wait.cause, shift.overlap(wait.since, now))
-    waits.push((name, wait.place, totals))
+    waits.push((name, wait.place, part_in(shift, wait, now)))
   }
 
   waits
+}
+
+fn part_in(shift: Shift, wait: Wait, ends: Moment) -> WaitTotals {
+  var totals = WaitTotals {}
+  totals.add(wait.cause, shift.overlap(wait.since, ends))
+  totals
 }
 
 fn tonnage(tips: [Tip]) -> Tonnage {

@@ -24,6 +24,7 @@ pub data Tip { truck: Name, load: Load, destination: Name, bin: Reading? = none 
 
 pub type TruckTable = store.Table<Name, Truck>
 pub type WaitTable = store.Table<(Moment, Name, Name), WaitTotals, store.OnDisk>
+pub type LongWaitTable = store.Table<(Moment, Name), Wait, store.OnDisk>
 
 pub type State {
   pub places: store.Table<Name, Place> = store.Table(),
@@ -36,6 +37,9 @@ pub type State {
   // id. The waits that have ended are added up by the shift's start, the truck and the place.
   pub tips: store.Table<(Moment, Text), Tip, store.OnDisk> = store.Table(),
   pub readonly waits: WaitTable = store.Table(),
+
+  // A wait that's too long to split among its shifts is kept whole, by its end and its truck.
+  pub readonly long_waits: LongWaitTable = store.Table(),
 }
 
 pub State is store.Tables
@@ -119,7 +123,7 @@ pub fn State.put_truck(edit self, name: Name, truck: Truck, now: Moment) {
   }
 
   if @trucks.get(name) is some(was) and wait_of(was) is some(wait) and wait_of(truck) != wait {
-    record_wait(edit @waits, name, wait, now)
+    record_wait(edit @waits, edit @long_waits, name, wait, now)
   }
 
   @trucks.put(name, truck)
@@ -139,11 +143,22 @@ fn tenths_on_board(truck: Truck) -> Int { truck.tonnes_on_board().units }
 pub fn State.remove_truck(edit self, name: Name, now: Moment) {
   proved require @holds_nothing(name)
 
-  if wait_of(@truck(name)) is some(wait) { record_wait(edit @waits, name, wait, now) }
+  if wait_of(@truck(name)) is some(wait) {
+    record_wait(edit @waits, edit @long_waits, name, wait, now)
+  }
+
   @trucks.remove(name)
 }
 
-fn record_wait(edit waits: WaitTable, truck: Name, wait: Wait, ends: Moment) {
+fn record_wait(
+  edit waits: WaitTable,
+  edit long_waits: LongWaitTable,
+  truck: Name,
+  wait: Wait,
+  ends: Moment,
+) {
+  if ends - wait.since > shift.longest_split { return long_waits.put((ends, truck), wait) }
+
   for (during, length) in shift.split(wait.since, ends) {
     key = (during.starts, truck, wait.place)
     var totals = waits.get(key) else WaitTotals {}
@@ -158,7 +173,16 @@ pub State is saved_state.Stored {
   // This runs after every change. If a rule is broken, nothing is saved.
   fn rules(before: State, after: State, edit tx: Tx) {
     // A new table won't compile until it's listed here.
-    State { places: _, roads: _, trucks, tonnes_loaded, tonnes_tipped, tips, waits: _ } = after
+    State {
+      places: _,
+      roads: _,
+      trucks,
+      tonnes_loaded,
+      tonnes_tipped,
+      tips,
+      waits: _,
+      long_waits: _,
+    } = after
 
     carried = trucks.total_change(before.trucks, tenths_on_board)
     tipped = tips.total_change(before.tips, tip => tip.load.tonnes.units)

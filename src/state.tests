@@ -320,7 +320,7 @@ test "a wait of any length takes only a few rows, and each shift reports its own
   state.put_truck("t1", truck, since)
   going_on = copy state
   state.put_truck("t1", truck.with_step(:serving(ends)), ends)
-  expect state.waits.size() <= 3
+  expect state.waits.size() + state.long_waits.size() <= 3
 
   for moment in [since - 12h, since, since + 12h, since + 1m * shift_after, ends, ends + 12h] {
     during = Shift.at(moment)

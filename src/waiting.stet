@@ -4,7 +4,7 @@ import ./units { Name }
 
 pub type Cause = shovel_queue | destination_queue | no_assignment
 
-// A wait that is still going on.
+// A wait, without its end.
 pub data Wait { cause: Cause, place: Name, since: Moment }
 
 // A truck that is parked or broken down isn't waiting.
