@@ -168,12 +168,14 @@ pub spec fn hold_of(truck: Truck) -> Name? {
   }
 }
 
-// All that the dispatcher may do to a truck is change where it's going.
+// All that the dispatcher may do to a truck is change where it's going. It can't park one, which
+// would pass for leaving none waiting, or send out one that hasn't asked.
 pub spec fn is_only_reassigned(was: Truck, truck: Truck) -> Bool {
   truck.payload == was.payload
     and truck.is_down == was.is_down
     and truck.on_board() == was.on_board()
     and hold_of(truck) == hold_of(was)
+    and (truck.status is :parked) == (was.status is :parked)
 }
 
 // If the truck is still for the same place, it's as far along as it was. It stays in the queue, or
