@@ -1,7 +1,16 @@
 # Notes
 
 ## Open questions
-None.
+1. Should a controller be able to correct a load? If a shovel's move into waste is entered late, the
+   loads that it has already dug stay labelled as ore, and go to the crusher. Wrong `tonnes` stay too,
+   even 999 t on a 200 t truck, and a wrecked truck can't be removed until its load is reported tipped.
+2. Should a long overdue truck stop counting toward the blend? It counts until it's reported broken.
+   With 200 t of 66% that never came, 12 loads in a row left a 1,000 t bin under its 61%, down to 60.2%.
+3. Should a long queue at the crusher send ore to a stockpile? It doesn't, even at 100 minutes.
+4. How far should a truck drive to avoid a queue? Today there's no limit, so it goes to a shovel two
+   hours away to save 90 s of queuing. The alternative is to weigh the drive against the wait.
+5. Should `GET /places` show that a broken truck holds a place? It looks free and working, with a
+   `wait_seconds` of 0, though no truck is sent there.
 
 ## Rules that must always hold
 1. Waste rock is never sent to the crusher.

@@ -118,6 +118,8 @@ quickest trip.
 - A breakdown or a repair is accepted for every truck or place that exists. Entering a place is
   accepted unless its name is taken by another kind, or the mine is full.
 - Entering the crusher again keeps its bin's grade, unless `bin_grade` is sent.
+- Dispatching never parks a truck, or sends out a parked one. A truck that it leaves for the same
+  place stays in its queue, or keeps its `due` time.
 
 **Where the proofs stop:**
 - They take the store library on trust, and the role that a caller was given at sign-in.
@@ -132,8 +134,8 @@ The rules in `State.rules` that have a name are also checked on every change, wh
 breaks one. No rule rests on that check alone.
 
 **Only tested:**
-- That the crusher gets the ore that the blend allows, and that a truck gets work when only the
-  crusher can take its load.
+- That the crusher gets the ore that the blend allows, that a change which leaves the blend as it was
+  turns no load away, and that a truck gets work when only the crusher can take its load.
 - That no controller's route but those that enter or remove the crusher sets its bin, and that valid
   entries of roads and trucks, and removals, are accepted.
 - That a drive follows the entered roads, by the quickest way.

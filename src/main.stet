@@ -12,7 +12,11 @@
 // - A place is freed while a truck is still being served there. `State.put_truck` can't end a hold,
 //   and the claims below say which routes can.
 // - A truck that's queued at a free place is turned away, or any other valid report is refused.
-//   Each one in cycle.stet claims that it isn't.
+//   Each one in cycle.stet claims that it isn't. `dispatch.settle` claims that a truck which it
+//   doesn't send elsewhere keeps its progress.
+// - A load is turned away while one that it relies on is between assignments. The callers of
+//   `review.check_blend` have to prove that the work has been handed out.
+// - A wait gets too long to end. The callers of `shift.split` have to prove a limit on the span.
 //
 // `State.rules` is proved for every route, and stops the rest:
 // - A tonne goes missing, or a recorded load changes.
@@ -57,7 +61,7 @@ fn main() {
   tokens = access.Tokens.from_settings()
   http_config = http.Config {
     max_body: 65_536,
-    cpu: 1s,  // Reassigning the largest fleet takes about 0.1 s, and must never be cut short.
+    cpu: 1s,  // Reassigning the largest fleet takes up to 0.5 s, and must never be cut short.
     staff_role: access.controller_role,
     logged_params: ["name", "from", "to"],
   }
