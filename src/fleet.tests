@@ -12,8 +12,11 @@ import ./shift { Shift }
 import ./state { State }
 import ./units { Material, Name, Payload, Seconds, Tonnes }
 
-// No shovel's ore is in the crusher's range by itself. The number is the haul in seconds.
-const shovels: List<(Name, Material, Seconds)> = [
+// The number is the haul in seconds.
+type Shovel = (Name, Material, Seconds)
+
+// No shovel's ore is in the crusher's range by itself.
+const mixed_shovels: List<Shovel> = [
   ("low", :ore(58), 420),
   ("mid", :ore(60.5), 600),
   ("high", :ore(65), 780),
@@ -35,7 +38,7 @@ fn the_shift() -> Shift {
   Shift.on(Date.of(2027, 3, 1) else panic("that's a date"), :day)
 }
 
-fn Fleet.new(size: Int) -> Fleet {
+fn Fleet.new(size: Int, shovels: [Shovel] = mixed_shovels) -> Fleet {
   var state = State()
   now = the_shift().starts
   mine.put_crusher(edit state, Range { min: 61.5, max: 62.5 }, 4_000, none, 60)
@@ -134,8 +137,8 @@ fn expect_good_blend(shift: Report) {
   expect blend.loads_out_of_range * 100 <= shift.loads
 }
 
-fn whole_shift(trucks: Int) -> Report {
-  var fleet = Fleet(trucks)
+fn whole_shift(trucks: Int, shovels: [Shovel] = mixed_shovels) -> Report {
+  var fleet = Fleet(trucks, shovels)
   fleet.run(12h)
   fleet.report()
 }
@@ -167,4 +170,12 @@ test "the blend holds while the only high-grade shovel is down for three hours" 
   expect_good_blend(shift)
   expect shift.tonnes.stockpiles > 20_000 and shift.tonnes.crusher > 75_000
   expect shift.waiting_seconds.unassigned == 0
+}
+
+test "opening a distant shovel doesn't lower the crusher's feed" {
+  near: List<Shovel> = [("five", :ore(62), 300), ("six", :ore(62), 360)]
+  distant: List<Shovel> = [("forty", :ore(62), 2_400)]
+  fed = whole_shift(8, near).tonnes.crusher
+  expect fed > 88_000
+  expect whole_shift(8, near + distant).tonnes.crusher >= fed
 }

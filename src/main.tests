@@ -718,6 +718,79 @@ test "a truck that breaks down in the queue holds nothing" {
   })
 }
 
+// ## Weighing the drive against the wait
+
+fn enter_shovel(name: Str, grade: Int?) {
+  shovel = match grade {
+    some(percent) => json.object().put("material", "ore").put("grade", percent)
+    none => json.object().put("material", "waste")
+  }
+
+  enter("/shovels/{name}", shovel.put("load_seconds", 200).finish())
+}
+
+fn enter_road(from: Str, to: Str, seconds: Int) {
+  enter("/roads/{from}/{to}", json.object().put("seconds", seconds).finish())
+}
+
+// North is the only shovel, and digs 62% ore. t1 and t2 are parked.
+fn with_north(bin_grade: Int, scene: fn()) {
+  with_server(() => {
+    crusher = json.object().put("min_grade", 61).put("max_grade", 63).put("tip_seconds", 60)
+    enter("/crusher", crusher.put("bin_tonnes", 4_000).put("bin_grade", bin_grade).finish())
+    enter("/stockpiles/rom", `{"tip_seconds":45}`)
+    enter("/dumps/east", `{"tip_seconds":45}`)
+    enter_shovel("north", 62)
+    enter_road("north", "crusher", 600)
+    enter_road("north", "rom", 540)
+    enter_road("north", "east", 500)
+    for name in ["t1", "t2"] { enter("/trucks/{name}", `{"payload_tonnes":230}`) }
+    scene()
+  })
+}
+
+// t2 would wait 90 s behind t1 at north, so that trip costs 1,200 + 10 * 90 = 2,100 s.
+fn trip_after_t1() -> Text {
+  expect trip_in(ask("t1")) == "north to crusher"
+  move_clock(110s)
+  trip_in(ask("t2"))
+}
+
+test "a truck queues for its shovel if driving to another would cost more" {
+  (seconds, shovel) = each((7_200, "north"), (1_051, "north"), (1_050, "south"))
+  with_north(bin_grade: 62, () => {
+    enter_shovel("south", 62)
+    enter_road("south", "crusher", seconds)
+    expect trip_after_t1() == "{shovel} to crusher"
+  })
+}
+
+test "a truck queues to feed the crusher if clearing waste would cost more" {
+  (seconds, trip) = each((600, "north to crusher"), (300, "rock to east"))
+  with_north(bin_grade: 62, () => {
+    enter_shovel("rock", none)
+    enter_road("rock", "east", seconds)
+    expect trip_after_t1() == trip
+  })
+}
+
+test "a distant shovel is still chosen for a better blend" {
+  with_north(bin_grade: 61, () => {
+    enter_shovel("south", 66)
+    enter_road("south", "crusher", 900)
+    expect trip_in(ask("t1")) == "south to crusher"
+  })
+}
+
+test "a truck is given its only trip, however long that is" {
+  with_north(bin_grade: 62, () => {
+    enter_shovel("south", 62)
+    enter_road("south", "crusher", 86_400)
+    command("/places/north/breakdown")
+    for truck in ["t1", "t2"] { expect trip_in(ask(truck)) == "south to crusher" }
+  })
+}
+
 // ## Failures and misuse
 
 fn send_once(truck: Str, event: Str, body: Str) -> Reply {
