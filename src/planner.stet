@@ -104,6 +104,11 @@ pub spec fn Planner.allows(self, plan: Plan) -> Bool {
 pub fn Planner.choose_shovel(self, payload: Payload, from: Name) -> Plan? {
   claim if result is some(plan) { @allows(plan) }
   claim if any shovel: Name { @can_dig(shovel, from) } { result is not none }
+  claim if result is some(plan) {
+    every shovel: Name {
+      if @plan_at(shovel, payload, from) is some(other) { not @is_better_value(other, plan, from) }
+    }
+  }
 
   var plans = List<Plan>()
   for name, _ in @forecast.sites {
@@ -131,11 +136,42 @@ fn Planner.plan_at(self, name: Name, payload: Payload, from: Name) -> Plan? {
 // the range's edges, and then the quickest trip.
 fn Planner.rank(self, plan: Plan) -> (Duration, Int, Percent, Moment) {
   waiting = plan.turn.added_waiting() + plan.delivery.turn.added_waiting()
-  drift: Percent = if plan.delivery.purpose is :feed_crusher and @forecast.feed is some(feed) {
-    feed.drift(plan.load, plan.delivery.arrives)
+  drift = @drift(plan.load, plan.delivery)
+  (max(waiting, tolerable_waiting), Int(plan.delivery.purpose), drift, plan.delivery.turn.leaves)
+}
+
+// Only a load for the crusher can be better or worse for the blend.
+fn Planner.drift(self, load: Load, delivery: Delivery) -> Percent {
+  if delivery.purpose is :feed_crusher and @forecast.feed is some(feed) {
+    feed.drift(load, delivery.arrives)
   } else {
     0
   }
+}
 
-  (max(waiting, tolerable_waiting), Int(plan.delivery.purpose), drift, plan.delivery.turn.leaves)
+// ## What the claims mean by it
+
+// The `other` trip costs less, and is either more useful, or as useful and no worse for the blend.
+spec fn Planner.is_better_value(self, other: Plan, plan: Plan, from: Name) -> Bool {
+  @cost_of(other, from) < @cost_of(plan, from)
+    and (usefulness(other) > usefulness(plan)
+      or (usefulness(other) == usefulness(plan)
+        and @drift(other.load, other.delivery) <= @drift(plan.load, plan.delivery)))
+}
+
+spec fn usefulness(plan: Plan) -> Int {
+  match plan.delivery.purpose {
+    :feed_crusher => 3
+    :clear_waste => 2
+    :stockpile_ore => 1
+  }
+}
+
+// Both drives, and ten times the waiting that's added at both places, to the nearest second.
+spec fn Planner.cost_of(self, plan: Plan, from: Name) -> Duration {
+  out = @network.drive(from, plan.load.shovel) else 0s
+  onward = @network.drive(plan.load.shovel, plan.delivery.destination) else 0s
+  waiting = (plan.turn.wait + plan.turn.delay_to_others)
+    + (plan.delivery.turn.wait + plan.delivery.turn.delay_to_others)
+  out + onward + (waiting + 500ms).round_down(1s) * 10
 }

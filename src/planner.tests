@@ -76,3 +76,26 @@ test "ore that would spoil the blend goes to a stockpile, or isn't dug" {
 test "waste isn't dug without a dump" {
   expect Scene { pits: [rock], destinations: [("rom", :stockpile)] }.choice() == "nothing"
 }
+
+type Minutes = Int where 1 <= it <= 180
+type Crowd = Int where 0 <= it <= 4
+
+// Each truck that's ahead at a shovel adds its 3 minutes of loading to the wait there. None of them
+// has a destination yet, so that's all the waiting.
+test "of shovels that dig the same, a truck gets one that costs least, wherever they are" (
+  drawn: [(Minutes, Crowd); 4],
+  is_waste: Bool,
+) {
+  material: Material = if is_waste { :waste } else { :ore(62) }
+  var pits = List<Pit>(), trucks = List<Truck>(), costs = List<Int>()
+  for i, (minutes, ahead) in drawn {
+    pit = Pit { name: Name("s{i}"), material, minutes }
+    pits.push(pit)
+    trucks.grow_by(ahead, heading_for(pit))
+    costs.push(2 * minutes + 10 * 3 * ahead)
+  }
+
+  choice = Scene { pits, trucks }.choice()
+  chosen = pits.find_where(pit => choice.starts_with(pit.name)) else panic("it got no trip")
+  expect costs.all(cost => costs[chosen] <= cost)
+}
