@@ -4,12 +4,10 @@
 1. Should a controller be able to correct a load? If a shovel's move into waste is entered late, the
    loads that it has already dug stay labelled as ore, and go to the crusher. Wrong `tonnes` stay too,
    even 999 t on a 200 t truck, and a wrecked truck can't be removed until its load is reported tipped.
-2. Should a long overdue truck stop counting toward the blend? It counts until it's reported broken.
-   With 200 t of 66% that never came, 12 loads in a row left a 1,000 t bin under its 61%, down to 60.2%.
-3. Should a long queue at the crusher send ore to a stockpile? It doesn't, even at 100 minutes.
-4. How far should a truck drive to avoid a queue? Today there's no limit, so it goes to a shovel two
-   hours away to save 90 s of queuing. The alternative is to weigh the drive against the wait.
-5. Should `GET /places` show that a broken truck holds a place? It looks free and working, with a
+2. Should the cost of a trip also choose among stockpiles, or among dumps? It's read as choosing only
+   among shovels, each with the destination that its load would really be sent to. So a truck is
+   still planned for the quickest dump, though one a little further off with no queue may cost less.
+3. Should `GET /places` show that a broken truck holds a place? It looks free and working, with a
    `wait_seconds` of 0, though no truck is sent there.
 
 ## Rules that must always hold
@@ -24,6 +22,7 @@
 8. No truck is left heading for, or queued at, a place that a broken truck holds.
 9. A report that is a truck's next step is accepted, and so is the report of a breakdown.
 10. No working truck is left waiting while it could make a trip to a stockpile or a dump.
+11. No truck is left waiting because its only trip is a long one.
 
 ## Other rules
 - The blend is measured over the crusher's bin, which is well mixed, and whose size the controller
@@ -35,7 +34,9 @@
 - A load that carries the blend past the range "moves toward it" only if the blend ends up nearer to
   the range than it was.
 - There's no target for waste, and the crusher comes first. Trucks go to waste when feeding the
-  crusher would mean queuing, or isn't possible.
+  crusher isn't possible, or would mean queuing and cost no less.
+- In a trip's cost, the waiting is taken to the nearest second. How far a trip leaves the blend from
+  the middle half of the range is taken to 0.01 of a point.
 - Shifts start at 06:00 and 18:00 in Western Australia (UTC+8).
 - Grade is only iron, and there's only one crusher. Ore isn't reclaimed from stockpiles.
 - An empty truck's destination is only a plan. It's chosen again from the real load.

@@ -81,10 +81,20 @@ The rest are for controllers. A field with `?` is optional.
 ## How it chooses
 
 Ore goes to the crusher if the blend allows, and otherwise to the quickest stockpile. Waste goes to
-the quickest dump. Among the shovels, it takes the trip that adds the least waiting for the whole
-fleet, with anything up to a minute counted alike. Then it prefers feeding the crusher to clearing
-waste, and that to stockpiling. Then it prefers a blend in the middle half of the range, and last the
-quickest trip.
+the quickest dump. That gives an empty truck one trip for each shovel.
+
+A trip's cost is its driving time, to the shovel and on to its destination, plus ten times the
+waiting that it adds for the whole fleet at both places. A trip is ruled out if another costs less,
+and is either more useful, or as useful and no worse for the blend. An equal cost rules nothing out.
+Feeding the crusher is the most useful, then clearing waste, and then stockpiling. Worse for the
+blend means further from the middle half of the range. So **a distant shovel may still be chosen for
+a better blend,** however far it is.
+
+Among the rest, it takes the trip that adds the least waiting for the whole fleet, with anything up
+to a minute counted alike. Then it prefers the more useful, then the better for the blend, and last
+the quickest.
+
+An overdue truck counts toward the blend until it's reported broken, however late it is.
 
 ## What's proved, and what isn't
 
@@ -108,7 +118,7 @@ quickest trip.
   has broken down, or that a broken truck holds. A broken truck is on its way nowhere.
 - **Work.** After every change, no working truck is `waiting` with a load if the roads lead to an open
   stockpile or dump that takes it. None is `waiting` empty if they lead to an open shovel, and from
-  there to such a place.
+  there to such a place, however long the trip.
 - **Who changes what.** Only a controller changes the places, roads or fleet, or repairs a truck. A
   truck's request never changes another's load or hold, or marks it broken.
 
@@ -120,6 +130,8 @@ quickest trip.
 - Entering the crusher again keeps its bin's grade, unless `bin_grade` is sent.
 - Dispatching never parks a truck, or sends out a parked one. A truck that it leaves for the same
   place stays in its queue, or keeps its `due` time.
+- The trip that's chosen for an empty truck isn't one that another shovel's trip rules out. That's by
+  the predicted drives, queues and blend, which are only tested, as is the choice among the rest.
 
 **Where the proofs stop:**
 - They take the store library on trust, and the role that a caller was given at sign-in.

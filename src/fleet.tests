@@ -172,10 +172,14 @@ test "the blend holds while the only high-grade shovel is down for three hours" 
   expect shift.waiting_seconds.unassigned == 0
 }
 
-test "opening a distant shovel doesn't lower the crusher's feed" {
+// The whole fleet asks at once as the shift starts. Two of the eight would then wait 400 s at a
+// near shovel, which does cost more than the long drive.
+test "a distant shovel takes no truck from a fleet that's under way" {
   near: List<Shovel> = [("five", :ore(62), 300), ("six", :ore(62), 360)]
   distant: List<Shovel> = [("forty", :ore(62), 2_400)]
-  fed = whole_shift(8, near).tonnes.crusher
-  expect fed > 88_000
-  expect whole_shift(8, near + distant).tonnes.crusher >= fed
+  expect whole_shift(8, near).tonnes.crusher > 88_000
+
+  shift = whole_shift(8, near + distant)
+  expect shift.tonnes.crusher > 88_000
+  expect shift.shovels.first_where(line => line.name == "forty")?.loads == 2
 }

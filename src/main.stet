@@ -16,6 +16,8 @@
 //   doesn't send elsewhere keeps its progress.
 // - A load is turned away while one that it relies on is between assignments. The callers of
 //   `review.check_blend` have to prove that the work has been handed out.
+// - A truck drives further to dodge a queue than that's worth, or gets no trip because it's a long
+//   one. `Planner.choose_shovel` claims that neither happens.
 // - A wait gets too long to end. The callers of `shift.split` have to prove a limit on the span.
 //
 // `State.rules` is proved for every route, and stops the rest:

@@ -10,13 +10,22 @@ import ./units { Material, Name, Payload, Percent }
 // Waiting up to this long isn't a reason to turn away from the work that matters most.
 const tolerable_waiting = 1m
 
+// A second of waiting costs as much as this many of driving.
+const waiting_weight = 10
+
 // Without an `outlook`, as when the mine has no crusher yet, nothing is sent there.
 pub data Planner { network: read Network, forecast: Forecast, outlook: Outlook? }
 
 // What a trip is good for, from the most useful to the least. Stockpiled ore has to be dug again.
 type Purpose = feed_crusher | clear_waste | stockpile_ore
 
-pub data Delivery { destination: Name, arrives: Moment, turn: Turn, purpose: Purpose }
+pub data Delivery {
+  destination: Name,
+  drive: Duration,
+  arrives: Moment,
+  turn: Turn,
+  purpose: Purpose,
+}
 
 // Ore goes to the crusher if the blend allows, and otherwise to a stockpile. Of several stockpiles
 // or dumps, it picks the one that costs the fleet least time. Returns none if none can take it.
@@ -24,6 +33,7 @@ pub fn Planner.choose_destination(self, load: Load, from: Name, leaves: Moment) 
   claim if result is some(delivery) {
     @may_send(load, delivery.destination)
       and @forecast.can_take(delivery.destination, load.material)
+      and @network.drive(from, delivery.destination) == delivery.drive
   }
 
   claim if @has_outlet(load.material, from) { result is not none }
@@ -33,6 +43,7 @@ pub fn Planner.choose_destination(self, load: Load, from: Name, leaves: Moment) 
     invariant every delivery in deliveries {
       @may_send(load, delivery.destination)
         and @forecast.can_take(delivery.destination, load.material)
+        and @network.drive(from, delivery.destination) == delivery.drive
     }
 
     invariant deliveries.size > 0 or every outlet: Name {
@@ -41,10 +52,12 @@ pub fn Planner.choose_destination(self, load: Load, from: Name, leaves: Moment) 
 
     purpose = purpose_of(site.place.kind, load) else continue
     if not site.is_open { continue }
-    arrives = leaves + (@network.drive(from, name) else continue)
+    drive = @network.drive(from, name) else continue
+    arrives = leaves + drive
     if name == crusher_name and not @crusher_accepts(load, arrives) { continue }
     deliveries.push(Delivery {
       destination: name,
+      drive,
       arrives,
       turn: site.queue.turn(arrives),
       purpose,
@@ -90,8 +103,16 @@ fn Planner.crusher_accepts(self, load: Load, arrives: Moment) -> Bool {
   @outlook?.accepts(load) == true and @forecast.feed?.suits(load, arrives) == true
 }
 
-// A whole trip for an empty truck. `arrives` and `turn` are at the shovel.
-pub data Plan { load: Load, arrives: Moment, turn: Turn, delivery: Delivery }
+// A whole trip for an empty truck. `arrives` and `turn` are at the shovel. `cost` weighs its
+// driving against the waiting that it adds, and `drift` is how bad it is for the blend.
+pub data Plan {
+  load: Load,
+  arrives: Moment,
+  turn: Turn,
+  delivery: Delivery,
+  cost: Duration,
+  drift: Percent,
+}
 
 pub spec fn Planner.allows(self, plan: Plan) -> Bool {
   @may_send(plan.load, plan.delivery.destination)
@@ -100,7 +121,8 @@ pub spec fn Planner.allows(self, plan: Plan) -> Bool {
     and @forecast.can_take(plan.delivery.destination, plan.load.material)
 }
 
-// Returns none if no shovel can be reached whose material has somewhere to go.
+// Each shovel offers one trip. It takes the best of those that no other rules out, which always
+// leaves the cheapest. Returns none if no shovel can be reached whose material has somewhere to go.
 pub fn Planner.choose_shovel(self, payload: Payload, from: Name) -> Plan? {
   claim if result is some(plan) { @allows(plan) }
   claim if any shovel: Name { @can_dig(shovel, from) } { result is not none }
@@ -112,32 +134,50 @@ pub fn Planner.choose_shovel(self, payload: Payload, from: Name) -> Plan? {
 
   var plans = List<Plan>()
   for name, _ in @forecast.sites {
-    invariant every plan in plans { @allows(plan) }
+    invariant every plan in plans { @allows(plan) and @is_weighed(plan, from) }
+    invariant every shovel: Name {
+      if @plan_at(shovel, payload, from) is some(plan) { _rest.has(shovel) or plans.has(plan) }
+    }
 
     plans.push(@plan_at(name, payload, from) else continue)
   }
 
-  plans.min_by(plan => @rank(plan))
+  spec cheapest = plans.min_by(plan => plan.cost)
+  prove if cheapest is some(plan) { not plans.any(other => other.rules_out(plan)) }
+
+  plans.filter(plan => not plans.any(other => other.rules_out(plan))).min_by(plan => plan.rank())
 }
 
 fn Planner.plan_at(self, name: Name, payload: Payload, from: Name) -> Plan? {
-  claim if result is some(plan) { @allows(plan) }
+  claim if result is some(plan) { @allows(plan) and @is_weighed(plan, from) }
   claim if @can_dig(name, from) { result is not none }
 
   shovel = try @forecast.sites.get(name)
   if not shovel.is_open { return none }
   load = Load { shovel: name, material: try shovel.place.material(), tonnes: payload }
-  arrives = @forecast.now + try @network.drive(from, name)
+  drive = try @network.drive(from, name)
+  arrives = @forecast.now + drive
   turn = shovel.queue.turn(arrives)
-  Plan { load, arrives, turn, delivery: try @choose_destination(load, name, turn.leaves) }
+  delivery = try @choose_destination(load, name, turn.leaves)
+  cost = trip_cost(drive + delivery.drive, turn.added_waiting() + delivery.turn.added_waiting())
+  Plan { load, arrives, turn, delivery, cost, drift: @drift(load, delivery) }
+}
+
+// Every time that's entered is in whole seconds, so the clock's milliseconds don't break a tie.
+fn trip_cost(driving: Duration, waiting: Duration) -> Duration {
+  driving + (waiting + 500ms).round_down(1s) * waiting_weight
+}
+
+fn Plan.rules_out(self, other: Plan) -> Bool {
+  @cost < other.cost
+    and (Int(@delivery.purpose), @drift) <= (Int(other.delivery.purpose), other.drift)
 }
 
 // Lower is better: short queues first, then the most useful work, then a blend that stays clear of
 // the range's edges, and then the quickest trip.
-fn Planner.rank(self, plan: Plan) -> (Duration, Int, Percent, Moment) {
-  waiting = plan.turn.added_waiting() + plan.delivery.turn.added_waiting()
-  drift = @drift(plan.load, plan.delivery)
-  (max(waiting, tolerable_waiting), Int(plan.delivery.purpose), drift, plan.delivery.turn.leaves)
+fn Plan.rank(self) -> (Duration, Int, Percent, Moment) {
+  waiting = @turn.added_waiting() + @delivery.turn.added_waiting()
+  (max(waiting, tolerable_waiting), Int(@delivery.purpose), @drift, @delivery.turn.leaves)
 }
 
 // Only a load for the crusher can be better or worse for the blend.
@@ -150,6 +190,10 @@ fn Planner.drift(self, load: Load, delivery: Delivery) -> Percent {
 }
 
 // ## What the claims mean by it
+
+spec fn Planner.is_weighed(self, plan: Plan, from: Name) -> Bool {
+  plan.cost == @cost_of(plan, from) and plan.drift == @drift(plan.load, plan.delivery)
+}
 
 // The `other` trip costs less, and is either more useful, or as useful and no worse for the blend.
 spec fn Planner.is_better_value(self, other: Plan, plan: Plan, from: Name) -> Bool {
