@@ -1,14 +1,9 @@
 # Notes
 
 ## Open questions
-1. Should a controller be able to correct a load? If a shovel's move into waste is entered late, the
-   loads that it has already dug stay labelled as ore, and go to the crusher. Wrong `tonnes` stay too,
-   even 999 t on a 200 t truck, and a wrecked truck can't be removed until its load is reported tipped.
-2. Should the cost of a trip also choose among stockpiles, or among dumps? It's read as choosing only
+1. Should the cost of a trip also choose among stockpiles, or among dumps? It's read as choosing only
    among shovels, each with the destination that its load would really be sent to. So a truck is
    still planned for the quickest dump, though one a little further off with no queue may cost less.
-3. Should `GET /places` show that a broken truck holds a place? It looks free and working, with a
-   `wait_seconds` of 0, though no truck is sent there.
 
 ## Rules that must always hold
 1. Waste rock is never sent to the crusher.
@@ -23,6 +18,9 @@
 9. A report that is a truck's next step is accepted, and so is the report of a breakdown.
 10. No working truck is left waiting while it could make a trip to a stockpile or a dump.
 11. No truck is left waiting because its only trip is a long one.
+12. A load corrected to waste is never let in at the crusher.
+13. Only a controller's correction alters a load on board, and the tonnes loaded always equal those
+    on trucks plus those tipped.
 
 ## Other rules
 - The blend is measured over the crusher's bin, which is well mixed, and whose size the controller
@@ -42,10 +40,13 @@
 - An empty truck's destination is only a plan. It's chosen again from the real load.
 - Ore that passes the blend rule is still diverted if it wouldn't suit the bin as predicted for its
   arrival and the ten minutes after. A long queue at the crusher doesn't divert a load.
-- After every change, a load that the crusher would no longer accept is diverted: empty trucks first,
-  and then the furthest. That includes a load that the change's own new assignments have displaced.
-  It's judged once the trucks that need an assignment have one, so their loads count too. A load on
-  its way to a stockpile isn't called back.
+- After every change, a load that the crusher would no longer accept is diverted: one that has
+  just been corrected first, then empty trucks, and then the furthest. That includes a load that the
+  change's own new assignments have displaced. It's judged once the trucks that need an assignment
+  have one, so their loads count too. A load on its way to a stockpile isn't called back, even if
+  it's corrected to better ore.
+- A corrected load stays for the crusher if it passes the blend rule. The bin that's predicted for its
+  arrival isn't asked about again.
 - A change that has had to divert loads three times over sends no more to the crusher. A truck that
   has nowhere else to go then waits for the next change.
 - A truck that has begun loading or tipping is never sent elsewhere, even by a breakdown. It has to
@@ -60,12 +61,12 @@
 - Older data may have trucks heading for a place that a broken truck holds. They're reassigned at the
   next change.
 - A load has the grade of its shovel when loading ends. It's waste if the shovel was in waste at any
-  time during the loading.
+  time during the loading. Entering a shovel relabels no load that's already dug.
 - Stockpiles take only ore, and dumps only waste.
 - Each place serves one truck at a time. A truck holds it from an accepted `begin` until `loaded`,
   `tipped` or `abort`. Once it's free, any truck queued there may begin, whichever came first.
 - Older data may have two trucks being served at one place. Both may finish, and no third begins
-  until they have.
+  until they have. `held_by` is the first by name, and `is_blocked` is true if either is broken.
 - A drive takes the quickest way over the entered roads, through other places if need be. A diverted
   truck's drive is timed from the last place that it reported. One that a change leaves for the same
   place stays in its queue, or keeps its `due` time.
