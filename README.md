@@ -78,6 +78,9 @@ The rest are for controllers. A field with `?` is optional.
 | `GET /shifts/:date/:half/tips?limit=&from=` | Each load that was tipped. Pass a page's `next` as `from` |
 | `GET /tonnes` | All that was ever loaded, and where it is now |
 
+In `GET /places`, `held_by` is the truck that's loading or tipping at a place, and is left out if
+there's none. `is_blocked` is true while a broken truck holds it, which doesn't change its `is_down`.
+
 ## How it chooses
 
 Ore goes to the crusher if the blend allows, and otherwise to the quickest stockpile. Waste goes to

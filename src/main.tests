@@ -791,6 +791,48 @@ test "a truck is given its only trip, however long that is" {
   })
 }
 
+// ## Showing who holds a place
+
+fn hold_on(name: Str) -> Text {
+  for shown in json.parse(controller().get("/places").body).at("places").items() {
+    if shown.at("name").text() != name { continue }
+    holder = shown.at("held_by").opt_text() else "nobody"
+    return if shown.at("is_blocked").bool() { "{holder}, blocked" } else { holder }
+  }
+
+  panic("there's no such place")
+}
+
+test "a place shows the truck that holds it, and is blocked while that one is broken" {
+  with_north(bin_grade: 62, () => {
+    expect hold_on("north") == "nobody" and not controller().get("/places").contains("held_by")
+    expect ask("t1").status() == 200 and report_at("t1", "arrive", "north").status() == 200
+    expect hold_on("north") == "nobody"
+    expect begin("t1", "north") == "200 loading"
+    expect hold_on("north") == "t1"
+
+    expect break_down("t1").status() == 200
+    expect hold_on("north") == "t1, blocked" and place("north", "is_down") == "false"
+    expect hold_on("crusher") == "nobody"
+    command("/trucks/t1/repair")
+    expect hold_on("north") == "t1"
+    expect loaded("t1", "230").status() == 200
+    expect hold_on("north") == "nobody"
+  })
+}
+
+test "a place's own breakdown neither blocks it nor hides the broken truck that does" {
+  with_north(bin_grade: 62, () => {
+    pull_in("t1", fetch("t1"))
+    command("/places/crusher/breakdown")
+    expect hold_on("crusher") == "t1"
+    expect break_down("t1").status() == 200
+    expect hold_on("crusher") == "t1, blocked"
+    command("/trucks/t1/abort")
+    expect hold_on("crusher") == "nobody"
+  })
+}
+
 // ## Failures and misuse
 
 fn send_once(truck: Str, event: Str, body: Str) -> Reply {

@@ -4,14 +4,17 @@ import ./blend { BinSize, Crusher }
 import ./forecast { Site }
 import ./outlook { Outlook }
 import ./state { State }
-import ./truck { Truck }
+import ./truck { blocked_places, Truck }
 import ./units { Grade, Name }
 
-// `wait_seconds` is how long a truck would wait if it arrived now.
+// `wait_seconds` is how long a truck would wait if it arrived now. `held_by` is the truck that's
+// loading or tipping there, and the place `is_blocked` while a broken truck holds it.
 pub data PlaceView is Json {
   name: Name,
   kind: Text,
   is_down: Bool,
+  is_blocked: Bool,
+  held_by: Name?,
   service_seconds: Int,
   trucks_queued: Int,
   trucks_on_way: Int,
@@ -34,16 +37,38 @@ pub data BlendView {
 pub fn view_places(state: State, now: Moment) -> List<PlaceView> {
   trucks = state.trucks.all().values()
   forecast = state.forecast(state.network(), now)
-  forecast.sites.map((_, site) => view_site(site, trucks, now))
+  (held_by, blocked) = (holders(state), blocked_places(trucks))
+  forecast.sites.map((name, site) => {
+    view_site(site, trucks, held_by.get(name), blocked.has(name), now)
+  })
 }
 
-fn view_site(site: Site, trucks: [Truck], now: Moment) -> PlaceView {
+// The truck that holds each place. If older data has two there, it's the first by name.
+fn holders(state: State) -> Map<Name, Name> {
+  var held_by = Map<Name, Name>()
+  for (name, truck) in state.trucks.all().to_list() {
+    place = truck.held_place() else continue
+    if not held_by.has(place) { held_by.put(place, name) }
+  }
+
+  held_by
+}
+
+fn view_site(
+  site: Site,
+  trucks: [Truck],
+  held_by: Name?,
+  is_blocked: Bool,
+  now: Moment,
+) -> PlaceView {
   place = site.place
   stops = trucks.filter_map(truck => truck.stop()).filter(stop => stop.place == site.name)
   PlaceView {
     name: site.name,
     kind: place.kind.word(),
     is_down: place.is_down,
+    is_blocked,
+    held_by,
     service_seconds: place.service_seconds,
     trucks_queued: stops.count(stop => stop.step is :queued(_)),
     trucks_on_way: stops.count(stop => stop.step is :driving(_, _)),

@@ -5,6 +5,7 @@ import ./blend { Bin, Range }
 import ./cycle
 import ./dispatch
 import ./place { Kind }
+import ./place_view { view_places }
 import ./report
 import ./shift { Shift }
 import ./truck { Fetch, Haul, Step, Waiting }
@@ -382,4 +383,15 @@ test "trucks that were left behind a broken one are reassigned at the next chang
   expect state.truck("t3").status is :waiting(_) and state.truck("t4").status is :waiting(_)
   take_report(edit state, "t2", (next, now) => cycle.finish_loading(edit next, "t2", 200, now))
   expect state.truck("t2").destination() == "east"
+}
+
+test "of two trucks at one place, the first by name is shown, and either can block it" {
+  var state = crowded_pit()
+  state.trucks.put("t0", fetching(:serving(Moment.epoch())))
+  state.trucks.remove("t1")
+  broken = each(Name("t0"), Name("t2"), Name("t3"))
+  state.trucks.put(broken, Truck { ..state.truck(broken), is_down: true })
+
+  pit = view_places(state, Moment.epoch()).first_where(place => place.name == "pit")
+  expect pit?.held_by == "t0" and pit?.is_blocked == (broken != "t3")
 }
