@@ -71,12 +71,19 @@ The rest are for controllers. A field with `?` is optional.
 | `PUT /stockpiles/:name`, `PUT /dumps/:name` | `tip_seconds` |
 | `PUT /roads/:from/:to` | `seconds`, `return_seconds?` (the same, if it's left out) |
 | `PUT /trucks/:name` | `payload_tonnes` |
+| `PUT /trucks/:name/load` | `material`, `grade` (for ore), `tonnes`. Corrects the load on board, and answers with the truck |
 | `POST /places/:name/breakdown`, `POST /places/:name/repair`, `POST /trucks/:name/repair` | The crusher's name is `crusher` |
 | `DELETE /places/:name`, `DELETE /roads/:from/:to`, `DELETE /trucks/:name` | |
 | `GET /places`, `GET /roads`, `GET /trucks` | The mine, with its predicted queues and blend |
 | `GET /shifts/current`, `GET /shifts/:date/:half` | Tonnage, waiting time and blend. `:half` is `day` or `night` |
 | `GET /shifts/:date/:half/tips?limit=&from=` | Each load that was tipped. Pass a page's `next` as `from` |
 | `GET /tonnes` | All that was ever loaded, and where it is now |
+
+A corrected load keeps its shovel, and the total loaded changes by the difference. Its truck keeps
+its destination, and its queue or `due` time, unless that place doesn't take the load or the blend no
+longer allows it. Then it's reassigned, as are loads that relied on it. A broken truck's load can be
+corrected too. A truck with no load gets 409 `no_load`. One that has begun tipping gets 409
+`out_of_step`, and has to report `abort` first.
 
 In `GET /places`, `held_by` is the truck that's loading or tipping at a place, and is left out if
 there's none. `is_blocked` is true while a broken truck holds it, which doesn't change its `is_down`.

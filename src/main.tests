@@ -791,6 +791,146 @@ test "a truck is given its only trip, however long that is" {
   })
 }
 
+// ## Correcting a load
+
+const to_waste = `{"material":"waste","tonnes":230}`
+
+fn correct(truck: Str, body: Str) -> Reply { controller().put("/trucks/{truck}/load", body) }
+
+fn correct_to_ore(truck: Str, grade: Str, tonnes: Str = "230") -> Reply {
+  correct(truck, "\{\"material\":\"ore\",\"grade\":{grade},\"tonnes\":{tonnes}}")
+}
+
+fn haul_in(reply: Reply) -> Text { "{reply.text_at("status")}: {reply.text_at("destination")}" }
+
+test "a load that's corrected to waste is turned away from the crusher, and reported as waste" {
+  with_north(bin_grade: 62, () => {
+    expect fetch("t1", "230") == "crusher" and report_at("t1", "arrive", "crusher").status() == 200
+    move_clock(40s)
+    corrected = correct("t1", to_waste)
+    expect corrected.status() == 200 and haul_in(corrected) == "to_destination: east"
+    expect corrected.json_at("load") == `{"shovel":"north","material":"waste","tonnes":230.0}`
+    expect begin("t1", "crusher") == "409 out_of_step"
+
+    tip_at("t1", "east")
+    report = controller().get("/shifts/current")
+    expect report.json_at("tonnes")
+      == `{"total":230.0,"crusher":0.0,"stockpiles":0.0,"dumps":230.0}`
+    expect report.json_at("shovels")
+      == `[{"name":"north","loads":1,"tonnes":230.0,"waiting_seconds":0}]`
+    expect report.int_at("waiting_seconds.at_destinations") == 40
+    expect place("crusher", "blend.bin_grade") == "62.00"
+  })
+}
+
+test "a corrected load keeps its trip while the blend allows, and isn't called back" {
+  with_north(bin_grade: 62, () => {
+    expect fetch("t1", "999") == "crusher"
+    due = show("t1").text_at("due")
+    move_clock(1m)
+    corrected = correct_to_ore("t1", "62", "229.9")
+    expect haul_in(corrected) == "to_destination: crusher" and corrected.text_at("due") == due
+
+    totals = `{"loaded":229.9,"on_trucks":229.9,"tipped":{}}`
+    expect controller().get("/tonnes").body == totals
+    kill()
+    start([])
+    expect controller().get("/tonnes").body == totals
+
+    expect correct_to_ore("t1", "40", "229.9").text_at("destination") == "rom"
+    expect correct_to_ore("t1", "62", "229.9").text_at("destination") == "rom"
+  })
+}
+
+test "a corrected load stays in its queue, and is what the bin and the record get" {
+  with_north(bin_grade: 62, () => {
+    expect fetch("t1", "230") == "crusher" and report_at("t1", "arrive", "crusher").status() == 200
+    move_clock(20s)
+    expect haul_in(correct_to_ore("t1", "60", "1000")) == "queued_to_tip: crusher"
+    move_clock(30s)
+    expect begin("t1", "crusher") == "200 tipping" and tipped("t1").status() == 200
+
+    expect place("crusher", "blend.bin_grade") == "61.60"
+    expect controller().get("/shifts/2027-03-01/day/tips").json_at("tips.0.load")
+      == `{"shovel":"north","material":"ore","grade":60.00,"tonnes":1000.0}`
+    expect controller().get("/shifts/current").int_at("waiting_seconds.at_destinations") == 50
+    expect outcome_of(correct("t1", to_waste)) == "409 no_load"
+  })
+}
+
+fn send_to_crusher(truck: Str, grade: Int) {
+  enter_shovel("north", grade)
+  expect fetch(truck, "230") == "crusher"
+}
+
+test "a load that relied on a corrected one is diverted in the same change" {
+  with_north(bin_grade: 61, () => {
+    send_to_crusher("t1", 66)
+    send_to_crusher("t2", 58)
+    expect correct("t1", to_waste).text_at("destination") == "east"
+    expect show("t2").text_at("destination") == "rom"
+  })
+}
+
+test "waste that's corrected to ore leaves its dump for the crusher" {
+  with_north(bin_grade: 62, () => {
+    enter_shovel("north", none)
+    expect fetch("t1", "230") == "east"
+    expect correct_to_ore("t1", "62").text_at("destination") == "crusher"
+  })
+}
+
+test "a correction needs a controller, a valid load, and one on board that isn't being tipped" {
+  with_north(bin_grade: 62, () => {
+    pull_in("t1", ask("t1").text_at("shovel"))
+    expect outcome_of(correct("t1", to_waste)) == "409 no_load"
+    load = loaded("t1", "230").json_at("load")
+    expect client("t1").put("/trucks/t1/load", to_waste).status() == 403
+    for body in [
+      `{"material":"ore","tonnes":230}`,
+      `{"material":"waste","grade":62,"tonnes":230}`,
+      `{"material":"waste","tonnes":0}`,
+      `{"material":"waste","tonnes":1000.1}`,
+    ] {
+      expect correct("t1", body).status() == 400
+    }
+
+    expect correct("t9", to_waste).status() == 404
+    pull_in("t1", "crusher")
+    expect outcome_of(correct("t1", to_waste)) == "409 out_of_step"
+    expect break_down("t1").status() == 200
+    expect outcome_of(correct("t1", to_waste)) == "409 out_of_step"
+    expect show("t1").json_at("load") == load
+
+    expect client("t1").post("/trucks/t1/abort", "").status() == 200
+    corrected = correct("t1", to_waste)
+    expect outcome_of(corrected) == "200 waiting" and corrected.text_at("load.material") == "waste"
+    expect controller().post("/trucks/t1/repair", "").text_at("destination") == "east"
+  })
+}
+
+test "when a truck pulls in as its load is corrected to waste, just one of the two is accepted" {
+  with_north(bin_grade: 62, () => {
+    _ = report_at("t1", "arrive", fetch("t1", "230"))
+    (begun, corrected) = simulate(only: [], () => {
+      tasks.all(() => begin("t1", "crusher"), () => outcome_of(correct("t1", to_waste)))
+    })
+
+    expect "{begun}, {corrected}, {show("t1").text_at("load.material")}" is "200 tipping, 409 out_of_step, ore"
+      | "409 out_of_step, 200 to_destination, waste"
+  })
+}
+
+test "a repeated begin doesn't let in a load that has since been corrected to waste" {
+  with_north(bin_grade: 62, () => {
+    _ = report_at("t1", "arrive", fetch("t1", "230"))
+    expect outcome_of(send_once("t1", "begin", `{"at":"crusher"}`)) == "200 tipping"
+    command("/trucks/t1/abort")
+    expect correct("t1", to_waste).status() == 200
+    expect outcome_of(send_once("t1", "begin", `{"at":"crusher"}`)) == "409 out_of_step"
+  })
+}
+
 // ## Showing who holds a place
 
 fn hold_on(name: Str) -> Text {
@@ -935,7 +1075,9 @@ fn set_up_truck(name: Str) -> Customer {
   pull_in(name, ask(name).text_at("shovel"))
   expect client(name).post("/trucks/{name}/abort", "").status() == 200
   tip_at(name, fetch(name))
-  pull_in(name, fetch(name))
+  _ = fetch(name)
+  expect correct(name, to_waste).status() == 200
+  pull_in(name, correct_to_ore(name, "59", "200").text_at("destination"))
   Customer {
     people: [client(name)],
     staff: [controller()],
@@ -943,6 +1085,7 @@ fn set_up_truck(name: Str) -> Customer {
       "/* except /healthz /trucks/*",
       "GET /trucks",
       "PUT DELETE /trucks/:name",
+      "/trucks/:name/load",
       "/trucks/:name/repair",
     ],
   }

@@ -1,10 +1,11 @@
 // The changes that controllers make to the mine.
 import error
 import ./blend { Bin, BinSize, Crusher, is_in_range, Range }
+import ./cycle
 import ./place { crusher_name, Place }
 import ./state { State }
-import ./truck { Truck }
-import ./units { Grade, Name, Payload, Seconds }
+import ./truck { Load, Truck }
+import ./units { Grade, Material, Name, Payload, Seconds }
 
 // A breakdown may reassign every truck, and each assignment weighs every place and every other
 // truck. These bound the time that takes, and are well above the size of any one pit.
@@ -124,6 +125,27 @@ pub fn put_truck(edit state: State, name: Name, payload: Payload, now: Moment) {
   }
 
   state.put_truck(name, Truck { ..(state.trucks.get(name) else Truck { payload }), payload }, now)
+}
+
+// Says what a truck really has on board. It loses its trip if that's to a place which doesn't take
+// such a load.
+pub fn correct_load(
+  edit state: State,
+  name: Name,
+  material: Material,
+  tonnes: Payload,
+  now: Moment,
+) {
+  truck = error.found(state.trucks.get(name))
+  load = truck.on_board() else fail error.conflict("The truck has no load.", code: "no_load")
+  if truck.is_being_served() { fail cycle.out_of_step() }
+
+  if truck.destination() is some(destination) {
+    place = state.places.get(destination) else panic("trucks are sent only to places that exist")
+    if not place.accepts(material) { state.put_truck(name, truck.withdrawn(now), now) }
+  }
+
+  state.replace_load(name, Load { ..load, material, tonnes })
 }
 
 pub fn remove_truck(edit state: State, name: Name, now: Moment) {

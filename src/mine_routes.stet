@@ -10,6 +10,7 @@ import ./network { Road }
 import ./place { Place }
 import ./place_view { PlaceView, view_places }
 import ./state { database, State }
+import ./truck_view { view_truck }
 import ./units { Grade, Material, Name, Payload, Seconds }
 
 pub fn add_routes(edit router: http.Router<Text>) {
@@ -25,6 +26,7 @@ pub fn add_routes(edit router: http.Router<Text>) {
   router.write("PUT /roads/:from/:to", put_road)
   router.write("DELETE /roads/:from/:to", remove_road)
   router.write("PUT /trucks/:name", put_truck)
+  router.write("PUT /trucks/:name/load", correct_load)
   router.write("DELETE /trucks/:name", remove_truck)
 }
 
@@ -41,20 +43,22 @@ fn change_mine(
 }
 
 type MaterialName = ore | waste
-data ShovelForm is Json { material: MaterialName, grade: Grade?, load_seconds: Seconds }
 
-fn ShovelForm.to_material(self) -> Material {
-  match @material {
-    :ore => :ore(error.check_field("grade", @grade, "is needed for ore"))
+fn MaterialName.with_grade(self, grade: Grade?) -> Material {
+  match self {
+    :ore => :ore(error.check_field("grade", grade, "is needed for ore"))
     :waste => {
-      error.check(@grade is none, "Waste has no grade.")
+      error.check(grade is none, "Waste has no grade.")
       :waste
     }
   }
 }
 
+data ShovelForm is Json { material: MaterialName, grade: Grade?, load_seconds: Seconds }
+
 fn put_shovel(caller: Staff<Text>, request: Request, name: Name, form: ShovelForm) -> Response {
-  shovel = Place { kind: :shovel(form.to_material()), service_seconds: form.load_seconds }
+  material = form.material.with_grade(form.grade)
+  shovel = Place { kind: :shovel(material), service_seconds: form.load_seconds }
   change_mine(caller, request, (state, _) => mine.put_place(edit state, name, shovel))
 }
 
@@ -137,6 +141,17 @@ fn put_truck(caller: Staff<Text>, request: Request, name: Name, form: TruckForm)
     request,
     (state, now) => mine.put_truck(edit state, name, form.payload_tonnes, now),
   )
+}
+
+data LoadForm is Json { material: MaterialName, grade: Grade?, tonnes: Payload }
+
+fn correct_load(caller: Staff<Text>, request: Request, name: Name, form: LoadForm) -> Response {
+  material = form.material.with_grade(form.grade)
+  database.write(request, caller, (state, tx) => {
+    mine.correct_load(edit state, name, material, form.tonnes, tx.now)
+    dispatch.settle(edit state, tx.now)
+    http.json_of(200, view_truck(name, state.truck(name)))
+  })
 }
 
 fn remove_truck(caller: Staff<Text>, request: Request, name: Name) -> Response {

@@ -25,6 +25,12 @@ pub fn Place.material(self) -> Material? {
   if @kind is :shovel(material) { material } else { none }
 }
 
+pub fn Place.accepts(self, material: Material) -> Bool {
+  claim result == takes(@kind, material)
+
+  (@kind, material) is (:crusher(_) | :stockpile, :ore(_)) | (:dump, :waste)
+}
+
 pub fn Place.crusher(self) -> Crusher? {
   if @kind is :crusher(crusher) { crusher } else { none }
 }

@@ -90,7 +90,8 @@ pub fn labels_follow_shovels(before: State, after: State) -> Bool {
 }
 
 // A truck gets the load that it was being loaded with, and keeps it until it's recorded as tipped.
-pub fn loads_keep_their_labels(before: State, after: State) -> Bool {
+// A correction keeps the load's shovel, and is too late once the tipping has begun.
+pub fn loads_keep_their_labels(before: State, after: State, may_correct: Bool) -> Bool {
   after.trucks.all_changes(before.trucks, (name, was, truck) => {
     match (was?.on_board(), truck?.on_board()) {
       (none, none) => true
@@ -99,6 +100,7 @@ pub fn loads_keep_their_labels(before: State, after: State) -> Bool {
         and load.shovel == fetch.load.shovel
         and load.material == fetch.load.material
       (some(earlier), some(load)) => load == earlier
+        or (may_correct and load.shovel == earlier.shovel and was?.held_place() is none)
       (some(load), none) =>
         load.tonnes.units == after.tips.total_change(before.tips, tip => mass_from(name, tip))
     }

@@ -12,8 +12,8 @@ import ./place { crusher_name, open_places, Place, takes }
 import ./rules
 import ./shift
 import ./truck {
-  cargo_of, is_blocking, is_bound_for, is_only_reassigned, is_served_at, keeps_progress, Load,
-  Truck,
+  cargo_of, is_blocking, is_bound_for, is_only_reassigned, is_served_at, is_tipping, keeps_progress,
+  Load, Truck,
 }
 import ./units { Name, Seconds, Tonnes }
 import ./waiting { Wait, wait_of, WaitTotals }
@@ -97,7 +97,7 @@ pub fn State.forecast(self, network: Network, now: Moment) -> Forecast {
   Forecast(@places.all().to_list(), @trucks.all().values(), network, now)
 }
 
-// Every change to a truck goes through here, apart from the end of a hold.
+// Every change to a truck goes through here, apart from the end of a hold and a correction.
 pub fn State.put_truck(edit self, name: Name, truck: Truck, now: Moment) {
   // Whenever a load is sent to the crusher, or planned for it, the projected blend has room for it.
   proved require if on_its_way(truck, counts_planned: true) is some(load) {
@@ -136,6 +136,21 @@ pub fn State.end_hold(edit self, name: Name, truck: Truck) {
   proved require truck.status is :parked | :waiting(_)
 
   @trucks.put(name, truck)
+}
+
+// Replaces the load on board, and leaves the truck's trip as it is. main.stet says who may call
+// this. If the blend has no room for the new load, `dispatch.settle` diverts it.
+pub fn State.replace_load(edit self, name: Name, load: Load) {
+  proved require @trucks.row(name) is some(was)
+    and was.on_board() is not none
+    and not is_tipping(was)
+  proved require if @trucks.row(name)?.destination() is some(destination) {
+    @places.row(destination) is some(place) and takes(place.kind, load.material)
+  }
+
+  truck = @truck(name)
+  @tonnes_loaded += load.tonnes - truck.tonnes_on_board()
+  @trucks.put(name, truck.with_load(load))
 }
 
 fn tenths_on_board(truck: Truck) -> Int { truck.tonnes_on_board().units }
@@ -238,14 +253,15 @@ pub State is saved_state.Stored {
     )
     proved require kept_labels
 
+    is_controller = tx.role >= access.controller_role
     kept_loads = tx.keeps_rule(
-      "a load is the same from its shovel to its record",
-      rules.loads_keep_their_labels(before, after) and rules.tips_were_carried(before, after),
+      "a load is the same from its shovel to its record, unless a controller corrects it",
+      rules.loads_keep_their_labels(before, after, may_correct: is_controller)
+        and rules.tips_were_carried(before, after),
     )
     proved require kept_loads
 
     // A controller may enter the crusher again, or remove it.
-    is_controller = tx.role >= access.controller_role
     kept_bin = tx.keeps_rule(
       "the bin follows the loads tipped",
       rules.bin_follows_tips(before, after)

@@ -203,7 +203,8 @@ test "a truck's label follows its shovel, except from waste while it's being loa
   expect may_relabel(step, was, digging, label) == (label == right)
 }
 
-const same_load_rule = "a load is the same from its shovel to its record"
+const same_load_rule =
+  "a load is the same from its shovel to its record, unless a controller corrects it"
 
 fn load_t2(edit state: State, load: Load) {
   waiting = Waiting { at: "pit", load, since: Moment.epoch() }
@@ -224,9 +225,26 @@ test "a truck gets only the load that it was being loaded with" {
   expect before.rule_broken_by("t2", state => load_t2(edit state, load)) == same_load_rule
 }
 
-test "a load on board can't be relabelled, or written off" {
-  expect broken_by("kim", state => state.trucks.put("t1", hauling(:ore(62), "east")))
-    == same_load_rule
+test "only a controller corrects a load, and not its shovel, or once it's being tipped" {
+  right = Load { ..load_of(:waste), tonnes: 190 }
+  (queued, tipping) = (Step.queued(Moment.epoch()), Step.serving(Moment.epoch()))
+  (caller, step, load, rule) = each(
+    ("kim", queued, right, ""),
+    ("t1", queued, right, same_load_rule),
+    ("t1", queued, load_of(:ore(62)), same_load_rule),
+    ("kim", queued, Load { ..right, shovel: "other" }, same_load_rule),
+    ("kim", tipping, right, same_load_rule),
+  )
+
+  var before = at_the_dump()
+  before.trucks.put("t1", before.truck("t1").with_step(step))
+  expect before.rule_broken_by(caller, state => {
+    state.trucks.put("t1", state.truck("t1").with_load(load))
+    state.tonnes_loaded += load.tonnes - 200
+  }) == rule
+}
+
+test "a load on board can't be written off" {
   expect broken_by("kim", state => {
     state.trucks.put("t1", Truck { payload: 200 })
     state.tonnes_loaded -= 200

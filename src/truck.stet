@@ -83,6 +83,16 @@ pub fn Truck.with_step(self, step: Step) -> Truck {
   Truck { ..self, status }
 }
 
+pub fn Truck.with_load(self, load: Load) -> Truck {
+  status: Status = match @status {
+    :waiting(waiting) => :waiting(Waiting { ..waiting, load })
+    :hauling(haul) => :hauling(Haul { ..haul, load })
+    :parked | :fetching(_) => panic("only a loaded truck's load is replaced")
+  }
+
+  Truck { ..self, status }
+}
+
 // Where the truck last said it was. A parked truck says so when it next asks for work.
 pub fn Truck.last_place(self) -> Name? {
   if @status is :waiting(waiting) { return waiting.at }
