@@ -45,8 +45,9 @@
   change's own new assignments have displaced. It's judged once the trucks that need an assignment
   have one, so their loads count too. A load on its way to a stockpile isn't called back, even if
   it's corrected to better ore.
-- A corrected load stays for the crusher if it passes the blend rule. The bin that's predicted for its
-  arrival isn't asked about again.
+- A corrected load stays for the crusher if it passes the blend rule, whatever bin is predicted for
+  its arrival. If it doesn't, it's assigned again once the loads that relied on it have been turned
+  away, and may get the crusher back.
 - A change that has had to divert loads three times over sends no more to the crusher. A truck that
   has nowhere else to go then waits for the next change.
 - A truck that has begun loading or tipping is never sent elsewhere, even by a breakdown. It has to

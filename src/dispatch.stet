@@ -15,7 +15,8 @@ import ./work
 // there, so that a change comes to an end.
 const feeding_rounds = 3
 
-pub fn settle(edit state: State, now: Moment) {
+// `corrected` is the truck whose load this change has corrected, if any.
+pub fn settle(edit state: State, now: Moment, corrected: Name? = none) {
   claim succeeds  // It never refuses the change that it follows.
   claim state.has_only_reassigned(old state)
   claim state.is_clear_for_all()
@@ -44,7 +45,7 @@ pub fn settle(edit state: State, now: Moment) {
     }
 
     // The change itself, or a new assignment, may have left an earlier load unwanted.
-    if not review.check_blend(edit state, now) { break }
+    if not review.check_blend(edit state, now, corrected) { break }
     round += 1
   }
 }

@@ -872,6 +872,40 @@ test "a load that relied on a corrected one is diverted in the same change" {
   })
 }
 
+// The blend has room for either load of 50%, but not for both.
+test "a corrected load that doesn't fit is diverted, and not one that's empty or further off" {
+  is_loaded = each(true, false)
+  with_north(bin_grade: 62, () => {
+    send_to_crusher("t1", 62)
+    expect report_at("t1", "arrive", "crusher").status() == 200
+    enter_shovel("north", 50)
+    if is_loaded { _ = fetch("t2", "230") } else { _ = ask("t2") }
+    other = show("t2")
+    expect other.text_at("destination") == "crusher"
+
+    expect correct_to_ore("t1", "50").text_at("destination") == "rom"
+    expect show("t2").body == other.body
+  })
+}
+
+// t1's 60% would take the blend further out of range, but only while t2's 40% counts.
+test "a corrected load keeps its progress if it fits once those that relied on it are gone" {
+  (step, has_stockpile) = (each("to_destination", "queued_to_tip"), each(true, false))
+  with_north(bin_grade: 62, () => {
+    send_to_crusher("t1", 66)
+    send_to_crusher("t2", 40)
+    if step == "queued_to_tip" { _ = report_at("t1", "arrive", "crusher") }
+    if not has_stockpile { command("/places/rom/breakdown") }
+    before = show("t1").body
+    move_clock(1m)
+
+    expect haul_in(correct_to_ore("t1", "60")) == "{step}: crusher"
+    expect show("t1").body == before.replace("66.00", "60.00")
+    expect show("t2").text_at("status") == if has_stockpile { "to_destination" } else { "waiting" }
+    expect place("crusher", "blend.projected_grade") == "61.89"
+  })
+}
+
 test "waste that's corrected to ore leaves its dump for the crusher" {
   with_north(bin_grade: 62, () => {
     enter_shovel("north", none)

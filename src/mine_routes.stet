@@ -149,7 +149,7 @@ fn correct_load(caller: Staff<Text>, request: Request, name: Name, form: LoadFor
   material = form.material.with_grade(form.grade)
   database.write(request, caller, (state, tx) => {
     mine.correct_load(edit state, name, material, form.tonnes, tx.now)
-    dispatch.settle(edit state, tx.now)
+    dispatch.settle(edit state, tx.now, corrected: name)
     http.json_of(200, view_truck(name, state.truck(name)))
   })
 }

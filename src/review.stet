@@ -72,7 +72,7 @@ fn expected_load(state: State, truck: Truck, fetch: Fetch) -> Load {
 // Turns loads away from the crusher until it would accept each of the rest, counting the others.
 // That's needed when the range changes, or when a load that others relied on won't come. Returns
 // whether it turned any away.
-pub fn check_blend(edit state: State, now: Moment) -> Bool {
+pub fn check_blend(edit state: State, now: Moment, corrected: Name?) -> Bool {
   // The projection leaves out a load that's between assignments, though others may rely on it.
   proved require work.is_all_handed_out(state)
   proved require state.is_clear_for_all()
@@ -84,7 +84,7 @@ pub fn check_blend(edit state: State, now: Moment) -> Bool {
   claim result or identical(state, old state)
 
   var has_diverted = false
-  while next_to_divert(state) is some(name) {
+  while next_to_divert(state, corrected) is some(name) {
     invariant has_diverted or identical(state, old state)
     invariant state.has_only_reassigned(old state)
     invariant state.is_clear_for_all()
@@ -107,27 +107,28 @@ pub fn check_blend(edit state: State, now: Moment) -> Bool {
   has_diverted
 }
 
-// Empty trucks are the cheapest to divert, and then those that are furthest away.
-fn next_to_divert(state: State) -> Name? {
+// A load that has just been corrected goes first, since the others were accepted as they are. Empty
+// trucks are the cheapest to divert after that, and then those that are furthest away.
+fn next_to_divert(state: State, corrected: Name?) -> Name? {
   claim if result is some(chosen) { may_divert(state, chosen) } else { state.has_room_for_all() }
 
   outlook = try state.outlook()
-  var unwanted = List<(Bool, Moment, Name)>()
+  var unwanted = List<(Bool, Bool, Moment, Name)>()
   rows = state.trucks.all().to_list()
   for done, (name, truck) in rows {
     invariant unwanted.size > 0 or every (_, seen) in rows[..done] { state.has_room_for(seen) }
-    invariant every (_, _, listed) in unwanted { may_divert(state, listed) }
+    invariant every (_, _, _, listed) in unwanted { may_divert(state, listed) }
 
     load = crusher_load(truck) else continue
     stop = truck.stop() else panic("a truck with a destination is on a trip")
     is_empty = truck.status is :fetching(_)
     has_begun = not is_empty and stop.step is :serving(_)
     if not has_begun and not outlook.without(truck).accepts(load) {
-      unwanted.push((is_empty, stop.step.time(), name))
+      unwanted.push((corrected == name, is_empty, stop.step.time(), name))
     }
   }
 
-  (try unwanted.max()).2
+  (try unwanted.max()).3
 }
 
 spec fn may_divert(state: State, name: Name) -> Bool {
