@@ -5,7 +5,9 @@ import random { Rng }
 import ./blend { Range }
 import ./cycle
 import ./mine
+import ./outlook { crusher_load }
 import ./place { Place }
+import ./truck { Load }
 import ./units { Grade, Material, Percent, Tonnes }
 
 const truck_names: List<Name> = ["t1", "t2", "t3", "t4", "t5", "t6"]
@@ -28,6 +30,7 @@ type Audit {
   holding: Map<Name, Name> = Map(),   // by truck, the place where it has begun and not yet ended
   cargo: Map<Name, Cargo> = Map(),    // by truck
   tipped: Map<Name, Tonnes> = Map(),  // by destination
+  corrected: Name? = none,            // the truck whose load this step has corrected
 }
 
 fn Audit.pick(edit self, names: [Name]) -> Name { names[@rng.below(names.size)] }
@@ -48,11 +51,21 @@ fn Audit.new(seed: u64) -> Audit {
   audit
 }
 
-fn Audit.move_shovel(edit self, name: Name) {
+fn Audit.pick_material(edit self) -> Material {
   grade = Grade(Percent.units(5_600 + @rng.below(1_200)))
-  material: Material = if @rng.below(4) == 0 { :waste } else { :ore(grade) }
+  if @rng.below(4) == 0 { :waste } else { :ore(grade) }
+}
+
+fn Audit.pick_tonnes(edit self) -> Payload { Payload(Tonnes.units(500 + @rng.below(3_000))) }
+
+fn cargo_in(load: Load) -> Cargo {
+  Cargo { tonnes: F64(load.tonnes), grade: load.material.grade().map(grade => F64(grade)) }
+}
+
+fn Audit.move_shovel(edit self, name: Name) {
+  material = @pick_material()
   mine.put_place(edit @state, name, Place { kind: :shovel(material), service_seconds: 180 })
-  @digging.put(name, if material is :waste { none } else { F64(grade) })
+  @digging.put(name, material.grade().map(grade => F64(grade)))
 }
 
 fn Audit.change_range(edit self) {
@@ -99,7 +112,7 @@ fn Audit.abort(edit self, name: Name) {
 }
 
 fn Audit.load(edit self, name: Name, shovel: Name) {
-  tonnes = Payload(Tonnes.units(500 + @rng.below(3_000)))
+  tonnes = @pick_tonnes()
   cycle.finish_loading(edit @state, name, tonnes, @now)
   _ = @holding.swap_remove(name)
   @cargo.put(name, Cargo {
@@ -117,9 +130,30 @@ fn Audit.tip(edit self, name: Name, destination: Name) {
   if destination == "crusher" { @bin_grade = @blend_with([cargo]) }
 }
 
+// Any load on board can be corrected, unless it's being tipped.
+fn Audit.correct(edit self, name: Name) {
+  (material, tonnes) = (@pick_material(), @pick_tonnes())
+  refusal = if not @cargo.has(name) {
+    "no_load"
+  } else if @holding.has(name) {
+    "out_of_step"
+  } else {
+    ""
+  }
+
+  mine.correct_load(edit @state, name, material, tonnes, @now) catch e {
+    expect e.client_code() == refusal
+    return
+  }
+
+  expect refusal == ""
+  @cargo.put(name, Cargo { tonnes: F64(tonnes), grade: material.grade().map(grade => F64(grade)) })
+  @corrected = name
+}
+
 fn Audit.do_something(edit self) {
   (truck, place) = (@pick(truck_names), @pick(shovel_names + destination_names))
-  match @rng.below(40) {
+  match @rng.below(44) {
     0 => @move_shovel(@pick(shovel_names))
     1 => @change_range()
     2 => mine.set_place_down(edit @state, place, is_down: true)
@@ -128,6 +162,7 @@ fn Audit.do_something(edit self) {
     7..=9 => cycle.repair(edit @state, truck, @now)
     10 => @abort(truck)
     11 => cycle.ask(edit @state, truck, place, @now)
+    12..=15 => @correct(truck)
     else => @advance(truck)
   }
 }
@@ -164,10 +199,7 @@ fn Audit.check_blend(self, unsettled: State) {
 
 fn Audit.check_truck(self, name: Name) {
   truck = @state.truck(name)
-  expect truck.on_board().map(load => Cargo {
-    tonnes: F64(load.tonnes),
-    grade: load.material.grade().map(grade => F64(grade)),
-  }) == @cargo.get(name)
+  expect truck.on_board().map(load => cargo_in(load)) == @cargo.get(name)
 
   served_at = if truck.is_being_served() { truck.stop()?.place } else { none }
   expect served_at == @holding.get(name)
@@ -212,13 +244,39 @@ fn Audit.is_open(self, place: Name) -> Bool {
 fn Audit.check_blocked_places(self, unsettled: State) {
   var twin = copy unsettled
   for place in @blocked() { mine.set_place_down(edit twin, place, is_down: true) }
-  settle(edit twin, @now)
+  settle(edit twin, @now, @corrected)
   expect @state.trucks.all().to_list() == twin.trucks.all().to_list()
   expect @state.places.all().to_list() == unsettled.places.all().to_list()
 }
 
+// A corrected truck carries on if its place takes the load, and the blend is plainly in range.
+fn Audit.check_correction(self, name: Name, before: State) {
+  was = before.truck(name).stop() else return
+  stop = @state.truck(name).stop()
+  is_taken = (@cargo[name].grade is none) == (was.place == "east")
+  if is_taken and (was.place != "crusher" or @is_in_range_with_trips_of(before)) {
+    expect stop == was
+  }
+
+  // Even if it was in doubt, one that's left for the same place is as far along as it was.
+  if stop is some(same) and same.place == was.place {
+    expect same.step == was.step or (same.step, was.step) is (:queued(_), :queued(_))
+  }
+}
+
+fn Audit.is_in_range_with_trips_of(self, state: State) -> Bool {
+  bound = truck_names.filter(name => state.truck(name).destination() == "crusher")
+  loaded = bound.filter_map(name => @cargo.get(name))
+  planned = bound
+    .filter(name => not @cargo.has(name))
+    .filter_map(name => crusher_load(state.truck(name)).map(load => cargo_in(load)))
+  [loaded, loaded + planned].all(loads => @low + rounding < @blend_with(loads) < @high - rounding)
+}
+
 fn Audit.step(edit self) {
   @now += 1s * (1 + @rng.below(60))
+  @corrected = none
+  before = copy @state
   @do_something() catch error.Error { status: 409, .. } {}
   for name in truck_names {
     if @state.truck(name).stop() is some(stop)
@@ -229,11 +287,14 @@ fn Audit.step(edit self) {
   }
 
   unsettled = copy @state
-  settle(edit @state, @now)
+  settle(edit @state, @now, @corrected)
+  if @corrected is some(name) { @check_correction(name, before) }
   @check_blend(unsettled)
   @check_blocked_places(unsettled)
   for name in truck_names { @check_truck(name) }
   expect @state.tonnes_tipped.all().to_map() == @tipped
+  on_trucks = @cargo.values().sum(cargo => cargo.tonnes)
+  expect (F64(@state.tonnes_loaded - @tipped.values().sum()) - on_trucks).abs() < 0.01
 }
 
 test "whatever happens, the auditor agrees" (seed: u64) {

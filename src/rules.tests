@@ -32,6 +32,7 @@ type Upheaval {
   state: State = State(),
   now: Moment = Moment.epoch(),
   has_entered_crusher: Bool = false,
+  corrected: Name? = none,
 }
 
 fn Upheaval.pick<T: Copy>(edit self, choices: [T]) -> T { choices[@rng.below(choices.size)] }
@@ -75,9 +76,14 @@ fn Upheaval.advance(edit self, name: Name, at: Name) {
   }
 }
 
+fn Upheaval.correct(edit self, name: Name) {
+  mine.correct_load(edit @state, name, @pick(materials), @pick(payloads), @now)
+  @corrected = name
+}
+
 fn Upheaval.do_something(edit self) {
   (truck, place, other) = (@pick(truck_names), @pick(place_names), @pick(place_names))
-  match @rng.below(40) {
+  match @rng.below(44) {
     0..=3 => @enter_place(place)
     4 => mine.remove_place(edit @state, place)
     5..=6 => mine.put_road(edit @state, place, other, @pick([1, 600, 86_400]), 300)
@@ -89,6 +95,7 @@ fn Upheaval.do_something(edit self) {
     16..=18 => cycle.repair(edit @state, truck, @now)
     19 => cycle.abort(edit @state, truck, @now)
     20 => cycle.ask(edit @state, truck, place, @now)
+    21..=24 => @correct(truck)
     else => @advance(truck, place)
   }
 }
@@ -96,9 +103,10 @@ fn Upheaval.do_something(edit self) {
 fn Upheaval.step(edit self) {
   @now += @pick([0s, 30s, 30s, 13h, -2m])  // A clock can be set back.
   @has_entered_crusher = false
+  @corrected = none
   before = copy @state
   @do_something() catch error.Error { status: 400 | 404 | 409, .. } { return }
-  dispatch.settle(edit @state, @now)
+  dispatch.settle(edit @state, @now, @corrected)
 
   var tx = saved_state.fake_tx("kim", @now, access.controller_role)
   saved_state.run_rules(before, @state, edit tx)
