@@ -110,18 +110,21 @@ An overdue truck counts toward the blend until it's reported broken, however lat
 
 **Proved for every route:**
 - **Waste.** Only ore is ever sent to the crusher, or planned for it. Waste is sent only to a dump,
-  and ore never is.
+  and ore never is. That holds for a corrected load too, so one that's corrected to waste is never
+  let in at the crusher.
 - **Labels.** A load has the material and grade that were entered for its shovel when its loading
   ended, or is waste if the shovel was in waste at any time during the loading. It keeps them, and
-  its tonnes, until it's recorded as tipped at the place that it was sent to.
+  its tonnes, until it's recorded as tipped at the place that it was sent to. Only a controller's
+  `PUT /trucks/:name/load` alters it, before it's being tipped, and that keeps its shovel.
 - **The blend.** When a load is sent or planned for the crusher, the bin and the loads on their way
   stay in range with it, or move toward the range. It never takes that projection out of range, or
   further off to one side. After every change, the same is true of each such load, counting all of
   the others, unless it has begun tipping.
 - **The bin.** Each load tipped at the crusher is stirred into the bin, which keeps its size.
   Nothing else changes the bin, except a controller's request that tips nothing there.
-- **Tonnes.** The tonnes that trucks report loading equal those on trucks plus those recorded as
-  tipped. Each destination's total is the sum of its loads, and a recorded load never changes.
+- **Tonnes.** The tonnes that trucks report loading, as corrected, equal those on trucks plus those
+  recorded as tipped. Each destination's total is the sum of its loads, and a recorded load never
+  changes.
 - **One truck at a time.** A truck starts loading or tipping only at a place where no other is doing
   so. It holds that place until the handler of `loaded`, `tipped` or `abort` ends its hold.
 - **Breakdowns.** After every change, no truck is driving to, queued at or planned for a place that
@@ -137,6 +140,9 @@ An overdue truck counts toward the blend until it's reported broken, however lat
   changes nothing. So `begin` accepts every truck that's queued at a free place.
 - A breakdown or a repair is accepted for every truck or place that exists. Entering a place is
   accepted unless its name is taken by another kind, or the mine is full.
+- A correction is accepted just when the truck has a load and isn't tipping it, and a refusal changes
+  nothing. It stores the load that was sent, and itself ends the truck's trip just if that place
+  doesn't take the load.
 - Entering the crusher again keeps its bin's grade, unless `bin_grade` is sent.
 - Dispatching never parks a truck, or sends out a parked one. A truck that it leaves for the same
   place stays in its queue, or keeps its `due` time.
@@ -158,11 +164,13 @@ breaks one. No rule rests on that check alone.
 **Only tested:**
 - That the crusher gets the ore that the blend allows, that a change which leaves the blend as it was
   turns no load away, and that a truck gets work when only the crusher can take its load.
+- That dispatching leaves a corrected truck its trip while the blend allows, and that a corrected load
+  which doesn't fit is the first to be diverted.
 - That no controller's route but those that enter or remove the crusher sets its bin, and that valid
   entries of roads and trucks, and removals, are accepted.
 - That a drive follows the entered roads, by the quickest way.
 - That trucks are dispatched around a place that a broken truck holds just as if it had broken down.
-- The queue predictions, the quality of the choices, and the reports. In simulated shifts with a
-  range one point wide, the crusher's average was in range, and the bin strayed outside it after at
-  most 1 load in 100, by at most 0.1 of a point.
+- The queue predictions, the quality of the choices, `held_by`, `is_blocked` and the reports. In
+  simulated shifts with a range one point wide, the crusher's average was in range, and the bin
+  strayed outside it after at most 1 load in 100, by at most 0.1 of a point.
 - Who may call each route, and that crashes and retries lose or repeat nothing.

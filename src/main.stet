@@ -7,6 +7,10 @@
 // What must never happen, and what stops it:
 // - Waste is sent to the crusher, or a load that breaks the blend rule. Every caller of
 //   `State.put_truck` has to prove otherwise, and nothing else can assign a truck.
+// - A load that's corrected to waste stays on its way to the crusher. The caller of
+//   `State.replace_load` has to prove that the truck's destination takes the new load.
+// - A load on board is altered by anything but a correction. `State.put_truck` and `State.end_hold`
+//   can't alter one, and the claims below say which route can.
 // - A truck is let in where another is loading or tipping. That's proved at `State.put_truck` too,
 //   and the route for `begin` checks a stored reply before it repeats one.
 // - A place is freed while a truck is still being served there. `State.put_truck` can't end a hold,
@@ -22,7 +26,8 @@
 //
 // `State.rules` is proved for every route, and stops the rest:
 // - A tonne goes missing, or a recorded load changes.
-// - A load is labelled as something that its shovel wasn't digging, or is relabelled later.
+// - A load is labelled as something that its shovel wasn't digging, or is relabelled later by
+//   anyone but a controller.
 // - The bin that the blend rule reads drifts from what was tipped.
 // - A load stays on its way to the crusher once the blend has no room for it.
 // - A truck is left heading for a place that has broken down, or that a broken truck holds.
@@ -38,6 +43,7 @@ import server/saved_state
 import server/saved_state_disk
 import ./access
 import ./cycle
+import ./mine
 import ./mine_routes
 import ./report_routes
 import ./state { database, State }
@@ -48,6 +54,10 @@ claim never uses State.end_hold except [cycle.finish_loading, cycle.finish_tippi
 claim never uses cycle.finish_loading except [truck_routes.loaded]
 claim never uses cycle.finish_tipping except [truck_routes.tipped]
 claim never uses cycle.abort except [truck_routes.abort]
+
+// Only the route for a correction alters a load on board.
+claim never uses State.replace_load except [mine.correct_load]
+claim never uses mine.correct_load except [mine_routes.correct_load]
 
 fn add_routes(edit router: http.Router<Text>) {
   mine_routes.add_routes(edit router)

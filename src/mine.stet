@@ -2,9 +2,9 @@
 import error
 import ./blend { Bin, BinSize, Crusher, is_in_range, Range }
 import ./cycle
-import ./place { crusher_name, Place }
+import ./place { crusher_name, Place, takes }
 import ./state { State }
-import ./truck { Load, Truck }
+import ./truck { is_tipping, Load, Truck }
 import ./units { Grade, Material, Name, Payload, Seconds }
 
 // A breakdown may reassign every truck, and each assignment weighs every place and every other
@@ -136,6 +136,29 @@ pub fn correct_load(
   tonnes: Payload,
   now: Moment,
 ) {
+  claim succeeds
+    == ((old state).trucks.row(name) is some(was)
+      and was.on_board() is not none
+      and not is_tipping(was))
+  claim if succeeds {
+    (old state).trucks.row(name)?.on_board() is some(earlier)
+      and state.trucks.row(name)?.on_board() == Load { shovel: earlier.shovel, material, tonnes }
+      and state.tonnes_loaded.units - (old state).tonnes_loaded.units
+        == tonnes.units - earlier.tonnes.units
+  } else {
+    identical(state, old state)
+  }
+
+  claim state.carried_since(old state)
+    == state.tonnes_loaded.units - (old state).tonnes_loaded.units
+  claim if succeeds
+      and (old state).trucks.row(name)?.stop() is some(stop)
+      and state.places.row(stop.place) is some(ahead) {
+    state.trucks.row(name)?.stop() == if takes(ahead.kind, material) { some(stop) } else { none }
+  }
+
+  claim state.has_same_trucks_but(name, old state)
+
   truck = error.found(state.trucks.get(name))
   load = truck.on_board() else fail error.conflict("The truck has no load.", code: "no_load")
   if truck.is_being_served() { fail cycle.out_of_step() }

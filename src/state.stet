@@ -122,6 +122,9 @@ pub fn State.put_truck(edit self, name: Name, truck: Truck, now: Moment) {
     if @is_serving(place, name) { is_served_at(truck, place) }
   }
 
+  // It keeps its load too.
+  proved require truck.on_board() == @trucks.row(name)?.on_board()
+
   if @trucks.get(name) is some(was) and wait_of(was) is some(wait) and wait_of(truck) != wait {
     record_wait(edit @waits, edit @long_waits, name, wait, now)
   }
@@ -134,6 +137,12 @@ pub fn State.put_truck(edit self, name: Name, truck: Truck, now: Moment) {
 pub fn State.end_hold(edit self, name: Name, truck: Truck) {
   proved require @trucks.row(name) is some(was) and was.is_being_served()
   proved require truck.status is :parked | :waiting(_)
+
+  // The truck may have been loaded or emptied, but a load that it still has is the same.
+  proved require if @trucks.row(name)?.on_board() is some(earlier)
+      and truck.on_board() is some(load) {
+    load == earlier
+  }
 
   @trucks.put(name, truck)
 }
