@@ -1,6 +1,6 @@
 // Runs the built server at its limits of 100 places and 500 trucks, with every shovel joined to
 // every destination. A shovel's breakdown, and then a truck's, each reassign the whole fleet in one
-// change, and the server is killed.
+// change. A correction diverts most of it, and the server is killed.
 import exec
 import json { Json }
 import settings
@@ -67,6 +67,19 @@ fn block_the_fleet(api: web.Client) {
   send(api, "POST", "/trucks/t0/breakdown")
 }
 
+// With the bin on the edge of the range, the fleet's poor ore relies on t0's one rich load.
+fn rely_on_one_load(api: web.Client) {
+  send(api, "POST", "/trucks/t0/loaded", `{"tonnes":1000}`)
+  send(api, "PUT", "/trucks/t0/load", `{"material":"ore","grade":100,"tonnes":1000}`)
+  crusher = `{"min_grade":61,"max_grade":63,"bin_tonnes":100000,"bin_grade":61,"tip_seconds":1}`
+  send(api, "PUT", "/crusher", crusher)
+  send(api, "POST", "/places/crusher/repair")
+  send(api, "POST", "/trucks/t0/repair")
+  for i in 0..shovels {
+    send(api, "PUT", "/shovels/s{i}", `{"material":"ore","grade":60.99,"load_seconds":180}`)
+  }
+}
+
 fn main() {
   url = settings.url("URL") else panic("URL isn't set")
   api = web.Client { site: web.site(url), auth: web.bearer_from_secret(copy token, url) }
@@ -90,6 +103,11 @@ fn main() {
   if left != 1 or count_bound_for(api, "p") != trucks - 1 {
     panic("a truck was left behind the broken one")
   }
+
+  rely_on_one_load(api)
+  if count_bound_for(api, "crusher") < trucks / 2 { panic("few loads rely on the rich one") }
+  send(api, "PUT", "/trucks/t0/load", `{"material":"ore","grade":50,"tonnes":1000}`)
+  if count_bound_for(api, "p") != trucks { panic("a poor load is still for the crusher") }
 
   before = api.get_json<Fleet>("/trucks")
   _ = exec.stop(server, :kill, 0s)
