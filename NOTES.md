@@ -1,14 +1,14 @@
 # Notes
 
 ## Open questions
-1. Should the cost of a trip also choose among stockpiles, or among dumps? It's read as choosing only
-   among shovels, each with the destination that its load would really be sent to. So a truck is
-   still planned for the quickest dump, though one a little further off with no queue may cost less.
+1. Should a load that moves to a nearer band be offered to the crusher first? It's read as moving only
+   among stockpiles, since a load on its way to one isn't called back. So ore that the crusher would
+   now take may be driven from one stockpile to another.
 
 ## Rules that must always hold
 1. Waste rock is never sent to the crusher.
-2. A load goes to the crusher only if the projected blend, counting loads on their way, stays in
-   range or moves toward it.
+2. A load, dug or reclaimed, goes to the crusher only if the projected blend, counting loads on their
+   way, stays in range or moves toward it.
 3. Every tonne loaded is on a truck or at a recorded destination, and a recorded load never changes.
 4. No truck is left heading for a shovel or a destination that has broken down.
 5. Only controllers change the mine, and a truck speaks only for itself.
@@ -21,6 +21,9 @@
 12. A load corrected to waste is never let in at the crusher.
 13. Only a controller's correction alters a load on board, and the tonnes loaded always equal those
     on trucks plus those tipped.
+14. No truck is let in to load at a stockpile that holds less than its payload, and none is left
+    heading there to load except for the crusher.
+15. Only a tip, a loading or a survey changes a stockpile's stock, which is never negative.
 
 ## Other rules
 - The blend is measured over the crusher's bin, which is well mixed, and whose size the controller
@@ -32,11 +35,12 @@
 - A load that carries the blend past the range "moves toward it" only if the blend ends up nearer to
   the range than it was.
 - There's no target for waste, and the crusher comes first. Trucks go to waste when feeding the
-  crusher isn't possible, or would mean queuing and cost no less.
+  crusher, from a shovel or a stockpile, isn't possible, or would mean queuing and cost no less.
+- Cost chooses where a truck loads, and not among the dumps or stockpiles where it might tip.
 - In a trip's cost, the waiting is taken to the nearest second. How far a trip leaves the blend from
   the middle half of the range is taken to 0.01 of a point.
 - Shifts start at 06:00 and 18:00 in Western Australia (UTC+8).
-- Grade is only iron, and there's only one crusher. Ore isn't reclaimed from stockpiles.
+- Grade is only iron, and there's only one crusher.
 - An empty truck's destination is only a plan. It's chosen again from the real load.
 - Ore that passes the blend rule is still diverted if it wouldn't suit the bin as predicted for its
   arrival and the ten minutes after. A long queue at the crusher doesn't divert a load.
@@ -44,7 +48,7 @@
   just been corrected first, then empty trucks, and then the furthest. That includes a load that the
   change's own new assignments have displaced. It's judged once the trucks that need an assignment
   have one, so their loads count too. A load on its way to a stockpile isn't called back, even if
-  it's corrected to better ore.
+  it's corrected to better ore or moves to a nearer band.
 - A corrected load stays for the crusher if it passes the blend rule, whatever bin is predicted for
   its arrival. If it doesn't, it's assigned again once the loads that relied on it have been turned
   away, and may get the crusher back.
@@ -64,6 +68,17 @@
 - A load has the grade of its shovel when loading ends. It's waste if the shovel was in waste at any
   time during the loading. Entering a shovel relabels no load that's already dug.
 - Stockpiles take only ore, and dumps only waste.
+- A stock's grade is shown to 0.01 of a point, but kept more finely, so many small tips do move a large
+  stock. Tips may take a stock past the 10,000,000 t that a survey can send.
+- A stockpile with no band is as near as any to every grade.
+- A truck that's sent to reclaim loses the crusher just when one sent to a shovel would. So the bin
+  that's predicted for its arrival counts when it's sent, and again when its load or the stock's grade
+  changes.
+- When stock is short, trucks that are still driving go before those that are queued, even if they're
+  overdue. One that still fits once the others have gone may be sent there again, with its queue or
+  `due` time.
+- A loading that outlasts its stockpile's loader is predicted to take as long as a tip there.
+- A load stays `reclaimed` whatever it's corrected to, and whatever becomes of its stockpile.
 - Each place serves one truck at a time. A truck holds it from an accepted `begin` until `loaded`,
   `tipped` or `abort`. Once it's free, any truck queued there may begin, whichever came first.
 - Older data may have two trucks being served at one place. Both may finish, and no third begins
