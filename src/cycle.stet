@@ -2,6 +2,7 @@
 // step. Its claims say just when it's accepted, and that a refusal changes nothing.
 import error
 import ./blend { Crusher, Reading }
+import ./place { Place }
 import ./state { State, Tip }
 import ./truck {
   hold_of, is_driving_to, is_loading, is_queued_at, is_tipping, Load, Truck, Waiting,
@@ -133,6 +134,7 @@ pub fn finish_tipping(edit state: State, name: Name, id: Str, now: Moment) {
   (load, destination) = (haul.load, haul.destination)
   state.end_hold(name, Truck { ..truck, status: :parked })
   bin = feed_bin(edit state, destination, load)
+  add_to_stock(edit state, destination, load)
   state.tips.insert((now, id), Tip { truck: name, load, destination, bin })
   state.tonnes_tipped.put(destination, (state.tonnes_tipped.get(destination) else 0) + load.tonnes)
 }
@@ -145,6 +147,17 @@ fn feed_bin(edit state: State, destination: Name, load: Load) -> Reading? {
   bin = crusher.bin.after_tip(load.tonnes, grade)
   state.places.put(destination, place.with_bin(bin))
   Crusher { ..crusher, bin }.reading()
+}
+
+// Mixes a load into a stockpile's stock. It does nothing at any other destination.
+fn add_to_stock(edit state: State, destination: Name, load: Load) {
+  place = state.places.get(destination) else panic("trucks are sent only to places that exist")
+  pile = place.stockpile() else return
+  grade = load.material.grade() else panic("waste is never sent to a stockpile")
+  state.places.put(destination, Place {
+    ..place,
+    kind: :stockpile(pile.after_tip(load.tonnes, grade)),
+  })
 }
 
 // The truck has given up a loading or a tipping before any rock moved.

@@ -38,7 +38,7 @@ fn Audit.pick(edit self, names: [Name]) -> Name { names[@rng.below(names.size)] 
 fn Audit.new(seed: u64) -> Audit {
   var audit = Audit { rng: random.new(seed) }
   mine.put_crusher(edit audit.state, Range { min: 61, max: 63 }, bin_tonnes, none, 60)
-  mine.put_place(edit audit.state, "rom", Place { kind: :stockpile, service_seconds: 60 })
+  mine.put_stockpile(edit audit.state, "rom", none, 60)
   mine.put_place(edit audit.state, "east", Place { kind: :dump, service_seconds: 60 })
   for shovel in shovel_names {
     audit.move_shovel(shovel)

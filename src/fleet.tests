@@ -42,7 +42,7 @@ fn Fleet.new(size: Int, shovels: [Shovel] = mixed_shovels) -> Fleet {
   var state = State()
   now = the_shift().starts
   mine.put_crusher(edit state, Range { min: 61.5, max: 62.5 }, 4_000, none, 60)
-  mine.put_place(edit state, "rom", Place { kind: :stockpile, service_seconds: 45 })
+  mine.put_stockpile(edit state, "rom", none, 45)
   mine.put_place(edit state, "east", Place { kind: :dump, service_seconds: 45 })
   for (name, material, haul) in shovels {
     mine.put_place(edit state, name, Place { kind: :shovel(material), service_seconds: 200 })

@@ -1007,6 +1007,103 @@ test "a place's own breakdown neither blocks it nor hides the broken truck that 
   })
 }
 
+// ## Stock
+
+// Enters a stockpile with these optional fields, such as `"min_grade":62`.
+fn put_pile(name: Str, fields: [Str]) -> Reply {
+  body = ([Text(`"tip_seconds":45`)] + fields.map(field => Text(field))).join(",")
+  controller().put("/stockpiles/{name}", "\{{body}}")
+}
+
+fn enter_pile(name: Str, fields: [Str]) { expect put_pile(name, fields).status() == 204 }
+
+fn survey(tonnes: Str, grade: Str) -> Text { "\"stock_tonnes\":{tonnes},\"stock_grade\":{grade}" }
+
+// Rom is quicker to reach from north than lean is, and is a minute from the crusher.
+fn with_stockpiles(scene: fn()) {
+  with_north(bin_grade: 62, () => {
+    enter_pile("lean", [])
+    enter_road("north", "lean", 700)
+    enter_road("rom", "crusher", 60)
+    enter("/trucks/t3", `{"payload_tonnes":230}`)
+    scene()
+  })
+}
+
+// Those of a place's fields that are shown, as JSON.
+fn fields_of(name: Str, fields: [Str]) -> List<Text> {
+  for shown in json.parse(controller().get("/places").body).at("places").items() {
+    if shown.at("name").text() != name { continue }
+    return fields
+      .filter(field => shown.at(field).opt_float() is not none)
+      .map(field => Text(shown.at(field).json()))
+  }
+
+  panic("there's no such place")
+}
+
+fn stock_at(name: Str) -> Text {
+  fields_of(name, ["stock_tonnes", "stock_grade"]).join(" at ")
+}
+
+test "a stockpile mixes in each load, and keeps its stock until it's surveyed or removed" {
+  with_stockpiles(() => {
+    command("/places/crusher/breakdown")
+    for (grade, tonnes) in [(64, "230"), (58, "100")] {
+      enter_shovel("north", grade)
+      tip_at("t1", fetch("t1", tonnes))
+    }
+
+    expect stock_at("rom") == "330.0 at 62.18" and stock_at("lean") == "0.0"
+    expect stock_at("east") == ""
+    kill()
+    start([])
+    expect stock_at("rom") == "330.0 at 62.18"
+    enter_pile("rom", [])
+    expect stock_at("rom") == "330.0 at 62.18"
+
+    enter_pile("rom", [survey("1000", "60")])
+    expect stock_at("rom") == "1000.0 at 60.00"
+    expect controller().get("/tonnes").body
+      == `{"loaded":330.0,"on_trucks":0.0,"tipped":{"rom":330.0}}`
+
+    expect controller().delete("/places/rom").status() == 204
+    enter_pile("rom", [])
+    expect stock_at("rom") == "0.0"
+  })
+}
+
+test "a survey may find anything from nothing to 10,000,000 t" {
+  with_stockpiles(() => {
+    for nothing in [Text(`"stock_tonnes":0`), survey("0", "60")] {
+      enter_pile("rom", [survey("10000000", "100")])
+      expect stock_at("rom") == "10000000.0 at 100.00"
+      enter_pile("rom", [nothing])
+      expect stock_at("rom") == "0.0"
+    }
+  })
+}
+
+test "a stockpile's entry needs a controller and valid fields, or it changes nothing" {
+  with_stockpiles(() => {
+    enter_pile("rom", [survey("1000", "60")])
+    before = controller().get("/places").body
+    for fields in [
+      Text(`"stock_tonnes":500`),
+      Text(`"stock_grade":60`),
+      survey("10000000.1", "60"),
+      survey("-0.1", "60"),
+    ] {
+      expect put_pile("rom", [fields]).status() == 400
+    }
+
+    emptied = `{"tip_seconds":45,"stock_tonnes":0}`
+    expect client("t1").put("/stockpiles/rom", emptied).status() == 403
+    expect controller().put("/dumps/east", emptied).status() == 400
+    expect controller().get("/places").body == before
+  })
+}
+
 // ## Failures and misuse
 
 fn send_once(truck: Str, event: Str, body: Str) -> Reply {
@@ -1103,6 +1200,7 @@ test "when a truck pulls in as the crusher breaks down, it's either let in or di
 fn set_up_truck(name: Str) -> Customer {
   enter("/shovels/low", waste_shovel)
   enter_ore("low", "59")
+  enter_pile("rom", [survey("1000", "62")])
   enter("/trucks/{name}", `{"payload_tonnes":200}`)
   command("/trucks/{name}/breakdown")
   command("/trucks/{name}/repair")

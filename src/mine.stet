@@ -4,6 +4,7 @@ import ./blend { Bin, BinSize, Crusher, is_in_range, Range }
 import ./cycle
 import ./place { crusher_name, Place, takes }
 import ./state { State }
+import ./stockpile { Stockpile, Survey }
 import ./truck { is_tipping, Load, Truck }
 import ./units { Grade, Material, Name, Payload, Seconds }
 
@@ -54,7 +55,7 @@ pub fn set_place_down(edit state: State, name: Name, is_down: Bool) {
   state.places.put(name, Place { ..error.found(state.places.get(name)), is_down })
 }
 
-// Removes a place and its roads. What was tipped there stays on record.
+// Removes a place and its roads. What was tipped there stays on record, but any stock is dropped.
 pub fn remove_place(edit state: State, name: Name) {
   if not state.places.has(name) { fail error.not_found() }
   if state.trucks.all().values().any(truck => truck.last_place() == name) {
@@ -95,6 +96,17 @@ pub fn put_crusher(
 
   place = Place { kind: :crusher(Crusher { range, bin }), service_seconds: tip_seconds }
   put_place(edit state, crusher_name, place)
+}
+
+// Without a `survey`, it keeps the stock that it has. A new one starts empty.
+pub fn put_stockpile(edit state: State, name: Name, survey: Survey?, tip_seconds: Seconds) {
+  stock = match survey {
+    some(found) => found.stock
+    none => state.stockpile(name)?.stock
+  }
+
+  place = Place { kind: :stockpile(Stockpile { stock }), service_seconds: tip_seconds }
+  put_place(edit state, name, place)
 }
 
 // The way back has its own time, since a loaded truck climbs out of the pit more slowly than it

@@ -10,8 +10,9 @@ import ./network { Road }
 import ./place { Place }
 import ./place_view { PlaceView, view_places }
 import ./state { database, State }
+import ./stockpile { Stock, Survey }
 import ./truck_view { view_truck }
-import ./units { Grade, Material, Name, Payload, Seconds }
+import ./units { Grade, Material, Name, Payload, Seconds, Tonnes }
 
 pub fn add_routes(edit router: http.Router<Text>) {
   router.read("GET /places", list_places)
@@ -62,14 +63,37 @@ fn put_shovel(caller: Staff<Text>, request: Request, name: Name, form: ShovelFor
   change_mine(caller, request, (state, _) => mine.put_place(edit state, name, shovel))
 }
 
-data TipForm is Json { tip_seconds: Seconds }
+type SurveyTonnes = Tonnes where 0 <= it <= 10_000_000
 
-fn put_stockpile(caller: Staff<Text>, request: Request, name: Name, form: TipForm) -> Response {
-  stockpile = Place { kind: :stockpile, service_seconds: form.tip_seconds }
-  change_mine(caller, request, (state, _) => mine.put_place(edit state, name, stockpile))
+data StockpileForm is Json {
+  tip_seconds: Seconds,
+  stock_tonnes: SurveyTonnes?,
+  stock_grade: Grade?,
 }
 
-fn put_dump(caller: Staff<Text>, request: Request, name: Name, form: TipForm) -> Response {
+fn StockpileForm.survey(self) -> Survey? {
+  if @stock_tonnes is none and @stock_grade is none { return none }
+  tonnes = error.check_field("stock_tonnes", @stock_tonnes, "is needed with stock_grade")
+  if tonnes == 0 { return Survey { stock: none } }
+  grade = error.check_field("stock_grade", @stock_grade, "is needed unless stock_tonnes is 0")
+  Survey { stock: Stock { tonnes, grade } }
+}
+
+fn put_stockpile(
+  caller: Staff<Text>,
+  request: Request,
+  name: Name,
+  form: StockpileForm,
+) -> Response {
+  survey = form.survey()
+  change_mine(caller, request, (state, _) => {
+    mine.put_stockpile(edit state, name, survey, form.tip_seconds)
+  })
+}
+
+data DumpForm is Json { tip_seconds: Seconds }
+
+fn put_dump(caller: Staff<Text>, request: Request, name: Name, form: DumpForm) -> Response {
   dump = Place { kind: :dump, service_seconds: form.tip_seconds }
   change_mine(caller, request, (state, _) => mine.put_place(edit state, name, dump))
 }

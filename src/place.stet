@@ -1,5 +1,7 @@
 // The places where trucks are loaded and unloaded.
+import server/store
 import ./blend { Bin, Crusher }
+import ./stockpile { Stockpile }
 import ./truck { blocked_places, is_blocking, Truck }
 import ./units { Material, Name, Seconds }
 
@@ -7,17 +9,36 @@ import ./units { Material, Name, Seconds }
 pub const crusher_name: Name = "crusher"
 
 // Stockpiles take only ore, and dumps take only waste.
-pub type Kind = shovel(Material) | crusher(Crusher) | stockpile | dump
+pub type Kind = shovel(Material) | crusher(Crusher) | stockpile(Stockpile) | dump
 
 pub table Kind.word(self) -> Str {
-  :shovel(_)  => "shovel"
-  :crusher(_) => "crusher"
-  :stockpile  => "stockpile"
-  :dump       => "dump"
+  :shovel(_)    => "shovel"
+  :crusher(_)   => "crusher"
+  :stockpile(_) => "stockpile"
+  :dump         => "dump"
 }
 
 // A place serves one truck at a time, and takes `service_seconds` to load or to tip it.
 pub data Place { kind: Kind, service_seconds: Seconds, is_down: Bool = false }
+
+pub Place is store.Row {
+  version = 2
+  fn upgrade(take old: PlaceV1) -> Place {
+    kind: Kind = match old.kind {
+      :shovel(material) => :shovel(material)
+      :crusher(crusher) => :crusher(crusher)
+      :stockpile => :stockpile(Stockpile {})
+      :dump => :dump
+    }
+
+    Place { kind, service_seconds: old.service_seconds, is_down: old.is_down }
+  }
+}
+
+// A place as it was saved before stockpiles had a stock.
+type KindV1 = shovel(Material) | crusher(Crusher) | stockpile | dump
+data PlaceV1 { kind: KindV1, service_seconds: Seconds, is_down: Bool = false }
+pub PlaceV1 is store.Row
 
 pub fn Place.service(self) -> Duration { Duration.from_seconds(@service_seconds) }
 
@@ -28,11 +49,15 @@ pub fn Place.material(self) -> Material? {
 pub fn Place.accepts(self, material: Material) -> Bool {
   claim result == takes(@kind, material)
 
-  (@kind, material) is (:crusher(_) | :stockpile, :ore(_)) | (:dump, :waste)
+  (@kind, material) is (:crusher(_) | :stockpile(_), :ore(_)) | (:dump, :waste)
 }
 
 pub fn Place.crusher(self) -> Crusher? {
   if @kind is :crusher(crusher) { crusher } else { none }
+}
+
+pub fn Place.stockpile(self) -> Stockpile? {
+  if @kind is :stockpile(pile) { pile } else { none }
 }
 
 // Any place but the crusher has no bin, and stays as it is.
@@ -60,5 +85,5 @@ pub spec fn is_open_among(places: [(Name, Place)], trucks: [Truck], name: Name) 
 }
 
 pub spec fn takes(kind: Kind, material: Material) -> Bool {
-  if material is :waste { kind is :dump } else { kind is :stockpile | :crusher(_) }
+  if material is :waste { kind is :dump } else { kind is :stockpile(_) | :crusher(_) }
 }

@@ -5,7 +5,7 @@ import ./forecast { Site }
 import ./outlook { Outlook }
 import ./state { State }
 import ./truck { blocked_places, Truck }
-import ./units { Grade, Name }
+import ./units { Grade, Name, Tonnes }
 
 // `wait_seconds` is how long a truck would wait if it arrived now. `held_by` is the truck that's
 // loading or tipping there, and the place `is_blocked` while a broken truck holds it.
@@ -22,6 +22,8 @@ pub data PlaceView is Json {
   material: Text?,
   grade: Grade?,
   blend: BlendView?,
+  stock_tonnes: Tonnes?,
+  stock_grade: Grade?,
 }
 
 // `projected_grade` counts the loaded trucks on their way, and `planned_grade` the empty ones too.
@@ -76,6 +78,8 @@ fn view_site(
     material: place.material().map(material => Text(material.word())),
     grade: place.material()?.grade(),
     blend: place.crusher().map(crusher => view_blend(crusher, trucks)),
+    stock_tonnes: place.stockpile()?.tonnes(),
+    stock_grade: place.stockpile()?.stock?.grade,
   }
 }
 

@@ -93,7 +93,7 @@ fn purpose_of(kind: Kind, load: Load) -> Purpose? {
 
   match (kind, load.material) {
     (:crusher(_), :ore(_)) => :feed_crusher
-    (:stockpile, :ore(_)) => :stockpile_ore
+    (:stockpile(_), :ore(_)) => :stockpile_ore
     (:dump, :waste) => :clear_waste
     else => none
   }

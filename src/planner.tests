@@ -1,6 +1,7 @@
 import ./blend { Bin, Crusher, Range }
 import ./network { Road }
 import ./place { Place }
+import ./stockpile { Stockpile }
 import ./truck { Fetch, Truck }
 import ./units { Grade, Material }
 
@@ -13,7 +14,7 @@ data Pit { name: Name, material: Material, minutes: Int = 10 }
 data Scene {
   pits: List<Pit>,
   bin_grade: Grade = 62,
-  destinations: List<(Name, Kind)> = [("rom", :stockpile), ("tip", :dump)],
+  destinations: List<(Name, Kind)> = [("rom", :stockpile(Stockpile {})), ("tip", :dump)],
   trucks: List<Truck> = [],
 }
 
@@ -74,7 +75,8 @@ test "ore that would spoil the blend goes to a stockpile, or isn't dug" {
 }
 
 test "waste isn't dug without a dump" {
-  expect Scene { pits: [rock], destinations: [("rom", :stockpile)] }.choice() == "nothing"
+  expect Scene { pits: [rock], destinations: [("rom", :stockpile(Stockpile {}))] }.choice()
+    == "nothing"
 }
 
 type Minutes = Int where 1 <= it <= 180

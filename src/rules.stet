@@ -2,6 +2,7 @@
 // the dispatcher's helpers, since a slip in one of those would then be in its rule too.
 import ./place { Place }
 import ./state { State, Tip }
+import ./stockpile { Stockpile }
 import ./truck { is_blocking, is_bound_for, Truck }
 import ./units { Name }
 
@@ -11,7 +12,8 @@ pub fn places_keep_their_kinds(before: State, after: State) -> Bool {
     match (was?.kind, place.kind) {
       (none, kind) => (name == "crusher") == (kind is :crusher(_))
       (some(:shovel(_)), :shovel(_)) | (some(:crusher(_)), :crusher(_)) => true
-      (some(earlier), kind) => kind == earlier
+      (some(:stockpile(_)), :stockpile(_)) | (some(:dump), :dump) => true
+      else => false
     }
   })
 }
@@ -144,17 +146,24 @@ fn crushed_iron(tip: Tip) -> Int {
   if tip.load.material is :ore(grade) { crushed_mass(tip) * grade.units } else { 0 }
 }
 
-// The places, roads and fleet are as they were, apart from the bin, and no truck has been repaired.
+// The places, roads and fleet are as they were, apart from the bin and the stocks, and no truck has
+// been repaired.
 pub fn leaves_mine_alone(before: State, after: State) -> Bool {
-  after.places.all_changes(before.places, (_, was, place) => differs_only_in_bin(was, place))
+  after.places.all_changes(before.places, (_, was, place) => differs_only_in_ore(was, place))
     and after.roads.all_changes(before.roads, (_, _, _) => false)
     and after.trucks.all_changes(before.trucks, (_, was, truck) => {
       was?.payload == truck?.payload and (truck?.is_down == true or was?.is_down == false)
     })
 }
 
-fn differs_only_in_bin(was: Place?, place: Place?) -> Bool {
-  place?.crusher() is some(crusher) and was?.with_bin(crusher.bin) == place
+fn differs_only_in_ore(was: Place?, place: Place?) -> Bool {
+  earlier = was else return false
+  match (earlier.kind, place?.kind) {
+    (_, some(:crusher(crusher))) => earlier.with_bin(crusher.bin) == place
+    (:stockpile(pile), some(:stockpile(changed))) =>
+      Place { ..earlier, kind: :stockpile(Stockpile { ..pile, stock: changed.stock }) } == place
+    else => false
+  }
 }
 
 // One truck's report may get another reassigned. But it never loads or empties that one, begins or

@@ -50,13 +50,10 @@ fn Upheaval.enter_place(edit self, name: Name) {
     @has_entered_crusher = true
     bin_grade = @pick(materials).grade()
     mine.put_crusher(edit @state, Range { min: 61, max: 63 }, @pick([100, 4_000]), bin_grade, 60)
+  } else if name == "rom" {
+    mine.put_stockpile(edit @state, name, none, 60)
   } else {
-    kind: Kind = match name {
-      "rom" => :stockpile
-      "east" => :dump
-      else => :shovel(@pick(materials))
-    }
-
+    kind: Kind = if name == "east" { :dump } else { :shovel(@pick(materials)) }
     mine.put_place(edit @state, name, Place { kind, service_seconds: 60 })
   }
 

@@ -11,6 +11,7 @@ import ./outlook { crusher_load, is_still_wanted, on_its_way, Outlook }
 import ./place { crusher_name, open_places, Place, takes }
 import ./rules
 import ./shift
+import ./stockpile { Stockpile }
 import ./truck {
   cargo_of, is_blocking, is_bound_for, is_only_reassigned, is_served_at, is_tipping, keeps_progress,
   Load, Truck,
@@ -48,6 +49,8 @@ pub State is store.Tables
 pub fn State.new() -> State { State {} }
 
 pub fn State.crusher(self) -> Crusher? { @places.get(crusher_name)?.crusher() }
+
+pub fn State.stockpile(self, name: Name) -> Stockpile? { @places.get(name)?.stockpile() }
 
 pub fn State.open_places(self) -> Set<Name> {
   claim every place: Name { result.has(place) == @is_open(place) }

@@ -84,8 +84,11 @@ test "waste is never sent to the crusher" {
 
 test "a place keeps its kind, and nothing else can pass for the crusher" {
   crusher = Kind.crusher(Crusher { range: Range { min: 61, max: 63 }, bin: Bin.filled(800, 62) })
-  (name, kind) =
-    each((Name("east"), Kind.stockpile), (Name("west"), crusher), (crusher_name, Kind.dump))
+  (name, kind) = each(
+    (Name("east"), Kind.stockpile(Stockpile {})),
+    (Name("west"), crusher),
+    (crusher_name, Kind.dump),
+  )
   expect broken_by("kim", state => state.places.put(name, Place { kind, service_seconds: 60 }))
     == "a place keeps its kind, and only the crusher has that name"
 }

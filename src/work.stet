@@ -37,6 +37,6 @@ pub spec fn has_outlet(state: State, material: Material, from: Name) -> Bool {
       and state.has_way(from, outlet)
       and state.places.row(outlet) is some(place)
       and outlet != "crusher"
-      and if material is :waste { place.kind is :dump } else { place.kind is :stockpile }
+      and if material is :waste { place.kind is :dump } else { place.kind is :stockpile(_) }
   }
 }

@@ -1,0 +1,24 @@
+// A stockpile, and the ore that it holds.
+import ./blend { Mix }
+import ./units { Grade, Payload, Tonnes }
+
+// Ore that's taken to be well mixed. Its `grade` is rounded, and `spare_iron` is what that leaves
+// out, in a Mix's units. Without it, no number of tips would move a large stock's grade.
+pub data Stock { tonnes: Tonnes, grade: Grade, spare_iron: Int = 0 } where tonnes > 0
+
+pub fn Stock.mix(self) -> Mix { Mix.of(@tonnes, @grade).plus(Mix { iron: @spare_iron }) }
+
+// `stock` is none if it's empty.
+pub data Stockpile { stock: Stock? = none }
+
+pub fn Stockpile.tonnes(self) -> Tonnes { @stock?.tonnes else 0 }
+
+pub fn Stockpile.after_tip(self, tonnes: Payload, grade: Grade) -> Stockpile {
+  mix = Mix.of(tonnes, grade).plus(@stock?.mix() else Mix {})
+  mixed = mix.grade() else panic("a load is never empty")
+  spare_iron = mix.iron - mix.mass * mixed.units
+  Stockpile { ..self, stock: Stock { tonnes: @tonnes() + tonnes, grade: mixed, spare_iron } }
+}
+
+// What a controller has found at a stockpile.
+pub data Survey { stock: Stock? }

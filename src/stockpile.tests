@@ -1,0 +1,16 @@
+test "tips that are too small to show by themselves still add up" {
+  var pile = Stockpile { stock: Stock { tonnes: 10_000_000, grade: 60 } }
+  expect pile.after_tip(250, 64).stock?.grade == 60
+  for _ in 0..10_000 { pile = pile.after_tip(250, 64) }
+  expect pile.stock == Stock { tonnes: 12_500_000, grade: 60.8 }
+}
+
+test "a stock has the average grade of its loads" (loads: List<(Payload, Grade)>) {
+  var pile = Stockpile {}
+  for (tonnes, grade) in loads { pile = pile.after_tip(tonnes, grade) }
+  expect pile.tonnes() == loads.sum(((tonnes, _)) => Tonnes(tonnes))
+
+  stock = pile.stock else return
+  average = loads.sum(((tonnes, grade)) => F64(tonnes) * F64(grade)) / F64(stock.tonnes)
+  expect (F64(stock.grade) - average).abs() < 0.005 + 1e-9
+}
