@@ -1093,6 +1093,7 @@ test "a stockpile's entry needs a controller and valid fields, or it changes not
       Text(`"stock_grade":60`),
       survey("10000000.1", "60"),
       survey("-0.1", "60"),
+      Text(`"min_grade":62.01,"max_grade":62`),
     ] {
       expect put_pile("rom", [fields]).status() == 400
     }
@@ -1101,6 +1102,42 @@ test "a stockpile's entry needs a controller and valid fields, or it changes not
     expect client("t1").put("/stockpiles/rom", emptied).status() == 403
     expect controller().put("/dumps/east", emptied).status() == 400
     expect controller().get("/places").body == before
+  })
+}
+
+// ## Bands
+
+// Rom is for 62% and up, and lean for up to 59%. The crusher is down.
+fn with_bands(scene: fn()) {
+  with_stockpiles(() => {
+    command("/places/crusher/breakdown")
+    enter_pile("rom", [`"min_grade":62`])
+    enter_pile("lean", [`"max_grade":59`])
+    scene()
+  })
+}
+
+test "ore goes to the stockpile with the nearest band, and among equals to the quickest" {
+  with_bands(() => {
+    for (grade, pile) in [("62", "rom"), ("59", "lean"), ("60", "lean"), ("60.5", "rom")] {
+      enter_ore("north", grade)
+      expect ask("t1").text_at("destination") == pile and fetch("t1", "230") == pile
+      tip_at("t1", pile)
+    }
+  })
+}
+
+test "a band is shown, and is dropped if it's left out" {
+  with_bands(() => {
+    expect place("rom", "min_grade") == "62.00" and place("lean", "max_grade") == "59.00"
+    enter_pile("lean", [`"min_grade":59,"max_grade":59`])
+    expect fields_of("lean", ["min_grade", "max_grade"]) == ["59.00", "59.00"]
+    enter_pile("lean", [])
+    expect fields_of("lean", ["min_grade", "max_grade"]).is_empty()
+
+    // With no band, lean is as near as any to every grade.
+    enter_ore("north", "61.99")
+    expect trip_in(ask("t1")) == "north to lean"
   })
 }
 
@@ -1200,7 +1237,7 @@ test "when a truck pulls in as the crusher breaks down, it's either let in or di
 fn set_up_truck(name: Str) -> Customer {
   enter("/shovels/low", waste_shovel)
   enter_ore("low", "59")
-  enter_pile("rom", [survey("1000", "62")])
+  enter_pile("rom", [survey("1000", "62"), `"min_grade":50,"max_grade":70`])
   enter("/trucks/{name}", `{"payload_tonnes":200}`)
   command("/trucks/{name}/breakdown")
   command("/trucks/{name}/repair")

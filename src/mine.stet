@@ -4,7 +4,7 @@ import ./blend { Bin, BinSize, Crusher, is_in_range, Range }
 import ./cycle
 import ./place { crusher_name, Place, takes }
 import ./state { State }
-import ./stockpile { Stockpile, Survey }
+import ./stockpile { Band, Stockpile, Survey }
 import ./truck { is_tipping, Load, Truck }
 import ./units { Grade, Material, Name, Payload, Seconds }
 
@@ -99,13 +99,19 @@ pub fn put_crusher(
 }
 
 // Without a `survey`, it keeps the stock that it has. A new one starts empty.
-pub fn put_stockpile(edit state: State, name: Name, survey: Survey?, tip_seconds: Seconds) {
+pub fn put_stockpile(
+  edit state: State,
+  name: Name,
+  survey: Survey?,
+  tip_seconds: Seconds,
+  band: Band = Band {},
+) {
   stock = match survey {
     some(found) => found.stock
     none => state.stockpile(name)?.stock
   }
 
-  place = Place { kind: :stockpile(Stockpile { stock }), service_seconds: tip_seconds }
+  place = Place { kind: :stockpile(Stockpile { stock, band }), service_seconds: tip_seconds }
   put_place(edit state, name, place)
 }
 

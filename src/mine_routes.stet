@@ -10,7 +10,7 @@ import ./network { Road }
 import ./place { Place }
 import ./place_view { PlaceView, view_places }
 import ./state { database, State }
-import ./stockpile { Stock, Survey }
+import ./stockpile { Band, Stock, Survey }
 import ./truck_view { view_truck }
 import ./units { Grade, Material, Name, Payload, Seconds, Tonnes }
 
@@ -69,6 +69,16 @@ data StockpileForm is Json {
   tip_seconds: Seconds,
   stock_tonnes: SurveyTonnes?,
   stock_grade: Grade?,
+  min_grade: Grade?,
+  max_grade: Grade?,
+}
+
+fn StockpileForm.band(self) -> Band {
+  if @min_grade is some(low) and @max_grade is some(high) and low > high {
+    fail error.bad_request("min_grade is above max_grade.")
+  }
+
+  Band { min: @min_grade, max: @max_grade }
 }
 
 fn StockpileForm.survey(self) -> Survey? {
@@ -85,9 +95,9 @@ fn put_stockpile(
   name: Name,
   form: StockpileForm,
 ) -> Response {
-  survey = form.survey()
+  (survey, band) = (form.survey(), form.band())
   change_mine(caller, request, (state, _) => {
-    mine.put_stockpile(edit state, name, survey, form.tip_seconds)
+    mine.put_stockpile(edit state, name, survey, form.tip_seconds, band)
   })
 }
 

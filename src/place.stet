@@ -3,7 +3,7 @@ import server/store
 import ./blend { Bin, Crusher }
 import ./stockpile { Stockpile }
 import ./truck { blocked_places, is_blocking, Truck }
-import ./units { Material, Name, Seconds }
+import ./units { Material, Name, Percent, Seconds }
 
 // There is one crusher, and no other place may have its name.
 pub const crusher_name: Name = "crusher"
@@ -58,6 +58,11 @@ pub fn Place.crusher(self) -> Crusher? {
 
 pub fn Place.stockpile(self) -> Stockpile? {
   if @kind is :stockpile(pile) { pile } else { none }
+}
+
+// How far the material is from this place's band. Only a stockpile has one.
+pub fn Place.band_distance(self, material: Material) -> Percent {
+  if @kind is :stockpile(pile) and material is :ore(grade) { pile.band.distance(grade) } else { 0 }
 }
 
 // Any place but the crusher has no bin, and stays as it is.

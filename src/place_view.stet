@@ -24,6 +24,8 @@ pub data PlaceView is Json {
   blend: BlendView?,
   stock_tonnes: Tonnes?,
   stock_grade: Grade?,
+  min_grade: Grade?,
+  max_grade: Grade?,
 }
 
 // `projected_grade` counts the loaded trucks on their way, and `planned_grade` the empty ones too.
@@ -64,6 +66,7 @@ fn view_site(
   now: Moment,
 ) -> PlaceView {
   place = site.place
+  pile = place.stockpile()
   stops = trucks.filter_map(truck => truck.stop()).filter(stop => stop.place == site.name)
   PlaceView {
     name: site.name,
@@ -78,8 +81,10 @@ fn view_site(
     material: place.material().map(material => Text(material.word())),
     grade: place.material()?.grade(),
     blend: place.crusher().map(crusher => view_blend(crusher, trucks)),
-    stock_tonnes: place.stockpile()?.tonnes(),
-    stock_grade: place.stockpile()?.stock?.grade,
+    stock_tonnes: pile?.tonnes(),
+    stock_grade: pile?.stock?.grade,
+    min_grade: pile?.band.min,
+    max_grade: pile?.band.max,
   }
 }
 

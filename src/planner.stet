@@ -1,5 +1,5 @@
 // Chooses where a truck should load and tip. It only chooses, and dispatch.stet sends the truck.
-import ./forecast { Forecast }
+import ./forecast { Forecast, Site }
 import ./network { Network }
 import ./outlook { Outlook }
 import ./place { crusher_name, Kind, takes }
@@ -19,54 +19,64 @@ pub data Planner { network: read Network, forecast: Forecast, outlook: Outlook? 
 // What a trip is good for, from the most useful to the least. Stockpiled ore has to be dug again.
 type Purpose = feed_crusher | clear_waste | stockpile_ore
 
+// `band_distance` is how far the load is from its destination's band.
 pub data Delivery {
   destination: Name,
   drive: Duration,
   arrives: Moment,
   turn: Turn,
   purpose: Purpose,
+  band_distance: Percent,
 }
 
-// Ore goes to the crusher if the blend allows, and otherwise to a stockpile. Of several stockpiles
-// or dumps, it picks the one that costs the fleet least time. Returns none if none can take it.
+// Ore goes to the crusher if the blend allows, and otherwise to a stockpile. Returns none if no
+// place can take the load.
 pub fn Planner.choose_destination(self, load: Load, from: Name, leaves: Moment) -> Delivery? {
-  claim if result is some(delivery) {
-    @may_send(load, delivery.destination)
-      and @forecast.can_take(delivery.destination, load.material)
-      and @network.drive(from, delivery.destination) == delivery.drive
-  }
-
+  claim if result is some(delivery) { @can_deliver(load, from, delivery) }
   claim if @has_outlet(load.material, from) { result is not none }
 
+  @crusher_delivery(load, from, leaves) else @choose_outlet(load, from, leaves)
+}
+
+// Returns none if the crusher wouldn't take the load.
+fn Planner.crusher_delivery(self, load: Load, from: Name, leaves: Moment) -> Delivery? {
+  delivery = try @delivery_to(try @forecast.sites.get(crusher_name), load, from, leaves)
+  if @crusher_accepts(load, delivery.arrives) { delivery } else { none }
+}
+
+// Of the stockpiles or dumps that can take the load, it picks among those with the nearest band the
+// one that costs the fleet least time.
+pub fn Planner.choose_outlet(self, load: Load, from: Name, leaves: Moment) -> Delivery? {
   var deliveries = List<Delivery>()
   for name, site in @forecast.sites {
-    invariant every delivery in deliveries {
-      @may_send(load, delivery.destination)
-        and @forecast.can_take(delivery.destination, load.material)
-        and @network.drive(from, delivery.destination) == delivery.drive
-    }
-
-    invariant deliveries.size > 0 or every outlet: Name {
-      _rest.has(outlet) or not @is_outlet(outlet, load.material, from)
-    }
-
-    purpose = purpose_of(site.place.kind, load) else continue
-    if not site.is_open { continue }
-    drive = @network.drive(from, name) else continue
-    arrives = leaves + drive
-    if name == crusher_name and not @crusher_accepts(load, arrives) { continue }
-    deliveries.push(Delivery {
-      destination: name,
-      drive,
-      arrives,
-      turn: site.queue.turn(arrives),
-      purpose,
-    })
+    if name == crusher_name { continue }
+    deliveries.push(@delivery_to(site, load, from, leaves) else continue)
   }
 
   deliveries.min_by(
-    delivery => (Int(delivery.purpose), delivery.turn.leaves + delivery.turn.delay_to_others)
+    delivery => (delivery.band_distance, delivery.turn.leaves + delivery.turn.delay_to_others)
   )
+}
+
+fn Planner.delivery_to(self, site: Site, load: Load, from: Name, leaves: Moment) -> Delivery? {
+  purpose = try purpose_of(site.place.kind, load)
+  if not site.is_open { return none }
+  drive = try @network.drive(from, site.name)
+  arrives = leaves + drive
+  Delivery {
+    destination: site.name,
+    drive,
+    arrives,
+    turn: site.queue.turn(arrives),
+    purpose,
+    band_distance: site.place.band_distance(load.material),
+  }
+}
+
+spec fn Planner.can_deliver(self, load: Load, from: Name, delivery: Delivery) -> Bool {
+  @may_send(load, delivery.destination)
+    and @forecast.can_take(delivery.destination, load.material)
+    and @network.drive(from, delivery.destination) == delivery.drive
 }
 
 pub spec fn Planner.may_send(self, load: Load, destination: Name) -> Bool {

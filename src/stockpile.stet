@@ -1,6 +1,6 @@
 // A stockpile, and the ore that it holds.
 import ./blend { Mix }
-import ./units { Grade, Payload, Tonnes }
+import ./units { Grade, Payload, Percent, Tonnes }
 
 // Ore that's taken to be well mixed. Its `grade` is rounded, and `spare_iron` is what that leaves
 // out, in a Mix's units. Without it, no number of tips would move a large stock's grade.
@@ -8,8 +8,18 @@ pub data Stock { tonnes: Tonnes, grade: Grade, spare_iron: Int = 0 } where tonne
 
 pub fn Stock.mix(self) -> Mix { Mix.of(@tonnes, @grade).plus(Mix { iron: @spare_iron }) }
 
+// The grades that a stockpile is meant for, including both ends. A missing end is open.
+pub data Band { min: Grade? = none, max: Grade? = none }
+
+// How far the grade is outside the band.
+pub fn Band.distance(self, grade: Grade) -> Percent {
+  if @min is some(low) and grade < low { return low - grade }
+  if @max is some(high) and grade > high { return grade - high }
+  0
+}
+
 // `stock` is none if it's empty.
-pub data Stockpile { stock: Stock? = none }
+pub data Stockpile { stock: Stock? = none, band: Band = Band {} }
 
 pub fn Stockpile.tonnes(self) -> Tonnes { @stock?.tonnes else 0 }
 

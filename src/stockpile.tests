@@ -14,3 +14,10 @@ test "a stock has the average grade of its loads" (loads: List<(Payload, Grade)>
   average = loads.sum(((tonnes, grade)) => F64(tonnes) * F64(grade)) / F64(stock.tonnes)
   expect (F64(stock.grade) - average).abs() < 0.005 + 1e-9
 }
+
+test "a band includes its ends, and a missing end is open" {
+  band = Band { min: 60, max: 62 }
+  expect band.distance(60) == 0 and band.distance(62) == 0
+  expect band.distance(59.99) == 0.01 and band.distance(100) == 38
+  expect Band { min: 60 }.distance(100) == 0 and Band { max: 62 }.distance(0) == 0
+}
