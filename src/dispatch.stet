@@ -2,11 +2,12 @@
 // the other modules only record what has happened.
 import ./network { Network }
 import ./outlook { on_its_way }
-import ./planner { Planner }
+import ./planner { Delivery, Planner }
 import ./review
 import ./state { State, TruckTable }
 import ./truck {
-  cargo_of, Fetch, Haul, is_bound_for, is_only_reassigned, keeps_progress, Status, Truck, Waiting,
+  cargo_of, Fetch, Haul, is_bound_for, is_only_reassigned, keeps_progress, Load, Status, Truck,
+  Waiting,
 }
 import ./units { Material, Name, Payload }
 import ./work
@@ -104,17 +105,19 @@ fn planner_for(state: State, network: Network, now: Moment, may_feed: Bool) -> P
 // The trucks that need an assignment, in the order that they get one.
 fn unassigned(state: State) -> List<Name> {
   claim every name: Name {
-    if state.trucks.row(name) is some(truck) and priority(truck) is not none { result.has(name) }
+    if state.trucks.row(name) is some(truck) and priority(state, truck) is not none {
+      result.has(name)
+    }
   }
 
   rows = state.trucks.all().to_list()
   var ranked = List<((Int, Moment), Name)>()
   for done, (name, truck) in rows {
     invariant every (earlier, seen) in rows[..done] {
-      priority(seen) is none or any (_, listed) in ranked { listed == earlier }
+      priority(state, seen) is none or any (_, listed) in ranked { listed == earlier }
     }
 
-    ranked.push((priority(truck) else continue, name))
+    ranked.push((priority(state, truck) else continue, name))
   }
 
   ranked.sorted().map(((_, name)) => copy name)
@@ -122,14 +125,24 @@ fn unassigned(state: State) -> List<Name> {
 
 // Real loads get the first claim on the crusher, and then those that will be real soonest. Returns
 // none if the truck needs nothing.
-fn priority(truck: Truck) -> (Int, Moment)? {
+fn priority(state: State, truck: Truck) -> (Int, Moment)? {
   if truck.is_down { return none }
   match truck.status {
     :waiting(waiting) if waiting.load is not none => (0, waiting.since)
     :fetching(fetch) if fetch.destination is none => (1, fetch.step.time())
     :waiting(waiting) => (2, waiting.since)
+    :hauling(haul) if is_outside_band(state, haul.load, haul.destination) => (0, haul.step.time())
+    :fetching(fetch) if is_outside_band(state, fetch.load, fetch.destination) =>
+      (1, fetch.step.time())
     :parked | :fetching(_) | :hauling(_) => none
   }
+}
+
+// Only such a load can have a nearer band to move to.
+fn is_outside_band(state: State, load: Load, destination: Name?) -> Bool {
+  destination is some(name)
+    and state.places.get(name) is some(place)
+    and place.band_distance(load.material) > 0
 }
 
 // Returns none if the truck has to stay as it is. `was` is the truck before any trip was withdrawn.
@@ -172,31 +185,49 @@ fn next_status(planner: Planner, truck: Truck, was: Truck?) -> Status? {
       status = try new_trip(planner, truck.payload, waiting)
       Truck { ..truck, status }.resuming(was, planner.forecast.now).status
     }
-    :fetching(fetch) if fetch.destination is none => new_destination(planner, truck, fetch)
-    :parked | :fetching(_) | :hauling(_) => none
+    :fetching(fetch) => {
+      planned = fetch.destination else return new_destination(planner, truck, fetch)
+      leaves = loading_ends(planner, fetch)
+      delivery =
+        try planner.choose_nearer_band(fetch.load, fetch.load.shovel, leaves, than: planned)
+      :fetching(Fetch { ..fetch, destination: delivery.destination })
+    }
+    :hauling(haul) if haul.step is not :serving(_) => {
+      from = truck.last_place() else panic("a truck on a trip has come from somewhere")
+      now = planner.forecast.now
+      hauling(
+        haul.load,
+        from,
+        try planner.choose_nearer_band(haul.load, from, now, than: haul.destination),
+      )
+    }
+    :parked | :hauling(_) => none
   }
+}
+
+fn loading_ends(planner: Planner, fetch: Fetch) -> Moment {
+  shovel = planner.forecast.sites.get(fetch.load.shovel) else panic("the truck's shovel exists")
+  max(fetch.step.time(), planner.forecast.now) + shovel.place.service()
+}
+
+fn hauling(load: Load, from: Name, delivery: Delivery) -> Status {
+  :hauling(Haul { load, destination: delivery.destination, step: :driving(from, delivery.arrives) })
 }
 
 // The truck keeps its shovel, and its place in the queue, unless the load would have nowhere to go.
 fn new_destination(planner: Planner, truck: Truck, fetch: Fetch) -> Status? {
-  now = planner.forecast.now
-  shovel = planner.forecast.sites.get(fetch.load.shovel) else panic("the truck's shovel exists")
-  leaves = max(fetch.step.time(), now) + shovel.place.service()
+  leaves = loading_ends(planner, fetch)
   if planner.choose_destination(fetch.load, fetch.load.shovel, leaves) is some(delivery) {
     return :fetching(Fetch { ..fetch, destination: delivery.destination })
   }
 
-  if truck.is_being_served() { none } else { truck.withdrawn(now).status }
+  if truck.is_being_served() { none } else { truck.withdrawn(planner.forecast.now).status }
 }
 
 fn new_trip(planner: Planner, payload: Payload, waiting: Waiting) -> Status? {
   if waiting.load is some(load) {
     delivery = try planner.choose_destination(load, waiting.at, planner.forecast.now)
-    return :hauling(Haul {
-      load,
-      destination: delivery.destination,
-      step: :driving(waiting.at, delivery.arrives),
-    })
+    return hauling(load, waiting.at, delivery)
   }
 
   plan = try planner.choose_shovel(payload, waiting.at)

@@ -1141,6 +1141,54 @@ test "a band is shown, and is dropped if it's left out" {
   })
 }
 
+test "a load moves to a nearer band after any change, until it's being tipped" {
+  has_begun = each(false, true)
+  with_bands(() => {
+    expect fetch("t1", "230") == "rom"
+    expect haul_in(correct_to_ore("t1", "58")) == "to_destination: lean"
+    command("/places/lean/breakdown")
+    expect haul_in(show("t1")) == "to_destination: rom"
+
+    expect report_at("t1", "arrive", "rom").status() == 200
+    move_clock(20s)
+    if has_begun { expect begin("t1", "rom") == "200 tipping" }
+    command("/places/lean/repair")
+    expect haul_in(show("t1")) == if has_begun { "tipping: rom" } else { "to_destination: lean" }
+    expect controller().get("/shifts/current").int_at("waiting_seconds.at_destinations") == 20
+  })
+}
+
+test "a plan moves to a nearer band that can be reached, and its truck keeps its place" {
+  with_bands(() => {
+    enter_ore("north", "60")
+    expect trip_in(ask("t1")) == "north to lean" and trip_in(ask("t2")) == "north to lean"
+    pull_in("t1", "north")
+    due = show("t2").text_at("due")
+    move_clock(1m)
+
+    enter_pile("middling", [`"min_grade":59.5,"max_grade":61`])
+    expect trip_in(show("t2")) == "north to lean"
+    enter_road("north", "middling", 3_000)
+    expect task_of(show("t1")) == "loading: north to middling"
+    expect trip_in(show("t2")) == "north to middling" and show("t2").text_at("due") == due
+  })
+}
+
+test "a load doesn't move for a band that's only as near, and isn't called back by moving" {
+  with_bands(() => {
+    enter_ore("north", "60")
+    expect fetch("t1", "230") == "lean"
+    before = show("t1").body
+    move_clock(1m)
+    command("/places/crusher/repair")
+    enter_pile("rom", [`"min_grade":61`])
+    expect show("t1").body == before
+
+    enter_pile("rom", [`"min_grade":60.99`])
+    expect show("t1").text_at("destination") == "rom"
+  })
+}
+
 // ## Failures and misuse
 
 fn send_once(truck: Str, event: Str, body: Str) -> Reply {

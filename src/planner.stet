@@ -44,9 +44,23 @@ fn Planner.crusher_delivery(self, load: Load, from: Name, leaves: Moment) -> Del
   if @crusher_accepts(load, delivery.arrives) { delivery } else { none }
 }
 
+// Returns none unless a stockpile has a strictly nearer band `than` the load's destination. It
+// never picks the crusher, since a load that's been sent to a stockpile isn't called back.
+pub fn Planner.choose_nearer_band(
+  self,
+  load: Load,
+  from: Name,
+  leaves: Moment,
+  than: Name,
+) -> Delivery? {
+  present = @forecast.sites.get(than) else panic("trucks are sent only to places that exist")
+  delivery = try @choose_outlet(load, from, leaves)
+  if delivery.band_distance < present.place.band_distance(load.material) { delivery } else { none }
+}
+
 // Of the stockpiles or dumps that can take the load, it picks among those with the nearest band the
 // one that costs the fleet least time.
-pub fn Planner.choose_outlet(self, load: Load, from: Name, leaves: Moment) -> Delivery? {
+fn Planner.choose_outlet(self, load: Load, from: Name, leaves: Moment) -> Delivery? {
   var deliveries = List<Delivery>()
   for name, site in @forecast.sites {
     if name == crusher_name { continue }
