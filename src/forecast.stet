@@ -3,11 +3,14 @@ import ./feed { Feed }
 import ./network { Network }
 import ./outlook { crusher_load }
 import ./place { crusher_name, is_open_among, open_places, Place, takes }
-import ./queue { Queue }
+import ./queue { Queue, Turn }
 import ./truck { Load, Step, Truck }
 import ./units { Material, Name }
 
 pub data Site { name: Name, place: Place, is_open: Bool, queue: Queue }
+
+// What would happen to a truck that came to load at a shovel, or to tip anywhere else.
+pub fn Site.turn(self, arrives: Moment) -> Turn { @queue.turn(arrives, @place.service()) }
 
 // `feed` is none if the mine has no crusher.
 pub type Forecast {
@@ -34,8 +37,7 @@ pub fn Forecast.new(
   var forecast = Forecast { now, sites: Map() }
   open = open_places(places, trucks)
   for (name, place) in places {
-    queue = Queue(now, place.service())
-    forecast.sites.put(name, Site { name, place, is_open: open.has(name), queue })
+    forecast.sites.put(name, Site { name, place, is_open: open.has(name), queue: Queue(now) })
   }
 
   // With the trucks in order, none gets in front of one whose time has been worked out.
@@ -62,7 +64,8 @@ pub fn Forecast.new(
   }
 
   for (destination, arrives) in onward.sorted_by(((_, arrives)) => arrives) {
-    forecast.queue_at(destination).add(arrives)
+    edit site = forecast.site(destination)
+    site.queue.add(arrives, site.place.service())
   }
 
   if forecast.sites.get(crusher_name)?.place.crusher() is some(crusher) {
@@ -83,16 +86,16 @@ fn arrival(step: Step, now: Moment) -> Moment {
 // Returns when the truck should leave.
 fn Forecast.add_visit(edit self, place: Name, step: Step) -> Moment {
   arrives = arrival(step, @now)
-  edit queue = @queue_at(place)
-  if step is :serving(since) { return queue.add_serving(since) }
-  leaves = queue.turn(arrives).leaves
-  queue.add(arrives)
+  edit site = @site(place)
+  service = site.place.service()
+  if step is :serving(since) { return site.queue.add_serving(since, service) }
+  leaves = site.queue.turn(arrives, service).leaves
+  site.queue.add(arrives, service)
   leaves
 }
 
-fn Forecast.queue_at(self, place: Name) -> edit Queue {
-  edit site = @sites.get(place) else panic("trucks are sent only to places that exist")
-  site.queue
+fn Forecast.site(self, place: Name) -> edit Site {
+  @sites.get(place) else panic("trucks are sent only to places that exist")
 }
 
 pub spec fn Forecast.is_open(self, place: Name) -> Bool { @sites.get(place)?.is_open == true }

@@ -22,7 +22,7 @@ fn wait_at(place: Name, arrives: Int, trucks: [Truck]) -> Duration {
   ]
 
   network = Network([Road { from: "pit", to: "dump", seconds: 600 }])
-  Forecast(places, trucks, network, minute(100)).queue_at(place).turn(minute(arrives)).wait
+  Forecast(places, trucks, network, minute(100)).site(place).turn(minute(arrives)).wait
 }
 
 test "a queue has the trucks that are being loaded, standing in it and driving to it" {

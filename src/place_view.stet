@@ -77,7 +77,7 @@ fn view_site(
     service_seconds: place.service_seconds,
     trucks_queued: stops.count(stop => stop.step is :queued(_)),
     trucks_on_way: stops.count(stop => stop.step is :driving(_, _)),
-    wait_seconds: site.queue.turn(now).wait.seconds(),
+    wait_seconds: site.turn(now).wait.seconds(),
     material: place.material().map(material => Text(material.word())),
     grade: place.material()?.grade(),
     blend: place.crusher().map(crusher => view_blend(crusher, trucks)),

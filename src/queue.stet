@@ -1,18 +1,19 @@
 // The predicted queue at one place, which serves trucks one at a time in the order they arrive.
 
-data Visit { arrives: Moment, starts: Moment }
+// `service` is how long the truck takes to load or to tip.
+data Visit { arrives: Moment, starts: Moment, service: Duration }
 
 // `free_at` is when the place can take its next truck, and `visits` are in order of arrival.
-pub type Queue { free_at: Moment, service: Duration, visits: List<Visit> = [] }
+pub type Queue { free_at: Moment, visits: List<Visit> = [] }
 
-pub fn Queue.new(free_at: Moment, service: Duration) -> Queue { Queue { free_at, service } }
+pub fn Queue.new(free_at: Moment) -> Queue { Queue { free_at } }
 
 // Adds a truck that is being served, and returns when it should be done. These come before any
 // other truck is added.
-pub fn Queue.add_serving(edit self, since: Moment) -> Moment {
+pub fn Queue.add_serving(edit self, since: Moment, service: Duration) -> Moment {
   require @visits.is_empty()
 
-  @free_at = max(@free_at, since + @service)
+  @free_at = max(@free_at, since + service)
   @free_at
 }
 
@@ -28,26 +29,30 @@ fn Queue.position_for(self, arrives: Moment) -> Size {
 }
 
 fn Queue.free_before(self, position: Size) -> Moment {
-  if position == 0 { @free_at } else { @visits[position - 1].starts + @service }
+  if position == 0 {
+    @free_at
+  } else {
+    @visits[position - 1].starts + @visits[position - 1].service
+  }
 }
 
-pub fn Queue.turn(self, arrives: Moment) -> Turn {
+pub fn Queue.turn(self, arrives: Moment, service: Duration) -> Turn {
   position = @position_for(arrives)
   starts = max(arrives, @free_before(position))
-  leaves = starts + @service
+  leaves = starts + service
   var free = leaves, delay_to_others = 0s
   for visit in @visits[position..] {
     if free <= visit.starts { break }
     delay_to_others += free - visit.starts
-    free += @service
+    free += visit.service
   }
 
   Turn { wait: starts - arrives, leaves, delay_to_others }
 }
 
-pub fn Queue.add(edit self, arrives: Moment) {
+pub fn Queue.add(edit self, arrives: Moment, service: Duration) {
   position = @position_for(arrives)
-  @visits.insert(position, Visit { arrives, starts: arrives })
+  @visits.insert(position, Visit { arrives, starts: arrives, service })
   for at in position..@visits.size {
     @visits[at].starts = max(@visits[at].arrives, @free_before(at))
   }
