@@ -207,7 +207,7 @@ fn next_status(planner: Planner, truck: Truck, was: Truck?) -> Status? {
 
 fn loading_ends(planner: Planner, fetch: Fetch) -> Moment {
   shovel = planner.forecast.sites.get(fetch.load.shovel) else panic("the truck's shovel exists")
-  max(fetch.step.time(), planner.forecast.now) + shovel.place.service()
+  max(fetch.step.time(), planner.forecast.now) + shovel.place.loading_time()
 }
 
 fn hauling(load: Load, from: Name, delivery: Delivery) -> Status {

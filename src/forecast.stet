@@ -4,13 +4,16 @@ import ./network { Network }
 import ./outlook { crusher_load }
 import ./place { crusher_name, is_open_among, open_places, Place, takes }
 import ./queue { Queue, Turn }
-import ./truck { Load, Step, Truck }
+import ./truck { Load, Step, Stop, Truck }
 import ./units { Material, Name }
 
 pub data Site { name: Name, place: Place, is_open: Bool, queue: Queue }
 
-// What would happen to a truck that came to load at a shovel, or to tip anywhere else.
-pub fn Site.turn(self, arrives: Moment) -> Turn { @queue.turn(arrives, @place.service()) }
+pub fn Site.turn_to_load(self, arrives: Moment) -> Turn {
+  @queue.turn(arrives, @place.loading_time())
+}
+
+pub fn Site.turn_to_tip(self, arrives: Moment) -> Turn { @queue.turn(arrives, @place.service()) }
 
 // `feed` is none if the mine has no crusher.
 pub type Forecast {
@@ -40,17 +43,31 @@ pub fn Forecast.new(
     forecast.sites.put(name, Site { name, place, is_open: open.has(name), queue: Queue(now) })
   }
 
+  // A truck that's sent to reclaim may queue behind any other, even one that's still to be loaded.
+  first = trucks.filter(truck => not truck.is_down and not truck.is_sent_to_reclaim())
+  last = trucks.filter(truck => not truck.is_down and truck.is_sent_to_reclaim())
+  var to_crusher = forecast.add_trips(first, network)
+  to_crusher.append(forecast.add_trips(last, network))
+
+  if forecast.sites.get(crusher_name)?.place.crusher() is some(crusher) {
+    forecast.feed = Feed(crusher, to_crusher)
+  }
+
+  forecast
+}
+
+// Returns the loads that these trucks will bring to the crusher, and when.
+fn Forecast.add_trips(edit self, trucks: [Truck], network: Network) -> List<(Moment, Load)> {
   // With the trucks in order, none gets in front of one whose time has been worked out.
   under_way = trucks
-    .filter(truck => not truck.is_down)
     .filter_map(truck => truck.stop().map(stop => (stop, copy truck)))
-    .sorted_by(((stop, _)) => (stop.step is not :serving(_), arrival(stop.step, now)))
+    .sorted_by(((stop, _)) => (stop.step is not :serving(_), arrival(stop.step, @now)))
 
   var onward = List<(Name, Moment)>(), to_crusher = List<(Moment, Load)>()
   for (stop, truck) in under_way {
-    leaves = forecast.add_visit(stop.place, stop.step)
+    leaves = @add_visit(truck, stop)
     destination = truck.destination() else continue
-    var arrives = arrival(stop.step, now)
+    var arrives = arrival(stop.step, @now)
 
     // An empty truck will go on to its destination, and queue there too.
     if truck.status is :fetching(_) {
@@ -64,15 +81,11 @@ pub fn Forecast.new(
   }
 
   for (destination, arrives) in onward.sorted_by(((_, arrives)) => arrives) {
-    edit site = forecast.site(destination)
+    edit site = @site(destination)
     site.queue.add(arrives, site.place.service())
   }
 
-  if forecast.sites.get(crusher_name)?.place.crusher() is some(crusher) {
-    forecast.feed = Feed(crusher, to_crusher)
-  }
-
-  forecast
+  to_crusher
 }
 
 // A truck that is overdue is expected at any moment.
@@ -84,11 +97,16 @@ fn arrival(step: Step, now: Moment) -> Moment {
 }
 
 // Returns when the truck should leave.
-fn Forecast.add_visit(edit self, place: Name, step: Step) -> Moment {
-  arrives = arrival(step, @now)
-  edit site = @site(place)
-  service = site.place.service()
-  if step is :serving(since) { return site.queue.add_serving(since, service) }
+fn Forecast.add_visit(edit self, truck: Truck, stop: Stop) -> Moment {
+  arrives = arrival(stop.step, @now)
+  edit site = @site(stop.place)
+  service = if truck.status is :fetching(_) {
+    site.place.loading_time()
+  } else {
+    site.place.service()
+  }
+
+  if stop.step is :serving(since) { return site.queue.add_serving(since, service) }
   leaves = site.queue.turn(arrives, service).leaves
   site.queue.add(arrives, service)
   leaves

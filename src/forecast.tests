@@ -1,5 +1,7 @@
 import ./network { Road }
+import ./blend { Bin, Crusher, Range }
 import ./place { Kind }
+import ./stockpile { Stockpile }
 import ./truck { Fetch, Haul }
 
 fn minute(n: Int) -> Moment { Moment.epoch() + 1m * n }
@@ -14,15 +16,24 @@ fn hauling(step: Step) -> Truck {
   Truck { payload: 200, status: :hauling(Haul { load: rock, destination: "dump", step }) }
 }
 
-// It's minute 100. Loading takes 3 minutes, the haul 10, and tipping 2.
+// It's minute 100. Loading takes 3 minutes at the pit and 5 at rom. Each haul takes 10, and
+// tipping 2.
 fn wait_at(place: Name, arrives: Int, trucks: [Truck]) -> Duration {
+  crusher = Crusher { range: Range { min: 61, max: 63 }, bin: Bin.filled(1_000, 62) }
   places: List<(Name, Place)> = [
+    ("crusher", Place { kind: :crusher(crusher), service_seconds: 120 }),
+    ("rom", Place { kind: :stockpile(Stockpile { load_seconds: 300 }), service_seconds: 120 }),
     ("pit", Place { kind: :shovel(:waste), service_seconds: 180 }),
     ("dump", Place { kind: :dump, service_seconds: 120 }),
   ]
 
-  network = Network([Road { from: "pit", to: "dump", seconds: 600 }])
-  Forecast(places, trucks, network, minute(100)).site(place).turn(minute(arrives)).wait
+  network = Network([
+    Road { from: "pit", to: "dump", seconds: 600 },
+    Road { from: "pit", to: "rom", seconds: 600 },
+    Road { from: "rom", to: "crusher", seconds: 600 },
+  ])
+
+  Forecast(places, trucks, network, minute(100)).site(place).turn_to_tip(minute(arrives)).wait
 }
 
 test "a queue has the trucks that are being loaded, standing in it and driving to it" {
@@ -44,4 +55,33 @@ test "an overdue truck is expected now, and an overdue loading to end now" {
 test "a destination's queue has the trucks that are still to be loaded" {
   trucks = [fetching(:serving(minute(99))), hauling(:driving("pit", minute(111)))]
   expect wait_at("dump", 112, trucks) == 3m
+}
+
+const ore = Load { shovel: "pit", material: :ore(62), tonnes: 200 }
+
+fn reclaiming(step: Step) -> Truck {
+  load = Load { ..ore, shovel: "rom", is_reclaimed: true }
+  Truck { payload: 200, status: :fetching(Fetch { load, destination: "crusher", step }) }
+}
+
+test "a stockpile's queue has both loadings and tips, each with its own time" {
+  haul = Haul { load: ore, destination: "rom", step: :queued(minute(98)) }
+  trucks = [
+    reclaiming(:serving(minute(99))),
+    Truck { payload: 200, status: :hauling(haul) },
+    reclaiming(:driving("crusher", minute(101))),
+  ]
+
+  expect wait_at("rom", 100, trucks) == 4m + 2m
+  expect wait_at("rom", 101, trucks) == 3m + 2m + 5m
+}
+
+// The tip at rom is from minute 112 to 114, and the loading there from 114 to 119.
+test "a reclaimed load is held up by a tip that's still to be loaded" {
+  fetch = Fetch { load: ore, destination: "rom", step: :serving(minute(99)) }
+  trucks = [
+    reclaiming(:driving("crusher", minute(113))),
+    Truck { payload: 200, status: :fetching(fetch) },
+  ]
+  expect wait_at("crusher", 128, trucks) == 0m and wait_at("crusher", 129, trucks) == 2m
 }

@@ -1094,6 +1094,7 @@ test "a stockpile's entry needs a controller and valid fields, or it changes not
       survey("10000000.1", "60"),
       survey("-0.1", "60"),
       Text(`"min_grade":62.01,"max_grade":62`),
+      Text(`"load_seconds":0`),
     ] {
       expect put_pile("rom", [fields]).status() == 400
     }
@@ -1186,6 +1187,19 @@ test "a load doesn't move for a band that's only as near, and isn't called back 
 
     enter_pile("rom", [`"min_grade":60.99`])
     expect show("t1").text_at("destination") == "rom"
+  })
+}
+
+// ## Reclaiming
+
+const loader = `"load_seconds":120`
+
+test "a loader is shown, and is dropped if it's left out" {
+  with_stockpiles(() => {
+    enter_pile("rom", [loader])
+    expect fields_of("rom", ["service_seconds", "load_seconds"]) == ["45", "120"]
+    enter_pile("rom", [])
+    expect fields_of("rom", ["service_seconds", "load_seconds"]) == ["45"]
   })
 }
 
@@ -1285,7 +1299,7 @@ test "when a truck pulls in as the crusher breaks down, it's either let in or di
 fn set_up_truck(name: Str) -> Customer {
   enter("/shovels/low", waste_shovel)
   enter_ore("low", "59")
-  enter_pile("rom", [survey("1000", "62"), `"min_grade":50,"max_grade":70`])
+  enter_pile("rom", [survey("1000", "62"), `"min_grade":50,"max_grade":70`, loader])
   enter("/trucks/{name}", `{"payload_tonnes":200}`)
   command("/trucks/{name}/breakdown")
   command("/trucks/{name}/repair")

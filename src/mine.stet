@@ -105,13 +105,18 @@ pub fn put_stockpile(
   survey: Survey?,
   tip_seconds: Seconds,
   band: Band = Band {},
+  load_seconds: Seconds? = none,
 ) {
   stock = match survey {
     some(found) => found.stock
     none => state.stockpile(name)?.stock
   }
 
-  place = Place { kind: :stockpile(Stockpile { stock, band }), service_seconds: tip_seconds }
+  place = Place {
+    kind: :stockpile(Stockpile { stock, band, load_seconds }),
+    service_seconds: tip_seconds,
+  }
+
   put_place(edit state, name, place)
 }
 

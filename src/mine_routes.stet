@@ -71,6 +71,7 @@ data StockpileForm is Json {
   stock_grade: Grade?,
   min_grade: Grade?,
   max_grade: Grade?,
+  load_seconds: Seconds?,
 }
 
 fn StockpileForm.band(self) -> Band {
@@ -97,7 +98,7 @@ fn put_stockpile(
 ) -> Response {
   (survey, band) = (form.survey(), form.band())
   change_mine(caller, request, (state, _) => {
-    mine.put_stockpile(edit state, name, survey, form.tip_seconds, band)
+    mine.put_stockpile(edit state, name, survey, form.tip_seconds, band, form.load_seconds)
   })
 }
 

@@ -18,7 +18,8 @@ pub table Kind.word(self) -> Str {
   :dump         => "dump"
 }
 
-// A place serves one truck at a time, and takes `service_seconds` to load or to tip it.
+// A place serves one truck at a time, and takes `service_seconds` to load it at a shovel, or to tip
+// it anywhere else.
 pub data Place { kind: Kind, service_seconds: Seconds, is_down: Bool = false }
 
 pub Place is store.Row {
@@ -41,6 +42,11 @@ data PlaceV1 { kind: KindV1, service_seconds: Seconds, is_down: Bool = false }
 pub PlaceV1 is store.Row
 
 pub fn Place.service(self) -> Duration { Duration.from_seconds(@service_seconds) }
+
+// A loading that has outlasted its stockpile's loader is expected to take as long as a tip.
+pub fn Place.loading_time(self) -> Duration {
+  Duration.from_seconds(@stockpile()?.load_seconds else @service_seconds)
+}
 
 pub fn Place.material(self) -> Material? {
   if @kind is :shovel(material) { material } else { none }

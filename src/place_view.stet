@@ -5,7 +5,7 @@ import ./forecast { Site }
 import ./outlook { Outlook }
 import ./state { State }
 import ./truck { blocked_places, Truck }
-import ./units { Grade, Name, Tonnes }
+import ./units { Grade, Name, Seconds, Tonnes }
 
 // `wait_seconds` is how long a truck would wait if it arrived now. `held_by` is the truck that's
 // loading or tipping there, and the place `is_blocked` while a broken truck holds it.
@@ -26,6 +26,7 @@ pub data PlaceView is Json {
   stock_grade: Grade?,
   min_grade: Grade?,
   max_grade: Grade?,
+  load_seconds: Seconds?,
 }
 
 // `projected_grade` counts the loaded trucks on their way, and `planned_grade` the empty ones too.
@@ -77,7 +78,7 @@ fn view_site(
     service_seconds: place.service_seconds,
     trucks_queued: stops.count(stop => stop.step is :queued(_)),
     trucks_on_way: stops.count(stop => stop.step is :driving(_, _)),
-    wait_seconds: site.turn(now).wait.seconds(),
+    wait_seconds: site.turn_to_tip(now).wait.seconds(),
     material: place.material().map(material => Text(material.word())),
     grade: place.material()?.grade(),
     blend: place.crusher().map(crusher => view_blend(crusher, trucks)),
@@ -85,6 +86,7 @@ fn view_site(
     stock_grade: pile?.stock?.grade,
     min_grade: pile?.band.min,
     max_grade: pile?.band.max,
+    load_seconds: pile?.load_seconds,
   }
 }
 

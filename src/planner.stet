@@ -81,7 +81,7 @@ fn Planner.delivery_to(self, site: Site, load: Load, from: Name, leaves: Moment)
     destination: site.name,
     drive,
     arrives,
-    turn: site.turn(arrives),
+    turn: site.turn_to_tip(arrives),
     purpose,
     band_distance: site.place.band_distance(load.material),
   }
@@ -181,7 +181,7 @@ fn Planner.plan_at(self, name: Name, payload: Payload, from: Name) -> Plan? {
   load = Load { shovel: name, material: try shovel.place.material(), tonnes: payload }
   drive = try @network.drive(from, name)
   arrives = @forecast.now + drive
-  turn = shovel.turn(arrives)
+  turn = shovel.turn_to_load(arrives)
   delivery = try @choose_destination(load, name, turn.leaves)
   cost = trip_cost(drive + delivery.drive, turn.added_waiting() + delivery.turn.added_waiting())
   Plan { load, arrives, turn, delivery, cost, drift: @drift(load, delivery) }

@@ -1,6 +1,6 @@
 // A stockpile, and the ore that it holds.
 import ./blend { Mix }
-import ./units { Grade, Payload, Percent, Tonnes }
+import ./units { Grade, Payload, Percent, Seconds, Tonnes }
 
 // Ore that's taken to be well mixed. Its `grade` is rounded, and `spare_iron` is what that leaves
 // out, in a Mix's units. Without it, no number of tips would move a large stock's grade.
@@ -18,8 +18,8 @@ pub fn Band.distance(self, grade: Grade) -> Percent {
   0
 }
 
-// `stock` is none if it's empty.
-pub data Stockpile { stock: Stock? = none, band: Band = Band {} }
+// `stock` is none if it's empty, and `load_seconds` if it has no loader.
+pub data Stockpile { stock: Stock? = none, band: Band = Band {}, load_seconds: Seconds? = none }
 
 pub fn Stockpile.tonnes(self) -> Tonnes { @stock?.tonnes else 0 }
 

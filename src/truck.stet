@@ -1,7 +1,8 @@
 // A truck, and where it is in its cycle of loading and tipping.
 import ./units { Material, Name, Payload, Tonnes }
 
-pub data Load { shovel: Name, material: Material, tonnes: Payload }
+// `shovel` is where it's loaded, which is a stockpile if it `is_reclaimed`.
+pub data Load { shovel: Name, material: Material, tonnes: Payload, is_reclaimed: Bool = false }
 
 // How far a truck has got with the place that it was sent to. `from` is where it last stood.
 pub type Step = driving(from: Name, due: Moment) | queued(since: Moment) | serving(since: Moment)
@@ -58,6 +59,11 @@ pub fn Truck.stop(self) -> Stop? {
 }
 
 pub fn Truck.is_being_served(self) -> Bool { @stop()?.step is some(:serving(_)) }
+
+// The truck is to load at a stockpile, and hasn't begun.
+pub fn Truck.is_sent_to_reclaim(self) -> Bool {
+  @status is :fetching(fetch) and fetch.load.is_reclaimed and fetch.step is not :serving(_)
+}
 
 // A truck holds its place from `begin` until `loaded`, `tipped` or `abort`, even if it breaks down.
 pub fn Truck.held_place(self) -> Name? {
