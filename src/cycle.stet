@@ -111,6 +111,14 @@ pub fn finish_loading(edit state: State, name: Name, tonnes: Payload, now: Momen
   waiting = Waiting { at: fetch.load.shovel, load: Load { ..fetch.load, tonnes }, since: now }
   state.end_hold(name, Truck { ..truck, status: :waiting(waiting) })
   state.tonnes_loaded += tonnes
+  take_from_stock(edit state, fetch.load.shovel, tonnes)
+}
+
+// Takes a load off a stockpile's stock. It does nothing at a shovel.
+fn take_from_stock(edit state: State, shovel: Name, tonnes: Payload) {
+  place = state.places.get(shovel) else panic("trucks are sent only to places that exist")
+  pile = place.stockpile() else return
+  state.places.put(shovel, Place { ..place, kind: :stockpile(pile.after_loading(tonnes)) })
 }
 
 // The truck has tipped its whole load. `id` has to be new.

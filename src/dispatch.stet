@@ -29,6 +29,7 @@ pub fn settle(edit state: State, now: Moment, corrected: Name? = none) {
   network = state.network()
   began = copy state.trucks
   review.check_trips(edit state, network, now)
+  review.check_stocks(edit state, now)
 
   var round = 0
   loop {
@@ -215,9 +216,16 @@ fn hauling(load: Load, from: Name, delivery: Delivery) -> Status {
 }
 
 // The truck keeps its shovel, and its place in the queue, unless the load would have nowhere to go.
+// Once its loading has begun, reclaimed ore may go wherever any other may.
 fn new_destination(planner: Planner, truck: Truck, fetch: Fetch) -> Status? {
   leaves = loading_ends(planner, fetch)
-  if planner.choose_destination(fetch.load, fetch.load.shovel, leaves) is some(delivery) {
+  chosen = if truck.is_being_served() {
+    planner.choose_destination(fetch.load, fetch.load.shovel, leaves)
+  } else {
+    planner.plan_destination(fetch.load, leaves)
+  }
+
+  if chosen is some(delivery) {
     return :fetching(Fetch { ..fetch, destination: delivery.destination })
   }
 

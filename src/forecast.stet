@@ -5,9 +5,24 @@ import ./outlook { crusher_load }
 import ./place { crusher_name, is_open_among, open_places, Place, takes }
 import ./queue { Queue, Turn }
 import ./truck { Load, Step, Stop, Truck }
-import ./units { Material, Name }
+import ./units { Material, Name, Payload, Tonnes }
 
-pub data Site { name: Name, place: Place, is_open: Bool, queue: Queue }
+// `promised` is the payloads of the trucks that are to load there, or are loading.
+pub data Site { name: Name, place: Place, is_open: Bool, queue: Queue, promised: Tonnes = 0 }
+
+// What one more truck would be loaded with. Returns none if there's nothing here for it.
+pub fn Site.load_for(self, payload: Payload) -> Load? {
+  match @place.kind {
+    :shovel(material) => Load { shovel: @name, material, tonnes: payload }
+    :stockpile(pile) if @promised + payload <= pile.tonnes() => Load {
+      shovel: @name,
+      material: try pile.on_offer(),
+      tonnes: payload,
+      is_reclaimed: true,
+    }
+    :stockpile(_) | :crusher(_) | :dump => none
+  }
+}
 
 pub fn Site.turn_to_load(self, arrives: Moment) -> Turn {
   @queue.turn(arrives, @place.loading_time())
@@ -100,12 +115,9 @@ fn arrival(step: Step, now: Moment) -> Moment {
 fn Forecast.add_visit(edit self, truck: Truck, stop: Stop) -> Moment {
   arrives = arrival(stop.step, @now)
   edit site = @site(stop.place)
-  service = if truck.status is :fetching(_) {
-    site.place.loading_time()
-  } else {
-    site.place.service()
-  }
-
+  is_empty = truck.status is :fetching(_)
+  if is_empty { site.promised += truck.payload }
+  service = if is_empty { site.place.loading_time() } else { site.place.service() }
   if stop.step is :serving(since) { return site.queue.add_serving(since, service) }
   leaves = site.queue.turn(arrives, service).leaves
   site.queue.add(arrives, service)

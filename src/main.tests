@@ -1203,6 +1203,136 @@ test "a loader is shown, and is dropped if it's left out" {
   })
 }
 
+// North is down, and rom has a loader and 500 t at 64%.
+fn with_reclaiming(scene: fn()) {
+  with_stockpiles(() => {
+    command("/places/north/breakdown")
+    enter_pile("rom", [loader, survey("500", "64")])
+    scene()
+  })
+}
+
+fn load_at_rom(truck: Str, tonnes: Str) -> Reply {
+  pull_in(truck, "rom")
+  loaded(truck, tonnes)
+}
+
+test "trucks reclaim for the crusher as far as the stock covers them" {
+  with_reclaiming(() => {
+    for truck in ["t1", "t2"] { expect trip_in(ask(truck)) == "rom to crusher" }
+    expect ask("t3").text_at("status") == "waiting"
+    expect load_at_rom("t1", "240").json_at("load")
+      == `{"shovel":"rom","material":"ore","grade":64.00,"tonnes":240.0}`
+    expect stock_at("rom") == "260.0 at 64.00"
+    expect load_at_rom("t2", "270").status() == 200 and stock_at("rom") == "0.0"
+
+    for truck in ["t1", "t2"] { tip_at(truck, "crusher") }
+    expect controller().get("/tonnes").body
+      == `{"loaded":510.0,"on_trucks":0.0,"tipped":{"crusher":510.0}}`
+
+    enter_pile("rom", [loader, survey("229.9", "62")])
+    expect show("t3").text_at("status") == "waiting"
+    enter_pile("rom", [loader, survey("230", "62")])
+    expect trip_in(show("t3")) == "rom to crusher"
+  })
+}
+
+test "a truck reclaims only if the shovel that feeds the crusher has a queue" {
+  (has_loader, shovel) = each((true, "rom"), (false, "north"))
+  with_stockpiles(() => {
+    enter_pile("rom", [survey("5000", "62")] + if has_loader { [Text(loader)] } else { [] })
+    expect trip_after_t1() == "{shovel} to crusher"
+  })
+}
+
+fn dig_poor_ore_beside_stock_of(grade: Str) {
+  enter(
+    "/crusher",
+    `{"min_grade":61,"max_grade":63,"bin_tonnes":4000,"bin_grade":61,"tip_seconds":60}`,
+  )
+  enter_shovel("north", 58)
+  enter_pile("rom", [loader, survey("5000", grade)])
+}
+
+test "a rich stock makes room in the blend for a poor shovel" {
+  with_stockpiles(() => {
+    dig_poor_ore_beside_stock_of("66")
+    expect trip_in(ask("t1")) == "rom to crusher" and fetch("t1", "230") == "crusher"
+    expect trip_in(ask("t2")) == "north to crusher"
+  })
+}
+
+test "a stock that the crusher wouldn't take isn't reclaimed" {
+  with_stockpiles(() => {
+    dig_poor_ore_beside_stock_of("58")
+    expect trip_in(ask("t1")) == "north to rom"
+  })
+}
+
+test "when the crusher breaks down, only a loading that has begun goes on, and is tipped back" {
+  with_reclaiming(() => {
+    for truck in ["t1", "t2"] { _ = ask(truck) }
+    pull_in("t1", "rom")
+    command("/places/crusher/breakdown")
+    expect show("t2").text_at("status") == "waiting" and show("t1").text_at("status") == "loading"
+    expect loaded("t1", "230").text_at("destination") == "rom"
+    expect stock_at("rom") == "270.0 at 64.00"
+    tip_at("t1", "rom")
+    expect stock_at("rom") == "500.0 at 64.00"
+  })
+}
+
+test "when stock is short the last to arrive goes first, and a loading that has begun goes on" {
+  with_reclaiming(() => {
+    first = ask("t1").body
+    move_clock(10s)
+    expect trip_in(ask("t2")) == "rom to crusher"
+    enter_pile("rom", [loader, survey("300", "64")])
+    expect show("t1").body == first and show("t2").text_at("status") == "waiting"
+
+    pull_in("t1", "rom")
+    enter_pile("rom", [loader, `"stock_tonnes":0`])
+    reply = loaded("t1", "230")
+    expect reply.json_at("load.grade") == "64.00" and reply.text_at("destination") == "crusher"
+    expect stock_at("rom") == "0.0"
+    expect correct_to_ore("t1", "64", "200").status() == 200 and stock_at("rom") == "0.0"
+  })
+}
+
+// t3 is queued at rom to tip 40% ore, and t1 to reclaim from its 500 t at 64%.
+fn with_tip_and_loading_queued(scene: fn()) {
+  with_stockpiles(() => {
+    enter_shovel("north", 40)
+    enter_pile("rom", [survey("500", "64")])
+    expect fetch("t3", "230") == "rom" and report_at("t3", "arrive", "rom").status() == 200
+    command("/places/north/breakdown")
+    enter_pile("rom", [loader])
+    expect trip_in(ask("t1")) == "rom to crusher"
+    expect report_at("t1", "arrive", "rom").status() == 200
+    scene()
+  })
+}
+
+test "a reclaimed load has the grade that a tip just before it has left" {
+  with_tip_and_loading_queued(() => {
+    expect place("rom", "trucks_queued") == "2" and place("rom", "wait_seconds") == "165"
+    expect begin("t3", "rom") == "200 tipping" and begin("t1", "rom") == "409 place_busy"
+    expect tipped("t3").status() == 200 and stock_at("rom") == "730.0 at 56.44"
+    expect begin("t1", "rom") == "200 loading"
+    reply = loaded("t1", "230")
+    expect reply.json_at("load.grade") == "56.44" and reply.text_at("destination") == "crusher"
+  })
+}
+
+test "a truck that's loading at a stockpile holds it, and blocks it if it breaks down" {
+  with_tip_and_loading_queued(() => {
+    expect begin("t1", "rom") == "200 loading" and hold_on("rom") == "t1"
+    expect begin("t3", "rom") == "409 place_busy"
+    expect break_down("t1").status() == 200 and hold_on("rom") == "t1, blocked"
+    expect show("t3").text_at("destination") == "lean"
+  })
+}
+
 // ## Failures and misuse
 
 fn send_once(truck: Str, event: Str, body: Str) -> Reply {
@@ -1299,7 +1429,7 @@ test "when a truck pulls in as the crusher breaks down, it's either let in or di
 fn set_up_truck(name: Str) -> Customer {
   enter("/shovels/low", waste_shovel)
   enter_ore("low", "59")
-  enter_pile("rom", [survey("1000", "62"), `"min_grade":50,"max_grade":70`, loader])
+  enter_pile("rom", [])
   enter("/trucks/{name}", `{"payload_tonnes":200}`)
   command("/trucks/{name}/breakdown")
   command("/trucks/{name}/repair")
@@ -1309,6 +1439,7 @@ fn set_up_truck(name: Str) -> Customer {
   _ = fetch(name)
   expect correct(name, to_waste).status() == 200
   pull_in(name, correct_to_ore(name, "59", "200").text_at("destination"))
+  enter_pile("rom", [survey("1000", "62"), `"min_grade":50,"max_grade":70`, loader])
   Customer {
     people: [client(name)],
     staff: [controller()],

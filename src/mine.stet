@@ -165,7 +165,7 @@ pub fn correct_load(
       and not is_tipping(was))
   claim if succeeds {
     (old state).trucks.row(name)?.on_board() is some(earlier)
-      and state.trucks.row(name)?.on_board() == Load { shovel: earlier.shovel, material, tonnes }
+      and state.trucks.row(name)?.on_board() == Load { ..earlier, material, tonnes }
       and state.tonnes_loaded.units - (old state).tonnes_loaded.units
         == tonnes.units - earlier.tonnes.units
   } else {

@@ -17,7 +17,7 @@ const waiting_weight = 10
 pub data Planner { network: read Network, forecast: Forecast, outlook: Outlook? }
 
 // What a trip is good for, from the most useful to the least. Stockpiled ore has to be dug again.
-type Purpose = feed_crusher | clear_waste | stockpile_ore
+type Purpose = feed_crusher | reclaim_ore | clear_waste | stockpile_ore
 
 // `band_distance` is how far the load is from its destination's band.
 pub data Delivery {
@@ -36,6 +36,15 @@ pub fn Planner.choose_destination(self, load: Load, from: Name, leaves: Moment) 
   claim if @has_outlet(load.material, from) { result is not none }
 
   @crusher_delivery(load, from, leaves) else @choose_outlet(load, from, leaves)
+}
+
+// A truck is sent to reclaim only for the crusher.
+pub fn Planner.plan_destination(self, load: Load, leaves: Moment) -> Delivery? {
+  if load.is_reclaimed {
+    @crusher_delivery(load, load.shovel, leaves)
+  } else {
+    @choose_destination(load, load.shovel, leaves)
+  }
 }
 
 // Returns none if the crusher wouldn't take the load.
@@ -116,7 +125,7 @@ fn purpose_of(kind: Kind, load: Load) -> Purpose? {
   claim (result is not none) == takes(kind, load.material)
 
   match (kind, load.material) {
-    (:crusher(_), :ore(_)) => :feed_crusher
+    (:crusher(_), :ore(_)) => if load.is_reclaimed { :reclaim_ore } else { :feed_crusher }
     (:stockpile(_), :ore(_)) => :stockpile_ore
     (:dump, :waste) => :clear_waste
     else => none
@@ -145,8 +154,9 @@ pub spec fn Planner.allows(self, plan: Plan) -> Bool {
     and @forecast.can_take(plan.delivery.destination, plan.load.material)
 }
 
-// Each shovel offers one trip. It takes the best of those that no other rules out, which always
-// leaves the cheapest. Returns none if no shovel can be reached whose material has somewhere to go.
+// Each shovel offers one trip, and so may a stockpile with a loader. It takes the best of those
+// that no other rules out, which always leaves the cheapest. Returns none if no shovel can be
+// reached whose material has somewhere to go.
 pub fn Planner.choose_shovel(self, payload: Payload, from: Name) -> Plan? {
   claim if result is some(plan) { @allows(plan) }
   claim if any shovel: Name { @can_dig(shovel, from) } { result is not none }
@@ -178,11 +188,11 @@ fn Planner.plan_at(self, name: Name, payload: Payload, from: Name) -> Plan? {
 
   shovel = try @forecast.sites.get(name)
   if not shovel.is_open { return none }
-  load = Load { shovel: name, material: try shovel.place.material(), tonnes: payload }
+  load = try shovel.load_for(payload)
   drive = try @network.drive(from, name)
   arrives = @forecast.now + drive
   turn = shovel.turn_to_load(arrives)
-  delivery = try @choose_destination(load, name, turn.leaves)
+  delivery = try @plan_destination(load, turn.leaves)
   cost = trip_cost(drive + delivery.drive, turn.added_waiting() + delivery.turn.added_waiting())
   Plan { load, arrives, turn, delivery, cost, drift: @drift(load, delivery) }
 }
@@ -206,7 +216,7 @@ fn Plan.rank(self) -> (Duration, Int, Percent, Moment) {
 
 // Only a load for the crusher can be better or worse for the blend.
 fn Planner.drift(self, load: Load, delivery: Delivery) -> Percent {
-  if delivery.purpose is :feed_crusher and @forecast.feed is some(feed) {
+  if delivery.destination == crusher_name and @forecast.feed is some(feed) {
     feed.drift(load, delivery.arrives)
   } else {
     0
@@ -229,7 +239,8 @@ spec fn Planner.is_better_value(self, other: Plan, plan: Plan, from: Name) -> Bo
 
 spec fn usefulness(plan: Plan) -> Int {
   match plan.delivery.purpose {
-    :feed_crusher => 3
+    :feed_crusher => 4
+    :reclaim_ore => 3
     :clear_waste => 2
     :stockpile_ore => 1
   }

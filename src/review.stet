@@ -3,7 +3,7 @@ import ./network { Network }
 import ./outlook { crusher_load }
 import ./state { State }
 import ./truck { Fetch, is_tipping, Load, Truck }
-import ./units { Name }
+import ./units { Material, Name, Tonnes }
 import ./work
 
 // Withdraws each trip that a breakdown, a closed road or a change at its shovel has overtaken.
@@ -31,7 +31,11 @@ pub fn check_trips(edit state: State, network: Network, now: Moment) {
     if not can_go_on(open, network, truck) {
       state.put_truck(name, truck.withdrawn(now), now)
     } else if truck.status is :fetching(fetch) {
-      load = expected_load(state, truck, fetch)
+      load = expected_load(state, truck, fetch) else {
+        state.put_truck(name, truck.withdrawn(now), now)
+        continue
+      }
+
       if load != fetch.load or not can_deliver(open, network, truck, fetch) {
         state.put_truck(
           name,
@@ -62,11 +66,51 @@ fn can_deliver(open: Set<Name>, network: Network, truck: Truck, fetch: Fetch) ->
     and network.drive(fetch.load.shovel, destination) is not none
 }
 
-// A load is waste if its shovel was in waste at any time while it was being loaded.
-fn expected_load(state: State, truck: Truck, fetch: Fetch) -> Load {
-  digging = state.places.get(fetch.load.shovel)?.material() else panic("the truck's shovel exists")
-  has_waste = fetch.step is :serving(_) and fetch.load.material is :waste
-  Load { ..fetch.load, material: if has_waste { :waste } else { digging }, tonnes: truck.payload }
+// A load is waste if its shovel was in waste at any time while it was being loaded. A reclaimed one
+// keeps the grade that it began with. Returns none if its stockpile no longer has any to offer.
+fn expected_load(state: State, truck: Truck, fetch: Fetch) -> Load? {
+  kind = state.places.get(fetch.load.shovel)?.kind else panic("the truck's shovel exists")
+  has_begun = fetch.step is :serving(_)
+  material: Material = match kind {
+    :shovel(digging) => if has_begun and fetch.load.material is :waste { :waste } else { digging }
+    :stockpile(pile) => if has_begun { fetch.load.material } else { try pile.on_offer() }
+    :crusher(_) | :dump => panic("trucks load only at shovels and stockpiles")
+  }
+
+  Load { ..fetch.load, material, tonnes: truck.payload }
+}
+
+// Withdraws the trucks that a stockpile's stock no longer covers, from the last to arrive.
+pub fn check_stocks(edit state: State, now: Moment) {
+  var promised = Map<Name, Tonnes>()
+  for name in reclaimers(state) {
+    truck = state.truck(name)
+    at = truck.stop()?.place else panic("it's to load at a stockpile")
+    stock = state.stockpile(at)?.tonnes() else panic("the truck's stockpile exists")
+    promised.put(at, (promised.get(at) else 0) + truck.payload)
+    if promised[at] > stock and not truck.is_being_served() {
+      state.put_truck(name, truck.withdrawn(now), now)
+    }
+  }
+}
+
+// The trucks that are to load at stockpiles, in order of arrival. One that's still driving comes
+// after those that are there, however overdue it is.
+fn reclaimers(state: State) -> List<Name> {
+  var ranked = List<(Int, Moment, Name)>()
+  for (name, truck) in state.trucks.all().to_list() {
+    :fetching(fetch) = truck.status else continue
+    if not fetch.load.is_reclaimed { continue }
+    stage = match fetch.step {
+      :serving(_) => 0
+      :queued(_) => 1
+      :driving(_, _) => 2
+    }
+
+    ranked.push((stage, fetch.step.time(), name))
+  }
+
+  ranked.sorted().map(((_, _, name)) => copy name)
 }
 
 // Turns loads away from the crusher until it would accept each of the rest, counting the others.

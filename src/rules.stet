@@ -3,7 +3,7 @@
 import ./place { Place }
 import ./state { State, Tip }
 import ./stockpile { Stockpile }
-import ./truck { is_blocking, is_bound_for, Truck }
+import ./truck { is_blocking, is_bound_for, Load, Truck }
 import ./units { Name }
 
 pub fn places_keep_their_kinds(before: State, after: State) -> Bool {
@@ -77,17 +77,27 @@ fn places_ahead(truck: Truck) -> List<Name> {
 }
 
 // Each truck that's to be loaded expects what its shovel is digging. But once it's being loaded,
-// waste stays waste.
+// waste stays waste. At a stockpile it expects the stock's grade, until its loading begins.
 pub fn labels_follow_shovels(before: State, after: State) -> Bool {
   claim if after.is_labelled_since(before) { result }
 
   after.trucks.all().to_list().all(((name, truck)) => {
     :fetching(fetch) = truck.status else return true
-    some(:shovel(digging)) = after.places.get(fetch.load.shovel)?.kind else return false
-    has_waste = fetch.step is :serving(_)
-      and before.trucks.get(name)?.status is some(:fetching(earlier))
-      and earlier.load.material is :waste
-    fetch.load.material == if has_waste { :waste } else { digging }
+    (load, has_begun) = (fetch.load, fetch.step is :serving(_))
+    label = if before.trucks.get(name)?.status is some(:fetching(earlier)) {
+      some(earlier.load.material)
+    } else {
+      none
+    }
+
+    match (after.places.get(load.shovel)?.kind, load.is_reclaimed) {
+      (some(:shovel(digging)), false) => load.material
+        == if has_begun and label is some(:waste) { :waste } else { digging }
+      (some(:stockpile(_)), true) if has_begun => label == load.material
+      (some(:stockpile(pile)), true) =>
+        pile.stock is some(stock) and load.material == :ore(stock.grade)
+      else => false
+    }
   })
 }
 
@@ -99,14 +109,18 @@ pub fn loads_keep_their_labels(before: State, after: State, may_correct: Bool) -
       (none, none) => true
       (none, some(load)) => was?.status is some(:fetching(fetch))
         and fetch.step is :serving(_)
-        and load.shovel == fetch.load.shovel
+        and has_same_source(load, fetch.load)
         and load.material == fetch.load.material
       (some(earlier), some(load)) => load == earlier
-        or (may_correct and load.shovel == earlier.shovel and was?.held_place() is none)
+        or (may_correct and has_same_source(load, earlier) and was?.held_place() is none)
       (some(load), none) =>
         load.tonnes.units == after.tips.total_change(before.tips, tip => mass_from(name, tip))
     }
   })
+}
+
+fn has_same_source(load: Load, other: Load) -> Bool {
+  load.shovel == other.shovel and load.is_reclaimed == other.is_reclaimed
 }
 
 fn mass_from(truck: Name, tip: Tip) -> Int {

@@ -1,6 +1,6 @@
 // A stockpile, and the ore that it holds.
 import ./blend { Mix }
-import ./units { Grade, Payload, Percent, Seconds, Tonnes }
+import ./units { Grade, Material, Payload, Percent, Seconds, Tonnes }
 
 // Ore that's taken to be well mixed. Its `grade` is rounded, and `spare_iron` is what that leaves
 // out, in a Mix's units. Without it, no number of tips would move a large stock's grade.
@@ -23,11 +23,26 @@ pub data Stockpile { stock: Stock? = none, band: Band = Band {}, load_seconds: S
 
 pub fn Stockpile.tonnes(self) -> Tonnes { @stock?.tonnes else 0 }
 
+// What a truck would be loaded with, or none without a loader or a stock.
+pub fn Stockpile.on_offer(self) -> Material? {
+  if @load_seconds is not none and @stock is some(stock) { :ore(stock.grade) } else { none }
+}
+
 pub fn Stockpile.after_tip(self, tonnes: Payload, grade: Grade) -> Stockpile {
   mix = Mix.of(tonnes, grade).plus(@stock?.mix() else Mix {})
   mixed = mix.grade() else panic("a load is never empty")
   spare_iron = mix.iron - mix.mass * mixed.units
   Stockpile { ..self, stock: Stock { tonnes: @tonnes() + tonnes, grade: mixed, spare_iron } }
+}
+
+// A stock is only an estimate, so a truck may find more than it has.
+pub fn Stockpile.after_loading(self, tonnes: Payload) -> Stockpile {
+  stock = @stock else return self
+  if tonnes >= stock.tonnes { return Stockpile { ..self, stock: none } }
+  left = stock.tonnes - tonnes
+  spare_iron = stock.spare_iron.mul_div(left.units, stock.tonnes.units, :down)
+    else panic("a share can't overflow")
+  Stockpile { ..self, stock: Stock { ..stock, tonnes: left, spare_iron } }
 }
 
 // What a controller has found at a stockpile.

@@ -21,3 +21,12 @@ test "a band includes its ends, and a missing end is open" {
   expect band.distance(59.99) == 0.01 and band.distance(100) == 38
   expect Band { min: 60 }.distance(100) == 0 and Band { max: 62 }.distance(0) == 0
 }
+
+test "what a loading leaves is mixed with the next tip at its own grade" {
+  pile = Stockpile {}.after_tip(1_000, 62).after_tip(900, 62.01).after_loading(1_000)
+  expect pile.stock?.grade == 62 and pile.after_tip(100, 62.01).stock?.grade == 62.01
+
+  nearly_empty = pile.after_loading(899.9)
+  expect nearly_empty.stock == Stock { tonnes: 0.1, grade: 62 }
+  expect nearly_empty.after_loading(0.1).stock is none
+}
