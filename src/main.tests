@@ -497,7 +497,7 @@ test "the shift report shows tonnage, waiting and the blend achieved" {
     expect report.text_at("date") == "2027-03-01" and report.text_at("shift") == "day"
     expect report.int_at("loads") == 4
     expect report.json_at("tonnes")
-      == `{"total":800.5,"crusher":400.0,"stockpiles":210.5,"dumps":190.0}`
+      == `{"total":800.5,"crusher":400.0,"stockpiles":210.5,"dumps":190.0,"reclaimed":0.0}`
     expect report.json_at("waiting_seconds")
       == `{"total":120,"at_shovels":90,"at_destinations":30,"unassigned":0}`
     expect report.json_at("blend")
@@ -815,7 +815,7 @@ test "a load that's corrected to waste is turned away from the crusher, and repo
     tip_at("t1", "east")
     report = controller().get("/shifts/current")
     expect report.json_at("tonnes")
-      == `{"total":230.0,"crusher":0.0,"stockpiles":0.0,"dumps":230.0}`
+      == `{"total":230.0,"crusher":0.0,"stockpiles":0.0,"dumps":230.0,"reclaimed":0.0}`
     expect report.json_at("shovels")
       == `[{"name":"north","loads":1,"tonnes":230.0,"waiting_seconds":0}]`
     expect report.int_at("waiting_seconds.at_destinations") == 40
@@ -1229,6 +1229,11 @@ test "trucks reclaim for the crusher as far as the stock covers them" {
     for truck in ["t1", "t2"] { tip_at(truck, "crusher") }
     expect controller().get("/tonnes").body
       == `{"loaded":510.0,"on_trucks":0.0,"tipped":{"crusher":510.0}}`
+    report = controller().get("/shifts/current")
+    expect report.json_at("tonnes")
+      == `{"total":510.0,"crusher":510.0,"stockpiles":0.0,"dumps":0.0,"reclaimed":510.0}`
+    expect report.json_at("shovels")
+      == `[{"name":"rom","loads":2,"tonnes":510.0,"grade":64.00,"waiting_seconds":0}]`
 
     enter_pile("rom", [loader, survey("229.9", "62")])
     expect show("t3").text_at("status") == "waiting"
@@ -1279,6 +1284,8 @@ test "when the crusher breaks down, only a loading that has begun goes on, and i
     expect stock_at("rom") == "270.0 at 64.00"
     tip_at("t1", "rom")
     expect stock_at("rom") == "500.0 at 64.00"
+    expect controller().get("/shifts/current").json_at("tonnes")
+      == `{"total":230.0,"crusher":0.0,"stockpiles":230.0,"dumps":0.0,"reclaimed":230.0}`
   })
 }
 
@@ -1330,6 +1337,29 @@ test "a truck that's loading at a stockpile holds it, and blocks it if it breaks
     expect begin("t3", "rom") == "409 place_busy"
     expect break_down("t1").status() == 200 and hold_on("rom") == "t1, blocked"
     expect show("t3").text_at("destination") == "lean"
+  })
+}
+
+test "at a stockpile, waiting to load counts at shovels, and waiting to tip at destinations" {
+  with_tip_and_loading_queued(() => {
+    move_clock(20s)
+    expect begin("t1", "rom") == "200 loading"
+    move_clock(30s)
+    expect controller().get("/shifts/current").json_at("waiting_seconds")
+      == `{"total":70,"at_shovels":20,"at_destinations":50,"unassigned":0}`
+  })
+}
+
+test "a load is still reclaimed once it's corrected, and a shovel has its stockpile's name" {
+  with_reclaiming(() => {
+    expect fetch("t1", "230") == "crusher" and report_at("t1", "arrive", "crusher").status() == 200
+    expect correct("t1", `{"material":"waste","tonnes":200}`).text_at("destination") == "east"
+    expect stock_at("rom") == "270.0 at 64.00"
+    expect controller().delete("/places/rom").status() == 204
+    enter_shovel("rom", 62)
+    tip_at("t1", "east")
+    expect controller().get("/shifts/current").json_at("tonnes")
+      == `{"total":200.0,"crusher":0.0,"stockpiles":0.0,"dumps":200.0,"reclaimed":200.0}`
   })
 }
 

@@ -23,7 +23,15 @@ pub data Report is Json {
   trucks: List<Line>,
 }
 
-pub data Tonnage { total: Tonnes, crusher: Tonnes, stockpiles: Tonnes, dumps: Tonnes }
+// `reclaimed` is the part of `total` that was loaded at stockpiles, and so had been mined already.
+pub data Tonnage {
+  total: Tonnes,
+  crusher: Tonnes,
+  stockpiles: Tonnes,
+  dumps: Tonnes,
+  reclaimed: Tonnes,
+}
+
 pub data WaitingSeconds { total: Int, at_shovels: Int, at_destinations: Int, unassigned: Int }
 
 // `grade` is the average of the ore that the crusher received. The rest describe its bin, just
@@ -124,9 +132,10 @@ fn part_in(shift: Shift, wait: Wait, ends: Moment) -> WaitTotals {
 }
 
 fn tonnage(tips: [Tip]) -> Tonnage {
-  var tonnes = Tonnage { total: 0, crusher: 0, stockpiles: 0, dumps: 0 }
+  var tonnes = Tonnage { total: 0, crusher: 0, stockpiles: 0, dumps: 0, reclaimed: 0 }
   for tip in tips {
     tonnes.total += tip.load.tonnes
+    if tip.load.is_reclaimed { tonnes.reclaimed += tip.load.tonnes }
     if tip.destination == crusher_name {
       tonnes.crusher += tip.load.tonnes
     } else if tip.load.material is :waste {
