@@ -7,16 +7,27 @@ import ./cycle
 import ./mine
 import ./outlook { crusher_load }
 import ./place { Place }
+import ./stockpile { Band, Stock, Survey }
 import ./truck { Load }
 import ./units { Grade, Material, Percent, Tonnes }
 
 const truck_names: List<Name> = ["t1", "t2", "t3", "t4", "t5", "t6"]
 const shovel_names: List<Name> = ["s1", "s2", "s3"]
-const destination_names: List<Name> = ["crusher", "rom", "east"]
+const pile_names: List<Name> = ["rom", "lean"]
+const destination_names: List<Name> = ["crusher", "rom", "lean", "east"]
 const bin_tonnes = 1_000
 
 // `grade` is none for waste.
 data Cargo { tonnes: F64, grade: F64? }
+
+// A band's open ends are at 0 and 100.
+data Pile {
+  tonnes: Tonnes = 0,
+  grade: F64 = 0.0,
+  low: F64 = 0.0,
+  high: F64 = 100.0,
+  has_loader: Bool = false,
+}
 
 type Audit {
   rng: Rng,
@@ -26,6 +37,9 @@ type Audit {
   high: F64 = 63.0,
   bin_grade: F64 = 62.0,
   digging: Map<Name, F64?> = Map(),   // by shovel
+  piles: Map<Name, Pile> = Map(),     // by stockpile
+  began_at: Map<Name, F64> = Map(),   // by truck, the grade shown when it last began to reclaim
+  reclaimed: Int = 0,                 // how many loads
   has_waste: Set<Name> = Set(),       // trucks whose shovel was in waste as it loaded them
   holding: Map<Name, Name> = Map(),   // by truck, the place where it has begun and not yet ended
   cargo: Map<Name, Cargo> = Map(),    // by truck
@@ -38,7 +52,11 @@ fn Audit.pick(edit self, names: [Name]) -> Name { names[@rng.below(names.size)] 
 fn Audit.new(seed: u64) -> Audit {
   var audit = Audit { rng: random.new(seed) }
   mine.put_crusher(edit audit.state, Range { min: 61, max: 63 }, bin_tonnes, none, 60)
-  mine.put_stockpile(edit audit.state, "rom", none, 60)
+  for name in pile_names {
+    mine.put_stockpile(edit audit.state, name, none, 60)
+    audit.piles.put(name, Pile {})
+  }
+
   mine.put_place(edit audit.state, "east", Place { kind: :dump, service_seconds: 60 })
   for shovel in shovel_names {
     audit.move_shovel(shovel)
@@ -82,6 +100,31 @@ fn Audit.change_range(edit self) {
   @high = F64(high)
 }
 
+fn Audit.pick_end(edit self, from: Int) -> Grade? {
+  if @rng.below(3) == 0 { none } else { Grade(Percent(from + @rng.below(6))) }
+}
+
+fn Audit.enter_pile(edit self, name: Name) {
+  band = Band { min: @pick_end(from: 57), max: @pick_end(from: 62) }
+  has_loader = @rng.below(4) > 0
+  var pile = Pile {
+    ..@piles[name],
+    low: F64(band.min else 0),
+    high: F64(band.max else 100),
+    has_loader,
+  }
+
+  var survey: Survey? = none
+  if @rng.below(2) == 0 {
+    (tonnes, grade) = (Tonnes(100 * @rng.below(8)), Grade(Percent(58 + @rng.below(9))))
+    survey = Survey { stock: if tonnes == 0 { none } else { Stock { tonnes, grade } } }
+    pile = Pile { ..pile, tonnes, grade: F64(grade) }
+  }
+
+  mine.put_stockpile(edit @state, name, survey, 60, band, if has_loader { 120 } else { none })
+  @piles.put(name, pile)
+}
+
 // Has a truck take its next step.
 fn Audit.advance(edit self, name: Name) {
   truck = @state.truck(name)
@@ -104,6 +147,10 @@ fn Audit.begin(edit self, name: Name, place: Name) {
   expect not is_held
   @holding.put(name, place)
   _ = @has_waste.swap_remove(name)
+  if @piles.get(place) is some(pile) and not @cargo.has(name) {
+    expect pile.has_loader and pile.tonnes >= @state.truck(name).payload
+    @began_at.put(name, F64(@state.stockpile(place)?.stock?.grade else panic("it isn't empty")))
+  }
 }
 
 fn Audit.abort(edit self, name: Name) {
@@ -115,6 +162,12 @@ fn Audit.load(edit self, name: Name, shovel: Name) {
   tonnes = @pick_tonnes()
   cycle.finish_loading(edit @state, name, tonnes, @now)
   _ = @holding.swap_remove(name)
+  if edit @piles.get(shovel) is some(pile) {
+    pile.tonnes = max(pile.tonnes - tonnes, 0)
+    @reclaimed += 1
+    return @cargo.put(name, Cargo { tonnes: F64(tonnes), grade: @began_at[name] })
+  }
+
   @cargo.put(name, Cargo {
     tonnes: F64(tonnes),
     grade: if @has_waste.has(name) { none } else { @digging[shovel] },
@@ -125,9 +178,15 @@ fn Audit.tip(edit self, name: Name, destination: Name) {
   cycle.finish_tipping(edit @state, name, name, @now)
   _ = @holding.swap_remove(name)
   cargo = @cargo.swap_remove(name) else panic("it's loaded")
-  @tipped.get_or_insert(destination, 0) += Tonnes.from_float(cargo.tonnes, :half_even)
-    else panic("it fits")
+  tonnes = Tonnes.from_float(cargo.tonnes, :half_even) else panic("it fits")
+  @tipped.get_or_insert(destination, 0) += tonnes
   if destination == "crusher" { @bin_grade = @blend_with([cargo]) }
+  if edit @piles.get(destination) is some(pile) {
+    iron = F64(pile.tonnes) * pile.grade
+      + cargo.tonnes * (cargo.grade else panic("waste was stockpiled"))
+    pile.tonnes += tonnes
+    pile.grade = iron / F64(pile.tonnes)
+  }
 }
 
 // Any load on board can be corrected, unless it's being tipped.
@@ -153,7 +212,7 @@ fn Audit.correct(edit self, name: Name) {
 
 fn Audit.do_something(edit self) {
   (truck, place) = (@pick(truck_names), @pick(shovel_names + destination_names))
-  match @rng.below(44) {
+  match @rng.below(47) {
     0 => @move_shovel(@pick(shovel_names))
     1 => @change_range()
     2 => mine.set_place_down(edit @state, place, is_down: true)
@@ -163,6 +222,7 @@ fn Audit.do_something(edit self) {
     10 => @abort(truck)
     11 => cycle.ask(edit @state, truck, place, @now)
     12..=15 => @correct(truck)
+    16..=18 => @enter_pile(@pick(pile_names))
     else => @advance(truck)
   }
 }
@@ -205,13 +265,11 @@ fn Audit.check_truck(self, name: Name) {
   expect served_at == @holding.get(name)
 
   if truck.destination() is some(destination) {
-    is_waste = match truck.status {
-      :fetching(fetch) =>
-        @digging[fetch.load.shovel] is none or (truck.is_being_served() and @has_waste.has(name))
-      else => @cargo[name].grade is none
+    grade = @grade_for(name)
+    expect (grade is none) == (destination == "east")
+    if @holding.get(name) != destination or not @cargo.has(name) {
+      expect not @has_nearer_band(grade, destination)
     }
-
-    expect is_waste == (destination == "east")
   }
 
   if truck.stop() is some(stop) and stop.step is not :serving(_) {
@@ -228,8 +286,42 @@ fn Audit.check_truck(self, name: Name) {
   }
 }
 
+// The grade of what a truck is carrying or is to fetch, or none for waste.
+fn Audit.grade_for(self, name: Name) -> F64? {
+  :fetching(fetch) = @state.truck(name).status else return @cargo[name].grade
+  has_begun = @holding.has(name)
+  if @piles.has(fetch.load.shovel) {
+    return if has_begun { @began_at[name] } else { @piles[fetch.load.shovel].grade }
+  }
+
+  if has_begun and @has_waste.has(name) { none } else { @digging[fetch.load.shovel] }
+}
+
+fn Pile.distance(self, grade: F64) -> F64 { max(max(@low - grade, grade - @high), 0.0) }
+
+fn Audit.has_nearer_band(self, grade: F64?, than: Name) -> Bool {
+  grade is some(ore) and @piles.get(than) is some(present) and @piles.any((name, pile) => {
+    @is_open(name) and pile.distance(ore) < present.distance(ore) - rounding
+  })
+}
+
+fn Audit.check_pile(self, name: Name) {
+  (pile, stock) = (@piles[name], @state.stockpile(name)?.stock)
+  expect (stock?.tonnes else 0) == pile.tonnes
+  if stock is some(shown) {
+    expect (F64(shown.grade) - pile.grade).abs() < 0.005 + rounding
+  }
+
+  loaders =
+    truck_names.filter(truck => not @cargo.has(truck) and @state.truck(truck).stop()?.place == name)
+  for truck in loaders.filter(truck => not @holding.has(truck)) {
+    expect pile.has_loader and @state.truck(truck).destination() == "crusher"
+    expect loaders.sum(loader => Tonnes(@state.truck(loader).payload)) <= pile.tonnes
+  }
+}
+
 fn Audit.has_outlet(self, grade: F64?) -> Bool {
-  @is_open(if grade is none { "east" } else { "rom" })
+  if grade is none { @is_open("east") } else { pile_names.any(name => @is_open(name)) }
 }
 
 fn Audit.blocked(self) -> List<Name> {
@@ -249,11 +341,13 @@ fn Audit.check_blocked_places(self, unsettled: State) {
   expect @state.places.all().to_list() == unsettled.places.all().to_list()
 }
 
-// A corrected truck carries on if its place takes the load, and the blend is plainly in range.
+// A corrected truck carries on if its place takes the load, no band is nearer, and the blend is
+// plainly in range.
 fn Audit.check_correction(self, name: Name, before: State) {
   was = before.truck(name).stop() else return
   stop = @state.truck(name).stop()
   is_taken = (@cargo[name].grade is none) == (was.place == "east")
+    and not @has_nearer_band(@cargo[name].grade, was.place)
   if is_taken and (was.place != "crusher" or @is_in_range_with_trips_of(before)) {
     expect stop == was
   }
@@ -292,6 +386,7 @@ fn Audit.step(edit self) {
   @check_blend(unsettled)
   @check_blocked_places(unsettled)
   for name in truck_names { @check_truck(name) }
+  for name in pile_names { @check_pile(name) }
   expect @state.tonnes_tipped.all().to_map() == @tipped
   on_trucks = @cargo.values().sum(cargo => cargo.tonnes)
   expect (F64(@state.tonnes_loaded - @tipped.values().sum()) - on_trucks).abs() < 0.01
@@ -304,8 +399,8 @@ test "whatever happens, the auditor agrees" (seed: u64) {
 
 test "a long run reaches every destination, and the auditor agrees" {
   var audit = Audit(1)
-  for _ in 0..5_000 { audit.step() }
-  expect destination_names.all(name => audit.tipped[name] > 5_000)
+  for _ in 0..10_000 { audit.step() }
+  expect destination_names.all(name => audit.tipped[name] > 5_000) and audit.reclaimed > 20
 }
 
 fn loads_for_crusher(state: State) -> Set<Name> {
@@ -341,6 +436,7 @@ test "once the feeding rounds are over, even good ore is planned for a stockpile
     mine.put_place(edit state, name, Place { kind: :shovel(:ore(62)), service_seconds: 180 })
   }
 
+  mine.remove_place(edit state, "lean")
   cycle.ask(edit state, "t1", "rom", now)
   (may_feed, destination) = each((true, "crusher"), (false, "rom"))
   expect assign_trucks(edit state, copy state.trucks, state.network(), now, may_feed)

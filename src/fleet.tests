@@ -10,6 +10,7 @@ import ./place { Kind, Place }
 import ./report { Report }
 import ./shift { Shift }
 import ./state { State }
+import ./stockpile { Band, Stock, Survey }
 import ./units { Material, Name, Payload, Seconds, Tonnes }
 
 // The number is the haul in seconds.
@@ -92,11 +93,13 @@ fn Fleet.move(edit self, name: Name) {
       cycle.begin(edit @state, name, stop.place, @now)
     }
     :serving(_) => {
-      if not @is_done(name, @state.places.get(stop.place)?.service() else panic("it exists")) {
+      place = @state.places.get(stop.place) else panic("it exists")
+      is_empty = truck.on_board() is none
+      if not @is_done(name, if is_empty { place.loading_time() } else { place.service() }) {
         return
       }
 
-      if truck.on_board() is none {
+      if is_empty {
         cycle.finish_loading(edit @state, name, Payload(Tonnes(207 + @rng.below(47))), @now)
       } else {
         cycle.finish_tipping(edit @state, name, name, @now)
@@ -158,18 +161,34 @@ test "a fleet that is too large keeps every shovel busy, and still feeds the cru
   expect shift.loads > 790 and shift.tonnes.crusher > 105_000
 }
 
+fn Fleet.lose_high_grade_for_three_hours(edit self) -> Report {
+  @run(4h)
+  @set_down("high", true)
+  @run(3h)
+  @set_down("high", false)
+  @run(5h)
+  @report()
+}
+
 test "the blend holds while the only high-grade shovel is down for three hours" {
   var fleet = Fleet(20)
-  fleet.run(4h)
-  fleet.set_down("high", true)
-  fleet.run(3h)
-  fleet.set_down("high", false)
-  fleet.run(5h)
-
-  shift = fleet.report()
+  shift = fleet.lose_high_grade_for_three_hours()
   expect_good_blend(shift)
   expect shift.tonnes.stockpiles > 20_000 and shift.tonnes.crusher > 75_000
   expect shift.waiting_seconds.unassigned == 0
+}
+
+test "a rich stockpile keeps the crusher fed while the high-grade shovel is down" {
+  var fleet = Fleet(20)
+  survey = Survey { stock: Stock { tonnes: 100_000, grade: 65 } }
+  mine.put_stockpile(edit fleet.state, "rich", survey, 45, Band { min: 64 }, load_seconds: 120)
+  mine.put_road(edit fleet.state, "rich", "crusher", 60, 60)
+  fleet.settle()
+
+  shift = fleet.lose_high_grade_for_three_hours()
+  expect_good_blend(shift)
+  expect shift.tonnes.crusher > 120_000 and shift.tonnes.reclaimed > 20_000
+  expect fleet.state.stockpile("rich")?.stock?.grade == 65
 }
 
 // The whole fleet asks at once as the shift starts. Two of the eight would then wait 400 s at a

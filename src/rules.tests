@@ -10,10 +10,11 @@ import ./dispatch
 import ./mine
 import ./outlook { crusher_load, ore_in }
 import ./place { Kind, Place }
-import ./units { Material, Payload }
+import ./stockpile { Band, Stock, Survey }
+import ./units { Material, Payload, Seconds, Tonnes }
 
 const truck_names: List<Name> = ["t1", "t2", "t3", "t4", "t5"]
-const place_names: List<Name> = ["s1", "s2", "s3", "crusher", "rom", "east"]
+const place_names: List<Name> = ["s1", "s2", "s3", "crusher", "rom", "lean", "east"]
 
 const materials: List<Material> = [
   :waste,
@@ -27,11 +28,25 @@ const materials: List<Material> = [
 
 const payloads: List<Payload> = [0.1, 200, 200, 1_000]
 
+const bands: List<Band> = [Band {}, Band { min: 62 }, Band { max: 59 }, Band { min: 100, max: 100 }]
+
+const surveys: List<Survey?> = [
+  none,
+  none,
+  Survey { stock: none },
+  Survey { stock: Stock { tonnes: 0.1, grade: 100 } },
+  Survey { stock: Stock { tonnes: 400, grade: 62 } },
+  Survey { stock: Stock { tonnes: 1_200, grade: 58 } },
+  Survey { stock: Stock { tonnes: 10_000_000, grade: 63 } },
+]
+
+const loaders: List<Seconds?> = [none, 1, 120, 86_400]
+
 type Upheaval {
   rng: Rng,
   state: State = State(),
   now: Moment = Moment.epoch(),
-  has_entered_crusher: Bool = false,
+  entered: Name? = none,
   corrected: Name? = none,
 }
 
@@ -46,12 +61,12 @@ fn Upheaval.new(seed: u64) -> Upheaval {
 
 // A place comes with a road to one other, if that exists.
 fn Upheaval.enter_place(edit self, name: Name) {
+  @entered = name
   if name == "crusher" {
-    @has_entered_crusher = true
     bin_grade = @pick(materials).grade()
     mine.put_crusher(edit @state, Range { min: 61, max: 63 }, @pick([100, 4_000]), bin_grade, 60)
-  } else if name == "rom" {
-    mine.put_stockpile(edit @state, name, none, 60)
+  } else if name == "rom" or name == "lean" {
+    mine.put_stockpile(edit @state, name, @pick(surveys), 60, @pick(bands), @pick(loaders))
   } else {
     kind: Kind = if name == "east" { :dump } else { :shovel(@pick(materials)) }
     mine.put_place(edit @state, name, Place { kind, service_seconds: 60 })
@@ -99,7 +114,7 @@ fn Upheaval.do_something(edit self) {
 
 fn Upheaval.step(edit self) {
   @now += @pick([0s, 30s, 30s, 13h, -2m])  // A clock can be set back.
-  @has_entered_crusher = false
+  @entered = none
   @corrected = none
   before = copy @state
   @do_something() catch error.Error { status: 400 | 404 | 409, .. } { return }
@@ -110,9 +125,7 @@ fn Upheaval.step(edit self) {
   expect tx.broken_rule is none
 
   // The rules let a controller set the bin by any request that tips nothing.
-  if before.crusher() is some(was)
-      and @state.crusher() is some(crusher)
-      and not @has_entered_crusher {
+  if before.crusher() is some(was) and @state.crusher() is some(crusher) and @entered != "crusher" {
     expect crusher.bin == was.bin or @state.tips.size() > before.tips.size()
   }
 
@@ -137,12 +150,22 @@ fn expect_crusher_is_used(state: State) {
       expect not can_feed(state, load.material, waiting.at)
     } else {
       expect not state.places.all().to_list().any(((name, place)) => {
-        place.material() is some(material)
+        offer_to(truck.payload, state, name, place) is some(material)
           and can_reach(state, waiting.at, name)
           and can_feed(state, material, name)
       })
     }
   }
+}
+
+fn offer_to(payload: Payload, state: State, name: Name, place: Place) -> Material? {
+  pile = place.stockpile() else return place.material()
+  stock = try pile.stock
+  ahead = state.trucks.all()
+    .values()
+    .filter(truck => truck.on_board() is none and truck.stop()?.place == name)
+  is_covered = ahead.sum(truck => Tonnes(truck.payload)) + payload <= stock.tonnes
+  if pile.load_seconds is not none and is_covered { :ore(stock.grade) } else { none }
 }
 
 fn can_feed(state: State, material: Material, from: Name) -> Bool {
@@ -161,5 +184,6 @@ test "whatever is added, changed or removed, each change is settled and saved" (
 test "a long upheaval still tips loads at every destination" {
   var run = Upheaval(1)
   for _ in 0..5_000 { run.step() }
-  expect run.state.tonnes_tipped.size() == 3
+  expect run.state.tonnes_tipped.size() == 4
+  expect run.state.tips.all().values().any(tip => tip.load.is_reclaimed)
 }
