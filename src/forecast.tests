@@ -76,6 +76,19 @@ test "a stockpile's queue has both loadings and tips, each with its own time" {
   expect wait_at("rom", 101, trucks) == 3m + 2m + 5m
 }
 
+test "a loading that has outlasted its loader is expected to take as long as a tip" {
+  places: List<(Name, Place)> = [
+    ("rom", Place { kind: :stockpile(Stockpile {}), service_seconds: 120 }),
+  ]
+  load = Load { ..ore, shovel: "rom", is_reclaimed: true }
+  fetch = Fetch { load, destination: none, step: :serving(minute(99)) }
+  trucks = [Truck { payload: 200, status: :fetching(fetch) }]
+  expect Forecast(places, trucks, Network([]), minute(100))
+      .site("rom")
+      .turn_to_tip(minute(100)).wait
+    == 1m
+}
+
 // The tip at rom is from minute 112 to 114, and the loading there from 114 to 119.
 test "a reclaimed load is held up by a tip that's still to be loaded" {
   fetch = Fetch { load: ore, destination: "rom", step: :serving(minute(99)) }

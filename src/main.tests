@@ -1306,6 +1306,95 @@ test "when stock is short the last to arrive goes first, and a loading that has 
   })
 }
 
+test "a truck that hasn't begun is reassigned when its trip is no longer on offer" {
+  (change, has_arrived) =
+    (each("loader", "grade", "range", "payload", "road", "breakdown"), each(false, true))
+  with_reclaiming(() => {
+    expect trip_in(ask("t1")) == "rom to crusher"
+    if has_arrived { expect report_at("t1", "arrive", "rom").status() == 200 }
+    match change {
+      "loader" => enter_pile("rom", [])
+      "grade" => enter_pile("rom", [loader, survey("500", "40")])
+      "range" =>
+        enter("/crusher", `{"min_grade":61,"max_grade":62,"bin_tonnes":4000,"tip_seconds":60}`)
+      "payload" => enter("/trucks/t1", `{"payload_tonnes":500.1}`)
+      "road" => for from in ["rom", "north"] {
+        expect controller().delete("/roads/{from}/crusher").status() == 204
+      }
+      else => command("/places/rom/breakdown")
+    }
+
+    expect show("t1").text_at("status") == "waiting" and begin("t1", "rom") == "409 out_of_step"
+  })
+}
+
+test "a loading that has begun keeps its grade, whatever a survey finds, and without its loader" {
+  with_reclaiming(() => {
+    pull_in("t1", ask("t1").text_at("shovel"))
+    enter_pile("rom", [survey("1000", "30")])
+    expect task_of(show("t1")) == "loading: rom to crusher"
+    kill()
+    start([])
+    expect loaded("t1", "230").json_at("load.grade") == "64.00"
+    expect stock_at("rom") == "770.0 at 30.00"
+  })
+}
+
+test "a loading that's given up takes nothing from the stock" {
+  with_reclaiming(() => {
+    pull_in("t1", ask("t1").text_at("shovel"))
+    command("/trucks/t1/abort")
+    expect stock_at("rom") == "500.0 at 64.00" and trip_in(show("t1")) == "rom to crusher"
+  })
+}
+
+test "a load that's heavier than planned leaves too little for the next truck" {
+  with_reclaiming(() => {
+    for truck in ["t1", "t2"] {
+      expect report_at(truck, "arrive", ask(truck).text_at("shovel")).status() == 200
+    }
+
+    expect begin("t2", "rom") == "200 loading" and loaded("t2", "270.1").status() == 200
+    expect begin("t1", "rom") == "409 out_of_step" and show("t1").text_at("status") == "waiting"
+  })
+}
+
+test "the last to arrive goes first even if it was the first to ask" {
+  is_overdue = each(false, true)
+  with_reclaiming(() => {
+    expect report_at("t1", "ask", "north").text_at("shovel") == "rom"
+    expect ask("t2").text_at("shovel") == "rom"
+    if is_overdue {
+      move_clock(1h)
+      expect report_at("t2", "arrive", "rom").status() == 200
+    }
+
+    kept = show("t2").body
+    enter_pile("rom", [loader, survey("459.9", "63")])
+    expect show("t1").text_at("status") == "waiting" and show("t2").body == kept
+  })
+}
+
+test "when trucks ask at once, the stock is promised only once" {
+  with_reclaiming(() => {
+    answers =
+      simulate(only: [], () => tasks.map(["t1", "t2", "t3"], truck => ask(truck).text_at("status")))
+    expect answers.sorted() == ["to_shovel", "to_shovel", "waiting"]
+  })
+}
+
+test "when a truck pulls in as a survey finds too little, it's let in only if it came first" {
+  with_reclaiming(() => {
+    _ = report_at("t1", "arrive", ask("t1").text_at("shovel"))
+    (begun, _) = simulate(only: [], () => {
+      tasks.all(() => begin("t1", "rom"), () => enter_pile("rom", [loader, survey("100", "64")]))
+    })
+
+    expect "{begun}, {show("t1").text_at("status")}" is "200 loading, loading"
+      | "409 out_of_step, waiting"
+  })
+}
+
 // t3 is queued at rom to tip 40% ore, and t1 to reclaim from its 500 t at 64%.
 fn with_tip_and_loading_queued(scene: fn()) {
   with_stockpiles(() => {

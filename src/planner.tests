@@ -1,14 +1,23 @@
 import ./blend { Bin, Crusher, Range }
 import ./network { Road }
 import ./place { Place }
-import ./stockpile { Stockpile }
+import ./stockpile { Stock, Stockpile }
 import ./truck { Fetch, Truck }
 import ./units { Grade, Material }
 
 const now = Moment.epoch()
 
-// A shovel, and how many minutes it is from each destination.
-data Pit { name: Name, material: Material, minutes: Int = 10 }
+// A shovel or a stockpile to load at, and how many minutes it is from each destination.
+data Pit { name: Name, material: Material, minutes: Int = 10, is_stockpile: Bool = false }
+
+fn Pit.place(self) -> Place {
+  if not @is_stockpile {
+    return Place { kind: :shovel(@material), service_seconds: 180 }
+  }
+
+  stock = Stock { tonnes: 5_000, grade: @material.grade() else panic("stockpiles hold ore") }
+  Place { kind: :stockpile(Stockpile { stock, load_seconds: 180 }), service_seconds: 1 }
+}
 
 // The crusher needs 61% to 63%, and its bin holds 1,000 t.
 data Scene {
@@ -30,9 +39,7 @@ fn Scene.choice(self) -> Text {
     }
   }
 
-  for pit in @pits {
-    places.push((pit.name, Place { kind: :shovel(pit.material), service_seconds: 180 }))
-  }
+  for pit in @pits { places.push((pit.name, pit.place())) }
 
   network = Network(roads)
   forecast = Forecast(places, @trucks, network, now)
@@ -42,7 +49,13 @@ fn Scene.choice(self) -> Text {
 }
 
 fn heading_for(pit: Pit) -> Truck {
-  load = Load { shovel: pit.name, material: pit.material, tonnes: 200 }
+  load = Load {
+    shovel: pit.name,
+    material: pit.material,
+    tonnes: 200,
+    is_reclaimed: pit.is_stockpile,
+  }
+
   fetch = Fetch { load, destination: none, step: :driving(crusher_name, now + 1m * pit.minutes) }
   Truck { payload: 200, status: :fetching(fetch) }
 }
@@ -77,6 +90,24 @@ test "ore that would spoil the blend goes to a stockpile, or isn't dug" {
 test "waste isn't dug without a dump" {
   expect Scene { pits: [rock], destinations: [("rom", :stockpile(Stockpile {}))] }.choice()
     == "nothing"
+}
+
+fn stocked(pit: Pit) -> Pit { Pit { ..pit, is_stockpile: true } }
+
+test "reclaiming is less useful than digging for the crusher, and more than clearing waste" {
+  expect Scene { pits: [stocked(near), far] }.choice() == "far to crusher"
+  expect Scene { pits: [stocked(far), rock] }.choice() == "far to crusher"
+}
+
+test "a stockpile's trip is costed and judged for the blend as a shovel's is" {
+  piles = [stocked(far), stocked(near)]
+  expect Scene { pits: piles }.choice() == "near to crusher"
+  expect Scene { pits: piles, trucks: [heading_for(stocked(near))] }.choice() == "far to crusher"
+
+  expect Scene { pits: [stocked(high), stocked(low)], bin_grade: 62.2 }.choice() == "low to crusher"
+  expect Scene { pits: [stocked(high), stocked(low)], bin_grade: 61.8 }.choice()
+    == "high to crusher"
+  expect Scene { pits: [stocked(low)], bin_grade: 61 }.choice() == "nothing"
 }
 
 type Minutes = Int where 1 <= it <= 180
