@@ -189,6 +189,10 @@ fn Planner.plan_at(self, name: Name, payload: Payload, from: Name) -> Plan? {
   shovel = try @forecast.sites.get(name)
   if not shovel.is_open { return none }
   load = try shovel.load_for(payload)
+
+  // This only saves time, when many waiting trucks are tried against many unwanted stocks.
+  if load.is_reclaimed and @outlook?.accepts(load) != true { return none }
+
   drive = try @network.drive(from, name)
   arrives = @forecast.now + drive
   turn = shovel.turn_to_load(arrives)
