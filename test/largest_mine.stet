@@ -1,6 +1,7 @@
 // Runs the built server at its limits of 100 places and 500 trucks, with every shovel joined to
 // every destination. A shovel's breakdown, and then a truck's, each reassign the whole fleet in one
-// change. A correction diverts most of it, and the server is killed.
+// change. A correction diverts most of it, a band moves it, it's sent to reclaim from one stockpile
+// and then from the others, and the server is killed.
 import exec
 import json { Json }
 import settings
@@ -80,6 +81,32 @@ fn rely_on_one_load(api: web.Client) {
   }
 }
 
+// The fleet ends up at the last stockpile, and then moves to the first.
+fn move_to_nearer_band(api: web.Client) {
+  for i in 0..stockpiles {
+    send(api, "PUT", "/stockpiles/p{i}", `{"tip_seconds":60,"min_grade":90}`)
+  }
+
+  send(api, "PUT", "/stockpiles/p0", `{"tip_seconds":60,"min_grade":89}`)
+}
+
+// The first stockpile gets every empty truck, and then loses its loader.
+fn reclaim(api: web.Client) {
+  for i in 0..shovels { send(api, "POST", "/places/s{i}/breakdown") }
+  for i in 0..stockpiles {
+    pile = json.object().put("tip_seconds", 60).put("load_seconds", 120)
+    stocked = pile.put("stock_tonnes", 10_000_000).put("stock_grade", 62 + i % 5)
+    send(api, "PUT", "/stockpiles/p{i}", stocked.finish())
+  }
+
+  if count_loading_at(api, "p0") != trucks - 1 { panic("a truck wasn't sent to reclaim") }
+  send(api, "PUT", "/stockpiles/p0", `{"tip_seconds":60}`)
+}
+
+fn count_loading_at(api: web.Client, shovel: Str) -> Int {
+  api.get_json<Fleet>("/trucks").trucks.count(truck => truck.shovel == shovel)
+}
+
 fn main() {
   url = settings.url("URL") else panic("URL isn't set")
   api = web.Client { site: web.site(url), auth: web.bearer_from_secret(copy token, url) }
@@ -99,8 +126,7 @@ fn main() {
   if count_bound_for(api, "p") != trucks { panic("a truck wasn't reassigned") }
 
   block_the_fleet(api)
-  left = api.get_json<Fleet>("/trucks").trucks.count(truck => truck.shovel == "s1")
-  if left != 1 or count_bound_for(api, "p") != trucks - 1 {
+  if count_loading_at(api, "s1") != 1 or count_bound_for(api, "p") != trucks - 1 {
     panic("a truck was left behind the broken one")
   }
 
@@ -108,6 +134,14 @@ fn main() {
   if count_bound_for(api, "crusher") < trucks / 2 { panic("few loads rely on the rich one") }
   send(api, "PUT", "/trucks/t0/load", `{"material":"ore","grade":50,"tonnes":1000}`)
   if count_bound_for(api, "p") != trucks { panic("a poor load is still for the crusher") }
+
+  move_to_nearer_band(api)
+  if count_bound_for(api, "p0") != trucks { panic("a load didn't move to the nearest band") }
+
+  reclaim(api)
+  if count_loading_at(api, "p0") != 0 or count_bound_for(api, "crusher") != trucks - 1 {
+    panic("a truck wasn't sent to another stockpile")
+  }
 
   before = api.get_json<Fleet>("/trucks")
   _ = exec.stop(server, :kill, 0s)
