@@ -160,6 +160,80 @@ fn crushed_iron(tip: Tip) -> Int {
   if tip.load.material is :ore(grade) { crushed_mass(tip) * grade.units } else { 0 }
 }
 
+// Each load that's loaded or tipped at a stockpile changes its stock by as much. Nothing else does,
+// apart from a survey.
+pub fn stocks_follow_loads(before: State, after: State, may_survey: Bool) -> Bool {
+  follows_trucks = after.trucks.all_changes(before.trucks, (_, was, truck) => {
+    place = was?.held_place() else return true
+    earlier = before.stockpile(place) else return true
+    pile = after.stockpile(place) else return false
+    match (was?.on_board(), truck?.on_board()) {
+      (none, some(load)) => is_taken_from(earlier, load, pile)
+      (some(load), none) => is_mixed_into(earlier, load, pile)
+      else => true
+    }
+  })
+
+  follows_trucks and after.places.all_changes(before.places, (name, was, place) => {
+    may_survey
+      or was?.stockpile()?.stock == place?.stockpile()?.stock
+      or has_moved_rock_at(before, after, name)
+  })
+}
+
+fn is_taken_from(earlier: Stockpile, load: Load, pile: Stockpile) -> Bool {
+  match pile.stock {
+    some(left) =>
+      left.tonnes == earlier.tonnes() - load.tonnes and left.grade == earlier.stock?.grade
+    none => earlier.tonnes() <= load.tonnes
+  }
+}
+
+// The stock has all of the tonnes and the iron, and its grade is their average to 0.01 of a point.
+fn is_mixed_into(earlier: Stockpile, load: Load, pile: Stockpile) -> Bool {
+  (some(stock), :ore(grade)) = (pile.stock, load.material) else return false
+  stock.tonnes == earlier.tonnes() + load.tonnes
+    and iron_in(pile) == iron_in(earlier) + load.tonnes.units * grade.units
+    and -stock.tonnes.units <= 2 * stock.spare_iron <= stock.tonnes.units
+}
+
+fn iron_in(pile: Stockpile) -> Int {
+  stock = pile.stock else return 0
+  stock.tonnes.units * stock.grade.units + stock.spare_iron
+}
+
+fn has_moved_rock_at(before: State, after: State, place: Name) -> Bool {
+  before.trucks.all().to_list().any(((name, was)) => {
+    was.held_place() == place
+      and (was.on_board() is none) != (after.trucks.get(name)?.on_board() is none)
+  })
+}
+
+// Each truck that's heading to load at a stockpile is for the crusher, and will find a loader there
+// and its payload.
+pub fn reclaims_for_crusher(state: State) -> Bool {
+  state.trucks.all().values().all(truck => {
+    :fetching(fetch) = truck.status else return true
+    pile = state.stockpile(fetch.load.shovel) else return true
+    fetch.step is :serving(_) or (fetch.destination == "crusher" and can_fill(pile, truck))
+  })
+}
+
+// A truck that begins loading at a stockpile finds the same, and has the grade that's shown there.
+pub fn loadings_begin_with_stock(before: State, after: State) -> Bool {
+  after.trucks.all_changes(before.trucks, (_, was, changed) => {
+    truck = changed else return true
+    :fetching(fetch) = truck.status else return true
+    if fetch.step is not :serving(_) or was?.held_place() is not none { return true }
+    pile = after.stockpile(fetch.load.shovel) else return true
+    can_fill(pile, truck) and fetch.load.material.grade() == pile.stock?.grade
+  })
+}
+
+fn can_fill(pile: Stockpile, truck: Truck) -> Bool {
+  pile.load_seconds is not none and pile.stock is some(stock) and stock.tonnes >= truck.payload
+}
+
 // The places, roads and fleet are as they were, apart from the bin and the stocks, and no truck has
 // been repaired.
 pub fn leaves_mine_alone(before: State, after: State) -> Bool {

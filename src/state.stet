@@ -281,6 +281,21 @@ pub State is saved_state.Stored {
     )
     proved require kept_bin
 
+    kept_stocks = tx.keeps_rule(
+      "only a tip, a loading or a survey changes a stock",
+      rules.stocks_follow_loads(before, after, may_survey: is_controller),
+    )
+    proved require kept_stocks
+
+    kept_for_crusher = tx.keeps_rule(
+      "a truck heads to reclaim only for the crusher, and while there's enough",
+      rules.reclaims_for_crusher(after),
+    )
+    proved require kept_for_crusher
+
+    began_with_stock = rules.loadings_begin_with_stock(before, after)
+    tx.guard_rule("a truck begins to reclaim only if there's enough", began_with_stock)
+
     kept_mine = tx.keeps_rule(
       "only a controller changes the mine",
       is_controller or rules.leaves_mine_alone(before, after),

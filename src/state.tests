@@ -8,8 +8,9 @@ import ./place { Kind }
 import ./place_view { view_places }
 import ./report
 import ./shift { Shift }
+import ./stockpile { Band, Stock }
 import ./truck { Fetch, Haul, Step, Waiting }
-import ./units { Material }
+import ./units { Grade, Material }
 
 fn load_of(material: Material) -> Load { Load { shovel: "pit", material, tonnes: 200 } }
 
@@ -314,6 +315,129 @@ test "without a tip, only a controller changes the bin" {
   (caller, rule) = each(("t1", "the bin follows the loads tipped"), ("kim", ""))
   expect at_the_crusher().rule_broken_by(caller, state => put_bin(edit state, bin)) == rule
 }
+
+// ## Stockpiles
+
+fn pile_of(tonnes: Tonnes, grade: Grade = 64) -> Stockpile {
+  Stockpile { stock: Stock { tonnes, grade }, load_seconds: 120 }
+}
+
+fn put_pile(edit state: State, pile: Stockpile) {
+  state.places.put("rom", Place { kind: :stockpile(pile), service_seconds: 45 })
+}
+
+const reclaimed = Load { shovel: "rom", material: :ore(64), tonnes: 200, is_reclaimed: true }
+
+fn reclaiming(step: Step, destination: Name? = "crusher", load: Load = reclaimed) -> Truck {
+  Truck { payload: 200, status: :fetching(Fetch { load, destination, step }) }
+}
+
+// Rom has a loader, and 600 t at 64%.
+fn at_the_stockpile(t2: Truck) -> State {
+  var state = State { tonnes_loaded: t2.tonnes_on_board() }
+  put_bin(edit state, Bin.filled(800, 62))
+  put_pile(edit state, pile_of(600))
+  state.trucks.put("t2", t2)
+  state
+}
+
+const stock_rule = "only a tip, a loading or a survey changes a stock"
+
+test "a tip leaves just the stock that comes of mixing it in, whoever reports it" {
+  (pile, rule) = each(
+    (pile_of(800, 62), ""),
+    (pile_of(600, 64), stock_rule),
+    (pile_of(800, 62.01), stock_rule),
+    (pile_of(800.1, 62), stock_rule),
+    (
+      Stockpile { ..pile_of(800), stock: Stock { tonnes: 800, grade: 62.01, spare_iron: -8_000 } },
+      stock_rule,
+    ),
+  )
+
+  before = at_the_stockpile(hauling(:ore(56), "rom").with_step(:serving(Moment.epoch())))
+  expect before.rule_broken_by(each("t2", "kim"), state => {
+    state.trucks.put("t2", Truck { payload: 200 })
+    state.tips.put((Moment.epoch(), "first"), Tip {
+      truck: "t2",
+      load: load_of(:ore(56)),
+      destination: "rom",
+    })
+
+    state.tonnes_tipped.put("rom", 200)
+    put_pile(edit state, pile)
+  }) == rule
+}
+
+test "a loading takes just its tonnes off the stock, and is recorded as reclaimed" {
+  (load, pile, rule) = each(
+    (reclaimed, pile_of(400), ""),
+    (reclaimed, pile_of(600), stock_rule),
+    (reclaimed, pile_of(400, 63.99), stock_rule),
+    (reclaimed, Stockpile { load_seconds: 120 }, stock_rule),
+    (Load { ..reclaimed, is_reclaimed: false }, pile_of(400), same_load_rule),
+  )
+
+  expect at_the_stockpile(reclaiming(:serving(Moment.epoch())))
+      .rule_broken_by(each("t2", "kim"), state => {
+        load_t2(edit state, load)
+        put_pile(edit state, pile)
+      })
+    == rule
+}
+
+test "only a controller surveys a stockpile, or changes its band or its loader" {
+  mine_rule = "only a controller changes the mine"
+  (pile, rule) = each(
+    (pile_of(600.1), stock_rule),
+    (Stockpile { ..pile_of(600), band: Band { min: 60 } }, mine_rule),
+    (Stockpile { ..pile_of(600), load_seconds: none }, mine_rule),
+  )
+
+  before = at_the_stockpile(reclaiming(:serving(Moment.epoch())))
+  expect before.rule_broken_by("t2", state => put_pile(edit state, pile)) == rule
+  expect before.rule_broken_by("kim", state => put_pile(edit state, pile)) == ""
+}
+
+test "a truck heads to reclaim only for the crusher, with a loader there and its payload" {
+  rule = "a truck heads to reclaim only for the crusher, and while there's enough"
+  step = each(Step.queued(Moment.epoch()), Step.driving("crusher", Moment.epoch()))
+  (pile, truck, broken) = each(
+    (pile_of(200), reclaiming(step), ""),
+    (pile_of(199.9), reclaiming(step), rule),
+    (Stockpile { ..pile_of(200), load_seconds: none }, reclaiming(step), rule),
+    (pile_of(200), reclaiming(step, "rom"), rule),
+    (pile_of(200), reclaiming(step, none), rule),
+  )
+
+  expect at_the_stockpile(reclaiming(step)).rule_broken_by("kim", state => {
+    put_pile(edit state, pile)
+    state.trucks.put("t2", truck)
+  }) == broken
+}
+
+test "a truck begins to reclaim only with its payload there, at the grade that's shown" {
+  rule = "a truck begins to reclaim only if there's enough"
+  (pile, broken) = each((pile_of(200), ""), (pile_of(199.9), rule), (pile_of(200, 63), rule))
+  var before = at_the_stockpile(reclaiming(:queued(Moment.epoch())))
+  put_pile(edit before, pile)
+  expect before.rule_broken_by(
+    "t2",
+    state => state.trucks.put("t2", reclaiming(:serving(Moment.epoch()))),
+  ) == broken
+}
+
+test "a truck's label follows its stock's grade, until its loading begins" {
+  (step, right) =
+    each((Step.queued(Moment.epoch()), Grade(63)), (Step.serving(Moment.epoch()), Grade(64)))
+  label = each(Grade(63), Grade(64))
+  expect at_the_stockpile(reclaiming(step)).rule_broken_by("kim", state => {
+    put_pile(edit state, pile_of(600, 63))
+    state.trucks.put("t2", reclaiming(step, load: Load { ..reclaimed, material: :ore(label) }))
+  }) == if label == right { "" } else { "a truck expects what its shovel is digging" }
+}
+
+// ## Waits
 
 test "a wait is recorded when it ends, and only then" {
   var state = State {}
