@@ -4,6 +4,7 @@ import error
 import ./blend { Crusher, Reading }
 import ./place { Place }
 import ./state { State, Tip }
+import ./stockpile { is_after_tip }
 import ./truck {
   hold_of, is_driving_to, is_loading, is_queued_at, is_tipping, Load, Truck, Waiting,
 }
@@ -133,6 +134,20 @@ pub fn finish_tipping(edit state: State, name: Name, id: Str, now: Moment) {
       and tip.destination == trip.destination
   }
 
+  claim if succeeds and (old state).trucks.row(name) is some(was) {
+    state.trucks.row(name) == Truck { ..was, status: :parked }
+  }
+
+  claim if succeeds and (old state).trucks.row(name)?.status is some(:hauling(trip)) {
+    state.places.differs_only_at((old state).places, trip.destination)
+      and match (old state).stockpile(trip.destination) {
+        some(was) => state.stockpile(trip.destination) is some(pile)
+          and trip.load.material is :ore(grade)
+          and is_after_tip(pile, was, trip.load.tonnes, grade)
+        none => state.stockpile(trip.destination) is none
+      }
+  }
+
   claim state.has_same_trucks_but(name, old state)
 
   truck = find_truck(state, name)
@@ -141,31 +156,31 @@ pub fn finish_tipping(edit state: State, name: Name, id: Str, now: Moment) {
 
   (load, destination) = (haul.load, haul.destination)
   state.end_hold(name, Truck { ..truck, status: :parked })
-  bin = feed_bin(edit state, destination, load)
-  add_to_stock(edit state, destination, load)
+  bin = add_to_place(edit state, destination, load)
   state.tips.insert((now, id), Tip { truck: name, load, destination, bin })
   state.tonnes_tipped.put(destination, (state.tonnes_tipped.get(destination) else 0) + load.tonnes)
 }
 
-// Stirs a load into the crusher's bin. Returns none at any other destination.
-fn feed_bin(edit state: State, destination: Name, load: Load) -> Reading? {
+// Stirs a load into the crusher's bin, or a stockpile's stock. Returns none except at the crusher.
+fn add_to_place(edit state: State, destination: Name, load: Load) -> Reading? {
   place = state.places.get(destination) else panic("trucks are sent only to places that exist")
-  crusher = try place.crusher()
-  grade = load.material.grade() else panic("waste is never sent to the crusher")
-  bin = crusher.bin.after_tip(load.tonnes, grade)
-  state.places.put(destination, place.with_bin(bin))
-  Crusher { ..crusher, bin }.reading()
-}
+  match (place.kind, load.material) {
+    (:crusher(crusher), :ore(grade)) => {
+      bin = crusher.bin.after_tip(load.tonnes, grade)
+      state.places.put(destination, place.with_bin(bin))
+      Crusher { ..crusher, bin }.reading()
+    }
+    (:stockpile(pile), :ore(grade)) => {
+      state.places.put(destination, Place {
+        ..place,
+        kind: :stockpile(pile.after_tip(load.tonnes, grade)),
+      })
 
-// Mixes a load into a stockpile's stock. It does nothing at any other destination.
-fn add_to_stock(edit state: State, destination: Name, load: Load) {
-  place = state.places.get(destination) else panic("trucks are sent only to places that exist")
-  pile = place.stockpile() else return
-  grade = load.material.grade() else panic("waste is never sent to a stockpile")
-  state.places.put(destination, Place {
-    ..place,
-    kind: :stockpile(pile.after_tip(load.tonnes, grade)),
-  })
+      none
+    }
+    (:dump, :waste) => none
+    else => panic("a load is sent only to a place that takes it")
+  }
 }
 
 // The truck has given up a loading or a tipping before any rock moved.

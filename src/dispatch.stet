@@ -6,8 +6,8 @@ import ./planner { Delivery, Planner }
 import ./review
 import ./state { State, TruckTable }
 import ./truck {
-  cargo_of, Fetch, Haul, is_bound_for, is_only_reassigned, keeps_progress, Load, Status, Truck,
-  Waiting,
+  cargo_of, Fetch, Haul, is_bound_for, is_only_reassigned, keeps_progress, Load, reclaim_ahead,
+  Status, Truck, Waiting,
 }
 import ./units { Material, Name, Payload }
 import ./work
@@ -24,6 +24,7 @@ pub fn settle(edit state: State, now: Moment, corrected: Name? = none) {
   claim state.is_labelled_since(old state)
   claim work.is_all_handed_out(state)
   claim state.has_room_for_all()
+  claim state.is_ready_to_reclaim()
   claim state.has_kept_progress((old state).trucks)
 
   network = state.network()
@@ -36,6 +37,7 @@ pub fn settle(edit state: State, now: Moment, corrected: Name? = none) {
     invariant state.has_only_reassigned(old state)
     invariant state.is_clear_for_all()
     invariant state.is_labelled_since(old state)
+    invariant state.reclaims_only_for_crusher() and state.has_stock_for_all()
     invariant state.is_mapped_by(network)
 
     // One truck's load may make room in the blend for another that has just been passed over.
@@ -43,6 +45,7 @@ pub fn settle(edit state: State, now: Moment, corrected: Name? = none) {
       invariant state.has_only_reassigned(old state)
       invariant state.is_clear_for_all()
       invariant state.is_labelled_since(old state)
+      invariant state.reclaims_only_for_crusher() and state.has_stock_for_all()
       invariant state.is_mapped_by(network)
     }
 
@@ -62,6 +65,8 @@ fn assign_trucks(
   may_feed: Bool,
 ) -> Bool {
   proved require state.is_clear_for_all() and state.is_mapped_by(network)
+  proved require state.reclaims_only_for_crusher() and state.has_stock_for_all()
+  claim state.reclaims_only_for_crusher() and state.has_stock_for_all()
   claim state.has_only_reassigned(old state)
   claim state.is_clear_for_all()
   claim state.has_kept_labels(old state)
@@ -82,6 +87,7 @@ fn assign_trucks(
     invariant state.is_shown_by(planner.forecast)
     invariant state.is_clear_for_all()
     invariant state.has_kept_labels(old state)
+    invariant state.reclaims_only_for_crusher() and state.has_stock_for_all()
     invariant if (old state).has_kept_progress(began) { state.has_kept_progress(began) }
 
     truck = state.truck(name)
@@ -148,6 +154,7 @@ fn is_outside_band(state: State, load: Load, destination: Name?) -> Bool {
 
 // Returns none if the truck has to stay as it is. `was` is the truck before any trip was withdrawn.
 fn next_status(planner: Planner, truck: Truck, was: Truck?) -> Status? {
+  proved require planner.forecast.is_sound()
   claim if result is some(status) { is_only_reassigned(truck, Truck { ..truck, status }) }
   claim if result is some(status)
       and on_its_way(Truck { ..truck, status }, counts_planned: true) is some(load) {
@@ -170,8 +177,14 @@ fn next_status(planner: Planner, truck: Truck, was: Truck?) -> Status? {
   claim if result is some(:fetching(fetch)) {
     match truck.status {
       :fetching(earlier) => fetch.load == earlier.load and fetch.step == earlier.step
-      else => fetch.step is not :serving(_) and planner.forecast.digs(fetch.load)
+      else => fetch.step is not :serving(_)
+        and planner.forecast.digs(fetch.load)
+        and fetch.load.tonnes == truck.payload
     }
+  }
+
+  claim if result is some(status) and reclaim_ahead(Truck { ..truck, status }) is some(fetch) {
+    fetch.destination == "crusher"
   }
 
   claim if result is some(status) and was is some(earlier) and keeps_progress(earlier, truck) {
@@ -188,6 +201,7 @@ fn next_status(planner: Planner, truck: Truck, was: Truck?) -> Status? {
     }
     :fetching(fetch) => {
       planned = fetch.destination else return new_destination(planner, truck, fetch)
+      if truck.is_sent_to_reclaim() { return none }
       leaves = loading_ends(planner, fetch)
       delivery =
         try planner.choose_nearer_band(fetch.load, fetch.load.shovel, leaves, than: planned)
@@ -196,11 +210,8 @@ fn next_status(planner: Planner, truck: Truck, was: Truck?) -> Status? {
     :hauling(haul) if haul.step is not :serving(_) => {
       from = truck.last_place() else panic("a truck on a trip has come from somewhere")
       now = planner.forecast.now
-      hauling(
-        haul.load,
-        from,
-        try planner.choose_nearer_band(haul.load, from, now, than: haul.destination),
-      )
+      delivery = try planner.choose_nearer_band(haul.load, from, now, than: haul.destination)
+      Truck { ..truck, status: hauling(haul.load, from, delivery) }.resuming(was, now).status
     }
     :parked | :hauling(_) => none
   }
@@ -218,6 +229,8 @@ fn hauling(load: Load, from: Name, delivery: Delivery) -> Status {
 // The truck keeps its shovel, and its place in the queue, unless the load would have nowhere to go.
 // Once its loading has begun, reclaimed ore may go wherever any other may.
 fn new_destination(planner: Planner, truck: Truck, fetch: Fetch) -> Status? {
+  proved require planner.forecast.is_sound()
+
   leaves = loading_ends(planner, fetch)
   chosen = if truck.is_being_served() {
     planner.choose_destination(fetch.load, fetch.load.shovel, leaves)
@@ -233,6 +246,8 @@ fn new_destination(planner: Planner, truck: Truck, fetch: Fetch) -> Status? {
 }
 
 fn new_trip(planner: Planner, payload: Payload, waiting: Waiting) -> Status? {
+  proved require planner.forecast.is_sound()
+
   if waiting.load is some(load) {
     delivery = try planner.choose_destination(load, waiting.at, planner.forecast.now)
     return hauling(load, waiting.at, delivery)
@@ -253,9 +268,16 @@ spec fn has_work_for(planner: Planner, truck: Truck) -> Bool {
       some(load) => planner.has_outlet(load.material, waiting.at)
       none => any shovel: Name { planner.can_dig(shovel, waiting.at) }
     }
-    :fetching(fetch) =>
-      fetch.destination is none and planner.has_outlet(fetch.load.material, fetch.load.shovel)
-    :parked | :hauling(_) => false
+    :fetching(fetch) => match fetch.destination {
+      none =>
+        fetch.step is not :serving(_) or planner.has_outlet(fetch.load.material, fetch.load.shovel)
+      some(planned) => reclaim_ahead(truck) is none
+        and planner.has_nearer_band(fetch.load.material, fetch.load.shovel, planned)
+    }
+    :hauling(haul) => haul.step is not :serving(_)
+      and truck.last_place() is some(from)
+      and planner.has_nearer_band(haul.load.material, from, haul.destination)
+    :parked => false
   }
 }
 

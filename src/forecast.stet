@@ -4,6 +4,7 @@ import ./network { Network }
 import ./outlook { crusher_load }
 import ./place { crusher_name, is_open_among, open_places, Place, takes }
 import ./queue { Queue, Turn }
+import ./stockpile { has_on_offer, holds }
 import ./truck { Load, Step, Stop, Truck }
 import ./units { Material, Name, Payload, Tonnes }
 
@@ -46,6 +47,7 @@ pub fn Forecast.new(
   claim every name: Name {
     match result.sites.get(name) {
       some(site) => site.name == name
+        and site.promised >= 0
         and places.has((name, site.place))
         and site.is_open == is_open_among(places, trucks, name)
       none => every (other, _) in places { other != name }
@@ -54,7 +56,17 @@ pub fn Forecast.new(
 
   var forecast = Forecast { now, sites: Map() }
   open = open_places(places, trucks)
-  for (name, place) in places {
+  for done, (name, place) in places {
+    invariant every seen: Name {
+      match forecast.sites.get(seen) {
+        some(site) => site.name == seen
+          and site.promised == 0
+          and places.has((seen, site.place))
+          and site.is_open == open.has(seen)
+        none => every (other, _) in places[..done] { other != seen }
+      }
+    }
+
     forecast.sites.put(name, Site { name, place, is_open: open.has(name), queue: Queue(now) })
   }
 
@@ -73,6 +85,8 @@ pub fn Forecast.new(
 
 // Returns the loads that these trucks will bring to the crusher, and when.
 fn Forecast.add_trips(edit self, trucks: [Truck], network: Network) -> List<(Moment, Load)> {
+  claim @has_same_sites(old self)
+
   // With the trucks in order, none gets in front of one whose time has been worked out.
   under_way = trucks
     .filter_map(truck => truck.stop().map(stop => (stop, copy truck)))
@@ -80,6 +94,8 @@ fn Forecast.add_trips(edit self, trucks: [Truck], network: Network) -> List<(Mom
 
   var onward = List<(Name, Moment)>(), to_crusher = List<(Moment, Load)>()
   for (stop, truck) in under_way {
+    invariant @has_same_sites(old self)
+
     leaves = @add_visit(truck, stop)
     destination = truck.destination() else continue
     var arrives = arrival(stop.step, @now)
@@ -96,6 +112,8 @@ fn Forecast.add_trips(edit self, trucks: [Truck], network: Network) -> List<(Mom
   }
 
   for (destination, arrives) in onward.sorted_by(((_, arrives)) => arrives) {
+    invariant @has_same_sites(old self)
+
     edit site = @site(destination)
     site.queue.add(arrives, site.place.service())
   }
@@ -128,10 +146,35 @@ fn Forecast.site(self, place: Name) -> edit Site {
   @sites.get(place) else panic("trucks are sent only to places that exist")
 }
 
+// Only what's predicted for each place has changed.
+spec fn Forecast.has_same_sites(self, was: Forecast) -> Bool {
+  every name: Name {
+    match (was.sites.get(name), @sites.get(name)) {
+      (some(earlier), some(site)) => site.name == earlier.name
+        and site.place == earlier.place
+        and site.is_open == earlier.is_open
+        and site.promised >= earlier.promised
+      (none, none) => true
+      else => false
+    }
+  }
+}
+
+pub spec fn Forecast.is_sound(self) -> Bool {
+  every name: Name {
+    if @sites.get(name) is some(site) { site.name == name and site.promised >= 0 }
+  }
+}
+
 pub spec fn Forecast.is_open(self, place: Name) -> Bool { @sites.get(place)?.is_open == true }
 
 pub spec fn Forecast.digs(self, load: Load) -> Bool {
-  @sites.get(load.shovel)?.place.kind is some(:shovel(material)) and material == load.material
+  match @sites.get(load.shovel)?.place.kind {
+    some(:shovel(material)) => not load.is_reclaimed and material == load.material
+    some(:stockpile(pile)) =>
+      load.is_reclaimed and has_on_offer(pile, load.material) and holds(pile, load.tonnes)
+    else => false
+  }
 }
 
 pub spec fn Forecast.can_take(self, destination: Name, material: Material) -> Bool {

@@ -31,7 +31,11 @@
 // - The bin that the blend rule reads drifts from what was tipped.
 // - A load stays on its way to the crusher once the blend has no room for it.
 // - A truck is left heading for a place that has broken down, or that a broken truck holds.
-// - A truck is left idle while there's work for it.
+// - A truck is left idle while there's work for it, or a load is left for a stockpile while another
+//   has a nearer band.
+// - A truck heads to reclaim for anywhere but the crusher, or is let in without enough to fill it.
+// - A stock is changed by anything but a tip, a loading or a controller. Its type can't be
+//   negative.
 // - A truck changes the mine, or speaks for another. access.stet gives the refusal.
 
 import cores

@@ -107,6 +107,17 @@ pub fn put_stockpile(
   band: Band = Band {},
   load_seconds: Seconds? = none,
 ) {
+  claim if succeeds {
+    state.places.differs_only_at((old state).places, name)
+      and state.stockpile(name) is some(entered)
+      and entered.band == band
+      and entered.load_seconds == load_seconds
+      and entered.stock
+        == if survey is some(found) { found.stock } else { (old state).stockpile(name)?.stock }
+  }
+
+  claim state.has_moved_no_rock(old state)
+
   stock = match survey {
     some(found) => found.stock
     none => state.stockpile(name)?.stock
@@ -181,6 +192,7 @@ pub fn correct_load(
   }
 
   claim state.has_same_trucks_but(name, old state)
+  claim identical(state.places, (old state).places)
 
   truck = error.found(state.trucks.get(name))
   load = truck.on_board() else fail error.conflict("The truck has no load.", code: "no_load")

@@ -4,6 +4,7 @@ import ./network { Network }
 import ./outlook { Outlook }
 import ./place { crusher_name, Kind, takes }
 import ./queue { Turn }
+import ./stockpile { is_nearer }
 import ./truck { Load }
 import ./units { Material, Name, Payload, Percent }
 
@@ -32,6 +33,7 @@ pub data Delivery {
 // Ore goes to the crusher if the blend allows, and otherwise to a stockpile. Returns none if no
 // place can take the load.
 pub fn Planner.choose_destination(self, load: Load, from: Name, leaves: Moment) -> Delivery? {
+  proved require @forecast.is_sound()
   claim if result is some(delivery) { @can_deliver(load, from, delivery) }
   claim if @has_outlet(load.material, from) { result is not none }
 
@@ -40,6 +42,8 @@ pub fn Planner.choose_destination(self, load: Load, from: Name, leaves: Moment) 
 
 // A truck is sent to reclaim only for the crusher.
 pub fn Planner.plan_destination(self, load: Load, leaves: Moment) -> Delivery? {
+  proved require @forecast.is_sound()
+
   if load.is_reclaimed {
     @crusher_delivery(load, load.shovel, leaves)
   } else {
@@ -62,6 +66,15 @@ pub fn Planner.choose_nearer_band(
   leaves: Moment,
   than: Name,
 ) -> Delivery? {
+  proved require @forecast.is_sound()
+  claim if result is some(delivery) {
+    delivery.destination != than
+      and delivery.destination != "crusher"
+      and @can_deliver(load, from, delivery)
+  }
+
+  claim if @has_nearer_band(load.material, from, than) { result is not none }
+
   present = @forecast.sites.get(than) else panic("trucks are sent only to places that exist")
   delivery = try @choose_outlet(load, from, leaves)
   if delivery.band_distance < present.place.band_distance(load.material) { delivery } else { none }
@@ -70,8 +83,23 @@ pub fn Planner.choose_nearer_band(
 // Of the stockpiles or dumps that can take the load, it picks among those with the nearest band the
 // one that costs the fleet least time.
 fn Planner.choose_outlet(self, load: Load, from: Name, leaves: Moment) -> Delivery? {
+  proved require @forecast.is_sound()
+  claim if result is some(delivery) { @is_outlet_for(load, from, delivery) }
+  claim every outlet: Name {
+    if @is_outlet(outlet, load.material, from) {
+      result is some(delivery) and @is_as_near(delivery, outlet, load)
+    }
+  }
+
   var deliveries = List<Delivery>()
   for name, site in @forecast.sites {
+    invariant every delivery in deliveries { @is_outlet_for(load, from, delivery) }
+    invariant every outlet: Name {
+      if @is_outlet(outlet, load.material, from) {
+        _rest.has(outlet) or any delivery in deliveries { delivery.destination == outlet }
+      }
+    }
+
     if name == crusher_name { continue }
     deliveries.push(@delivery_to(site, load, from, leaves) else continue)
   }
@@ -100,6 +128,27 @@ spec fn Planner.can_deliver(self, load: Load, from: Name, delivery: Delivery) ->
   @may_send(load, delivery.destination)
     and @forecast.can_take(delivery.destination, load.material)
     and @network.drive(from, delivery.destination) == delivery.drive
+}
+
+spec fn Planner.is_outlet_for(self, load: Load, from: Name, delivery: Delivery) -> Bool {
+  delivery.destination != "crusher"
+    and @can_deliver(load, from, delivery)
+    and @forecast.sites.get(delivery.destination)?.place.band_distance(load.material)
+      == delivery.band_distance
+}
+
+spec fn Planner.is_as_near(self, delivery: Delivery, outlet: Name, load: Load) -> Bool {
+  @forecast.sites.get(outlet) is some(site)
+    and delivery.band_distance <= site.place.band_distance(load.material)
+}
+
+pub spec fn Planner.has_nearer_band(self, material: Material, from: Name, than: Name) -> Bool {
+  any other: Name {
+    @is_outlet(other, material, from)
+      and @forecast.sites.get(other)?.place.kind is some(:stockpile(pile))
+      and @forecast.sites.get(than)?.place.kind is some(:stockpile(present))
+      and is_nearer(pile.band, present.band, material)
+  }
 }
 
 pub spec fn Planner.may_send(self, load: Load, destination: Name) -> Bool {
@@ -151,6 +200,7 @@ pub spec fn Planner.allows(self, plan: Plan) -> Bool {
   @may_send(plan.load, plan.delivery.destination)
     and @forecast.is_open(plan.load.shovel)
     and @forecast.digs(plan.load)
+    and (plan.delivery.destination == "crusher" or not plan.load.is_reclaimed)
     and @forecast.can_take(plan.delivery.destination, plan.load.material)
 }
 
@@ -158,7 +208,8 @@ pub spec fn Planner.allows(self, plan: Plan) -> Bool {
 // that no other rules out, which always leaves the cheapest. Returns none if no shovel can be
 // reached whose material has somewhere to go.
 pub fn Planner.choose_shovel(self, payload: Payload, from: Name) -> Plan? {
-  claim if result is some(plan) { @allows(plan) }
+  proved require @forecast.is_sound()
+  claim if result is some(plan) { @allows(plan) and plan.load.tonnes == payload }
   claim if any shovel: Name { @can_dig(shovel, from) } { result is not none }
   claim if result is some(plan) {
     every shovel: Name {
@@ -168,7 +219,10 @@ pub fn Planner.choose_shovel(self, payload: Payload, from: Name) -> Plan? {
 
   var plans = List<Plan>()
   for name, _ in @forecast.sites {
-    invariant every plan in plans { @allows(plan) and @is_weighed(plan, from) }
+    invariant every plan in plans {
+      @allows(plan) and plan.load.tonnes == payload and @is_weighed(plan, from)
+    }
+
     invariant every shovel: Name {
       if @plan_at(shovel, payload, from) is some(plan) { _rest.has(shovel) or plans.has(plan) }
     }
@@ -183,7 +237,11 @@ pub fn Planner.choose_shovel(self, payload: Payload, from: Name) -> Plan? {
 }
 
 fn Planner.plan_at(self, name: Name, payload: Payload, from: Name) -> Plan? {
-  claim if result is some(plan) { @allows(plan) and @is_weighed(plan, from) }
+  proved require @forecast.is_sound()
+  claim if result is some(plan) {
+    @allows(plan) and plan.load.tonnes == payload and @is_weighed(plan, from)
+  }
+
   claim if @can_dig(name, from) { result is not none }
 
   shovel = try @forecast.sites.get(name)

@@ -1,8 +1,9 @@
 // Withdraws the assignments that no longer hold, so that dispatch.stet can make new ones.
 import ./network { Network }
 import ./outlook { crusher_load }
+import ./place { crusher_name }
 import ./state { State }
-import ./truck { Fetch, is_tipping, Load, Truck }
+import ./truck { Fetch, is_tipping, Load, reclaim_ahead, Truck }
 import ./units { Material, Name, Tonnes }
 import ./work
 
@@ -12,6 +13,7 @@ pub fn check_trips(edit state: State, network: Network, now: Moment) {
   claim state.has_only_withdrawn(old state)
   claim state.is_clear_for_all()
   claim state.is_labelled_since(old state)
+  claim state.reclaims_only_for_crusher()
 
   open = state.open_places()
   names = state.trucks.all().keys()
@@ -25,6 +27,7 @@ pub fn check_trips(edit state: State, network: Network, now: Moment) {
       state.trucks.row(names[i]) is some(checked)
         and (old state).is_clear_for(checked)
         and (old state).is_labelled((old state).trucks.row(names[i]), checked)
+        and (reclaim_ahead(checked)?.destination is none or checked.destination() == "crusher")
     }
 
     truck = state.truck(name)
@@ -62,6 +65,7 @@ fn can_go_on(open: Set<Name>, network: Network, truck: Truck) -> Bool {
 fn can_deliver(open: Set<Name>, network: Network, truck: Truck, fetch: Fetch) -> Bool {
   destination = fetch.destination else return true
   not truck.is_down
+    and (destination == crusher_name or not truck.is_sent_to_reclaim())
     and open.has(destination)
     and network.drive(fetch.load.shovel, destination) is not none
 }
@@ -71,10 +75,14 @@ fn can_deliver(open: Set<Name>, network: Network, truck: Truck, fetch: Fetch) ->
 fn expected_load(state: State, truck: Truck, fetch: Fetch) -> Load? {
   kind = state.places.get(fetch.load.shovel)?.kind else panic("the truck's shovel exists")
   has_begun = fetch.step is :serving(_)
-  material: Material = match kind {
-    :shovel(digging) => if has_begun and fetch.load.material is :waste { :waste } else { digging }
-    :stockpile(pile) => if has_begun { fetch.load.material } else { try pile.on_offer() }
-    :crusher(_) | :dump => panic("trucks load only at shovels and stockpiles")
+  material: Material = match (kind, fetch.load.is_reclaimed) {
+    (:shovel(digging), false) => if has_begun and fetch.load.material is :waste {
+      :waste
+    } else {
+      digging
+    }
+    (:stockpile(pile), true) => if has_begun { fetch.load.material } else { try pile.on_offer() }
+    else => panic("trucks dig only at shovels, and reclaim only at stockpiles")
   }
 
   Load { ..fetch.load, material, tonnes: truck.payload }
@@ -82,8 +90,20 @@ fn expected_load(state: State, truck: Truck, fetch: Fetch) -> Load? {
 
 // Withdraws the trucks that a stockpile's stock no longer covers, from the last to arrive.
 pub fn check_stocks(edit state: State, now: Moment) {
+  claim state.has_only_reassigned(old state)
+  claim has_only_lost_trips(state, old state)
+  claim state.has_stock_for_all()
+
   var promised = Map<Name, Tonnes>()
-  for name in reclaimers(state) {
+  names = reclaimers(state)
+  for done, name in names {
+    invariant state.has_only_reassigned(old state)
+    invariant has_only_lost_trips(state, old state)
+    invariant every _, tonnes in promised { tonnes >= 0 }
+    invariant every i in 0..done {
+      state.trucks.row(names[i]) is some(checked) and (old state).has_stock_for(checked)
+    }
+
     truck = state.truck(name)
     at = truck.stop()?.place else panic("it's to load at a stockpile")
     stock = state.stockpile(at)?.tonnes() else panic("the truck's stockpile exists")
@@ -97,8 +117,19 @@ pub fn check_stocks(edit state: State, now: Moment) {
 // The trucks that are to load at stockpiles, in order of arrival. One that's still driving comes
 // after those that are there, however overdue it is.
 fn reclaimers(state: State) -> List<Name> {
+  claim every name: Name {
+    if state.trucks.row(name) is some(truck) and reclaim_ahead(truck) is not none {
+      result.has(name)
+    }
+  }
+
+  rows = state.trucks.all().to_list()
   var ranked = List<(Int, Moment, Name)>()
-  for (name, truck) in state.trucks.all().to_list() {
+  for done, (name, truck) in rows {
+    invariant every (earlier, seen) in rows[..done] {
+      reclaim_ahead(seen) is none or any (_, _, listed) in ranked { listed == earlier }
+    }
+
     :fetching(fetch) = truck.status else continue
     if not fetch.load.is_reclaimed { continue }
     stage = match fetch.step {
@@ -125,14 +156,15 @@ pub fn check_blend(edit state: State, now: Moment, corrected: Name?) -> Bool {
   claim state.is_clear_for_all()
   claim state.has_kept_labels(old state)
   claim state.has_room_for_all()
+  claim if (old state).reclaims_only_for_crusher() { state.reclaims_only_for_crusher() }
+  claim if (old state).has_stock_for_all() { state.has_stock_for_all() }
   claim result or identical(state, old state)
 
   var has_diverted = false
   while next_to_divert(state, corrected) is some(name) {
     invariant has_diverted or identical(state, old state)
     invariant state.has_only_reassigned(old state)
-    invariant state.is_clear_for_all()
-    invariant state.has_kept_labels(old state)
+    invariant has_only_lost_trips(state, old state)
 
     truck = state.truck(name)
     if truck.status is :fetching(fetch) {
@@ -173,6 +205,19 @@ fn next_to_divert(state: State, corrected: Name?) -> Name? {
   }
 
   (try unwanted.max()).3
+}
+
+// Each truck is as it was, or has lost its trip or its plan.
+spec fn has_only_lost_trips(state: State, was: State) -> Bool {
+  every name: Name {
+    state.trucks.row(name) == was.trucks.row(name)
+      or match (was.trucks.row(name)?.status, state.trucks.row(name)?.status) {
+        (_, some(:waiting(_))) => true
+        (some(:fetching(earlier)), some(:fetching(fetch))) => fetch
+          == Fetch { ..earlier, destination: none }
+        else => false
+      }
+  }
 }
 
 spec fn may_divert(state: State, name: Name) -> Bool {

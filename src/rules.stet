@@ -2,7 +2,7 @@
 // the dispatcher's helpers, since a slip in one of those would then be in its rule too.
 import ./place { Place }
 import ./state { State, Tip }
-import ./stockpile { Stockpile }
+import ./stockpile { is_after_tip, Stockpile }
 import ./truck { is_blocking, is_bound_for, Load, Truck }
 import ./units { Name }
 
@@ -189,8 +189,9 @@ fn is_taken_from(earlier: Stockpile, load: Load, pile: Stockpile) -> Bool {
   }
 }
 
-// The stock has all of the tonnes and the iron, and its grade is their average to 0.01 of a point.
 fn is_mixed_into(earlier: Stockpile, load: Load, pile: Stockpile) -> Bool {
+  claim result == (load.material is :ore(grade) and is_after_tip(pile, earlier, load.tonnes, grade))
+
   (some(stock), :ore(grade)) = (pile.stock, load.material) else return false
   stock.tonnes == earlier.tonnes() + load.tonnes
     and iron_in(pile) == iron_in(earlier) + load.tonnes.units * grade.units
@@ -203,6 +204,14 @@ fn iron_in(pile: Stockpile) -> Int {
 }
 
 fn has_moved_rock_at(before: State, after: State, place: Name) -> Bool {
+  claim every name: Name {
+    if before.trucks.row(name) is some(was)
+        and was.held_place() == place
+        and (was.on_board() is none) != (after.trucks.row(name)?.on_board() is none) {
+      result
+    }
+  }
+
   before.trucks.all().to_list().any(((name, was)) => {
     was.held_place() == place
       and (was.on_board() is none) != (after.trucks.get(name)?.on_board() is none)
@@ -212,6 +221,8 @@ fn has_moved_rock_at(before: State, after: State, place: Name) -> Bool {
 // Each truck that's heading to load at a stockpile is for the crusher, and will find a loader there
 // and its payload.
 pub fn reclaims_for_crusher(state: State) -> Bool {
+  claim if state.is_ready_to_reclaim() { result }
+
   state.trucks.all().values().all(truck => {
     :fetching(fetch) = truck.status else return true
     pile = state.stockpile(fetch.load.shovel) else return true

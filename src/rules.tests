@@ -129,6 +129,14 @@ fn Upheaval.step(edit self) {
     expect crusher.bin == was.bin or @state.tips.size() > before.tips.size()
   }
 
+  // Nor do they tell a survey from a controller's other requests.
+  for name in place_names.filter(name => @entered != name) {
+    if before.stockpile(name) is some(was) and @state.stockpile(name) is some(pile) {
+      has_loaded = @corrected is none and @state.tonnes_loaded > before.tonnes_loaded
+      expect pile == was or has_loaded or @state.tips.size() > before.tips.size()
+    }
+  }
+
   // Nothing is left for the next change to put right.
   var again = copy @state
   dispatch.settle(edit again, @now)

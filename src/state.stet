@@ -11,10 +11,10 @@ import ./outlook { crusher_load, is_still_wanted, on_its_way, Outlook }
 import ./place { crusher_name, open_places, Place, takes }
 import ./rules
 import ./shift
-import ./stockpile { Stockpile }
+import ./stockpile { has_on_offer, holds, Stockpile }
 import ./truck {
   cargo_of, is_blocking, is_bound_for, is_only_reassigned, is_served_at, is_tipping, keeps_progress,
-  Load, Truck,
+  Load, reclaim_ahead, Truck,
 }
 import ./units { Name, Seconds, Tonnes }
 import ./waiting { Wait, wait_of, WaitTotals }
@@ -313,6 +313,8 @@ pub State is saved_state.Stored {
       proved require after.is_clear_for_all()
       proved require after.has_room_for_all()
       proved require work.is_all_handed_out(after)
+      proved require after.is_ready_to_reclaim()
+      proved require if before.is_ready_to_reclaim() { began_with_stock }
     }
   }
 }

@@ -40,10 +40,22 @@ pub spec fn State.is_clear_for_all(self) -> Bool {
 // ## Labels
 
 // If the truck is to be loaded, it expects what its shovel is digging. But if it's being loaded,
-// and `was` expected waste there, that stays waste.
+// and `was` expected waste there, that stays waste. At a stockpile it expects the stock's grade,
+// and keeps the one that it had once it's being loaded.
 pub spec fn State.is_labelled(self, was: Truck?, truck: Truck) -> Bool {
   :fetching(fetch) = truck.status else return true
-  some(:shovel(digging)) = @places.row(fetch.load.shovel)?.kind else return false
+  kind = @places.row(fetch.load.shovel)?.kind else return false
+  if fetch.load.is_reclaimed {
+    :stockpile(pile) = kind else return false
+    if fetch.step is :serving(_) {
+      return was?.status is some(:fetching(earlier))
+        and earlier.load.material == fetch.load.material
+    }
+
+    return has_on_offer(pile, fetch.load.material)
+  }
+
+  :shovel(digging) = kind else return false
   has_waste = fetch.step is :serving(_)
     and was?.status is some(:fetching(earlier))
     and earlier.load.material is :waste
@@ -64,6 +76,43 @@ pub spec fn State.has_kept_labels(self, was: State) -> Bool {
           and earlier.load == fetch.load
           and earlier.step == fetch.step)
         or (fetch.step is not :serving(_) and @is_labelled(none, truck))
+    }
+  }
+}
+
+// ## Reclaiming
+
+// If the truck is heading to reclaim, it's planned for nowhere but the crusher.
+pub spec fn State.reclaims_only_for_crusher(self) -> Bool {
+  every name: Name {
+    if @trucks.row(name) is some(truck) and reclaim_ahead(truck) is some(fetch) {
+      fetch.destination is none or fetch.destination == "crusher"
+    }
+  }
+}
+
+// If the truck is heading to reclaim, its stockpile holds its payload.
+pub spec fn State.has_stock_for(self, truck: Truck) -> Bool {
+  fetch = reclaim_ahead(truck) else return true
+  @places.row(fetch.load.shovel)?.kind is some(:stockpile(pile)) and holds(pile, truck.payload)
+}
+
+pub spec fn State.has_stock_for_all(self) -> Bool {
+  every name: Name {
+    if @trucks.row(name) is some(truck) { @has_stock_for(truck) }
+  }
+}
+
+// Every change leaves this true, and so is older data, in which no truck loads at a stockpile.
+pub spec fn State.is_ready_to_reclaim(self) -> Bool {
+  every name: Name {
+    if @trucks.row(name) is some(truck)
+        and truck.status is :fetching(fetch)
+        and fetch.step is not :serving(_)
+        and @places.row(fetch.load.shovel)?.kind is some(:stockpile(pile)) {
+      fetch.destination == "crusher"
+        and has_on_offer(pile, fetch.load.material)
+        and holds(pile, truck.payload)
     }
   }
 }
@@ -145,8 +194,10 @@ pub spec fn State.has_only_withdrawn(self, was: State) -> Bool {
 pub spec fn State.is_shown_by(self, forecast: Forecast) -> Bool {
   every name: Name {
     match forecast.sites.get(name) {
-      some(site) =>
-        site.name == name and @places.row(name) == site.place and site.is_open == @is_open(name)
+      some(site) => site.name == name
+        and site.promised >= 0
+        and @places.row(name) == site.place
+        and site.is_open == @is_open(name)
       none => @places.row(name) is none
     }
   }

@@ -9,10 +9,12 @@ pub data Stock { tonnes: Tonnes, grade: Grade, spare_iron: Int = 0 } where tonne
 pub fn Stock.mix(self) -> Mix { Mix.of(@tonnes, @grade).plus(Mix { iron: @spare_iron }) }
 
 // The grades that a stockpile is meant for, including both ends. A missing end is open.
-pub data Band { min: Grade? = none, max: Grade? = none }
+pub data Band { min: Grade? = none, max: Grade? = none } where (min else 0) <= (max else 100)
 
 // How far the grade is outside the band.
 pub fn Band.distance(self, grade: Grade) -> Percent {
+  claim result.units == gap(self, grade)
+
   if @min is some(low) and grade < low { return low - grade }
   if @max is some(high) and grade > high { return grade - high }
   0
@@ -29,6 +31,9 @@ pub fn Stockpile.on_offer(self) -> Material? {
 }
 
 pub fn Stockpile.after_tip(self, tonnes: Payload, grade: Grade) -> Stockpile {
+  claim result == Stockpile { ..self, stock: result.stock }
+  claim is_after_tip(result, self, tonnes, grade)
+
   mix = Mix.of(tonnes, grade).plus(@stock?.mix() else Mix {})
   mixed = mix.grade() else panic("a load is never empty")
   spare_iron = mix.iron - mix.mass * mixed.units
@@ -47,3 +52,34 @@ pub fn Stockpile.after_loading(self, tonnes: Payload) -> Stockpile {
 
 // What a controller has found at a stockpile.
 pub data Survey { stock: Stock? }
+
+// ## What the claims mean by it
+
+// It has a loader, and a stock of this grade.
+pub spec fn has_on_offer(pile: Stockpile, material: Material) -> Bool {
+  pile.load_seconds is not none and pile.stock is some(stock) and material == :ore(stock.grade)
+}
+
+pub spec fn holds(pile: Stockpile, tonnes: Payload) -> Bool {
+  pile.stock is some(stock) and stock.tonnes >= tonnes
+}
+
+// The stock has all of the tonnes and the iron, and its grade is their average to 0.01 of a point.
+pub spec fn is_after_tip(pile: Stockpile, was: Stockpile, tonnes: Payload, grade: Grade) -> Bool {
+  pile.stock is some(stock)
+    and stock.tonnes.units == (was.stock?.tonnes.units else 0) + tonnes.units
+    and iron_of(stock) == iron_of(was.stock) + tonnes.units * grade.units
+    and -stock.tonnes.units <= 2 * stock.spare_iron <= stock.tonnes.units
+}
+
+spec fn iron_of(stock: Stock?) -> Int {
+  if stock is some(ore) { ore.tonnes.units * ore.grade.units + ore.spare_iron } else { 0 }
+}
+
+pub spec fn is_nearer(band: Band, than: Band, material: Material) -> Bool {
+  material is :ore(grade) and gap(band, grade) < gap(than, grade)
+}
+
+spec fn gap(band: Band, grade: Grade) -> Int {
+  max(max((band.min else 0).units - grade.units, grade.units - (band.max else 100).units), 0)
+}

@@ -171,6 +171,12 @@ pub spec fn is_loading(truck: Truck) -> Bool {
   truck.status is :fetching(fetch) and fetch.step is :serving(_)
 }
 
+// The truck's trip, if that's to load at a stockpile and it hasn't begun.
+pub spec fn reclaim_ahead(truck: Truck) -> Fetch? {
+  :fetching(fetch) = truck.status else return none
+  if fetch.load.is_reclaimed and fetch.step is not :serving(_) { fetch } else { none }
+}
+
 pub spec fn is_tipping(truck: Truck) -> Bool {
   truck.status is :hauling(haul) and haul.step is :serving(_)
 }

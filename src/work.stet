@@ -1,10 +1,12 @@
 // What the claims mean by there being work for a truck. They leave out the crusher, since whether
 // it takes a load depends on the blend.
 import ./state { State }
-import ./truck { Truck }
+import ./stockpile { is_nearer }
+import ./truck { reclaim_ahead, Truck }
 import ./units { Material, Name }
 
 // No working truck stands waiting, or lacks a destination, while there's somewhere for it to go.
+// Nor is one left for a stockpile while another has a nearer band.
 pub spec fn is_all_handed_out(state: State) -> Bool {
   every name: Name {
     if state.trucks.row(name) is some(truck) { not is_passed_over(state, truck) }
@@ -17,9 +19,27 @@ pub spec fn is_passed_over(state: State, truck: Truck) -> Bool {
       some(load) => has_outlet(state, load.material, waiting.at)
       none => any shovel: Name { state.has_way(waiting.at, shovel) and can_dig(state, shovel) }
     }
-    :fetching(fetch) =>
-      fetch.destination is none and has_outlet(state, fetch.load.material, fetch.load.shovel)
-    :parked | :hauling(_) => false
+    :fetching(fetch) => match fetch.destination {
+      none =>
+        fetch.step is not :serving(_) or has_outlet(state, fetch.load.material, fetch.load.shovel)
+      some(planned) => reclaim_ahead(truck) is none
+        and has_nearer_band(state, fetch.load.material, fetch.load.shovel, planned)
+    }
+    :hauling(haul) => haul.step is not :serving(_)
+      and truck.last_place() is some(from)
+      and has_nearer_band(state, haul.load.material, from, haul.destination)
+    :parked => false
+  }
+}
+
+pub spec fn has_nearer_band(state: State, material: Material, from: Name, than: Name) -> Bool {
+  any other: Name {
+    state.is_open(other)
+      and state.has_way(from, other)
+      and other != "crusher"
+      and state.places.row(other)?.kind is some(:stockpile(pile))
+      and state.places.row(than)?.kind is some(:stockpile(present))
+      and is_nearer(pile.band, present.band, material)
   }
 }
 
