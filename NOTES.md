@@ -65,7 +65,7 @@
   `is_down` doesn't change. One that breaks down while driving or queued holds nothing.
 - Older data may have trucks heading for a place that a broken truck holds. They're reassigned at the
   next change.
-- A load has the grade of its shovel when loading ends. It's waste if the shovel was in waste at any
+- A dug load has the grade of its shovel when loading ends. It's waste if the shovel was in waste at any
   time during the loading. Entering a shovel relabels no load that's already dug.
 - Stockpiles take only ore, and dumps only waste.
 - A stock's grade is shown to 0.01 of a point, but kept more finely, so many small tips do move a large

@@ -2,7 +2,7 @@
 
 An HTTP service that dispatches an iron mine's trucks. It answers each empty truck with a shovel and
 a destination, keeping queues short while the crusher gets the blend that it needs. It reassigns
-trucks after breakdowns, accounts for every tonne, and reports on each shift.
+trucks after breakdowns, reclaims stockpiled ore, accounts for every tonne, and reports on each shift.
 
 SPEC.md is the brief. NOTES.md has the finer rules.
 
@@ -68,7 +68,8 @@ The rest are for controllers. A field with `?` is optional.
 |-|-|
 | `PUT /shovels/:name` | `material` (`ore` or `waste`), `grade` (for ore), `load_seconds` |
 | `PUT /crusher` | `min_grade`, `max_grade`, `bin_tonnes`, `bin_grade?`, `tip_seconds` |
-| `PUT /stockpiles/:name`, `PUT /dumps/:name` | `tip_seconds` |
+| `PUT /stockpiles/:name` | `tip_seconds`, `stock_tonnes?`, `stock_grade?`, `min_grade?`, `max_grade?`, `load_seconds?` |
+| `PUT /dumps/:name` | `tip_seconds` |
 | `PUT /roads/:from/:to` | `seconds`, `return_seconds?` (the same, if it's left out) |
 | `PUT /trucks/:name` | `payload_tonnes` |
 | `PUT /trucks/:name/load` | `material`, `grade` (for ore), `tonnes`. Corrects the load on board, and answers with the truck |
@@ -80,25 +81,57 @@ The rest are for controllers. A field with `?` is optional.
 | `GET /tonnes` | All that was ever loaded, and where it is now |
 
 A corrected load keeps its shovel, and the total loaded changes by the difference. Its truck keeps
-its destination, and its queue or `due` time, unless that place doesn't take the load or the blend no
-longer allows it. Then it's reassigned, as are loads that relied on it. A broken truck's load can be
-corrected too. A truck with no load gets 409 `no_load`. One that has begun tipping gets 409
-`out_of_step`, and has to report `abort` first.
+its destination, and its queue or `due` time, unless that place doesn't take the load, the blend no
+longer allows it, or another stockpile's band is nearer. Then it's reassigned, as are loads that relied
+on it. A broken truck's load can be corrected too. A truck with no load gets 409 `no_load`. One that
+has begun tipping gets 409 `out_of_step`, and has to report `abort` first.
 
 In `GET /places`, `held_by` is the truck that's loading or tipping at a place, and is left out if
 there's none. `is_blocked` is true while a broken truck holds it, which doesn't change its `is_down`.
 
+## Stockpiles
+
+`GET /places` shows a stockpile's optional fields. Entering it again keeps its stock unless a survey is
+sent, but **drops a band or a loader that's left out.** Removing it drops its stock.
+
+**Stock.** A stockpile has `stock_tonnes`, and a `stock_grade` unless it's empty. Each load tipped there
+is mixed in. It starts empty, as it does in data from before stock was kept, which older builds can't
+open afterwards. A survey sends `stock_tonnes` (0 to 10,000,000), with `stock_grade` unless that's 0.
+It replaces the stock, and changes no other total.
+
+**Bands.** `min_grade` and `max_grade` give the grades that it's meant for, ends included. A missing end
+is open. Ore is stockpiled where the band is nearest, so no truck waits for want of one. After any
+change, a load or a plan moves to a strictly nearer band, unless it's being tipped.
+
+**Reclaiming.** `load_seconds` gives it a loader. It then offers an empty truck a trip to the crusher,
+with the stockpile as its `shovel`, if the crusher would take that load and the stock covers the
+truck's payload and those of the trucks already sent there. Trucks that haven't begun loading are
+reassigned when that's no longer so, from the last to arrive if stock is short.
+
+> **A loader draws on its stock in ordinary running too,** and not only when a shovel is down. Trucks
+> reclaim in place of clearing waste, or of queuing at a shovel. To keep a stock in reserve, leave out
+> `load_seconds` until it's needed.
+
+A reclaimed load has the `stock_grade` that was shown when its loading began. `loaded` takes its tonnes
+off the stock, and a report of more than the stock empties it. From then on it's ordinary ore, which
+may be diverted, even back to that stockpile. Correcting it doesn't change the stock. A stockpile
+serves one truck at a time, whether it's loading or tipping.
+
+In the shift report, `tonnes.reclaimed` is the part of `total` that was loaded at stockpiles. Those
+loads are listed in `shovels` under the stockpile, and waiting for them counts as `at_shovels`.
+
 ## How it chooses
 
-Ore goes to the crusher if the blend allows, and otherwise to the quickest stockpile. Waste goes to
-the quickest dump. That gives an empty truck one trip for each shovel.
+Ore goes to the crusher if the blend allows, and otherwise to the quickest of the stockpiles with the
+nearest band. Waste goes to the quickest dump. That gives an empty truck one trip for each shovel, and
+one for each stockpile that offers it one.
 
 A trip's cost is its driving time, to the shovel and on to its destination, plus ten times the
 waiting that it adds for the whole fleet at both places. A trip is ruled out if another costs less,
 and is either more useful, or as useful and no worse for the blend. An equal cost rules nothing out.
-Feeding the crusher is the most useful, then clearing waste, and then stockpiling. Worse for the
-blend means further from the middle half of the range. So **a distant shovel may still be chosen for
-a better blend,** however far it is.
+Feeding the crusher from a shovel is the most useful, then reclaiming, then clearing waste, and then
+stockpiling. Worse for the blend means further from the middle half of the range. So **a distant
+shovel may still be chosen for a better blend,** however far it is.
 
 Among the rest, it takes the trip that adds the least waiting for the whole fleet, with anything up
 to a minute counted alike. Then it prefers the more useful, then the better for the blend, and last
@@ -112,16 +145,25 @@ An overdue truck counts toward the blend until it's reported broken, however lat
 - **Waste.** Only ore is ever sent to the crusher, or planned for it. Waste is sent only to a dump,
   and ore never is. That holds for a corrected load too, so one that's corrected to waste is never
   let in at the crusher.
-- **Labels.** A load has the material and grade that were entered for its shovel when its loading
-  ended, or is waste if the shovel was in waste at any time during the loading. It keeps them, and
-  its tonnes, until it's recorded as tipped at the place that it was sent to. Only a controller's
-  `PUT /trucks/:name/load` alters it, before it's being tipped, and that keeps its shovel.
-- **The blend.** When a load is sent or planned for the crusher, the bin and the loads on their way
-  stay in range with it, or move toward the range. It never takes that projection out of range, or
-  further off to one side. After every change, the same is true of each such load, counting all of
-  the others, unless it has begun tipping.
+- **Labels.** A dug load has the material and grade that were entered for its shovel when its loading
+  ended, or is waste if the shovel was in waste at any time during the loading. A reclaimed one has
+  its stock's grade from when its loading began. It keeps them, and its tonnes, until it's recorded as
+  tipped at the place that it was sent to. Only a controller's `PUT /trucks/:name/load` alters it,
+  before it's being tipped, and that keeps its shovel, and whether it was reclaimed.
+- **The blend.** When a load, dug or reclaimed, is sent or planned for the crusher, the bin and the
+  loads on their way stay in range with it, or move toward the range. It never takes that projection
+  out of range, or further off to one side. After every change, the same is true of each such load,
+  counting all of the others, unless it has begun tipping.
 - **The bin.** Each load tipped at the crusher is stirred into the bin, which keeps its size.
   Nothing else changes the bin, except a controller's request that tips nothing there.
+- **Stock.** Each load tipped at a stockpile is mixed into its stock. Each one loaded there takes off
+  its tonnes, down to nothing and no further, and leaves the grade. Nothing else changes a stock,
+  except a controller's request.
+- **Reclaiming.** After every change, a truck that's heading to load at a stockpile is for the crusher,
+  and that stockpile has a loader and holds the truck's payload. No truck is let in to load there
+  without both.
+- **Bands.** After every change, no load or plan is for a stockpile while the roads lead to an open one
+  with a strictly nearer band, unless it's being tipped.
 - **Tonnes.** The tonnes that trucks report loading, as corrected, equal those on trucks plus those
   recorded as tipped. Each destination's total is the sum of its loads, and a recorded load never
   changes.
@@ -141,12 +183,14 @@ An overdue truck counts toward the blend until it's reported broken, however lat
 - A breakdown or a repair is accepted for every truck or place that exists. Entering a place is
   accepted unless its name is taken by another kind, or the mine is full.
 - A correction is accepted just when the truck has a load and isn't tipping it, and a refusal changes
-  nothing. It stores the load that was sent, and itself ends the truck's trip just if that place
-  doesn't take the load.
+  nothing. It stores the load that was sent, changes no stock, and itself ends the truck's trip just
+  if that place doesn't take the load.
 - Entering the crusher again keeps its bin's grade, unless `bin_grade` is sent.
+- Entering a stockpile gives it just the band and loader that were sent. It keeps its stock unless a
+  survey is sent, and changes no other place or total.
 - Dispatching never parks a truck, or sends out a parked one. A truck that it leaves for the same
   place stays in its queue, or keeps its `due` time.
-- The trip that's chosen for an empty truck isn't one that another shovel's trip rules out. That's by
+- The trip that's chosen for an empty truck isn't one that another trip on offer rules out. That's by
   the predicted drives, queues and blend, which are only tested, as is the choice among the rest.
 
 **Where the proofs stop:**
@@ -157,6 +201,8 @@ An overdue truck counts toward the blend until it's reported broken, however lat
   reply are only tested. That includes giving a repeated `begin` its 200 only during the hold.
 - The rules about loads read a truck's load by `Truck.on_board`, as the code does.
 - Older data may have two trucks being served at one place, and both may finish.
+- What's proved of a truck that begins to reclaim rests on the change before it having left the same
+  true. Every change does, and older data has no such truck.
 
 The rules in `State.rules` that have a name are also checked on every change, which is refused if it
 breaks one. No rule rests on that check alone.
@@ -164,10 +210,13 @@ breaks one. No rule rests on that check alone.
 **Only tested:**
 - That the crusher gets the ore that the blend allows, that a change which leaves the blend as it was
   turns no load away, and that a truck gets work when only the crusher can take its load.
-- That dispatching leaves a corrected truck its trip while the blend allows, and that a corrected load
-  which doesn't fit is the first to be diverted.
-- That no controller's route but those that enter or remove the crusher sets its bin, and that valid
-  entries of roads and trucks, and removals, are accepted.
+- That a stockpile offers a trip whenever it should, that its stock covers all of the trucks sent there
+  together, and that the last to arrive goes first when it's short.
+- That a load leaves its stockpile only for a strictly nearer band, and the choice among equal bands.
+- That dispatching leaves a corrected truck its trip while the blend allows and no band is nearer, and
+  that a corrected load which doesn't fit is the first to be diverted.
+- That no controller's route but those that enter or remove the crusher sets its bin, and the same of
+  a stockpile and its stock. That valid entries of roads and trucks, and removals, are accepted.
 - That a drive follows the entered roads, by the quickest way.
 - That trucks are dispatched around a place that a broken truck holds just as if it had broken down.
 - The queue predictions, the quality of the choices, `held_by`, `is_blocked` and the reports. In
