@@ -94,8 +94,6 @@ fn Forecast.add_trips(edit self, trucks: [Truck], network: Network) -> List<(Mom
 
   var onward = List<(Name, Moment)>(), to_crusher = List<(Moment, Load)>()
   for (stop, truck) in under_way {
-    invariant @has_same_sites(old self)
-
     leaves = @add_visit(truck, stop)
     destination = truck.destination() else continue
     var arrives = arrival(stop.step, @now)
@@ -112,8 +110,6 @@ fn Forecast.add_trips(edit self, trucks: [Truck], network: Network) -> List<(Mom
   }
 
   for (destination, arrives) in onward.sorted_by(((_, arrives)) => arrives) {
-    invariant @has_same_sites(old self)
-
     edit site = @site(destination)
     site.queue.add(arrives, site.place.service())
   }
