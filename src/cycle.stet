@@ -16,6 +16,10 @@ pub fn out_of_step() -> error.Error {
   error.conflict("That isn't the truck's next step. Read its assignment.", code: "out_of_step")
 }
 
+pub fn unknown_place() -> error.Error {
+  error.bad_request("There is no such place.", code: "unknown_place")
+}
+
 // The truck asks for an assignment from where it stands. If it has one from that place already, it
 // keeps it, so asking twice does no harm.
 pub fn ask(edit state: State, name: Name, at: Name, now: Moment) {
@@ -35,10 +39,7 @@ pub fn ask(edit state: State, name: Name, at: Name, now: Moment) {
   claim state.has_same_trucks_but(name, old state)
 
   truck = find_truck(state, name)
-  if not state.places.has(at) {
-    fail error.bad_request("There is no such place.", code: "unknown_place")
-  }
-
+  if not state.places.has(at) { fail unknown_place() }
   if truck.is_down {
     fail error.conflict("The truck is broken down.", code: "broken_down")
   }

@@ -720,13 +720,18 @@ test "a truck that breaks down in the queue holds nothing" {
 
 // ## Weighing the drive against the wait
 
-fn enter_shovel(name: Str, grade: Int?) {
+fn shovel_form(grade: Int?, destination: Str?) -> Text {
   shovel = match grade {
     some(percent) => json.object().put("material", "ore").put("grade", percent)
     none => json.object().put("material", "waste")
   }
 
-  enter("/shovels/{name}", shovel.put("load_seconds", 200).finish())
+  directed = if destination is some(name) { shovel.put("destination", name) } else { shovel }
+  directed.put("load_seconds", 200).finish()
+}
+
+fn enter_shovel(name: Str, grade: Int?, destination: Str? = none) {
+  enter("/shovels/{name}", shovel_form(grade, destination))
 }
 
 fn enter_road(from: Str, to: Str, seconds: Int) {
@@ -1452,6 +1457,65 @@ test "a load is still reclaimed once it's corrected, and a shovel has its stockp
   })
 }
 
+// ## A shovel's destination
+
+fn direct_north(destination: Str?, grade: Int? = 62) { enter_shovel("north", grade, destination) }
+
+fn destination_of(shovel: Str) -> Text? {
+  for shown in json.parse(controller().get("/places").body).at("places").items() {
+    if shown.at("name").text() == shovel { return shown.at("destination").opt_text() }
+  }
+
+  panic("there's no such place")
+}
+
+// From north, east is the quickest to reach, and then rom, the crusher, lean and west.
+fn with_destinations(scene: fn()) {
+  with_north(bin_grade: 62, () => {
+    enter_pile("lean", [])
+    enter("/dumps/west", `{"tip_seconds":45}`)
+    enter_road("north", "lean", 700)
+    enter_road("north", "west", 900)
+    scene()
+  })
+}
+
+test "a shovel shows its destination, until that's left out or removed" {
+  destination = each("crusher", "lean", "west")
+  with_destinations(() => {
+    direct_north(destination)
+    kill()
+    start([])
+    expect destination_of("north") == destination
+    direct_north(none)
+    expect destination_of("north") is none
+
+    direct_north(destination)
+    enter_shovel("south", 62, "rom")
+    expect controller().delete("/places/{destination}").status() == 204
+    expect destination_of("north") is none and destination_of("south") == "rom"
+  })
+}
+
+test "a destination needs a controller and a place to tip at, or the entry changes nothing" {
+  with_destinations(() => {
+    direct_north("rom")
+    enter_shovel("south", 62)
+    before = controller().get("/places").body
+
+    unknown = controller().put("/shovels/north", shovel_form(60, "nowhere"))
+    expect outcome_of(unknown) == "400 unknown_place"
+    for name in ["north", "south", ""] {
+      expect controller().put("/shovels/north", shovel_form(60, name)).status() == 400
+    }
+
+    expect controller().put("/shovels/new", shovel_form(62, "new")).status() == 400
+    expect client("t1").put("/shovels/north", shovel_form(60, "lean")).status() == 403
+    expect place("north", "grade") == "62.00" and destination_of("north") == "rom"
+    expect controller().get("/places").body == before
+  })
+}
+
 // ## Failures and misuse
 
 fn send_once(truck: Str, event: Str, body: Str) -> Reply {
@@ -1547,6 +1611,7 @@ test "when a truck pulls in as the crusher breaks down, it's either let in or di
 // a request that works for each route.
 fn set_up_truck(name: Str) -> Customer {
   enter("/shovels/low", waste_shovel)
+  enter_shovel("low", 59, "rom")
   enter_ore("low", "59")
   enter_pile("rom", [])
   enter("/trucks/{name}", `{"payload_tonnes":200}`)

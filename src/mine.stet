@@ -26,6 +26,7 @@ pub fn put_place(edit state: State, name: Name, place: Place) {
       and state.places.row(name) is some(entered)
       and entered.kind == place.kind
       and entered.service_seconds == place.service_seconds
+      and entered.destination == place.destination
       and entered.is_down == ((old state).places.row(name)?.is_down == true)
   }
 
@@ -44,6 +45,30 @@ pub fn put_place(edit state: State, name: Name, place: Place) {
   state.places.put(name, Place { ..place, is_down: state.places.get(name)?.is_down == true })
 }
 
+// The destination needn't take the shovel's material, since a load may be corrected to one it does.
+pub fn put_shovel(
+  edit state: State,
+  name: Name,
+  material: Material,
+  load_seconds: Seconds,
+  destination: Name?,
+) {
+  claim if succeeds { state.places.row(name)?.destination == destination }
+  claim if succeeds and destination is some(named) {
+    state.places.row(named)?.kind is some(:crusher(_) | :stockpile(_) | :dump)
+  }
+
+  claim if fails { identical(state, old state) }
+
+  if destination is some(named) {
+    place = state.places.get(named) else fail cycle.unknown_place()
+    error.check(place.kind is not :shovel(_), "A shovel can't be a destination.")
+  }
+
+  shovel = Place { kind: :shovel(material), service_seconds: load_seconds, destination }
+  put_place(edit state, name, shovel)
+}
+
 pub fn set_place_down(edit state: State, name: Name, is_down: Bool) {
   claim succeeds == ((old state).places.row(name) is not none)
   claim if succeeds {
@@ -55,7 +80,8 @@ pub fn set_place_down(edit state: State, name: Name, is_down: Bool) {
   state.places.put(name, Place { ..error.found(state.places.get(name)), is_down })
 }
 
-// Removes a place and its roads. What was tipped there stays on record, but any stock is dropped.
+// Removes a place and its roads, and drops it as a destination. What was tipped there stays on
+// record, but any stock is dropped.
 pub fn remove_place(edit state: State, name: Name) {
   if not state.places.has(name) { fail error.not_found() }
   if state.trucks.all().values().any(truck => truck.last_place() == name) {
@@ -65,6 +91,12 @@ pub fn remove_place(edit state: State, name: Name) {
   state.places.remove(name)
   for (from, to) in state.roads.all().keys() {
     if from == name or to == name { state.roads.remove((from, to)) }
+  }
+
+  for (shovel, place) in state.places.all().to_list() {
+    if place.destination == name {
+      state.places.put(shovel, Place { ..place, destination: none })
+    }
   }
 }
 

@@ -55,12 +55,18 @@ fn MaterialName.with_grade(self, grade: Grade?) -> Material {
   }
 }
 
-data ShovelForm is Json { material: MaterialName, grade: Grade?, load_seconds: Seconds }
+data ShovelForm is Json {
+  material: MaterialName,
+  grade: Grade?,
+  load_seconds: Seconds,
+  destination: Name?,
+}
 
 fn put_shovel(caller: Staff<Text>, request: Request, name: Name, form: ShovelForm) -> Response {
   material = form.material.with_grade(form.grade)
-  shovel = Place { kind: :shovel(material), service_seconds: form.load_seconds }
-  change_mine(caller, request, (state, _) => mine.put_place(edit state, name, shovel))
+  change_mine(caller, request, (state, _) => {
+    mine.put_shovel(edit state, name, material, form.load_seconds, form.destination)
+  })
 }
 
 type SurveyTonnes = Tonnes where 0 <= it <= 10_000_000

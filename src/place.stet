@@ -19,8 +19,13 @@ pub table Kind.word(self) -> Str {
 }
 
 // A place serves one truck at a time, and takes `service_seconds` to load it at a shovel, or to tip
-// it anywhere else.
-pub data Place { kind: Kind, service_seconds: Seconds, is_down: Bool = false }
+// it anywhere else. `destination` is where a controller wants a shovel's loads to go.
+pub data Place {
+  kind: Kind,
+  service_seconds: Seconds,
+  is_down: Bool = false,
+  destination: Name? = none,
+} where destination is none or kind is :shovel(_)
 
 pub Place is store.Row {
   version = 2

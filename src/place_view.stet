@@ -21,6 +21,7 @@ pub data PlaceView is Json {
   wait_seconds: Int,
   material: Text?,
   grade: Grade?,
+  destination: Name?,
   blend: BlendView?,
   stock_tonnes: Tonnes?,
   stock_grade: Grade?,
@@ -81,6 +82,7 @@ fn view_site(
     wait_seconds: site.turn_to_tip(now).wait.seconds(),
     material: place.material().map(material => Text(material.word())),
     grade: place.material()?.grade(),
+    destination: place.destination,
     blend: place.crusher().map(crusher => view_blend(crusher, trucks)),
     stock_tonnes: pile?.tonnes(),
     stock_grade: pile?.stock?.grade,
