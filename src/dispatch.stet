@@ -272,11 +272,11 @@ spec fn has_work_for(planner: Planner, truck: Truck) -> Bool {
       none =>
         fetch.step is not :serving(_) or planner.has_outlet(fetch.load.material, fetch.load.shovel)
       some(planned) => reclaim_ahead(truck) is none
-        and planner.has_nearer_band(fetch.load.material, fetch.load.shovel, planned)
+        and planner.has_nearer_band(fetch.load, fetch.load.shovel, planned)
     }
     :hauling(haul) => haul.step is not :serving(_)
       and truck.last_place() is some(from)
-      and planner.has_nearer_band(haul.load.material, from, haul.destination)
+      and planner.has_nearer_band(haul.load, from, haul.destination)
     :parked => false
   }
 }

@@ -14,7 +14,12 @@ pub data Site { name: Name, place: Place, is_open: Bool, queue: Queue, promised:
 // What one more truck would be loaded with. Returns none if there's nothing here for it.
 pub fn Site.load_for(self, payload: Payload) -> Load? {
   match @place.kind {
-    :shovel(material) => Load { shovel: @name, material, tonnes: payload }
+    :shovel(material) => Load {
+      shovel: @name,
+      material,
+      tonnes: payload,
+      directed_to: @place.destination,
+    }
     :stockpile(pile) if @promised + payload <= pile.tonnes() => Load {
       shovel: @name,
       material: try pile.on_offer(),

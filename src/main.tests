@@ -1516,6 +1516,117 @@ test "a destination needs a controller and a place to tip at, or the entry chang
   })
 }
 
+test "ore goes to its shovel's destination, though the crusher would take it" {
+  with_destinations(() => {
+    direct_north("lean")
+    expect trip_in(ask("t1")) == "north to lean"
+    pull_in("t1", "north")
+    expect haul_in(loaded("t1", "230")) == "to_destination: lean"
+    expect show("t1").text_at("due").starts_with("2027-03-01T09:11:40")
+    tip_at("t1", "lean")
+    expect stock_at("lean") == "230.0 at 62.00"
+
+    direct_north(none)
+    expect trip_in(ask("t1")) == "north to crusher"
+  })
+}
+
+test "waste goes to its shovel's destination, though another dump is quicker" {
+  with_destinations(() => {
+    direct_north("west", grade: none)
+    expect trip_in(ask("t1")) == "north to west" and fetch("t1", "230") == "west"
+    tip_at("t1", "west")
+    expect controller().get("/shifts/current").json_at("tonnes.dumps") == "230.0"
+
+    direct_north(none, grade: none)
+    expect trip_in(ask("t1")) == "north to east"
+  })
+}
+
+fn expect_trip(truck: Str, destination: Str, due: Str) {
+  expect show(truck).text_at("destination") == destination and show(truck).text_at("due") == due
+}
+
+test "a load keeps its destination against a nearer band, a new entry, a correction and a restart" {
+  with_destinations(() => {
+    enter_pile("rom", [`"min_grade":62`])
+    enter_pile("lean", [`"max_grade":59`])
+    direct_north("lean")
+    expect trip_in(ask("t1")) == "north to lean" and fetch("t1", "230") == "lean"
+    due = show("t1").text_at("due")
+    move_clock(1m)
+
+    direct_north(none)
+    expect_trip("t1", "lean", due)
+    expect correct_to_ore("t1", "63").status() == 200
+    expect_trip("t1", "lean", due)
+    kill()
+    start([])
+    expect_trip("t1", "lean", due)
+    expect trip_in(ask("t2")) == "north to crusher"
+    expect_trip("t1", "lean", due)
+  })
+}
+
+test "a new destination changes the plans of empty trucks, and no load on board" {
+  with_destinations(() => {
+    expect fetch("t1", "230") == "crusher" and trip_in(ask("t2")) == "north to crusher"
+    (first, second) = (show("t1").text_at("due"), show("t2").text_at("due"))
+    move_clock(1m)
+    direct_north("rom")
+    expect_trip("t1", "crusher", first)
+    expect_trip("t2", "rom", second)
+
+    pull_in("t2", "north")
+    expect haul_in(loaded("t2", "230")) == "to_destination: rom"
+    direct_north("crusher")
+    expect haul_in(show("t2")) == "to_destination: rom"
+    tip_at("t1", "crusher")
+    expect trip_in(ask("t1")) == "north to crusher"
+  })
+}
+
+test "a truck that's queued or loading follows each change of its shovel's destination" {
+  with_destinations(() => {
+    for truck in ["t1", "t2"] { _ = ask(truck) }
+    pull_in("t1", "north")
+    expect report_at("t2", "arrive", "north").status() == 200
+    for destination in [some("rom"), some("lean"), none, some("lean")] {
+      direct_north(destination)
+      expect task_of(show("t1")) == "loading: north to {destination else "crusher"}"
+      expect task_of(show("t2")) == "queued_to_load: north to {destination else "crusher"}"
+    }
+
+    expect haul_in(loaded("t1", "230")) == "to_destination: lean"
+  })
+}
+
+test "a destination wins a shovel no trucks from one whose trip is more useful" {
+  (destination, trip) = each((none, "north to crusher"), (some("rom"), "south to crusher"))
+  with_destinations(() => {
+    enter_shovel("south", 62)
+    enter_road("south", "crusher", 800)
+    direct_north(destination)
+    expect trip_in(ask("t1")) == trip
+  })
+}
+
+// The bin is on the edge of the range, and t1's rich load is an hour away.
+test "direct feed overrules the bin that's predicted for a load's arrival" {
+  (destination, chosen) = each((none, "rom"), (some("crusher"), "crusher"))
+  with_north(bin_grade: 61, () => {
+    enter_shovel("far", 66)
+    enter_road("far", "crusher", 3_600)
+    command("/places/north/breakdown")
+    expect fetch("t1", "230") == "crusher"
+    command("/places/far/breakdown")
+    command("/places/north/repair")
+
+    direct_north(destination, grade: 60)
+    expect ask("t2").text_at("destination") == chosen and fetch("t2", "230") == chosen
+  })
+}
+
 // ## Failures and misuse
 
 fn send_once(truck: Str, event: Str, body: Str) -> Reply {

@@ -30,14 +30,23 @@ pub data Delivery {
   band_distance: Percent,
 }
 
-// Ore goes to the crusher if the blend allows, and otherwise to a stockpile. Returns none if no
-// place can take the load.
+// A load goes where its shovel directed it, if that place can take it. Otherwise ore goes to the
+// crusher if the blend allows, or else to a stockpile. Returns none if no place can take the load.
 pub fn Planner.choose_destination(self, load: Load, from: Name, leaves: Moment) -> Delivery? {
   proved require @forecast.is_sound()
   claim if result is some(delivery) { @can_deliver(load, from, delivery) }
   claim if @has_outlet(load.material, from) { result is not none }
 
-  @crusher_delivery(load, from, leaves) else @choose_outlet(load, from, leaves)
+  @directed_outlet(load, from, leaves)
+    else @crusher_delivery(load, from, leaves)
+    else @choose_outlet(load, from, leaves)
+}
+
+// Returns none unless the load is directed to a stockpile or a dump that can take it.
+fn Planner.directed_outlet(self, load: Load, from: Name, leaves: Moment) -> Delivery? {
+  name = try load.directed_to
+  if name == crusher_name { return none }
+  @delivery_to(try @forecast.sites.get(name), load, from, leaves)
 }
 
 // A truck is sent to reclaim only for the crusher.
@@ -57,8 +66,9 @@ fn Planner.crusher_delivery(self, load: Load, from: Name, leaves: Moment) -> Del
   if @crusher_accepts(load, delivery.arrives) { delivery } else { none }
 }
 
-// Returns none unless a stockpile has a strictly nearer band `than` the load's destination. It
-// never picks the crusher, since a load that's been sent to a stockpile isn't called back.
+// Returns none unless a stockpile has a strictly nearer band `than` the load's destination, and the
+// load wasn't directed there. It never picks the crusher, since a load that's been sent to a
+// stockpile isn't called back.
 pub fn Planner.choose_nearer_band(
   self,
   load: Load,
@@ -73,8 +83,9 @@ pub fn Planner.choose_nearer_band(
       and @can_deliver(load, from, delivery)
   }
 
-  claim if @has_nearer_band(load.material, from, than) { result is not none }
+  claim if @has_nearer_band(load, from, than) { result is not none }
 
+  if load.directed_to == than { return none }
   present = @forecast.sites.get(than) else panic("trucks are sent only to places that exist")
   delivery = try @choose_outlet(load, from, leaves)
   if delivery.band_distance < present.place.band_distance(load.material) { delivery } else { none }
@@ -142,12 +153,12 @@ spec fn Planner.is_as_near(self, delivery: Delivery, outlet: Name, load: Load) -
     and delivery.band_distance <= site.place.band_distance(load.material)
 }
 
-pub spec fn Planner.has_nearer_band(self, material: Material, from: Name, than: Name) -> Bool {
-  any other: Name {
-    @is_outlet(other, material, from)
+pub spec fn Planner.has_nearer_band(self, load: Load, from: Name, than: Name) -> Bool {
+  load.directed_to != than and any other: Name {
+    @is_outlet(other, load.material, from)
       and @forecast.sites.get(other)?.place.kind is some(:stockpile(pile))
       and @forecast.sites.get(than)?.place.kind is some(:stockpile(present))
-      and is_nearer(pile.band, present.band, material)
+      and is_nearer(pile.band, present.band, load.material)
   }
 }
 
@@ -181,8 +192,10 @@ fn purpose_of(kind: Kind, load: Load) -> Purpose? {
   }
 }
 
+// Direct feed overrules the bin that's predicted for the load's arrival, but never the blend rule.
 fn Planner.crusher_accepts(self, load: Load, arrives: Moment) -> Bool {
-  @outlook?.accepts(load) == true and @forecast.feed?.suits(load, arrives) == true
+  @outlook?.accepts(load) == true
+    and (load.directed_to == crusher_name or @forecast.feed?.suits(load, arrives) == true)
 }
 
 // A whole trip for an empty truck. `arrives` and `turn` are at the shovel. `cost` weighs its

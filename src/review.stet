@@ -73,9 +73,9 @@ fn can_deliver(open: Set<Name>, network: Network, truck: Truck, fetch: Fetch) ->
 // A load is waste if its shovel was in waste at any time while it was being loaded. A reclaimed one
 // keeps the grade that it began with. Returns none if its stockpile no longer has any to offer.
 fn expected_load(state: State, truck: Truck, fetch: Fetch) -> Load? {
-  kind = state.places.get(fetch.load.shovel)?.kind else panic("the truck's shovel exists")
+  shovel = state.places.get(fetch.load.shovel) else panic("the truck's shovel exists")
   has_begun = fetch.step is :serving(_)
-  material: Material = match (kind, fetch.load.is_reclaimed) {
+  material: Material = match (shovel.kind, fetch.load.is_reclaimed) {
     (:shovel(digging), false) => if has_begun and fetch.load.material is :waste {
       :waste
     } else {
@@ -85,7 +85,7 @@ fn expected_load(state: State, truck: Truck, fetch: Fetch) -> Load? {
     else => panic("trucks dig only at shovels, and reclaim only at stockpiles")
   }
 
-  Load { ..fetch.load, material, tonnes: truck.payload }
+  Load { ..fetch.load, material, tonnes: truck.payload, directed_to: shovel.destination }
 }
 
 // Withdraws the trucks that a stockpile's stock no longer covers, from the last to arrive.

@@ -1,8 +1,15 @@
 // A truck, and where it is in its cycle of loading and tipping.
 import ./units { Material, Name, Payload, Tonnes }
 
-// `shovel` is where it's loaded, which is a stockpile if it `is_reclaimed`.
-pub data Load { shovel: Name, material: Material, tonnes: Payload, is_reclaimed: Bool = false }
+// `shovel` is where it's loaded, which is a stockpile if it `is_reclaimed`. `directed_to` is the
+// destination that its shovel gave it. Its trip is to another place if that one couldn't take it.
+pub data Load {
+  shovel: Name,
+  material: Material,
+  tonnes: Payload,
+  is_reclaimed: Bool = false,
+  directed_to: Name? = none,
+}
 
 // How far a truck has got with the place that it was sent to. `from` is where it last stood.
 pub type Step = driving(from: Name, due: Moment) | queued(since: Moment) | serving(since: Moment)

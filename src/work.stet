@@ -2,7 +2,7 @@
 // it takes a load depends on the blend.
 import ./state { State }
 import ./stockpile { is_nearer }
-import ./truck { reclaim_ahead, Truck }
+import ./truck { Load, reclaim_ahead, Truck }
 import ./units { Material, Name }
 
 // No working truck stands waiting, or lacks a destination, while there's somewhere for it to go.
@@ -23,23 +23,24 @@ pub spec fn is_passed_over(state: State, truck: Truck) -> Bool {
       none =>
         fetch.step is not :serving(_) or has_outlet(state, fetch.load.material, fetch.load.shovel)
       some(planned) => reclaim_ahead(truck) is none
-        and has_nearer_band(state, fetch.load.material, fetch.load.shovel, planned)
+        and has_nearer_band(state, fetch.load, fetch.load.shovel, planned)
     }
     :hauling(haul) => haul.step is not :serving(_)
       and truck.last_place() is some(from)
-      and has_nearer_band(state, haul.load.material, from, haul.destination)
+      and has_nearer_band(state, haul.load, from, haul.destination)
     :parked => false
   }
 }
 
-pub spec fn has_nearer_band(state: State, material: Material, from: Name, than: Name) -> Bool {
-  any other: Name {
+// No band counts for a load that's going where its shovel directed it.
+pub spec fn has_nearer_band(state: State, load: Load, from: Name, than: Name) -> Bool {
+  load.directed_to != than and any other: Name {
     state.is_open(other)
       and state.has_way(from, other)
       and other != "crusher"
       and state.places.row(other)?.kind is some(:stockpile(pile))
       and state.places.row(than)?.kind is some(:stockpile(present))
-      and is_nearer(pile.band, present.band, material)
+      and is_nearer(pile.band, present.band, load.material)
   }
 }
 
