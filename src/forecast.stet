@@ -170,12 +170,13 @@ pub spec fn Forecast.is_sound(self) -> Bool {
 pub spec fn Forecast.is_open(self, place: Name) -> Bool { @sites.get(place)?.is_open == true }
 
 pub spec fn Forecast.digs(self, load: Load) -> Bool {
-  match @sites.get(load.shovel)?.place.kind {
-    some(:shovel(material)) => not load.is_reclaimed and material == load.material
-    some(:stockpile(pile)) =>
-      load.is_reclaimed and has_on_offer(pile, load.material) and holds(pile, load.tonnes)
-    else => false
-  }
+  load.directed_to == @sites.get(load.shovel)?.place.destination
+    and match @sites.get(load.shovel)?.place.kind {
+      some(:shovel(material)) => not load.is_reclaimed and material == load.material
+      some(:stockpile(pile)) =>
+        load.is_reclaimed and has_on_offer(pile, load.material) and holds(pile, load.tonnes)
+      else => false
+    }
 }
 
 pub spec fn Forecast.can_take(self, destination: Name, material: Material) -> Bool {

@@ -1611,6 +1611,42 @@ test "a destination wins a shovel no trucks from one whose trip is more useful" 
   })
 }
 
+test "removing a place drops it from shovels and loads, and a new one doesn't inherit them" {
+  with_destinations(() => {
+    direct_north("lean")
+    expect fetch("t1", "230") == "lean" and trip_in(ask("t2")) == "north to lean"
+    expect controller().delete("/places/lean").status() == 204
+    expect_both_for_crusher()
+    enter_pile("lean", [])
+    enter_road("north", "lean", 700)
+    expect_both_for_crusher()
+
+    command("/places/crusher/breakdown")
+    expect haul_in(show("t1")) == "to_destination: rom" and trip_in(show("t2")) == "north to rom"
+  })
+}
+
+fn expect_both_for_crusher() {
+  expect destination_of("north") is none
+  for truck in ["t1", "t2"] { expect show(truck).text_at("destination") == "crusher" }
+}
+
+test "a removed place is dropped from a load that's on a broken truck, or is being tipped" {
+  is_tipping = each(false, true)
+  with_destinations(() => {
+    direct_north("lean")
+    command("/places/lean/breakdown")
+    expect fetch("t1", "230") == "crusher"
+    if is_tipping { pull_in("t1", "crusher") } else { command("/trucks/t1/breakdown") }
+
+    expect controller().delete("/places/lean").status() == 204
+    enter_pile("lean", [])
+    enter_road("north", "lean", 700)
+    command(if is_tipping { "/trucks/t1/abort" } else { "/trucks/t1/repair" })
+    expect haul_in(show("t1")) == "to_destination: crusher"
+  })
+}
+
 // The bin is on the edge of the range, and t1's rich load is an hour away.
 test "direct feed overrules the bin that's predicted for a load's arrival" {
   (destination, chosen) = each((none, "rom"), (some("crusher"), "crusher"))

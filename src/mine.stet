@@ -98,6 +98,10 @@ pub fn remove_place(edit state: State, name: Name) {
       state.places.put(shovel, Place { ..place, destination: none })
     }
   }
+
+  for carrier in state.trucks.all().keys() {
+    if state.truck(carrier).on_board()?.directed_to == name { state.drop_destination(carrier) }
+  }
 }
 
 // Without a `bin_grade`, the bin keeps the grade that it has. A new one starts on target.

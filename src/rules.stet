@@ -76,14 +76,16 @@ fn places_ahead(truck: Truck) -> List<Name> {
   ahead.filter_map(name => copy name)
 }
 
-// Each truck that's to be loaded expects what its shovel is digging. But once it's being loaded,
-// waste stays waste. At a stockpile it expects the stock's grade, until its loading begins.
+// Each truck that's to be loaded expects what its shovel is digging, and its destination. But once
+// it's being loaded, waste stays waste. At a stockpile it expects the stock's grade, until its
+// loading begins.
 pub fn labels_follow_shovels(before: State, after: State) -> Bool {
   claim if after.is_labelled_since(before) { result }
 
   after.trucks.all().to_list().all(((name, truck)) => {
     :fetching(fetch) = truck.status else return true
     (load, has_begun) = (fetch.load, fetch.step is :serving(_))
+    if load.directed_to != after.places.get(load.shovel)?.destination { return false }
     label = if before.trucks.get(name)?.status is some(:fetching(earlier)) {
       some(earlier.load.material)
     } else {
@@ -102,7 +104,7 @@ pub fn labels_follow_shovels(before: State, after: State) -> Bool {
 }
 
 // A truck gets the load that it was being loaded with, and keeps it until it's recorded as tipped.
-// A correction keeps the load's shovel, and is too late once the tipping has begun.
+// A correction keeps the load's shovel and destination, and is too late once the tipping has begun.
 pub fn loads_keep_their_labels(before: State, after: State, may_correct: Bool) -> Bool {
   after.trucks.all_changes(before.trucks, (name, was, truck) => {
     match (was?.on_board(), truck?.on_board()) {
@@ -113,6 +115,7 @@ pub fn loads_keep_their_labels(before: State, after: State, may_correct: Bool) -
         and load.material == fetch.load.material
       (some(earlier), some(load)) => load == earlier
         or (may_correct and has_same_source(load, earlier) and was?.held_place() is none)
+        or has_lost_removed_destination(load, earlier, after)
       (some(load), none) =>
         load.tonnes.units == after.tips.total_change(before.tips, tip => mass_from(name, tip))
     }
@@ -120,7 +123,15 @@ pub fn loads_keep_their_labels(before: State, after: State, may_correct: Bool) -
 }
 
 fn has_same_source(load: Load, other: Load) -> Bool {
-  load.shovel == other.shovel and load.is_reclaimed == other.is_reclaimed
+  load.shovel == other.shovel
+    and load.is_reclaimed == other.is_reclaimed
+    and load.directed_to == other.directed_to
+}
+
+fn has_lost_removed_destination(load: Load, earlier: Load, after: State) -> Bool {
+  earlier.directed_to is some(place)
+    and not after.places.has(place)
+    and load == Load { ..earlier, directed_to: none }
 }
 
 fn mass_from(truck: Name, tip: Tip) -> Int {

@@ -100,7 +100,7 @@ pub fn State.forecast(self, network: Network, now: Moment) -> Forecast {
   Forecast(@places.all().to_list(), @trucks.all().values(), network, now)
 }
 
-// Every change to a truck goes through here, apart from the end of a hold and a correction.
+// Every change to a truck goes through here, apart from the end of a hold and one to its load.
 pub fn State.put_truck(edit self, name: Name, truck: Truck, now: Moment) {
   // Whenever a load is sent to the crusher, or planned for it, the projected blend has room for it.
   proved require if on_its_way(truck, counts_planned: true) is some(load) {
@@ -163,6 +163,16 @@ pub fn State.replace_load(edit self, name: Name, load: Load) {
   truck = @truck(name)
   @tonnes_loaded += load.tonnes - truck.tonnes_on_board()
   @trucks.put(name, truck.with_load(load))
+}
+
+// Drops a load's destination, which has been removed. Its trip is left to `dispatch.settle`.
+pub fn State.drop_destination(edit self, name: Name) {
+  proved require @trucks.row(name)?.on_board()?.directed_to is some(place)
+    and @places.row(place) is none
+
+  truck = @truck(name)
+  load = truck.on_board() else panic("only a load on board has a destination to drop")
+  @trucks.put(name, truck.with_load(Load { ..load, directed_to: none }))
 }
 
 fn tenths_on_board(truck: Truck) -> Int { truck.tonnes_on_board().units }

@@ -248,6 +248,38 @@ test "only a controller corrects a load, and not its shovel, or once it's being 
   }) == rule
 }
 
+test "a truck's load takes its shovel's destination, and no other" {
+  named = each(none, some(Name("east")))
+  taken = each(none, some(Name("east")), some(Name("west")))
+  load = Load { ..load_of(:waste), directed_to: taken }
+  fetch = Fetch { load, destination: "east", step: :serving(Moment.epoch()) }
+  expect both_being_served().rule_broken_by("kim", state => {
+    _ = state.places.update("pit", place => place.destination = named)
+    state.trucks.put("t2", Truck { payload: 200, status: :fetching(fetch) })
+  }) == if taken == named { "" } else { "a truck expects what its shovel is digging" }
+
+  expect both_being_served().rule_broken_by("t2", state => load_t2(edit state, load))
+    == if taken is none { "" } else { same_load_rule }
+}
+
+test "a load on board loses its destination only to that place's removal, and loses nothing else" {
+  dropped = load_of(:waste)
+  (is_removed, load, rule) = each(
+    (true, dropped, ""),
+    (false, dropped, same_load_rule),
+    (true, Load { ..dropped, directed_to: "east" }, same_load_rule),
+    (true, Load { ..dropped, shovel: "other" }, same_load_rule),
+  )
+
+  var before = at_the_dump()
+  before.places.put("west", Place { kind: :dump, service_seconds: 60, is_down: true })
+  before.trucks.put("t1", before.truck("t1").with_load(Load { ..dropped, directed_to: "west" }))
+  expect before.rule_broken_by("kim", state => {
+    if is_removed { state.places.remove("west") }
+    state.trucks.put("t1", state.truck("t1").with_load(load))
+  }) == rule
+}
+
 test "a load on board can't be written off" {
   expect broken_by("kim", state => {
     state.trucks.put("t1", Truck { payload: 200 })

@@ -41,10 +41,12 @@ pub spec fn State.is_clear_for_all(self) -> Bool {
 
 // If the truck is to be loaded, it expects what its shovel is digging. But if it's being loaded,
 // and `was` expected waste there, that stays waste. At a stockpile it expects the stock's grade,
-// and keeps the one that it had once it's being loaded.
+// and keeps the one that it had once it's being loaded. Its load always has its shovel's
+// destination.
 pub spec fn State.is_labelled(self, was: Truck?, truck: Truck) -> Bool {
   :fetching(fetch) = truck.status else return true
   kind = @places.row(fetch.load.shovel)?.kind else return false
+  if fetch.load.directed_to != @places.row(fetch.load.shovel)?.destination { return false }
   if fetch.load.is_reclaimed {
     :stockpile(pile) = kind else return false
     if fetch.step is :serving(_) {
