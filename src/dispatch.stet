@@ -2,6 +2,7 @@
 // the other modules only record what has happened.
 import ./network { Network }
 import ./outlook { on_its_way }
+import ./place { crusher_name }
 import ./planner { Delivery, Planner }
 import ./review
 import ./state { State, TruckTable }
@@ -139,10 +140,16 @@ fn priority(state: State, truck: Truck) -> (Int, Moment)? {
     :fetching(fetch) if fetch.destination is none => (1, fetch.step.time())
     :waiting(waiting) => (2, waiting.since)
     :hauling(haul) if is_outside_band(state, haul.load, haul.destination) => (0, haul.step.time())
-    :fetching(fetch) if is_outside_band(state, fetch.load, fetch.destination) =>
-      (1, fetch.step.time())
+    :fetching(fetch)
+      if is_diverted(fetch) or is_outside_band(state, fetch.load, fetch.destination) =>
+        (1, fetch.step.time())
     :parked | :fetching(_) | :hauling(_) => none
   }
+}
+
+// The truck isn't planned for the stockpile or dump that its shovel names.
+fn is_diverted(fetch: Fetch) -> Bool {
+  fetch.load.directed_to is some(name) and name != crusher_name and fetch.destination != name
 }
 
 // Only such a load can have a nearer band to move to.
@@ -201,10 +208,10 @@ fn next_status(planner: Planner, truck: Truck, was: Truck?) -> Status? {
     }
     :fetching(fetch) => {
       planned = fetch.destination else return new_destination(planner, truck, fetch)
-      if truck.is_sent_to_reclaim() { return none }
-      leaves = loading_ends(planner, fetch)
-      delivery =
-        try planner.choose_nearer_band(fetch.load, fetch.load.shovel, leaves, than: planned)
+      if truck.is_sent_to_reclaim() or fetch.load.directed_to == planned { return none }
+      (load, leaves) = (fetch.load, loading_ends(planner, fetch))
+      delivery = planner.directed_outlet(load, load.shovel, leaves)
+        else try planner.choose_nearer_band(load, load.shovel, leaves, than: planned)
       :fetching(Fetch { ..fetch, destination: delivery.destination })
     }
     :hauling(haul) if haul.step is not :serving(_) => {

@@ -1647,6 +1647,105 @@ test "a removed place is dropped from a load that's on a broken truck, or is bei
   })
 }
 
+test "a destination that doesn't take a shovel's material is passed over" {
+  (destination, grade, chosen) =
+    each(("crusher", none, "east"), ("lean", none, "east"), ("west", some(62), "crusher"))
+
+  with_destinations(() => {
+    direct_north(destination, grade)
+    expect ask("t1").text_at("destination") == chosen and fetch("t1", "230") == chosen
+  })
+}
+
+test "a load that's corrected to waste leaves its destination, and returns if it's ore again" {
+  destination = each("crusher", "lean")
+  with_destinations(() => {
+    direct_north(destination)
+    expect fetch("t1", "230") == destination
+    direct_north("rom")
+    expect report_at("t1", "arrive", destination).status() == 200
+    expect haul_in(correct("t1", to_waste)) == "to_destination: east"
+    expect begin("t1", destination) == "409 out_of_step"
+    expect correct_to_ore("t1", "62").text_at("destination") == destination
+  })
+}
+
+test "direct feed gives way to the blend rule, and a diverted load isn't called back" {
+  with_destinations(() => {
+    direct_north("crusher", grade: 50)
+    expect fetch("t1", "230") == "crusher" and fetch("t2", "230") == "rom"
+    expect haul_in(correct_to_ore("t1", "40")) == "to_destination: rom"
+
+    expect haul_in(correct_to_ore("t1", "62")) == "to_destination: rom"
+    enter_pile("rom", [`"max_grade":59`])
+    expect haul_in(show("t1")) == "to_destination: lean"
+  })
+}
+
+type Closure = breakdown | broken_truck | lost_road
+
+// t3 is tipping at lean.
+fn set_lean_closed(closure: Closure, is_closed: Bool) {
+  event = if is_closed { "breakdown" } else { "repair" }
+  match closure {
+    :breakdown => command("/places/lean/{event}")
+    :broken_truck => command("/trucks/t3/{event}")
+    :lost_road if is_closed => expect controller().delete("/roads/north/lean").status() == 204
+    :lost_road => enter_road("north", "lean", 700)
+  }
+}
+
+test "no truck waits for a closed destination, and only a plan goes back when it opens" {
+  closure = each(Closure.all)
+  with_destinations(() => {
+    direct_north("lean")
+    enter("/trucks/t3", `{"payload_tonnes":230}`)
+    pull_in("t3", fetch("t3", "230"))
+    expect fetch("t1", "230") == "lean" and trip_in(ask("t2")) == "north to lean"
+    set_lean_closed(closure, true)
+    for truck in ["t1", "t2"] { expect show(truck).text_at("destination") == "crusher" }
+
+    (first, second) = (show("t1").text_at("due"), show("t2").text_at("due"))
+    move_clock(1m)
+    set_lean_closed(closure, false)
+    expect_trip("t1", "crusher", first)
+    expect_trip("t2", "lean", second)
+
+    command("/places/crusher/breakdown")
+    expect haul_in(show("t1")) == "to_destination: lean"
+  })
+}
+
+test "a diverted load follows the bands, but goes to its own destination if it has to move" {
+  is_repaired = each(false, true)
+  with_destinations(() => {
+    enter_pile("lean", [`"max_grade":50`])
+    direct_north("lean")
+    for name in ["crusher", "lean"] { command("/places/{name}/breakdown") }
+    expect fetch("t1", "230") == "rom"
+    if is_repaired { command("/places/lean/repair") }
+    enter_pile("rich", [])
+    enter_road("north", "rich", 100)
+    expect haul_in(show("t1")) == "to_destination: rom"
+
+    enter_pile("rom", [`"max_grade":59`])
+    expect show("t1").text_at("destination") == if is_repaired { "lean" } else { "rich" }
+  })
+}
+
+test "when a loading ends as its destination changes, the load keeps the one that it was told" {
+  with_destinations(() => {
+    direct_north("lean")
+    pull_in("t1", ask("t1").text_at("shovel"))
+    (told, _) = simulate(only: [], () => {
+      tasks.all(() => loaded("t1", "230").text_at("destination"), () => direct_north("rom"))
+    })
+
+    expect told is "lean" | "rom" and show("t1").text_at("destination") == told
+    expect trip_in(ask("t2")) == "north to rom"
+  })
+}
+
 // The bin is on the edge of the range, and t1's rich load is an hour away.
 test "direct feed overrules the bin that's predicted for a load's arrival" {
   (destination, chosen) = each((none, "rom"), (some("crusher"), "crusher"))

@@ -43,7 +43,7 @@ pub fn Planner.choose_destination(self, load: Load, from: Name, leaves: Moment) 
 }
 
 // Returns none unless the load is directed to a stockpile or a dump that can take it.
-fn Planner.directed_outlet(self, load: Load, from: Name, leaves: Moment) -> Delivery? {
+pub fn Planner.directed_outlet(self, load: Load, from: Name, leaves: Moment) -> Delivery? {
   name = try load.directed_to
   if name == crusher_name { return none }
   @delivery_to(try @forecast.sites.get(name), load, from, leaves)
@@ -68,7 +68,8 @@ fn Planner.crusher_delivery(self, load: Load, from: Name, leaves: Moment) -> Del
 
 // Returns none unless a stockpile has a strictly nearer band `than` the load's destination, and the
 // load wasn't directed there. It never picks the crusher, since a load that's been sent to a
-// stockpile isn't called back.
+// stockpile isn't called back. But one that has to move anyway goes where it was directed, if it
+// can.
 pub fn Planner.choose_nearer_band(
   self,
   load: Load,
@@ -88,7 +89,8 @@ pub fn Planner.choose_nearer_band(
   if load.directed_to == than { return none }
   present = @forecast.sites.get(than) else panic("trucks are sent only to places that exist")
   delivery = try @choose_outlet(load, from, leaves)
-  if delivery.band_distance < present.place.band_distance(load.material) { delivery } else { none }
+  if delivery.band_distance >= present.place.band_distance(load.material) { return none }
+  @directed_outlet(load, from, leaves) else delivery
 }
 
 // Of the stockpiles or dumps that can take the load, it picks among those with the nearest band the
