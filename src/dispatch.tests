@@ -37,6 +37,8 @@ type Audit {
   high: F64 = 63.0,
   bin_grade: F64 = 62.0,
   digging: Map<Name, F64?> = Map(),   // by shovel
+  named: Map<Name, Name?> = Map(),    // by shovel, its destination
+  given: Map<Name, Name?> = Map(),    // by truck, the destination that its last load was given
   piles: Map<Name, Pile> = Map(),     // by stockpile
   began_at: Map<Name, F64> = Map(),   // by truck, the grade shown when it last began to reclaim
   reclaimed: Int = 0,                 // how many loads
@@ -82,7 +84,9 @@ fn cargo_in(load: Load) -> Cargo {
 
 fn Audit.move_shovel(edit self, name: Name) {
   material = @pick_material()
-  mine.put_place(edit @state, name, Place { kind: :shovel(material), service_seconds: 180 })
+  destination: Name? = if @rng.below(2) == 0 { @pick(destination_names) } else { none }
+  mine.put_shovel(edit @state, name, material, 180, destination)
+  @named.put(name, destination)
   @digging.put(name, material.grade().map(grade => F64(grade)))
 }
 
@@ -162,6 +166,7 @@ fn Audit.load(edit self, name: Name, shovel: Name) {
   tonnes = @pick_tonnes()
   cycle.finish_loading(edit @state, name, tonnes, @now)
   _ = @holding.swap_remove(name)
+  @given.put(name, @named.get(shovel) else none)
   if edit @piles.get(shovel) is some(pile) {
     pile.tonnes = max(pile.tonnes - tonnes, 0)
     @reclaimed += 1
@@ -268,7 +273,7 @@ fn Audit.check_truck(self, name: Name) {
     grade = @grade_for(name)
     expect (grade is none) == (destination == "east")
     if @holding.get(name) != destination or not @cargo.has(name) {
-      expect not @has_nearer_band(grade, destination)
+      expect @destination_for(name) == destination or not @has_nearer_band(grade, destination)
     }
   }
 
@@ -295,6 +300,23 @@ fn Audit.grade_for(self, name: Name) -> F64? {
   }
 
   if has_begun and @has_waste.has(name) { none } else { @digging[fetch.load.shovel] }
+}
+
+// Where a controller wants the load that a truck is carrying or is to fetch.
+fn Audit.destination_for(self, name: Name) -> Name? {
+  if @cargo.has(name) { return @given[name] }
+  try @named.get(try @state.truck(name).stop()?.place)
+}
+
+// A truck is for the stockpile or dump that a controller chose, if that can take its load. Only a
+// load that was already on its way elsewhere may carry on.
+fn Audit.check_destination(self, name: Name, before: State) {
+  wanted = @destination_for(name) else return
+  (was, truck) = (before.truck(name), @state.truck(name))
+  is_taken = (@grade_for(name) is none) == (wanted == "east")
+  if wanted == "crusher" or truck.is_down or not is_taken or not @is_open(wanted) { return }
+  expect truck.destination() == wanted
+    or (was.status is :hauling(haul) and truck.destination() == haul.destination)
 }
 
 fn Pile.distance(self, grade: F64) -> F64 { max(max(@low - grade, grade - @high), 0.0) }
@@ -341,13 +363,13 @@ fn Audit.check_blocked_places(self, unsettled: State) {
   expect @state.places.all().to_list() == unsettled.places.all().to_list()
 }
 
-// A corrected truck carries on if its place takes the load, no band is nearer, and the blend is
-// plainly in range.
+// A corrected truck carries on if its place takes the load, is its shovel's destination or has the
+// nearest band, and the blend is plainly in range.
 fn Audit.check_correction(self, name: Name, before: State) {
   was = before.truck(name).stop() else return
   stop = @state.truck(name).stop()
   is_taken = (@cargo[name].grade is none) == (was.place == "east")
-    and not @has_nearer_band(@cargo[name].grade, was.place)
+    and (@given[name] == was.place or not @has_nearer_band(@cargo[name].grade, was.place))
   if is_taken and (was.place != "crusher" or @is_in_range_with_trips_of(before)) {
     expect stop == was
   }
@@ -385,7 +407,11 @@ fn Audit.step(edit self) {
   if @corrected is some(name) { @check_correction(name, before) }
   @check_blend(unsettled)
   @check_blocked_places(unsettled)
-  for name in truck_names { @check_truck(name) }
+  for name in truck_names {
+    @check_truck(name)
+    @check_destination(name, before)
+  }
+
   for name in pile_names { @check_pile(name) }
   expect @state.tonnes_tipped.all().to_map() == @tipped
   on_trucks = @cargo.values().sum(cargo => cargo.tonnes)

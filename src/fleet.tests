@@ -191,6 +191,39 @@ test "a rich stockpile keeps the crusher fed while the high-grade shovel is down
   expect fleet.state.stockpile("rich")?.stock?.grade == 65
 }
 
+fn Fleet.direct(edit self, shovel: Name, destination: Name) {
+  material = @state.places.get(shovel)?.material() else panic("it's a shovel")
+  mine.put_shovel(edit @state, shovel, material, 200, destination)
+  @settle()
+}
+
+test "a face's own stockpile gets all of its ore, and the others still feed the crusher" {
+  var fleet = Fleet(20)
+  mine.put_stockpile(edit fleet.state, "own", none, 45, Band { min: 70 })
+  mine.put_road(edit fleet.state, "low", "own", 600, 400)
+  fleet.direct("low", "own")
+  fleet.run(12h)
+
+  shift = fleet.report()
+  expect_good_blend(shift)
+  expect shift.tonnes.crusher > 60_000
+  tips = fleet.state.tips.all().values()
+  expect tips.all(tip => (tip.load.shovel == "low") == (tip.destination == "own"))
+  expect tips.any(tip => tip.destination == "own")
+}
+
+// Without destinations this fleet feeds 110,000 t, and the bin strays by less than 0.1 of a point.
+test "direct feed from every face brings the crusher more, and lets its bin stray further" {
+  var fleet = Fleet(20)
+  for shovel in [Name("low"), Name("mid"), Name("high")] { fleet.direct(shovel, "crusher") }
+  fleet.run(12h)
+
+  shift = fleet.report()
+  blend = shift.blend else panic("the crusher got nothing")
+  expect shift.tonnes.crusher > 115_000 and 61.5 <= blend.grade <= 62.5
+  expect blend.lowest >= 61.1 and blend.highest <= 62.6
+}
+
 // The whole fleet asks at once as the shift starts. Two of the eight would then wait 400 s at a
 // near shovel, which does cost more than the long drive.
 test "a distant shovel takes no truck from a fleet that's under way" {

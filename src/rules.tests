@@ -14,7 +14,7 @@ import ./stockpile { Band, Stock, Survey }
 import ./units { Material, Payload, Seconds, Tonnes }
 
 const truck_names: List<Name> = ["t1", "t2", "t3", "t4", "t5"]
-const place_names: List<Name> = ["s1", "s2", "s3", "crusher", "rom", "lean", "east"]
+const place_names: List<Name> = ["crusher", "rom", "lean", "east", "s1", "s2", "s3"]
 
 const materials: List<Material> = [
   :waste,
@@ -59,6 +59,10 @@ fn Upheaval.new(seed: u64) -> Upheaval {
   run
 }
 
+fn is_place_to_tip(state: State, name: Name) -> Bool {
+  state.places.get(name)?.kind is some(:crusher(_) | :stockpile(_) | :dump)
+}
+
 // A place comes with a road to one other, if that exists.
 fn Upheaval.enter_place(edit self, name: Name) {
   @entered = name
@@ -67,9 +71,17 @@ fn Upheaval.enter_place(edit self, name: Name) {
     mine.put_crusher(edit @state, Range { min: 61, max: 63 }, @pick([100, 4_000]), bin_grade, 60)
   } else if name == "rom" or name == "lean" {
     mine.put_stockpile(edit @state, name, @pick(surveys), 60, @pick(bands), @pick(loaders))
+  } else if name == "east" {
+    mine.put_place(edit @state, name, Place { kind: :dump, service_seconds: 60 })
   } else {
-    kind: Kind = if name == "east" { :dump } else { :shovel(@pick(materials)) }
-    mine.put_place(edit @state, name, Place { kind, service_seconds: 60 })
+    outlets = place_names.filter(other => is_place_to_tip(@state, other))
+    destination: Name? = if outlets.is_empty() or @rng.below(2) == 0 {
+      none
+    } else {
+      @pick(outlets)
+    }
+
+    mine.put_shovel(edit @state, name, @pick(materials), 60, destination)
   }
 
   other = @pick(place_names)
@@ -137,6 +149,10 @@ fn Upheaval.step(edit self) {
     }
   }
 
+  named = @state.places.all().values().filter_map(place => copy place.destination)
+    + @state.trucks.all().values().filter_map(truck => copy truck.on_board()?.directed_to)
+  expect named.all(name => is_place_to_tip(@state, name))
+
   // Nothing is left for the next change to put right.
   var again = copy @state
   dispatch.settle(edit again, @now)
@@ -194,4 +210,5 @@ test "a long upheaval still tips loads at every destination" {
   for _ in 0..5_000 { run.step() }
   expect run.state.tonnes_tipped.size() == 4
   expect run.state.tips.all().values().any(tip => tip.load.is_reclaimed)
+  expect run.state.tips.all().values().any(tip => tip.load.directed_to == tip.destination)
 }
