@@ -1,7 +1,7 @@
 // Runs the built server at its limits of 100 places and 500 trucks, with every shovel joined to
 // every destination. A shovel's breakdown, and then a truck's, each reassign the whole fleet in one
-// change. A correction diverts most of it, a band moves it, it's sent to reclaim from one stockpile
-// and then from the others, and the server is killed.
+// change. A correction diverts most of it, a band moves it, and so does a destination. It's sent to
+// reclaim from one stockpile and then from the others, and the server is killed.
 import exec
 import json { Json }
 import settings
@@ -90,6 +90,22 @@ fn move_to_nearer_band(api: web.Client) {
   send(api, "PUT", "/stockpiles/p0", `{"tip_seconds":60,"min_grade":89}`)
 }
 
+// Every shovel names the last stockpile, which breaks down, is repaired, and is removed.
+fn follow_a_destination(api: web.Client) {
+  directed = `{"material":"ore","grade":60.99,"load_seconds":180,"destination":"p48"}`
+  for i in 0..shovels { send(api, "PUT", "/shovels/s{i}", directed) }
+  send(api, "POST", "/places/p48/breakdown")
+  if count_bound_for(api, "p0") != trucks { panic("a plan wasn't diverted") }
+  send(api, "POST", "/places/p48/repair")
+  if count_bound_for(api, "p48") != trucks - 1 { panic("a plan didn't go back") }
+
+  send(api, "DELETE", "/places/p48")
+  send(api, "PUT", "/stockpiles/p48", `{"tip_seconds":60,"min_grade":90}`)
+  for i in 0..shovels {
+    send(api, "PUT", "/roads/s{i}/p48", json.object().put("seconds", 300 + i * 48).finish())
+  }
+}
+
 // The first stockpile gets every empty truck, and then loses its loader.
 fn reclaim(api: web.Client) {
   for i in 0..shovels { send(api, "POST", "/places/s{i}/breakdown") }
@@ -137,6 +153,9 @@ fn main() {
 
   move_to_nearer_band(api)
   if count_bound_for(api, "p0") != trucks { panic("a load didn't move to the nearest band") }
+
+  follow_a_destination(api)
+  if count_bound_for(api, "p0") != trucks { panic("a removed destination wasn't dropped") }
 
   reclaim(api)
   if count_loading_at(api, "p0") != 0 or count_bound_for(api, "crusher") != trucks - 1 {
