@@ -7,8 +7,8 @@ import ./planner { Delivery, Planner }
 import ./review
 import ./state { State, TruckTable }
 import ./truck {
-  cargo_of, Fetch, Haul, is_bound_for, is_only_reassigned, keeps_progress, Load, reclaim_ahead,
-  Status, Truck, Waiting,
+  cargo_of, Fetch, Haul, is_bound_for, is_on_course, is_only_reassigned, keeps_progress, Load,
+  reclaim_ahead, Status, Truck, Waiting,
 }
 import ./units { Material, Name, Payload }
 import ./work
@@ -27,6 +27,7 @@ pub fn settle(edit state: State, now: Moment, corrected: Name? = none) {
   claim state.has_room_for_all()
   claim state.is_ready_to_reclaim()
   claim state.has_kept_progress((old state).trucks)
+  claim work.follows_directions(state, (old state).trucks)
 
   network = state.network()
   began = copy state.trucks
@@ -40,6 +41,7 @@ pub fn settle(edit state: State, now: Moment, corrected: Name? = none) {
     invariant state.is_labelled_since(old state)
     invariant state.reclaims_only_for_crusher() and state.has_stock_for_all()
     invariant state.is_mapped_by(network)
+    invariant work.follows_directions(state, began)
 
     // One truck's load may make room in the blend for another that has just been passed over.
     while assign_trucks(edit state, began, network, now, may_feed: round < feeding_rounds) {
@@ -48,10 +50,14 @@ pub fn settle(edit state: State, now: Moment, corrected: Name? = none) {
       invariant state.is_labelled_since(old state)
       invariant state.reclaims_only_for_crusher() and state.has_stock_for_all()
       invariant state.is_mapped_by(network)
+      invariant work.follows_directions(state, began)
     }
 
     // The change itself, or a new assignment, may have left an earlier load unwanted.
-    if not review.check_blend(edit state, now, corrected) { break }
+    spec assigned = state
+    has_diverted = review.check_blend(edit state, now, corrected)
+    proof work.still_follows_directions(state, assigned, began)
+    if not has_diverted { break }
     round += 1
   }
 }
@@ -72,24 +78,38 @@ fn assign_trucks(
   claim state.is_clear_for_all()
   claim state.has_kept_labels(old state)
   claim if (old state).has_kept_progress(began) { state.has_kept_progress(began) }
+  claim if work.follows_directions(old state, began) { work.follows_directions(state, began) }
+  claim every name: Name {
+    if (old state).trucks.row(name) is some(was) and is_on_course(was) {
+      state.trucks.row(name) == was
+    }
+  }
+
   claim result or work.is_all_handed_out(state)
 
   var planner = planner_for(state, network, now, may_feed), has_assigned = false
   names = unassigned(state)
   for done, name in names {
-    invariant has_assigned or (identical(state, old state) and state.is_mapped_by(planner.network))
+    invariant has_assigned or identical(state, old state)
     invariant has_assigned or every i in 0..done {
       (old state).trucks.row(names[i]) is some(skipped)
         and not work.is_passed_over(old state, skipped)
     }
 
     invariant state.has_only_reassigned(old state)
+    invariant state.is_mapped_by(planner.network) and state.is_mapped_by(network)
     invariant planner.outlook is none or planner.outlook == state.outlook()
     invariant state.is_shown_by(planner.forecast)
     invariant state.is_clear_for_all()
     invariant state.has_kept_labels(old state)
     invariant state.reclaims_only_for_crusher() and state.has_stock_for_all()
     invariant if (old state).has_kept_progress(began) { state.has_kept_progress(began) }
+    invariant if work.follows_directions(old state, began) { work.follows_directions(state, began) }
+    invariant every other: Name {
+      if (old state).trucks.row(other) is some(was) and is_on_course(was) {
+        state.trucks.row(other) == was
+      }
+    }
 
     truck = state.truck(name)
     proof {
@@ -97,7 +117,10 @@ fn assign_trucks(
     }
 
     status = next_status(planner, truck, began.get(name)) else continue
+    spec earlier = state
+    proof planner_sees_directions(state, planner, Truck { ..truck, status })
     state.put_truck(name, Truck { ..truck, status }, now)
+    proof work.still_follows_directions(state, earlier, began)
     planner = planner_for(state, network, now, may_feed)
     has_assigned = true
   }
@@ -200,6 +223,12 @@ fn next_status(planner: Planner, truck: Truck, was: Truck?) -> Status? {
 
   claim if has_work_for(planner, truck) { result is not none }
 
+  // Nothing draws a load or a plan away from its shovel's destination, even if that's the crusher.
+  claim if is_on_course(truck) { result is none }
+  claim if result is some(status) and is_sent_astray(planner, Truck { ..truck, status }) {
+    was?.stop()?.place == Truck { ..truck, status }.destination()
+  }
+
   if truck.is_down { return none }
   match truck.status {
     :waiting(waiting) => {
@@ -279,7 +308,8 @@ spec fn has_work_for(planner: Planner, truck: Truck) -> Bool {
       none =>
         fetch.step is not :serving(_) or planner.has_outlet(fetch.load.material, fetch.load.shovel)
       some(planned) => reclaim_ahead(truck) is none
-        and planner.has_nearer_band(fetch.load, fetch.load.shovel, planned)
+        and (planner.has_nearer_band(fetch.load, fetch.load.shovel, planned)
+          or planner.is_misdirected(fetch.load, fetch.load.shovel, planned))
     }
     :hauling(haul) => haul.step is not :serving(_)
       and truck.last_place() is some(from)
@@ -291,4 +321,16 @@ spec fn has_work_for(planner: Planner, truck: Truck) -> Bool {
 proof fn planner_sees_work(state: State, planner: Planner, truck: Truck) {
   require state.is_shown_by(planner.forecast), state.is_mapped_by(planner.network)
   claim if work.is_passed_over(state, truck) { has_work_for(planner, truck) }
+}
+
+// `work.is_astray`, as the planner sees it.
+spec fn is_sent_astray(planner: Planner, truck: Truck) -> Bool {
+  truck.status is :hauling(haul)
+    and truck.last_place() is some(from)
+    and planner.is_misdirected(haul.load, from, haul.destination)
+}
+
+proof fn planner_sees_directions(state: State, planner: Planner, truck: Truck) {
+  require state.is_shown_by(planner.forecast), state.is_mapped_by(planner.network)
+  claim if work.is_astray(state, truck) { is_sent_astray(planner, truck) }
 }

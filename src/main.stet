@@ -33,7 +33,10 @@
 // - A load stays on its way to the crusher once the blend has no room for it.
 // - A truck is left heading for a place that has broken down, or that a broken truck holds.
 // - A truck is left idle while there's work for it, or a load is left for a stockpile while another
-//   has a nearer band.
+//   has a nearer band, unless its shovel directed it there.
+// - A load or a plan leaves the stockpile or dump that its shovel gave it, or is sent elsewhere,
+//   while that place can take it. For the crusher, `dispatch.assign_trucks` claims that it moves
+//   none.
 // - A truck heads to reclaim for anywhere but the crusher, or is let in without enough to fill it.
 // - A stock is changed by anything but a tip, a loading or a controller. Its type can't be
 //   negative.

@@ -83,6 +83,13 @@ pub fn set_place_down(edit state: State, name: Name, is_down: Bool) {
 // Removes a place and its roads, and drops it as a destination. What was tipped there stays on
 // record, but any stock is dropped.
 pub fn remove_place(edit state: State, name: Name) {
+  claim if succeeds {
+    every other: Name {
+      state.places.row(other)?.destination != name
+        and state.trucks.row(other)?.on_board()?.directed_to != name
+    }
+  }
+
   if not state.places.has(name) { fail error.not_found() }
   if state.trucks.all().values().any(truck => truck.last_place() == name) {
     fail error.conflict("A truck was last seen there.", code: "in_use")
@@ -93,14 +100,55 @@ pub fn remove_place(edit state: State, name: Name) {
     if from == name or to == name { state.roads.remove((from, to)) }
   }
 
-  for (shovel, place) in state.places.all().to_list() {
-    if place.destination == name {
-      state.places.put(shovel, Place { ..place, destination: none })
-    }
+  drop_from_shovels(edit state, name)
+  drop_from_loads(edit state, name)
+}
+
+fn drop_from_shovels(edit state: State, removed: Name) {
+  claim every name: Name {
+    state.places.row(name)
+      == (old state).places.row(name).map(place => place_without(place, removed))
   }
 
-  for carrier in state.trucks.all().keys() {
-    if state.truck(carrier).on_board()?.directed_to == name { state.drop_destination(carrier) }
+  for (name, place) in state.places.all().to_list() {
+    if place.destination == removed { state.places.put(name, Place { ..place, destination: none }) }
+  }
+}
+
+fn drop_from_loads(edit state: State, removed: Name) {
+  proved require state.places.row(removed) is none
+  claim state.has_moved_no_rock(old state)
+  claim every name: Name {
+    state.trucks.row(name)
+      == (old state).trucks.row(name).map(truck => truck_without(truck, removed))
+  }
+
+  names = state.trucks.all().keys()
+  for done, name in names {
+    invariant state.has_moved_no_rock(old state)
+    invariant every other: Name {
+      state.trucks.row(other)
+        == if names[..done].has(other) {
+          (old state).trucks.row(other).map(truck => truck_without(truck, removed))
+        } else {
+          (old state).trucks.row(other)
+        }
+    }
+
+    if state.truck(name).on_board()?.directed_to == removed { state.drop_destination(name) }
+  }
+}
+
+spec fn place_without(place: Place, removed: Name) -> Place {
+  if place.destination == removed { Place { ..place, destination: none } } else { place }
+}
+
+spec fn truck_without(truck: Truck, removed: Name) -> Truck {
+  load = truck.on_board() else return truck
+  if load.directed_to == removed {
+    truck.with_load(Load { ..load, directed_to: none })
+  } else {
+    truck
   }
 }
 
@@ -227,6 +275,7 @@ pub fn correct_load(
     state.trucks.row(name)?.stop() == if takes(ahead.kind, material) { some(stop) } else { none }
   }
 
+  claim state.has_only_withdrawn(old state)
   claim state.has_same_trucks_but(name, old state)
   claim identical(state.places, (old state).places)
 

@@ -36,6 +36,12 @@ pub fn Planner.choose_destination(self, load: Load, from: Name, leaves: Moment) 
   proved require @forecast.is_sound()
   claim if result is some(delivery) { @can_deliver(load, from, delivery) }
   claim if @has_outlet(load.material, from) { result is not none }
+  claim if load.directed_to is some(named)
+      and @forecast.can_take(named, load.material)
+      and @network.joins(from, named)
+      and @may_send(load, named) {
+    result?.destination == named
+  }
 
   @directed_outlet(load, from, leaves)
     else @crusher_delivery(load, from, leaves)
@@ -44,6 +50,13 @@ pub fn Planner.choose_destination(self, load: Load, from: Name, leaves: Moment) 
 
 // Returns none unless the load is directed to a stockpile or a dump that can take it.
 pub fn Planner.directed_outlet(self, load: Load, from: Name, leaves: Moment) -> Delivery? {
+  proved require @forecast.is_sound()
+  claim (result is not none)
+    == (load.directed_to is some(named) and @is_outlet(named, load.material, from))
+  claim if result is some(delivery) {
+    load.directed_to == delivery.destination and @is_outlet_for(load, from, delivery)
+  }
+
   name = try load.directed_to
   if name == crusher_name { return none }
   @delivery_to(try @forecast.sites.get(name), load, from, leaves)
@@ -82,6 +95,7 @@ pub fn Planner.choose_nearer_band(
     delivery.destination != than
       and delivery.destination != "crusher"
       and @can_deliver(load, from, delivery)
+      and not @is_misdirected(load, from, delivery.destination)
   }
 
   claim if @has_nearer_band(load, from, than) { result is not none }
@@ -164,6 +178,12 @@ pub spec fn Planner.has_nearer_band(self, load: Load, from: Name, than: Name) ->
   }
 }
 
+pub spec fn Planner.is_misdirected(self, load: Load, from: Name, destination: Name) -> Bool {
+  load.directed_to is some(outlet)
+    and outlet != destination
+    and @is_outlet(outlet, load.material, from)
+}
+
 pub spec fn Planner.may_send(self, load: Load, destination: Name) -> Bool {
   destination != "crusher" or (@outlook is some(outlook) and outlook.has_room_for(load))
 }
@@ -240,6 +260,10 @@ pub fn Planner.choose_shovel(self, payload: Payload, from: Name) -> Plan? {
 
     invariant every shovel: Name {
       if @plan_at(shovel, payload, from) is some(plan) { _rest.has(shovel) or plans.has(plan) }
+    }
+
+    invariant every shovel: Name {
+      if @can_dig(shovel, from) { _rest.has(shovel) or plans.size > 0 }
     }
 
     plans.push(@plan_at(name, payload, from) else continue)

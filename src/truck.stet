@@ -170,6 +170,15 @@ pub spec fn cargo_of(truck: Truck) -> (Material, Name)? {
   }
 }
 
+// The truck is heading or planned for the destination that its load's shovel gave it.
+pub spec fn is_on_course(truck: Truck) -> Bool {
+  match truck.status {
+    :fetching(fetch) => fetch.destination is some(planned) and fetch.load.directed_to == planned
+    :hauling(haul) => haul.load.directed_to == haul.destination
+    else => false
+  }
+}
+
 pub spec fn is_blocking(truck: Truck, place: Name) -> Bool {
   truck.is_down and is_served_at(truck, place)
 }

@@ -1,12 +1,13 @@
 // What the claims mean by there being work for a truck. They leave out the crusher, since whether
 // it takes a load depends on the blend.
-import ./state { State }
+import ./state { State, TruckTable }
 import ./stockpile { is_nearer }
 import ./truck { Load, reclaim_ahead, Truck }
 import ./units { Material, Name }
 
 // No working truck stands waiting, or lacks a destination, while there's somewhere for it to go.
-// Nor is one left for a stockpile while another has a nearer band.
+// Nor is one left for a stockpile while another has a nearer band, or planned for another place
+// while its shovel's destination can take the load.
 pub spec fn is_all_handed_out(state: State) -> Bool {
   every name: Name {
     if state.trucks.row(name) is some(truck) { not is_passed_over(state, truck) }
@@ -23,7 +24,8 @@ pub spec fn is_passed_over(state: State, truck: Truck) -> Bool {
       none =>
         fetch.step is not :serving(_) or has_outlet(state, fetch.load.material, fetch.load.shovel)
       some(planned) => reclaim_ahead(truck) is none
-        and has_nearer_band(state, fetch.load, fetch.load.shovel, planned)
+        and (has_nearer_band(state, fetch.load, fetch.load.shovel, planned)
+          or is_misdirected(state, fetch.load, fetch.load.shovel, planned))
     }
     :hauling(haul) => haul.step is not :serving(_)
       and truck.last_place() is some(from)
@@ -44,6 +46,30 @@ pub spec fn has_nearer_band(state: State, load: Load, from: Name, than: Name) ->
   }
 }
 
+// The load's shovel gave it a stockpile or a dump that can take it, and that isn't `destination`.
+pub spec fn is_misdirected(state: State, load: Load, from: Name, destination: Name) -> Bool {
+  load.directed_to is some(outlet)
+    and outlet != destination
+    and is_outlet(state, outlet, load.material, from)
+}
+
+// A load on board is misdirected only if it `was` on its way to that same place already. So none
+// has left the destination that its shovel gave it, or been sent elsewhere, while it could go
+// there.
+pub spec fn follows_directions(state: State, was: TruckTable) -> Bool {
+  every name: Name {
+    if state.trucks.row(name) is some(truck) and is_astray(state, truck) {
+      was.row(name)?.stop()?.place == truck.destination()
+    }
+  }
+}
+
+pub spec fn is_astray(state: State, truck: Truck) -> Bool {
+  truck.status is :hauling(haul)
+    and truck.last_place() is some(from)
+    and is_misdirected(state, haul.load, from, haul.destination)
+}
+
 pub spec fn can_dig(state: State, shovel: Name) -> Bool {
   state.is_open(shovel)
     and state.places.row(shovel)?.kind is some(:shovel(material))
@@ -53,11 +79,37 @@ pub spec fn can_dig(state: State, shovel: Name) -> Bool {
 // The roads lead to an open dump for waste, or to an open stockpile for ore. `State.rules` sees
 // that neither has the crusher's name.
 pub spec fn has_outlet(state: State, material: Material, from: Name) -> Bool {
-  any outlet: Name {
-    state.is_open(outlet)
-      and state.has_way(from, outlet)
-      and state.places.row(outlet) is some(place)
-      and outlet != "crusher"
-      and if material is :waste { place.kind is :dump } else { place.kind is :stockpile(_) }
+  any outlet: Name { is_outlet(state, outlet, material, from) }
+}
+
+spec fn is_outlet(state: State, outlet: Name, material: Material, from: Name) -> Bool {
+  state.is_open(outlet)
+    and state.has_way(from, outlet)
+    and state.places.row(outlet) is some(place)
+    and outlet != "crusher"
+    and if material is :waste { place.kind is :dump } else { place.kind is :stockpile(_) }
+}
+
+// Reassigning trucks opens no place and no road, so only those with a new trip can have gone
+// astray.
+pub proof fn still_follows_directions(state: State, earlier: State, was: TruckTable) {
+  require state.has_only_reassigned(earlier)
+  require every name: Name {
+    if state.trucks.row(name) is some(truck) and is_astray(earlier, truck) {
+      earlier.trucks.row(name)?.stop() == truck.stop()
+        or was.row(name)?.stop()?.place == truck.destination()
+    }
+  }
+
+  claim if follows_directions(earlier, was) { follows_directions(state, was) }
+
+  prove every place: Name {
+    if state.is_open(place) { earlier.is_open(place) }
+  }
+
+  prove every from: Name {
+    every to: Name {
+      if state.has_way(from, to) { earlier.has_way(from, to) }
+    }
   }
 }
