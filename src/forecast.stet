@@ -93,12 +93,13 @@ fn Forecast.add_trips(edit self, trucks: [Truck], network: Network) -> List<(Mom
   claim @has_same_sites(old self)
 
   // With the trucks in order, none gets in front of one whose time has been worked out.
-  under_way = trucks
-    .filter_map(truck => truck.stop().map(stop => (stop, copy truck)))
-    .sorted_by(((stop, _)) => (stop.step is not :serving(_), arrival(stop.step, @now)))
+  var under_way = List<(Stop, Int)>()
+  for index, truck in trucks { under_way.push((truck.stop() else continue, index)) }
+  under_way.sort_by(((stop, _)) => (stop.step is not :serving(_), arrival(stop.step, @now)))
 
   var onward = List<(Name, Moment)>(), to_crusher = List<(Moment, Load)>()
-  for (stop, truck) in under_way {
+  for (stop, index) in under_way {
+    truck = trucks[index]
     leaves = @add_visit(truck, stop)
     destination = truck.destination() else continue
     var arrives = arrival(stop.step, @now)
