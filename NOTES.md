@@ -10,7 +10,7 @@
    trip, so some of a face's ore may be tipped elsewhere just after a repair.
 3. Should the bin that's predicted for a load's arrival overrule the destination `crusher`? It's read
    as not doing so, since that destination would then change nothing. The blend rule still holds, but
-   the bin may stray from the range more often.
+   the bin strays from the range more often. README.md says by how much.
 
 ## Rules that must always hold
 1. Waste rock is never sent to the crusher.

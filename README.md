@@ -66,7 +66,7 @@ The rest are for controllers. A field with `?` is optional.
 
 | Route | Body or reply |
 |-|-|
-| `PUT /shovels/:name` | `material` (`ore` or `waste`), `grade` (for ore), `load_seconds` |
+| `PUT /shovels/:name` | `material` (`ore` or `waste`), `grade` (for ore), `load_seconds`, `destination?` |
 | `PUT /crusher` | `min_grade`, `max_grade`, `bin_tonnes`, `bin_grade?`, `tip_seconds` |
 | `PUT /stockpiles/:name` | `tip_seconds`, `stock_tonnes?`, `stock_grade?`, `min_grade?`, `max_grade?`, `load_seconds?` |
 | `PUT /dumps/:name` | `tip_seconds` |
@@ -82,12 +82,38 @@ The rest are for controllers. A field with `?` is optional.
 
 A corrected load keeps its shovel, and the total loaded changes by the difference. Its truck keeps
 its destination, and its queue or `due` time, unless that place doesn't take the load, the blend no
-longer allows it, or another stockpile's band is nearer. Then it's reassigned, as are loads that relied
-on it. A broken truck's load can be corrected too. A truck with no load gets 409 `no_load`. One that
-has begun tipping gets 409 `out_of_step`, and has to report `abort` first.
+longer allows it, or another stockpile's band is nearer and its shovel didn't send it to this one.
+Then it's reassigned, as are loads that relied on it. A broken truck's load can be corrected too. A
+truck with no load gets 409 `no_load`. One that has begun tipping gets 409 `out_of_step`, and has to
+report `abort` first.
 
 In `GET /places`, `held_by` is the truck that's loading or tipping at a place, and is left out if
 there's none. `is_blocked` is true while a broken truck holds it, which doesn't change its `is_down`.
+
+## A shovel's destination
+
+A shovel's `destination` names the crusher, a stockpile or a dump. Its loads are planned for that place
+and sent there, and no quicker place or nearer band draws them away. `GET /places` shows it, and
+**entering the shovel again without it drops it.** A name that no place has gets 400 `unknown_place`,
+and a shovel's name gets 400. Shovels in older data have none, and older builds can't open the data
+afterwards.
+
+**A destination wins a shovel no extra trucks.** Its trip is costed and chosen like any other to that
+kind of place. So a shovel whose ore is for a stockpile loses trucks to those that feed the crusher.
+
+A load takes the destination that its shovel has when its loading ends, and a correction keeps that.
+Setting, changing or dropping one gives a new plan to the trucks that are heading to the shovel or
+loading there. Loads on board keep their trips. Removing a place drops it from shovels and from loads.
+
+**If the place can't take a load,** the load is dispatched like any other. That's so while the place is
+broken down, held by a broken truck or cut off, if it doesn't take the material (only dumps take waste,
+and they take no ore), and at the crusher if the blend rule fails. A plan goes back to a stockpile or a
+dump as soon as it can. A diverted load doesn't turn back, unless it's reassigned for another reason.
+
+> **Direct feed makes the blend less steady.** A load for the destination `crusher` has to pass the
+> blend rule, but isn't diverted for the bin that's predicted for its arrival. In simulated shifts with
+> a range one point wide, and every face on direct feed, the bin strayed by up to 0.5 of a point. With
+> too many trucks for the shovels, the shift's average was 0.1 out of range too.
 
 ## Stockpiles
 
@@ -101,7 +127,8 @@ It replaces the stock, and changes no other total.
 
 **Bands.** `min_grade` and `max_grade` give the grades that it's meant for, ends included. A missing end
 is open. Ore is stockpiled where the band is nearest, so no truck waits for want of one. After any
-change, a load or a plan moves to a strictly nearer band, unless it's being tipped.
+change, a load or a plan moves to a strictly nearer band, unless it's being tipped or is for the
+destination that its shovel gave it.
 
 **Reclaiming.** `load_seconds` gives it a loader. It then offers an empty truck a trip to the crusher,
 with the stockpile as its `shovel`, if the crusher would take that load and the stock covers the
@@ -122,9 +149,10 @@ loads are listed in `shovels` under the stockpile, and waiting for them counts a
 
 ## How it chooses
 
-Ore goes to the crusher if the blend allows, and otherwise to the quickest of the stockpiles with the
-nearest band. Waste goes to the quickest dump. That gives an empty truck one trip for each shovel, and
-one for each stockpile that offers it one.
+A load goes to its shovel's destination if it can. Failing that, ore goes to the crusher if the blend
+allows, and otherwise to the quickest of the stockpiles with the nearest band. Waste goes to the
+quickest dump. That gives an empty truck one trip for each shovel, and one for each stockpile that
+offers it one.
 
 A trip's cost is its driving time, to the shovel and on to its destination, plus ten times the
 waiting that it adds for the whole fleet at both places. A trip is ruled out if another costs less,
@@ -150,6 +178,10 @@ An overdue truck counts toward the blend until it's reported broken, however lat
   its stock's grade from when its loading began. It keeps them, and its tonnes, until it's recorded as
   tipped at the place that it was sent to. Only a controller's `PUT /trucks/:name/load` alters it,
   before it's being tipped, and that keeps its shovel, and whether it was reclaimed.
+- **Destinations.** A load has the destination that its shovel had when its loading ended, and keeps it
+  unless that place is removed. While that's an open stockpile or dump that takes the load, and the
+  roads lead there, the load is planned for no other place, is sent to no other, and doesn't leave it.
+  Only a load that was already on its way elsewhere may carry on.
 - **The blend.** When a load, dug or reclaimed, is sent or planned for the crusher, the bin and the
   loads on their way stay in range with it, or move toward the range. It never takes that projection
   out of range, or further off to one side. After every change, the same is true of each such load,
@@ -163,7 +195,7 @@ An overdue truck counts toward the blend until it's reported broken, however lat
   and that stockpile has a loader and holds the truck's payload. No truck is let in to load there
   without both.
 - **Bands.** After every change, no load or plan is for a stockpile while the roads lead to an open one
-  with a strictly nearer band, unless it's being tipped.
+  with a strictly nearer band, unless it's being tipped or its shovel gave it that destination.
 - **Tonnes.** The tonnes that trucks report loading, as corrected, equal those on trucks plus those
   recorded as tipped. Each destination's total is the sum of its loads, and a recorded load never
   changes.
@@ -181,7 +213,13 @@ An overdue truck counts toward the blend until it's reported broken, however lat
 - Each of a truck's reports is accepted just when it's a step that the truck may take, and a refusal
   changes nothing. So `begin` accepts every truck that's queued at a free place.
 - A breakdown or a repair is accepted for every truck or place that exists. Entering a place is
-  accepted unless its name is taken by another kind, or the mine is full.
+  accepted unless its name is taken by another kind, or the mine is full. A shovel's destination is
+  checked before that.
+- Entering a shovel gives it just the destination that was sent, which is a place to tip at, and a
+  refusal changes nothing. Once a place is removed, no shovel or load on board has it as a destination.
+- The place that's chosen for a load with the destination `crusher` is the crusher, if that's open and
+  can be reached, the load passes the blend rule, and the change hasn't stopped sending loads there. The
+  step that hands out trips, and moves loads to nearer bands, never takes it away.
 - A correction is accepted just when the truck has a load and isn't tipping it, and a refusal changes
   nothing. It stores the load that was sent, changes no stock, and itself ends the truck's trip just
   if that place doesn't take the load.
@@ -213,6 +251,9 @@ breaks one. No rule rests on that check alone.
 - That a stockpile offers a trip whenever it should, that its stock covers all of the trucks sent there
   together, and that the last to arrive goes first when it's short.
 - That a load leaves its stockpile only for a strictly nearer band, and the choice among equal bands.
+- That a mine with no destinations is dispatched as it was, and so is a load whose destination can't
+  take it. That a valid destination is accepted, and leaves the trips of loads on board alone. That a
+  load on direct feed stays for the crusher for as long as that can take it.
 - That dispatching leaves a corrected truck its trip while the blend allows and no band is nearer, and
   that a corrected load which doesn't fit is the first to be diverted.
 - That no controller's route but those that enter or remove the crusher sets its bin, and the same of
@@ -220,6 +261,6 @@ breaks one. No rule rests on that check alone.
 - That a drive follows the entered roads, by the quickest way.
 - That trucks are dispatched around a place that a broken truck holds just as if it had broken down.
 - The queue predictions, the quality of the choices, `held_by`, `is_blocked` and the reports. In
-  simulated shifts with a range one point wide, the crusher's average was in range, and the bin
-  strayed outside it after at most 1 load in 100, by at most 0.1 of a point.
+  simulated shifts with a range one point wide and no direct feed, the crusher's average was in range,
+  and the bin strayed outside it after at most 1 load in 100, by at most 0.1 of a point.
 - Who may call each route, and that crashes and retries lose or repeat nothing.
