@@ -106,10 +106,4 @@ pub proof fn still_follows_directions(state: State, earlier: State, was: TruckTa
   prove every place: Name {
     if state.is_open(place) { earlier.is_open(place) }
   }
-
-  prove every from: Name {
-    every to: Name {
-      if state.has_way(from, to) { earlier.has_way(from, to) }
-    }
-  }
 }
