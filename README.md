@@ -169,19 +169,22 @@ An overdue truck counts toward the blend until it's reported broken, however lat
 
 ## What's proved, and what isn't
 
+A place is *open* unless it has broken down or a broken truck holds it. A stockpile or a dump *can take*
+a load if it's open, the roads lead there, and it's for that material.
+
 **Proved for every route:**
 - **Waste.** Only ore is ever sent to the crusher, or planned for it. Waste is sent only to a dump,
   and ore never is. That holds for a corrected load too, so one that's corrected to waste is never
   let in at the crusher.
-- **Labels.** A dug load has the material and grade that were entered for its shovel when its loading
+- **Labels.** A dug load has the material and grade that were on record for its shovel when its loading
   ended, or is waste if the shovel was in waste at any time during the loading. A reclaimed one has
   its stock's grade from when its loading began. It keeps them, and its tonnes, until it's recorded as
   tipped at the place that it was sent to. Only a controller's `PUT /trucks/:name/load` alters it,
-  before it's being tipped, and that keeps its shovel, and whether it was reclaimed.
+  before it's being tipped, and that keeps its shovel, and whether it was reclaimed. That entering a
+  shovel records the material and grade that were sent is only tested.
 - **Destinations.** A load has the destination that its shovel had when its loading ended, and keeps it
-  unless that place is removed. While that's an open stockpile or dump that takes the load, and the
-  roads lead there, the load is planned for no other place, is sent to no other, and doesn't leave it.
-  Only a load that was already on its way elsewhere may carry on.
+  unless that place is removed. If it's a stockpile or a dump that can take the load, a working truck
+  is planned or sent nowhere else, though a load that was already on its way elsewhere may carry on.
 - **The blend.** When a load, dug or reclaimed, is sent or planned for the crusher, the bin and the
   loads on their way stay in range with it, or move toward the range. It never takes that projection
   out of range, or further off to one side. After every change, the same is true of each such load,
@@ -203,23 +206,21 @@ An overdue truck counts toward the blend until it's reported broken, however lat
   so. It holds that place until the handler of `loaded`, `tipped` or `abort` ends its hold.
 - **Breakdowns.** After every change, no truck is driving to, queued at or planned for a place that
   has broken down, or that a broken truck holds. A broken truck is on its way nowhere.
-- **Work.** After every change, no working truck is `waiting` with a load if the roads lead to an open
-  stockpile or dump that takes it. None is `waiting` empty if they lead to an open shovel, and from
-  there to such a place, however long the trip.
+- **Work.** After every change, no working truck is `waiting` with a load that a stockpile or a dump can
+  take. None is `waiting` empty if the roads lead to an open shovel whose load one of those can take,
+  however long the trip.
 - **Who changes what.** Only a controller changes the places, roads or fleet, or repairs a truck. A
   truck's request never changes another's load or hold, or marks it broken.
 
 **Proved of the function behind a route:**
 - Each of a truck's reports is accepted just when it's a step that the truck may take, and a refusal
   changes nothing. So `begin` accepts every truck that's queued at a free place.
-- A breakdown or a repair is accepted for every truck or place that exists. Entering a place is
-  accepted unless its name is taken by another kind, or the mine is full. A shovel's destination is
-  checked before that.
+- A breakdown or a repair is accepted for every truck or place that exists.
+- Entering a place is refused if its name is taken by another kind, or it's new and the mine is full.
+  Any other entry of a dump is accepted. For a shovel, a stockpile or the crusher, that's only tested.
 - Entering a shovel gives it just the destination that was sent, which is a place to tip at, and a
   refusal changes nothing. Once a place is removed, no shovel or load on board has it as a destination.
-- The place that's chosen for a load with the destination `crusher` is the crusher, if that's open and
-  can be reached, the load passes the blend rule, and the change hasn't stopped sending loads there. The
-  step that hands out trips, and moves loads to nearer bands, never takes it away.
+- Moving loads to nearer bands never takes one away from its destination `crusher`.
 - A correction is accepted just when the truck has a load and isn't tipping it, and a refusal changes
   nothing. It stores the load that was sent, changes no stock, and itself ends the truck's trip just
   if that place doesn't take the load.
@@ -232,6 +233,7 @@ An overdue truck counts toward the blend until it's reported broken, however lat
   the predicted drives, queues and blend, which are only tested, as is the choice among the rest.
 
 **Where the proofs stop:**
+- They limit what goes to the crusher, but don't show that any ore gets there, even on direct feed.
 - They take the store library on trust, and the role that a caller was given at sign-in.
 - They cover the changes that come to an end. That none panics, loops or runs out of time is only
   tested, on random changes to a small mine and on the largest one. Such a change would save nothing.
@@ -252,8 +254,9 @@ breaks one. No rule rests on that check alone.
   together, and that the last to arrive goes first when it's short.
 - That a load leaves its stockpile only for a strictly nearer band, and the choice among equal bands.
 - That a mine with no destinations is dispatched as it was, and so is a load whose destination can't
-  take it. That a valid destination is accepted, and leaves the trips of loads on board alone. That a
-  load on direct feed stays for the crusher for as long as that can take it.
+  take it. That a load on direct feed is sent to the crusher, and stays for it, while the blend allows.
+- That a change of destination leaves the trips of loads on board alone. REVIEWS.md has a case where it
+  doesn't.
 - That dispatching leaves a corrected truck its trip while the blend allows and no band is nearer, and
   that a corrected load which doesn't fit is the first to be diverted.
 - That no controller's route but those that enter or remove the crusher sets its bin, and the same of
