@@ -224,6 +224,14 @@ test "direct feed from every face brings the crusher more, and lets its bin stra
   expect blend.lowest >= 61.1 and blend.highest <= 62.6
 }
 
+test "direct feed from every face holds the blend, even with too many trucks" {
+  set_time_limit(120s)
+  var fleet = Fleet(35)
+  for shovel in [Name("low"), Name("mid"), Name("high")] { fleet.direct(shovel, "crusher") }
+  fleet.run(12h)
+  expect_good_blend(fleet.report())
+}
+
 // The whole fleet asks at once as the shift starts. Two of the eight would then wait 400 s at a
 // near shovel, which does cost more than the long drive.
 test "a distant shovel takes no truck from a fleet that's under way" {

@@ -1762,6 +1762,49 @@ test "direct feed overrules the bin that's predicted for a load's arrival" {
   })
 }
 
+// ## Who gets the room in the blend
+
+fn enter_crusher(min_grade: Str, bin_grade: Str) {
+  grades = "\"min_grade\":{min_grade},\"max_grade\":63,\"bin_grade\":{bin_grade}"
+  enter("/crusher", "\{{grades},\"bin_tonnes\":4000,\"tip_seconds\":60}")
+}
+
+// There are no shovels, and rom is a minute from the crusher.
+fn with_bin_at(bin_grade: Str, scene: fn()) {
+  with_server(() => {
+    enter_crusher("61", bin_grade)
+    enter_pile("rom", [])
+    enter_road("rom", "crusher", 60)
+    for name in ["t1", "t2", "t3", "t4"] { enter("/trucks/{name}", `{"payload_tonnes":230}`) }
+    scene()
+  })
+}
+
+// A shovel whose only road is to the crusher.
+fn enter_face(name: Str, grade: Str, seconds: Int, destination: Str? = none) {
+  named = if destination is some(place) { ",\"destination\":\"{place}\"" } else { "" }
+  enter("/shovels/{name}", "\{\"material\":\"ore\",\"grade\":{grade},\"load_seconds\":200{named}}")
+  enter_road(name, "crusher", seconds)
+}
+
+test "poor ore on direct feed isn't crushed on the strength of rich loads that are far off" {
+  destination = each(none, some("crusher"))
+  with_bin_at("61.2", () => {
+    enter_face("rich", "68", 1_800)
+    for truck in ["t1", "t2"] { expect fetch(truck, "230") == "crusher" }
+    command("/places/rich/breakdown")
+    enter_face("poor", "58", 60, destination)
+
+    for wanted in ["crusher", "rom", "rom", "rom", "rom", "rom"] {
+      expect fetch("t3", "230") == wanted
+      tip_at("t3", wanted)
+    }
+
+    expect place("crusher", "blend.bin_grade") == "61.03"
+    expect destination_of("poor") == destination
+  })
+}
+
 // ## Failures and misuse
 
 fn send_once(truck: Str, event: Str, body: Str) -> Reply {
