@@ -29,6 +29,9 @@ data Pile {
   has_loader: Bool = false,
 }
 
+// Which shovels name the crusher, of those that don't name a stockpile or a dump.
+type DirectFeed = at_random | everywhere | nowhere
+
 type Audit {
   rng: Rng,
   state: State = State(),
@@ -47,12 +50,13 @@ type Audit {
   cargo: Map<Name, Cargo> = Map(),    // by truck
   tipped: Map<Name, Tonnes> = Map(),  // by destination
   corrected: Name? = none,            // the truck whose load this step has corrected
+  direct_feed: DirectFeed,
 }
 
 fn Audit.pick(edit self, names: [Name]) -> Name { names[@rng.below(names.size)] }
 
-fn Audit.new(seed: u64) -> Audit {
-  var audit = Audit { rng: random.new(seed) }
+fn Audit.new(seed: u64, direct_feed: DirectFeed = :at_random) -> Audit {
+  var audit = Audit { rng: random.new(seed), direct_feed }
   mine.put_crusher(edit audit.state, Range { min: 61, max: 63 }, bin_tonnes, none, 60)
   for name in pile_names {
     mine.put_stockpile(edit audit.state, name, none, 60)
@@ -84,7 +88,9 @@ fn cargo_in(load: Load) -> Cargo {
 
 fn Audit.move_shovel(edit self, name: Name) {
   material = @pick_material()
-  destination: Name? = if @rng.below(2) == 0 { @pick(destination_names) } else { none }
+  var destination: Name? = if @rng.below(2) == 0 { @pick(destination_names) } else { none }
+  if destination is none and @direct_feed is :everywhere { destination = "crusher" }
+  if destination == "crusher" and @direct_feed is :nowhere { destination = none }
   mine.put_shovel(edit @state, name, material, 180, destination)
   @named.put(name, destination)
   @digging.put(name, material.grade().map(grade => F64(grade)))
@@ -427,6 +433,18 @@ test "a long run reaches every destination, and the auditor agrees" {
   var audit = Audit(1)
   for _ in 0..10_000 { audit.step() }
   expect destination_names.all(name => audit.tipped[name] > 5_000) and audit.reclaimed > 20
+}
+
+test "a mine on direct feed is dispatched just like one that isn't" (seed: u64) {
+  var direct = Audit(seed, :everywhere), plain = Audit(seed, :nowhere)
+  for _ in 0..200 {
+    direct.step()
+    plain.step()
+    for name in truck_names {
+      (truck, twin) = (direct.state.truck(name), plain.state.truck(name))
+      expect truck.destination() == twin.destination() and truck.stop() == twin.stop()
+    }
+  }
 }
 
 fn loads_for_crusher(state: State) -> Set<Name> {

@@ -43,6 +43,10 @@ pub fn Planner.choose_destination(self, load: Load, from: Name, leaves: Moment) 
     result?.destination == named
   }
 
+  // Naming the crusher makes no difference.
+  claim (result?.destination == "crusher")
+    == (@suits_crusher(load, from, leaves) and not @is_misdirected(load, from, "crusher"))
+
   @directed_outlet(load, from, leaves)
     else @crusher_delivery(load, from, leaves)
     else @choose_outlet(load, from, leaves)
@@ -186,6 +190,15 @@ pub spec fn Planner.is_misdirected(self, load: Load, from: Name, destination: Na
 
 pub spec fn Planner.may_send(self, load: Load, destination: Name) -> Bool {
   destination != "crusher" or (@outlook is some(outlook) and outlook.has_room_for(load))
+}
+
+// The crusher can take the load, which passes the blend rule and suits the bin that's predicted.
+spec fn Planner.suits_crusher(self, load: Load, from: Name, leaves: Moment) -> Bool {
+  @forecast.can_take("crusher", load.material)
+    and @may_send(load, "crusher")
+    and @network.drive(from, "crusher") is some(drive)
+    and @forecast.feed is some(feed)
+    and feed.suits(load, leaves + drive)
 }
 
 pub spec fn Planner.has_outlet(self, material: Material, from: Name) -> Bool {
