@@ -1,16 +1,7 @@
 # Notes
 
 ## Open questions
-1. What should happen when a shovel's destination can't take a load? The ticket that added
-   destinations doesn't say, and rules 1, 2, 4, 8, 10 and 12 outrank it. So the load is dispatched as
-   if it had none while that place is broken down, held by a broken truck or cut off, or if it doesn't
-   take the material, or is the crusher and the blend rule fails. Ore isn't dumped, and waste isn't
-   stockpiled, even if a controller names such a place. That entry is accepted, with no warning.
-2. Should a diverted load turn back once its destination can take it again? It's read as keeping its
-   trip, so some of a face's ore may be tipped elsewhere just after a repair.
-3. Should the bin that's predicted for a load's arrival overrule the destination `crusher`? It's read
-   as not doing so, since that destination would then change nothing. The blend rule still holds, but
-   the bin strays from the range more often. README.md says by how much.
+None.
 
 ## Rules that must always hold
 1. Waste rock is never sent to the crusher.
@@ -33,13 +24,16 @@
 15. Only a tip, a loading or a survey changes a stockpile's stock, which is never negative.
 16. No load leaves the destination that it was given at its shovel for a quicker trip or a nearer band.
 17. A mine in which no shovel has a destination is dispatched just as it was before shovels could have
-    one, once the loads that were given one have been tipped.
+    one, once the loads that were given one have been tipped. That gives way only to the rules here on
+    which truck is turned away, and which is kept.
+18. Ore with the destination `crusher` is sent there just when ore with no destination would be.
 
 ## Other rules
 - The blend is measured over the crusher's bin, which is well mixed, and whose size the controller
   gives. Each tipped load is stirred in, and as much is drawn off.
 - The bin starts full, at a grade that the controller gives, or else in the middle of the range. The
-  shift report counts only real loads.
+  shift report counts only real loads. Its `loads_out_of_range` goes by the bin's grade before that's
+  rounded for display.
 - The blend rule has to pass both ways: counting only the loaded trucks bound for the crusher, and
   counting the empty ones planned for it too.
 - A load that carries the blend past the range "moves toward it" only if the blend ends up nearer to
@@ -53,8 +47,7 @@
 - Grade is only iron, and there's only one crusher.
 - An empty truck's destination is only a plan. It's chosen again from the real load.
 - Ore that passes the blend rule is still diverted if it wouldn't suit the bin as predicted for its
-  arrival and the ten minutes after, unless its shovel gave it the destination `crusher`. A long queue
-  at the crusher doesn't divert a load.
+  arrival and the ten minutes after. A long queue at the crusher doesn't divert a load.
 - After every change, a load that the crusher would no longer accept is diverted: one that has
   just been corrected first, then empty trucks, and then the furthest. That includes a load that the
   change's own new assignments have displaced. It's judged once the trucks that need an assignment
@@ -65,8 +58,7 @@
 - A load that has been diverted from its shovel's destination still has it, and goes there if it can
   whenever it's next reassigned. An empty truck's plan goes back to a stockpile or a dump as soon as it
   can, and is offered to the crusher again when its loading ends.
-- The destination `crusher` gives a load no first claim on the blend. It's diverted in the same order
-  as any other.
+- A diverted load doesn't turn back after a repair or a new range.
 - A corrected load stays for the crusher if it passes the blend rule, whatever bin is predicted for
   its arrival. If it doesn't, it's assigned again once the loads that relied on it have been turned
   away, and may get the crusher back.

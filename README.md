@@ -98,8 +98,9 @@ and sent there, and no quicker place or nearer band draws them away. `GET /place
 and a shovel's name gets 400. Shovels in older data have none, and older builds can't open the data
 afterwards.
 
-**A destination wins a shovel no extra trucks.** Its trip is costed and chosen like any other to that
-kind of place. So a shovel whose ore is for a stockpile loses trucks to those that feed the crusher.
+**A destination gives a shovel no priority,** but can win or lose it trucks by changing its trip's cost.
+That trip is costed and chosen like any other to that kind of place. So a shovel whose ore is for a
+stockpile usually loses trucks to those that feed the crusher, but may win some by missing its queue.
 
 A load takes the destination that its shovel has when its loading ends, and a correction keeps that.
 Setting, changing or dropping one gives a new plan to the trucks that are heading to the shovel or
@@ -107,13 +108,14 @@ loading there. Loads on board keep their trips. Removing a place drops it from s
 
 **If the place can't take a load,** the load is dispatched like any other. That's so while the place is
 broken down, held by a broken truck or cut off, if it doesn't take the material (only dumps take waste,
-and they take no ore), and at the crusher if the blend rule fails. A plan goes back to a stockpile or a
-dump as soon as it can. A diverted load doesn't turn back, unless it's reassigned for another reason.
+and they take no ore), and at the crusher if the blend doesn't allow it. There's no warning. A plan goes
+back to a stockpile or a dump as soon as it can. A diverted load doesn't turn back, unless it's
+reassigned for another reason.
 
-> **Direct feed makes the blend less steady.** A load for the destination `crusher` has to pass the
-> blend rule, but isn't diverted for the bin that's predicted for its arrival. In simulated shifts with
-> a range one point wide, and every face on direct feed, the bin strayed by up to 0.5 of a point. With
-> too many trucks for the shovels, the shift's average was 0.1 out of range too.
+> **The destination `crusher` (direct feed) gets ore no better chance at the crusher.** It's accepted
+> and shown, but the blend comes first. Such ore is sent there just when ore with no destination would
+> be. It has to pass the blend rule, and suit the bin that's predicted for its arrival and the ten
+> minutes after.
 
 ## Stockpiles
 
@@ -220,6 +222,9 @@ a load if it's open, the roads lead there, and it's for that material.
   Any other entry of a dump is accepted. For a shovel, a stockpile or the crusher, that's only tested.
 - Entering a shovel gives it just the destination that was sent, which is a place to tip at, and a
   refusal changes nothing. Once a place is removed, no shovel or load on board has it as a destination.
+- The crusher is chosen for a load just when it can take it, the blend rule passes, the load suits the
+  predicted bin, and its shovel names no stockpile or dump that can take it. Naming the crusher plays no
+  part in that. The prediction is only tested.
 - Moving loads to nearer bands never takes one away from its destination `crusher`.
 - A correction is accepted just when the truck has a load and isn't tipping it, and a refusal changes
   nothing. It stores the load that was sent, changes no stock, and itself ends the truck's trip just
@@ -254,7 +259,7 @@ breaks one. No rule rests on that check alone.
   together, and that the last to arrive goes first when it's short.
 - That a load leaves its stockpile only for a strictly nearer band, and the choice among equal bands.
 - That a mine with no destinations is dispatched as it was, and so is a load whose destination can't
-  take it. That a load on direct feed is sent to the crusher, and stays for it, while the blend allows.
+  take it. That a whole mine on direct feed is dispatched just like one that isn't.
 - That a change of destination leaves the trips of loads on board alone. REVIEWS.md has a case where it
   doesn't.
 - That dispatching leaves a corrected truck its trip while the blend allows and no band is nearer, and
@@ -264,6 +269,6 @@ breaks one. No rule rests on that check alone.
 - That a drive follows the entered roads, by the quickest way.
 - That trucks are dispatched around a place that a broken truck holds just as if it had broken down.
 - The queue predictions, the quality of the choices, `held_by`, `is_blocked` and the reports. In
-  simulated shifts with a range one point wide and no direct feed, the crusher's average was in range,
-  and the bin strayed outside it after at most 1 load in 100, by at most 0.1 of a point.
+  simulated shifts with a range one point wide, with or without direct feed, the crusher's average was
+  in range, and the bin strayed outside it after about 1 load in 100 or fewer, by at most 0.1 of a point.
 - Who may call each route, and that crashes and retries lose or repeat nothing.

@@ -39,16 +39,16 @@ fn the_shift() -> Shift {
   Shift.on(Date.of(2027, 3, 1) else panic("that's a date"), :day)
 }
 
-fn Fleet.new(size: Int, shovels: [Shovel] = mixed_shovels) -> Fleet {
+fn Fleet.new(size: Int, shovels: [Shovel] = mixed_shovels, destination: Name? = none) -> Fleet {
   var state = State()
   now = the_shift().starts
   mine.put_crusher(edit state, Range { min: 61.5, max: 62.5 }, 4_000, none, 60)
   mine.put_stockpile(edit state, "rom", none, 45)
   mine.put_place(edit state, "east", Place { kind: :dump, service_seconds: 45 })
   for (name, material, haul) in shovels {
-    mine.put_place(edit state, name, Place { kind: :shovel(material), service_seconds: 200 })
-    for destination in ["crusher", "rom", "east"] {
-      mine.put_road(edit state, name, destination, haul, haul * 2 / 3)
+    mine.put_shovel(edit state, name, material, 200, destination)
+    for place in ["crusher", "rom", "east"] {
+      mine.put_road(edit state, name, place, haul, haul * 2 / 3)
     }
   }
 
@@ -212,24 +212,19 @@ test "a face's own stockpile gets all of its ore, and the others still feed the 
   expect tips.any(tip => tip.destination == "own")
 }
 
-// Without destinations this fleet feeds 110,000 t, and the bin strays by less than 0.1 of a point.
-test "direct feed from every face brings the crusher more, and lets its bin stray further" {
-  var fleet = Fleet(20)
-  for shovel in [Name("low"), Name("mid"), Name("high")] { fleet.direct(shovel, "crusher") }
-  fleet.run(12h)
-
-  shift = fleet.report()
-  blend = shift.blend else panic("the crusher got nothing")
-  expect shift.tonnes.crusher > 115_000 and 61.5 <= blend.grade <= 62.5
-  expect blend.lowest >= 61.1 and blend.highest <= 62.6
-}
-
 test "direct feed from every face holds the blend, even with too many trucks" {
   set_time_limit(120s)
   var fleet = Fleet(35)
   for shovel in [Name("low"), Name("mid"), Name("high")] { fleet.direct(shovel, "crusher") }
   fleet.run(12h)
   expect_good_blend(fleet.report())
+}
+
+test "a shift with every face on direct feed is just like one without" {
+  set_time_limit(120s)
+  var fleet = Fleet(20, destination: "crusher")
+  fleet.run(12h)
+  expect fleet.report() == whole_shift(20)
 }
 
 // The whole fleet asks at once as the shift starts. Two of the eight would then wait 400 s at a

@@ -23,6 +23,8 @@
 //   `review.check_blend` have to prove that the work has been handed out.
 // - A truck drives further to dodge a queue than that's worth, or gets no trip because it's a long
 //   one. `Planner.choose_shovel` claims that neither happens.
+// - Direct feed gets ore into the crusher that wouldn't suit the bin. `Planner.choose_destination`
+//   claims just when it picks the crusher, and naming that place plays no part.
 // - A wait gets too long to end. The callers of `shift.split` have to prove a limit on the span.
 //
 // `State.rules` is proved for every route, and stops the rest:

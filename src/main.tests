@@ -1747,8 +1747,8 @@ test "when a loading ends as its destination changes, the load keeps the one tha
 }
 
 // The bin is on the edge of the range, and t1's rich load is an hour away.
-test "direct feed overrules the bin that's predicted for a load's arrival" {
-  (destination, chosen) = each((none, "rom"), (some("crusher"), "crusher"))
+test "the bin that's predicted for a load's arrival overrules direct feed" {
+  destination = each(none, some("crusher"))
   with_north(bin_grade: 61, () => {
     enter_shovel("far", 66)
     enter_road("far", "crusher", 3_600)
@@ -1758,7 +1758,7 @@ test "direct feed overrules the bin that's predicted for a load's arrival" {
     command("/places/north/repair")
 
     direct_north(destination, grade: 60)
-    expect ask("t2").text_at("destination") == chosen and fetch("t2", "230") == chosen
+    expect ask("t2").text_at("destination") == "rom" and fetch("t2", "230") == "rom"
   })
 }
 

@@ -30,16 +30,14 @@ pub data Delivery {
   band_distance: Percent,
 }
 
-// A load goes where its shovel directed it, if that place can take it. Otherwise ore goes to the
-// crusher if the blend allows, or else to a stockpile. Returns none if no place can take the load.
+// A load goes to the stockpile or dump that its shovel named, if that can take it. Otherwise ore
+// goes to the crusher if the blend allows, or else to a stockpile. Returns none if no place can
+// take the load.
 pub fn Planner.choose_destination(self, load: Load, from: Name, leaves: Moment) -> Delivery? {
   proved require @forecast.is_sound()
   claim if result is some(delivery) { @can_deliver(load, from, delivery) }
   claim if @has_outlet(load.material, from) { result is not none }
-  claim if load.directed_to is some(named)
-      and @forecast.can_take(named, load.material)
-      and @network.joins(from, named)
-      and @may_send(load, named) {
+  claim if load.directed_to is some(named) and @is_outlet(named, load.material, from) {
     result?.destination == named
   }
 
@@ -227,10 +225,8 @@ fn purpose_of(kind: Kind, load: Load) -> Purpose? {
   }
 }
 
-// Direct feed overrules the bin that's predicted for the load's arrival, but never the blend rule.
 fn Planner.crusher_accepts(self, load: Load, arrives: Moment) -> Bool {
-  @outlook?.accepts(load) == true
-    and (load.directed_to == crusher_name or @forecast.feed?.suits(load, arrives) == true)
+  @outlook?.accepts(load) == true and @forecast.feed?.suits(load, arrives) == true
 }
 
 // A whole trip for an empty truck. `arrives` and `turn` are at the shovel. `cost` weighs its
