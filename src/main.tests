@@ -1805,6 +1805,76 @@ test "poor ore on direct feed isn't crushed on the strength of rich loads that a
   })
 }
 
+// t1's 60.2% moves the bin toward the range, but wouldn't if a load of south's 66% were counted.
+fn with_t1_for_poor_bin(scene: fn()) {
+  with_bin_at("60", () => {
+    enter_face("north", "60.2", 600)
+    expect fetch("t1", "230") == "crusher"
+    command("/places/north/breakdown")
+    scene()
+  })
+}
+
+test "a plan doesn't turn a load on board away, though the load that comes of it may" {
+  (first, second) = each((some("rom"), some("crusher")), (some("rom"), none), (none, none))
+  with_t1_for_poor_bin(() => {
+    due = show("t1").text_at("due")
+    enter_face("south", "66", 800, first)
+    expect trip_in(ask("t2")) == "south to {first else "crusher"}"
+    enter_face("south", "66", 800, second)
+    expect trip_in(show("t2")) == "south to crusher"
+    expect_trip("t1", "crusher", due)
+
+    expect fetch("t2", "230") == "crusher" and show("t1").text_at("destination") == "rom"
+  })
+}
+
+test "a plan doesn't take the crusher from a loaded truck that asks again, or aborts its tip" {
+  is_tipping = each(false, true)
+  with_t1_for_poor_bin(() => {
+    if is_tipping { pull_in("t1", "crusher") }
+    enter_face("south", "66", 800)
+    expect trip_in(ask("t2")) == "south to crusher"
+
+    if is_tipping { command("/trucks/t1/abort") } else { _ = report_at("t1", "ask", "rom") }
+    expect haul_in(show("t1")) == "to_destination: crusher"
+    expect trip_in(show("t2")) == "south to crusher"
+  })
+}
+
+test "a plan gives way to a corrected load, unless that fails the rule without it" {
+  with_bin_at("61.2", () => {
+    enter_face("north", "62", 600)
+    expect fetch("t1", "230") == "crusher"
+    enter_face("north", "58", 600)
+    expect trip_in(ask("t2")) == "north to crusher"
+
+    expect correct_to_ore("t1", "59").text_at("destination") == "crusher"
+    expect trip_in(show("t2")) == "north to rom"
+    expect correct_to_ore("t1", "57").text_at("destination") == "rom"
+  })
+}
+
+// t1's 58.5% fails the rule only while t2's load counts, or t3's plan.
+test "a plan gives way to a corrected load that fits once those that relied on it are gone" {
+  with_bin_at("62", () => {
+    enter_crusher("61.8", "62")
+    for (truck, grade) in [("t1", "66"), ("t2", "55.4")] {
+      enter_face("north", grade, 600)
+      expect fetch(truck, "230") == "crusher"
+    }
+
+    enter_face("north", "61.65", 600)
+    enter("/trucks/t3", `{"payload_tonnes":1000}`)
+    expect trip_in(ask("t3")) == "north to crusher"
+    due = show("t1").text_at("due")
+
+    expect correct_to_ore("t1", "58.5").status() == 200
+    expect_trip("t1", "crusher", due)
+    for truck in ["t2", "t3"] { expect show(truck).text_at("destination") == "rom" }
+  })
+}
+
 // ## Failures and misuse
 
 fn send_once(truck: Str, event: Str, body: Str) -> Reply {
