@@ -395,6 +395,26 @@ fn Audit.is_in_range_with_trips_of(self, state: State) -> Bool {
   [loaded, loaded + planned].all(loads => @low + rounding < @blend_with(loads) < @high - rounding)
 }
 
+// Each load that would stay for the crusher if no empty truck were at work does stay, unless
+// another load on board has been sent there.
+fn Audit.check_plans_displace_nothing(self, before: State, unsettled: State) {
+  was_bound =
+    loads_for_crusher(before).keys().filter(name => before.truck(name).on_board() is not none)
+  bound = loads_for_crusher(@state).keys().filter(name => @cargo.has(name))
+  if bound.any(name => not was_bound.has(name)) { return }
+
+  var twin = copy unsettled
+  for name in truck_names.filter(name => not @cargo.has(name) and not @state.truck(name).is_down) {
+    if @holding.has(name) { cycle.abort(edit twin, name, @now) }
+    mine.remove_truck(edit twin, name, @now)
+  }
+
+  settle(edit twin, @now, @corrected)
+  for name in was_bound.filter(name => twin.trucks.get(name)?.destination() == "crusher") {
+    expect bound.has(name)
+  }
+}
+
 fn Audit.step(edit self) {
   @now += 1s * (1 + @rng.below(60))
   @corrected = none
@@ -413,6 +433,7 @@ fn Audit.step(edit self) {
   if @corrected is some(name) { @check_correction(name, before) }
   @check_blend(unsettled)
   @check_blocked_places(unsettled)
+  @check_plans_displace_nothing(before, unsettled)
   for name in truck_names {
     @check_truck(name)
     @check_destination(name, before)

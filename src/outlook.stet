@@ -113,6 +113,13 @@ pub spec fn is_still_wanted(truck: Truck, crusher: Crusher, trucks: [Truck]) -> 
       and suits_the_others(load, truck, crusher, trucks, counts_planned: true))
 }
 
+// The rule passes for the truck's load, counting only the bin and the other loaded trucks.
+pub spec fn suits_the_loaded(truck: Truck, crusher: Crusher, trucks: [Truck]) -> Bool {
+  on_its_way(truck, counts_planned: false) is some(load)
+    and load.material is :ore(_)
+    and suits_the_others(load, truck, crusher, trucks, counts_planned: false)
+}
+
 spec fn suits_the_others(
   load: Load,
   truck: Truck,

@@ -188,12 +188,17 @@ pub fn check_blend(edit state: State, now: Moment, corrected: Name?) -> Bool {
 fn next_to_divert(state: State, corrected: Name?) -> Name? {
   claim if result is some(chosen) { may_divert(state, chosen) } else { state.has_room_for_all() }
 
+  // A plan never displaces a load on board.
+  claim if result is some(chosen) { not state.has_room_without_plans(chosen) }
+
   outlook = try state.outlook()
   var unwanted = List<(Bool, Bool, Moment, Name)>()
   rows = state.trucks.all().to_list()
   for done, (name, truck) in rows {
     invariant unwanted.size > 0 or every (_, seen) in rows[..done] { state.has_room_for(seen) }
-    invariant every (_, _, _, listed) in unwanted { may_divert(state, listed) }
+    invariant every (_, _, _, listed) in unwanted {
+      may_divert(state, listed) and not state.has_room_without_plans(listed)
+    }
 
     load = crusher_load(truck) else continue
     stop = truck.stop() else panic("a truck with a destination is on a trip")

@@ -7,7 +7,7 @@ import ./access
 import ./blend { Crusher, Reading }
 import ./forecast { Forecast }
 import ./network { Network, Road }
-import ./outlook { crusher_load, is_still_wanted, on_its_way, Outlook }
+import ./outlook { crusher_load, is_still_wanted, on_its_way, Outlook, suits_the_loaded }
 import ./place { crusher_name, open_places, Place, takes }
 import ./rules
 import ./shift

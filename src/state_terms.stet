@@ -133,6 +133,13 @@ pub spec fn State.has_room_for_all(self) -> Bool {
   }
 }
 
+// The truck is loaded for the crusher, and the blend has room for that if no plan is counted.
+pub spec fn State.has_room_without_plans(self, name: Name) -> Bool {
+  @places.row("crusher")?.kind is some(:crusher(crusher))
+    and @trucks.row(name) is some(truck)
+    and suits_the_loaded(truck, crusher, @trucks.entries().map(((_, other)) => other))
+}
+
 // A load that the outlook has already would be counted twice.
 spec fn State.is_counted(self, name: Name) -> Bool {
   @trucks.row(name) is some(truck) and on_its_way(truck, counts_planned: true) is not none
