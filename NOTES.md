@@ -27,6 +27,7 @@ None.
     one, once the loads that were given one have been tipped. That gives way only to the rules here on
     which truck is turned away, and which is kept.
 18. Ore with the destination `crusher` is sent there just when ore with no destination would be.
+19. No loaded truck is diverted from the crusher for a load that hasn't been dug or reclaimed yet.
 
 ## Other rules
 - The blend is measured over the crusher's bin, which is well mixed, and whose size the controller
@@ -34,8 +35,12 @@ None.
 - The bin starts full, at a grade that the controller gives, or else in the middle of the range. The
   shift report counts only real loads. Its `loads_out_of_range` goes by the bin's grade before that's
   rounded for display.
-- The blend rule has to pass both ways: counting only the loaded trucks bound for the crusher, and
-  counting the empty ones planned for it too.
+- To send a load to the crusher, or to make or keep a plan for it, the blend rule has to pass both
+  ways: counting only the loaded trucks bound for the crusher, and counting the empty ones planned for
+  it too.
+- Once a loaded truck is for the crusher, the blend diverts it only if it fails the rule counting the
+  bin and the loaded trucks alone, whatever bin is predicted for its arrival. That's so too when it's
+  corrected, asks again from another place, or aborts its tip.
 - A load that carries the blend past the range "moves toward it" only if the blend ends up nearer to
   the range than it was.
 - There's no target for waste, and the crusher comes first. Trucks go to waste when feeding the
@@ -48,8 +53,8 @@ None.
 - An empty truck's destination is only a plan. It's chosen again from the real load.
 - Ore that passes the blend rule is still diverted if it wouldn't suit the bin as predicted for its
   arrival and the ten minutes after. A long queue at the crusher doesn't divert a load.
-- After every change, a load that the crusher would no longer accept is diverted: one that has
-  just been corrected first, then empty trucks, and then the furthest. That includes a load that the
+- After every change, a load or a plan that no longer fits the blend is diverted: a load that has
+  just been corrected first, then empty trucks, and then the furthest. That includes one that the
   change's own new assignments have displaced. It's judged once the trucks that need an assignment
   have one, so their loads count too. A load on its way to a stockpile isn't called back, even if
   it's corrected to better ore.
@@ -59,9 +64,8 @@ None.
   whenever it's next reassigned. An empty truck's plan goes back to a stockpile or a dump as soon as it
   can, and is offered to the crusher again when its loading ends.
 - A diverted load doesn't turn back after a repair or a new range.
-- A corrected load stays for the crusher if it passes the blend rule, whatever bin is predicted for
-  its arrival. If it doesn't, it's assigned again once the loads that relied on it have been turned
-  away, and may get the crusher back.
+- A load on board that no longer fits is tried again once the others that don't have been turned
+  away, and keeps the crusher if it then passes the rule without the plans.
 - A change that has had to divert loads three times over sends no more to the crusher. A truck that
   has nowhere else to go then waits for the next change.
 - A truck that has begun loading or tipping is never sent elsewhere, even by a breakdown. It has to

@@ -82,7 +82,7 @@ The rest are for controllers. A field with `?` is optional.
 
 A corrected load keeps its shovel, and the total loaded changes by the difference. Its truck keeps
 its destination, and its queue or `due` time, unless that place doesn't take the load, the blend no
-longer allows it, or another stockpile's band is nearer and its shovel didn't send it to this one.
+longer allows it even without the plans, or another stockpile's band is nearer and its shovel didn't send it to this one.
 Then it's reassigned, as are loads that relied on it. A broken truck's load can be corrected too. A
 truck with no load gets 409 `no_load`. One that has begun tipping gets 409 `out_of_step`, and has to
 report `abort` first.
@@ -167,6 +167,10 @@ Among the rest, it takes the trip that adds the least waiting for the whole flee
 to a minute counted alike. Then it prefers the more useful, then the better for the blend, and last
 the quickest.
 
+**A plan never displaces a load on board.** Once a loaded truck is for the crusher, the blend diverts it
+only if it fails the rule counting the bin and the loaded trucks alone. Plans that no longer fit give
+way. One load on board may still displace another.
+
 An overdue truck counts toward the blend until it's reported broken, however late it is.
 
 ## What's proved, and what isn't
@@ -189,8 +193,10 @@ a load if it's open, the roads lead there, and it's for that material.
   is planned or sent nowhere else, though a load that was already on its way elsewhere may carry on.
 - **The blend.** When a load, dug or reclaimed, is sent or planned for the crusher, the bin and the
   loads on their way stay in range with it, or move toward the range. It never takes that projection
-  out of range, or further off to one side. After every change, the same is true of each such load,
-  counting all of the others, unless it has begun tipping.
+  out of range, or further off to one side. That's so both with the plans counted and without, except
+  that they don't count against a load that was on its way there when the change began. After every
+  change, it's still true both ways of each plan, and without the plans of each load on board that
+  hasn't begun tipping.
 - **The bin.** Each load tipped at the crusher is stirred into the bin, which keeps its size.
   Nothing else changes the bin, except a controller's request that tips nothing there.
 - **Stock.** Each load tipped at a stockpile is mixed into its stock. Each one loaded there takes off
@@ -225,6 +231,10 @@ a load if it's open, the roads lead there, and it's for that material.
 - The crusher is chosen for a load just when it can take it, the blend rule passes, the load suits the
   predicted bin, and its shovel names no stockpile or dump that can take it. Naming the crusher plays no
   part in that. The prediction is only tested.
+- A load on board is picked for diversion only if it fails the blend rule without the plans. One that
+  was for the crusher and has lost its trip is given it back whenever it's tried and passes that way,
+  unless the crusher is closed or cut off, its shovel's destination can take it, or the change has had
+  to divert loads three times over.
 - Moving loads to nearer bands never takes one away from its destination `crusher`.
 - A correction is accepted just when the truck has a load and isn't tipping it, and a refusal changes
   nothing. It stores the load that was sent, changes no stock, and itself ends the truck's trip just
@@ -260,8 +270,8 @@ breaks one. No rule rests on that check alone.
 - That a load leaves its stockpile only for a strictly nearer band, and the choice among equal bands.
 - That a mine with no destinations is dispatched as it was, and so is a load whose destination can't
   take it. That a whole mine on direct feed is dispatched just like one that isn't.
-- That a change of destination leaves the trips of loads on board alone. REVIEWS.md has a case where it
-  doesn't.
+- That a change of destination leaves the trips of loads on board alone, and that over a whole change no
+  load loses the crusher which it would have kept with no empty truck at work.
 - That dispatching leaves a corrected truck its trip while the blend allows and no band is nearer, and
   that a corrected load which doesn't fit is the first to be diverted.
 - That no controller's route but those that enter or remove the crusher sets its bin, and the same of

@@ -1,7 +1,7 @@
 // Keeps every working truck assigned. `settle` runs at the end of each change, whatever it was, so
 // the other modules only record what has happened.
 import ./network { Network }
-import ./outlook { on_its_way }
+import ./outlook { is_returning, on_its_way }
 import ./place { crusher_name }
 import ./planner { Delivery, Planner }
 import ./review
@@ -17,8 +17,8 @@ import ./work
 // there, so that a change comes to an end.
 const feeding_rounds = 3
 
-// `corrected` is the truck whose load this change has corrected, if any.
-pub fn settle(edit state: State, now: Moment, corrected: Name? = none) {
+// `before` is the fleet before the change, and `corrected` the truck whose load it has corrected.
+pub fn settle(edit state: State, before: TruckTable, now: Moment, corrected: Name? = none) {
   claim succeeds  // It never refuses the change that it follows.
   claim state.has_only_reassigned(old state)
   claim state.is_clear_for_all()
@@ -44,7 +44,7 @@ pub fn settle(edit state: State, now: Moment, corrected: Name? = none) {
     invariant work.follows_directions(state, began)
 
     // One truck's load may make room in the blend for another that has just been passed over.
-    while assign_trucks(edit state, began, network, now, may_feed: round < feeding_rounds) {
+    while assign_trucks(edit state, before, began, network, now, may_feed: round < feeding_rounds) {
       invariant state.has_only_reassigned(old state)
       invariant state.is_clear_for_all()
       invariant state.is_labelled_since(old state)
@@ -63,9 +63,10 @@ pub fn settle(edit state: State, now: Moment, corrected: Name? = none) {
 }
 
 // Returns whether any truck's assignment changed. Without `may_feed`, none is sent to the crusher.
-// `began` is the fleet before any of its trips were withdrawn.
+// `began` is the fleet once the change was recorded, before review.stet withdrew any of its trips.
 fn assign_trucks(
   edit state: State,
+  before: TruckTable,
   began: TruckTable,
   network: Network,
   now: Moment,
@@ -116,10 +117,10 @@ fn assign_trucks(
       if not has_assigned { planner_sees_work(state, planner, truck) }
     }
 
-    status = next_status(planner, truck, began.get(name)) else continue
+    status = next_status(planner, truck, before.get(name), began.get(name)) else continue
     spec earlier = state
     proof planner_sees_directions(state, planner, Truck { ..truck, status })
-    state.put_truck(name, Truck { ..truck, status }, now)
+    state.put_truck(name, Truck { ..truck, status }, now, before.get(name))
     proof work.still_follows_directions(state, earlier, began)
     planner = planner_for(state, network, now, may_feed)
     has_assigned = true
@@ -182,13 +183,26 @@ fn is_outside_band(state: State, load: Load, destination: Name?) -> Bool {
     and place.band_distance(load.material) > 0
 }
 
-// Returns none if the truck has to stay as it is. `was` is the truck before any trip was withdrawn.
-fn next_status(planner: Planner, truck: Truck, was: Truck?) -> Status? {
+// Returns none if the truck has to stay as it is. `before` is the truck before the change, and
+// `was` before its trip was withdrawn.
+fn next_status(planner: Planner, truck: Truck, before: Truck?, was: Truck?) -> Status? {
   proved require planner.forecast.is_sound()
   claim if result is some(status) { is_only_reassigned(truck, Truck { ..truck, status }) }
   claim if result is some(status)
       and on_its_way(Truck { ..truck, status }, counts_planned: true) is some(load) {
     planner.may_send(load, "crusher")
+      or (is_returning(before, truck)
+        and planner.outlook is some(outlook)
+        and outlook.has_room_without_plans(load))
+  }
+
+  // No plan keeps a load on board from going back to the crusher.
+  claim if is_returning(before, truck)
+      and not truck.is_down
+      and truck.status is :waiting(waiting)
+      and waiting.load is some(load)
+      and planner.may_return(load, waiting.at) {
+    result is some(:hauling(haul)) and haul.destination == "crusher"
   }
 
   claim if result is some(status) {
@@ -232,7 +246,7 @@ fn next_status(planner: Planner, truck: Truck, was: Truck?) -> Status? {
   if truck.is_down { return none }
   match truck.status {
     :waiting(waiting) => {
-      status = try new_trip(planner, truck.payload, waiting)
+      status = try new_trip(planner, truck.payload, waiting, before)
       Truck { ..truck, status }.resuming(was, planner.forecast.now).status
     }
     :fetching(fetch) => {
@@ -281,10 +295,16 @@ fn new_destination(planner: Planner, truck: Truck, fetch: Fetch) -> Status? {
   if truck.is_being_served() { none } else { truck.withdrawn(planner.forecast.now).status }
 }
 
-fn new_trip(planner: Planner, payload: Payload, waiting: Waiting) -> Status? {
+fn new_trip(planner: Planner, payload: Payload, waiting: Waiting, before: Truck?) -> Status? {
   proved require planner.forecast.is_sound()
 
   if waiting.load is some(load) {
+    if before?.status is some(:hauling(haul))
+        and haul.destination == crusher_name
+        and planner.return_to_crusher(load, waiting.at) is some(back) {
+      return hauling(load, waiting.at, back)
+    }
+
     delivery = try planner.choose_destination(load, waiting.at, planner.forecast.now)
     return hauling(load, waiting.at, delivery)
   }

@@ -361,10 +361,10 @@ fn Audit.is_open(self, place: Name) -> Bool {
 }
 
 // Trucks go just where they would if each place that a broken truck holds had broken down itself.
-fn Audit.check_blocked_places(self, unsettled: State) {
+fn Audit.check_blocked_places(self, before: State, unsettled: State) {
   var twin = copy unsettled
   for place in @blocked() { mine.set_place_down(edit twin, place, is_down: true) }
-  settle(edit twin, @now, @corrected)
+  settle(edit twin, before.trucks, @now, @corrected)
   expect @state.trucks.all().to_list() == twin.trucks.all().to_list()
   expect @state.places.all().to_list() == unsettled.places.all().to_list()
 }
@@ -409,7 +409,7 @@ fn Audit.check_plans_displace_nothing(self, before: State, unsettled: State) {
     mine.remove_truck(edit twin, name, @now)
   }
 
-  settle(edit twin, @now, @corrected)
+  settle(edit twin, before.trucks, @now, @corrected)
   for name in was_bound.filter(name => twin.trucks.get(name)?.destination() == "crusher") {
     expect bound.has(name)
   }
@@ -429,10 +429,10 @@ fn Audit.step(edit self) {
   }
 
   unsettled = copy @state
-  settle(edit @state, @now, @corrected)
+  settle(edit @state, before.trucks, @now, @corrected)
   if @corrected is some(name) { @check_correction(name, before) }
   @check_blend(unsettled)
-  @check_blocked_places(unsettled)
+  @check_blocked_places(before, unsettled)
   @check_plans_displace_nothing(before, unsettled)
   for name in truck_names {
     @check_truck(name)
@@ -487,7 +487,7 @@ test "a change that leaves the blend as it was turns no load away" (seed: u64) {
         cycle.ask(edit state, name, "east", audit.now)
       }
 
-      settle(edit state, audit.now)
+      settle(edit state, audit.state.trucks, audit.now)
       still_bound = loads_for_crusher(state)
       if still_bound.has(name) and bound.has_all(still_bound) { expect still_bound == bound }
     }
@@ -504,6 +504,7 @@ test "once the feeding rounds are over, even good ore is planned for a stockpile
   mine.remove_place(edit state, "lean")
   cycle.ask(edit state, "t1", "rom", now)
   (may_feed, destination) = each((true, "crusher"), (false, "rom"))
-  expect assign_trucks(edit state, copy state.trucks, state.network(), now, may_feed)
+  fleet = copy state.trucks
+  expect assign_trucks(edit state, fleet, fleet, state.network(), now, may_feed)
   expect state.truck("t1").destination() == destination
 }

@@ -9,7 +9,7 @@ import ./mine
 import ./place { Kind, Place }
 import ./report { Report }
 import ./shift { Shift }
-import ./state { State }
+import ./state { State, TruckTable }
 import ./stockpile { Band, Stock, Survey }
 import ./units { Material, Name, Payload, Seconds, Tonnes }
 
@@ -26,10 +26,12 @@ const mixed_shovels: List<Shovel> = [
 
 const tick = 5s
 
-// `done_at` is when each truck will end its drive, loading or tipping.
+// `settled` is the trucks as the last change left them, and `done_at` is when each will end its
+// drive, loading or tipping.
 type Fleet {
   rng: Rng,
   state: State,
+  settled: TruckTable,
   now: Moment,
   trucks: List<Name>,
   done_at: Map<Name, Moment> = Map(),
@@ -58,8 +60,9 @@ fn Fleet.new(size: Int, shovels: [Shovel] = mixed_shovels, destination: Name? = 
     cycle.ask(edit state, name, "rom", now)
   }
 
-  dispatch.settle(edit state, now)
-  Fleet { rng: random.new(7), state, now, trucks }
+  var fleet = Fleet { rng: random.new(7), state, settled: State().trucks, now, trucks }
+  fleet.settle()
+  fleet
 }
 
 fn Fleet.is_done(edit self, name: Name, estimate: Duration) -> Bool {
@@ -114,7 +117,8 @@ fn Fleet.move(edit self, name: Name) {
 // A truck that is sent somewhere else starts a new drive.
 fn Fleet.settle(edit self) {
   before = copy @state
-  dispatch.settle(edit @state, @now)
+  dispatch.settle(edit @state, @settled, @now)
+  @settled = copy @state.trucks
   @done_at.retain((name, _) => before.truck(name).stop() == @state.truck(name).stop())
 }
 

@@ -21,6 +21,8 @@
 //   doesn't send elsewhere keeps its progress.
 // - A load is turned away while one that it relies on is between assignments. The callers of
 //   `review.check_blend` have to prove that the work has been handed out.
+// - A load on board is turned away from the crusher for a plan. `review.next_to_divert` claims that
+//   it picks no such load, and `dispatch.next_status` that one which has lost its trip goes back.
 // - A truck drives further to dodge a queue than that's worth, or gets no trip because it's a long
 //   one. `Planner.choose_shovel` claims that neither happens.
 // - Direct feed gets ore into the crusher that wouldn't suit the bin. `Planner.choose_destination`

@@ -337,6 +337,8 @@ test "a load that a newer one has made unwanted is diverted before it can begin"
     // With t2's 66% counted, the blend is 58.9%, and t1's 58% would pull it away from the range.
     enter_high_shovel()
     expect trip_in(ask("t2")) == "high to crusher"
+    expect show("t1").text_at("status") == "queued_to_tip"
+    expect fetch("t2") == "crusher"
     expect report_at("t1", "begin", "crusher").status() == 409
     expect show("t1").text_at("destination") == "rom"
   })
@@ -878,18 +880,19 @@ test "a load that relied on a corrected one is diverted in the same change" {
 }
 
 // The blend has room for either load of 50%, but not for both.
-test "a corrected load that doesn't fit is diverted, and not one that's empty or further off" {
-  is_loaded = each(true, false)
+test "a corrected load that doesn't fit goes before a load that's further off, but after a plan" {
+  (is_loaded, diverted, kept) = each((true, "t1", "t2"), (false, "t2", "t1"))
   with_north(bin_grade: 62, () => {
     send_to_crusher("t1", 62)
     expect report_at("t1", "arrive", "crusher").status() == 200
     enter_shovel("north", 50)
     if is_loaded { _ = fetch("t2", "230") } else { _ = ask("t2") }
-    other = show("t2")
-    expect other.text_at("destination") == "crusher"
+    other = show(kept).body
+    expect show("t2").text_at("destination") == "crusher"
 
-    expect correct_to_ore("t1", "50").text_at("destination") == "rom"
-    expect show("t2").body == other.body
+    expect correct_to_ore("t1", "50").status() == 200
+    expect show(diverted).text_at("destination") == "rom"
+    expect show(kept).body == other.replace("62.00", "50.00")
   })
 }
 

@@ -37,8 +37,9 @@ fn change_mine(
   change: fn(edit State, Moment) fails error.Error,
 ) -> Response {
   database.write(request, caller, (state, tx) => {
+    before = copy state.trucks
     change(edit state, tx.now)
-    dispatch.settle(edit state, tx.now)
+    dispatch.settle(edit state, before, tx.now)
     http.empty(204)
   })
 }
@@ -189,8 +190,9 @@ data LoadForm is Json { material: MaterialName, grade: Grade?, tonnes: Payload }
 fn correct_load(caller: Staff<Text>, request: Request, name: Name, form: LoadForm) -> Response {
   material = form.material.with_grade(form.grade)
   database.write(request, caller, (state, tx) => {
+    before = copy state.trucks
     mine.correct_load(edit state, name, material, form.tonnes, tx.now)
-    dispatch.settle(edit state, tx.now, corrected: name)
+    dispatch.settle(edit state, before, tx.now, corrected: name)
     http.json_of(200, view_truck(name, state.truck(name)))
   })
 }

@@ -37,9 +37,14 @@ pub fn Outlook.without(self, truck: Truck) -> Outlook {
 pub fn Outlook.accepts(self, load: Load) -> Bool {
   claim result == @has_room_for(load)
 
-  load.material is :ore(_)
-    and @range.allows(@loaded, ore_in(load))
-    and @range.allows(@planned, ore_in(load))
+  @keeps(load) and @range.allows(@planned, ore_in(load))
+}
+
+// A load on board that's already for the crusher doesn't give way to plans.
+pub fn Outlook.keeps(self, load: Load) -> Bool {
+  claim result == @has_room_without_plans(load)
+
+  load.material is :ore(_) and @range.allows(@loaded, ore_in(load))
 }
 
 // The load that a truck is bringing to the crusher, or has been sent to fetch for it.
@@ -98,19 +103,31 @@ pub spec fn Outlook.describes(self, crusher: Crusher, trucks: [Truck]) -> Bool {
 }
 
 pub spec fn Outlook.has_room_for(self, load: Load) -> Bool {
-  load.material is :ore(_)
-    and follows_blend_rule(@range, @loaded.mass, @loaded.iron, ore_mass(load), ore_iron(load))
+  @has_room_without_plans(load)
     and follows_blend_rule(@range, @planned.mass, @planned.iron, ore_mass(load), ore_iron(load))
 }
 
+pub spec fn Outlook.has_room_without_plans(self, load: Load) -> Bool {
+  load.material is :ore(_)
+    and follows_blend_rule(@range, @loaded.mass, @loaded.iron, ore_mass(load), ore_iron(load))
+}
+
+// The truck has a load on board that `was` on its way to the crusher, perhaps before a correction.
+pub spec fn is_returning(was: Truck?, truck: Truck) -> Bool {
+  truck.on_board() is not none
+    and was is some(earlier)
+    and on_its_way(earlier, counts_planned: false) is not none
+}
+
 // If the truck is for the crusher and can still be turned away, the rule passes for its load,
-// counting all of the others.
+// counting the other loaded trucks. For a plan, it passes with the other plans counted too.
 pub spec fn is_still_wanted(truck: Truck, crusher: Crusher, trucks: [Truck]) -> Bool {
   load = on_its_way(truck, counts_planned: true) else return true
   is_tipping(truck)
     or (load.material is :ore(_)
       and suits_the_others(load, truck, crusher, trucks, counts_planned: false)
-      and suits_the_others(load, truck, crusher, trucks, counts_planned: true))
+      and (truck.status is :hauling(_)
+        or suits_the_others(load, truck, crusher, trucks, counts_planned: true)))
 }
 
 // The rule passes for the truck's load, counting only the bin and the other loaded trucks.

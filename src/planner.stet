@@ -50,6 +50,18 @@ pub fn Planner.choose_destination(self, load: Load, from: Name, leaves: Moment) 
     else @choose_outlet(load, from, leaves)
 }
 
+// For a load on board that was for the crusher when the change began, and has lost its trip. Only
+// the bin and the other loaded trucks can keep it from going back, and not a plan or a prediction.
+pub fn Planner.return_to_crusher(self, load: Load, from: Name) -> Delivery? {
+  proved require @forecast.is_sound()
+  claim (result is not none) == @may_return(load, from)
+  claim if result is some(delivery) { delivery.destination == "crusher" }
+
+  now = @forecast.now
+  if @outlook?.keeps(load) != true or @directed_outlet(load, from, now) is not none { return none }
+  @delivery_to(try @forecast.sites.get(crusher_name), load, from, now)
+}
+
 // Returns none unless the load is directed to a stockpile or a dump that can take it.
 pub fn Planner.directed_outlet(self, load: Load, from: Name, leaves: Moment) -> Delivery? {
   proved require @forecast.is_sound()
@@ -188,6 +200,14 @@ pub spec fn Planner.is_misdirected(self, load: Load, from: Name, destination: Na
 
 pub spec fn Planner.may_send(self, load: Load, destination: Name) -> Bool {
   destination != "crusher" or (@outlook is some(outlook) and outlook.has_room_for(load))
+}
+
+pub spec fn Planner.may_return(self, load: Load, from: Name) -> Bool {
+  @outlook is some(outlook)
+    and outlook.has_room_without_plans(load)
+    and @forecast.can_take("crusher", load.material)
+    and @network.joins(from, "crusher")
+    and not @is_misdirected(load, from, "crusher")
 }
 
 // The crusher can take the load, which passes the blend rule and suits the bin that's predicted.

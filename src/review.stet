@@ -144,7 +144,7 @@ fn reclaimers(state: State) -> List<Name> {
   ranked.sorted().map(((_, _, name)) => copy name)
 }
 
-// Turns loads away from the crusher until it would accept each of the rest, counting the others.
+// Turns loads and plans away from the crusher until each of the rest fits, counting the others.
 // That's needed when the range changes, or when a load that others relied on won't come. Returns
 // whether it turned any away.
 pub fn check_blend(edit state: State, now: Moment, corrected: Name?) -> Bool {
@@ -204,7 +204,9 @@ fn next_to_divert(state: State, corrected: Name?) -> Name? {
     stop = truck.stop() else panic("a truck with a destination is on a trip")
     is_empty = truck.status is :fetching(_)
     has_begun = not is_empty and stop.step is :serving(_)
-    if not has_begun and not outlook.without(truck).accepts(load) {
+    others = outlook.without(truck)
+    fits = if is_empty { others.accepts(load) } else { others.keeps(load) }
+    if not has_begun and not fits {
       unwanted.push((corrected == name, is_empty, stop.step.time(), name))
     }
   }

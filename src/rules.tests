@@ -130,7 +130,7 @@ fn Upheaval.step(edit self) {
   @corrected = none
   before = copy @state
   @do_something() catch error.Error { status: 400 | 404 | 409, .. } { return }
-  dispatch.settle(edit @state, @now, @corrected)
+  dispatch.settle(edit @state, before.trucks, @now, @corrected)
 
   var tx = saved_state.fake_tx("kim", @now, access.controller_role)
   saved_state.run_rules(before, @state, edit tx)
@@ -155,7 +155,7 @@ fn Upheaval.step(edit self) {
 
   // Nothing is left for the next change to put right.
   var again = copy @state
-  dispatch.settle(edit again, @now)
+  dispatch.settle(edit again, @state.trucks, @now)
   expect again.trucks.all().to_list() == @state.trucks.all().to_list()
   expect_crusher_is_used(@state)
 }

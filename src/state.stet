@@ -7,7 +7,9 @@ import ./access
 import ./blend { Crusher, Reading }
 import ./forecast { Forecast }
 import ./network { Network, Road }
-import ./outlook { crusher_load, is_still_wanted, on_its_way, Outlook, suits_the_loaded }
+import ./outlook {
+  crusher_load, is_returning, is_still_wanted, on_its_way, Outlook, suits_the_loaded,
+}
 import ./place { crusher_name, open_places, Place, takes }
 import ./rules
 import ./shift
@@ -101,11 +103,16 @@ pub fn State.forecast(self, network: Network, now: Moment) -> Forecast {
 }
 
 // Every change to a truck goes through here, apart from the end of a hold and one to its load.
-pub fn State.put_truck(edit self, name: Name, truck: Truck, now: Moment) {
+// `before` is the truck as it was when this change began.
+pub fn State.put_truck(edit self, name: Name, truck: Truck, now: Moment, before: Truck? = none) {
   // Whenever a load is sent to the crusher, or planned for it, the projected blend has room for it.
+  // Plans don't count against one that was on its way there when the change began.
   proved require if on_its_way(truck, counts_planned: true) is some(load) {
     (@trucks.row(name) is some(was) and has_same_load_for_crusher(was, truck))
-      or (@outlook() is some(outlook) and outlook.has_room_for(load) and not @is_counted(name))
+      or (@outlook() is some(outlook)
+        and not @is_counted(name)
+        and (outlook.has_room_for(load)
+          or (is_returning(before, truck) and outlook.has_room_without_plans(load))))
   }
 
   // Any load is sent, or planned, only for a place that takes its material.

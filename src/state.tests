@@ -530,7 +530,7 @@ fn take_report(edit state: State, truck: Str, record: fn(edit State, Moment) fai
   before = copy state
   var tx = saved_state.fake_tx(truck, Moment.epoch())
   record(edit state, tx.now)
-  dispatch.settle(edit state, tx.now)
+  dispatch.settle(edit state, before.trucks, tx.now)
   saved_state.run_rules(before, state, edit tx)
   expect tx.broken_rule is none
 }
