@@ -1878,6 +1878,72 @@ test "a plan gives way to a corrected load that fits once those that relied on i
   })
 }
 
+// t1 and then t2 are sent to load 58% for the crusher, and both are overdue at their next stop.
+fn send_two_and_let_them_run_late(are_loaded: Bool) {
+  enter_face("north", "58", 3)
+  for truck in ["t1", "t2"] {
+    expect (if are_loaded { fetch(truck, "230") } else { ask(truck).text_at("destination") })
+      == "crusher"
+  }
+
+  move_clock(4s)
+}
+
+test "a truck that's queued keeps the crusher, and not one that's late or came after it" {
+  (are_loaded, has_t1_arrived) = (each(true, false), each(false, true))
+  (stop, queued) = if are_loaded {
+    ("crusher", "queued_to_tip")
+  } else {
+    ("north", "queued_to_load")
+  }
+
+  with_bin_at("62", () => {
+    send_two_and_let_them_run_late(are_loaded)
+    expect report_at("t2", "arrive", stop).status() == 200
+    move_clock(100ms)
+    if has_t1_arrived { expect report_at("t1", "arrive", stop).status() == 200 }
+
+    enter_crusher("61.7", "62")
+    expect show("t1").text_at("destination") == "rom"
+    expect haul_in(show("t2")) == "{queued}: crusher"
+  })
+}
+
+test "when a new grade leaves room for one plan, it goes to the truck that's nearest to its load" {
+  has_begun = each(false, true)
+  with_bin_at("62", () => {
+    send_two_and_let_them_run_late(are_loaded: false)
+    expect report_at("t2", "arrive", "north").status() == 200
+    if has_begun {
+      expect report_at("t1", "arrive", "north").status() == 200
+      move_clock(1s)
+      expect begin("t2", "north") == "200 loading"
+    }
+
+    enter_face("north", "50", 3)
+    expect trip_in(show("t1")) == "north to rom" and trip_in(show("t2")) == "north to crusher"
+  })
+}
+
+// No load fits the new range while t3's large one counts. Without that, there's room for one.
+test "of the loads that lose the crusher, the nearest is the first to get it back" {
+  with_bin_at("62", () => {
+    enter_face("north", "58", 600)
+    for (truck, tonnes) in [("t1", "230"), ("t2", "230"), ("t3", "500")] {
+      expect fetch(truck, tonnes) == "crusher"
+    }
+
+    for truck in ["t3", "t2"] {
+      move_clock(1s)
+      expect report_at(truck, "arrive", "crusher").status() == 200
+    }
+
+    enter_crusher("61.7", "62")
+    for truck in ["t1", "t3"] { expect show(truck).text_at("destination") == "rom" }
+    expect haul_in(show("t2")) == "queued_to_tip: crusher"
+  })
+}
+
 // ## Failures and misuse
 
 fn send_once(truck: Str, event: Str, body: Str) -> Reply {
