@@ -58,6 +58,11 @@ None.
   change's own new assignments have displaced. It's judged once the trucks that need an assignment
   have one, so their loads count too. A load on its way to a stockpile isn't called back, even if
   it's corrected to better ore.
+- A truck that's still driving, however overdue, is further than one that's queued, and that's further
+  than one that's being loaded. Among those driving, the furthest is the last that's due. Among those
+  queued it's the last to arrive, or the last by name if they came in the same millisecond.
+- Trucks that lose the crusher during a change are offered it again from the nearest: loaded ones
+  before any other load, and empty ones before any empty truck that was already waiting.
 - A load that moves to a nearer band isn't offered to the crusher first, even if that's its shovel's
   destination.
 - A load that has been diverted from its shovel's destination still has it, and goes there if it can

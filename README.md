@@ -169,7 +169,9 @@ the quickest.
 
 **A plan never displaces a load on board.** Once a loaded truck is for the crusher, the blend diverts it
 only if it fails the rule counting the bin and the loaded trucks alone. Plans that no longer fit give
-way. One load on board may still displace another.
+way. One load on board may still displace another. When the blend has room for only some, the furthest
+go first. A truck that's still driving, however overdue, is further than one that's queued, and among
+those queued it's the last to arrive.
 
 An overdue truck counts toward the blend until it's reported broken, however late it is.
 
@@ -265,6 +267,7 @@ breaks one. No rule rests on that check alone.
 **Only tested:**
 - That the crusher gets the ore that the blend allows, that a change which leaves the blend as it was
   turns no load away, and that a truck gets work when only the crusher can take its load.
+- That the furthest trucks are the ones that lose the crusher.
 - That a stockpile offers a trip whenever it should, that its stock covers all of the trucks sent there
   together, and that the last to arrive goes first when it's short.
 - That a load leaves its stockpile only for a strictly nearer band, and the choice among equal bands.

@@ -89,7 +89,7 @@ fn assign_trucks(
   claim result or work.is_all_handed_out(state)
 
   var planner = planner_for(state, network, now, may_feed), has_assigned = false
-  names = unassigned(state)
+  names = unassigned(state, before, began)
   for done, name in names {
     invariant has_assigned or identical(state, old state)
     invariant has_assigned or every i in 0..done {
@@ -135,7 +135,7 @@ fn planner_for(state: State, network: Network, now: Moment, may_feed: Bool) -> P
 }
 
 // The trucks that need an assignment, in the order that they get one.
-fn unassigned(state: State) -> List<Name> {
+fn unassigned(state: State, before: TruckTable, began: TruckTable) -> List<Name> {
   claim every name: Name {
     if state.trucks.row(name) is some(truck) and priority(state, truck) is not none {
       result.has(name)
@@ -143,32 +143,52 @@ fn unassigned(state: State) -> List<Name> {
   }
 
   rows = state.trucks.all().to_list()
-  var ranked = List<((Int, Moment), Name)>()
+  open = state.open_places()
+  var ranked = List<(Priority, Name)>()
   for done, (name, truck) in rows {
     invariant every (earlier, seen) in rows[..done] {
       priority(state, seen) is none or any (_, listed) in ranked { listed == earlier }
     }
 
-    ranked.push((priority(state, truck) else continue, name))
+    usual = priority(state, truck) else continue
+    was = if truck.on_board() is none { began.get(name) } else { before.get(name) }
+    ranked.push((priority_to_return(state, open, was) else usual, name))
   }
 
   ranked.sorted().map(((_, name)) => copy name)
 }
 
+// Lower goes first. It's a truck's class, and then its order within that.
+type Priority = (Int, (Int, Moment))
+
 // Real loads get the first claim on the crusher, and then those that will be real soonest. Returns
 // none if the truck needs nothing.
-fn priority(state: State, truck: Truck) -> (Int, Moment)? {
+fn priority(state: State, truck: Truck) -> Priority? {
   if truck.is_down { return none }
   match truck.status {
-    :waiting(waiting) if waiting.load is not none => (0, waiting.since)
-    :fetching(fetch) if fetch.destination is none => (1, fetch.step.time())
-    :waiting(waiting) => (2, waiting.since)
-    :hauling(haul) if is_outside_band(state, haul.load, haul.destination) => (0, haul.step.time())
+    :waiting(waiting) if waiting.load is not none => (1, (0, waiting.since))
+    :fetching(fetch) if fetch.destination is none => (2, fetch.step.rank())
+    :waiting(waiting) => (3, (0, waiting.since))
+    :hauling(haul) if is_outside_band(state, haul.load, haul.destination) =>
+      (1, (0, haul.step.time()))
     :fetching(fetch)
       if is_diverted(fetch) or is_outside_band(state, fetch.load, fetch.destination) =>
-        (1, fetch.step.time())
+        (2, fetch.step.rank())
     :parked | :fetching(_) | :hauling(_) => none
   }
+}
+
+// Trucks that have just lost the crusher are offered it again from the nearest, and before any that
+// were waiting. Returns none unless the truck `was` on a trip for it that could still be made.
+fn priority_to_return(state: State, open: Set<Name>, was: Truck?) -> Priority? {
+  earlier = try was
+  stop = try earlier.stop()
+  can_return = earlier.destination() == crusher_name
+    and open.has(crusher_name)
+    and open.has(stop.place)
+    and (not earlier.is_sent_to_reclaim() or state.stockpile(stop.place)?.on_offer() is not none)
+  if not can_return { return none }
+  (if earlier.status is :hauling(_) { 0 } else { 2 }, stop.step.rank())
 }
 
 // The truck isn't planned for the stockpile or dump that its shovel names.

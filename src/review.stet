@@ -114,8 +114,7 @@ pub fn check_stocks(edit state: State, now: Moment) {
   }
 }
 
-// The trucks that are to load at stockpiles, in order of arrival. One that's still driving comes
-// after those that are there, however overdue it is.
+// The trucks that are to load at stockpiles, in order of arrival.
 fn reclaimers(state: State) -> List<Name> {
   claim every name: Name {
     if state.trucks.row(name) is some(truck) and reclaim_ahead(truck) is not none {
@@ -124,24 +123,17 @@ fn reclaimers(state: State) -> List<Name> {
   }
 
   rows = state.trucks.all().to_list()
-  var ranked = List<(Int, Moment, Name)>()
+  var ranked = List<((Int, Moment), Name)>()
   for done, (name, truck) in rows {
     invariant every (earlier, seen) in rows[..done] {
-      reclaim_ahead(seen) is none or any (_, _, listed) in ranked { listed == earlier }
+      reclaim_ahead(seen) is none or any (_, listed) in ranked { listed == earlier }
     }
 
     :fetching(fetch) = truck.status else continue
-    if not fetch.load.is_reclaimed { continue }
-    stage = match fetch.step {
-      :serving(_) => 0
-      :queued(_) => 1
-      :driving(_, _) => 2
-    }
-
-    ranked.push((stage, fetch.step.time(), name))
+    if fetch.load.is_reclaimed { ranked.push((fetch.step.rank(), name)) }
   }
 
-  ranked.sorted().map(((_, _, name)) => copy name)
+  ranked.sorted().map(((_, name)) => copy name)
 }
 
 // Turns loads and plans away from the crusher until each of the rest fits, counting the others.
@@ -192,7 +184,7 @@ fn next_to_divert(state: State, corrected: Name?) -> Name? {
   claim if result is some(chosen) { not state.has_room_without_plans(chosen) }
 
   outlook = try state.outlook()
-  var unwanted = List<(Bool, Bool, Moment, Name)>()
+  var unwanted = List<(Bool, Bool, (Int, Moment), Name)>()
   rows = state.trucks.all().to_list()
   for done, (name, truck) in rows {
     invariant unwanted.size > 0 or every (_, seen) in rows[..done] { state.has_room_for(seen) }
@@ -207,7 +199,7 @@ fn next_to_divert(state: State, corrected: Name?) -> Name? {
     others = outlook.without(truck)
     fits = if is_empty { others.accepts(load) } else { others.keeps(load) }
     if not has_begun and not fits {
-      unwanted.push((corrected == name, is_empty, stop.step.time(), name))
+      unwanted.push((corrected == name, is_empty, stop.step.rank(), name))
     }
   }
 

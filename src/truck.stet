@@ -21,6 +21,14 @@ pub fn Step.time(self) -> Moment {
   }
 }
 
+// Orders trucks from the nearest to the furthest. One that's still driving comes after those that
+// are there, however overdue it is, and those in a queue are in order of arrival.
+pub table Step.rank(self) -> (Int, Moment) {
+  :serving(since)  => (0, since)
+  :queued(since)   => (1, since)
+  :driving(_, due) => (2, due)
+}
+
 // The truck needs an assignment, and none can be given yet.
 pub data Waiting { at: Name, load: Load?, since: Moment }
 
