@@ -1944,6 +1944,76 @@ test "of the loads that lose the crusher, the nearest is the first to get it bac
   })
 }
 
+// t3, t2 and t1 are queued at rom in that order, and t3 is the largest.
+fn with_three_queued_at_rom(scene: fn()) {
+  with_bin_at("62", () => {
+    enter_pile("rom", [loader, survey("1000", "62")])
+    for (truck, tonnes) in [("t3", 400), ("t2", 150), ("t1", 150)] {
+      enter("/trucks/{truck}", json.object().put("payload_tonnes", tonnes).finish())
+      expect trip_in(ask(truck)) == "rom to crusher"
+      expect report_at(truck, "arrive", "rom").status() == 200
+      move_clock(100ms)
+    }
+
+    scene()
+  })
+}
+
+fn statuses() -> List<Text> {
+  ["t3", "t2", "t1"].map(truck => show(truck).text_at("status"))
+}
+
+test "a truck keeps its order of arrival through each survey, and its wait is counted once" {
+  between = each("one survey", "two surveys", "a restart")
+  with_three_queued_at_rom(() => {
+    move_clock(1m)
+    if between != "one survey" {
+      enter_pile("rom", [loader, survey("350", "62")])
+      expect statuses() == ["waiting", "queued_to_load", "queued_to_load"]
+    }
+
+    if between == "a restart" {
+      kill()
+      start([])
+    }
+
+    move_clock(1m)
+    enter_pile("rom", [loader, survey("200", "62")])
+    expect statuses() == ["waiting", "queued_to_load", "waiting"]
+
+    move_clock(1m)
+    shift = controller().get("/shifts/current")
+    expect shift.int_at("waiting_seconds.total") / 60 == 3 * 3
+    expect shift.int_at("waiting_seconds.at_shovels") / 60
+      == 3 + 2 + if between == "one survey" { 2 } else { 1 }
+  })
+}
+
+// No load fits the first range while t3's large one counts, so t1 and t2 are both tried again.
+test "a truck keeps its order of arrival at the crusher through a new range" {
+  with_bin_at("62", () => {
+    enter_face("north", "58", 600)
+    for (truck, tonnes) in [("t3", "600"), ("t2", "200"), ("t1", "200")] {
+      expect fetch(truck, tonnes) == "crusher"
+      expect report_at(truck, "arrive", "crusher").status() == 200
+      move_clock(100ms)
+    }
+
+    enter_crusher("61.6", "62")
+    expect statuses() == ["to_destination", "queued_to_tip", "queued_to_tip"]
+    enter_crusher("61.7", "62")
+    expect statuses() == ["to_destination", "queued_to_tip", "to_destination"]
+  })
+}
+
+test "a truck that the stock still covers stays in its queue, though a shovel has work for it" {
+  with_three_queued_at_rom(() => {
+    for name in ["north", "south"] { enter_face(name, "62", 60) }
+    enter_pile("rom", [loader, survey("350", "62")])
+    expect statuses() == ["to_shovel", "queued_to_load", "queued_to_load"]
+  })
+}
+
 // ## Failures and misuse
 
 fn send_once(truck: Str, event: Str, body: Str) -> Reply {
