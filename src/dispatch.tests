@@ -382,7 +382,7 @@ fn Audit.check_correction(self, name: Name, before: State) {
 
   // Even if it was in doubt, one that's left for the same place is as far along as it was.
   if stop is some(same) and same.place == was.place {
-    expect same.step == was.step or (same.step, was.step) is (:queued(_), :queued(_))
+    expect same.step == was.step
   }
 }
 

@@ -6,6 +6,8 @@ import ./blend { Range }
 import ./cycle
 import ./dispatch
 import ./mine
+import ./report
+import ./shift { Shift }
 import ./stockpile { Band, Stock, Survey }
 import ./units { Grade, Payload, Percent }
 
@@ -16,21 +18,28 @@ table Errand | place: Name {
   reclaim    | "rom"
 }
 
-// `trucks` has the nearest first.
+// `trucks` has the nearest first, and `stood` is how long they have all stood waiting.
 type Lineup {
   rng: Rng,
   errand: Errand,
   state: State = State(),
   now: Moment = Moment.epoch(),
   trucks: List<Name> = [],
+  stood: Duration = 0s,
 }
 
 // Makes a change, up to five minutes after the last.
 fn Lineup.change(edit self, record: fn(edit State, Moment) fails error.Error) {
-  @now += 1s * (1 + @rng.below(300))
+  pause = 1s * (1 + @rng.below(300))
+  @now += pause
+  @stood += pause * @state.trucks.all().values().count(truck => {
+    truck.status is :waiting(_) or truck.stop()?.step is some(:queued(_))
+  })
+
   before = copy @state.trucks
   record(edit @state, @now)
   dispatch.settle(edit @state, before, @now)
+  expect report.for_shift(@state, Shift.at(@now), @now).waiting_seconds.total == @stood.seconds()
 }
 
 fn Lineup.enter_range(edit self, min: Grade) {
@@ -107,4 +116,35 @@ test "when the blend has room for fewer trucks, it keeps the nearest" (
   }
 
   lineup.expect_nearest_are_kept()
+}
+
+test "the trucks that stay keep their order, however many times the range is narrowed" (
+  seed: u64,
+  errand: Errand,
+) {
+  var lineup = Lineup(seed, errand), hundredths = 6_050
+  while hundredths < 6_200 {
+    lineup.enter_range(min: Grade(Percent.units(hundredths)))
+    lineup.expect_nearest_are_kept()
+    lineup.trucks = lineup.trucks.filter(name => lineup.is_kept(name))
+    hundredths += lineup.rng.below(40)
+  }
+}
+
+test "each survey leaves the stock to the first trucks that it covers" (seed: u64) {
+  var lineup = Lineup(seed, :reclaim), stock: Tonnes = 2_400
+  while stock > 0 {
+    lineup.enter_source(58, stock)
+    var left = stock, covered = List<Name>()
+    for name in lineup.trucks {
+      payload = lineup.state.truck(name).payload
+      if payload > left { continue }
+      left -= payload
+      covered.push(name)
+    }
+
+    expect lineup.trucks.filter(name => lineup.is_kept(name)) == covered
+    lineup.trucks = covered
+    stock -= Tonnes(100 * lineup.rng.below(6))
+  }
 }

@@ -224,12 +224,11 @@ pub spec fn is_only_reassigned(was: Truck, truck: Truck) -> Bool {
     and (truck.status is :parked) == (was.status is :parked)
 }
 
-// If the truck is still for the same place, it's as far along as it was. It stays in the queue, or
-// is due at the same time.
+// If the truck is still for the same place, it's as far along as it was. It keeps its order in the
+// queue, or is due at the same time.
 pub spec fn keeps_progress(was: Truck, truck: Truck) -> Bool {
   every place: Name {
     match (step_at(was, place), step_at(truck, place)) {
-      (some(:queued(_)), some(step)) => step is :queued(_)
       (some(earlier), some(step)) => step == earlier
       else => true
     }
