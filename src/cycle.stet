@@ -46,11 +46,10 @@ pub fn ask(edit state: State, name: Name, at: Name, now: Moment) {
 
   if truck.is_being_served() { fail out_of_step() }
   if truck.last_place() == at { return }
-  state.put_truck(
-    name,
-    Truck { ..truck, status: :waiting(Waiting { at, load: truck.on_board(), since: now }) },
-    now,
-  )
+  state.put_truck(name, Truck {
+    ..truck,
+    status: :waiting(Waiting { at, load: truck.on_board(), since: now }),
+  })
 }
 
 // The truck has reached the place that it was sent to, and joins the queue.
@@ -69,7 +68,7 @@ pub fn arrive(edit state: State, name: Name, at: Name, now: Moment) {
     fail out_of_step()
   }
 
-  state.put_truck(name, truck.with_step(:queued(now)), now)
+  state.put_truck(name, truck.with_step(:queued(now)))
 }
 
 // The truck asks to begin loading or tipping. It has to name the place, so that one that has been
@@ -91,7 +90,7 @@ pub fn begin(edit state: State, name: Name, at: Name, now: Moment) {
     fail error.conflict("Another truck is loading or tipping there.", code: "place_busy")
   }
 
-  state.put_truck(name, truck.with_step(:serving(now)), now)
+  state.put_truck(name, truck.with_step(:serving(now)))
 }
 
 // The truck has been loaded. Its destination is chosen afresh, now that the real load is known.
@@ -200,12 +199,12 @@ pub fn abort(edit state: State, name: Name, now: Moment) {
   state.end_hold(name, truck.withdrawn(now))
 }
 
-pub fn break_down(edit state: State, name: Name, now: Moment) {
+pub fn break_down(edit state: State, name: Name) {
   claim succeeds == ((old state).trucks.row(name) is not none)
   claim if succeeds { state.trucks.row(name)?.is_down == true } else { identical(state, old state) }
   claim state.has_same_trucks_but(name, old state)
 
-  state.put_truck(name, Truck { ..find_truck(state, name), is_down: true }, now)
+  state.put_truck(name, Truck { ..find_truck(state, name), is_down: true })
 }
 
 // The time that it was broken down doesn't count as waiting.
@@ -225,6 +224,5 @@ pub fn repair(edit state: State, name: Name, now: Moment) {
   state.put_truck(
     name,
     if truck.status is :waiting(_) { repaired.withdrawn(now) } else { repaired },
-    now,
   )
 }

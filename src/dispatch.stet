@@ -60,6 +60,8 @@ pub fn settle(edit state: State, before: TruckTable, now: Moment, corrected: Nam
     if not has_diverted { break }
     round += 1
   }
+
+  state.record_waits(before, now)
 }
 
 // Returns whether any truck's assignment changed. Without `may_feed`, none is sent to the crusher.
@@ -120,7 +122,7 @@ fn assign_trucks(
     status = next_status(planner, truck, before.get(name), began.get(name)) else continue
     spec earlier = state
     proof planner_sees_directions(state, planner, Truck { ..truck, status })
-    state.put_truck(name, Truck { ..truck, status }, now, before.get(name))
+    state.put_truck(name, Truck { ..truck, status }, before.get(name))
     proof work.still_follows_directions(state, earlier, began)
     planner = planner_for(state, network, now, may_feed)
     has_assigned = true

@@ -71,7 +71,7 @@ fn Audit.new(seed: u64, direct_feed: DirectFeed = :at_random) -> Audit {
     }
   }
 
-  for name in truck_names { mine.put_truck(edit audit.state, name, 200, audit.now) }
+  for name in truck_names { mine.put_truck(edit audit.state, name, 200) }
   audit
 }
 
@@ -228,7 +228,7 @@ fn Audit.do_something(edit self) {
     1 => @change_range()
     2 => mine.set_place_down(edit @state, place, is_down: true)
     3..=5 => mine.set_place_down(edit @state, place, is_down: false)
-    6 => cycle.break_down(edit @state, truck, @now)
+    6 => cycle.break_down(edit @state, truck)
     7..=9 => cycle.repair(edit @state, truck, @now)
     10 => @abort(truck)
     11 => cycle.ask(edit @state, truck, place, @now)
@@ -381,9 +381,7 @@ fn Audit.check_correction(self, name: Name, before: State) {
   }
 
   // Even if it was in doubt, one that's left for the same place is as far along as it was.
-  if stop is some(same) and same.place == was.place {
-    expect same.step == was.step
-  }
+  if stop is some(same) and same.place == was.place { expect same.step == was.step }
 }
 
 fn Audit.is_in_range_with_trips_of(self, state: State) -> Bool {
@@ -406,7 +404,7 @@ fn Audit.check_plans_displace_nothing(self, before: State, unsettled: State) {
   var twin = copy unsettled
   for name in truck_names.filter(name => not @cargo.has(name) and not @state.truck(name).is_down) {
     if @holding.has(name) { cycle.abort(edit twin, name, @now) }
-    mine.remove_truck(edit twin, name, @now)
+    mine.remove_truck(edit twin, name)
   }
 
   settle(edit twin, before.trucks, @now, @corrected)

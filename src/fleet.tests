@@ -56,7 +56,7 @@ fn Fleet.new(size: Int, shovels: [Shovel] = mixed_shovels, destination: Name? = 
 
   trucks = List.filled_by(size, i => Name("t{i}"))
   for name in trucks {
-    mine.put_truck(edit state, name, 230, now)
+    mine.put_truck(edit state, name, 230)
     cycle.ask(edit state, name, "rom", now)
   }
 

@@ -237,12 +237,12 @@ pub fn remove_road(edit state: State, from: Name, to: Name) {
 }
 
 // Adds a truck, or changes what it usually carries.
-pub fn put_truck(edit state: State, name: Name, payload: Payload, now: Moment) {
+pub fn put_truck(edit state: State, name: Name, payload: Payload) {
   if not state.trucks.has(name) and state.trucks.size() >= max_trucks {
     fail error.conflict("The mine has too many trucks.", code: "too_many_trucks")
   }
 
-  state.put_truck(name, Truck { ..(state.trucks.get(name) else Truck { payload }), payload }, now)
+  state.put_truck(name, Truck { ..(state.trucks.get(name) else Truck { payload }), payload })
 }
 
 // Says what a truck really has on board. It loses its trip if that's to a place which doesn't take
@@ -285,17 +285,17 @@ pub fn correct_load(
 
   if truck.destination() is some(destination) {
     place = state.places.get(destination) else panic("trucks are sent only to places that exist")
-    if not place.accepts(material) { state.put_truck(name, truck.withdrawn(now), now) }
+    if not place.accepts(material) { state.put_truck(name, truck.withdrawn(now)) }
   }
 
   state.replace_load(name, Load { ..load, material, tonnes })
 }
 
-pub fn remove_truck(edit state: State, name: Name, now: Moment) {
+pub fn remove_truck(edit state: State, name: Name) {
   truck = error.found(state.trucks.get(name))
   if truck.on_board() is not none or truck.is_being_served() {
     fail error.conflict("The truck has a load, or is being loaded.", code: "in_use")
   }
 
-  state.remove_truck(name, now)
+  state.remove_truck(name)
 }

@@ -1,8 +1,7 @@
 test "a mine has at most 500 trucks" {
   var state = State()
-  now = Moment.epoch()
-  for i in 0..500 { put_truck(edit state, Name("t{i}"), 200, now) }
-  expect put_truck(edit state, "t500", 200, now) fails error.Error { code: "too_many_trucks", .. }
-  put_truck(edit state, "t0", 250, now)
+  for i in 0..500 { put_truck(edit state, Name("t{i}"), 200) }
+  expect put_truck(edit state, "t500", 200) fails error.Error { code: "too_many_trucks", .. }
+  put_truck(edit state, "t0", 250)
   expect state.trucks.size() == 500
 }

@@ -34,11 +34,11 @@ pub fn add_routes(edit router: http.Router<Text>) {
 fn change_mine(
   caller: Staff<Text>,
   request: Request,
-  change: fn(edit State, Moment) fails error.Error,
+  change: fn(edit State) fails error.Error,
 ) -> Response {
   database.write(request, caller, (state, tx) => {
     before = copy state.trucks
-    change(edit state, tx.now)
+    change(edit state)
     dispatch.settle(edit state, before, tx.now)
     http.empty(204)
   })
@@ -65,7 +65,7 @@ data ShovelForm is Json {
 
 fn put_shovel(caller: Staff<Text>, request: Request, name: Name, form: ShovelForm) -> Response {
   material = form.material.with_grade(form.grade)
-  change_mine(caller, request, (state, _) => {
+  change_mine(caller, request, state => {
     mine.put_shovel(edit state, name, material, form.load_seconds, form.destination)
   })
 }
@@ -104,7 +104,7 @@ fn put_stockpile(
   form: StockpileForm,
 ) -> Response {
   (survey, band) = (form.survey(), form.band())
-  change_mine(caller, request, (state, _) => {
+  change_mine(caller, request, state => {
     mine.put_stockpile(edit state, name, survey, form.tip_seconds, band, form.load_seconds)
   })
 }
@@ -113,7 +113,7 @@ data DumpForm is Json { tip_seconds: Seconds }
 
 fn put_dump(caller: Staff<Text>, request: Request, name: Name, form: DumpForm) -> Response {
   dump = Place { kind: :dump, service_seconds: form.tip_seconds }
-  change_mine(caller, request, (state, _) => mine.put_place(edit state, name, dump))
+  change_mine(caller, request, state => mine.put_place(edit state, name, dump))
 }
 
 data CrusherForm is Json {
@@ -127,21 +127,21 @@ data CrusherForm is Json {
 fn put_crusher(caller: Staff<Text>, request: Request, form: CrusherForm) -> Response {
   if form.min_grade > form.max_grade { fail error.bad_request("min_grade is above max_grade.") }
   range = Range { min: form.min_grade, max: form.max_grade }
-  change_mine(caller, request, (state, _) => {
+  change_mine(caller, request, state => {
     mine.put_crusher(edit state, range, form.bin_tonnes, form.bin_grade, form.tip_seconds)
   })
 }
 
 fn break_down(caller: Staff<Text>, request: Request, name: Name) -> Response {
-  change_mine(caller, request, (state, _) => mine.set_place_down(edit state, name, is_down: true))
+  change_mine(caller, request, state => mine.set_place_down(edit state, name, is_down: true))
 }
 
 fn repair(caller: Staff<Text>, request: Request, name: Name) -> Response {
-  change_mine(caller, request, (state, _) => mine.set_place_down(edit state, name, is_down: false))
+  change_mine(caller, request, state => mine.set_place_down(edit state, name, is_down: false))
 }
 
 fn remove_place(caller: Staff<Text>, request: Request, name: Name) -> Response {
-  change_mine(caller, request, (state, _) => mine.remove_place(edit state, name))
+  change_mine(caller, request, state => mine.remove_place(edit state, name))
 }
 
 data PlacesView is Json { places: List<PlaceView> }
@@ -160,13 +160,13 @@ fn put_road(
   to: Name,
   form: RoadForm,
 ) -> Response {
-  change_mine(caller, request, (state, _) => {
+  change_mine(caller, request, state => {
     mine.put_road(edit state, from, to, form.seconds, form.return_seconds else form.seconds)
   })
 }
 
 fn remove_road(caller: Staff<Text>, request: Request, from: Name, to: Name) -> Response {
-  change_mine(caller, request, (state, _) => mine.remove_road(edit state, from, to))
+  change_mine(caller, request, state => mine.remove_road(edit state, from, to))
 }
 
 data RoadsView is Json { roads: List<Road> }
@@ -178,11 +178,7 @@ fn list_roads(_: Staff<Text>, request: Request) -> RoadsView {
 data TruckForm is Json { payload_tonnes: Payload }
 
 fn put_truck(caller: Staff<Text>, request: Request, name: Name, form: TruckForm) -> Response {
-  change_mine(
-    caller,
-    request,
-    (state, now) => mine.put_truck(edit state, name, form.payload_tonnes, now),
-  )
+  change_mine(caller, request, state => mine.put_truck(edit state, name, form.payload_tonnes))
 }
 
 data LoadForm is Json { material: MaterialName, grade: Grade?, tonnes: Payload }
@@ -198,5 +194,5 @@ fn correct_load(caller: Staff<Text>, request: Request, name: Name, form: LoadFor
 }
 
 fn remove_truck(caller: Staff<Text>, request: Request, name: Name) -> Response {
-  change_mine(caller, request, (state, now) => mine.remove_truck(edit state, name, now))
+  change_mine(caller, request, state => mine.remove_truck(edit state, name))
 }

@@ -32,19 +32,18 @@ pub fn check_trips(edit state: State, network: Network, now: Moment) {
 
     truck = state.truck(name)
     if not can_go_on(open, network, truck) {
-      state.put_truck(name, truck.withdrawn(now), now)
+      state.put_truck(name, truck.withdrawn(now))
     } else if truck.status is :fetching(fetch) {
       load = expected_load(state, truck, fetch) else {
-        state.put_truck(name, truck.withdrawn(now), now)
+        state.put_truck(name, truck.withdrawn(now))
         continue
       }
 
       if load != fetch.load or not can_deliver(open, network, truck, fetch) {
-        state.put_truck(
-          name,
-          Truck { ..truck, status: :fetching(Fetch { ..fetch, load, destination: none }) },
-          now,
-        )
+        state.put_truck(name, Truck {
+          ..truck,
+          status: :fetching(Fetch { ..fetch, load, destination: none }),
+        })
       }
     }
   }
@@ -109,7 +108,7 @@ pub fn check_stocks(edit state: State, now: Moment) {
     stock = state.stockpile(at)?.tonnes() else panic("the truck's stockpile exists")
     promised.put(at, (promised.get(at) else 0) + truck.payload)
     if promised[at] > stock and not truck.is_being_served() {
-      state.put_truck(name, truck.withdrawn(now), now)
+      state.put_truck(name, truck.withdrawn(now))
     }
   }
 }
@@ -160,13 +159,12 @@ pub fn check_blend(edit state: State, now: Moment, corrected: Name?) -> Bool {
 
     truck = state.truck(name)
     if truck.status is :fetching(fetch) {
-      state.put_truck(
-        name,
-        Truck { ..truck, status: :fetching(Fetch { ..fetch, destination: none }) },
-        now,
-      )
+      state.put_truck(name, Truck {
+        ..truck,
+        status: :fetching(Fetch { ..fetch, destination: none }),
+      })
     } else {
-      state.put_truck(name, truck.withdrawn(now), now)
+      state.put_truck(name, truck.withdrawn(now))
     }
 
     has_diverted = true

@@ -56,7 +56,7 @@ fn Lineup.enter_source(edit self, grade: Grade, tonnes: Tonnes = 5_000) {
 }
 
 fn Lineup.send(edit self, name: Name, payload: Payload) {
-  @change((state, now) => mine.put_truck(edit state, name, payload, now))
+  @change((state, _) => mine.put_truck(edit state, name, payload))
   @change((state, now) => cycle.ask(edit state, name, "crusher", now))
   if @errand is not :tip { return }
   @change((state, now) => cycle.arrive(edit state, name, "pit", now))

@@ -55,7 +55,7 @@ fn Upheaval.pick<T: Copy>(edit self, choices: [T]) -> T { choices[@rng.below(cho
 fn Upheaval.new(seed: u64) -> Upheaval {
   var run = Upheaval { rng: random.new(seed) }
   for name in place_names { run.enter_place(name) }
-  for name in truck_names { mine.put_truck(edit run.state, name, 200, run.now) }
+  for name in truck_names { mine.put_truck(edit run.state, name, 200) }
   run
 }
 
@@ -112,10 +112,10 @@ fn Upheaval.do_something(edit self) {
     4 => mine.remove_place(edit @state, place)
     5..=6 => mine.put_road(edit @state, place, other, @pick([1, 600, 86_400]), 300)
     7..=9 => mine.remove_road(edit @state, place, other)
-    10..=11 => mine.put_truck(edit @state, truck, @pick(payloads), @now)
-    12 => mine.remove_truck(edit @state, truck, @now)
+    10..=11 => mine.put_truck(edit @state, truck, @pick(payloads))
+    12 => mine.remove_truck(edit @state, truck)
     13..=14 => mine.set_place_down(edit @state, place, is_down: @rng.below(4) == 0)
-    15 => cycle.break_down(edit @state, truck, @now)
+    15 => cycle.break_down(edit @state, truck)
     16..=18 => cycle.repair(edit @state, truck, @now)
     19 => cycle.abort(edit @state, truck, @now)
     20 => cycle.ask(edit @state, truck, place, @now)

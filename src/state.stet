@@ -104,7 +104,7 @@ pub fn State.forecast(self, network: Network, now: Moment) -> Forecast {
 
 // Every change to a truck goes through here, apart from the end of a hold and one to its load.
 // `before` is the truck as it was when this change began.
-pub fn State.put_truck(edit self, name: Name, truck: Truck, now: Moment, before: Truck? = none) {
+pub fn State.put_truck(edit self, name: Name, truck: Truck, before: Truck? = none) {
   // Whenever a load is sent to the crusher, or planned for it, the projected blend has room for it.
   // Plans don't count against one that was on its way there when the change began.
   proved require if on_its_way(truck, counts_planned: true) is some(load) {
@@ -135,15 +135,11 @@ pub fn State.put_truck(edit self, name: Name, truck: Truck, now: Moment, before:
   // It keeps its load too.
   proved require truck.on_board() == @trucks.row(name)?.on_board()
 
-  if @trucks.get(name) is some(was) and wait_of(was) is some(wait) and wait_of(truck) != wait {
-    record_wait(edit @waits, edit @long_waits, name, wait, now)
-  }
-
   @trucks.put(name, truck)
 }
 
 // Frees the place where a truck has been loading or tipping, and leaves it without an assignment.
-// main.stet says who may call this. A truck that's being served has no wait to record.
+// main.stet says who may call this.
 pub fn State.end_hold(edit self, name: Name, truck: Truck) {
   proved require @trucks.row(name) is some(was) and was.is_being_served()
   proved require truck.status is :parked | :waiting(_)
@@ -184,14 +180,20 @@ pub fn State.drop_destination(edit self, name: Name) {
 
 fn tenths_on_board(truck: Truck) -> Int { truck.tonnes_on_board().units }
 
-pub fn State.remove_truck(edit self, name: Name, now: Moment) {
+pub fn State.remove_truck(edit self, name: Name) {
   proved require @holds_nothing(name)
 
-  if wait_of(@truck(name)) is some(wait) {
-    record_wait(edit @waits, edit @long_waits, name, wait, now)
-  }
-
   @trucks.remove(name)
+}
+
+// Records each wait that has ended since `before`. It's done once for a whole change, which may
+// take a truck out of its queue and put it back.
+pub fn State.record_waits(edit self, before: TruckTable, now: Moment) {
+  for (name, was) in before.all().to_list() {
+    wait = wait_of(was) else continue
+    goes_on = @trucks.get(name) is some(truck) and wait_of(truck) == wait
+    if not goes_on { record_wait(edit @waits, edit @long_waits, name, wait, now) }
+  }
 }
 
 fn record_wait(

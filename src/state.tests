@@ -471,15 +471,21 @@ test "a truck's label follows its stock's grade, until its loading begins" {
 
 // ## Waits
 
+fn change_t1(edit state: State, truck: Truck, now: Moment) {
+  before = copy state.trucks
+  state.put_truck("t1", truck)
+  state.record_waits(before, now)
+}
+
 test "a wait is recorded when it ends, and only then" {
   var state = State {}
   (start, truck) = (Moment.epoch(), hauling(:waste, "east"))
   key: (Moment, Name, Name) = (Shift.at(start).starts, "t1", "east")
-  state.put_truck("t1", truck, start)
-  state.put_truck("t1", Truck { ..truck, payload: 250 }, start + 1m)
+  change_t1(edit state, truck, start)
+  change_t1(edit state, Truck { ..truck, payload: 250 }, start + 1m)
   expect state.waits.get(key) is none
-  state.put_truck("t1", truck.withdrawn(start + 2m), start + 2m)
-  state.put_truck("t1", Truck { ..truck.withdrawn(start + 2m), is_down: true }, start + 5m)
+  change_t1(edit state, truck.withdrawn(start + 2m), start + 2m)
+  change_t1(edit state, Truck { ..truck.withdrawn(start + 2m), is_down: true }, start + 5m)
   expect state.waits.get(key) == WaitTotals { at_destinations: 2m, unassigned: 3m }
 }
 
@@ -495,9 +501,9 @@ test "a wait of any length takes only a few rows, and each shift reports its own
   ends = since + 1m * lasts
   truck = hauling(:waste, "east").with_step(:queued(since))
   var state = State {}
-  state.put_truck("t1", truck, since)
+  change_t1(edit state, truck, since)
   going_on = copy state
-  state.put_truck("t1", truck.with_step(:serving(ends)), ends)
+  change_t1(edit state, truck.with_step(:serving(ends)), ends)
   expect state.waits.size() + state.long_waits.size() <= 3
 
   for moment in [since - 12h, since, since + 12h, since + 1m * shift_after, ends, ends + 12h] {
@@ -556,7 +562,7 @@ test "trucks that were left behind a broken one are reassigned at the next chang
   state.trucks.put("t4", fetching(:driving("east", Moment.epoch())))
   state.trucks.put("t5", Truck { payload: 200 })
 
-  take_report(edit state, "t5", (next, now) => cycle.break_down(edit next, "t5", now))
+  take_report(edit state, "t5", (next, _) => cycle.break_down(edit next, "t5"))
   expect state.truck("t3").status is :waiting(_) and state.truck("t4").status is :waiting(_)
   take_report(edit state, "t2", (next, now) => cycle.finish_loading(edit next, "t2", 200, now))
   expect state.truck("t2").destination() == "east"

@@ -113,7 +113,7 @@ fn abort(caller: SignedIn<Text>, request: Request, name: Name) -> Response {
 }
 
 fn break_down(caller: SignedIn<Text>, request: Request, name: Name) -> Response {
-  report(caller, request, name, (state, truck, tx) => cycle.break_down(edit state, truck, tx.now))
+  report(caller, request, name, (state, truck, _) => cycle.break_down(edit state, truck))
 }
 
 // Only a controller can put a truck back to work.
