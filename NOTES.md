@@ -93,9 +93,8 @@ None.
 - A truck that's sent to reclaim loses the crusher just when one sent to a shovel would. So the bin
   that's predicted for its arrival counts when it's sent, and again when its load or the stock's grade
   changes.
-- When stock is short, trucks that are still driving go before those that are queued, even if they're
-  overdue. One that still fits once the others have gone may be sent there again, with its queue or
-  `due` time.
+- When stock is short, it's promised to trucks from the nearest, and each that what's left doesn't
+  cover is reassigned. So a later truck stays in place of an earlier one only if it's smaller.
 - A loading that outlasts its stockpile's loader is predicted to take as long as a tip there.
 - A load stays `reclaimed` whatever it's corrected to, and whatever becomes of its stockpile.
 - Each place serves one truck at a time. A truck holds it from an accepted `begin` until `loaded`,
@@ -104,7 +103,7 @@ None.
   until they have. `held_by` is the first by name, and `is_blocked` is true if either is broken.
 - A drive takes the quickest way over the entered roads, through other places if need be. A diverted
   truck's drive is timed from the last place that it reported. One that a change leaves for the same
-  place stays in its queue, or keeps its `due` time.
+  place keeps its order of arrival in the queue, or its `due` time. Its wait is counted once.
 - A load counts in the shift that tips it. A wait is split at the handover. Waiting is time in a queue
   or without an assignment, and not time parked or broken down.
 - Entering the crusher again keeps its bin's grade, unless `bin_grade` is sent. Entering a broken

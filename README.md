@@ -135,7 +135,8 @@ destination that its shovel gave it.
 **Reclaiming.** `load_seconds` gives it a loader. It then offers an empty truck a trip to the crusher,
 with the stockpile as its `shovel`, if the crusher would take that load and the stock covers the
 truck's payload and those of the trucks already sent there. Trucks that haven't begun loading are
-reassigned when that's no longer so, from the last to arrive if stock is short.
+reassigned when that's no longer so, from the last to arrive if stock is short. A truck that stays in a
+queue keeps its order of arrival, whatever changes come in between.
 
 > **A loader draws on its stock in ordinary running too,** and not only when a shovel is down. Trucks
 > reclaim in place of clearing waste, or of queuing at a shovel. To keep a stock in reserve, leave out
@@ -245,7 +246,7 @@ a load if it's open, the roads lead there, and it's for that material.
 - Entering a stockpile gives it just the band and loader that were sent. It keeps its stock unless a
   survey is sent, and changes no other place or total.
 - Dispatching never parks a truck, or sends out a parked one. A truck that it leaves for the same
-  place stays in its queue, or keeps its `due` time.
+  place stays in its queue with its time of arrival, or keeps its `due` time.
 - The trip that's chosen for an empty truck isn't one that another trip on offer rules out. That's by
   the predicted drives, queues and blend, which are only tested, as is the choice among the rest.
 

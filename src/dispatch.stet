@@ -269,7 +269,7 @@ fn next_status(planner: Planner, truck: Truck, before: Truck?, was: Truck?) -> S
   match truck.status {
     :waiting(waiting) => {
       status = try new_trip(planner, truck.payload, waiting, before)
-      Truck { ..truck, status }.resuming(was, planner.forecast.now).status
+      Truck { ..truck, status }.resuming(was).status
     }
     :fetching(fetch) => {
       planned = fetch.destination else return new_destination(planner, truck, fetch)
@@ -283,7 +283,7 @@ fn next_status(planner: Planner, truck: Truck, before: Truck?, was: Truck?) -> S
       from = truck.last_place() else panic("a truck on a trip has come from somewhere")
       now = planner.forecast.now
       delivery = try planner.choose_nearer_band(haul.load, from, now, than: haul.destination)
-      Truck { ..truck, status: hauling(haul.load, from, delivery) }.resuming(was, now).status
+      Truck { ..truck, status: hauling(haul.load, from, delivery) }.resuming(was).status
     }
     :parked | :hauling(_) => none
   }

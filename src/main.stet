@@ -18,7 +18,7 @@
 //   and the claims below say which routes can.
 // - A truck that's queued at a free place is turned away, or any other valid report is refused.
 //   Each one in cycle.stet claims that it isn't. `dispatch.settle` claims that a truck which it
-//   doesn't send elsewhere keeps its progress.
+//   doesn't send elsewhere keeps its progress, and so its order in the queue.
 // - A load is turned away while one that it relies on is between assignments. The callers of
 //   `review.check_blend` have to prove that the work has been handed out.
 // - A load on board is turned away from the crusher for a plan. `review.next_to_divert` claims that

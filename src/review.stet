@@ -87,7 +87,7 @@ fn expected_load(state: State, truck: Truck, fetch: Fetch) -> Load? {
   Load { ..fetch.load, material, tonnes: truck.payload, directed_to: shovel.destination }
 }
 
-// Withdraws the trucks that a stockpile's stock no longer covers, from the last to arrive.
+// Promises each stock to its trucks in order of arrival, and withdraws those that it doesn't cover.
 pub fn check_stocks(edit state: State, now: Moment) {
   claim state.has_only_reassigned(old state)
   claim has_only_lost_trips(state, old state)
@@ -106,8 +106,10 @@ pub fn check_stocks(edit state: State, now: Moment) {
     truck = state.truck(name)
     at = truck.stop()?.place else panic("it's to load at a stockpile")
     stock = state.stockpile(at)?.tonnes() else panic("the truck's stockpile exists")
-    promised.put(at, (promised.get(at) else 0) + truck.payload)
-    if promised[at] > stock and not truck.is_being_served() {
+    needed = (promised.get(at) else 0) + truck.payload
+    if needed <= stock or truck.is_being_served() {
+      promised.put(at, needed)
+    } else {
       state.put_truck(name, truck.withdrawn(now))
     }
   }

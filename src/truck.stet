@@ -128,15 +128,12 @@ pub fn Truck.withdrawn(self, now: Moment) -> Truck {
 }
 
 // The truck on its new trip, which carries on from the one that it `was` on if that was to the same
-// place. Its wait in the queue was recorded when that was withdrawn, so the rest counts from `now`.
-pub fn Truck.resuming(self, was: Truck?, now: Moment) -> Truck {
+// place.
+pub fn Truck.resuming(self, was: Truck?) -> Truck {
   earlier = was?.stop() else return self
   if @stop()?.place != earlier.place { return self }
-  match earlier.step {
-    :driving(_, _) => @with_step(earlier.step)
-    :queued(_) => @with_step(:queued(now))
-    :serving(_) => panic("a truck that has begun is never withdrawn")
-  }
+  if earlier.step is :serving(_) { panic("a truck that has begun is never withdrawn") }
+  @with_step(earlier.step)
 }
 
 // ## What the claims mean by it
