@@ -90,6 +90,18 @@ pub fn remove_place(edit state: State, name: Name) {
     }
   }
 
+  claim state.has_moved_no_rock(old state)
+  claim if succeeds {
+    state.places.row(name) is none and every other: Name {
+      (other == name
+          or state.places.row(other)
+            == (old state).places.row(other).map(place => place_without(place, name)))
+        and state.trucks.row(other)
+          == (old state).trucks.row(other).map(truck => truck_without(truck, name))
+        and (old state).trucks.row(other)?.last_place() != name
+    }
+  }
+
   if not state.places.has(name) { fail error.not_found() }
   if state.trucks.all().values().any(truck => truck.last_place() == name) {
     fail error.conflict("A truck was last seen there.", code: "in_use")

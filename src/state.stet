@@ -189,6 +189,8 @@ pub fn State.remove_truck(edit self, name: Name) {
 // Records each wait that has ended since `before`. It's done once for a whole change, which may
 // take a truck out of its queue and put it back.
 pub fn State.record_waits(edit self, before: TruckTable, now: Moment) {
+  claim identical(self, State { ..old self, waits: @waits, long_waits: @long_waits })
+
   for (name, was) in before.all().to_list() {
     wait = wait_of(was) else continue
     goes_on = @trucks.get(name) is some(truck) and wait_of(truck) == wait
