@@ -4,35 +4,15 @@
 // reclaim from one stockpile and then from the others, and the server is killed.
 import exec
 import json { Json }
-import settings
 import web
+import ./built_server { controller, send, start }
 
-const token = "a-token-for-this-test-only"
 const shovels = 50
 const stockpiles = 49
 const trucks = 500
 
 data Truck is Json { name: Text, status: Text, shovel: Text?, destination: Text? }
 data Fleet is Json { trucks: List<Truck> }
-
-// Starts the server, and waits until it says that it's ready.
-fn start() -> exec.Child {
-  program = settings.program("PROGRAM") else panic("PROGRAM isn't set")
-  options = exec.Start {
-    output: :pipe,
-    env: [exec.Variable { name: "CONTROLLER_TOKENS", value: "kim:{token}" }],
-    overrides: exec.any_environment(),
-  }
-
-  :started(server) = exec.start(program, options) else panic("the server didn't start")
-  if Exec.stream(server, :output)?.next() is none { panic("the server didn't start") }
-  server
-}
-
-// This fails unless the reply is a 2xx.
-fn send(api: web.Client, method: Literal, path: Url, body: Str = "\{}") {
-  _ = api.request(path, web.Request { method, body: :bytes("application/json", body.bytes) })
-}
 
 fn enter_mine(api: web.Client) {
   send(
@@ -124,8 +104,7 @@ fn count_loading_at(api: web.Client, shovel: Str) -> Int {
 }
 
 fn main() {
-  url = settings.url("URL") else panic("URL isn't set")
-  api = web.Client { site: web.site(url), auth: web.bearer_from_secret(copy token, url) }
+  api = controller()
   var server = start()
   enter_mine(api)
   for i in 0..trucks { send(api, "POST", "/trucks/t{i}/ask", `{"at":"crusher"}`) }

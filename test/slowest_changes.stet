@@ -1,0 +1,157 @@
+// Runs the slowest changes that are known through the built server, which has to accept them. Each
+// opens the crusher to 500 waiting trucks while no stockpile can take a load.
+import error
+import exec
+import json { Json }
+import web
+import ./built_server { controller, send, start }
+
+const trucks = 500
+
+type Hundredths = Decimal(2)
+type Tenths = Decimal(1)
+
+data Truck is Json { shovel: Text?, destination: Text? }
+data Fleet is Json { trucks: List<Truck> }
+
+// Names are as long as they may be, and sort by their numbers.
+fn name(kind: Str, i: Int) -> Text { "{kind}{i.zero_pad(39)}" }
+
+fn enter_road(api: web.Client, from: Str, to: Str, seconds: Int) {
+  send(api, "PUT", "/roads/{from}/{to}", json.object().put("seconds", seconds).finish())
+}
+
+fn enter_crusher(api: web.Client, low: Hundredths, high: Hundredths, tonnes: Int, grade: Int) {
+  range = json.object().put("min_grade", low).put("max_grade", high).put("tip_seconds", 60)
+  send(api, "PUT", "/crusher", range.put("bin_tonnes", tonnes).put("bin_grade", grade).finish())
+}
+
+fn enter_truck(api: web.Client, i: Int, payload: Int) {
+  send(api, "PUT", "/trucks/{name("t", i)}", json.object().put("payload_tonnes", payload).finish())
+}
+
+fn report(api: web.Client, i: Int, event: Str, at: Str) {
+  send(api, "POST", "/trucks/{name("t", i)}/{event}", json.object().put("at", at).finish())
+}
+
+fn load(api: web.Client, i: Int, from: Str, tonnes: Int) {
+  report(api, i, "ask", from)
+  shovel = api.get_json<Truck>("/trucks/{name("t", i)}").shovel else panic("it got no trip")
+  for event in ["arrive", "begin"] { report(api, i, event, shovel) }
+  send(api, "POST", "/trucks/{name("t", i)}/loaded", json.object().put("tonnes", tonnes).finish())
+}
+
+fn count_for_crusher(api: web.Client) -> Int {
+  api.get_json<Fleet>("/trucks").trucks.count(truck => truck.destination == "crusher")
+}
+
+// Starts a server on a new folder, and enters rom and a crusher that's down.
+fn with_new_mine(api: web.Client, data: Text, run: fn() fails error.Error) {
+  server = start(data)
+  enter_crusher(api, 61, 63, 4_000, 62)
+  send(api, "PUT", "/stockpiles/rom", `{"tip_seconds":45}`)
+  enter_road(api, "rom", "crusher", 60)
+  send(api, "POST", "/places/crusher/breakdown")
+  run()
+  if exec.stop(server, :term, 10s) is not :exited(0) { panic("the server didn't stop cleanly") }
+}
+
+// 98 shovels are on both sides of a narrow range, and new plans keep displacing earlier ones.
+fn repair_with_many_shovels(api: web.Client, loaded: Int, is_direct: Bool) {
+  for i in 0..98 {
+    ore = json.object().put("material", "ore").put("grade", Hundredths.units(5_700 + 6 * i))
+    shovel = if is_direct { ore.put("destination", "crusher") } else { ore }
+    send(api, "PUT", "/shovels/{name("s", i)}", shovel.put("load_seconds", 100).finish())
+    enter_road(api, name("s", i), "crusher", 100 + 3 * (71 * i % 100))
+  }
+
+  for i in 0..trucks { enter_truck(api, i, 100 + 100 * (i % 4)) }
+  for i in 0..loaded { load(api, i, name("s", 2 * i), 100 + 100 * (i % 4)) }
+
+  // The rest would wait just the same if they asked after rom's breakdown, but that's slow to set
+  // up.
+  for i in loaded..trucks { report(api, i, "ask", "crusher") }
+  send(api, "POST", "/places/rom/breakdown")
+  enter_crusher(api, 61.75, 62.25, 4_000, 57)
+
+  send(api, "POST", "/places/crusher/repair")
+  if count_for_crusher(api) < trucks / 2 { panic("the crusher got few trucks") }
+}
+
+// These hold the projection at 62.12%, though the bin is at 50% and so suits any of the chain.
+const distant_loads = 32
+
+// Each load takes the projection from one end of the range to the other. It's too large to fit
+// until the one before it has been counted.
+fn chain(size: Int) -> List<(Hundredths, Tenths)> {
+  var mass = 1_000_000 + distant_loads * 10_000, loads = List<(Hundredths, Tenths)>()
+  var iron = 1_000_000 * 5_000 + distant_loads * 10_000 * 10_000
+  for i in 0..size {
+    (grade, end) = if i % 2 == 0 { (6_725, 6_213) } else { (5_700, 6_212) }
+    tenths = (end * mass - iron) / (grade - end)
+    loads.push((Hundredths.units(grade), Tenths.units(tenths)))
+    mass += tenths
+    iron += tenths * grade
+  }
+
+  loads
+}
+
+fn load_with(api: web.Client, i: Int, grade: Hundredths, tonnes: Tenths) {
+  load(api, i, "crusher", 100)
+  ore = json.object().put("material", "ore").put("grade", grade).put("tonnes", tonnes)
+  send(api, "PUT", "/trucks/{name("t", i)}/load", ore.finish())
+}
+
+// The chain is loaded backward, so each pass over the fleet sends just one of its loads. And in
+// each pass, every empty truck tries 50 shovels against 46 stockpiles that the roads don't lead to.
+fn enter_chain(api: web.Client, size: Int) {
+  enter_crusher(api, 62.12, 62.13, 100_000, 50)
+  for (dump, seconds) in [("far", 80_000), ("midway", 40_000)] {
+    send(api, "PUT", "/dumps/{dump}", `{"tip_seconds":60}`)
+    enter_road(api, dump, "crusher", seconds)
+  }
+
+  for i in 0..46 {
+    send(api, "PUT", "/stockpiles/{name("p", i)}", `{"tip_seconds":45}`)
+  }
+
+  for i in 1..46 { enter_road(api, name("p", i), name("p", 0), 60) }
+  for i in 0..50 {
+    send(api, "PUT", "/shovels/{name("s", i)}", `{"material":"ore","grade":0,"load_seconds":1}`)
+    enter_road(api, name("s", i), "crusher", 1)
+  }
+
+  for i in 0..trucks { enter_truck(api, i, 1_000) }
+  for i in 0..distant_loads { load_with(api, i, 100, 1_000) }
+  for i, (grade, tonnes) in chain(size).reversed() {
+    load_with(api, distant_loads + i, grade, tonnes)
+  }
+
+  send(api, "POST", "/places/rom/breakdown")
+  for i in 0..distant_loads {
+    report(api, i, "ask", if i < 16 { "far" } else { "midway" })
+  }
+
+  for i in distant_loads..trucks { report(api, i, "ask", "crusher") }
+  send(api, "POST", "/places/rom/breakdown")
+}
+
+fn repair_with_chain(api: web.Client, size: Int) {
+  enter_chain(api, size)
+  send(api, "POST", "/places/crusher/repair")
+  if count_for_crusher(api) != distant_loads + size { panic("a load wasn't sent") }
+}
+
+fn main() {
+  api = controller()
+  for (loaded, is_direct) in [(20, true), (40, true), (20, false)] {
+    with_new_mine(
+      api,
+      "shovels-{loaded}-{is_direct}",
+      () => repair_with_many_shovels(api, loaded, is_direct),
+    )
+  }
+
+  with_new_mine(api, "chain", () => repair_with_chain(api, 40))
+}
