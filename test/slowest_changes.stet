@@ -1,5 +1,8 @@
 // Runs the slowest changes that are known through the built server, which has to accept them. Each
 // opens the crusher to 500 waiting trucks while no stockpile can take a load.
+//
+// With `--full`, as slow/slowest_change.sh passes, the chain is the slowest that has been found,
+// and may take only a quarter of the server's limit.
 import error
 import exec
 import json { Json }
@@ -7,6 +10,7 @@ import web
 import ./built_server { controller, send, start }
 
 const trucks = 500
+const last_truck = trucks - 1
 
 type Hundredths = Decimal(2)
 type Tenths = Decimal(1)
@@ -128,7 +132,7 @@ fn enter_chain(api: web.Client, size: Int) {
     load_with(api, distant_loads + i, grade, tonnes)
   }
 
-  send(api, "POST", "/places/rom/breakdown")
+  load_with(api, last_truck, 62.12, 0.1)
   for i in 0..distant_loads {
     report(api, i, "ask", if i < 16 { "far" } else { "midway" })
   }
@@ -137,21 +141,35 @@ fn enter_chain(api: web.Client, size: Int) {
   send(api, "POST", "/places/rom/breakdown")
 }
 
-fn repair_with_chain(api: web.Client, size: Int) {
+// Posts a change that opens the crusher, and returns how long that took.
+fn open_crusher(api: web.Client, path: Url, expected: Int) -> Duration {
+  began = Clock.monotonic()
+  send(api, "POST", path)
+  took = Clock.monotonic() - began
+  if count_for_crusher(api) != expected { panic("a load wasn't sent") }
+  took
+}
+
+// A controller's request may have the whole chain to work through, and so may a truck's report.
+fn open_to_chain(api: web.Client, size: Int, max_time: Duration) {
   enter_chain(api, size)
-  send(api, "POST", "/places/crusher/repair")
-  if count_for_crusher(api) != distant_loads + size { panic("a load wasn't sent") }
+  repair = open_crusher(api, "/places/crusher/repair", distant_loads + size + 1)
+
+  for event in ["arrive", "begin"] { report(api, last_truck, event, "crusher") }
+  send(api, "POST", "/trucks/{name("t", last_truck)}/breakdown")
+  abort = open_crusher(api, "/trucks/{name("t", last_truck)}/abort", distant_loads + size)
+
+  Log.line("the repair took {repair}, and the abort {abort}")
+  if max(repair, abort) > max_time { panic("a change was too slow") }
 }
 
 fn main() {
   api = controller()
   for (loaded, is_direct) in [(20, true), (40, true), (20, false)] {
-    with_new_mine(
-      api,
-      "shovels-{loaded}-{is_direct}",
-      () => repair_with_many_shovels(api, loaded, is_direct),
-    )
+    data = "shovels-{loaded}-{is_direct}"
+    with_new_mine(api, data, () => repair_with_many_shovels(api, loaded, is_direct))
   }
 
-  with_new_mine(api, "chain", () => repair_with_chain(api, 40))
+  (size, max_time) = if Env.args().is_empty() { (40, 60s) } else { (234, 60s / 4) }
+  with_new_mine(api, "chain", () => open_to_chain(api, size, max_time))
 }
