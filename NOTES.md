@@ -28,6 +28,7 @@ None.
     which truck is turned away, and which is kept.
 18. Ore with the destination `crusher` is sent there just when ore with no destination would be.
 19. No loaded truck is diverted from the crusher for a load that hasn't been dug or reclaimed yet.
+20. No valid repair within the mine's limits is refused.
 
 ## Other rules
 - The blend is measured over the crusher's bin, which is well mixed, and whose size the controller

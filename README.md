@@ -36,6 +36,12 @@ ready, enter a small mine, take a truck once around, and read the report:
 
     curl -H "Authorization: Bearer $KIM" 127.0.0.1:8080/shifts/current
 
+**A change may use 60 s of CPU time,** and past that would get 422 `over_cpu`. The slowest valid one that
+has been found takes under 4 s on an idle machine, against the 15 s that's a quarter of the limit. It
+opens the crusher to 500 waiting trucks whose loads were contrived to fit only one at a time. With
+ordinary loads that takes about 0.3 s. Other changes wait meanwhile. `slow/slowest_change.sh` times it
+on your machine.
+
 ## Routes
 
 Grades are percent iron, to two places, and tonnes have one place. An error is
@@ -254,7 +260,7 @@ a load if it's open, the roads lead there, and it's for that material.
 - They limit what goes to the crusher, but don't show that any ore gets there, even on direct feed.
 - They take the store library on trust, and the role that a caller was given at sign-in.
 - They cover the changes that come to an end. That none panics, loops or runs out of time is only
-  tested, on random changes to a small mine and on the largest one. Such a change would save nothing.
+  tested, on random changes to a small mine and on the largest and slowest ones. Such a change would save nothing.
 - They're about the stored data. Reading a request, passing it to the right function and writing the
   reply are only tested. That includes giving a repeated `begin` its 200 only during the hold.
 - The rules about loads read a truck's load by `Truck.on_board`, as the code does.

@@ -27,6 +27,9 @@
 //   one. `Planner.choose_shovel` claims that neither happens.
 // - Direct feed gets ore into the crusher that wouldn't suit the bin. `Planner.choose_destination`
 //   claims just when it picks the crusher, and naming that place plays no part.
+// - A repair, or any other valid change, is refused for its CPU time. That's only tested, by
+//   test/slowest_changes.stet, and slow/slowest_change.sh allows the slowest a quarter of the
+//   limit.
 // - A wait gets too long to end. The callers of `shift.split` have to prove a limit on the span.
 //
 // `State.rules` is proved for every route, and stops the rest:
@@ -85,7 +88,7 @@ fn main() {
   tokens = access.Tokens.from_settings()
   http_config = http.Config {
     max_body: 65_536,
-    cpu: 1s,  // Reassigning the largest fleet takes up to 0.5 s, and must never be cut short.
+    cpu: 60s,  // Any change may reassign the whole fleet, and must never be cut short.
     staff_role: access.controller_role,
     logged_params: ["name", "from", "to"],
   }

@@ -10,7 +10,10 @@ pub fn start(data: Text = "data") -> exec.Child {
   program = settings.program("PROGRAM") else panic("PROGRAM isn't set")
   options = exec.Start {
     output: :pipe,
-    env: [exec.Variable { name: "CONTROLLER_TOKENS", value: "kim:{token}" }, exec.Variable { name: "DATA", value: data }],
+    env: [
+      exec.Variable { name: "CONTROLLER_TOKENS", value: "kim:{token}" },
+      exec.Variable { name: "DATA", value: data },
+    ],
     overrides: exec.any_environment(),
   }
 
