@@ -62,13 +62,15 @@ None.
 - A truck that's still driving, however overdue, is further than one that's queued, and that's further
   than one that's being loaded. Among those driving, the furthest is the last that's due. Among those
   queued it's the last to arrive, or the last by name if they came in the same millisecond.
-- Trucks that lose the crusher during a change are offered it again from the nearest: loaded ones
-  before any other load, and empty ones before any empty truck that was already waiting.
+- Trucks that lose the crusher or their plan during a change are offered the crusher from the nearest:
+  loaded ones before any other load, and empty ones before any empty truck that was already waiting.
 - A load that moves to a nearer band isn't offered to the crusher first, even if that's its shovel's
   destination.
 - A load that has been diverted from its shovel's destination still has it, and goes there if it can
   whenever it's next reassigned. An empty truck's plan goes back to a stockpile or a dump as soon as it
   can, and is offered to the crusher again when its loading ends.
+- Giving a shovel the destination `crusher`, or dropping it, still makes new plans for its empty
+  trucks, as any change of destination does.
 - A diverted load doesn't turn back after a repair or a new range.
 - A load on board that no longer fits is tried again once the others that don't have been turned
   away, and keeps the crusher if it then passes the rule without the plans.

@@ -152,9 +152,9 @@ fn unassigned(state: State, before: TruckTable, began: TruckTable) -> List<Name>
       priority(state, seen) is none or any (_, listed) in ranked { listed == earlier }
     }
 
-    usual = priority(state, truck) else continue
+    (class, time) = priority(state, truck) else continue
     was = if truck.on_board() is none { began.get(name) } else { before.get(name) }
-    ranked.push((priority_to_return(state, open, was) else usual, name))
+    ranked.push((priority_at_crusher(state, open, truck, was) else (class, (0, time)), name))
   }
 
   ranked.sorted().map(((_, name)) => copy name)
@@ -165,28 +165,32 @@ type Priority = (Int, (Int, Moment))
 
 // Real loads get the first claim on the crusher, and then those that will be real soonest. Returns
 // none if the truck needs nothing.
-fn priority(state: State, truck: Truck) -> Priority? {
+fn priority(state: State, truck: Truck) -> (Int, Moment)? {
   if truck.is_down { return none }
   match truck.status {
-    :waiting(waiting) if waiting.load is not none => (1, (0, waiting.since))
-    :fetching(fetch) if fetch.destination is none => (2, fetch.step.rank())
-    :waiting(waiting) => (3, (0, waiting.since))
-    :hauling(haul) if is_outside_band(state, haul.load, haul.destination) =>
-      (1, (0, haul.step.time()))
+    :waiting(waiting) if waiting.load is not none => (1, waiting.since)
+    :fetching(fetch) if fetch.destination is none => (2, fetch.step.time())
+    :waiting(waiting) => (3, waiting.since)
+    :hauling(haul) if is_outside_band(state, haul.load, haul.destination) => (1, haul.step.time())
     :fetching(fetch)
       if is_diverted(fetch) or is_outside_band(state, fetch.load, fetch.destination) =>
-        (2, fetch.step.rank())
+        (2, fetch.step.time())
     :parked | :fetching(_) | :hauling(_) => none
   }
 }
 
-// Trucks that have just lost the crusher are offered it again from the nearest, and before any that
-// were waiting. Returns none unless the truck `was` on a trip for it that could still be made.
-fn priority_to_return(state: State, open: Set<Name>, was: Truck?) -> Priority? {
+// The crusher is offered from the nearest to trucks that need a new plan, and to those that have
+// just lost a trip for it which could still be made. They go before any that were waiting already.
+// Returns none for any other truck.
+fn priority_at_crusher(state: State, open: Set<Name>, truck: Truck, was: Truck?) -> Priority? {
+  if not open.has(crusher_name) { return none }
+  if truck.status is :fetching(fetch) and fetch.destination is none {
+    return (2, fetch.step.rank())
+  }
+
   earlier = try was
   stop = try earlier.stop()
   can_return = earlier.destination() == crusher_name
-    and open.has(crusher_name)
     and open.has(stop.place)
     and (not earlier.is_sent_to_reclaim() or state.stockpile(stop.place)?.on_offer() is not none)
   if not can_return { return none }
