@@ -88,10 +88,10 @@ The rest are for controllers. A field with `?` is optional.
 
 A corrected load keeps its shovel, and the total loaded changes by the difference. Its truck keeps
 its destination, and its queue or `due` time, unless that place doesn't take the load, the blend no
-longer allows it even without the plans, or another stockpile's band is nearer and its shovel didn't send it to this one.
-Then it's reassigned, as are loads that relied on it. A broken truck's load can be corrected too. A
-truck with no load gets 409 `no_load`. One that has begun tipping gets 409 `out_of_step`, and has to
-report `abort` first.
+longer allows it even without the plans, or another stockpile's band is nearer and its shovel didn't
+send it to this one. Then it's reassigned, as are loads that relied on it. A broken truck's load can be
+corrected too. A truck with no load gets 409 `no_load`. One that has begun tipping gets 409
+`out_of_step`, and has to report `abort` first.
 
 In `GET /places`, `held_by` is the truck that's loading or tipping at a place, and is left out if
 there's none. `is_blocked` is true while a broken truck holds it, which doesn't change its `is_down`.

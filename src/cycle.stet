@@ -3,8 +3,9 @@
 import error
 import ./blend { Crusher, Reading }
 import ./place { Place }
+import ./rules
 import ./state { State, Tip }
-import ./stockpile { is_after_tip }
+import ./stockpile { is_after_tip, Stockpile }
 import ./truck {
   hold_of, is_driving_to, is_loading, is_queued_at, is_tipping, Load, Truck, Waiting,
 }
@@ -148,6 +149,25 @@ pub fn finish_tipping(edit state: State, name: Name, id: Str, now: Moment) {
       }
   }
 
+  // The tonnes move from the truck to a new record and its destination's total.
+  claim if succeeds and (old state).trucks.row(name)?.status is some(:hauling(trip)) {
+    state.carried_since(old state) == -trip.load.tonnes.units
+      and (old state).tips.row((now, id)) is none
+      and state.tips.differs_only_at((old state).tips, (now, id))
+      and state.tonnes_tipped.differs_only_at((old state).tonnes_tipped, trip.destination)
+      and state.tonnes_tipped.row(trip.destination)
+        == ((old state).tonnes_tipped.row(trip.destination) else 0) + trip.load.tonnes
+  }
+
+  claim if succeeds and (old state).trucks.row(name)?.status is some(:hauling(trip)) {
+    (old state).places.row(trip.destination) is some(was)
+      and state.places.row(trip.destination) is some(place)
+      and has_only_gained(place, was, trip.load)
+  }
+
+  claim if rules.bin_follows_tips(old state, state) returns follows { follows }
+  claim state.tonnes_loaded == (old state).tonnes_loaded
+  claim identical(state.roads, (old state).roads)
   claim state.has_same_trucks_but(name, old state)
 
   truck = find_truck(state, name)
@@ -159,6 +179,17 @@ pub fn finish_tipping(edit state: State, name: Name, id: Str, now: Moment) {
   bin = add_to_place(edit state, destination, load)
   state.tips.insert((now, id), Tip { truck: name, load, destination, bin })
   state.tonnes_tipped.put(destination, (state.tonnes_tipped.get(destination) else 0) + load.tonnes)
+}
+
+// Only the place's bin or stock has changed.
+spec fn has_only_gained(place: Place, was: Place, load: Load) -> Bool {
+  match (was.kind, load.material) {
+    (:crusher(_), :ore(_)) => place.kind is :crusher(stirred) and place == was.with_bin(stirred.bin)
+    (:stockpile(pile), :ore(_)) => place.kind is :stockpile(grown)
+      and place == Place { ..was, kind: :stockpile(Stockpile { ..pile, stock: grown.stock }) }
+    (:dump, :waste) => place == was
+    else => false
+  }
 }
 
 // Stirs a load into the crusher's bin, or a stockpile's stock. Returns none except at the crusher.
