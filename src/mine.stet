@@ -137,7 +137,6 @@ fn drop_from_loads(edit state: State, removed: Name) {
 
   names = state.trucks.all().keys()
   for done, name in names {
-    invariant state.has_moved_no_rock(old state)
     invariant every other: Name {
       state.trucks.row(other)
         == if names[..done].has(other) {
