@@ -237,9 +237,10 @@ a load if it's open, the roads lead there, and it's for that material.
   Any other entry of a dump is accepted. For a shovel, a stockpile or the crusher, that's only tested.
 - Entering a shovel gives it just the destination that was sent, which is a place to tip at, and a
   refusal changes nothing. Once a place is removed, no shovel or load on board has it as a destination.
-- The crusher is chosen for a load just when it can take it, the blend rule passes, the load suits the
-  predicted bin, and its shovel names no stockpile or dump that can take it. Naming the crusher plays no
-  part in that. The prediction is only tested.
+- When a load's destination is chosen afresh, it's the crusher just when that can take it, the blend rule
+  passes both ways, the load suits the predicted bin, and its shovel names no stockpile or dump that can
+  take it. Naming the crusher plays no part in that. The prediction is only tested, and so is the plan
+  of a truck that's sent to reclaim.
 - A load on board is picked for diversion only if it fails the blend rule without the plans. One that
   was for the crusher and has lost its trip is given it back whenever it's tried and passes that way,
   unless the crusher is closed or cut off, its shovel's destination can take it, or the change has had
@@ -263,6 +264,8 @@ a load if it's open, the roads lead there, and it's for that material.
   tested, on random changes to a small mine and on the largest and slowest ones. Such a change would save nothing.
 - They're about the stored data. Reading a request, passing it to the right function and writing the
   reply are only tested. That includes giving a repeated `begin` its 200 only during the hold.
+- Which loads were on their way to the crusher when a change began is read from a copy of the fleet.
+  That each route hands the dispatcher a true one is only tested.
 - The rules about loads read a truck's load by `Truck.on_board`, as the code does.
 - Older data may have two trucks being served at one place, and both may finish.
 - What's proved of a truck that begins to reclaim rests on the change before it having left the same
@@ -274,7 +277,7 @@ breaks one. No rule rests on that check alone.
 **Only tested:**
 - That the crusher gets the ore that the blend allows, that a change which leaves the blend as it was
   turns no load away, and that a truck gets work when only the crusher can take its load.
-- That the furthest trucks are the ones that lose the crusher.
+- That the furthest trucks are the ones that lose the crusher, and that each wait is counted once.
 - That a stockpile offers a trip whenever it should, that its stock covers all of the trucks sent there
   together, and that the last to arrive goes first when it's short.
 - That a load leaves its stockpile only for a strictly nearer band, and the choice among equal bands.
