@@ -1,34 +1,27 @@
 # Notes
 
-## Open questions
-None.
-
 ## Rules that must always hold
-1. Waste rock is never sent to the crusher.
+1. Waste rock is never sent to the crusher or let in there, even if it's a load that was corrected to
+   waste on its way.
 2. A load, dug or reclaimed, goes to the crusher only if the projected blend, counting loads on their
    way, stays in range or moves toward it.
-3. Every tonne loaded is on a truck or at a recorded destination, and a recorded load never changes.
-4. No truck is left heading for a shovel or a destination that has broken down.
+3. Every tonne loaded is on a truck or at a recorded destination. A recorded load never changes, and
+   only a controller's correction alters one on board, except that removing a place drops it as the
+   load's destination.
+4. No truck is left heading for, or queued at, a place that has broken down or that a broken truck holds.
 5. Only controllers change the mine, and a truck speaks only for itself.
-6. No truck is told to begin at a place where another is loading or tipping.
-7. A truck that's queued at a free, working place is let in.
-8. No truck is left heading for, or queued at, a place that a broken truck holds.
-9. A report that is a truck's next step is accepted, and so is the report of a breakdown.
-10. No working truck is left waiting while it could make a trip to a stockpile or a dump.
-11. No truck is left waiting because its only trip is a long one.
-12. A load corrected to waste is never let in at the crusher.
-13. Only a controller's correction alters a load on board, except that removing a place drops it as
-    the load's destination. The tonnes loaded always equal those on trucks plus those tipped.
-14. No truck is let in to load at a stockpile that holds less than its payload, and none is left
-    heading there to load except for the crusher.
-15. Only a tip, a loading or a survey changes a stockpile's stock, which is never negative.
-16. No load leaves the destination that it was given at its shovel for a quicker trip or a nearer band.
-17. A mine in which no shovel has a destination is dispatched just as it was before shovels could have
-    one, once the loads that were given one have been tipped. That gives way only to the rules here on
-    which truck is turned away, and which is kept.
-18. Ore with the destination `crusher` is sent there just when ore with no destination would be.
-19. No loaded truck is diverted from the crusher for a load that hasn't been dug or reclaimed yet.
-20. No valid repair within the mine's limits is refused.
+6. No truck is told to begin at a place where another is loading or tipping, and one that's queued at
+   a free, working place is let in.
+7. A truck's next step, the report of a breakdown and a valid repair within the mine's limits are
+   never refused.
+8. No working truck is left waiting while it could make a trip to a stockpile or a dump, or because
+   its only trip is a long one.
+9. No truck is let in to load at a stockpile that holds less than its payload, and none is left
+   heading there to load except for the crusher.
+10. Only a tip, a loading or a survey changes a stockpile's stock, which is never negative.
+11. No load leaves the destination that it was given at its shovel for a quicker trip or a nearer band.
+12. Ore with the destination `crusher` is sent there just when ore with no destination would be.
+13. No loaded truck is diverted from the crusher for a load that hasn't been dug or reclaimed yet.
 
 ## Other rules
 - The blend is measured over the crusher's bin, which is well mixed, and whose size the controller
