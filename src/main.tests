@@ -4,11 +4,17 @@ import random
 import tasks
 import server/access_test { Customer }
 import server/request_search
-import server/scenarios { Reply, TestClient, anonymous, as_user, kill, move_clock, start }
+import server/scenarios { Reply, anonymous, kill, move_clock, start }
+import ./scenes/steps {
+  abort, arrive, ask, begin, blend_field, break_down, client, command, controller, correct,
+  CrusherForm, destination_of, enter_crusher, enter_dump, enter_road, enter_shovel, enter_stockpile,
+  enter_truck, expect_trip, fetch, field_of, haul_in, hold_on, loaded, offer_stock, outcome_of,
+  place_form, pull_in, queue_at, remove, send_once, shovel_form, show, stock_at, task_in, tip_at,
+  tipped, token_of, trip_in,
+}
+import ./units { Grade, Material, Tonnes }
 
 with scenarios
-
-fn token_of(name: Str) -> Text { "the-secret-token-of-{name}" }
 
 fn with_server(scene: fn()) {
   var names: List<Text> = ["t1", "t2", "t3", "t4"]
@@ -21,19 +27,11 @@ fn with_server(scene: fn()) {
   )
 }
 
-fn client(name: Str) -> TestClient {
-  as_user(name).with_header("authorization", "Bearer {token_of(name)}")
-}
-
-fn controller() -> TestClient { client("kim") }
-
-const waste_shovel = `{"material":"waste","load_seconds":180}`
-
 test "only a controller can enter a shovel, and it survives a crash" {
   with_server(() => {
-    expect anonymous().put("/shovels/w1", waste_shovel).status() == 401
-    expect client("stranger").put("/shovels/w1", waste_shovel).status() == 401
-    expect controller().put("/shovels/w1", waste_shovel).status() == 204
+    expect anonymous().put("/shovels/w1", shovel_form(:waste)).status() == 401
+    expect client("stranger").put("/shovels/w1", shovel_form(:waste)).status() == 401
+    expect controller().put("/shovels/w1", shovel_form(:waste)).status() == 204
     kill()
     start([])
     expect controller().get("/places").int_at("places.size") == 1
@@ -53,28 +51,23 @@ test "ore needs a grade, and waste has none" {
   })
 }
 
-fn enter(path: Str, body: Str) { expect controller().put(path, body).status() == 204 }
-
 test "the crusher's bin starts on target, and keeps its grade until one is entered" {
   with_server(() => {
-    enter("/crusher", `{"min_grade":61,"max_grade":63,"bin_tonnes":2000,"tip_seconds":60}`)
-    expect controller().get("/places").json_at("places.0.blend.bin_grade") == "62.00"
-    enter("/crusher", `{"min_grade":50,"max_grade":52,"bin_tonnes":900,"tip_seconds":60}`)
-    expect controller().get("/places").json_at("places.0.blend.bin_grade") == "62.00"
-    enter(
-      "/crusher",
-      `{"min_grade":50,"max_grade":52,"bin_tonnes":900,"bin_grade":55.5,"tip_seconds":60}`,
-    )
-    expect controller().get("/places").json_at("places.0.blend.bin_grade") == "55.50"
+    enter_crusher(bin_tonnes: 2_000)
+    expect blend_field("bin_grade") == "62.00"
+    enter_crusher(min_grade: 50, max_grade: 52, bin_tonnes: 900)
+    expect blend_field("bin_grade") == "62.00"
+    enter_crusher(min_grade: 50, max_grade: 52, bin_tonnes: 900, bin_grade: 55.5)
+    expect blend_field("bin_grade") == "55.50"
 
-    backwards = `{"min_grade":63,"max_grade":61,"bin_tonnes":2000,"tip_seconds":60}`
+    backwards = json.encode(CrusherForm { min_grade: 63, max_grade: 61 })
     expect controller().put("/crusher", backwards).status() == 400
   })
 }
 
 test "a place keeps its kind, and nothing else can pass for the crusher" {
   with_server(() => {
-    enter("/stockpiles/rom", `{"tip_seconds":60}`)
+    enter_stockpile("rom")
     expect controller().put("/dumps/rom", `{"tip_seconds":60}`).text_at("error") == "name_taken"
     expect controller().put("/dumps/crusher", `{"tip_seconds":60}`).text_at("error") == "name_taken"
     expect controller().get("/places").int_at("places.size") == 1
@@ -83,58 +76,53 @@ test "a place keeps its kind, and nothing else can pass for the crusher" {
 
 test "a mine has at most 100 places" {
   with_server(() => {
-    for i in 0..100 { enter("/dumps/d{i}", `{"tip_seconds":60}`) }
-    expect controller().put("/shovels/w1", waste_shovel).text_at("error") == "too_many_places"
-    enter("/dumps/d0", `{"tip_seconds":90}`)
+    for i in 0..100 { enter_dump("d{i}") }
+    expect controller().put("/shovels/w1", shovel_form(:waste)).text_at("error")
+      == "too_many_places"
+    enter_dump("d0", tip_seconds: 90)
   })
 }
 
 test "a road is entered and removed in both directions" {
   with_server(() => {
-    enter("/shovels/w1", waste_shovel)
-    enter("/dumps/east", `{"tip_seconds":60}`)
+    enter_shovel("w1", :waste)
+    enter_dump("east")
     expect controller().put("/roads/w1/west", `{"seconds":600}`).status() == 404
     expect controller().put("/roads/w1/w1", `{"seconds":600}`).status() == 400
 
-    enter("/roads/w1/east", `{"seconds":600,"return_seconds":400}`)
+    enter_road("w1", "east", 600, return_seconds: 400)
     expect controller().get("/roads").json_at("roads")
       == `[{"from":"east","to":"w1","seconds":400},{"from":"w1","to":"east","seconds":600}]`
 
-    expect controller().delete("/roads/east/w1").status() == 204
+    remove("/roads/east/w1")
     expect controller().get("/roads").int_at("roads.size") == 0
   })
 }
 
 test "a truck sees only itself, and can't change the mine" {
   with_server(() => {
-    for name in ["t1", "t2"] { enter("/trucks/{name}", `{"payload_tonnes":200}`) }
+    for name in ["t1", "t2"] { enter_truck(name, 200) }
     expect controller().get("/trucks").int_at("trucks.size") == 2
     expect client("t1").get("/trucks/t1").text_at("status") == "parked"
     expect client("t3").get("/trucks/t3").status() == 404
     expect client("t1").get("/trucks/t2").status() == 403
     expect client("t1").get("/trucks").status() == 403
     expect client("t1").put("/trucks/t1", `{"payload_tonnes":300}`).status() == 403
-    expect client("t1").put("/shovels/w1", waste_shovel).status() == 403
+    expect client("t1").put("/shovels/w1", shovel_form(:waste)).status() == 403
   })
 }
 
 // ## Dispatch
 
-fn enter_ore(name: Str, grade: Str) {
-  enter("/shovels/{name}", "\{\"material\":\"ore\",\"grade\":{grade},\"load_seconds\":180}")
-}
-
 // The crusher needs 61% to 63%, and has room in that range for one 200 t load of 58% ore.
 fn enter_mine() {
-  enter("/crusher", `{"min_grade":61,"max_grade":63,"bin_tonnes":1000,"tip_seconds":60}`)
-  enter("/stockpiles/rom", `{"tip_seconds":60}`)
-  enter("/dumps/east", `{"tip_seconds":60}`)
-  enter_ore("low", "58")
-  for place in ["crusher", "rom", "east"] {
-    enter("/roads/low/{place}", `{"seconds":600,"return_seconds":300}`)
-  }
+  enter_crusher(bin_tonnes: 1_000)
+  enter_stockpile("rom")
+  enter_dump("east")
+  enter_shovel("low", :ore(58))
+  for place in ["crusher", "rom", "east"] { enter_road("low", place, 600, return_seconds: 300) }
 
-  for name in ["t1", "t2", "t3", "t4"] { enter("/trucks/{name}", `{"payload_tonnes":200}`) }
+  for name in ["t1", "t2", "t3", "t4"] { enter_truck(name, 200) }
 }
 
 fn with_mine(scene: fn()) {
@@ -144,17 +132,6 @@ fn with_mine(scene: fn()) {
   })
 }
 
-fn report_at(truck: Str, event: Str, place: Str) -> Reply {
-  client(truck).post("/trucks/{truck}/{event}", json.object().put("at", place).finish())
-}
-
-fn ask(truck: Str) -> Reply { report_at(truck, "ask", "crusher") }
-fn show(truck: Str) -> Reply { client(truck).get("/trucks/{truck}") }
-
-fn trip_in(reply: Reply) -> Text {
-  "{reply.text_at("shovel")} to {reply.text_at("destination")}"
-}
-
 test "an empty truck gets a shovel and a destination, and the same ones if it asks again" {
   with_mine(() => {
     first = ask("t1")
@@ -162,16 +139,16 @@ test "an empty truck gets a shovel and a destination, and the same ones if it as
     expect first.text_at("due").starts_with("2027-03-01T09:05:")
     expect ask("t1").body == first.body
     expect trip_in(ask("t2")) == "low to rom"
-    expect report_at("t3", "ask", "nowhere").text_at("error") == "unknown_place"
+    expect ask("t3", "nowhere").text_at("error") == "unknown_place"
     expect client("t1").post("/trucks/t3/ask", `{"at":"crusher"}`).status() == 403
   })
 }
 
 test "a truck that can't be given work waits, and gets some as soon as there is any" {
   with_mine(() => {
-    enter("/dumps/west", `{"tip_seconds":60}`)
-    expect report_at("t1", "ask", "west").text_at("status") == "waiting"
-    enter("/roads/west/east", `{"seconds":100}`)
+    enter_dump("west")
+    expect ask("t1", "west").text_at("status") == "waiting"
+    enter_road("west", "east", 100)
     expect trip_in(show("t1")) == "low to crusher"
   })
 }
@@ -185,42 +162,16 @@ test "when trucks ask at once, only one gets the last room in the blend" {
 
 // ## The haul cycle
 
-fn loaded(truck: Str, tonnes: Str) -> Reply {
-  client(truck).post("/trucks/{truck}/loaded", "\{\"tonnes\":{tonnes}}")
-}
-
-fn tipped(truck: Str) -> Reply { client(truck).post("/trucks/{truck}/tipped", "") }
-
-fn pull_in(truck: Str, place: Str) {
-  expect report_at(truck, "arrive", place).status() == 200
-  expect report_at(truck, "begin", place).status() == 200
-}
-
-// Takes an empty truck from the crusher through its loading, and returns its destination.
-fn fetch(truck: Str, tonnes: Str = "200") -> Text {
-  pull_in(truck, ask(truck).text_at("shovel"))
-  loaded(truck, tonnes).text_at("destination")
-}
-
-fn place(name: Str, field: Str) -> Text {
-  places = controller().get("/places")
-  for i in 0..places.int_at("places.size") {
-    if places.text_at("places.{i}.name") == name { return places.json_at("places.{i}.{field}") }
-  }
-
-  panic("there's no such place")
-}
-
 test "a load is carried to the crusher, through a crash, and changes its blend" {
   with_mine(() => {
-    expect fetch("t1", "250.0") == "crusher"
+    expect fetch("t1", 250.0) == "crusher"
     kill()
     start([])
     expect show("t1").json_at("load")
       == `{"shovel":"low","material":"ore","grade":58.00,"tonnes":250.0}`
     pull_in("t1", "crusher")
     expect tipped("t1").text_at("status") == "parked"
-    expect place("crusher", "blend.bin_grade") == "61.20"
+    expect blend_field("bin_grade") == "61.20"
     expect trip_in(ask("t1")) == "low to rom"
   })
 }
@@ -228,23 +179,23 @@ test "a load is carried to the crusher, through a crash, and changes its blend" 
 test "a load that is heavier than planned is diverted if the blend would drift" {
   with_mine(() => {
     expect ask("t1").text_at("destination") == "crusher"
-    expect fetch("t1", "333.4") == "rom"
-    expect fetch("t2", "333.3") == "crusher"
+    expect fetch("t1", 333.4) == "rom"
+    expect fetch("t2", 333.3) == "crusher"
   })
 }
 
 test "a report that isn't the truck's next step is refused" {
   with_mine(() => {
-    expect report_at("t1", "arrive", "low").text_at("error") == "out_of_step"
+    expect arrive("t1", "low").text_at("error") == "out_of_step"
     _ = ask("t1")
-    expect report_at("t1", "arrive", "rom").status() == 409
-    expect report_at("t1", "begin", "low").status() == 409
-    expect loaded("t1", "200").status() == 409
+    expect arrive("t1", "rom").status() == 409
+    expect begin("t1", "low") == "409 out_of_step"
+    expect loaded("t1", 200).status() == 409
     pull_in("t1", "low")
     expect ask("t1").status() == 409 and tipped("t1").status() == 409
-    expect loaded("t1", "0").status() == 400
-    expect loaded("t1", "200").status() == 200
-    expect loaded("t1", "200").status() == 409 and tipped("t1").status() == 409
+    expect loaded("t1", 0).status() == 400
+    expect loaded("t1", 200).status() == 200
+    expect loaded("t1", 200).status() == 409 and tipped("t1").status() == 409
     pull_in("t1", "crusher")
     expect tipped("t1").status() == 200
     expect tipped("t1").status() == 409
@@ -253,38 +204,36 @@ test "a report that isn't the truck's next step is refused" {
 
 // ## Breakdowns and other changes
 
-fn command(path: Str) { expect controller().post(path, "").status() is 200 | 204 }
-
 fn enter_high_shovel() {
-  enter_ore("high", "66")
-  enter("/roads/high/crusher", `{"seconds":600}`)
+  enter_shovel("high", :ore(66))
+  enter_road("high", "crusher", 600)
 }
 
 test "a broken shovel's trucks go to another, but one that is being loaded can finish" {
   with_mine(() => {
     for truck in ["t1", "t2", "t3"] { _ = ask(truck) }
     pull_in("t1", "low")
-    _ = report_at("t2", "arrive", "low")
+    queue_at("t2", "low")
     enter_high_shovel()
     command("/places/low/breakdown")
 
     expect show("t2").text_at("shovel") == "high" and show("t3").text_at("shovel") == "high"
-    expect report_at("t2", "begin", "low").status() == 409
-    expect loaded("t1", "80").json_at("load.tonnes") == "80.0"
+    expect begin("t2", "low") == "409 out_of_step"
+    expect loaded("t1", 80).json_at("load.tonnes") == "80.0"
 
     // Entering a new grade doesn't repair it.
-    enter_ore("low", "59")
-    expect place("low", "is_down") == "true"
+    enter_shovel("low", :ore(59))
+    expect field_of("low", "is_down") == "true"
   })
 }
 
 test "a broken crusher's loads go to a stockpile, or wait on their trucks" {
   with_mine(() => {
-    expect fetch("t1") == "crusher"
-    _ = report_at("t1", "arrive", "crusher")
+    expect fetch("t1", 200) == "crusher"
+    queue_at("t1", "crusher")
     command("/places/crusher/breakdown")
     expect show("t1").text_at("destination") == "rom"
-    expect report_at("t1", "begin", "crusher").status() == 409
+    expect begin("t1", "crusher") == "409 out_of_step"
 
     command("/places/rom/breakdown")
     expect show("t1").text_at("status") == "waiting"
@@ -296,13 +245,13 @@ test "a broken crusher's loads go to a stockpile, or wait on their trucks" {
 
 test "a broken truck keeps its load, and a load that relied on it is diverted" {
   with_mine(() => {
-    expect fetch("t1") == "crusher"
+    expect fetch("t1", 200) == "crusher"
     enter_high_shovel()
-    expect fetch("t2") == "crusher" and show("t2").text_at("load.shovel") == "high"
+    expect fetch("t2", 200) == "crusher" and show("t2").text_at("load.shovel") == "high"
     command("/places/high/breakdown")
-    expect fetch("t3") == "crusher"
+    expect fetch("t3", 200) == "crusher"
 
-    broken = client("t2").post("/trucks/t2/breakdown", "")
+    broken = break_down("t2")
     expect broken.text_at("status") == "waiting" and broken.json_at("load.tonnes") == "200.0"
     expect [show("t1"), show("t3")].map(reply => reply.text_at("destination")).sorted()
       == ["crusher", "rom"]
@@ -316,30 +265,28 @@ test "a broken truck keeps its load, and a load that relied on it is diverted" {
 
 test "a new range diverts a load on its way, but not one that is being tipped" {
   with_mine(() => {
-    expect fetch("t1", "100") == "crusher" and fetch("t2", "100") == "crusher"
+    expect fetch("t1", 100) == "crusher" and fetch("t2", 100) == "crusher"
     pull_in("t1", "crusher")
-    enter("/crusher", `{"min_grade":62,"max_grade":63,"bin_tonnes":1000,"tip_seconds":60}`)
+    enter_crusher(min_grade: 62, bin_tonnes: 1_000)
     expect show("t1").text_at("status") == "tipping"
     expect show("t2").text_at("destination") == "rom"
 
-    expect client("t1").post("/trucks/t1/abort", "").text_at("destination") == "rom"
+    expect abort("t1").text_at("destination") == "rom"
   })
 }
 
 test "a load that a newer one has made unwanted is diverted before it can begin" {
   with_mine(() => {
-    enter(
-      "/crusher",
-      `{"min_grade":61,"max_grade":63,"bin_tonnes":1000,"bin_grade":57.5,"tip_seconds":60}`,
-    )
-    expect fetch("t1") == "crusher" and report_at("t1", "arrive", "crusher").status() == 200
+    enter_crusher(bin_tonnes: 1_000, bin_grade: 57.5)
+    expect fetch("t1", 200) == "crusher"
+    queue_at("t1", "crusher")
 
     // With t2's 66% counted, the blend is 58.9%, and t1's 58% would pull it away from the range.
     enter_high_shovel()
     expect trip_in(ask("t2")) == "high to crusher"
     expect show("t1").text_at("status") == "queued_to_tip"
-    expect fetch("t2") == "crusher"
-    expect report_at("t1", "begin", "crusher").status() == 409
+    expect fetch("t2", 200) == "crusher"
+    expect begin("t1", "crusher") == "409 out_of_step"
     expect show("t1").text_at("destination") == "rom"
   })
 }
@@ -347,13 +294,11 @@ test "a load that a newer one has made unwanted is diverted before it can begin"
 // The bin is on the edge of the range, so t1's 58% may come only because t2's 66% does. Both are
 // queued at the crusher.
 fn queue_poor_load_behind_rich_one() {
-  enter(
-    "/crusher",
-    `{"min_grade":61,"max_grade":63,"bin_tonnes":1000,"bin_grade":61,"tip_seconds":60}`,
-  )
-  for (truck, grade) in [("t2", "66"), ("t1", "58")] {
-    enter_ore("low", grade)
-    expect fetch(truck) == "crusher" and report_at(truck, "arrive", "crusher").status() == 200
+  enter_crusher(bin_tonnes: 1_000, bin_grade: 61)
+  for (truck, grade) in [("t2", Grade(66)), ("t1", Grade(58))] {
+    enter_shovel("low", :ore(grade))
+    expect fetch(truck, 200) == "crusher"
+    queue_at(truck, "crusher")
   }
 }
 
@@ -361,7 +306,7 @@ test "a load stays for the crusher when the one that it relies on aborts, and is
   with_mine(() => {
     queue_poor_load_behind_rich_one()
     expect begin("t2", "crusher") == "200 tipping"
-    expect client("t2").post("/trucks/t2/abort", "").text_at("destination") == "crusher"
+    expect abort("t2").text_at("destination") == "crusher"
     expect show("t1").text_at("destination") == "crusher"
     expect show("t1").text_at("status") == "queued_to_tip"
   })
@@ -369,22 +314,19 @@ test "a load stays for the crusher when the one that it relies on aborts, and is
 
 test "a load stays for the crusher when a plan that it relies on comes true" {
   with_mine(() => {
-    enter(
-      "/crusher",
-      `{"min_grade":61,"max_grade":63,"bin_tonnes":1000,"bin_grade":58,"tip_seconds":60}`,
-    )
-    enter_ore("low", "59.5")
-    enter_ore("high", "66")
-    enter("/roads/high/crusher", `{"seconds":3600}`)
-    enter("/trucks/t3", `{"payload_tonnes":500}`)
+    enter_crusher(bin_tonnes: 1_000, bin_grade: 58)
+    enter_shovel("low", :ore(59.5))
+    enter_shovel("high", :ore(66))
+    enter_road("high", "crusher", 3_600)
+    enter_truck("t3", 500)
     command("/places/low/breakdown")
     expect trip_in(ask("t2")) == "high to crusher" and trip_in(ask("t3")) == "high to crusher"
 
     // With both of those, t1's 59.5% leaves the blend in range. With only t3's, it doesn't.
     command("/places/low/repair")
-    expect fetch("t1") == "crusher" and show("t1").text_at("load.shovel") == "low"
+    expect fetch("t1", 200) == "crusher" and show("t1").text_at("load.shovel") == "low"
     pull_in("t2", "high")
-    expect loaded("t2", "200").text_at("destination") == "crusher"
+    expect loaded("t2", 200).text_at("destination") == "crusher"
     expect show("t1").text_at("destination") == "crusher"
   })
 }
@@ -392,20 +334,20 @@ test "a load stays for the crusher when a plan that it relies on comes true" {
 // The new range has room for t2's 50 t of 58%, but not for t1's 200 t. t2 is behind t1, so it's the
 // first to be looked at, while t1 still counts.
 fn narrow_the_range() {
-  enter("/crusher", `{"min_grade":61.5,"max_grade":63,"bin_tonnes":1000,"tip_seconds":60}`)
+  enter_crusher(min_grade: 61.5, bin_tonnes: 1_000)
   expect show("t1").text_at("destination") == "rom"
   expect show("t2").text_at("destination") == "crusher"
 }
 
 fn send_large_load_and_small_one() {
-  enter("/trucks/t2", `{"payload_tonnes":50}`)
-  expect fetch("t1") == "crusher" and fetch("t2", "50") == "crusher"
+  enter_truck("t2", 50)
+  expect fetch("t1", 200) == "crusher" and fetch("t2", 50) == "crusher"
 }
 
 test "a truck that a change leaves for the same place is still queued there" {
   with_mine(() => {
     send_large_load_and_small_one()
-    for truck in ["t1", "t2"] { expect report_at(truck, "arrive", "crusher").status() == 200 }
+    for truck in ["t1", "t2"] { queue_at(truck, "crusher") }
     move_clock(20s)
     narrow_the_range()
     move_clock(30s)
@@ -428,17 +370,17 @@ test "a load is waste if its shovel was in waste at any time while it was loaded
   with_mine(() => {
     expect trip_in(ask("t1")) == "low to crusher"
     pull_in("t1", "low")
-    enter("/shovels/low", waste_shovel)
+    enter_shovel("low", :waste)
     expect trip_in(show("t1")) == "low to east"
-    enter_ore("low", "62")
-    expect loaded("t1", "200").text_at("destination") == "east"
+    enter_shovel("low", :ore(62))
+    expect loaded("t1", 200).text_at("destination") == "east"
   })
 }
 
 test "a load keeps the grade that it was dug at" {
   with_mine(() => {
-    _ = fetch("t1")
-    enter("/shovels/low", waste_shovel)
+    _ = fetch("t1", 200)
+    enter_shovel("low", :waste)
     expect show("t1").json_at("load.grade") == "58.00"
       and show("t1").text_at("destination") == "crusher"
   })
@@ -446,8 +388,8 @@ test "a load keeps the grade that it was dug at" {
 
 test "a truck is diverted when its only road is closed" {
   with_mine(() => {
-    expect fetch("t1") == "crusher"
-    expect controller().delete("/roads/low/crusher").status() == 204
+    expect fetch("t1", 200) == "crusher"
+    remove("/roads/low/crusher")
     expect show("t1").text_at("destination") == "rom"
   })
 }
@@ -458,42 +400,37 @@ test "a truck can't be removed with a load, or a place with a truck at it" {
     pull_in("t1", "low")
     expect controller().delete("/trucks/t1").text_at("error") == "in_use"
     expect controller().delete("/places/low").text_at("error") == "in_use"
-    expect loaded("t1", "200").text_at("destination") == "crusher"
+    expect loaded("t1", 200).text_at("destination") == "crusher"
     expect controller().delete("/trucks/t1").text_at("error") == "in_use"
 
-    expect controller().delete("/places/crusher").status() == 204
+    remove("/places/crusher")
     expect not controller().get("/roads").contains("crusher")
     tip_at("t1", "rom")
-    expect controller().delete("/trucks/t1").status() == 204
-    expect controller().delete("/places/rom").status() == 204
+    remove("/trucks/t1")
+    remove("/places/rom")
     expect controller().get("/tonnes").json_at("tipped.rom") == "200.0"
   })
 }
 
 // ## Reports
 
-fn tip_at(truck: Str, destination: Str) {
-  pull_in(truck, destination)
-  expect tipped(truck).status() == 200
-}
-
 test "the shift report shows tonnage, waiting and the blend achieved" {
   with_mine(() => {
     _ = ask("t1")
-    _ = report_at("t1", "arrive", "low")
+    queue_at("t1", "low")
     move_clock(90s)
-    expect report_at("t1", "begin", "low").status() == 200
-    expect loaded("t1", "250").text_at("destination") == "crusher"
-    _ = report_at("t1", "arrive", "crusher")
+    expect begin("t1", "low") == "200 loading"
+    expect loaded("t1", 250).text_at("destination") == "crusher"
+    queue_at("t1", "crusher")
     move_clock(30s)
-    expect report_at("t1", "begin", "crusher").status() == 200 and tipped("t1").status() == 200
+    expect begin("t1", "crusher") == "200 tipping" and tipped("t1").status() == 200
 
-    tip_at("t2", fetch("t2", "210.5"))
-    enter_ore("low", "66")
-    tip_at("t1", fetch("t1", "150"))
-    enter("/shovels/low", waste_shovel)
-    tip_at("t3", fetch("t3", "190"))
-    _ = fetch("t4", "99")
+    tip_at("t2", fetch("t2", 210.5))
+    enter_shovel("low", :ore(66))
+    tip_at("t1", fetch("t1", 150))
+    enter_shovel("low", :waste)
+    tip_at("t3", fetch("t3", 190))
+    _ = fetch("t4", 99)
 
     report = controller().get("/shifts/current")
     expect report.text_at("date") == "2027-03-01" and report.text_at("shift") == "day"
@@ -528,12 +465,12 @@ fn minutes_waited(half: Str) -> Int {
 
 test "a handover splits a wait, and a load counts in the shift that tips it" {
   with_mine(() => {
-    _ = fetch("t1")
-    _ = report_at("t1", "arrive", "crusher")
+    _ = fetch("t1", 200)
+    queue_at("t1", "crusher")
     move_clock(80m)
     expect minutes_waited("day") == 60 and minutes_waited("night") == 20
 
-    expect report_at("t1", "begin", "crusher").status() == 200 and tipped("t1").status() == 200
+    expect begin("t1", "crusher") == "200 tipping" and tipped("t1").status() == 200
     move_clock(1h)
     expect minutes_waited("day") == 60 and minutes_waited("night") == 20
     expect controller().get("/shifts/2027-03-01/day").int_at("loads") == 0
@@ -557,11 +494,8 @@ test "a repair is accepted however long the trucks have waited for it" {
 
 test "the report counts the loads that left the blend out of range" {
   with_mine(() => {
-    enter(
-      "/crusher",
-      `{"min_grade":61,"max_grade":63,"bin_tonnes":1000,"bin_grade":52,"tip_seconds":60}`,
-    )
-    tip_at("t1", fetch("t1"))
+    enter_crusher(bin_tonnes: 1_000, bin_grade: 52)
+    tip_at("t1", fetch("t1", 200))
     expect controller().get("/shifts/current").json_at("blend")
       == `{"grade":58.00,"lowest":53.00,"highest":53.00,"loads_out_of_range":1}`
   })
@@ -569,13 +503,13 @@ test "the report counts the loads that left the blend out of range" {
 
 test "controllers see the queues and the projected blend" {
   with_mine(() => {
-    expect fetch("t1", "100") == "crusher"
+    expect fetch("t1", 100) == "crusher"
     expect trip_in(ask("t2")) == "low to crusher" and trip_in(ask("t3")) == "low to rom"
-    _ = report_at("t2", "arrive", "low")
-    expect place("low", "trucks_queued") == "1" and place("low", "trucks_on_way") == "1"
-    expect place("low", "wait_seconds") == "180"
-    expect place("crusher", "blend.projected_grade") == "61.64"
-    expect place("crusher", "blend.planned_grade") == "61.08"
+    queue_at("t2", "low")
+    expect field_of("low", "trucks_queued") == "1" and field_of("low", "trucks_on_way") == "1"
+    expect field_of("low", "wait_seconds") == "200"
+    expect blend_field("projected_grade") == "61.64"
+    expect blend_field("planned_grade") == "61.08"
   })
 }
 
@@ -584,30 +518,25 @@ test "controllers see the queues and the projected blend" {
 // t1 and t2 are queued at north, which is the only shovel, and t3 is parked.
 fn with_queue(scene: fn()) {
   with_server(() => {
-    enter("/crusher", `{"min_grade":61,"max_grade":63,"bin_tonnes":4000,"tip_seconds":60}`)
-    enter("/stockpiles/rom", `{"tip_seconds":45}`)
-    enter("/shovels/north", `{"material":"ore","grade":62,"load_seconds":200}`)
-    enter("/roads/north/crusher", `{"seconds":600}`)
-    enter("/roads/north/rom", `{"seconds":540}`)
-    for name in ["t1", "t2", "t3"] { enter("/trucks/{name}", `{"payload_tonnes":230}`) }
+    enter_crusher()
+    enter_stockpile("rom")
+    enter_shovel("north", :ore(62))
+    enter_road("north", "crusher", 600)
+    enter_road("north", "rom", 540)
+    for name in ["t1", "t2", "t3"] { enter_truck(name, 230) }
     for name in ["t1", "t2"] {
-      expect ask(name).status() == 200 and report_at(name, "arrive", "north").status() == 200
+      expect ask(name).status() == 200
+      queue_at(name, "north")
     }
 
     scene()
   })
 }
 
-fn outcome_of(reply: Reply) -> Text {
-  "{reply.status()} {reply.text_at(if reply.status() == 200 { "status" } else { "error" })}"
-}
-
-fn begin(truck: Str, place: Str) -> Text { outcome_of(report_at(truck, "begin", place)) }
-
 fn load_both_and_queue_at(destination: Str) {
   for truck in ["t1", "t2"] {
-    expect begin(truck, "north") == "200 loading" and loaded(truck, "230").status() == 200
-    expect report_at(truck, "arrive", destination).status() == 200
+    expect begin(truck, "north") == "200 loading" and loaded(truck, 230).status() == 200
+    queue_at(truck, destination)
   }
 }
 
@@ -620,7 +549,7 @@ test "a truck waits until the one before it is loaded, and the report counts all
     expect begin("t3", "north") == "409 out_of_step" and begin("t1", "north") == "409 out_of_step"
 
     move_clock(195s)
-    expect loaded("t1", "230").status() == 200
+    expect loaded("t1", 230).status() == 200
     expect begin("t2", "north") == "200 loading"
     expect controller().get("/shifts/current").int_at("waiting_seconds.at_shovels") == 200
   })
@@ -633,7 +562,7 @@ test "the first truck to begin holds the place, through a restart, until it abor
     kill()
     start([])
     expect begin("t1", "north") == "409 place_busy"
-    expect client("t2").post("/trucks/t2/abort", "").status() == 200
+    expect abort("t2").status() == 200
     expect begin("t1", "north") == "200 loading"
   })
 }
@@ -650,37 +579,33 @@ test "each kind of destination takes one truck at a time, even from a controller
     destination = each("crusher", "rom", "east")
     if destination == "rom" { command("/places/crusher/breakdown") }
     if destination == "east" {
-      enter("/dumps/east", `{"tip_seconds":60}`)
-      enter("/roads/north/east", `{"seconds":600}`)
-      enter("/shovels/north", waste_shovel)
+      enter_dump("east")
+      enter_road("north", "east", 600)
+      enter_shovel("north", :waste)
     }
 
     load_both_and_queue_at(destination)
     expect begin("t1", destination) == "200 tipping"
     expect begin("t2", destination) == "409 place_busy"
-    body = json.object().put("at", destination).finish()
-    expect outcome_of(controller().post("/trucks/t2/begin", body)) == "409 place_busy"
+    expect outcome_of(controller().post("/trucks/t2/begin", place_form(destination)))
+      == "409 place_busy"
     expect tipped("t1").status() == 200
     expect begin("t2", destination) == "200 tipping"
   })
 }
 
-fn break_down(truck: Str) -> Reply { client(truck).post("/trucks/{truck}/breakdown", "") }
-
-fn task_of(reply: Reply) -> Text { "{reply.text_at("status")}: {trip_in(reply)}" }
-
 test "trucks go to another shovel for as long as a broken truck holds theirs" {
   with_queue(() => {
     expect begin("t1", "north") == "200 loading"
-    enter("/shovels/south", `{"material":"ore","grade":62,"load_seconds":200}`)
-    enter("/roads/south/crusher", `{"seconds":900}`)
+    enter_shovel("south", :ore(62))
+    enter_road("south", "crusher", 900)
     expect break_down("t1").text_at("status") == "loading"
-    expect task_of(show("t2")) == "to_shovel: south to crusher"
+    expect task_in(show("t2")) == "to_shovel: south to crusher"
     expect ask("t3").text_at("shovel") == "south"
-    expect place("north", "is_down") == "false"
+    expect field_of("north", "is_down") == "false"
 
     command("/trucks/t1/abort")
-    expect report_at("t3", "ask", "rom").text_at("shovel") == "north"
+    expect ask("t3", "rom").text_at("shovel") == "north"
   })
 }
 
@@ -690,8 +615,8 @@ test "trucks wait if a broken truck holds the only shovel, and queue again once 
     expect show("t2").text_at("status") == "waiting"
 
     expect controller().post("/trucks/t1/repair", "").text_at("status") == "loading"
-    expect task_of(show("t2")) == "to_shovel: north to crusher"
-    expect report_at("t2", "arrive", "north").status() == 200
+    expect task_in(show("t2")) == "to_shovel: north to crusher"
+    queue_at("t2", "north")
     expect begin("t2", "north") == "409 place_busy"
   })
 }
@@ -709,7 +634,7 @@ test "loads go to a stockpile for as long as a broken truck holds the crusher" {
     expect controller().get("/tonnes").body
       == `{"loaded":460.0,"on_trucks":230.0,"tipped":{"crusher":230.0}}`
     pull_in("t3", "north")
-    expect loaded("t3", "230").text_at("destination") == "crusher"
+    expect loaded("t3", 230).text_at("destination") == "crusher"
   })
 }
 
@@ -722,36 +647,17 @@ test "a truck that breaks down in the queue holds nothing" {
 
 // ## Weighing the drive against the wait
 
-fn shovel_form(grade: Int?, destination: Str?) -> Text {
-  shovel = match grade {
-    some(percent) => json.object().put("material", "ore").put("grade", percent)
-    none => json.object().put("material", "waste")
-  }
-
-  directed = if destination is some(name) { shovel.put("destination", name) } else { shovel }
-  directed.put("load_seconds", 200).finish()
-}
-
-fn enter_shovel(name: Str, grade: Int?, destination: Str? = none) {
-  enter("/shovels/{name}", shovel_form(grade, destination))
-}
-
-fn enter_road(from: Str, to: Str, seconds: Int) {
-  enter("/roads/{from}/{to}", json.object().put("seconds", seconds).finish())
-}
-
 // North is the only shovel, and digs 62% ore. t1 and t2 are parked.
-fn with_north(bin_grade: Int, scene: fn()) {
+fn with_north(bin_grade: Grade, scene: fn()) {
   with_server(() => {
-    crusher = json.object().put("min_grade", 61).put("max_grade", 63).put("tip_seconds", 60)
-    enter("/crusher", crusher.put("bin_tonnes", 4_000).put("bin_grade", bin_grade).finish())
-    enter("/stockpiles/rom", `{"tip_seconds":45}`)
-    enter("/dumps/east", `{"tip_seconds":45}`)
-    enter_shovel("north", 62)
+    enter_crusher(bin_grade: bin_grade)
+    enter_stockpile("rom")
+    enter_dump("east")
+    enter_shovel("north", :ore(62))
     enter_road("north", "crusher", 600)
     enter_road("north", "rom", 540)
     enter_road("north", "east", 500)
-    for name in ["t1", "t2"] { enter("/trucks/{name}", `{"payload_tonnes":230}`) }
+    for name in ["t1", "t2"] { enter_truck(name, 230) }
     scene()
   })
 }
@@ -766,7 +672,7 @@ fn trip_after_t1() -> Text {
 test "a truck queues for its shovel if driving to another would cost more" {
   (seconds, shovel) = each((7_200, "north"), (1_051, "north"), (1_050, "south"))
   with_north(bin_grade: 62, () => {
-    enter_shovel("south", 62)
+    enter_shovel("south", :ore(62))
     enter_road("south", "crusher", seconds)
     expect trip_after_t1() == "{shovel} to crusher"
   })
@@ -775,7 +681,7 @@ test "a truck queues for its shovel if driving to another would cost more" {
 test "a truck queues to feed the crusher if clearing waste would cost more" {
   (seconds, trip) = each((600, "north to crusher"), (300, "rock to east"))
   with_north(bin_grade: 62, () => {
-    enter_shovel("rock", none)
+    enter_shovel("rock", :waste)
     enter_road("rock", "east", seconds)
     expect trip_after_t1() == trip
   })
@@ -783,7 +689,7 @@ test "a truck queues to feed the crusher if clearing waste would cost more" {
 
 test "a distant shovel is still chosen for a better blend" {
   with_north(bin_grade: 61, () => {
-    enter_shovel("south", 66)
+    enter_shovel("south", :ore(66))
     enter_road("south", "crusher", 900)
     expect trip_in(ask("t1")) == "south to crusher"
   })
@@ -791,7 +697,7 @@ test "a distant shovel is still chosen for a better blend" {
 
 test "a truck is given its only trip, however long that is" {
   with_north(bin_grade: 62, () => {
-    enter_shovel("south", 62)
+    enter_shovel("south", :ore(62))
     enter_road("south", "crusher", 86_400)
     command("/places/north/breakdown")
     for truck in ["t1", "t2"] { expect trip_in(ask(truck)) == "south to crusher" }
@@ -800,21 +706,12 @@ test "a truck is given its only trip, however long that is" {
 
 // ## Correcting a load
 
-const to_waste = `{"material":"waste","tonnes":230}`
-
-fn correct(truck: Str, body: Str) -> Reply { controller().put("/trucks/{truck}/load", body) }
-
-fn correct_to_ore(truck: Str, grade: Str, tonnes: Str = "230") -> Reply {
-  correct(truck, "\{\"material\":\"ore\",\"grade\":{grade},\"tonnes\":{tonnes}}")
-}
-
-fn haul_in(reply: Reply) -> Text { "{reply.text_at("status")}: {reply.text_at("destination")}" }
-
 test "a load that's corrected to waste is turned away from the crusher, and reported as waste" {
   with_north(bin_grade: 62, () => {
-    expect fetch("t1", "230") == "crusher" and report_at("t1", "arrive", "crusher").status() == 200
+    expect fetch("t1", 230) == "crusher"
+    queue_at("t1", "crusher")
     move_clock(40s)
-    corrected = correct("t1", to_waste)
+    corrected = correct("t1", :waste)
     expect corrected.status() == 200 and haul_in(corrected) == "to_destination: east"
     expect corrected.json_at("load") == `{"shovel":"north","material":"waste","tonnes":230.0}`
     expect begin("t1", "crusher") == "409 out_of_step"
@@ -826,16 +723,16 @@ test "a load that's corrected to waste is turned away from the crusher, and repo
     expect report.json_at("shovels")
       == `[{"name":"north","loads":1,"tonnes":230.0,"waiting_seconds":0}]`
     expect report.int_at("waiting_seconds.at_destinations") == 40
-    expect place("crusher", "blend.bin_grade") == "62.00"
+    expect blend_field("bin_grade") == "62.00"
   })
 }
 
 test "a corrected load keeps its trip while the blend allows, and isn't called back" {
   with_north(bin_grade: 62, () => {
-    expect fetch("t1", "999") == "crusher"
+    expect fetch("t1", 999) == "crusher"
     due = show("t1").text_at("due")
     move_clock(1m)
-    corrected = correct_to_ore("t1", "62", "229.9")
+    corrected = correct("t1", :ore(62), 229.9)
     expect haul_in(corrected) == "to_destination: crusher" and corrected.text_at("due") == due
 
     totals = `{"loaded":229.9,"on_trucks":229.9,"tipped":{}}`
@@ -844,37 +741,38 @@ test "a corrected load keeps its trip while the blend allows, and isn't called b
     start([])
     expect controller().get("/tonnes").body == totals
 
-    expect correct_to_ore("t1", "40", "229.9").text_at("destination") == "rom"
-    expect correct_to_ore("t1", "62", "229.9").text_at("destination") == "rom"
+    expect correct("t1", :ore(40), 229.9).text_at("destination") == "rom"
+    expect correct("t1", :ore(62), 229.9).text_at("destination") == "rom"
   })
 }
 
 test "a corrected load stays in its queue, and is what the bin and the record get" {
   with_north(bin_grade: 62, () => {
-    expect fetch("t1", "230") == "crusher" and report_at("t1", "arrive", "crusher").status() == 200
+    expect fetch("t1", 230) == "crusher"
+    queue_at("t1", "crusher")
     move_clock(20s)
-    expect haul_in(correct_to_ore("t1", "60", "1000")) == "queued_to_tip: crusher"
+    expect haul_in(correct("t1", :ore(60), 1_000)) == "queued_to_tip: crusher"
     move_clock(30s)
     expect begin("t1", "crusher") == "200 tipping" and tipped("t1").status() == 200
 
-    expect place("crusher", "blend.bin_grade") == "61.60"
+    expect blend_field("bin_grade") == "61.60"
     expect controller().get("/shifts/2027-03-01/day/tips").json_at("tips.0.load")
       == `{"shovel":"north","material":"ore","grade":60.00,"tonnes":1000.0}`
     expect controller().get("/shifts/current").int_at("waiting_seconds.at_destinations") == 50
-    expect outcome_of(correct("t1", to_waste)) == "409 no_load"
+    expect outcome_of(correct("t1", :waste)) == "409 no_load"
   })
 }
 
-fn send_to_crusher(truck: Str, grade: Int) {
-  enter_shovel("north", grade)
-  expect fetch(truck, "230") == "crusher"
+fn send_to_crusher(truck: Str, grade: Grade) {
+  enter_shovel("north", :ore(grade))
+  expect fetch(truck, 230) == "crusher"
 }
 
 test "a load that relied on a corrected one is diverted in the same change" {
   with_north(bin_grade: 61, () => {
     send_to_crusher("t1", 66)
     send_to_crusher("t2", 58)
-    expect correct("t1", to_waste).text_at("destination") == "east"
+    expect correct("t1", :waste).text_at("destination") == "east"
     expect show("t2").text_at("destination") == "rom"
   })
 }
@@ -884,13 +782,13 @@ test "a corrected load that doesn't fit goes before a load that's further off, b
   (is_loaded, diverted, kept) = each((true, "t1", "t2"), (false, "t2", "t1"))
   with_north(bin_grade: 62, () => {
     send_to_crusher("t1", 62)
-    expect report_at("t1", "arrive", "crusher").status() == 200
-    enter_shovel("north", 50)
-    if is_loaded { _ = fetch("t2", "230") } else { _ = ask("t2") }
+    queue_at("t1", "crusher")
+    enter_shovel("north", :ore(50))
+    if is_loaded { _ = fetch("t2", 230) } else { _ = ask("t2") }
     other = show(kept).body
     expect show("t2").text_at("destination") == "crusher"
 
-    expect correct_to_ore("t1", "50").status() == 200
+    expect correct("t1", :ore(50)).status() == 200
     expect show(diverted).text_at("destination") == "rom"
     expect show(kept).body == other.replace("62.00", "50.00")
   })
@@ -902,50 +800,50 @@ test "a corrected load keeps its progress if it fits once those that relied on i
   with_north(bin_grade: 62, () => {
     send_to_crusher("t1", 66)
     send_to_crusher("t2", 40)
-    if step == "queued_to_tip" { _ = report_at("t1", "arrive", "crusher") }
+    if step == "queued_to_tip" { queue_at("t1", "crusher") }
     if not has_stockpile { command("/places/rom/breakdown") }
     before = show("t1").body
     move_clock(1m)
 
-    expect haul_in(correct_to_ore("t1", "60")) == "{step}: crusher"
+    expect haul_in(correct("t1", :ore(60))) == "{step}: crusher"
     expect show("t1").body == before.replace("66.00", "60.00")
     expect show("t2").text_at("status") == if has_stockpile { "to_destination" } else { "waiting" }
-    expect place("crusher", "blend.projected_grade") == "61.89"
+    expect blend_field("projected_grade") == "61.89"
   })
 }
 
 test "waste that's corrected to ore leaves its dump for the crusher" {
   with_north(bin_grade: 62, () => {
-    enter_shovel("north", none)
-    expect fetch("t1", "230") == "east"
-    expect correct_to_ore("t1", "62").text_at("destination") == "crusher"
+    enter_shovel("north", :waste)
+    expect fetch("t1", 230) == "east"
+    expect correct("t1", :ore(62)).text_at("destination") == "crusher"
   })
 }
 
 test "a correction needs a controller, a valid load, and one on board that isn't being tipped" {
   with_north(bin_grade: 62, () => {
     pull_in("t1", ask("t1").text_at("shovel"))
-    expect outcome_of(correct("t1", to_waste)) == "409 no_load"
-    load = loaded("t1", "230").json_at("load")
-    expect client("t1").put("/trucks/t1/load", to_waste).status() == 403
+    expect outcome_of(correct("t1", :waste)) == "409 no_load"
+    load = loaded("t1", 230).json_at("load")
+    expect client("t1").put("/trucks/t1/load", `{"material":"waste","tonnes":230}`).status() == 403
     for body in [
       `{"material":"ore","tonnes":230}`,
       `{"material":"waste","grade":62,"tonnes":230}`,
       `{"material":"waste","tonnes":0}`,
       `{"material":"waste","tonnes":1000.1}`,
     ] {
-      expect correct("t1", body).status() == 400
+      expect controller().put("/trucks/t1/load", body).status() == 400
     }
 
-    expect correct("t9", to_waste).status() == 404
+    expect correct("t9", :waste).status() == 404
     pull_in("t1", "crusher")
-    expect outcome_of(correct("t1", to_waste)) == "409 out_of_step"
+    expect outcome_of(correct("t1", :waste)) == "409 out_of_step"
     expect break_down("t1").status() == 200
-    expect outcome_of(correct("t1", to_waste)) == "409 out_of_step"
+    expect outcome_of(correct("t1", :waste)) == "409 out_of_step"
     expect show("t1").json_at("load") == load
 
-    expect client("t1").post("/trucks/t1/abort", "").status() == 200
-    corrected = correct("t1", to_waste)
+    expect abort("t1").status() == 200
+    corrected = correct("t1", :waste)
     expect outcome_of(corrected) == "200 waiting" and corrected.text_at("load.material") == "waste"
     expect controller().post("/trucks/t1/repair", "").text_at("destination") == "east"
   })
@@ -953,9 +851,9 @@ test "a correction needs a controller, a valid load, and one on board that isn't
 
 test "when a truck pulls in as its load is corrected to waste, just one of the two is accepted" {
   with_north(bin_grade: 62, () => {
-    _ = report_at("t1", "arrive", fetch("t1", "230"))
+    queue_at("t1", fetch("t1", 230))
     (begun, corrected) = simulate(only: [], () => {
-      tasks.all(() => begin("t1", "crusher"), () => outcome_of(correct("t1", to_waste)))
+      tasks.all(() => begin("t1", "crusher"), () => outcome_of(correct("t1", :waste)))
     })
 
     expect "{begun}, {corrected}, {show("t1").text_at("load.material")}" is "200 tipping, 409 out_of_step, ore"
@@ -965,47 +863,38 @@ test "when a truck pulls in as its load is corrected to waste, just one of the t
 
 test "a repeated begin doesn't let in a load that has since been corrected to waste" {
   with_north(bin_grade: 62, () => {
-    _ = report_at("t1", "arrive", fetch("t1", "230"))
+    queue_at("t1", fetch("t1", 230))
     expect outcome_of(send_once("t1", "begin", `{"at":"crusher"}`)) == "200 tipping"
     command("/trucks/t1/abort")
-    expect correct("t1", to_waste).status() == 200
+    expect correct("t1", :waste).status() == 200
     expect outcome_of(send_once("t1", "begin", `{"at":"crusher"}`)) == "409 out_of_step"
   })
 }
 
 // ## Showing who holds a place
 
-fn hold_on(name: Str) -> Text {
-  for shown in json.parse(controller().get("/places").body).at("places").items() {
-    if shown.at("name").text() != name { continue }
-    holder = shown.at("held_by").opt_text() else "nobody"
-    return if shown.at("is_blocked").bool() { "{holder}, blocked" } else { holder }
-  }
-
-  panic("there's no such place")
-}
-
 test "a place shows the truck that holds it, and is blocked while that one is broken" {
   with_north(bin_grade: 62, () => {
     expect hold_on("north") == "nobody" and not controller().get("/places").contains("held_by")
-    expect ask("t1").status() == 200 and report_at("t1", "arrive", "north").status() == 200
+    expect ask("t1").status() == 200
+    queue_at("t1", "north")
     expect hold_on("north") == "nobody"
     expect begin("t1", "north") == "200 loading"
     expect hold_on("north") == "t1"
 
     expect break_down("t1").status() == 200
-    expect hold_on("north") == "t1, blocked" and place("north", "is_down") == "false"
+    expect hold_on("north") == "t1, blocked" and field_of("north", "is_down") == "false"
     expect hold_on("crusher") == "nobody"
     command("/trucks/t1/repair")
     expect hold_on("north") == "t1"
-    expect loaded("t1", "230").status() == 200
+    expect loaded("t1", 230).status() == 200
     expect hold_on("north") == "nobody"
   })
 }
 
 test "a place's own breakdown neither blocks it nor hides the broken truck that does" {
   with_north(bin_grade: 62, () => {
-    pull_in("t1", fetch("t1"))
+    pull_in("t1", fetch("t1", 200))
     command("/places/crusher/breakdown")
     expect hold_on("crusher") == "t1"
     expect break_down("t1").status() == 200
@@ -1017,48 +906,22 @@ test "a place's own breakdown neither blocks it nor hides the broken truck that 
 
 // ## Stock
 
-// Enters a stockpile with these optional fields, such as `"min_grade":62`.
-fn put_pile(name: Str, fields: [Str]) -> Reply {
-  body = ([Text(`"tip_seconds":45`)] + fields.map(field => Text(field))).join(",")
-  controller().put("/stockpiles/{name}", "\{{body}}")
-}
-
-fn enter_pile(name: Str, fields: [Str]) { expect put_pile(name, fields).status() == 204 }
-
-fn survey(tonnes: Str, grade: Str) -> Text { "\"stock_tonnes\":{tonnes},\"stock_grade\":{grade}" }
-
 // Rom is quicker to reach from north than lean is, and is a minute from the crusher.
 fn with_stockpiles(scene: fn()) {
   with_north(bin_grade: 62, () => {
-    enter_pile("lean", [])
+    enter_stockpile("lean")
     enter_road("north", "lean", 700)
     enter_road("rom", "crusher", 60)
-    enter("/trucks/t3", `{"payload_tonnes":230}`)
+    enter_truck("t3", 230)
     scene()
   })
-}
-
-// Those of a place's fields that are shown, as JSON.
-fn fields_of(name: Str, fields: [Str]) -> List<Text> {
-  for shown in json.parse(controller().get("/places").body).at("places").items() {
-    if shown.at("name").text() != name { continue }
-    return fields
-      .filter(field => shown.at(field).opt_float() is not none)
-      .map(field => Text(shown.at(field).json()))
-  }
-
-  panic("there's no such place")
-}
-
-fn stock_at(name: Str) -> Text {
-  fields_of(name, ["stock_tonnes", "stock_grade"]).join(" at ")
 }
 
 test "a stockpile mixes in each load, and keeps its stock until it's surveyed or removed" {
   with_stockpiles(() => {
     command("/places/crusher/breakdown")
-    for (grade, tonnes) in [(64, "230"), (58, "100")] {
-      enter_shovel("north", grade)
+    for (grade, tonnes) in [(Grade(64), Tonnes(230)), (Grade(58), Tonnes(100))] {
+      enter_shovel("north", :ore(grade))
       tip_at("t1", fetch("t1", tonnes))
     }
 
@@ -1067,26 +930,26 @@ test "a stockpile mixes in each load, and keeps its stock until it's surveyed or
     kill()
     start([])
     expect stock_at("rom") == "330.0 at 62.18"
-    enter_pile("rom", [])
+    enter_stockpile("rom")
     expect stock_at("rom") == "330.0 at 62.18"
 
-    enter_pile("rom", [survey("1000", "60")])
+    enter_stockpile("rom", stock_tonnes: 1_000, stock_grade: 60)
     expect stock_at("rom") == "1000.0 at 60.00"
     expect controller().get("/tonnes").body
       == `{"loaded":330.0,"on_trucks":0.0,"tipped":{"rom":330.0}}`
 
-    expect controller().delete("/places/rom").status() == 204
-    enter_pile("rom", [])
+    remove("/places/rom")
+    enter_stockpile("rom")
     expect stock_at("rom") == "0.0"
   })
 }
 
 test "a survey may find anything from nothing to 10,000,000 t" {
   with_stockpiles(() => {
-    for nothing in [Text(`"stock_tonnes":0`), survey("0", "60")] {
-      enter_pile("rom", [survey("10000000", "100")])
+    for grade in [none, some(Grade(60))] {
+      enter_stockpile("rom", stock_tonnes: 10_000_000, stock_grade: 100)
       expect stock_at("rom") == "10000000.0 at 100.00"
-      enter_pile("rom", [nothing])
+      enter_stockpile("rom", stock_tonnes: 0, stock_grade: grade)
       expect stock_at("rom") == "0.0"
     }
   })
@@ -1094,17 +957,17 @@ test "a survey may find anything from nothing to 10,000,000 t" {
 
 test "a stockpile's entry needs a controller and valid fields, or it changes nothing" {
   with_stockpiles(() => {
-    enter_pile("rom", [survey("1000", "60")])
+    enter_stockpile("rom", stock_tonnes: 1_000, stock_grade: 60)
     before = controller().get("/places").body
-    for fields in [
-      Text(`"stock_tonnes":500`),
-      Text(`"stock_grade":60`),
-      survey("10000000.1", "60"),
-      survey("-0.1", "60"),
-      Text(`"min_grade":62.01,"max_grade":62`),
-      Text(`"load_seconds":0`),
+    for body in [
+      `{"tip_seconds":45,"stock_tonnes":500}`,
+      `{"tip_seconds":45,"stock_grade":60}`,
+      `{"tip_seconds":45,"stock_tonnes":10000000.1,"stock_grade":60}`,
+      `{"tip_seconds":45,"stock_tonnes":-0.1,"stock_grade":60}`,
+      `{"tip_seconds":45,"min_grade":62.01,"max_grade":62}`,
+      `{"tip_seconds":45,"load_seconds":0}`,
     ] {
-      expect put_pile("rom", [fields]).status() == 400
+      expect controller().put("/stockpiles/rom", body).status() == 400
     }
 
     emptied = `{"tip_seconds":45,"stock_tonnes":0}`
@@ -1120,17 +983,18 @@ test "a stockpile's entry needs a controller and valid fields, or it changes not
 fn with_bands(scene: fn()) {
   with_stockpiles(() => {
     command("/places/crusher/breakdown")
-    enter_pile("rom", [`"min_grade":62`])
-    enter_pile("lean", [`"max_grade":59`])
+    enter_stockpile("rom", min_grade: 62)
+    enter_stockpile("lean", max_grade: 59)
     scene()
   })
 }
 
 test "ore goes to the stockpile with the nearest band, and among equals to the quickest" {
   with_bands(() => {
-    for (grade, pile) in [("62", "rom"), ("59", "lean"), ("60", "lean"), ("60.5", "rom")] {
-      enter_ore("north", grade)
-      expect ask("t1").text_at("destination") == pile and fetch("t1", "230") == pile
+    cases: List<(Grade, Text)> = [(62, "rom"), (59, "lean"), (60, "lean"), (60.5, "rom")]
+    for (grade, pile) in cases {
+      enter_shovel("north", :ore(grade))
+      expect ask("t1").text_at("destination") == pile and fetch("t1", 230) == pile
       tip_at("t1", pile)
     }
   })
@@ -1138,14 +1002,14 @@ test "ore goes to the stockpile with the nearest band, and among equals to the q
 
 test "a band is shown, and is dropped if it's left out" {
   with_bands(() => {
-    expect place("rom", "min_grade") == "62.00" and place("lean", "max_grade") == "59.00"
-    enter_pile("lean", [`"min_grade":59,"max_grade":59`])
-    expect fields_of("lean", ["min_grade", "max_grade"]) == ["59.00", "59.00"]
-    enter_pile("lean", [])
-    expect fields_of("lean", ["min_grade", "max_grade"]).is_empty()
+    expect field_of("rom", "min_grade") == "62.00" and field_of("lean", "max_grade") == "59.00"
+    enter_stockpile("lean", min_grade: 59, max_grade: 59)
+    expect field_of("lean", "min_grade") == "59.00" and field_of("lean", "max_grade") == "59.00"
+    enter_stockpile("lean")
+    expect field_of("lean", "min_grade") is none and field_of("lean", "max_grade") is none
 
     // With no band, lean is as near as any to every grade.
-    enter_ore("north", "61.99")
+    enter_shovel("north", :ore(61.99))
     expect trip_in(ask("t1")) == "north to lean"
   })
 }
@@ -1153,12 +1017,12 @@ test "a band is shown, and is dropped if it's left out" {
 test "a load moves to a nearer band after any change, until it's being tipped" {
   has_begun = each(false, true)
   with_bands(() => {
-    expect fetch("t1", "230") == "rom"
-    expect haul_in(correct_to_ore("t1", "58")) == "to_destination: lean"
+    expect fetch("t1", 230) == "rom"
+    expect haul_in(correct("t1", :ore(58))) == "to_destination: lean"
     command("/places/lean/breakdown")
     expect haul_in(show("t1")) == "to_destination: rom"
 
-    expect report_at("t1", "arrive", "rom").status() == 200
+    queue_at("t1", "rom")
     move_clock(20s)
     if has_begun { expect begin("t1", "rom") == "200 tipping" }
     command("/places/lean/repair")
@@ -1169,45 +1033,43 @@ test "a load moves to a nearer band after any change, until it's being tipped" {
 
 test "a plan moves to a nearer band that can be reached, and its truck keeps its place" {
   with_bands(() => {
-    enter_ore("north", "60")
+    enter_shovel("north", :ore(60))
     expect trip_in(ask("t1")) == "north to lean" and trip_in(ask("t2")) == "north to lean"
     pull_in("t1", "north")
     due = show("t2").text_at("due")
     move_clock(1m)
 
-    enter_pile("middling", [`"min_grade":59.5,"max_grade":61`])
+    enter_stockpile("middling", min_grade: 59.5, max_grade: 61)
     expect trip_in(show("t2")) == "north to lean"
     enter_road("north", "middling", 3_000)
-    expect task_of(show("t1")) == "loading: north to middling"
+    expect task_in(show("t1")) == "loading: north to middling"
     expect trip_in(show("t2")) == "north to middling" and show("t2").text_at("due") == due
   })
 }
 
 test "a load doesn't move for a band that's only as near, and isn't called back by moving" {
   with_bands(() => {
-    enter_ore("north", "60")
-    expect fetch("t1", "230") == "lean"
+    enter_shovel("north", :ore(60))
+    expect fetch("t1", 230) == "lean"
     before = show("t1").body
     move_clock(1m)
     command("/places/crusher/repair")
-    enter_pile("rom", [`"min_grade":61`])
+    enter_stockpile("rom", min_grade: 61)
     expect show("t1").body == before
 
-    enter_pile("rom", [`"min_grade":60.99`])
+    enter_stockpile("rom", min_grade: 60.99)
     expect show("t1").text_at("destination") == "rom"
   })
 }
 
 // ## Reclaiming
 
-const loader = `"load_seconds":120`
-
 test "a loader is shown, and is dropped if it's left out" {
   with_stockpiles(() => {
-    enter_pile("rom", [loader])
-    expect fields_of("rom", ["service_seconds", "load_seconds"]) == ["45", "120"]
-    enter_pile("rom", [])
-    expect fields_of("rom", ["service_seconds", "load_seconds"]) == ["45"]
+    enter_stockpile("rom", load_seconds: 120)
+    expect field_of("rom", "service_seconds") == "45" and field_of("rom", "load_seconds") == "120"
+    enter_stockpile("rom")
+    expect field_of("rom", "service_seconds") == "45" and field_of("rom", "load_seconds") is none
   })
 }
 
@@ -1215,12 +1077,12 @@ test "a loader is shown, and is dropped if it's left out" {
 fn with_reclaiming(scene: fn()) {
   with_stockpiles(() => {
     command("/places/north/breakdown")
-    enter_pile("rom", [loader, survey("500", "64")])
+    offer_stock("rom", 500, 64)
     scene()
   })
 }
 
-fn load_at_rom(truck: Str, tonnes: Str) -> Reply {
+fn load_at_rom(truck: Str, tonnes: Tonnes) -> Reply {
   pull_in(truck, "rom")
   loaded(truck, tonnes)
 }
@@ -1229,10 +1091,10 @@ test "trucks reclaim for the crusher as far as the stock covers them" {
   with_reclaiming(() => {
     for truck in ["t1", "t2"] { expect trip_in(ask(truck)) == "rom to crusher" }
     expect ask("t3").text_at("status") == "waiting"
-    expect load_at_rom("t1", "240").json_at("load")
+    expect load_at_rom("t1", 240).json_at("load")
       == `{"shovel":"rom","material":"ore","grade":64.00,"tonnes":240.0}`
     expect stock_at("rom") == "260.0 at 64.00"
-    expect load_at_rom("t2", "270").status() == 200 and stock_at("rom") == "0.0"
+    expect load_at_rom("t2", 270).status() == 200 and stock_at("rom") == "0.0"
 
     for truck in ["t1", "t2"] { tip_at(truck, "crusher") }
     expect controller().get("/tonnes").body
@@ -1243,41 +1105,38 @@ test "trucks reclaim for the crusher as far as the stock covers them" {
     expect report.json_at("shovels")
       == `[{"name":"rom","loads":2,"tonnes":510.0,"grade":64.00,"waiting_seconds":0}]`
 
-    enter_pile("rom", [loader, survey("229.9", "62")])
+    offer_stock("rom", 229.9, 62)
     expect show("t3").text_at("status") == "waiting"
-    enter_pile("rom", [loader, survey("230", "62")])
+    offer_stock("rom", 230, 62)
     expect trip_in(show("t3")) == "rom to crusher"
   })
 }
 
 test "a truck reclaims only if the shovel that feeds the crusher has a queue" {
-  (has_loader, shovel) = each((true, "rom"), (false, "north"))
+  (load_seconds, shovel) = each((some(120), "rom"), (none, "north"))
   with_stockpiles(() => {
-    enter_pile("rom", [survey("5000", "62")] + if has_loader { [Text(loader)] } else { [] })
+    enter_stockpile("rom", stock_tonnes: 5_000, stock_grade: 62, load_seconds: load_seconds)
     expect trip_after_t1() == "{shovel} to crusher"
   })
 }
 
-fn dig_poor_ore_beside_stock_of(grade: Str) {
-  enter(
-    "/crusher",
-    `{"min_grade":61,"max_grade":63,"bin_tonnes":4000,"bin_grade":61,"tip_seconds":60}`,
-  )
-  enter_shovel("north", 58)
-  enter_pile("rom", [loader, survey("5000", grade)])
+fn dig_poor_ore_beside_stock_of(grade: Grade) {
+  enter_crusher(bin_grade: 61)
+  enter_shovel("north", :ore(58))
+  offer_stock("rom", 5_000, grade)
 }
 
 test "a rich stock makes room in the blend for a poor shovel" {
   with_stockpiles(() => {
-    dig_poor_ore_beside_stock_of("66")
-    expect trip_in(ask("t1")) == "rom to crusher" and fetch("t1", "230") == "crusher"
+    dig_poor_ore_beside_stock_of(66)
+    expect trip_in(ask("t1")) == "rom to crusher" and fetch("t1", 230) == "crusher"
     expect trip_in(ask("t2")) == "north to crusher"
   })
 }
 
 test "a stock that the crusher wouldn't take isn't reclaimed" {
   with_stockpiles(() => {
-    dig_poor_ore_beside_stock_of("58")
+    dig_poor_ore_beside_stock_of(58)
     expect trip_in(ask("t1")) == "north to rom"
   })
 }
@@ -1288,7 +1147,7 @@ test "when the crusher breaks down, only a loading that has begun goes on, and i
     pull_in("t1", "rom")
     command("/places/crusher/breakdown")
     expect show("t2").text_at("status") == "waiting" and show("t1").text_at("status") == "loading"
-    expect loaded("t1", "230").text_at("destination") == "rom"
+    expect loaded("t1", 230).text_at("destination") == "rom"
     expect stock_at("rom") == "270.0 at 64.00"
     tip_at("t1", "rom")
     expect stock_at("rom") == "500.0 at 64.00"
@@ -1302,15 +1161,15 @@ test "when stock is short the last to arrive goes first, and a loading that has 
     first = ask("t1").body
     move_clock(10s)
     expect trip_in(ask("t2")) == "rom to crusher"
-    enter_pile("rom", [loader, survey("300", "64")])
+    offer_stock("rom", 300, 64)
     expect show("t1").body == first and show("t2").text_at("status") == "waiting"
 
     pull_in("t1", "rom")
-    enter_pile("rom", [loader, `"stock_tonnes":0`])
-    reply = loaded("t1", "230")
+    enter_stockpile("rom", stock_tonnes: 0, load_seconds: 120)
+    reply = loaded("t1", 230)
     expect reply.json_at("load.grade") == "64.00" and reply.text_at("destination") == "crusher"
     expect stock_at("rom") == "0.0"
-    expect correct_to_ore("t1", "64", "200").status() == 200 and stock_at("rom") == "0.0"
+    expect correct("t1", :ore(64), 200).status() == 200 and stock_at("rom") == "0.0"
   })
 }
 
@@ -1319,16 +1178,13 @@ test "a truck that hasn't begun is reassigned when its trip is no longer on offe
     (each("loader", "grade", "range", "payload", "road", "breakdown"), each(false, true))
   with_reclaiming(() => {
     expect trip_in(ask("t1")) == "rom to crusher"
-    if has_arrived { expect report_at("t1", "arrive", "rom").status() == 200 }
+    if has_arrived { queue_at("t1", "rom") }
     match change {
-      "loader" => enter_pile("rom", [])
-      "grade" => enter_pile("rom", [loader, survey("500", "40")])
-      "range" =>
-        enter("/crusher", `{"min_grade":61,"max_grade":62,"bin_tonnes":4000,"tip_seconds":60}`)
-      "payload" => enter("/trucks/t1", `{"payload_tonnes":500.1}`)
-      "road" => for from in ["rom", "north"] {
-        expect controller().delete("/roads/{from}/crusher").status() == 204
-      }
+      "loader" => enter_stockpile("rom")
+      "grade" => offer_stock("rom", 500, 40)
+      "range" => enter_crusher(max_grade: 62)
+      "payload" => enter_truck("t1", 500.1)
+      "road" => for from in ["rom", "north"] { remove("/roads/{from}/crusher") }
       else => command("/places/rom/breakdown")
     }
 
@@ -1339,11 +1195,11 @@ test "a truck that hasn't begun is reassigned when its trip is no longer on offe
 test "a loading that has begun keeps its grade, whatever a survey finds, and without its loader" {
   with_reclaiming(() => {
     pull_in("t1", ask("t1").text_at("shovel"))
-    enter_pile("rom", [survey("1000", "30")])
-    expect task_of(show("t1")) == "loading: rom to crusher"
+    enter_stockpile("rom", stock_tonnes: 1_000, stock_grade: 30)
+    expect task_in(show("t1")) == "loading: rom to crusher"
     kill()
     start([])
-    expect loaded("t1", "230").json_at("load.grade") == "64.00"
+    expect loaded("t1", 230).json_at("load.grade") == "64.00"
     expect stock_at("rom") == "770.0 at 30.00"
   })
 }
@@ -1358,11 +1214,9 @@ test "a loading that's given up takes nothing from the stock" {
 
 test "a load that's heavier than planned leaves too little for the next truck" {
   with_reclaiming(() => {
-    for truck in ["t1", "t2"] {
-      expect report_at(truck, "arrive", ask(truck).text_at("shovel")).status() == 200
-    }
+    for truck in ["t1", "t2"] { queue_at(truck, ask(truck).text_at("shovel")) }
 
-    expect begin("t2", "rom") == "200 loading" and loaded("t2", "270.1").status() == 200
+    expect begin("t2", "rom") == "200 loading" and loaded("t2", 270.1).status() == 200
     expect begin("t1", "rom") == "409 out_of_step" and show("t1").text_at("status") == "waiting"
   })
 }
@@ -1370,15 +1224,15 @@ test "a load that's heavier than planned leaves too little for the next truck" {
 test "the last to arrive goes first even if it was the first to ask" {
   is_overdue = each(false, true)
   with_reclaiming(() => {
-    expect report_at("t1", "ask", "north").text_at("shovel") == "rom"
+    expect ask("t1", "north").text_at("shovel") == "rom"
     expect ask("t2").text_at("shovel") == "rom"
     if is_overdue {
       move_clock(1h)
-      expect report_at("t2", "arrive", "rom").status() == 200
+      queue_at("t2", "rom")
     }
 
     kept = show("t2").body
-    enter_pile("rom", [loader, survey("459.9", "63")])
+    offer_stock("rom", 459.9, 63)
     expect show("t1").text_at("status") == "waiting" and show("t2").body == kept
   })
 }
@@ -1393,9 +1247,9 @@ test "when trucks ask at once, the stock is promised only once" {
 
 test "when a truck pulls in as a survey finds too little, it's let in only if it came first" {
   with_reclaiming(() => {
-    _ = report_at("t1", "arrive", ask("t1").text_at("shovel"))
+    queue_at("t1", ask("t1").text_at("shovel"))
     (begun, _) = simulate(only: [], () => {
-      tasks.all(() => begin("t1", "rom"), () => enter_pile("rom", [loader, survey("100", "64")]))
+      tasks.all(() => begin("t1", "rom"), () => offer_stock("rom", 100, 64))
     })
 
     expect "{begun}, {show("t1").text_at("status")}" is "200 loading, loading"
@@ -1406,24 +1260,25 @@ test "when a truck pulls in as a survey finds too little, it's let in only if it
 // t3 is queued at rom to tip 40% ore, and t1 to reclaim from its 500 t at 64%.
 fn with_tip_and_loading_queued(scene: fn()) {
   with_stockpiles(() => {
-    enter_shovel("north", 40)
-    enter_pile("rom", [survey("500", "64")])
-    expect fetch("t3", "230") == "rom" and report_at("t3", "arrive", "rom").status() == 200
+    enter_shovel("north", :ore(40))
+    enter_stockpile("rom", stock_tonnes: 500, stock_grade: 64)
+    expect fetch("t3", 230) == "rom"
+    queue_at("t3", "rom")
     command("/places/north/breakdown")
-    enter_pile("rom", [loader])
+    enter_stockpile("rom", load_seconds: 120)
     expect trip_in(ask("t1")) == "rom to crusher"
-    expect report_at("t1", "arrive", "rom").status() == 200
+    queue_at("t1", "rom")
     scene()
   })
 }
 
 test "a reclaimed load has the grade that a tip just before it has left" {
   with_tip_and_loading_queued(() => {
-    expect place("rom", "trucks_queued") == "2" and place("rom", "wait_seconds") == "165"
+    expect field_of("rom", "trucks_queued") == "2" and field_of("rom", "wait_seconds") == "165"
     expect begin("t3", "rom") == "200 tipping" and begin("t1", "rom") == "409 place_busy"
     expect tipped("t3").status() == 200 and stock_at("rom") == "730.0 at 56.44"
     expect begin("t1", "rom") == "200 loading"
-    reply = loaded("t1", "230")
+    reply = loaded("t1", 230)
     expect reply.json_at("load.grade") == "56.44" and reply.text_at("destination") == "crusher"
   })
 }
@@ -1449,11 +1304,12 @@ test "at a stockpile, waiting to load counts at shovels, and waiting to tip at d
 
 test "a load is still reclaimed once it's corrected, and a shovel has its stockpile's name" {
   with_reclaiming(() => {
-    expect fetch("t1", "230") == "crusher" and report_at("t1", "arrive", "crusher").status() == 200
-    expect correct("t1", `{"material":"waste","tonnes":200}`).text_at("destination") == "east"
+    expect fetch("t1", 230) == "crusher"
+    queue_at("t1", "crusher")
+    expect correct("t1", :waste, 200).text_at("destination") == "east"
     expect stock_at("rom") == "270.0 at 64.00"
-    expect controller().delete("/places/rom").status() == 204
-    enter_shovel("rom", 62)
+    remove("/places/rom")
+    enter_shovel("rom", :ore(62))
     tip_at("t1", "east")
     expect controller().get("/shifts/current").json_at("tonnes")
       == `{"total":200.0,"crusher":0.0,"stockpiles":0.0,"dumps":200.0,"reclaimed":200.0}`
@@ -1462,21 +1318,11 @@ test "a load is still reclaimed once it's corrected, and a shovel has its stockp
 
 // ## A shovel's destination
 
-fn direct_north(destination: Str?, grade: Int? = 62) { enter_shovel("north", grade, destination) }
-
-fn destination_of(shovel: Str) -> Text? {
-  for shown in json.parse(controller().get("/places").body).at("places").items() {
-    if shown.at("name").text() == shovel { return shown.at("destination").opt_text() }
-  }
-
-  panic("there's no such place")
-}
-
 // From north, east is the quickest to reach, and then rom, the crusher, lean and west.
 fn with_destinations(scene: fn()) {
   with_north(bin_grade: 62, () => {
-    enter_pile("lean", [])
-    enter("/dumps/west", `{"tip_seconds":45}`)
+    enter_stockpile("lean")
+    enter_dump("west")
     enter_road("north", "lean", 700)
     enter_road("north", "west", 900)
     scene()
@@ -1486,82 +1332,78 @@ fn with_destinations(scene: fn()) {
 test "a shovel shows its destination, until that's left out or removed" {
   destination = each("crusher", "lean", "west")
   with_destinations(() => {
-    direct_north(destination)
+    enter_shovel("north", :ore(62), destination)
     kill()
     start([])
     expect destination_of("north") == destination
-    direct_north(none)
+    enter_shovel("north", :ore(62))
     expect destination_of("north") is none
 
-    direct_north(destination)
-    enter_shovel("south", 62, "rom")
-    expect controller().delete("/places/{destination}").status() == 204
+    enter_shovel("north", :ore(62), destination)
+    enter_shovel("south", :ore(62), "rom")
+    remove("/places/{destination}")
     expect destination_of("north") is none and destination_of("south") == "rom"
   })
 }
 
 test "a destination needs a controller and a place to tip at, or the entry changes nothing" {
   with_destinations(() => {
-    direct_north("rom")
-    enter_shovel("south", 62)
+    enter_shovel("north", :ore(62), "rom")
+    enter_shovel("south", :ore(62))
     before = controller().get("/places").body
 
-    unknown = controller().put("/shovels/north", shovel_form(60, "nowhere"))
+    unknown = controller().put("/shovels/north", shovel_form(:ore(60), "nowhere"))
     expect outcome_of(unknown) == "400 unknown_place"
     for name in ["north", "south", ""] {
-      expect controller().put("/shovels/north", shovel_form(60, name)).status() == 400
+      expect controller().put("/shovels/north", shovel_form(:ore(60), name)).status() == 400
     }
 
-    expect controller().put("/shovels/new", shovel_form(62, "new")).status() == 400
-    expect client("t1").put("/shovels/north", shovel_form(60, "lean")).status() == 403
-    expect place("north", "grade") == "62.00" and destination_of("north") == "rom"
+    expect controller().put("/shovels/new", shovel_form(:ore(62), "new")).status() == 400
+    expect client("t1").put("/shovels/north", shovel_form(:ore(60), "lean")).status() == 403
+    expect field_of("north", "grade") == "62.00" and destination_of("north") == "rom"
     expect controller().get("/places").body == before
   })
 }
 
 test "ore goes to its shovel's destination, though the crusher would take it" {
   with_destinations(() => {
-    direct_north("lean")
+    enter_shovel("north", :ore(62), "lean")
     expect trip_in(ask("t1")) == "north to lean"
     pull_in("t1", "north")
-    expect haul_in(loaded("t1", "230")) == "to_destination: lean"
+    expect haul_in(loaded("t1", 230)) == "to_destination: lean"
     expect show("t1").text_at("due").starts_with("2027-03-01T09:11:40")
     tip_at("t1", "lean")
     expect stock_at("lean") == "230.0 at 62.00"
 
-    direct_north(none)
+    enter_shovel("north", :ore(62))
     expect trip_in(ask("t1")) == "north to crusher"
   })
 }
 
 test "waste goes to its shovel's destination, though another dump is quicker" {
   with_destinations(() => {
-    direct_north("west", grade: none)
-    expect trip_in(ask("t1")) == "north to west" and fetch("t1", "230") == "west"
+    enter_shovel("north", :waste, "west")
+    expect trip_in(ask("t1")) == "north to west" and fetch("t1", 230) == "west"
     tip_at("t1", "west")
     expect controller().get("/shifts/current").json_at("tonnes.dumps") == "230.0"
 
-    direct_north(none, grade: none)
+    enter_shovel("north", :waste)
     expect trip_in(ask("t1")) == "north to east"
   })
 }
 
-fn expect_trip(truck: Str, destination: Str, due: Str) {
-  expect show(truck).text_at("destination") == destination and show(truck).text_at("due") == due
-}
-
 test "a load keeps its destination against a nearer band, a new entry, a correction and a restart" {
   with_destinations(() => {
-    enter_pile("rom", [`"min_grade":62`])
-    enter_pile("lean", [`"max_grade":59`])
-    direct_north("lean")
-    expect trip_in(ask("t1")) == "north to lean" and fetch("t1", "230") == "lean"
+    enter_stockpile("rom", min_grade: 62)
+    enter_stockpile("lean", max_grade: 59)
+    enter_shovel("north", :ore(62), "lean")
+    expect trip_in(ask("t1")) == "north to lean" and fetch("t1", 230) == "lean"
     due = show("t1").text_at("due")
     move_clock(1m)
 
-    direct_north(none)
+    enter_shovel("north", :ore(62))
     expect_trip("t1", "lean", due)
-    expect correct_to_ore("t1", "63").status() == 200
+    expect correct("t1", :ore(63)).status() == 200
     expect_trip("t1", "lean", due)
     kill()
     start([])
@@ -1573,16 +1415,16 @@ test "a load keeps its destination against a nearer band, a new entry, a correct
 
 test "a new destination changes the plans of empty trucks, and no load on board" {
   with_destinations(() => {
-    expect fetch("t1", "230") == "crusher" and trip_in(ask("t2")) == "north to crusher"
+    expect fetch("t1", 230) == "crusher" and trip_in(ask("t2")) == "north to crusher"
     (first, second) = (show("t1").text_at("due"), show("t2").text_at("due"))
     move_clock(1m)
-    direct_north("rom")
+    enter_shovel("north", :ore(62), "rom")
     expect_trip("t1", "crusher", first)
     expect_trip("t2", "rom", second)
 
     pull_in("t2", "north")
-    expect haul_in(loaded("t2", "230")) == "to_destination: rom"
-    direct_north("crusher")
+    expect haul_in(loaded("t2", 230)) == "to_destination: rom"
+    enter_shovel("north", :ore(62), "crusher")
     expect haul_in(show("t2")) == "to_destination: rom"
     tip_at("t1", "crusher")
     expect trip_in(ask("t1")) == "north to crusher"
@@ -1593,34 +1435,34 @@ test "a truck that's queued or loading follows each change of its shovel's desti
   with_destinations(() => {
     for truck in ["t1", "t2"] { _ = ask(truck) }
     pull_in("t1", "north")
-    expect report_at("t2", "arrive", "north").status() == 200
+    queue_at("t2", "north")
     for destination in [some("rom"), some("lean"), none, some("lean")] {
-      direct_north(destination)
-      expect task_of(show("t1")) == "loading: north to {destination else "crusher"}"
-      expect task_of(show("t2")) == "queued_to_load: north to {destination else "crusher"}"
+      enter_shovel("north", :ore(62), destination)
+      expect task_in(show("t1")) == "loading: north to {destination else "crusher"}"
+      expect task_in(show("t2")) == "queued_to_load: north to {destination else "crusher"}"
     }
 
-    expect haul_in(loaded("t1", "230")) == "to_destination: lean"
+    expect haul_in(loaded("t1", 230)) == "to_destination: lean"
   })
 }
 
 test "a destination wins a shovel no trucks from one whose trip is more useful" {
   (destination, trip) = each((none, "north to crusher"), (some("rom"), "south to crusher"))
   with_destinations(() => {
-    enter_shovel("south", 62)
+    enter_shovel("south", :ore(62))
     enter_road("south", "crusher", 800)
-    direct_north(destination)
+    enter_shovel("north", :ore(62), destination)
     expect trip_in(ask("t1")) == trip
   })
 }
 
 test "removing a place drops it from shovels and loads, and a new one doesn't inherit them" {
   with_destinations(() => {
-    direct_north("lean")
-    expect fetch("t1", "230") == "lean" and trip_in(ask("t2")) == "north to lean"
-    expect controller().delete("/places/lean").status() == 204
+    enter_shovel("north", :ore(62), "lean")
+    expect fetch("t1", 230) == "lean" and trip_in(ask("t2")) == "north to lean"
+    remove("/places/lean")
     expect_both_for_crusher()
-    enter_pile("lean", [])
+    enter_stockpile("lean")
     enter_road("north", "lean", 700)
     expect_both_for_crusher()
 
@@ -1637,13 +1479,13 @@ fn expect_both_for_crusher() {
 test "a removed place is dropped from a load that's on a broken truck, or is being tipped" {
   is_tipping = each(false, true)
   with_destinations(() => {
-    direct_north("lean")
+    enter_shovel("north", :ore(62), "lean")
     command("/places/lean/breakdown")
-    expect fetch("t1", "230") == "crusher"
+    expect fetch("t1", 230) == "crusher"
     if is_tipping { pull_in("t1", "crusher") } else { command("/trucks/t1/breakdown") }
 
-    expect controller().delete("/places/lean").status() == 204
-    enter_pile("lean", [])
+    remove("/places/lean")
+    enter_stockpile("lean")
     enter_road("north", "lean", 700)
     command(if is_tipping { "/trucks/t1/abort" } else { "/trucks/t1/repair" })
     expect haul_in(show("t1")) == "to_destination: crusher"
@@ -1651,36 +1493,39 @@ test "a removed place is dropped from a load that's on a broken truck, or is bei
 }
 
 test "a destination that doesn't take a shovel's material is passed over" {
-  (destination, grade, chosen) =
-    each(("crusher", none, "east"), ("lean", none, "east"), ("west", some(62), "crusher"))
+  (destination, material, chosen) = each(
+    ("crusher", Material.waste, "east"),
+    ("lean", Material.waste, "east"),
+    ("west", Material.ore(62), "crusher"),
+  )
 
   with_destinations(() => {
-    direct_north(destination, grade)
-    expect ask("t1").text_at("destination") == chosen and fetch("t1", "230") == chosen
+    enter_shovel("north", material, destination)
+    expect ask("t1").text_at("destination") == chosen and fetch("t1", 230) == chosen
   })
 }
 
 test "a load that's corrected to waste leaves its destination, and returns if it's ore again" {
   destination = each("crusher", "lean")
   with_destinations(() => {
-    direct_north(destination)
-    expect fetch("t1", "230") == destination
-    direct_north("rom")
-    expect report_at("t1", "arrive", destination).status() == 200
-    expect haul_in(correct("t1", to_waste)) == "to_destination: east"
+    enter_shovel("north", :ore(62), destination)
+    expect fetch("t1", 230) == destination
+    enter_shovel("north", :ore(62), "rom")
+    queue_at("t1", destination)
+    expect haul_in(correct("t1", :waste)) == "to_destination: east"
     expect begin("t1", destination) == "409 out_of_step"
-    expect correct_to_ore("t1", "62").text_at("destination") == destination
+    expect correct("t1", :ore(62)).text_at("destination") == destination
   })
 }
 
 test "direct feed gives way to the blend rule, and a diverted load isn't called back" {
   with_destinations(() => {
-    direct_north("crusher", grade: 50)
-    expect fetch("t1", "230") == "crusher" and fetch("t2", "230") == "rom"
-    expect haul_in(correct_to_ore("t1", "40")) == "to_destination: rom"
+    enter_shovel("north", :ore(50), "crusher")
+    expect fetch("t1", 230) == "crusher" and fetch("t2", 230) == "rom"
+    expect haul_in(correct("t1", :ore(40))) == "to_destination: rom"
 
-    expect haul_in(correct_to_ore("t1", "62")) == "to_destination: rom"
-    enter_pile("rom", [`"max_grade":59`])
+    expect haul_in(correct("t1", :ore(62))) == "to_destination: rom"
+    enter_stockpile("rom", max_grade: 59)
     expect haul_in(show("t1")) == "to_destination: lean"
   })
 }
@@ -1693,7 +1538,7 @@ fn set_lean_closed(closure: Closure, is_closed: Bool) {
   match closure {
     :breakdown => command("/places/lean/{event}")
     :broken_truck => command("/trucks/t3/{event}")
-    :lost_road if is_closed => expect controller().delete("/roads/north/lean").status() == 204
+    :lost_road if is_closed => remove("/roads/north/lean")
     :lost_road => enter_road("north", "lean", 700)
   }
 }
@@ -1701,10 +1546,10 @@ fn set_lean_closed(closure: Closure, is_closed: Bool) {
 test "no truck waits for a closed destination, and only a plan goes back when it opens" {
   closure = each(Closure.all)
   with_destinations(() => {
-    direct_north("lean")
-    enter("/trucks/t3", `{"payload_tonnes":230}`)
-    pull_in("t3", fetch("t3", "230"))
-    expect fetch("t1", "230") == "lean" and trip_in(ask("t2")) == "north to lean"
+    enter_shovel("north", :ore(62), "lean")
+    enter_truck("t3", 230)
+    pull_in("t3", fetch("t3", 230))
+    expect fetch("t1", 230) == "lean" and trip_in(ask("t2")) == "north to lean"
     set_lean_closed(closure, true)
     for truck in ["t1", "t2"] { expect show(truck).text_at("destination") == "crusher" }
 
@@ -1722,26 +1567,29 @@ test "no truck waits for a closed destination, and only a plan goes back when it
 test "a diverted load follows the bands, but goes to its own destination if it has to move" {
   is_repaired = each(false, true)
   with_destinations(() => {
-    enter_pile("lean", [`"max_grade":50`])
-    direct_north("lean")
+    enter_stockpile("lean", max_grade: 50)
+    enter_shovel("north", :ore(62), "lean")
     for name in ["crusher", "lean"] { command("/places/{name}/breakdown") }
-    expect fetch("t1", "230") == "rom"
+    expect fetch("t1", 230) == "rom"
     if is_repaired { command("/places/lean/repair") }
-    enter_pile("rich", [])
+    enter_stockpile("rich")
     enter_road("north", "rich", 100)
     expect haul_in(show("t1")) == "to_destination: rom"
 
-    enter_pile("rom", [`"max_grade":59`])
+    enter_stockpile("rom", max_grade: 59)
     expect show("t1").text_at("destination") == if is_repaired { "lean" } else { "rich" }
   })
 }
 
 test "when a loading ends as its destination changes, the load keeps the one that it was told" {
   with_destinations(() => {
-    direct_north("lean")
+    enter_shovel("north", :ore(62), "lean")
     pull_in("t1", ask("t1").text_at("shovel"))
     (told, _) = simulate(only: [], () => {
-      tasks.all(() => loaded("t1", "230").text_at("destination"), () => direct_north("rom"))
+      tasks.all(
+        () => loaded("t1", 230).text_at("destination"),
+        () => enter_shovel("north", :ore(62), "rom"),
+      )
     })
 
     expect told is "lean" | "rom" and show("t1").text_at("destination") == told
@@ -1753,66 +1601,57 @@ test "when a loading ends as its destination changes, the load keeps the one tha
 test "the bin that's predicted for a load's arrival overrules direct feed" {
   destination = each(none, some("crusher"))
   with_north(bin_grade: 61, () => {
-    enter_shovel("far", 66)
+    enter_shovel("far", :ore(66))
     enter_road("far", "crusher", 3_600)
     command("/places/north/breakdown")
-    expect fetch("t1", "230") == "crusher"
+    expect fetch("t1", 230) == "crusher"
     command("/places/far/breakdown")
     command("/places/north/repair")
 
-    direct_north(destination, grade: 60)
-    expect ask("t2").text_at("destination") == "rom" and fetch("t2", "230") == "rom"
+    enter_shovel("north", :ore(60), destination)
+    expect ask("t2").text_at("destination") == "rom" and fetch("t2", 230) == "rom"
   })
 }
 
 // ## Who gets the room in the blend
 
-fn enter_crusher(min_grade: Str, bin_grade: Str) {
-  grades = "\"min_grade\":{min_grade},\"max_grade\":63,\"bin_grade\":{bin_grade}"
-  enter("/crusher", "\{{grades},\"bin_tonnes\":4000,\"tip_seconds\":60}")
-}
-
 // There are no shovels, and rom is a minute from the crusher.
-fn with_bin_at(bin_grade: Str, scene: fn()) {
+fn with_bin_at(bin_grade: Grade, scene: fn()) {
   with_server(() => {
-    enter_crusher("61", bin_grade)
-    enter_pile("rom", [])
+    enter_crusher(bin_grade: bin_grade)
+    enter_stockpile("rom")
     enter_road("rom", "crusher", 60)
-    for name in ["t1", "t2", "t3", "t4"] { enter("/trucks/{name}", `{"payload_tonnes":230}`) }
+    for name in ["t1", "t2", "t3", "t4"] { enter_truck(name, 230) }
     scene()
   })
 }
 
-// A shovel whose only road is to the crusher.
-fn enter_face(name: Str, grade: Str, seconds: Int, destination: Str? = none) {
-  named = if destination is some(place) { ",\"destination\":\"{place}\"" } else { "" }
-  enter("/shovels/{name}", "\{\"material\":\"ore\",\"grade\":{grade},\"load_seconds\":200{named}}")
-  enter_road(name, "crusher", seconds)
-}
-
 test "poor ore on direct feed isn't crushed on the strength of rich loads that are far off" {
   destination = each(none, some("crusher"))
-  with_bin_at("61.2", () => {
-    enter_face("rich", "68", 1_800)
-    for truck in ["t1", "t2"] { expect fetch(truck, "230") == "crusher" }
+  with_bin_at(61.2, () => {
+    enter_shovel("rich", :ore(68))
+    enter_road("rich", "crusher", 1_800)
+    for truck in ["t1", "t2"] { expect fetch(truck, 230) == "crusher" }
     command("/places/rich/breakdown")
-    enter_face("poor", "58", 60, destination)
+    enter_shovel("poor", :ore(58), destination)
+    enter_road("poor", "crusher", 60)
 
     for wanted in ["crusher", "rom", "rom", "rom", "rom", "rom"] {
-      expect fetch("t3", "230") == wanted
+      expect fetch("t3", 230) == wanted
       tip_at("t3", wanted)
     }
 
-    expect place("crusher", "blend.bin_grade") == "61.03"
+    expect blend_field("bin_grade") == "61.03"
     expect destination_of("poor") == destination
   })
 }
 
 // t1's 60.2% moves the bin toward the range, but wouldn't if a load of south's 66% were counted.
 fn with_t1_for_poor_bin(scene: fn()) {
-  with_bin_at("60", () => {
-    enter_face("north", "60.2", 600)
-    expect fetch("t1", "230") == "crusher"
+  with_bin_at(60, () => {
+    enter_shovel("north", :ore(60.2))
+    enter_road("north", "crusher", 600)
+    expect fetch("t1", 230) == "crusher"
     command("/places/north/breakdown")
     scene()
   })
@@ -1822,13 +1661,15 @@ test "a plan doesn't turn a load on board away, though the load that comes of it
   (first, second) = each((some("rom"), some("crusher")), (some("rom"), none), (none, none))
   with_t1_for_poor_bin(() => {
     due = show("t1").text_at("due")
-    enter_face("south", "66", 800, first)
+    enter_shovel("south", :ore(66), first)
+    enter_road("south", "crusher", 800)
     expect trip_in(ask("t2")) == "south to {first else "crusher"}"
-    enter_face("south", "66", 800, second)
+    enter_shovel("south", :ore(66), second)
+    enter_road("south", "crusher", 800)
     expect trip_in(show("t2")) == "south to crusher"
     expect_trip("t1", "crusher", due)
 
-    expect fetch("t2", "230") == "crusher" and show("t1").text_at("destination") == "rom"
+    expect fetch("t2", 230) == "crusher" and show("t1").text_at("destination") == "rom"
   })
 }
 
@@ -1836,43 +1677,48 @@ test "a plan doesn't take the crusher from a loaded truck that asks again, or ab
   is_tipping = each(false, true)
   with_t1_for_poor_bin(() => {
     if is_tipping { pull_in("t1", "crusher") }
-    enter_face("south", "66", 800)
+    enter_shovel("south", :ore(66))
+    enter_road("south", "crusher", 800)
     expect trip_in(ask("t2")) == "south to crusher"
 
-    if is_tipping { command("/trucks/t1/abort") } else { _ = report_at("t1", "ask", "rom") }
+    if is_tipping { command("/trucks/t1/abort") } else { _ = ask("t1", "rom") }
     expect haul_in(show("t1")) == "to_destination: crusher"
     expect trip_in(show("t2")) == "south to crusher"
   })
 }
 
 test "a plan gives way to a corrected load, unless that fails the rule without it" {
-  with_bin_at("61.2", () => {
-    enter_face("north", "62", 600)
-    expect fetch("t1", "230") == "crusher"
-    enter_face("north", "58", 600)
+  with_bin_at(61.2, () => {
+    enter_shovel("north", :ore(62))
+    enter_road("north", "crusher", 600)
+    expect fetch("t1", 230) == "crusher"
+    enter_shovel("north", :ore(58))
+    enter_road("north", "crusher", 600)
     expect trip_in(ask("t2")) == "north to crusher"
 
-    expect correct_to_ore("t1", "59").text_at("destination") == "crusher"
+    expect correct("t1", :ore(59)).text_at("destination") == "crusher"
     expect trip_in(show("t2")) == "north to rom"
-    expect correct_to_ore("t1", "57").text_at("destination") == "rom"
+    expect correct("t1", :ore(57)).text_at("destination") == "rom"
   })
 }
 
 // t1's 58.5% fails the rule only while t2's load counts, or t3's plan.
 test "a plan gives way to a corrected load that fits once those that relied on it are gone" {
-  with_bin_at("62", () => {
-    enter_crusher("61.8", "62")
-    for (truck, grade) in [("t1", "66"), ("t2", "55.4")] {
-      enter_face("north", grade, 600)
-      expect fetch(truck, "230") == "crusher"
+  with_bin_at(62, () => {
+    enter_crusher(min_grade: 61.8, bin_grade: 62)
+    for (truck, grade) in [("t1", Grade(66)), ("t2", Grade(55.4))] {
+      enter_shovel("north", :ore(grade))
+      enter_road("north", "crusher", 600)
+      expect fetch(truck, 230) == "crusher"
     }
 
-    enter_face("north", "61.65", 600)
-    enter("/trucks/t3", `{"payload_tonnes":1000}`)
+    enter_shovel("north", :ore(61.65))
+    enter_road("north", "crusher", 600)
+    enter_truck("t3", 1_000)
     expect trip_in(ask("t3")) == "north to crusher"
     due = show("t1").text_at("due")
 
-    expect correct_to_ore("t1", "58.5").status() == 200
+    expect correct("t1", :ore(58.5)).status() == 200
     expect_trip("t1", "crusher", due)
     for truck in ["t2", "t3"] { expect show(truck).text_at("destination") == "rom" }
   })
@@ -1880,9 +1726,10 @@ test "a plan gives way to a corrected load that fits once those that relied on i
 
 // t1 and then t2 are sent to load 58% for the crusher, and both are overdue at their next stop.
 fn send_two_and_let_them_run_late(are_loaded: Bool) {
-  enter_face("north", "58", 3)
+  enter_shovel("north", :ore(58))
+  enter_road("north", "crusher", 3)
   for truck in ["t1", "t2"] {
-    expect (if are_loaded { fetch(truck, "230") } else { ask(truck).text_at("destination") })
+    expect (if are_loaded { fetch(truck, 230) } else { ask(truck).text_at("destination") })
       == "crusher"
   }
 
@@ -1897,13 +1744,13 @@ test "a truck that's queued keeps the crusher, and not one that's late or came a
     ("north", "queued_to_load")
   }
 
-  with_bin_at("62", () => {
+  with_bin_at(62, () => {
     send_two_and_let_them_run_late(are_loaded)
-    expect report_at("t2", "arrive", stop).status() == 200
+    queue_at("t2", stop)
     move_clock(100ms)
-    if has_t1_arrived { expect report_at("t1", "arrive", stop).status() == 200 }
+    if has_t1_arrived { queue_at("t1", stop) }
 
-    enter_crusher("61.7", "62")
+    enter_crusher(min_grade: 61.7, bin_grade: 62)
     expect show("t1").text_at("destination") == "rom"
     expect haul_in(show("t2")) == "{queued}: crusher"
   })
@@ -1911,34 +1758,36 @@ test "a truck that's queued keeps the crusher, and not one that's late or came a
 
 test "when a new grade leaves room for one plan, it goes to the truck that's nearest to its load" {
   has_begun = each(false, true)
-  with_bin_at("62", () => {
+  with_bin_at(62, () => {
     send_two_and_let_them_run_late(are_loaded: false)
-    expect report_at("t2", "arrive", "north").status() == 200
+    queue_at("t2", "north")
     if has_begun {
-      expect report_at("t1", "arrive", "north").status() == 200
+      queue_at("t1", "north")
       move_clock(1s)
       expect begin("t2", "north") == "200 loading"
     }
 
-    enter_face("north", "50", 3)
+    enter_shovel("north", :ore(50))
+    enter_road("north", "crusher", 3)
     expect trip_in(show("t1")) == "north to rom" and trip_in(show("t2")) == "north to crusher"
   })
 }
 
 // No load fits the new range while t3's large one counts. Without that, there's room for one.
 test "of the loads that lose the crusher, the nearest is the first to get it back" {
-  with_bin_at("62", () => {
-    enter_face("north", "58", 600)
-    for (truck, tonnes) in [("t1", "230"), ("t2", "230"), ("t3", "500")] {
-      expect fetch(truck, tonnes) == "crusher"
+  with_bin_at(62, () => {
+    enter_shovel("north", :ore(58))
+    enter_road("north", "crusher", 600)
+    for (truck, tonnes) in [("t1", 230), ("t2", 230), ("t3", 500)] {
+      expect fetch(truck, Tonnes(tonnes)) == "crusher"
     }
 
     for truck in ["t3", "t2"] {
       move_clock(1s)
-      expect report_at(truck, "arrive", "crusher").status() == 200
+      queue_at(truck, "crusher")
     }
 
-    enter_crusher("61.7", "62")
+    enter_crusher(min_grade: 61.7, bin_grade: 62)
     for truck in ["t1", "t3"] { expect show(truck).text_at("destination") == "rom" }
     expect haul_in(show("t2")) == "queued_to_tip: crusher"
   })
@@ -1946,12 +1795,12 @@ test "of the loads that lose the crusher, the nearest is the first to get it bac
 
 // t3, t2 and t1 are queued at rom in that order, and t3 is the largest.
 fn with_three_queued_at_rom(scene: fn()) {
-  with_bin_at("62", () => {
-    enter_pile("rom", [loader, survey("1000", "62")])
+  with_bin_at(62, () => {
+    offer_stock("rom", 1_000, 62)
     for (truck, tonnes) in [("t3", 400), ("t2", 150), ("t1", 150)] {
-      enter("/trucks/{truck}", json.object().put("payload_tonnes", tonnes).finish())
+      enter_truck(truck, Tonnes(tonnes))
       expect trip_in(ask(truck)) == "rom to crusher"
-      expect report_at(truck, "arrive", "rom").status() == 200
+      queue_at(truck, "rom")
       move_clock(100ms)
     }
 
@@ -1968,7 +1817,7 @@ test "a truck keeps its order of arrival through each survey, and its wait is co
   with_three_queued_at_rom(() => {
     move_clock(1m)
     if between != "one survey" {
-      enter_pile("rom", [loader, survey("350", "62")])
+      offer_stock("rom", 350, 62)
       expect statuses() == ["waiting", "queued_to_load", "queued_to_load"]
     }
 
@@ -1978,7 +1827,7 @@ test "a truck keeps its order of arrival through each survey, and its wait is co
     }
 
     move_clock(1m)
-    enter_pile("rom", [loader, survey("200", "62")])
+    offer_stock("rom", 200, 62)
     expect statuses() == ["waiting", "queued_to_load", "waiting"]
 
     move_clock(1m)
@@ -1991,34 +1840,35 @@ test "a truck keeps its order of arrival through each survey, and its wait is co
 
 // No load fits the first range while t3's large one counts, so t1 and t2 are both tried again.
 test "a truck keeps its order of arrival at the crusher through a new range" {
-  with_bin_at("62", () => {
-    enter_face("north", "58", 600)
-    for (truck, tonnes) in [("t3", "600"), ("t2", "200"), ("t1", "200")] {
-      expect fetch(truck, tonnes) == "crusher"
-      expect report_at(truck, "arrive", "crusher").status() == 200
+  with_bin_at(62, () => {
+    enter_shovel("north", :ore(58))
+    enter_road("north", "crusher", 600)
+    for (truck, tonnes) in [("t3", 600), ("t2", 200), ("t1", 200)] {
+      expect fetch(truck, Tonnes(tonnes)) == "crusher"
+      queue_at(truck, "crusher")
       move_clock(100ms)
     }
 
-    enter_crusher("61.6", "62")
+    enter_crusher(min_grade: 61.6, bin_grade: 62)
     expect statuses() == ["to_destination", "queued_to_tip", "queued_to_tip"]
-    enter_crusher("61.7", "62")
+    enter_crusher(min_grade: 61.7, bin_grade: 62)
     expect statuses() == ["to_destination", "queued_to_tip", "to_destination"]
   })
 }
 
 test "a truck that the stock still covers stays in its queue, though a shovel has work for it" {
   with_three_queued_at_rom(() => {
-    for name in ["north", "south"] { enter_face(name, "62", 60) }
-    enter_pile("rom", [loader, survey("350", "62")])
+    for name in ["north", "south"] {
+      enter_shovel(name, :ore(62))
+      enter_road(name, "crusher", 60)
+    }
+
+    offer_stock("rom", 350, 62)
     expect statuses() == ["to_shovel", "queued_to_load", "queued_to_load"]
   })
 }
 
 // ## Failures and misuse
-
-fn send_once(truck: Str, event: Str, body: Str) -> Reply {
-  client(truck).with_header("idempotency-key", event).post("/trucks/{truck}/{event}", body)
-}
 
 test "a repeated begin gets 200 only while the truck still holds the place" {
   with_queue(() => {
@@ -2051,7 +1901,7 @@ test "a truck that's told to begin always has the place to itself" (seed: u64) {
       at = ["north", "north", "crusher"][rng.below(3)]
       event = ["begin", "begin", "arrive", "arrive", "abort", "loaded", "tipped"][rng.below(7)]
       body = match event {
-        "begin" | "arrive" => json.object().put("at", at).finish()
+        "begin" | "arrive" => place_form(at)
         "loaded" => Text(`{"tonnes":230}`)
         else => Text("")
       }
@@ -2073,7 +1923,7 @@ fn load_and_tip_together() -> (Reply, Reply) {
 test "whatever fails, no tonne is lost or counted twice" {
   set_time_limit(120s)
   with_mine(() => {
-    pull_in("t1", fetch("t1"))
+    pull_in("t1", fetch("t1", 200))
     pull_in("t2", ask("t2").text_at("shovel"))
     (tip, load) = simulate(() => load_and_tip_together())
     if tip.end is :status(200) { expect show("t1").text_at("status") == "parked" }
@@ -2085,43 +1935,46 @@ test "whatever fails, no tonne is lost or counted twice" {
     expect controller().get("/tonnes").body
       == `{"loaded":380.0,"on_trucks":180.0,"tipped":{"crusher":200.0}}`
     expect controller().get("/shifts/current").int_at("loads") == 1
-    expect place("crusher", "blend.bin_grade") == "61.33"
+    expect blend_field("bin_grade") == "61.33"
   })
 }
 
 test "when a truck pulls in as the crusher breaks down, it's either let in or diverted" {
   with_mine(() => {
-    _ = report_at("t1", "arrive", fetch("t1"))
+    queue_at("t1", fetch("t1", 200))
     (begun, _) = simulate(only: [], () => {
-      tasks.all(
-        () => report_at("t1", "begin", "crusher"),
-        () => command("/places/crusher/breakdown"),
-      )
+      tasks.all(() => begin("t1", "crusher"), () => command("/places/crusher/breakdown"))
     })
 
-    truck = show("t1")
-    outcome = "{begun.status()} {truck.text_at("status")} {truck.text_at("destination")}"
-    expect outcome == "200 tipping crusher" or outcome == "409 to_destination rom"
+    expect "{begun}, {haul_in(show("t1"))}" is "200 tipping, tipping: crusher"
+      | "409 out_of_step, to_destination: rom"
   })
 }
 
 // To the next two tests, each truck is a customer. It goes once around the cycle, so that they know
 // a request that works for each route.
 fn set_up_truck(name: Str) -> Customer {
-  enter("/shovels/low", waste_shovel)
-  enter_shovel("low", 59, "rom")
-  enter_ore("low", "59")
-  enter_pile("rom", [])
-  enter("/trucks/{name}", `{"payload_tonnes":200}`)
+  enter_shovel("low", :waste)
+  enter_shovel("low", :ore(59), "rom")
+  enter_shovel("low", :ore(59))
+  enter_stockpile("rom")
+  enter_truck(name, 200)
   command("/trucks/{name}/breakdown")
   command("/trucks/{name}/repair")
   pull_in(name, ask(name).text_at("shovel"))
-  expect client(name).post("/trucks/{name}/abort", "").status() == 200
-  tip_at(name, fetch(name))
-  _ = fetch(name)
-  expect correct(name, to_waste).status() == 200
-  pull_in(name, correct_to_ore(name, "59", "200").text_at("destination"))
-  enter_pile("rom", [survey("1000", "62"), `"min_grade":50,"max_grade":70`, loader])
+  expect abort(name).status() == 200
+  tip_at(name, fetch(name, 200))
+  _ = fetch(name, 200)
+  expect correct(name, :waste).status() == 200
+  pull_in(name, correct(name, :ore(59), 200).text_at("destination"))
+  enter_stockpile(
+    "rom",
+    stock_tonnes: 1_000,
+    stock_grade: 62,
+    min_grade: 50,
+    max_grade: 70,
+    load_seconds: 120,
+  )
   Customer {
     people: [client(name)],
     staff: [controller()],
