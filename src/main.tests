@@ -5,6 +5,7 @@ import tasks
 import server/access_test { Customer }
 import server/request_search
 import server/scenarios { Reply, anonymous, kill, move_clock, start }
+import ./scenes/mines { bare_mine, north_mine, one_road_mine, small_mine, wide_mine, with_mine }
 import ./scenes/steps {
   abort, arrive, ask, begin, blend_field, break_down, client, command, controller, correct,
   CrusherForm, destination_of, enter_crusher, enter_dump, enter_road, enter_shovel, enter_stockpile,
@@ -16,7 +17,7 @@ import ./units { Grade, Material, Tonnes }
 
 with scenarios
 
-fn with_server(scene: fn()) {
+pub fn with_server(scene: fn()) {
   var names: List<Text> = ["t1", "t2", "t3", "t4"]
   for name in access_test.names { names.push(name) }
   trucks = names.map(name => "{name}:{token_of(name)}").join(",")
@@ -114,26 +115,8 @@ test "a truck sees only itself, and can't change the mine" {
 
 // ## Dispatch
 
-// The crusher needs 61% to 63%, and has room in that range for one 200 t load of 58% ore.
-fn enter_mine() {
-  enter_crusher(bin_tonnes: 1_000)
-  enter_stockpile("rom")
-  enter_dump("east")
-  enter_shovel("low", :ore(58))
-  for place in ["crusher", "rom", "east"] { enter_road("low", place, 600, return_seconds: 300) }
-
-  for name in ["t1", "t2", "t3", "t4"] { enter_truck(name, 200) }
-}
-
-fn with_mine(scene: fn()) {
-  with_server(() => {
-    enter_mine()
-    scene()
-  })
-}
-
 test "an empty truck gets a shovel and a destination, and the same ones if it asks again" {
-  with_mine(() => {
+  with_mine(small_mine, () => {
     first = ask("t1")
     expect trip_in(first) == "low to crusher" and first.text_at("status") == "to_shovel"
     expect first.text_at("due").starts_with("2027-03-01T09:05:")
@@ -145,7 +128,7 @@ test "an empty truck gets a shovel and a destination, and the same ones if it as
 }
 
 test "a truck that can't be given work waits, and gets some as soon as there is any" {
-  with_mine(() => {
+  with_mine(small_mine, () => {
     enter_dump("west")
     expect ask("t1", "west").text_at("status") == "waiting"
     enter_road("west", "east", 100)
@@ -154,7 +137,7 @@ test "a truck that can't be given work waits, and gets some as soon as there is 
 }
 
 test "when trucks ask at once, only one gets the last room in the blend" {
-  with_mine(() => {
+  with_mine(small_mine, () => {
     trips = simulate(only: [], () => tasks.map(["t1", "t2", "t3"], truck => trip_in(ask(truck))))
     expect trips.sorted() == ["low to crusher", "low to rom", "low to rom"]
   })
@@ -163,7 +146,7 @@ test "when trucks ask at once, only one gets the last room in the blend" {
 // ## The haul cycle
 
 test "a load is carried to the crusher, through a crash, and changes its blend" {
-  with_mine(() => {
+  with_mine(small_mine, () => {
     expect fetch("t1", 250.0) == "crusher"
     kill()
     start([])
@@ -177,7 +160,7 @@ test "a load is carried to the crusher, through a crash, and changes its blend" 
 }
 
 test "a load that is heavier than planned is diverted if the blend would drift" {
-  with_mine(() => {
+  with_mine(small_mine, () => {
     expect ask("t1").text_at("destination") == "crusher"
     expect fetch("t1", 333.4) == "rom"
     expect fetch("t2", 333.3) == "crusher"
@@ -185,7 +168,7 @@ test "a load that is heavier than planned is diverted if the blend would drift" 
 }
 
 test "a report that isn't the truck's next step is refused" {
-  with_mine(() => {
+  with_mine(small_mine, () => {
     expect arrive("t1", "low").text_at("error") == "out_of_step"
     _ = ask("t1")
     expect arrive("t1", "rom").status() == 409
@@ -210,7 +193,7 @@ fn enter_high_shovel() {
 }
 
 test "a broken shovel's trucks go to another, but one that is being loaded can finish" {
-  with_mine(() => {
+  with_mine(small_mine, () => {
     for truck in ["t1", "t2", "t3"] { _ = ask(truck) }
     pull_in("t1", "low")
     queue_at("t2", "low")
@@ -228,7 +211,7 @@ test "a broken shovel's trucks go to another, but one that is being loaded can f
 }
 
 test "a broken crusher's loads go to a stockpile, or wait on their trucks" {
-  with_mine(() => {
+  with_mine(small_mine, () => {
     expect fetch("t1", 200) == "crusher"
     queue_at("t1", "crusher")
     command("/places/crusher/breakdown")
@@ -244,7 +227,7 @@ test "a broken crusher's loads go to a stockpile, or wait on their trucks" {
 }
 
 test "a broken truck keeps its load, and a load that relied on it is diverted" {
-  with_mine(() => {
+  with_mine(small_mine, () => {
     expect fetch("t1", 200) == "crusher"
     enter_high_shovel()
     expect fetch("t2", 200) == "crusher" and show("t2").text_at("load.shovel") == "high"
@@ -264,7 +247,7 @@ test "a broken truck keeps its load, and a load that relied on it is diverted" {
 }
 
 test "a new range diverts a load on its way, but not one that is being tipped" {
-  with_mine(() => {
+  with_mine(small_mine, () => {
     expect fetch("t1", 100) == "crusher" and fetch("t2", 100) == "crusher"
     pull_in("t1", "crusher")
     enter_crusher(min_grade: 62, bin_tonnes: 1_000)
@@ -276,7 +259,7 @@ test "a new range diverts a load on its way, but not one that is being tipped" {
 }
 
 test "a load that a newer one has made unwanted is diverted before it can begin" {
-  with_mine(() => {
+  with_mine(small_mine, () => {
     enter_crusher(bin_tonnes: 1_000, bin_grade: 57.5)
     expect fetch("t1", 200) == "crusher"
     queue_at("t1", "crusher")
@@ -303,7 +286,7 @@ fn queue_poor_load_behind_rich_one() {
 }
 
 test "a load stays for the crusher when the one that it relies on aborts, and is sent back" {
-  with_mine(() => {
+  with_mine(small_mine, () => {
     queue_poor_load_behind_rich_one()
     expect begin("t2", "crusher") == "200 tipping"
     expect abort("t2").text_at("destination") == "crusher"
@@ -313,7 +296,7 @@ test "a load stays for the crusher when the one that it relies on aborts, and is
 }
 
 test "a load stays for the crusher when a plan that it relies on comes true" {
-  with_mine(() => {
+  with_mine(small_mine, () => {
     enter_crusher(bin_tonnes: 1_000, bin_grade: 58)
     enter_shovel("low", :ore(59.5))
     enter_shovel("high", :ore(66))
@@ -345,7 +328,7 @@ fn send_large_load_and_small_one() {
 }
 
 test "a truck that a change leaves for the same place is still queued there" {
-  with_mine(() => {
+  with_mine(small_mine, () => {
     send_large_load_and_small_one()
     for truck in ["t1", "t2"] { queue_at(truck, "crusher") }
     move_clock(20s)
@@ -357,7 +340,7 @@ test "a truck that a change leaves for the same place is still queued there" {
 }
 
 test "a truck that a change leaves for the same place is still due when it was" {
-  with_mine(() => {
+  with_mine(small_mine, () => {
     send_large_load_and_small_one()
     due = show("t2").text_at("due")
     move_clock(9m)
@@ -367,7 +350,7 @@ test "a truck that a change leaves for the same place is still due when it was" 
 }
 
 test "a load is waste if its shovel was in waste at any time while it was loaded" {
-  with_mine(() => {
+  with_mine(small_mine, () => {
     expect trip_in(ask("t1")) == "low to crusher"
     pull_in("t1", "low")
     enter_shovel("low", :waste)
@@ -378,7 +361,7 @@ test "a load is waste if its shovel was in waste at any time while it was loaded
 }
 
 test "a load keeps the grade that it was dug at" {
-  with_mine(() => {
+  with_mine(small_mine, () => {
     _ = fetch("t1", 200)
     enter_shovel("low", :waste)
     expect show("t1").json_at("load.grade") == "58.00"
@@ -387,7 +370,7 @@ test "a load keeps the grade that it was dug at" {
 }
 
 test "a truck is diverted when its only road is closed" {
-  with_mine(() => {
+  with_mine(small_mine, () => {
     expect fetch("t1", 200) == "crusher"
     remove("/roads/low/crusher")
     expect show("t1").text_at("destination") == "rom"
@@ -395,7 +378,7 @@ test "a truck is diverted when its only road is closed" {
 }
 
 test "a truck can't be removed with a load, or a place with a truck at it" {
-  with_mine(() => {
+  with_mine(small_mine, () => {
     _ = ask("t1")
     pull_in("t1", "low")
     expect controller().delete("/trucks/t1").text_at("error") == "in_use"
@@ -415,7 +398,7 @@ test "a truck can't be removed with a load, or a place with a truck at it" {
 // ## Reports
 
 test "the shift report shows tonnage, waiting and the blend achieved" {
-  with_mine(() => {
+  with_mine(small_mine, () => {
     _ = ask("t1")
     queue_at("t1", "low")
     move_clock(90s)
@@ -464,7 +447,7 @@ fn minutes_waited(half: Str) -> Int {
 }
 
 test "a handover splits a wait, and a load counts in the shift that tips it" {
-  with_mine(() => {
+  with_mine(small_mine, () => {
     _ = fetch("t1", 200)
     queue_at("t1", "crusher")
     move_clock(80m)
@@ -482,7 +465,7 @@ test "a handover splits a wait, and a load counts in the shift that tips it" {
 
 // These four cost as much as 500 trucks that wait for a year.
 test "a repair is accepted however long the trucks have waited for it" {
-  with_mine(() => {
+  with_mine(small_mine, () => {
     command("/places/low/breakdown")
     for truck in ["t1", "t2", "t3", "t4"] { expect ask(truck).text_at("status") == "waiting" }
     move_clock(24h * 365 * 125)
@@ -493,7 +476,7 @@ test "a repair is accepted however long the trucks have waited for it" {
 }
 
 test "the report counts the loads that left the blend out of range" {
-  with_mine(() => {
+  with_mine(small_mine, () => {
     enter_crusher(bin_tonnes: 1_000, bin_grade: 52)
     tip_at("t1", fetch("t1", 200))
     expect controller().get("/shifts/current").json_at("blend")
@@ -502,7 +485,7 @@ test "the report counts the loads that left the blend out of range" {
 }
 
 test "controllers see the queues and the projected blend" {
-  with_mine(() => {
+  with_mine(small_mine, () => {
     expect fetch("t1", 100) == "crusher"
     expect trip_in(ask("t2")) == "low to crusher" and trip_in(ask("t3")) == "low to rom"
     queue_at("t2", "low")
@@ -515,22 +498,11 @@ test "controllers see the queues and the projected blend" {
 
 // ## One truck at a time
 
-// t1 and t2 are queued at north, which is the only shovel, and t3 is parked.
-fn with_queue(scene: fn()) {
-  with_server(() => {
-    enter_crusher()
-    enter_stockpile("rom")
-    enter_shovel("north", :ore(62))
-    enter_road("north", "crusher", 600)
-    enter_road("north", "rom", 540)
-    for name in ["t1", "t2", "t3"] { enter_truck(name, 230) }
-    for name in ["t1", "t2"] {
-      expect ask(name).status() == 200
-      queue_at(name, "north")
-    }
-
-    scene()
-  })
+fn queue_two_at_north() {
+  for truck in ["t1", "t2"] {
+    expect ask(truck).status() == 200
+    queue_at(truck, "north")
+  }
 }
 
 fn load_both_and_queue_at(destination: Str) {
@@ -541,7 +513,8 @@ fn load_both_and_queue_at(destination: Str) {
 }
 
 test "a truck waits until the one before it is loaded, and the report counts all of its wait" {
-  with_queue(() => {
+  with_mine(north_mine, () => {
+    queue_two_at_north()
     expect begin("t1", "north") == "200 loading"
     move_clock(5s)
     expect begin("t2", "north") == "409 place_busy"
@@ -556,7 +529,8 @@ test "a truck waits until the one before it is loaded, and the report counts all
 }
 
 test "the first truck to begin holds the place, through a restart, until it aborts" {
-  with_queue(() => {
+  with_mine(north_mine, () => {
+    queue_two_at_north()
     expect begin("t2", "north") == "200 loading"
     expect begin("t1", "north") == "409 place_busy"
     kill()
@@ -568,21 +542,19 @@ test "the first truck to begin holds the place, through a restart, until it abor
 }
 
 test "when two trucks ask to begin at once, only one is let in" {
-  with_queue(() => {
+  with_mine(north_mine, () => {
+    queue_two_at_north()
     outcomes = simulate(only: [], () => tasks.map(["t1", "t2"], truck => begin(truck, "north")))
     expect outcomes.sorted() == ["200 loading", "409 place_busy"]
   })
 }
 
 test "each kind of destination takes one truck at a time, even from a controller" {
-  with_queue(() => {
+  with_mine(north_mine, () => {
+    queue_two_at_north()
     destination = each("crusher", "rom", "east")
     if destination == "rom" { command("/places/crusher/breakdown") }
-    if destination == "east" {
-      enter_dump("east")
-      enter_road("north", "east", 600)
-      enter_shovel("north", :waste)
-    }
+    if destination == "east" { enter_shovel("north", :waste) }
 
     load_both_and_queue_at(destination)
     expect begin("t1", destination) == "200 tipping"
@@ -595,7 +567,8 @@ test "each kind of destination takes one truck at a time, even from a controller
 }
 
 test "trucks go to another shovel for as long as a broken truck holds theirs" {
-  with_queue(() => {
+  with_mine(north_mine, () => {
+    queue_two_at_north()
     expect begin("t1", "north") == "200 loading"
     enter_shovel("south", :ore(62))
     enter_road("south", "crusher", 900)
@@ -610,7 +583,8 @@ test "trucks go to another shovel for as long as a broken truck holds theirs" {
 }
 
 test "trucks wait if a broken truck holds the only shovel, and queue again once it's repaired" {
-  with_queue(() => {
+  with_mine(north_mine, () => {
+    queue_two_at_north()
     expect begin("t1", "north") == "200 loading" and break_down("t1").status() == 200
     expect show("t2").text_at("status") == "waiting"
 
@@ -622,7 +596,8 @@ test "trucks wait if a broken truck holds the only shovel, and queue again once 
 }
 
 test "loads go to a stockpile for as long as a broken truck holds the crusher" {
-  with_queue(() => {
+  with_mine(north_mine, () => {
+    queue_two_at_north()
     load_both_and_queue_at("crusher")
     expect trip_in(ask("t3")) == "north to crusher"
     expect begin("t1", "crusher") == "200 tipping" and break_down("t1").status() == 200
@@ -639,28 +614,14 @@ test "loads go to a stockpile for as long as a broken truck holds the crusher" {
 }
 
 test "a truck that breaks down in the queue holds nothing" {
-  with_queue(() => {
+  with_mine(north_mine, () => {
+    queue_two_at_north()
     expect break_down("t1").status() == 200
     expect begin("t2", "north") == "200 loading"
   })
 }
 
 // ## Weighing the drive against the wait
-
-// North is the only shovel, and digs 62% ore. t1 and t2 are parked.
-fn with_north(bin_grade: Grade, scene: fn()) {
-  with_server(() => {
-    enter_crusher(bin_grade: bin_grade)
-    enter_stockpile("rom")
-    enter_dump("east")
-    enter_shovel("north", :ore(62))
-    enter_road("north", "crusher", 600)
-    enter_road("north", "rom", 540)
-    enter_road("north", "east", 500)
-    for name in ["t1", "t2"] { enter_truck(name, 230) }
-    scene()
-  })
-}
 
 // t2 would wait 90 s behind t1 at north, so that trip costs 1,200 + 10 * 90 = 2,100 s.
 fn trip_after_t1() -> Text {
@@ -671,7 +632,7 @@ fn trip_after_t1() -> Text {
 
 test "a truck queues for its shovel if driving to another would cost more" {
   (seconds, shovel) = each((7_200, "north"), (1_051, "north"), (1_050, "south"))
-  with_north(bin_grade: 62, () => {
+  with_mine(north_mine, () => {
     enter_shovel("south", :ore(62))
     enter_road("south", "crusher", seconds)
     expect trip_after_t1() == "{shovel} to crusher"
@@ -680,7 +641,7 @@ test "a truck queues for its shovel if driving to another would cost more" {
 
 test "a truck queues to feed the crusher if clearing waste would cost more" {
   (seconds, trip) = each((600, "north to crusher"), (300, "rock to east"))
-  with_north(bin_grade: 62, () => {
+  with_mine(north_mine, () => {
     enter_shovel("rock", :waste)
     enter_road("rock", "east", seconds)
     expect trip_after_t1() == trip
@@ -688,7 +649,7 @@ test "a truck queues to feed the crusher if clearing waste would cost more" {
 }
 
 test "a distant shovel is still chosen for a better blend" {
-  with_north(bin_grade: 61, () => {
+  with_mine(north_mine.with_bin_at(61), () => {
     enter_shovel("south", :ore(66))
     enter_road("south", "crusher", 900)
     expect trip_in(ask("t1")) == "south to crusher"
@@ -696,7 +657,7 @@ test "a distant shovel is still chosen for a better blend" {
 }
 
 test "a truck is given its only trip, however long that is" {
-  with_north(bin_grade: 62, () => {
+  with_mine(north_mine, () => {
     enter_shovel("south", :ore(62))
     enter_road("south", "crusher", 86_400)
     command("/places/north/breakdown")
@@ -707,7 +668,7 @@ test "a truck is given its only trip, however long that is" {
 // ## Correcting a load
 
 test "a load that's corrected to waste is turned away from the crusher, and reported as waste" {
-  with_north(bin_grade: 62, () => {
+  with_mine(north_mine, () => {
     expect fetch("t1", 230) == "crusher"
     queue_at("t1", "crusher")
     move_clock(40s)
@@ -728,7 +689,7 @@ test "a load that's corrected to waste is turned away from the crusher, and repo
 }
 
 test "a corrected load keeps its trip while the blend allows, and isn't called back" {
-  with_north(bin_grade: 62, () => {
+  with_mine(north_mine, () => {
     expect fetch("t1", 999) == "crusher"
     due = show("t1").text_at("due")
     move_clock(1m)
@@ -747,7 +708,7 @@ test "a corrected load keeps its trip while the blend allows, and isn't called b
 }
 
 test "a corrected load stays in its queue, and is what the bin and the record get" {
-  with_north(bin_grade: 62, () => {
+  with_mine(north_mine, () => {
     expect fetch("t1", 230) == "crusher"
     queue_at("t1", "crusher")
     move_clock(20s)
@@ -769,7 +730,7 @@ fn send_to_crusher(truck: Str, grade: Grade) {
 }
 
 test "a load that relied on a corrected one is diverted in the same change" {
-  with_north(bin_grade: 61, () => {
+  with_mine(north_mine.with_bin_at(61), () => {
     send_to_crusher("t1", 66)
     send_to_crusher("t2", 58)
     expect correct("t1", :waste).text_at("destination") == "east"
@@ -780,7 +741,7 @@ test "a load that relied on a corrected one is diverted in the same change" {
 // The blend has room for either load of 50%, but not for both.
 test "a corrected load that doesn't fit goes before a load that's further off, but after a plan" {
   (is_loaded, diverted, kept) = each((true, "t1", "t2"), (false, "t2", "t1"))
-  with_north(bin_grade: 62, () => {
+  with_mine(north_mine, () => {
     send_to_crusher("t1", 62)
     queue_at("t1", "crusher")
     enter_shovel("north", :ore(50))
@@ -797,7 +758,7 @@ test "a corrected load that doesn't fit goes before a load that's further off, b
 // t1's 60% would take the blend further out of range, but only while t2's 40% counts.
 test "a corrected load keeps its progress if it fits once those that relied on it are gone" {
   (step, has_stockpile) = (each("to_destination", "queued_to_tip"), each(true, false))
-  with_north(bin_grade: 62, () => {
+  with_mine(north_mine, () => {
     send_to_crusher("t1", 66)
     send_to_crusher("t2", 40)
     if step == "queued_to_tip" { queue_at("t1", "crusher") }
@@ -813,7 +774,7 @@ test "a corrected load keeps its progress if it fits once those that relied on i
 }
 
 test "waste that's corrected to ore leaves its dump for the crusher" {
-  with_north(bin_grade: 62, () => {
+  with_mine(north_mine, () => {
     enter_shovel("north", :waste)
     expect fetch("t1", 230) == "east"
     expect correct("t1", :ore(62)).text_at("destination") == "crusher"
@@ -821,7 +782,7 @@ test "waste that's corrected to ore leaves its dump for the crusher" {
 }
 
 test "a correction needs a controller, a valid load, and one on board that isn't being tipped" {
-  with_north(bin_grade: 62, () => {
+  with_mine(north_mine, () => {
     pull_in("t1", ask("t1").text_at("shovel"))
     expect outcome_of(correct("t1", :waste)) == "409 no_load"
     load = loaded("t1", 230).json_at("load")
@@ -850,7 +811,7 @@ test "a correction needs a controller, a valid load, and one on board that isn't
 }
 
 test "when a truck pulls in as its load is corrected to waste, just one of the two is accepted" {
-  with_north(bin_grade: 62, () => {
+  with_mine(north_mine, () => {
     queue_at("t1", fetch("t1", 230))
     (begun, corrected) = simulate(only: [], () => {
       tasks.all(() => begin("t1", "crusher"), () => outcome_of(correct("t1", :waste)))
@@ -862,7 +823,7 @@ test "when a truck pulls in as its load is corrected to waste, just one of the t
 }
 
 test "a repeated begin doesn't let in a load that has since been corrected to waste" {
-  with_north(bin_grade: 62, () => {
+  with_mine(north_mine, () => {
     queue_at("t1", fetch("t1", 230))
     expect outcome_of(send_once("t1", "begin", `{"at":"crusher"}`)) == "200 tipping"
     command("/trucks/t1/abort")
@@ -874,7 +835,7 @@ test "a repeated begin doesn't let in a load that has since been corrected to wa
 // ## Showing who holds a place
 
 test "a place shows the truck that holds it, and is blocked while that one is broken" {
-  with_north(bin_grade: 62, () => {
+  with_mine(north_mine, () => {
     expect hold_on("north") == "nobody" and not controller().get("/places").contains("held_by")
     expect ask("t1").status() == 200
     queue_at("t1", "north")
@@ -893,7 +854,7 @@ test "a place shows the truck that holds it, and is blocked while that one is br
 }
 
 test "a place's own breakdown neither blocks it nor hides the broken truck that does" {
-  with_north(bin_grade: 62, () => {
+  with_mine(north_mine, () => {
     pull_in("t1", fetch("t1", 200))
     command("/places/crusher/breakdown")
     expect hold_on("crusher") == "t1"
@@ -906,19 +867,8 @@ test "a place's own breakdown neither blocks it nor hides the broken truck that 
 
 // ## Stock
 
-// Rom is quicker to reach from north than lean is, and is a minute from the crusher.
-fn with_stockpiles(scene: fn()) {
-  with_north(bin_grade: 62, () => {
-    enter_stockpile("lean")
-    enter_road("north", "lean", 700)
-    enter_road("rom", "crusher", 60)
-    enter_truck("t3", 230)
-    scene()
-  })
-}
-
 test "a stockpile mixes in each load, and keeps its stock until it's surveyed or removed" {
-  with_stockpiles(() => {
+  with_mine(wide_mine, () => {
     command("/places/crusher/breakdown")
     for (grade, tonnes) in [(Grade(64), Tonnes(230)), (Grade(58), Tonnes(100))] {
       enter_shovel("north", :ore(grade))
@@ -945,7 +895,7 @@ test "a stockpile mixes in each load, and keeps its stock until it's surveyed or
 }
 
 test "a survey may find anything from nothing to 10,000,000 t" {
-  with_stockpiles(() => {
+  with_mine(wide_mine, () => {
     for grade in [none, some(Grade(60))] {
       enter_stockpile("rom", stock_tonnes: 10_000_000, stock_grade: 100)
       expect stock_at("rom") == "10000000.0 at 100.00"
@@ -956,7 +906,7 @@ test "a survey may find anything from nothing to 10,000,000 t" {
 }
 
 test "a stockpile's entry needs a controller and valid fields, or it changes nothing" {
-  with_stockpiles(() => {
+  with_mine(wide_mine, () => {
     enter_stockpile("rom", stock_tonnes: 1_000, stock_grade: 60)
     before = controller().get("/places").body
     for body in [
@@ -979,18 +929,16 @@ test "a stockpile's entry needs a controller and valid fields, or it changes not
 
 // ## Bands
 
-// Rom is for 62% and up, and lean for up to 59%. The crusher is down.
-fn with_bands(scene: fn()) {
-  with_stockpiles(() => {
-    command("/places/crusher/breakdown")
-    enter_stockpile("rom", min_grade: 62)
-    enter_stockpile("lean", max_grade: 59)
-    scene()
-  })
+// Rom is for 62% and up, and lean for up to 59%.
+fn enter_bands_and_break_the_crusher() {
+  command("/places/crusher/breakdown")
+  enter_stockpile("rom", min_grade: 62)
+  enter_stockpile("lean", max_grade: 59)
 }
 
 test "ore goes to the stockpile with the nearest band, and among equals to the quickest" {
-  with_bands(() => {
+  with_mine(wide_mine, () => {
+    enter_bands_and_break_the_crusher()
     cases: List<(Grade, Text)> = [(62, "rom"), (59, "lean"), (60, "lean"), (60.5, "rom")]
     for (grade, pile) in cases {
       enter_shovel("north", :ore(grade))
@@ -1001,7 +949,8 @@ test "ore goes to the stockpile with the nearest band, and among equals to the q
 }
 
 test "a band is shown, and is dropped if it's left out" {
-  with_bands(() => {
+  with_mine(wide_mine, () => {
+    enter_bands_and_break_the_crusher()
     expect field_of("rom", "min_grade") == "62.00" and field_of("lean", "max_grade") == "59.00"
     enter_stockpile("lean", min_grade: 59, max_grade: 59)
     expect field_of("lean", "min_grade") == "59.00" and field_of("lean", "max_grade") == "59.00"
@@ -1016,7 +965,8 @@ test "a band is shown, and is dropped if it's left out" {
 
 test "a load moves to a nearer band after any change, until it's being tipped" {
   has_begun = each(false, true)
-  with_bands(() => {
+  with_mine(wide_mine, () => {
+    enter_bands_and_break_the_crusher()
     expect fetch("t1", 230) == "rom"
     expect haul_in(correct("t1", :ore(58))) == "to_destination: lean"
     command("/places/lean/breakdown")
@@ -1032,7 +982,8 @@ test "a load moves to a nearer band after any change, until it's being tipped" {
 }
 
 test "a plan moves to a nearer band that can be reached, and its truck keeps its place" {
-  with_bands(() => {
+  with_mine(wide_mine, () => {
+    enter_bands_and_break_the_crusher()
     enter_shovel("north", :ore(60))
     expect trip_in(ask("t1")) == "north to lean" and trip_in(ask("t2")) == "north to lean"
     pull_in("t1", "north")
@@ -1048,7 +999,8 @@ test "a plan moves to a nearer band that can be reached, and its truck keeps its
 }
 
 test "a load doesn't move for a band that's only as near, and isn't called back by moving" {
-  with_bands(() => {
+  with_mine(wide_mine, () => {
+    enter_bands_and_break_the_crusher()
     enter_shovel("north", :ore(60))
     expect fetch("t1", 230) == "lean"
     before = show("t1").body
@@ -1065,7 +1017,7 @@ test "a load doesn't move for a band that's only as near, and isn't called back 
 // ## Reclaiming
 
 test "a loader is shown, and is dropped if it's left out" {
-  with_stockpiles(() => {
+  with_mine(wide_mine, () => {
     enter_stockpile("rom", load_seconds: 120)
     expect field_of("rom", "service_seconds") == "45" and field_of("rom", "load_seconds") == "120"
     enter_stockpile("rom")
@@ -1073,13 +1025,10 @@ test "a loader is shown, and is dropped if it's left out" {
   })
 }
 
-// North is down, and rom has a loader and 500 t at 64%.
-fn with_reclaiming(scene: fn()) {
-  with_stockpiles(() => {
-    command("/places/north/breakdown")
-    offer_stock("rom", 500, 64)
-    scene()
-  })
+// North breaks down, and rom gets a loader and 500 t at 64%.
+fn leave_only_rom_to_load_at() {
+  command("/places/north/breakdown")
+  offer_stock("rom", 500, 64)
 }
 
 fn load_at_rom(truck: Str, tonnes: Tonnes) -> Reply {
@@ -1088,7 +1037,8 @@ fn load_at_rom(truck: Str, tonnes: Tonnes) -> Reply {
 }
 
 test "trucks reclaim for the crusher as far as the stock covers them" {
-  with_reclaiming(() => {
+  with_mine(wide_mine, () => {
+    leave_only_rom_to_load_at()
     for truck in ["t1", "t2"] { expect trip_in(ask(truck)) == "rom to crusher" }
     expect ask("t3").text_at("status") == "waiting"
     expect load_at_rom("t1", 240).json_at("load")
@@ -1114,7 +1064,7 @@ test "trucks reclaim for the crusher as far as the stock covers them" {
 
 test "a truck reclaims only if the shovel that feeds the crusher has a queue" {
   (load_seconds, shovel) = each((some(120), "rom"), (none, "north"))
-  with_stockpiles(() => {
+  with_mine(wide_mine, () => {
     enter_stockpile("rom", stock_tonnes: 5_000, stock_grade: 62, load_seconds: load_seconds)
     expect trip_after_t1() == "{shovel} to crusher"
   })
@@ -1127,7 +1077,7 @@ fn dig_poor_ore_beside_stock_of(grade: Grade) {
 }
 
 test "a rich stock makes room in the blend for a poor shovel" {
-  with_stockpiles(() => {
+  with_mine(wide_mine, () => {
     dig_poor_ore_beside_stock_of(66)
     expect trip_in(ask("t1")) == "rom to crusher" and fetch("t1", 230) == "crusher"
     expect trip_in(ask("t2")) == "north to crusher"
@@ -1135,14 +1085,15 @@ test "a rich stock makes room in the blend for a poor shovel" {
 }
 
 test "a stock that the crusher wouldn't take isn't reclaimed" {
-  with_stockpiles(() => {
+  with_mine(wide_mine, () => {
     dig_poor_ore_beside_stock_of(58)
     expect trip_in(ask("t1")) == "north to rom"
   })
 }
 
 test "when the crusher breaks down, only a loading that has begun goes on, and is tipped back" {
-  with_reclaiming(() => {
+  with_mine(wide_mine, () => {
+    leave_only_rom_to_load_at()
     for truck in ["t1", "t2"] { _ = ask(truck) }
     pull_in("t1", "rom")
     command("/places/crusher/breakdown")
@@ -1157,7 +1108,8 @@ test "when the crusher breaks down, only a loading that has begun goes on, and i
 }
 
 test "when stock is short the last to arrive goes first, and a loading that has begun goes on" {
-  with_reclaiming(() => {
+  with_mine(wide_mine, () => {
+    leave_only_rom_to_load_at()
     first = ask("t1").body
     move_clock(10s)
     expect trip_in(ask("t2")) == "rom to crusher"
@@ -1176,7 +1128,8 @@ test "when stock is short the last to arrive goes first, and a loading that has 
 test "a truck that hasn't begun is reassigned when its trip is no longer on offer" {
   (change, has_arrived) =
     (each("loader", "grade", "range", "payload", "road", "breakdown"), each(false, true))
-  with_reclaiming(() => {
+  with_mine(wide_mine, () => {
+    leave_only_rom_to_load_at()
     expect trip_in(ask("t1")) == "rom to crusher"
     if has_arrived { queue_at("t1", "rom") }
     match change {
@@ -1193,7 +1146,8 @@ test "a truck that hasn't begun is reassigned when its trip is no longer on offe
 }
 
 test "a loading that has begun keeps its grade, whatever a survey finds, and without its loader" {
-  with_reclaiming(() => {
+  with_mine(wide_mine, () => {
+    leave_only_rom_to_load_at()
     pull_in("t1", ask("t1").text_at("shovel"))
     enter_stockpile("rom", stock_tonnes: 1_000, stock_grade: 30)
     expect task_in(show("t1")) == "loading: rom to crusher"
@@ -1205,7 +1159,8 @@ test "a loading that has begun keeps its grade, whatever a survey finds, and wit
 }
 
 test "a loading that's given up takes nothing from the stock" {
-  with_reclaiming(() => {
+  with_mine(wide_mine, () => {
+    leave_only_rom_to_load_at()
     pull_in("t1", ask("t1").text_at("shovel"))
     command("/trucks/t1/abort")
     expect stock_at("rom") == "500.0 at 64.00" and trip_in(show("t1")) == "rom to crusher"
@@ -1213,7 +1168,8 @@ test "a loading that's given up takes nothing from the stock" {
 }
 
 test "a load that's heavier than planned leaves too little for the next truck" {
-  with_reclaiming(() => {
+  with_mine(wide_mine, () => {
+    leave_only_rom_to_load_at()
     for truck in ["t1", "t2"] { queue_at(truck, ask(truck).text_at("shovel")) }
 
     expect begin("t2", "rom") == "200 loading" and loaded("t2", 270.1).status() == 200
@@ -1223,7 +1179,8 @@ test "a load that's heavier than planned leaves too little for the next truck" {
 
 test "the last to arrive goes first even if it was the first to ask" {
   is_overdue = each(false, true)
-  with_reclaiming(() => {
+  with_mine(wide_mine, () => {
+    leave_only_rom_to_load_at()
     expect ask("t1", "north").text_at("shovel") == "rom"
     expect ask("t2").text_at("shovel") == "rom"
     if is_overdue {
@@ -1238,7 +1195,8 @@ test "the last to arrive goes first even if it was the first to ask" {
 }
 
 test "when trucks ask at once, the stock is promised only once" {
-  with_reclaiming(() => {
+  with_mine(wide_mine, () => {
+    leave_only_rom_to_load_at()
     answers =
       simulate(only: [], () => tasks.map(["t1", "t2", "t3"], truck => ask(truck).text_at("status")))
     expect answers.sorted() == ["to_shovel", "to_shovel", "waiting"]
@@ -1246,7 +1204,8 @@ test "when trucks ask at once, the stock is promised only once" {
 }
 
 test "when a truck pulls in as a survey finds too little, it's let in only if it came first" {
-  with_reclaiming(() => {
+  with_mine(wide_mine, () => {
+    leave_only_rom_to_load_at()
     queue_at("t1", ask("t1").text_at("shovel"))
     (begun, _) = simulate(only: [], () => {
       tasks.all(() => begin("t1", "rom"), () => offer_stock("rom", 100, 64))
@@ -1258,22 +1217,20 @@ test "when a truck pulls in as a survey finds too little, it's let in only if it
 }
 
 // t3 is queued at rom to tip 40% ore, and t1 to reclaim from its 500 t at 64%.
-fn with_tip_and_loading_queued(scene: fn()) {
-  with_stockpiles(() => {
-    enter_shovel("north", :ore(40))
-    enter_stockpile("rom", stock_tonnes: 500, stock_grade: 64)
-    expect fetch("t3", 230) == "rom"
-    queue_at("t3", "rom")
-    command("/places/north/breakdown")
-    enter_stockpile("rom", load_seconds: 120)
-    expect trip_in(ask("t1")) == "rom to crusher"
-    queue_at("t1", "rom")
-    scene()
-  })
+fn queue_a_tip_and_a_loading() {
+  enter_shovel("north", :ore(40))
+  enter_stockpile("rom", stock_tonnes: 500, stock_grade: 64)
+  expect fetch("t3", 230) == "rom"
+  queue_at("t3", "rom")
+  command("/places/north/breakdown")
+  enter_stockpile("rom", load_seconds: 120)
+  expect trip_in(ask("t1")) == "rom to crusher"
+  queue_at("t1", "rom")
 }
 
 test "a reclaimed load has the grade that a tip just before it has left" {
-  with_tip_and_loading_queued(() => {
+  with_mine(wide_mine, () => {
+    queue_a_tip_and_a_loading()
     expect field_of("rom", "trucks_queued") == "2" and field_of("rom", "wait_seconds") == "165"
     expect begin("t3", "rom") == "200 tipping" and begin("t1", "rom") == "409 place_busy"
     expect tipped("t3").status() == 200 and stock_at("rom") == "730.0 at 56.44"
@@ -1284,7 +1241,8 @@ test "a reclaimed load has the grade that a tip just before it has left" {
 }
 
 test "a truck that's loading at a stockpile holds it, and blocks it if it breaks down" {
-  with_tip_and_loading_queued(() => {
+  with_mine(wide_mine, () => {
+    queue_a_tip_and_a_loading()
     expect begin("t1", "rom") == "200 loading" and hold_on("rom") == "t1"
     expect begin("t3", "rom") == "409 place_busy"
     expect break_down("t1").status() == 200 and hold_on("rom") == "t1, blocked"
@@ -1293,7 +1251,8 @@ test "a truck that's loading at a stockpile holds it, and blocks it if it breaks
 }
 
 test "at a stockpile, waiting to load counts at shovels, and waiting to tip at destinations" {
-  with_tip_and_loading_queued(() => {
+  with_mine(wide_mine, () => {
+    queue_a_tip_and_a_loading()
     move_clock(20s)
     expect begin("t1", "rom") == "200 loading"
     move_clock(30s)
@@ -1303,7 +1262,8 @@ test "at a stockpile, waiting to load counts at shovels, and waiting to tip at d
 }
 
 test "a load is still reclaimed once it's corrected, and a shovel has its stockpile's name" {
-  with_reclaiming(() => {
+  with_mine(wide_mine, () => {
+    leave_only_rom_to_load_at()
     expect fetch("t1", 230) == "crusher"
     queue_at("t1", "crusher")
     expect correct("t1", :waste, 200).text_at("destination") == "east"
@@ -1318,20 +1278,9 @@ test "a load is still reclaimed once it's corrected, and a shovel has its stockp
 
 // ## A shovel's destination
 
-// From north, east is the quickest to reach, and then rom, the crusher, lean and west.
-fn with_destinations(scene: fn()) {
-  with_north(bin_grade: 62, () => {
-    enter_stockpile("lean")
-    enter_dump("west")
-    enter_road("north", "lean", 700)
-    enter_road("north", "west", 900)
-    scene()
-  })
-}
-
 test "a shovel shows its destination, until that's left out or removed" {
   destination = each("crusher", "lean", "west")
-  with_destinations(() => {
+  with_mine(wide_mine, () => {
     enter_shovel("north", :ore(62), destination)
     kill()
     start([])
@@ -1347,7 +1296,7 @@ test "a shovel shows its destination, until that's left out or removed" {
 }
 
 test "a destination needs a controller and a place to tip at, or the entry changes nothing" {
-  with_destinations(() => {
+  with_mine(wide_mine, () => {
     enter_shovel("north", :ore(62), "rom")
     enter_shovel("south", :ore(62))
     before = controller().get("/places").body
@@ -1366,7 +1315,7 @@ test "a destination needs a controller and a place to tip at, or the entry chang
 }
 
 test "ore goes to its shovel's destination, though the crusher would take it" {
-  with_destinations(() => {
+  with_mine(wide_mine, () => {
     enter_shovel("north", :ore(62), "lean")
     expect trip_in(ask("t1")) == "north to lean"
     pull_in("t1", "north")
@@ -1381,7 +1330,7 @@ test "ore goes to its shovel's destination, though the crusher would take it" {
 }
 
 test "waste goes to its shovel's destination, though another dump is quicker" {
-  with_destinations(() => {
+  with_mine(wide_mine, () => {
     enter_shovel("north", :waste, "west")
     expect trip_in(ask("t1")) == "north to west" and fetch("t1", 230) == "west"
     tip_at("t1", "west")
@@ -1393,7 +1342,7 @@ test "waste goes to its shovel's destination, though another dump is quicker" {
 }
 
 test "a load keeps its destination against a nearer band, a new entry, a correction and a restart" {
-  with_destinations(() => {
+  with_mine(wide_mine, () => {
     enter_stockpile("rom", min_grade: 62)
     enter_stockpile("lean", max_grade: 59)
     enter_shovel("north", :ore(62), "lean")
@@ -1414,7 +1363,7 @@ test "a load keeps its destination against a nearer band, a new entry, a correct
 }
 
 test "a new destination changes the plans of empty trucks, and no load on board" {
-  with_destinations(() => {
+  with_mine(wide_mine, () => {
     expect fetch("t1", 230) == "crusher" and trip_in(ask("t2")) == "north to crusher"
     (first, second) = (show("t1").text_at("due"), show("t2").text_at("due"))
     move_clock(1m)
@@ -1432,7 +1381,7 @@ test "a new destination changes the plans of empty trucks, and no load on board"
 }
 
 test "a truck that's queued or loading follows each change of its shovel's destination" {
-  with_destinations(() => {
+  with_mine(wide_mine, () => {
     for truck in ["t1", "t2"] { _ = ask(truck) }
     pull_in("t1", "north")
     queue_at("t2", "north")
@@ -1448,7 +1397,7 @@ test "a truck that's queued or loading follows each change of its shovel's desti
 
 test "a destination wins a shovel no trucks from one whose trip is more useful" {
   (destination, trip) = each((none, "north to crusher"), (some("rom"), "south to crusher"))
-  with_destinations(() => {
+  with_mine(wide_mine, () => {
     enter_shovel("south", :ore(62))
     enter_road("south", "crusher", 800)
     enter_shovel("north", :ore(62), destination)
@@ -1457,7 +1406,7 @@ test "a destination wins a shovel no trucks from one whose trip is more useful" 
 }
 
 test "removing a place drops it from shovels and loads, and a new one doesn't inherit them" {
-  with_destinations(() => {
+  with_mine(wide_mine, () => {
     enter_shovel("north", :ore(62), "lean")
     expect fetch("t1", 230) == "lean" and trip_in(ask("t2")) == "north to lean"
     remove("/places/lean")
@@ -1478,7 +1427,7 @@ fn expect_both_for_crusher() {
 
 test "a removed place is dropped from a load that's on a broken truck, or is being tipped" {
   is_tipping = each(false, true)
-  with_destinations(() => {
+  with_mine(wide_mine, () => {
     enter_shovel("north", :ore(62), "lean")
     command("/places/lean/breakdown")
     expect fetch("t1", 230) == "crusher"
@@ -1499,7 +1448,7 @@ test "a destination that doesn't take a shovel's material is passed over" {
     ("west", Material.ore(62), "crusher"),
   )
 
-  with_destinations(() => {
+  with_mine(wide_mine, () => {
     enter_shovel("north", material, destination)
     expect ask("t1").text_at("destination") == chosen and fetch("t1", 230) == chosen
   })
@@ -1507,7 +1456,7 @@ test "a destination that doesn't take a shovel's material is passed over" {
 
 test "a load that's corrected to waste leaves its destination, and returns if it's ore again" {
   destination = each("crusher", "lean")
-  with_destinations(() => {
+  with_mine(wide_mine, () => {
     enter_shovel("north", :ore(62), destination)
     expect fetch("t1", 230) == destination
     enter_shovel("north", :ore(62), "rom")
@@ -1519,7 +1468,7 @@ test "a load that's corrected to waste leaves its destination, and returns if it
 }
 
 test "direct feed gives way to the blend rule, and a diverted load isn't called back" {
-  with_destinations(() => {
+  with_mine(wide_mine, () => {
     enter_shovel("north", :ore(50), "crusher")
     expect fetch("t1", 230) == "crusher" and fetch("t2", 230) == "rom"
     expect haul_in(correct("t1", :ore(40))) == "to_destination: rom"
@@ -1545,9 +1494,8 @@ fn set_lean_closed(closure: Closure, is_closed: Bool) {
 
 test "no truck waits for a closed destination, and only a plan goes back when it opens" {
   closure = each(Closure.all)
-  with_destinations(() => {
+  with_mine(wide_mine, () => {
     enter_shovel("north", :ore(62), "lean")
-    enter_truck("t3", 230)
     pull_in("t3", fetch("t3", 230))
     expect fetch("t1", 230) == "lean" and trip_in(ask("t2")) == "north to lean"
     set_lean_closed(closure, true)
@@ -1566,7 +1514,7 @@ test "no truck waits for a closed destination, and only a plan goes back when it
 
 test "a diverted load follows the bands, but goes to its own destination if it has to move" {
   is_repaired = each(false, true)
-  with_destinations(() => {
+  with_mine(wide_mine, () => {
     enter_stockpile("lean", max_grade: 50)
     enter_shovel("north", :ore(62), "lean")
     for name in ["crusher", "lean"] { command("/places/{name}/breakdown") }
@@ -1582,7 +1530,7 @@ test "a diverted load follows the bands, but goes to its own destination if it h
 }
 
 test "when a loading ends as its destination changes, the load keeps the one that it was told" {
-  with_destinations(() => {
+  with_mine(wide_mine, () => {
     enter_shovel("north", :ore(62), "lean")
     pull_in("t1", ask("t1").text_at("shovel"))
     (told, _) = simulate(only: [], () => {
@@ -1600,7 +1548,7 @@ test "when a loading ends as its destination changes, the load keeps the one tha
 // The bin is on the edge of the range, and t1's rich load is an hour away.
 test "the bin that's predicted for a load's arrival overrules direct feed" {
   destination = each(none, some("crusher"))
-  with_north(bin_grade: 61, () => {
+  with_mine(north_mine.with_bin_at(61), () => {
     enter_shovel("far", :ore(66))
     enter_road("far", "crusher", 3_600)
     command("/places/north/breakdown")
@@ -1615,20 +1563,9 @@ test "the bin that's predicted for a load's arrival overrules direct feed" {
 
 // ## Who gets the room in the blend
 
-// There are no shovels, and rom is a minute from the crusher.
-fn with_bin_at(bin_grade: Grade, scene: fn()) {
-  with_server(() => {
-    enter_crusher(bin_grade: bin_grade)
-    enter_stockpile("rom")
-    enter_road("rom", "crusher", 60)
-    for name in ["t1", "t2", "t3", "t4"] { enter_truck(name, 230) }
-    scene()
-  })
-}
-
 test "poor ore on direct feed isn't crushed on the strength of rich loads that are far off" {
   destination = each(none, some("crusher"))
-  with_bin_at(61.2, () => {
+  with_mine(bare_mine.with_bin_at(61.2), () => {
     enter_shovel("rich", :ore(68))
     enter_road("rich", "crusher", 1_800)
     for truck in ["t1", "t2"] { expect fetch(truck, 230) == "crusher" }
@@ -1647,25 +1584,21 @@ test "poor ore on direct feed isn't crushed on the strength of rich loads that a
 }
 
 // t1's 60.2% moves the bin toward the range, but wouldn't if a load of south's 66% were counted.
-fn with_t1_for_poor_bin(scene: fn()) {
-  with_bin_at(60, () => {
-    enter_shovel("north", :ore(60.2))
-    enter_road("north", "crusher", 600)
-    expect fetch("t1", 230) == "crusher"
-    command("/places/north/breakdown")
-    scene()
-  })
+fn send_t1_to_poor_bin() {
+  enter_shovel("north", :ore(60.2))
+  expect fetch("t1", 230) == "crusher"
+  command("/places/north/breakdown")
 }
 
 test "a plan doesn't turn a load on board away, though the load that comes of it may" {
   (first, second) = each((some("rom"), some("crusher")), (some("rom"), none), (none, none))
-  with_t1_for_poor_bin(() => {
+  with_mine(one_road_mine.with_bin_at(60), () => {
+    send_t1_to_poor_bin()
     due = show("t1").text_at("due")
     enter_shovel("south", :ore(66), first)
     enter_road("south", "crusher", 800)
     expect trip_in(ask("t2")) == "south to {first else "crusher"}"
     enter_shovel("south", :ore(66), second)
-    enter_road("south", "crusher", 800)
     expect trip_in(show("t2")) == "south to crusher"
     expect_trip("t1", "crusher", due)
 
@@ -1675,7 +1608,8 @@ test "a plan doesn't turn a load on board away, though the load that comes of it
 
 test "a plan doesn't take the crusher from a loaded truck that asks again, or aborts its tip" {
   is_tipping = each(false, true)
-  with_t1_for_poor_bin(() => {
+  with_mine(one_road_mine.with_bin_at(60), () => {
+    send_t1_to_poor_bin()
     if is_tipping { pull_in("t1", "crusher") }
     enter_shovel("south", :ore(66))
     enter_road("south", "crusher", 800)
@@ -1688,12 +1622,9 @@ test "a plan doesn't take the crusher from a loaded truck that asks again, or ab
 }
 
 test "a plan gives way to a corrected load, unless that fails the rule without it" {
-  with_bin_at(61.2, () => {
-    enter_shovel("north", :ore(62))
-    enter_road("north", "crusher", 600)
+  with_mine(one_road_mine.with_bin_at(61.2), () => {
     expect fetch("t1", 230) == "crusher"
     enter_shovel("north", :ore(58))
-    enter_road("north", "crusher", 600)
     expect trip_in(ask("t2")) == "north to crusher"
 
     expect correct("t1", :ore(59)).text_at("destination") == "crusher"
@@ -1704,16 +1635,14 @@ test "a plan gives way to a corrected load, unless that fails the rule without i
 
 // t1's 58.5% fails the rule only while t2's load counts, or t3's plan.
 test "a plan gives way to a corrected load that fits once those that relied on it are gone" {
-  with_bin_at(62, () => {
+  with_mine(one_road_mine, () => {
     enter_crusher(min_grade: 61.8, bin_grade: 62)
     for (truck, grade) in [("t1", Grade(66)), ("t2", Grade(55.4))] {
       enter_shovel("north", :ore(grade))
-      enter_road("north", "crusher", 600)
       expect fetch(truck, 230) == "crusher"
     }
 
     enter_shovel("north", :ore(61.65))
-    enter_road("north", "crusher", 600)
     enter_truck("t3", 1_000)
     expect trip_in(ask("t3")) == "north to crusher"
     due = show("t1").text_at("due")
@@ -1744,7 +1673,7 @@ test "a truck that's queued keeps the crusher, and not one that's late or came a
     ("north", "queued_to_load")
   }
 
-  with_bin_at(62, () => {
+  with_mine(one_road_mine, () => {
     send_two_and_let_them_run_late(are_loaded)
     queue_at("t2", stop)
     move_clock(100ms)
@@ -1758,7 +1687,7 @@ test "a truck that's queued keeps the crusher, and not one that's late or came a
 
 test "when a new grade leaves room for one plan, it goes to the truck that's nearest to its load" {
   has_begun = each(false, true)
-  with_bin_at(62, () => {
+  with_mine(one_road_mine, () => {
     send_two_and_let_them_run_late(are_loaded: false)
     queue_at("t2", "north")
     if has_begun {
@@ -1768,16 +1697,14 @@ test "when a new grade leaves room for one plan, it goes to the truck that's nea
     }
 
     enter_shovel("north", :ore(50))
-    enter_road("north", "crusher", 3)
     expect trip_in(show("t1")) == "north to rom" and trip_in(show("t2")) == "north to crusher"
   })
 }
 
 // No load fits the new range while t3's large one counts. Without that, there's room for one.
 test "of the loads that lose the crusher, the nearest is the first to get it back" {
-  with_bin_at(62, () => {
+  with_mine(one_road_mine, () => {
     enter_shovel("north", :ore(58))
-    enter_road("north", "crusher", 600)
     for (truck, tonnes) in [("t1", 230), ("t2", 230), ("t3", 500)] {
       expect fetch(truck, Tonnes(tonnes)) == "crusher"
     }
@@ -1794,18 +1721,14 @@ test "of the loads that lose the crusher, the nearest is the first to get it bac
 }
 
 // t3, t2 and t1 are queued at rom in that order, and t3 is the largest.
-fn with_three_queued_at_rom(scene: fn()) {
-  with_bin_at(62, () => {
-    offer_stock("rom", 1_000, 62)
-    for (truck, tonnes) in [("t3", 400), ("t2", 150), ("t1", 150)] {
-      enter_truck(truck, Tonnes(tonnes))
-      expect trip_in(ask(truck)) == "rom to crusher"
-      queue_at(truck, "rom")
-      move_clock(100ms)
-    }
-
-    scene()
-  })
+fn queue_three_at_rom() {
+  offer_stock("rom", 1_000, 62)
+  for (truck, tonnes) in [("t3", 400), ("t2", 150), ("t1", 150)] {
+    enter_truck(truck, Tonnes(tonnes))
+    expect trip_in(ask(truck)) == "rom to crusher"
+    queue_at(truck, "rom")
+    move_clock(100ms)
+  }
 }
 
 fn statuses() -> List<Text> {
@@ -1814,7 +1737,8 @@ fn statuses() -> List<Text> {
 
 test "a truck keeps its order of arrival through each survey, and its wait is counted once" {
   between = each("one survey", "two surveys", "a restart")
-  with_three_queued_at_rom(() => {
+  with_mine(bare_mine, () => {
+    queue_three_at_rom()
     move_clock(1m)
     if between != "one survey" {
       offer_stock("rom", 350, 62)
@@ -1840,9 +1764,8 @@ test "a truck keeps its order of arrival through each survey, and its wait is co
 
 // No load fits the first range while t3's large one counts, so t1 and t2 are both tried again.
 test "a truck keeps its order of arrival at the crusher through a new range" {
-  with_bin_at(62, () => {
+  with_mine(one_road_mine, () => {
     enter_shovel("north", :ore(58))
-    enter_road("north", "crusher", 600)
     for (truck, tonnes) in [("t3", 600), ("t2", 200), ("t1", 200)] {
       expect fetch(truck, Tonnes(tonnes)) == "crusher"
       queue_at(truck, "crusher")
@@ -1857,7 +1780,8 @@ test "a truck keeps its order of arrival at the crusher through a new range" {
 }
 
 test "a truck that the stock still covers stays in its queue, though a shovel has work for it" {
-  with_three_queued_at_rom(() => {
+  with_mine(bare_mine, () => {
+    queue_three_at_rom()
     for name in ["north", "south"] {
       enter_shovel(name, :ore(62))
       enter_road(name, "crusher", 60)
@@ -1871,7 +1795,8 @@ test "a truck that the stock still covers stays in its queue, though a shovel ha
 // ## Failures and misuse
 
 test "a repeated begin gets 200 only while the truck still holds the place" {
-  with_queue(() => {
+  with_mine(north_mine, () => {
+    queue_two_at_north()
     for _ in 0..2 {
       expect outcome_of(send_once("t1", "begin", `{"at":"north"}`)) == "200 loading"
     }
@@ -1894,7 +1819,8 @@ fn trucks_served_at(place: Str) -> List<Text> {
 // so that many of the reports are repeats.
 test "a truck that's told to begin always has the place to itself" (seed: u64) {
   set_time_limit(120s)
-  with_queue(() => {
+  with_mine(north_mine, () => {
+    queue_two_at_north()
     var rng = random.new(seed)
     for _ in 0..40 {
       truck = "t{1 + rng.below(2)}"
@@ -1922,7 +1848,7 @@ fn load_and_tip_together() -> (Reply, Reply) {
 // This runs many times, each with a different crash, power loss or disk fault.
 test "whatever fails, no tonne is lost or counted twice" {
   set_time_limit(120s)
-  with_mine(() => {
+  with_mine(small_mine, () => {
     pull_in("t1", fetch("t1", 200))
     pull_in("t2", ask("t2").text_at("shovel"))
     (tip, load) = simulate(() => load_and_tip_together())
@@ -1940,7 +1866,7 @@ test "whatever fails, no tonne is lost or counted twice" {
 }
 
 test "when a truck pulls in as the crusher breaks down, it's either let in or diverted" {
-  with_mine(() => {
+  with_mine(small_mine, () => {
     queue_at("t1", fetch("t1", 200))
     (begun, _) = simulate(only: [], () => {
       tasks.all(() => begin("t1", "crusher"), () => command("/places/crusher/breakdown"))
@@ -1950,6 +1876,8 @@ test "when a truck pulls in as the crusher breaks down, it's either let in or di
       | "409 out_of_step, to_destination: rom"
   })
 }
+
+fn with_small_mine(scene: fn()) { with_mine(small_mine, scene) }
 
 // To the next two tests, each truck is a customer. It goes once around the cycle, so that they know
 // a request that works for each route.
@@ -1990,7 +1918,7 @@ fn set_up_truck(name: Str) -> Customer {
 
 test "each route keeps trucks apart, and the controllers' routes refuse them" {
   set_time_limit(5m)
-  access_test.run(with_mine, set_up_truck)
+  access_test.run(with_small_mine, set_up_truck)
 }
 
 fn set_up_with_controller(name: Str) -> Customer {
@@ -2000,5 +1928,5 @@ fn set_up_with_controller(name: Str) -> Customer {
 // This fails if any request breaks a rule in state.stet, causes a panic or gets a 500.
 test "no sequence of requests breaks a rule" (seed: request_search.Seed) {
   set_time_limit(5m)
-  request_search.run(with_mine, seed, set_up_with_controller)
+  request_search.run(with_small_mine, seed, set_up_with_controller)
 }
