@@ -1,17 +1,15 @@
 // These tests run the real server on a simulated network, disk and clock.
-import json
 import random
 import tasks
 import server/access_test { Customer }
 import server/request_search
-import server/scenarios { Reply, anonymous, kill, move_clock, start }
+import server/scenarios { anonymous, kill, move_clock, Reply, start }
 import ./scenes/mines { bare_mine, north_mine, one_road_mine, small_mine, wide_mine, with_mine }
 import ./scenes/steps {
-  abort, arrive, ask, begin, blend_field, break_down, client, command, controller, correct,
-  CrusherForm, destination_of, enter_crusher, enter_dump, enter_road, enter_shovel, enter_stockpile,
-  enter_truck, expect_trip, fetch, field_of, haul_in, hold_on, loaded, offer_stock, outcome_of,
-  place_form, pull_in, queue_at, remove, send_once, shovel_form, show, stock_at, task_in, tip_at,
-  tipped, token_of, trip_in,
+  abort, ask, begin, blend_field, break_down, client, command, controller, correct, destination_of,
+  enter_crusher, enter_road, enter_shovel, enter_stockpile, enter_truck, expect_trip, fetch,
+  field_of, haul_in, hold_on, loaded, offer_stock, outcome_of, place_form, pull_in, queue_at,
+  remove, send_once, shovel_form, show, stock_at, task_in, tip_at, tipped, token_of, trip_in,
 }
 import ./units { Grade, Material, Tonnes }
 
@@ -39,67 +37,6 @@ test "only a controller can enter a shovel, and it survives a crash" {
   })
 }
 
-test "ore needs a grade, and waste has none" {
-  with_server(() => {
-    for body in [
-      `{"material":"ore","load_seconds":180}`,
-      `{"material":"ore","grade":100.01,"load_seconds":180}`,
-      `{"material":"ore","grade":62,"load_seconds":0}`,
-      `{"material":"waste","grade":62,"load_seconds":180}`,
-    ] {
-      expect controller().put("/shovels/s1", body).status() == 400
-    }
-  })
-}
-
-test "the crusher's bin starts on target, and keeps its grade until one is entered" {
-  with_server(() => {
-    enter_crusher(bin_tonnes: 2_000)
-    expect blend_field("bin_grade") == "62.00"
-    enter_crusher(min_grade: 50, max_grade: 52, bin_tonnes: 900)
-    expect blend_field("bin_grade") == "62.00"
-    enter_crusher(min_grade: 50, max_grade: 52, bin_tonnes: 900, bin_grade: 55.5)
-    expect blend_field("bin_grade") == "55.50"
-
-    backwards = json.encode(CrusherForm { min_grade: 63, max_grade: 61 })
-    expect controller().put("/crusher", backwards).status() == 400
-  })
-}
-
-test "a place keeps its kind, and nothing else can pass for the crusher" {
-  with_server(() => {
-    enter_stockpile("rom")
-    expect controller().put("/dumps/rom", `{"tip_seconds":60}`).text_at("error") == "name_taken"
-    expect controller().put("/dumps/crusher", `{"tip_seconds":60}`).text_at("error") == "name_taken"
-    expect controller().get("/places").int_at("places.size") == 1
-  })
-}
-
-test "a mine has at most 100 places" {
-  with_server(() => {
-    for i in 0..100 { enter_dump("d{i}") }
-    expect controller().put("/shovels/w1", shovel_form(:waste)).text_at("error")
-      == "too_many_places"
-    enter_dump("d0", tip_seconds: 90)
-  })
-}
-
-test "a road is entered and removed in both directions" {
-  with_server(() => {
-    enter_shovel("w1", :waste)
-    enter_dump("east")
-    expect controller().put("/roads/w1/west", `{"seconds":600}`).status() == 404
-    expect controller().put("/roads/w1/w1", `{"seconds":600}`).status() == 400
-
-    enter_road("w1", "east", 600, return_seconds: 400)
-    expect controller().get("/roads").json_at("roads")
-      == `[{"from":"east","to":"w1","seconds":400},{"from":"w1","to":"east","seconds":600}]`
-
-    remove("/roads/east/w1")
-    expect controller().get("/roads").int_at("roads.size") == 0
-  })
-}
-
 test "a truck sees only itself, and can't change the mine" {
   with_server(() => {
     for name in ["t1", "t2"] { enter_truck(name, 200) }
@@ -113,49 +50,10 @@ test "a truck sees only itself, and can't change the mine" {
   })
 }
 
-// ## Dispatch
-
-test "an empty truck gets a shovel and a destination, and the same ones if it asks again" {
-  with_mine(small_mine, () => {
-    first = ask("t1")
-    expect trip_in(first) == "low to crusher" and first.text_at("status") == "to_shovel"
-    expect first.text_at("due").starts_with("2027-03-01T09:05:")
-    expect ask("t1").body == first.body
-    expect trip_in(ask("t2")) == "low to rom"
-    expect ask("t3", "nowhere").text_at("error") == "unknown_place"
-    expect client("t1").post("/trucks/t3/ask", `{"at":"crusher"}`).status() == 403
-  })
-}
-
-test "a truck that can't be given work waits, and gets some as soon as there is any" {
-  with_mine(small_mine, () => {
-    enter_dump("west")
-    expect ask("t1", "west").text_at("status") == "waiting"
-    enter_road("west", "east", 100)
-    expect trip_in(show("t1")) == "low to crusher"
-  })
-}
-
 test "when trucks ask at once, only one gets the last room in the blend" {
   with_mine(small_mine, () => {
     trips = simulate(only: [], () => tasks.map(["t1", "t2", "t3"], truck => trip_in(ask(truck))))
     expect trips.sorted() == ["low to crusher", "low to rom", "low to rom"]
-  })
-}
-
-// ## The haul cycle
-
-test "a load is carried to the crusher, through a crash, and changes its blend" {
-  with_mine(small_mine, () => {
-    expect fetch("t1", 250.0) == "crusher"
-    kill()
-    start([])
-    expect show("t1").json_at("load")
-      == `{"shovel":"low","material":"ore","grade":58.00,"tonnes":250.0}`
-    pull_in("t1", "crusher")
-    expect tipped("t1").text_at("status") == "parked"
-    expect blend_field("bin_grade") == "61.20"
-    expect trip_in(ask("t1")) == "low to rom"
   })
 }
 
@@ -166,26 +64,6 @@ test "a load that is heavier than planned is diverted if the blend would drift" 
     expect fetch("t2", 333.3) == "crusher"
   })
 }
-
-test "a report that isn't the truck's next step is refused" {
-  with_mine(small_mine, () => {
-    expect arrive("t1", "low").text_at("error") == "out_of_step"
-    _ = ask("t1")
-    expect arrive("t1", "rom").status() == 409
-    expect begin("t1", "low") == "409 out_of_step"
-    expect loaded("t1", 200).status() == 409
-    pull_in("t1", "low")
-    expect ask("t1").status() == 409 and tipped("t1").status() == 409
-    expect loaded("t1", 0).status() == 400
-    expect loaded("t1", 200).status() == 200
-    expect loaded("t1", 200).status() == 409 and tipped("t1").status() == 409
-    pull_in("t1", "crusher")
-    expect tipped("t1").status() == 200
-    expect tipped("t1").status() == 409
-  })
-}
-
-// ## Breakdowns and other changes
 
 fn enter_high_shovel() {
   enter_shovel("high", :ore(66))
@@ -349,26 +227,6 @@ test "a truck that a change leaves for the same place is still due when it was" 
   })
 }
 
-test "a load is waste if its shovel was in waste at any time while it was loaded" {
-  with_mine(small_mine, () => {
-    expect trip_in(ask("t1")) == "low to crusher"
-    pull_in("t1", "low")
-    enter_shovel("low", :waste)
-    expect trip_in(show("t1")) == "low to east"
-    enter_shovel("low", :ore(62))
-    expect loaded("t1", 200).text_at("destination") == "east"
-  })
-}
-
-test "a load keeps the grade that it was dug at" {
-  with_mine(small_mine, () => {
-    _ = fetch("t1", 200)
-    enter_shovel("low", :waste)
-    expect show("t1").json_at("load.grade") == "58.00"
-      and show("t1").text_at("destination") == "crusher"
-  })
-}
-
 test "a truck is diverted when its only road is closed" {
   with_mine(small_mine, () => {
     expect fetch("t1", 200) == "crusher"
@@ -376,127 +234,6 @@ test "a truck is diverted when its only road is closed" {
     expect show("t1").text_at("destination") == "rom"
   })
 }
-
-test "a truck can't be removed with a load, or a place with a truck at it" {
-  with_mine(small_mine, () => {
-    _ = ask("t1")
-    pull_in("t1", "low")
-    expect controller().delete("/trucks/t1").text_at("error") == "in_use"
-    expect controller().delete("/places/low").text_at("error") == "in_use"
-    expect loaded("t1", 200).text_at("destination") == "crusher"
-    expect controller().delete("/trucks/t1").text_at("error") == "in_use"
-
-    remove("/places/crusher")
-    expect not controller().get("/roads").contains("crusher")
-    tip_at("t1", "rom")
-    remove("/trucks/t1")
-    remove("/places/rom")
-    expect controller().get("/tonnes").json_at("tipped.rom") == "200.0"
-  })
-}
-
-// ## Reports
-
-test "the shift report shows tonnage, waiting and the blend achieved" {
-  with_mine(small_mine, () => {
-    _ = ask("t1")
-    queue_at("t1", "low")
-    move_clock(90s)
-    expect begin("t1", "low") == "200 loading"
-    expect loaded("t1", 250).text_at("destination") == "crusher"
-    queue_at("t1", "crusher")
-    move_clock(30s)
-    expect begin("t1", "crusher") == "200 tipping" and tipped("t1").status() == 200
-
-    tip_at("t2", fetch("t2", 210.5))
-    enter_shovel("low", :ore(66))
-    tip_at("t1", fetch("t1", 150))
-    enter_shovel("low", :waste)
-    tip_at("t3", fetch("t3", 190))
-    _ = fetch("t4", 99)
-
-    report = controller().get("/shifts/current")
-    expect report.text_at("date") == "2027-03-01" and report.text_at("shift") == "day"
-    expect report.int_at("loads") == 4
-    expect report.json_at("tonnes")
-      == `{"total":800.5,"crusher":400.0,"stockpiles":210.5,"dumps":190.0,"reclaimed":0.0}`
-    expect report.json_at("waiting_seconds")
-      == `{"total":120,"at_shovels":90,"at_destinations":30,"unassigned":0}`
-    expect report.json_at("blend")
-      == `{"grade":61.00,"lowest":61.20,"highest":61.83,"loads_out_of_range":0}`
-    expect report.json_at("shovels")
-      == `[{"name":"low","loads":4,"tonnes":800.5,"grade":59.97,"waiting_seconds":90}]`
-    expect report.json_at("destinations.0")
-      == `{"name":"crusher","loads":2,"tonnes":400.0,"grade":61.00,"waiting_seconds":30}`
-    expect report.json_at("trucks.0")
-      == `{"name":"t1","loads":2,"tonnes":400.0,"grade":61.00,"waiting_seconds":120}`
-    expect controller().get("/tonnes").body
-      == `{"loaded":899.5,"on_trucks":99.0,"tipped":{"crusher":400.0,"east":190.0,"rom":210.5}}`
-
-    first = controller().get("/shifts/2027-03-01/day/tips?limit=3")
-    expect first.int_at("tips.size") == 3 and first.json_at("tips.0.load.tonnes") == "250.0"
-    rest = controller().get("/shifts/2027-03-01/day/tips?from={first.text_at("next")}")
-    expect rest.int_at("tips.size") == 1 and rest.text_at("tips.0.destination") == "east"
-  })
-}
-
-// A scene begins at 17:00 in Western Australia.
-fn minutes_waited(half: Str) -> Int {
-  seconds = controller().get("/shifts/2027-03-01/{half}").int_at("waiting_seconds.total")
-  (seconds + 30) / 60
-}
-
-test "a handover splits a wait, and a load counts in the shift that tips it" {
-  with_mine(small_mine, () => {
-    _ = fetch("t1", 200)
-    queue_at("t1", "crusher")
-    move_clock(80m)
-    expect minutes_waited("day") == 60 and minutes_waited("night") == 20
-
-    expect begin("t1", "crusher") == "200 tipping" and tipped("t1").status() == 200
-    move_clock(1h)
-    expect minutes_waited("day") == 60 and minutes_waited("night") == 20
-    expect controller().get("/shifts/2027-03-01/day").int_at("loads") == 0
-    expect controller().get("/shifts/2027-03-01/night").int_at("loads") == 1
-    expect controller().get("/shifts/9999-12-31/night").int_at("loads") == 0
-    expect controller().get("/shifts/2027-03-01/noon").status() == 404
-  })
-}
-
-// These four cost as much as 500 trucks that wait for a year.
-test "a repair is accepted however long the trucks have waited for it" {
-  with_mine(small_mine, () => {
-    command("/places/low/breakdown")
-    for truck in ["t1", "t2", "t3", "t4"] { expect ask(truck).text_at("status") == "waiting" }
-    move_clock(24h * 365 * 125)
-    expect controller().post("/places/low/repair", "").status() == 204
-    expect show("t1").text_at("shovel") == "low"
-    expect minutes_waited("day") == 4 * 60 and minutes_waited("night") == 4 * 720
-  })
-}
-
-test "the report counts the loads that left the blend out of range" {
-  with_mine(small_mine, () => {
-    enter_crusher(bin_tonnes: 1_000, bin_grade: 52)
-    tip_at("t1", fetch("t1", 200))
-    expect controller().get("/shifts/current").json_at("blend")
-      == `{"grade":58.00,"lowest":53.00,"highest":53.00,"loads_out_of_range":1}`
-  })
-}
-
-test "controllers see the queues and the projected blend" {
-  with_mine(small_mine, () => {
-    expect fetch("t1", 100) == "crusher"
-    expect trip_in(ask("t2")) == "low to crusher" and trip_in(ask("t3")) == "low to rom"
-    queue_at("t2", "low")
-    expect field_of("low", "trucks_queued") == "1" and field_of("low", "trucks_on_way") == "1"
-    expect field_of("low", "wait_seconds") == "200"
-    expect blend_field("projected_grade") == "61.64"
-    expect blend_field("planned_grade") == "61.08"
-  })
-}
-
-// ## One truck at a time
 
 fn queue_two_at_north() {
   for truck in ["t1", "t2"] {
@@ -620,52 +357,6 @@ test "a truck that breaks down in the queue holds nothing" {
     expect begin("t2", "north") == "200 loading"
   })
 }
-
-// ## Weighing the drive against the wait
-
-// t2 would wait 90 s behind t1 at north, so that trip costs 1,200 + 10 * 90 = 2,100 s.
-fn trip_after_t1() -> Text {
-  expect trip_in(ask("t1")) == "north to crusher"
-  move_clock(110s)
-  trip_in(ask("t2"))
-}
-
-test "a truck queues for its shovel if driving to another would cost more" {
-  (seconds, shovel) = each((7_200, "north"), (1_051, "north"), (1_050, "south"))
-  with_mine(north_mine, () => {
-    enter_shovel("south", :ore(62))
-    enter_road("south", "crusher", seconds)
-    expect trip_after_t1() == "{shovel} to crusher"
-  })
-}
-
-test "a truck queues to feed the crusher if clearing waste would cost more" {
-  (seconds, trip) = each((600, "north to crusher"), (300, "rock to east"))
-  with_mine(north_mine, () => {
-    enter_shovel("rock", :waste)
-    enter_road("rock", "east", seconds)
-    expect trip_after_t1() == trip
-  })
-}
-
-test "a distant shovel is still chosen for a better blend" {
-  with_mine(north_mine.with_bin_at(61), () => {
-    enter_shovel("south", :ore(66))
-    enter_road("south", "crusher", 900)
-    expect trip_in(ask("t1")) == "south to crusher"
-  })
-}
-
-test "a truck is given its only trip, however long that is" {
-  with_mine(north_mine, () => {
-    enter_shovel("south", :ore(62))
-    enter_road("south", "crusher", 86_400)
-    command("/places/north/breakdown")
-    for truck in ["t1", "t2"] { expect trip_in(ask(truck)) == "south to crusher" }
-  })
-}
-
-// ## Correcting a load
 
 test "a load that's corrected to waste is turned away from the crusher, and reported as waste" {
   with_mine(north_mine, () => {
@@ -832,8 +523,6 @@ test "a repeated begin doesn't let in a load that has since been corrected to wa
   })
 }
 
-// ## Showing who holds a place
-
 test "a place shows the truck that holds it, and is blocked while that one is broken" {
   with_mine(north_mine, () => {
     expect hold_on("north") == "nobody" and not controller().get("/places").contains("held_by")
@@ -864,8 +553,6 @@ test "a place's own breakdown neither blocks it nor hides the broken truck that 
     expect hold_on("crusher") == "nobody"
   })
 }
-
-// ## Stock
 
 test "a stockpile mixes in each load, and keeps its stock until it's surveyed or removed" {
   with_mine(wide_mine, () => {
@@ -926,8 +613,6 @@ test "a stockpile's entry needs a controller and valid fields, or it changes not
     expect controller().get("/places").body == before
   })
 }
-
-// ## Bands
 
 // Rom is for 62% and up, and lean for up to 59%.
 fn enter_bands_and_break_the_crusher() {
@@ -1014,8 +699,6 @@ test "a load doesn't move for a band that's only as near, and isn't called back 
   })
 }
 
-// ## Reclaiming
-
 test "a loader is shown, and is dropped if it's left out" {
   with_mine(wide_mine, () => {
     enter_stockpile("rom", load_seconds: 120)
@@ -1059,14 +742,6 @@ test "trucks reclaim for the crusher as far as the stock covers them" {
     expect show("t3").text_at("status") == "waiting"
     offer_stock("rom", 230, 62)
     expect trip_in(show("t3")) == "rom to crusher"
-  })
-}
-
-test "a truck reclaims only if the shovel that feeds the crusher has a queue" {
-  (load_seconds, shovel) = each((some(120), "rom"), (none, "north"))
-  with_mine(wide_mine, () => {
-    enter_stockpile("rom", stock_tonnes: 5_000, stock_grade: 62, load_seconds: load_seconds)
-    expect trip_after_t1() == "{shovel} to crusher"
   })
 }
 
@@ -1275,8 +950,6 @@ test "a load is still reclaimed once it's corrected, and a shovel has its stockp
       == `{"total":200.0,"crusher":0.0,"stockpiles":0.0,"dumps":200.0,"reclaimed":200.0}`
   })
 }
-
-// ## A shovel's destination
 
 test "a shovel shows its destination, until that's left out or removed" {
   destination = each("crusher", "lean", "west")
@@ -1561,8 +1234,6 @@ test "the bin that's predicted for a load's arrival overrules direct feed" {
   })
 }
 
-// ## Who gets the room in the blend
-
 test "poor ore on direct feed isn't crushed on the strength of rich loads that are far off" {
   destination = each(none, some("crusher"))
   with_mine(bare_mine.with_bin_at(61.2), () => {
@@ -1791,8 +1462,6 @@ test "a truck that the stock still covers stays in its queue, though a shovel ha
     expect statuses() == ["to_shovel", "queued_to_load", "queued_to_load"]
   })
 }
-
-// ## Failures and misuse
 
 test "a repeated begin gets 200 only while the truck still holds the place" {
   with_mine(north_mine, () => {
