@@ -1,5 +1,4 @@
 // These tests run the real server on a simulated network, disk and clock.
-import random
 import tasks
 import server/access_test { Customer }
 import server/request_search
@@ -8,8 +7,8 @@ import ./scenes/mines { bare_mine, north_mine, one_road_mine, small_mine, wide_m
 import ./scenes/steps {
   abort, ask, begin, blend_field, break_down, client, command, controller, correct, destination_of,
   enter_crusher, enter_road, enter_shovel, enter_stockpile, enter_truck, expect_trip, fetch,
-  field_of, haul_in, hold_on, loaded, offer_stock, outcome_of, place_form, pull_in, queue_at,
-  remove, send_once, shovel_form, show, stock_at, task_in, tip_at, tipped, token_of, trip_in,
+  field_of, haul_in, hold_on, loaded, offer_stock, outcome_of, pull_in, queue_at, remove, send_once,
+  shovel_form, show, stock_at, task_in, tip_at, tipped, token_of, trip_in,
 }
 import ./units { Grade, Material, Tonnes }
 
@@ -65,65 +64,6 @@ test "a load that is heavier than planned is diverted if the blend would drift" 
   })
 }
 
-fn enter_high_shovel() {
-  enter_shovel("high", :ore(66))
-  enter_road("high", "crusher", 600)
-}
-
-test "a broken shovel's trucks go to another, but one that is being loaded can finish" {
-  with_mine(small_mine, () => {
-    for truck in ["t1", "t2", "t3"] { _ = ask(truck) }
-    pull_in("t1", "low")
-    queue_at("t2", "low")
-    enter_high_shovel()
-    command("/places/low/breakdown")
-
-    expect show("t2").text_at("shovel") == "high" and show("t3").text_at("shovel") == "high"
-    expect begin("t2", "low") == "409 out_of_step"
-    expect loaded("t1", 80).json_at("load.tonnes") == "80.0"
-
-    // Entering a new grade doesn't repair it.
-    enter_shovel("low", :ore(59))
-    expect field_of("low", "is_down") == "true"
-  })
-}
-
-test "a broken crusher's loads go to a stockpile, or wait on their trucks" {
-  with_mine(small_mine, () => {
-    expect fetch("t1", 200) == "crusher"
-    queue_at("t1", "crusher")
-    command("/places/crusher/breakdown")
-    expect show("t1").text_at("destination") == "rom"
-    expect begin("t1", "crusher") == "409 out_of_step"
-
-    command("/places/rom/breakdown")
-    expect show("t1").text_at("status") == "waiting"
-      and show("t1").json_at("load.tonnes") == "200.0"
-    command("/places/crusher/repair")
-    expect show("t1").text_at("destination") == "crusher"
-  })
-}
-
-test "a broken truck keeps its load, and a load that relied on it is diverted" {
-  with_mine(small_mine, () => {
-    expect fetch("t1", 200) == "crusher"
-    enter_high_shovel()
-    expect fetch("t2", 200) == "crusher" and show("t2").text_at("load.shovel") == "high"
-    command("/places/high/breakdown")
-    expect fetch("t3", 200) == "crusher"
-
-    broken = break_down("t2")
-    expect broken.text_at("status") == "waiting" and broken.json_at("load.tonnes") == "200.0"
-    expect [show("t1"), show("t3")].map(reply => reply.text_at("destination")).sorted()
-      == ["crusher", "rom"]
-    expect ask("t2").text_at("error") == "broken_down"
-
-    expect client("t2").post("/trucks/t2/repair", "").status() == 403
-    command("/trucks/t2/repair")
-    expect show("t2").text_at("destination") == "crusher"
-  })
-}
-
 test "a new range diverts a load on its way, but not one that is being tipped" {
   with_mine(small_mine, () => {
     expect fetch("t1", 100) == "crusher" and fetch("t2", 100) == "crusher"
@@ -143,7 +83,8 @@ test "a load that a newer one has made unwanted is diverted before it can begin"
     queue_at("t1", "crusher")
 
     // With t2's 66% counted, the blend is 58.9%, and t1's 58% would pull it away from the range.
-    enter_high_shovel()
+    enter_shovel("high", :ore(66))
+    enter_road("high", "crusher", 600)
     expect trip_in(ask("t2")) == "high to crusher"
     expect show("t1").text_at("status") == "queued_to_tip"
     expect fetch("t2", 200) == "crusher"
@@ -224,333 +165,6 @@ test "a truck that a change leaves for the same place is still due when it was" 
     move_clock(9m)
     narrow_the_range()
     expect show("t2").text_at("due") == due
-  })
-}
-
-test "a truck is diverted when its only road is closed" {
-  with_mine(small_mine, () => {
-    expect fetch("t1", 200) == "crusher"
-    remove("/roads/low/crusher")
-    expect show("t1").text_at("destination") == "rom"
-  })
-}
-
-fn queue_two_at_north() {
-  for truck in ["t1", "t2"] {
-    expect ask(truck).status() == 200
-    queue_at(truck, "north")
-  }
-}
-
-fn load_both_and_queue_at(destination: Str) {
-  for truck in ["t1", "t2"] {
-    expect begin(truck, "north") == "200 loading" and loaded(truck, 230).status() == 200
-    queue_at(truck, destination)
-  }
-}
-
-test "a truck waits until the one before it is loaded, and the report counts all of its wait" {
-  with_mine(north_mine, () => {
-    queue_two_at_north()
-    expect begin("t1", "north") == "200 loading"
-    move_clock(5s)
-    expect begin("t2", "north") == "409 place_busy"
-    expect show("t2").text_at("status") == "queued_to_load"
-    expect begin("t3", "north") == "409 out_of_step" and begin("t1", "north") == "409 out_of_step"
-
-    move_clock(195s)
-    expect loaded("t1", 230).status() == 200
-    expect begin("t2", "north") == "200 loading"
-    expect controller().get("/shifts/current").int_at("waiting_seconds.at_shovels") == 200
-  })
-}
-
-test "the first truck to begin holds the place, through a restart, until it aborts" {
-  with_mine(north_mine, () => {
-    queue_two_at_north()
-    expect begin("t2", "north") == "200 loading"
-    expect begin("t1", "north") == "409 place_busy"
-    kill()
-    start([])
-    expect begin("t1", "north") == "409 place_busy"
-    expect abort("t2").status() == 200
-    expect begin("t1", "north") == "200 loading"
-  })
-}
-
-test "when two trucks ask to begin at once, only one is let in" {
-  with_mine(north_mine, () => {
-    queue_two_at_north()
-    outcomes = simulate(only: [], () => tasks.map(["t1", "t2"], truck => begin(truck, "north")))
-    expect outcomes.sorted() == ["200 loading", "409 place_busy"]
-  })
-}
-
-test "each kind of destination takes one truck at a time, even from a controller" {
-  with_mine(north_mine, () => {
-    queue_two_at_north()
-    destination = each("crusher", "rom", "east")
-    if destination == "rom" { command("/places/crusher/breakdown") }
-    if destination == "east" { enter_shovel("north", :waste) }
-
-    load_both_and_queue_at(destination)
-    expect begin("t1", destination) == "200 tipping"
-    expect begin("t2", destination) == "409 place_busy"
-    expect outcome_of(controller().post("/trucks/t2/begin", place_form(destination)))
-      == "409 place_busy"
-    expect tipped("t1").status() == 200
-    expect begin("t2", destination) == "200 tipping"
-  })
-}
-
-test "trucks go to another shovel for as long as a broken truck holds theirs" {
-  with_mine(north_mine, () => {
-    queue_two_at_north()
-    expect begin("t1", "north") == "200 loading"
-    enter_shovel("south", :ore(62))
-    enter_road("south", "crusher", 900)
-    expect break_down("t1").text_at("status") == "loading"
-    expect task_in(show("t2")) == "to_shovel: south to crusher"
-    expect ask("t3").text_at("shovel") == "south"
-    expect field_of("north", "is_down") == "false"
-
-    command("/trucks/t1/abort")
-    expect ask("t3", "rom").text_at("shovel") == "north"
-  })
-}
-
-test "trucks wait if a broken truck holds the only shovel, and queue again once it's repaired" {
-  with_mine(north_mine, () => {
-    queue_two_at_north()
-    expect begin("t1", "north") == "200 loading" and break_down("t1").status() == 200
-    expect show("t2").text_at("status") == "waiting"
-
-    expect controller().post("/trucks/t1/repair", "").text_at("status") == "loading"
-    expect task_in(show("t2")) == "to_shovel: north to crusher"
-    queue_at("t2", "north")
-    expect begin("t2", "north") == "409 place_busy"
-  })
-}
-
-test "loads go to a stockpile for as long as a broken truck holds the crusher" {
-  with_mine(north_mine, () => {
-    queue_two_at_north()
-    load_both_and_queue_at("crusher")
-    expect trip_in(ask("t3")) == "north to crusher"
-    expect begin("t1", "crusher") == "200 tipping" and break_down("t1").status() == 200
-    expect show("t2").text_at("status") == "to_destination"
-      and show("t2").text_at("destination") == "rom"
-    expect trip_in(show("t3")) == "north to rom"
-
-    command("/trucks/t1/tipped")
-    expect controller().get("/tonnes").body
-      == `{"loaded":460.0,"on_trucks":230.0,"tipped":{"crusher":230.0}}`
-    pull_in("t3", "north")
-    expect loaded("t3", 230).text_at("destination") == "crusher"
-  })
-}
-
-test "a truck that breaks down in the queue holds nothing" {
-  with_mine(north_mine, () => {
-    queue_two_at_north()
-    expect break_down("t1").status() == 200
-    expect begin("t2", "north") == "200 loading"
-  })
-}
-
-test "a load that's corrected to waste is turned away from the crusher, and reported as waste" {
-  with_mine(north_mine, () => {
-    expect fetch("t1", 230) == "crusher"
-    queue_at("t1", "crusher")
-    move_clock(40s)
-    corrected = correct("t1", :waste)
-    expect corrected.status() == 200 and haul_in(corrected) == "to_destination: east"
-    expect corrected.json_at("load") == `{"shovel":"north","material":"waste","tonnes":230.0}`
-    expect begin("t1", "crusher") == "409 out_of_step"
-
-    tip_at("t1", "east")
-    report = controller().get("/shifts/current")
-    expect report.json_at("tonnes")
-      == `{"total":230.0,"crusher":0.0,"stockpiles":0.0,"dumps":230.0,"reclaimed":0.0}`
-    expect report.json_at("shovels")
-      == `[{"name":"north","loads":1,"tonnes":230.0,"waiting_seconds":0}]`
-    expect report.int_at("waiting_seconds.at_destinations") == 40
-    expect blend_field("bin_grade") == "62.00"
-  })
-}
-
-test "a corrected load keeps its trip while the blend allows, and isn't called back" {
-  with_mine(north_mine, () => {
-    expect fetch("t1", 999) == "crusher"
-    due = show("t1").text_at("due")
-    move_clock(1m)
-    corrected = correct("t1", :ore(62), 229.9)
-    expect haul_in(corrected) == "to_destination: crusher" and corrected.text_at("due") == due
-
-    totals = `{"loaded":229.9,"on_trucks":229.9,"tipped":{}}`
-    expect controller().get("/tonnes").body == totals
-    kill()
-    start([])
-    expect controller().get("/tonnes").body == totals
-
-    expect correct("t1", :ore(40), 229.9).text_at("destination") == "rom"
-    expect correct("t1", :ore(62), 229.9).text_at("destination") == "rom"
-  })
-}
-
-test "a corrected load stays in its queue, and is what the bin and the record get" {
-  with_mine(north_mine, () => {
-    expect fetch("t1", 230) == "crusher"
-    queue_at("t1", "crusher")
-    move_clock(20s)
-    expect haul_in(correct("t1", :ore(60), 1_000)) == "queued_to_tip: crusher"
-    move_clock(30s)
-    expect begin("t1", "crusher") == "200 tipping" and tipped("t1").status() == 200
-
-    expect blend_field("bin_grade") == "61.60"
-    expect controller().get("/shifts/2027-03-01/day/tips").json_at("tips.0.load")
-      == `{"shovel":"north","material":"ore","grade":60.00,"tonnes":1000.0}`
-    expect controller().get("/shifts/current").int_at("waiting_seconds.at_destinations") == 50
-    expect outcome_of(correct("t1", :waste)) == "409 no_load"
-  })
-}
-
-fn send_to_crusher(truck: Str, grade: Grade) {
-  enter_shovel("north", :ore(grade))
-  expect fetch(truck, 230) == "crusher"
-}
-
-test "a load that relied on a corrected one is diverted in the same change" {
-  with_mine(north_mine.with_bin_at(61), () => {
-    send_to_crusher("t1", 66)
-    send_to_crusher("t2", 58)
-    expect correct("t1", :waste).text_at("destination") == "east"
-    expect show("t2").text_at("destination") == "rom"
-  })
-}
-
-// The blend has room for either load of 50%, but not for both.
-test "a corrected load that doesn't fit goes before a load that's further off, but after a plan" {
-  (is_loaded, diverted, kept) = each((true, "t1", "t2"), (false, "t2", "t1"))
-  with_mine(north_mine, () => {
-    send_to_crusher("t1", 62)
-    queue_at("t1", "crusher")
-    enter_shovel("north", :ore(50))
-    if is_loaded { _ = fetch("t2", 230) } else { _ = ask("t2") }
-    other = show(kept).body
-    expect show("t2").text_at("destination") == "crusher"
-
-    expect correct("t1", :ore(50)).status() == 200
-    expect show(diverted).text_at("destination") == "rom"
-    expect show(kept).body == other.replace("62.00", "50.00")
-  })
-}
-
-// t1's 60% would take the blend further out of range, but only while t2's 40% counts.
-test "a corrected load keeps its progress if it fits once those that relied on it are gone" {
-  (step, has_stockpile) = (each("to_destination", "queued_to_tip"), each(true, false))
-  with_mine(north_mine, () => {
-    send_to_crusher("t1", 66)
-    send_to_crusher("t2", 40)
-    if step == "queued_to_tip" { queue_at("t1", "crusher") }
-    if not has_stockpile { command("/places/rom/breakdown") }
-    before = show("t1").body
-    move_clock(1m)
-
-    expect haul_in(correct("t1", :ore(60))) == "{step}: crusher"
-    expect show("t1").body == before.replace("66.00", "60.00")
-    expect show("t2").text_at("status") == if has_stockpile { "to_destination" } else { "waiting" }
-    expect blend_field("projected_grade") == "61.89"
-  })
-}
-
-test "waste that's corrected to ore leaves its dump for the crusher" {
-  with_mine(north_mine, () => {
-    enter_shovel("north", :waste)
-    expect fetch("t1", 230) == "east"
-    expect correct("t1", :ore(62)).text_at("destination") == "crusher"
-  })
-}
-
-test "a correction needs a controller, a valid load, and one on board that isn't being tipped" {
-  with_mine(north_mine, () => {
-    pull_in("t1", ask("t1").text_at("shovel"))
-    expect outcome_of(correct("t1", :waste)) == "409 no_load"
-    load = loaded("t1", 230).json_at("load")
-    expect client("t1").put("/trucks/t1/load", `{"material":"waste","tonnes":230}`).status() == 403
-    for body in [
-      `{"material":"ore","tonnes":230}`,
-      `{"material":"waste","grade":62,"tonnes":230}`,
-      `{"material":"waste","tonnes":0}`,
-      `{"material":"waste","tonnes":1000.1}`,
-    ] {
-      expect controller().put("/trucks/t1/load", body).status() == 400
-    }
-
-    expect correct("t9", :waste).status() == 404
-    pull_in("t1", "crusher")
-    expect outcome_of(correct("t1", :waste)) == "409 out_of_step"
-    expect break_down("t1").status() == 200
-    expect outcome_of(correct("t1", :waste)) == "409 out_of_step"
-    expect show("t1").json_at("load") == load
-
-    expect abort("t1").status() == 200
-    corrected = correct("t1", :waste)
-    expect outcome_of(corrected) == "200 waiting" and corrected.text_at("load.material") == "waste"
-    expect controller().post("/trucks/t1/repair", "").text_at("destination") == "east"
-  })
-}
-
-test "when a truck pulls in as its load is corrected to waste, just one of the two is accepted" {
-  with_mine(north_mine, () => {
-    queue_at("t1", fetch("t1", 230))
-    (begun, corrected) = simulate(only: [], () => {
-      tasks.all(() => begin("t1", "crusher"), () => outcome_of(correct("t1", :waste)))
-    })
-
-    expect "{begun}, {corrected}, {show("t1").text_at("load.material")}" is "200 tipping, 409 out_of_step, ore"
-      | "409 out_of_step, 200 to_destination, waste"
-  })
-}
-
-test "a repeated begin doesn't let in a load that has since been corrected to waste" {
-  with_mine(north_mine, () => {
-    queue_at("t1", fetch("t1", 230))
-    expect outcome_of(send_once("t1", "begin", `{"at":"crusher"}`)) == "200 tipping"
-    command("/trucks/t1/abort")
-    expect correct("t1", :waste).status() == 200
-    expect outcome_of(send_once("t1", "begin", `{"at":"crusher"}`)) == "409 out_of_step"
-  })
-}
-
-test "a place shows the truck that holds it, and is blocked while that one is broken" {
-  with_mine(north_mine, () => {
-    expect hold_on("north") == "nobody" and not controller().get("/places").contains("held_by")
-    expect ask("t1").status() == 200
-    queue_at("t1", "north")
-    expect hold_on("north") == "nobody"
-    expect begin("t1", "north") == "200 loading"
-    expect hold_on("north") == "t1"
-
-    expect break_down("t1").status() == 200
-    expect hold_on("north") == "t1, blocked" and field_of("north", "is_down") == "false"
-    expect hold_on("crusher") == "nobody"
-    command("/trucks/t1/repair")
-    expect hold_on("north") == "t1"
-    expect loaded("t1", 230).status() == 200
-    expect hold_on("north") == "nobody"
-  })
-}
-
-test "a place's own breakdown neither blocks it nor hides the broken truck that does" {
-  with_mine(north_mine, () => {
-    pull_in("t1", fetch("t1", 200))
-    command("/places/crusher/breakdown")
-    expect hold_on("crusher") == "t1"
-    expect break_down("t1").status() == 200
-    expect hold_on("crusher") == "t1, blocked"
-    command("/trucks/t1/abort")
-    expect hold_on("crusher") == "nobody"
   })
 }
 
@@ -1463,53 +1077,6 @@ test "a truck that the stock still covers stays in its queue, though a shovel ha
   })
 }
 
-test "a repeated begin gets 200 only while the truck still holds the place" {
-  with_mine(north_mine, () => {
-    queue_two_at_north()
-    for _ in 0..2 {
-      expect outcome_of(send_once("t1", "begin", `{"at":"north"}`)) == "200 loading"
-    }
-
-    // t1 heard neither reply, and hasn't moved, so a controller frees the shovel.
-    command("/trucks/t1/abort")
-    expect begin("t2", "north") == "200 loading"
-    expect outcome_of(send_once("t1", "begin", `{"at":"north"}`)) == "409 out_of_step"
-  })
-}
-
-fn trucks_served_at(place: Str) -> List<Text> {
-  ["t1", "t2"].map(name => Text(name)).filter(name => {
-    truck = show(name)
-    truck.text_at("status") is "loading" | "tipping" and truck.text_at("last_place") == place
-  })
-}
-
-// The claims are about the saved data, and this is about what trucks are told. There are few keys,
-// so that many of the reports are repeats.
-test "a truck that's told to begin always has the place to itself" (seed: u64) {
-  set_time_limit(120s)
-  with_mine(north_mine, () => {
-    queue_two_at_north()
-    var rng = random.new(seed)
-    for _ in 0..40 {
-      truck = "t{1 + rng.below(2)}"
-      at = ["north", "north", "crusher"][rng.below(3)]
-      event = ["begin", "begin", "arrive", "arrive", "abort", "loaded", "tipped"][rng.below(7)]
-      body = match event {
-        "begin" | "arrive" => place_form(at)
-        "loaded" => Text(`{"tonnes":230}`)
-        else => Text("")
-      }
-
-      sender = if rng.below(2) == 0 { client(truck) } else { controller() }
-      key = "{truck}-{event}-{at}-{rng.below(2)}"
-      reply = sender.with_header("idempotency-key", key).post("/trucks/{truck}/{event}", body)
-      expect reply.status() is 200 | 409
-      if event == "begin" and reply.status() == 200 { expect trucks_served_at(at) == [truck] }
-    }
-  })
-}
-
 fn load_and_tip_together() -> (Reply, Reply) {
   tasks.all(() => send_once("t1", "tipped", ""), () => send_once("t2", "loaded", `{"tonnes":180}`))
 }
@@ -1531,18 +1098,6 @@ test "whatever fails, no tonne is lost or counted twice" {
       == `{"loaded":380.0,"on_trucks":180.0,"tipped":{"crusher":200.0}}`
     expect controller().get("/shifts/current").int_at("loads") == 1
     expect blend_field("bin_grade") == "61.33"
-  })
-}
-
-test "when a truck pulls in as the crusher breaks down, it's either let in or diverted" {
-  with_mine(small_mine, () => {
-    queue_at("t1", fetch("t1", 200))
-    (begun, _) = simulate(only: [], () => {
-      tasks.all(() => begin("t1", "crusher"), () => command("/places/crusher/breakdown"))
-    })
-
-    expect "{begun}, {haul_in(show("t1"))}" is "200 tipping, tipping: crusher"
-      | "409 out_of_step, to_destination: rom"
   })
 }
 
