@@ -148,6 +148,10 @@ pub fn tip_at(truck: Str, destination: Str) {
 
 pub fn show(truck: Str) -> Reply { client(truck).get("/trucks/{truck}") }
 
+pub fn statuses_of(trucks: [Str]) -> List<Text> {
+  trucks.map(truck => show(truck).text_at("status"))
+}
+
 // Such as "200 loading" or "409 out_of_step".
 pub fn outcome_of(reply: Reply) -> Text {
   "{reply.status()} {reply.text_at(if reply.status() == 200 { "status" } else { "error" })}"
