@@ -30,7 +30,14 @@ type Lineup {
 
 // Makes a change, up to five minutes after the last.
 fn Lineup.change(edit self, record: fn(edit State, Moment) fails error.Error) {
-  pause = 1s * (1 + @rng.below(300))
+  @change_after(1s * (1 + @rng.below(300)), record)
+}
+
+fn Lineup.change_after(
+  edit self,
+  pause: Duration,
+  record: fn(edit State, Moment) fails error.Error,
+) {
   @now += pause
   @stood += pause * @state.trucks.all().values().count(truck => {
     truck.status is :waiting(_) or truck.stop()?.step is some(:queued(_))
@@ -147,4 +154,25 @@ test "each survey leaves the stock to the first trucks that it covers" (seed: u6
     lineup.trucks = covered
     stock -= Tonnes(100 * lineup.rng.below(6))
   }
+}
+
+// This isn't a scene, since no two of a scene's requests come in the same millisecond.
+test "of two trucks that arrive in the same millisecond, the first by name keeps the crusher" {
+  var lineup = Lineup { rng: random.new(1), errand: :tip }
+  lineup.enter_range(min: 61)
+  lineup.change((state, _) => {
+    mine.put_stockpile(edit state, "rom", none, 45)
+    mine.put_shovel(edit state, "pit", :ore(58), 200, none)
+    mine.put_road(edit state, "rom", "crusher", 60, 60)
+    mine.put_road(edit state, "pit", "crusher", 600, 600)
+  })
+
+  trucks: List<Name> = ["t2", "t1"]
+  for name in trucks { lineup.send(name, 230) }
+  for name in trucks {
+    lineup.change_after(0s, (state, now) => cycle.arrive(edit state, name, "crusher", now))
+  }
+
+  lineup.enter_range(min: 61.7)
+  expect lineup.is_kept("t1") and lineup.state.truck("t2").destination() == "rom"
 }

@@ -5,7 +5,8 @@ import ../units { Grade, Tonnes }
 import ./mines { one_road_mine, small_mine, with_mine }
 import ./steps {
   abort, ask, begin, command, controller, correct, enter_crusher, enter_road, enter_shovel,
-  enter_truck, expect_trip, fetch, haul_in, loaded, pull_in, queue_at, show, statuses_of, trip_in,
+  enter_truck, expect_trip, fetch, haul_in, loaded, pull_in, queue_at, remove, show, statuses_of,
+  trip_in,
 }
 
 with scenarios
@@ -125,6 +126,39 @@ test "a load stays for the crusher when a plan that it relies on comes true" {
     pull_in("t2", "high")
     expect loaded("t2", 200).text_at("destination") == "crusher"
     expect show("t1").text_at("destination") == "crusher"
+  })
+}
+
+test "a plan for a stockpile is offered the crusher once it's loaded, or its shovel names that" {
+  is_named = each(false, true)
+  with_mine(one_road_mine, () => {
+    enter_shovel("north", :ore(50))
+    expect trip_in(ask("t1")) == "north to crusher" and trip_in(ask("t2")) == "north to rom"
+    due = show("t2").text_at("due")
+    move_clock(1m)
+    remove("/trucks/t1")
+    expect_trip("t2", "rom", due)
+
+    if is_named {
+      enter_shovel("north", :ore(50), "crusher")
+      expect_trip("t2", "crusher", due)
+    } else {
+      pull_in("t2", "north")
+      expect haul_in(loaded("t2", 230)) == "to_destination: crusher"
+    }
+  })
+}
+
+test "a new payload makes a new plan, and the truck is still due when it was" {
+  with_mine(one_road_mine, () => {
+    enter_shovel("north", :ore(50))
+    expect trip_in(ask("t1")) == "north to crusher"
+    due = show("t1").text_at("due")
+    move_clock(1m)
+    enter_truck("t1", 363.7)
+    expect_trip("t1", "rom", due)
+    enter_truck("t1", 363.6)
+    expect_trip("t1", "crusher", due)
   })
 }
 

@@ -1,6 +1,6 @@
 // The shift report, and what `GET /places` predicts.
 import server/scenarios { move_clock }
-import ./mines { small_mine, with_mine }
+import ./mines { one_road_mine, small_mine, with_mine }
 import ./steps {
   ask, begin, blend_field, command, controller, enter_crusher, enter_shovel, fetch, field_of,
   loaded, queue_at, show, tip_at, tipped, trip_in,
@@ -92,6 +92,17 @@ test "the report counts the loads that left the blend out of range" {
     tip_at("t1", fetch("t1", 200))
     expect controller().get("/shifts/current").json_at("blend")
       == `{"grade":58.00,"lowest":53.00,"highest":53.00,"loads_out_of_range":1}`
+  })
+}
+
+test "a load is out of range by the bin's grade before that's rounded" {
+  with_mine(one_road_mine.with_bin_at(60.99), () => {
+    enter_shovel("north", :ore(61.1))
+    expect fetch("t1", 230) == "crusher"
+    tip_at("t1", "crusher")
+    expect blend_field("bin_grade") == "61.00"
+    expect controller().get("/shifts/current").json_at("blend")
+      == `{"grade":61.10,"lowest":61.00,"highest":61.00,"loads_out_of_range":1}`
   })
 }
 
