@@ -1,25 +1,13 @@
 import ./network { Road }
-import ./blend { Bin, Crusher, Range }
+import ./blend { Bin }
 import ./place { Kind }
+import ./samples { crusher_with, fetching, hauling, minute, ore, reclaimed, waste }
 import ./stockpile { Stockpile }
-import ./truck { Fetch, Haul }
-
-fn minute(n: Int) -> Moment { Moment.epoch() + 1m * n }
-
-const rock = Load { shovel: "pit", material: :waste, tonnes: 200 }
-
-fn fetching(step: Step) -> Truck {
-  Truck { payload: 200, status: :fetching(Fetch { load: rock, destination: "dump", step }) }
-}
-
-fn hauling(step: Step) -> Truck {
-  Truck { payload: 200, status: :hauling(Haul { load: rock, destination: "dump", step }) }
-}
 
 // It's minute 100. Loading takes 3 minutes at the pit and 5 at rom. Each haul takes 10, and
 // tipping 2.
 fn wait_at(place: Name, arrives: Int, trucks: [Truck]) -> Duration {
-  crusher = Crusher { range: Range { min: 61, max: 63 }, bin: Bin.filled(1_000, 62) }
+  crusher = crusher_with(Bin.filled(1_000, 62))
   places: List<(Name, Place)> = [
     ("crusher", Place { kind: :crusher(crusher), service_seconds: 120 }),
     ("rom", Place { kind: :stockpile(Stockpile { load_seconds: 300 }), service_seconds: 120 }),
@@ -38,9 +26,9 @@ fn wait_at(place: Name, arrives: Int, trucks: [Truck]) -> Duration {
 
 test "a queue has the trucks that are being loaded, standing in it and driving to it" {
   trucks = [
-    fetching(:driving("dump", minute(101))),
-    fetching(:queued(minute(95))),
-    fetching(:serving(minute(99))),
+    fetching(waste, "dump", :driving("dump", minute(101))),
+    fetching(waste, "dump", :queued(minute(95))),
+    fetching(waste, "dump", :serving(minute(99))),
   ]
 
   expect wait_at("pit", 100, trucks) == 5m
@@ -48,28 +36,23 @@ test "a queue has the trucks that are being loaded, standing in it and driving t
 }
 
 test "an overdue truck is expected now, and an overdue loading to end now" {
-  expect wait_at("pit", 100, [fetching(:driving("dump", minute(50)))]) == 3m
-  expect wait_at("pit", 100, [fetching(:serving(minute(50)))]) == 0m
+  expect wait_at("pit", 100, [fetching(waste, "dump", :driving("dump", minute(50)))]) == 3m
+  expect wait_at("pit", 100, [fetching(waste, "dump", :serving(minute(50)))]) == 0m
 }
 
 test "a destination's queue has the trucks that are still to be loaded" {
-  trucks = [fetching(:serving(minute(99))), hauling(:driving("pit", minute(111)))]
+  trucks = [
+    fetching(waste, "dump", :serving(minute(99))),
+    hauling(waste, "dump", :driving("pit", minute(111))),
+  ]
   expect wait_at("dump", 112, trucks) == 3m
 }
 
-const ore = Load { shovel: "pit", material: :ore(62), tonnes: 200 }
-
-fn reclaiming(step: Step) -> Truck {
-  load = Load { ..ore, shovel: "rom", is_reclaimed: true }
-  Truck { payload: 200, status: :fetching(Fetch { load, destination: "crusher", step }) }
-}
-
 test "a stockpile's queue has both loadings and tips, each with its own time" {
-  haul = Haul { load: ore, destination: "rom", step: :queued(minute(98)) }
   trucks = [
-    reclaiming(:serving(minute(99))),
-    Truck { payload: 200, status: :hauling(haul) },
-    reclaiming(:driving("crusher", minute(101))),
+    fetching(reclaimed(62), "crusher", :serving(minute(99))),
+    hauling(ore(62), "rom", :queued(minute(98))),
+    fetching(reclaimed(62), "crusher", :driving("crusher", minute(101))),
   ]
 
   expect wait_at("rom", 100, trucks) == 4m + 2m
@@ -80,9 +63,7 @@ test "a loading that has outlasted its loader is expected to take as long as a t
   places: List<(Name, Place)> = [
     ("rom", Place { kind: :stockpile(Stockpile {}), service_seconds: 120 }),
   ]
-  load = Load { ..ore, shovel: "rom", is_reclaimed: true }
-  fetch = Fetch { load, destination: none, step: :serving(minute(99)) }
-  trucks = [Truck { payload: 200, status: :fetching(fetch) }]
+  trucks = [fetching(reclaimed(62), none, :serving(minute(99)))]
   expect Forecast(places, trucks, Network([]), minute(100))
       .site("rom")
       .turn_to_tip(minute(100)).wait
@@ -91,10 +72,9 @@ test "a loading that has outlasted its loader is expected to take as long as a t
 
 // The tip at rom is from minute 112 to 114, and the loading there from 114 to 119.
 test "a reclaimed load is held up by a tip that's still to be loaded" {
-  fetch = Fetch { load: ore, destination: "rom", step: :serving(minute(99)) }
   trucks = [
-    reclaiming(:driving("crusher", minute(113))),
-    Truck { payload: 200, status: :fetching(fetch) },
+    fetching(reclaimed(62), "crusher", :driving("crusher", minute(113))),
+    fetching(ore(62), "rom", :serving(minute(99))),
   ]
   expect wait_at("crusher", 128, trucks) == 0m and wait_at("crusher", 129, trucks) == 2m
 }

@@ -1,8 +1,9 @@
-import ./blend { Bin, Crusher, Range }
+import ./blend { Bin }
 import ./network { Road }
 import ./place { Place }
+import ./samples { crusher_with, fetching }
 import ./stockpile { Stock, Stockpile }
-import ./truck { Fetch, Truck }
+import ./truck { Truck }
 import ./units { Grade, Material }
 
 const now = Moment.epoch()
@@ -29,7 +30,7 @@ data Scene {
 
 // Returns the shovel and the destination for a 200 t truck at the crusher.
 fn Scene.choice(self) -> Text {
-  crusher = Crusher { range: Range { min: 61, max: 63 }, bin: Bin.filled(1_000, @bin_grade) }
+  crusher = crusher_with(Bin.filled(1_000, @bin_grade))
   var places = List<(Name, Place)>(), roads = List<Road>()
   for (name, kind) in @destinations + [(crusher_name, Kind.crusher(crusher))] {
     places.push((name, Place { kind, service_seconds: 60 }))
@@ -56,8 +57,7 @@ fn heading_for(pit: Pit) -> Truck {
     is_reclaimed: pit.is_stockpile,
   }
 
-  fetch = Fetch { load, destination: none, step: :driving(crusher_name, now + 1m * pit.minutes) }
-  Truck { payload: 200, status: :fetching(fetch) }
+  fetching(load, none, :driving(crusher_name, now + 1m * pit.minutes))
 }
 
 const near = Pit { name: "near", material: :ore(62), minutes: 5 }

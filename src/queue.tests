@@ -1,4 +1,4 @@
-fn minute(n: Int) -> Moment { Moment.epoch() + 1m * n }
+import ./samples { minute }
 
 type Minute = Int where 0 <= it <= 40
 type Service = Int where 1 <= it <= 6

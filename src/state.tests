@@ -1,30 +1,20 @@
 // These break each rule in `State.rules` on purpose. The routes never do, so nothing else would
 // notice if a rule were weakened or removed.
 import error
-import ./blend { Bin, Range }
+import ./blend { Bin }
 import ./cycle
 import ./dispatch
 import ./place { Kind }
 import ./place_view { view_places }
 import ./report
+import ./samples { crusher_with, fetching, hauling, ore, queued, reclaimed, serving, waste }
 import ./shift { Shift }
 import ./stockpile { Band, Stock }
-import ./truck { Fetch, Haul, Step, Waiting }
+import ./truck { Step, Waiting }
 import ./units { Grade, Material }
 
-fn load_of(material: Material) -> Load { Load { shovel: "pit", material, tonnes: 200 } }
-
-fn hauling(material: Material, destination: Name) -> Truck {
-  haul = Haul { load: load_of(material), destination, step: :queued(Moment.epoch()) }
-  Truck { payload: 200, status: :hauling(haul) }
-}
-
 fn record_tip(edit state: State, id: Str, total: Tonnes) {
-  state.tips.put((Moment.epoch(), id), Tip {
-    truck: "t1",
-    load: load_of(:waste),
-    destination: "east",
-  })
+  state.tips.put((Moment.epoch(), id), Tip { truck: "t1", load: waste, destination: "east" })
 
   state.tonnes_tipped.put("east", total)
 }
@@ -33,7 +23,7 @@ fn record_tip(edit state: State, id: Str, total: Tonnes) {
 fn at_the_dump() -> State {
   var state = State { tonnes_loaded: 400 }
   state.places.put("east", Place { kind: :dump, service_seconds: 60 })
-  state.trucks.put("t1", hauling(:waste, "east"))
+  state.trucks.put("t1", hauling(waste, "east"))
   record_tip(edit state, "first", 200)
   state
 }
@@ -73,18 +63,18 @@ test "a destination's tonnes are the sum of its loads" {
 }
 
 test "a recorded load never changes" {
-  forged = Tip { truck: "t2", load: load_of(:waste), destination: "east" }
+  forged = Tip { truck: "t2", load: waste, destination: "east" }
   expect broken_by("t1", state => state.tips.put((Moment.epoch(), "first"), forged))
     == "a recorded load never changes"
 }
 
 test "waste is never sent to the crusher" {
-  expect broken_by("t1", state => state.trucks.put("t1", hauling(:waste, crusher_name)))
+  expect broken_by("t1", state => state.trucks.put("t1", hauling(waste, crusher_name)))
     == "waste is never sent to the crusher"
 }
 
 test "a place keeps its kind, and nothing else can pass for the crusher" {
-  crusher = Kind.crusher(Crusher { range: Range { min: 61, max: 63 }, bin: Bin.filled(800, 62) })
+  crusher = Kind.crusher(crusher_with(Bin.filled(800, 62)))
   (name, kind) = each(
     (Name("east"), Kind.stockpile(Stockpile {})),
     (Name("west"), crusher),
@@ -116,9 +106,9 @@ test "only a controller repairs a truck" {
 
 test "a truck can't begin or end another's hold, or say that it has broken down" {
   now = Moment.epoch()
-  tipping = hauling(:waste, "east").with_step(:serving(now))
+  tipping = hauling(waste, "east", serving)
   (was, truck) = each(
-    (hauling(:waste, "east"), tipping),
+    (hauling(waste, "east"), tipping),
     (tipping, tipping.withdrawn(now)),
     (tipping, Truck { ..tipping, is_down: true }),
   )
@@ -135,31 +125,21 @@ test "no truck is left heading for a breakdown" {
     == "no truck is left heading for a breakdown"
 }
 
-fn fetching(step: Step) -> Truck {
-  Truck {
-    payload: 200,
-    status: :fetching(Fetch { load: load_of(:waste), destination: none, step }),
-  }
-}
-
 test "no truck is left heading for a place that a broken truck holds" {
-  now = Moment.epoch()
-  step = each(Step.queued(now), Step.driving("east", now))
+  step = each(queued, Step.driving("east", Moment.epoch()))
   expect broken_by("t1", state => {
     state.places.put("pit", Place { kind: :shovel(:waste), service_seconds: 180 })
-    state.trucks.put("t2", Truck { ..fetching(:serving(now)), is_down: true })
-    state.trucks.put("t3", fetching(step))
+    state.trucks.put("t2", Truck { ..fetching(waste, none, serving), is_down: true })
+    state.trucks.put("t3", fetching(waste, none, step))
   }) == "no truck is left heading for a place that a broken truck holds"
 }
 
 // t2 is being loaded at the pit for the dump, where t1 is tipping.
 fn both_being_served() -> State {
   var state = at_the_dump()
-  step = Step.serving(Moment.epoch())
-  fetch = Fetch { load: load_of(:waste), destination: "east", step }
   state.places.put("pit", Place { kind: :shovel(:waste), service_seconds: 180 })
-  state.trucks.put("t1", state.truck("t1").with_step(step))
-  state.trucks.put("t2", Truck { payload: 200, status: :fetching(fetch) })
+  state.trucks.put("t1", state.truck("t1").with_step(serving))
+  state.trucks.put("t2", fetching(waste, "east", serving))
   state
 }
 
@@ -174,19 +154,14 @@ test "a truck may finish where it has begun, but can't stay planned for a closed
   }) == "no truck is left heading for a place that a broken truck holds"
 }
 
-fn with_material(truck: Truck, material: Material) -> Truck {
-  :fetching(fetch) = truck.status else panic("it's on its way to load")
-  Truck { ..truck, status: :fetching(Fetch { ..fetch, load: load_of(material) }) }
-}
-
 // Whether t2 may go from one label to another, as the pit goes from the first to `digging`.
 fn may_relabel(step: Step, was: Material, digging: Material, label: Material) -> Bool {
   var before = State {}
   before.places.put("pit", Place { kind: :shovel(was), service_seconds: 180 })
-  before.trucks.put("t2", with_material(fetching(step), was))
+  before.trucks.put("t2", fetching(Load { ..waste, material: was }, none, step))
   broken = before.rule_broken_by("kim", state => {
     state.places.put("pit", Place { kind: :shovel(digging), service_seconds: 180 })
-    state.trucks.put("t2", with_material(fetching(step), label))
+    state.trucks.put("t2", fetching(Load { ..waste, material: label }, none, step))
   })
 
   expect broken is "" | "a truck expects what its shovel is digging"
@@ -194,13 +169,12 @@ fn may_relabel(step: Step, was: Material, digging: Material, label: Material) ->
 }
 
 test "a truck's label follows its shovel, except from waste while it's being loaded" {
-  (queued, loading) = (Step.queued(Moment.epoch()), Step.serving(Moment.epoch()))
   (step, was, digging, right) = each(
     (queued, Material.waste, Material.ore(62), Material.ore(62)),
     (queued, Material.ore(62), Material.waste, Material.waste),
-    (loading, Material.ore(62), Material.ore(58), Material.ore(58)),
-    (loading, Material.ore(62), Material.waste, Material.waste),
-    (loading, Material.waste, Material.ore(62), Material.waste),
+    (serving, Material.ore(62), Material.ore(58), Material.ore(58)),
+    (serving, Material.ore(62), Material.waste, Material.waste),
+    (serving, Material.waste, Material.ore(62), Material.waste),
   )
 
   label = each(Material.waste, Material.ore(58), Material.ore(62))
@@ -218,26 +192,25 @@ fn load_t2(edit state: State, load: Load) {
 
 test "a truck gets only the load that it was being loaded with" {
   (load, rule) = each(
-    (Load { ..load_of(:waste), tonnes: 187.5 }, ""),
-    (load_of(:ore(62)), same_load_rule),
-    (Load { ..load_of(:waste), shovel: "other" }, same_load_rule),
+    (Load { ..waste, tonnes: 187.5 }, ""),
+    (ore(62), same_load_rule),
+    (Load { ..waste, shovel: "other" }, same_load_rule),
   )
 
   var before = both_being_served()
   expect before.rule_broken_by("t2", state => load_t2(edit state, load)) == rule
-  before.trucks.put("t2", fetching(:queued(Moment.epoch())))
+  before.trucks.put("t2", fetching(waste, none, queued))
   expect before.rule_broken_by("t2", state => load_t2(edit state, load)) == same_load_rule
 }
 
 test "only a controller corrects a load, and not its shovel, or once it's being tipped" {
-  right = Load { ..load_of(:waste), tonnes: 190 }
-  (queued, tipping) = (Step.queued(Moment.epoch()), Step.serving(Moment.epoch()))
+  right = Load { ..waste, tonnes: 190 }
   (caller, step, load, rule) = each(
     ("kim", queued, right, ""),
     ("t1", queued, right, same_load_rule),
-    ("t1", queued, load_of(:ore(62)), same_load_rule),
+    ("t1", queued, ore(62), same_load_rule),
     ("kim", queued, Load { ..right, shovel: "other" }, same_load_rule),
-    ("kim", tipping, right, same_load_rule),
+    ("kim", serving, right, same_load_rule),
   )
 
   var before = at_the_dump()
@@ -251,11 +224,10 @@ test "only a controller corrects a load, and not its shovel, or once it's being 
 test "a truck's load takes its shovel's destination, and no other" {
   named = each(none, some(Name("east")))
   taken = each(none, some(Name("east")), some(Name("west")))
-  load = Load { ..load_of(:waste), directed_to: taken }
-  fetch = Fetch { load, destination: "east", step: :serving(Moment.epoch()) }
+  load = Load { ..waste, directed_to: taken }
   expect both_being_served().rule_broken_by("kim", state => {
     _ = state.places.update("pit", place => place.destination = named)
-    state.trucks.put("t2", Truck { payload: 200, status: :fetching(fetch) })
+    state.trucks.put("t2", fetching(load, "east", serving))
   }) == if taken == named { "" } else { "a truck expects what its shovel is digging" }
 
   expect both_being_served().rule_broken_by("t2", state => load_t2(edit state, load))
@@ -263,7 +235,7 @@ test "a truck's load takes its shovel's destination, and no other" {
 }
 
 test "a load on board loses its destination only to that place's removal, and loses nothing else" {
-  dropped = load_of(:waste)
+  dropped = waste
   (is_removed, load, rule) = each(
     (true, dropped, ""),
     (false, dropped, same_load_rule),
@@ -288,10 +260,10 @@ test "a load on board can't be written off" {
 }
 
 test "a tip is recorded as its own truck's load, at its own destination" {
-  right = Tip { truck: "t1", load: load_of(:waste), destination: "east" }
+  right = Tip { truck: "t1", load: waste, destination: "east" }
   tip = each(
     Tip { ..right, truck: "t2" },
-    Tip { ..right, load: load_of(:ore(62)) },
+    Tip { ..right, load: ore(62) },
     Tip { ..right, destination: "west" },
   )
 
@@ -306,20 +278,19 @@ test "a tip is recorded as its own truck's load, at its own destination" {
 }
 
 fn put_bin(edit state: State, bin: Bin) {
-  crusher = Crusher { range: Range { min: 61, max: 63 }, bin }
-  state.places.put(crusher_name, Place { kind: :crusher(crusher), service_seconds: 60 })
+  state.places.put(crusher_name, Place { kind: :crusher(crusher_with(bin)), service_seconds: 60 })
 }
 
 // t1 is tipping 200 t of 57% ore into 800 t of 62%, which makes 61%.
 fn at_the_crusher() -> State {
   var state = State { tonnes_loaded: 200 }
   put_bin(edit state, Bin.filled(800, 62))
-  state.trucks.put("t1", hauling(:ore(57), crusher_name).with_step(:serving(Moment.epoch())))
+  state.trucks.put("t1", hauling(ore(57), crusher_name, serving))
   state
 }
 
 fn tip_at_crusher(edit state: State, leaves: Bin) {
-  tip = Tip { truck: "t1", load: load_of(:ore(57)), destination: crusher_name }
+  tip = Tip { truck: "t1", load: ore(57), destination: crusher_name }
   state.trucks.put("t1", Truck { payload: 200 })
   state.tips.put((Moment.epoch(), "first"), tip)
   state.tonnes_tipped.put(crusher_name, 200)
@@ -358,12 +329,6 @@ fn put_pile(edit state: State, pile: Stockpile) {
   state.places.put("rom", Place { kind: :stockpile(pile), service_seconds: 45 })
 }
 
-const reclaimed = Load { shovel: "rom", material: :ore(64), tonnes: 200, is_reclaimed: true }
-
-fn reclaiming(step: Step, destination: Name? = "crusher", load: Load = reclaimed) -> Truck {
-  Truck { payload: 200, status: :fetching(Fetch { load, destination, step }) }
-}
-
 // Rom has a loader, and 600 t at 64%.
 fn at_the_stockpile(t2: Truck) -> State {
   var state = State { tonnes_loaded: t2.tonnes_on_board() }
@@ -387,12 +352,12 @@ test "a tip leaves just the stock that comes of mixing it in, whoever reports it
     ),
   )
 
-  before = at_the_stockpile(hauling(:ore(56), "rom").with_step(:serving(Moment.epoch())))
+  before = at_the_stockpile(hauling(ore(56), "rom", serving))
   expect before.rule_broken_by(each("t2", "kim"), state => {
     state.trucks.put("t2", Truck { payload: 200 })
     state.tips.put((Moment.epoch(), "first"), Tip {
       truck: "t2",
-      load: load_of(:ore(56)),
+      load: ore(56),
       destination: "rom",
     })
 
@@ -403,14 +368,14 @@ test "a tip leaves just the stock that comes of mixing it in, whoever reports it
 
 test "a loading takes just its tonnes off the stock, and is recorded as reclaimed" {
   (load, pile, rule) = each(
-    (reclaimed, pile_of(400), ""),
-    (reclaimed, pile_of(600), stock_rule),
-    (reclaimed, pile_of(400, 63.99), stock_rule),
-    (reclaimed, Stockpile { load_seconds: 120 }, stock_rule),
-    (Load { ..reclaimed, is_reclaimed: false }, pile_of(400), same_load_rule),
+    (reclaimed(64), pile_of(400), ""),
+    (reclaimed(64), pile_of(600), stock_rule),
+    (reclaimed(64), pile_of(400, 63.99), stock_rule),
+    (reclaimed(64), Stockpile { load_seconds: 120 }, stock_rule),
+    (Load { ..reclaimed(64), is_reclaimed: false }, pile_of(400), same_load_rule),
   )
 
-  expect at_the_stockpile(reclaiming(:serving(Moment.epoch())))
+  expect at_the_stockpile(fetching(reclaimed(64), "crusher", serving))
       .rule_broken_by(each("t2", "kim"), state => {
         load_t2(edit state, load)
         put_pile(edit state, pile)
@@ -426,23 +391,24 @@ test "only a controller surveys a stockpile, or changes its band or its loader" 
     (Stockpile { ..pile_of(600), load_seconds: none }, mine_rule),
   )
 
-  before = at_the_stockpile(reclaiming(:serving(Moment.epoch())))
+  before = at_the_stockpile(fetching(reclaimed(64), "crusher", serving))
   expect before.rule_broken_by("t2", state => put_pile(edit state, pile)) == rule
   expect before.rule_broken_by("kim", state => put_pile(edit state, pile)) == ""
 }
 
 test "a truck heads to reclaim only for the crusher, with a loader there and its payload" {
   rule = "a truck heads to reclaim only for the crusher, and while there's enough"
-  step = each(Step.queued(Moment.epoch()), Step.driving("crusher", Moment.epoch()))
+  step = each(queued, Step.driving("crusher", Moment.epoch()))
+  sent = fetching(reclaimed(64), "crusher", step)
   (pile, truck, broken) = each(
-    (pile_of(200), reclaiming(step), ""),
-    (pile_of(199.9), reclaiming(step), rule),
-    (Stockpile { ..pile_of(200), load_seconds: none }, reclaiming(step), rule),
-    (pile_of(200), reclaiming(step, "rom"), rule),
-    (pile_of(200), reclaiming(step, none), rule),
+    (pile_of(200), sent, ""),
+    (pile_of(199.9), sent, rule),
+    (Stockpile { ..pile_of(200), load_seconds: none }, sent, rule),
+    (pile_of(200), fetching(reclaimed(64), "rom", step), rule),
+    (pile_of(200), fetching(reclaimed(64), none, step), rule),
   )
 
-  expect at_the_stockpile(reclaiming(step)).rule_broken_by("kim", state => {
+  expect at_the_stockpile(sent).rule_broken_by("kim", state => {
     put_pile(edit state, pile)
     state.trucks.put("t2", truck)
   }) == broken
@@ -451,21 +417,20 @@ test "a truck heads to reclaim only for the crusher, with a loader there and its
 test "a truck begins to reclaim only with its payload there, at the grade that's shown" {
   rule = "a truck begins to reclaim only if there's enough"
   (pile, broken) = each((pile_of(200), ""), (pile_of(199.9), rule), (pile_of(200, 63), rule))
-  var before = at_the_stockpile(reclaiming(:queued(Moment.epoch())))
+  var before = at_the_stockpile(fetching(reclaimed(64), "crusher", queued))
   put_pile(edit before, pile)
   expect before.rule_broken_by(
     "t2",
-    state => state.trucks.put("t2", reclaiming(:serving(Moment.epoch()))),
+    state => state.trucks.put("t2", fetching(reclaimed(64), "crusher", serving)),
   ) == broken
 }
 
 test "a truck's label follows its stock's grade, until its loading begins" {
-  (step, right) =
-    each((Step.queued(Moment.epoch()), Grade(63)), (Step.serving(Moment.epoch()), Grade(64)))
+  (step, right) = each((queued, Grade(63)), (serving, Grade(64)))
   label = each(Grade(63), Grade(64))
-  expect at_the_stockpile(reclaiming(step)).rule_broken_by("kim", state => {
+  expect at_the_stockpile(fetching(reclaimed(64), "crusher", step)).rule_broken_by("kim", state => {
     put_pile(edit state, pile_of(600, 63))
-    state.trucks.put("t2", reclaiming(step, load: Load { ..reclaimed, material: :ore(label) }))
+    state.trucks.put("t2", fetching(reclaimed(label), "crusher", step))
   }) == if label == right { "" } else { "a truck expects what its shovel is digging" }
 }
 
@@ -479,7 +444,7 @@ fn change_t1(edit state: State, truck: Truck, now: Moment) {
 
 test "a wait is recorded when it ends, and only then" {
   var state = State {}
-  (start, truck) = (Moment.epoch(), hauling(:waste, "east"))
+  (start, truck) = (Moment.epoch(), hauling(waste, "east"))
   key: (Moment, Name, Name) = (Shift.at(start).starts, "t1", "east")
   change_t1(edit state, truck, start)
   change_t1(edit state, Truck { ..truck, payload: 250 }, start + 1m)
@@ -499,7 +464,7 @@ test "a wait of any length takes only a few rows, and each shift reports its own
 ) {
   since = Moment.epoch() + 1m * begins
   ends = since + 1m * lasts
-  truck = hauling(:waste, "east").with_step(:queued(since))
+  truck = hauling(waste, "east", :queued(since))
   var state = State {}
   change_t1(edit state, truck, since)
   going_on = copy state
@@ -520,14 +485,13 @@ test "a wait of any length takes only a few rows, and each shift reports its own
 // t1 and t2 are both being loaded at the only shovel, and t3 is queued there.
 fn crowded_pit() -> State {
   var state = State {}
-  now = Moment.epoch()
   state.places.put("pit", Place { kind: :shovel(:waste), service_seconds: 180 })
   state.places.put("east", Place { kind: :dump, service_seconds: 60 })
   state.roads.put(("pit", "east"), 600)
   state.roads.put(("east", "pit"), 600)
-  state.trucks.put("t1", fetching(:serving(now)))
-  state.trucks.put("t2", fetching(:serving(now)))
-  state.trucks.put("t3", fetching(:queued(now)))
+  state.trucks.put("t1", fetching(waste, none, serving))
+  state.trucks.put("t2", fetching(waste, none, serving))
+  state.trucks.put("t3", fetching(waste, none, queued))
   state
 }
 
@@ -559,7 +523,7 @@ test "two trucks at one place may both finish, and no third begins until they ha
 test "trucks that were left behind a broken one are reassigned at the next change" {
   var state = crowded_pit()
   state.trucks.put("t1", Truck { ..state.truck("t1"), is_down: true })
-  state.trucks.put("t4", fetching(:driving("east", Moment.epoch())))
+  state.trucks.put("t4", fetching(waste, none, :driving("east", Moment.epoch())))
   state.trucks.put("t5", Truck { payload: 200 })
 
   take_report(edit state, "t5", (next, _) => cycle.break_down(edit next, "t5"))
@@ -570,7 +534,7 @@ test "trucks that were left behind a broken one are reassigned at the next chang
 
 test "of two trucks at one place, the first by name is shown, and either can block it" {
   var state = crowded_pit()
-  state.trucks.put("t0", fetching(:serving(Moment.epoch())))
+  state.trucks.put("t0", fetching(waste, none, serving))
   state.trucks.remove("t1")
   broken = each(Name("t0"), Name("t2"), Name("t3"))
   state.trucks.put(broken, Truck { ..state.truck(broken), is_down: true })
