@@ -10,8 +10,9 @@ import ./dispatch
 import ./mine
 import ./outlook { crusher_load, ore_in }
 import ./place { Kind, Place }
+import ./state { State }
 import ./stockpile { Band, Stock, Survey }
-import ./units { Material, Payload, Seconds, Tonnes }
+import ./units { Material, Name, Payload, Seconds, Tonnes }
 
 const truck_names: List<Name> = ["t1", "t2", "t3", "t4", "t5"]
 const place_names: List<Name> = ["crusher", "rom", "lean", "east", "s1", "s2", "s3"]
