@@ -3,40 +3,27 @@
 // change. A correction diverts most of it, a band moves it, and so does a destination. It's sent to
 // reclaim from one stockpile and then from the others, and the server is killed.
 import exec
-import json { Json }
+import json
 import web
-import ./built_server { controller, send, start }
+import ./built_server {
+  controller, count_bound_for, enter_crusher, enter_road, enter_truck, fleet, send, start, stop,
+}
 
 const shovels = 50
 const stockpiles = 49
 const trucks = 500
 
-data Truck is Json { name: Text, status: Text, shovel: Text?, destination: Text? }
-data Fleet is Json { trucks: List<Truck> }
-
 fn enter_mine(api: web.Client) {
-  send(
-    api,
-    "PUT",
-    "/crusher",
-    `{"min_grade":61,"max_grade":63,"bin_tonnes":100000,"tip_seconds":1}`,
-  )
+  enter_crusher(api, 61, 63, bin_tonnes: 100_000, bin_grade: 62, tip_seconds: 1)
   for i in 0..stockpiles { send(api, "PUT", "/stockpiles/p{i}", `{"tip_seconds":60}`) }
   for i in 0..shovels {
     shovel = json.object().put("material", "ore").put("grade", 61 + i % 3).put("load_seconds", 180)
     send(api, "PUT", "/shovels/s{i}", shovel.finish())
-    send(api, "PUT", "/roads/s{i}/crusher", json.object().put("seconds", 600 + i).finish())
-    for j in 0..stockpiles {
-      send(api, "PUT", "/roads/s{i}/p{j}", json.object().put("seconds", 300 + i * j).finish())
-    }
+    enter_road(api, "s{i}", "crusher", 600 + i)
+    for j in 0..stockpiles { enter_road(api, "s{i}", "p{j}", 300 + i * j) }
   }
 
-  for i in 0..trucks { send(api, "PUT", "/trucks/t{i}", `{"payload_tonnes":1000}`) }
-}
-
-fn count_bound_for(api: web.Client, destination: Str) -> Int {
-  api.get_json<Fleet>("/trucks").trucks
-    .count(truck => truck.destination?.starts_with(destination) == true)
+  for i in 0..trucks { enter_truck(api, "t{i}", 1_000) }
 }
 
 // Gathers the fleet at s1, and has the truck that's being loaded there break down.
@@ -52,8 +39,7 @@ fn block_the_fleet(api: web.Client) {
 fn rely_on_one_load(api: web.Client) {
   send(api, "POST", "/trucks/t0/loaded", `{"tonnes":1000}`)
   send(api, "PUT", "/trucks/t0/load", `{"material":"ore","grade":100,"tonnes":1000}`)
-  crusher = `{"min_grade":61,"max_grade":63,"bin_tonnes":100000,"bin_grade":61,"tip_seconds":1}`
-  send(api, "PUT", "/crusher", crusher)
+  enter_crusher(api, 61, 63, bin_tonnes: 100_000, bin_grade: 61, tip_seconds: 1)
   send(api, "POST", "/places/crusher/repair")
   send(api, "POST", "/trucks/t0/repair")
   for i in 0..shovels {
@@ -81,9 +67,7 @@ fn follow_a_destination(api: web.Client) {
 
   send(api, "DELETE", "/places/p48")
   send(api, "PUT", "/stockpiles/p48", `{"tip_seconds":60,"min_grade":90}`)
-  for i in 0..shovels {
-    send(api, "PUT", "/roads/s{i}/p48", json.object().put("seconds", 300 + i * 48).finish())
-  }
+  for i in 0..shovels { enter_road(api, "s{i}", "p48", 300 + i * 48) }
 }
 
 // The first stockpile gets every empty truck, and then loses its loader.
@@ -100,7 +84,7 @@ fn reclaim(api: web.Client) {
 }
 
 fn count_loading_at(api: web.Client, shovel: Str) -> Int {
-  api.get_json<Fleet>("/trucks").trucks.count(truck => truck.shovel == shovel)
+  fleet(api).count(truck => truck.shovel == shovel)
 }
 
 fn main() {
@@ -141,9 +125,9 @@ fn main() {
     panic("a truck wasn't sent to another stockpile")
   }
 
-  before = api.get_json<Fleet>("/trucks")
+  before = fleet(api)
   _ = exec.stop(server, :kill, 0s)
   server = start()
-  if api.get_json<Fleet>("/trucks") != before { panic("the assignments were lost") }
-  if exec.stop(server, :term, 10s) is not :exited(0) { panic("the server didn't stop cleanly") }
+  if fleet(api) != before { panic("the assignments were lost") }
+  stop(server)
 }

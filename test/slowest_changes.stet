@@ -4,35 +4,20 @@
 // With `--full`, as slow/slowest_change.sh passes, the chain is the slowest that has been found,
 // and may take only a quarter of the server's limit.
 import error
-import exec
-import json { Json }
+import json
 import web
-import ./built_server { controller, send, start }
+import ./built_server {
+  controller, count_bound_for, enter_crusher, enter_road, enter_truck, Grade, send, start, stop,
+  Truck,
+}
 
 const trucks = 500
 const last_truck = trucks - 1
 
-type Hundredths = Decimal(2)
-type Tenths = Decimal(1)
-
-data Truck is Json { shovel: Text?, destination: Text? }
-data Fleet is Json { trucks: List<Truck> }
+type Tonnes = Decimal(1)
 
 // Names are as long as they may be, and sort by their numbers.
 fn name(kind: Str, i: Int) -> Text { "{kind}{i.zero_pad(39)}" }
-
-fn enter_road(api: web.Client, from: Str, to: Str, seconds: Int) {
-  send(api, "PUT", "/roads/{from}/{to}", json.object().put("seconds", seconds).finish())
-}
-
-fn enter_crusher(api: web.Client, low: Hundredths, high: Hundredths, tonnes: Int, grade: Int) {
-  range = json.object().put("min_grade", low).put("max_grade", high).put("tip_seconds", 60)
-  send(api, "PUT", "/crusher", range.put("bin_tonnes", tonnes).put("bin_grade", grade).finish())
-}
-
-fn enter_truck(api: web.Client, i: Int, payload: Int) {
-  send(api, "PUT", "/trucks/{name("t", i)}", json.object().put("payload_tonnes", payload).finish())
-}
 
 fn report(api: web.Client, i: Int, event: Str, at: Str) {
   send(api, "POST", "/trucks/{name("t", i)}/{event}", json.object().put("at", at).finish())
@@ -45,63 +30,72 @@ fn load(api: web.Client, i: Int, from: Str, tonnes: Int) {
   send(api, "POST", "/trucks/{name("t", i)}/loaded", json.object().put("tonnes", tonnes).finish())
 }
 
-fn count_for_crusher(api: web.Client) -> Int {
-  api.get_json<Fleet>("/trucks").trucks.count(truck => truck.destination == "crusher")
-}
-
 // Starts a server on a new folder, and enters rom and a crusher that's down.
 fn with_new_mine(api: web.Client, data: Text, run: fn() fails error.Error) {
   server = start(data)
-  enter_crusher(api, 61, 63, 4_000, 62)
+  enter_crusher(api, 61, 63, bin_tonnes: 4_000, bin_grade: 62)
   send(api, "PUT", "/stockpiles/rom", `{"tip_seconds":45}`)
   enter_road(api, "rom", "crusher", 60)
   send(api, "POST", "/places/crusher/breakdown")
   run()
-  if exec.stop(server, :term, 10s) is not :exited(0) { panic("the server didn't stop cleanly") }
+  stop(server)
 }
 
 // 98 shovels are on both sides of a narrow range, and new plans keep displacing earlier ones.
 fn repair_with_many_shovels(api: web.Client, loaded: Int, is_direct: Bool) {
   for i in 0..98 {
-    ore = json.object().put("material", "ore").put("grade", Hundredths.units(5_700 + 6 * i))
+    ore = json.object().put("material", "ore").put("grade", Grade.units(5_700 + 6 * i))
     shovel = if is_direct { ore.put("destination", "crusher") } else { ore }
     send(api, "PUT", "/shovels/{name("s", i)}", shovel.put("load_seconds", 100).finish())
     enter_road(api, name("s", i), "crusher", 100 + 3 * (71 * i % 100))
   }
 
-  for i in 0..trucks { enter_truck(api, i, 100 + 100 * (i % 4)) }
+  for i in 0..trucks { enter_truck(api, name("t", i), 100 + 100 * (i % 4)) }
   for i in 0..loaded { load(api, i, name("s", 2 * i), 100 + 100 * (i % 4)) }
 
   // The rest would wait just the same if they asked after rom's breakdown, but that's slow to set
   // up.
   for i in loaded..trucks { report(api, i, "ask", "crusher") }
   send(api, "POST", "/places/rom/breakdown")
-  enter_crusher(api, 61.75, 62.25, 4_000, 57)
+  enter_crusher(api, 61.75, 62.25, bin_tonnes: 4_000, bin_grade: 57)
 
   send(api, "POST", "/places/crusher/repair")
-  if count_for_crusher(api) < trucks / 2 { panic("the crusher got few trucks") }
+  if count_bound_for(api, "crusher") < trucks / 2 { panic("the crusher got few trucks") }
 }
 
-// These hold the projection at 62.12%, though the bin is at 50% and so suits any of the chain.
+// The crusher that the chain is made for. Its bin is so poor that it suits any load of the chain.
+const min_grade: Grade = 62.12
+const max_grade: Grade = 62.13
+const bin_tonnes = 100_000
+const bin_grade: Grade = 50
+
+// These loads are far from the crusher, and bring the projection up to `min_grade`.
 const distant_loads = 32
+const distant_tonnes: Tonnes = 1_000
+const distant_grade: Grade = 100
+
+// The chain's loads are rich and poor by turns.
+const rich_grade: Grade = 67.25
+const poor_grade: Grade = 57
 
 // Each load takes the projection from one end of the range to the other. It's too large to fit
 // until the one before it has been counted.
-fn chain(size: Int) -> List<(Hundredths, Tenths)> {
-  var mass = 1_000_000 + distant_loads * 10_000, loads = List<(Hundredths, Tenths)>()
-  var iron = 1_000_000 * 5_000 + distant_loads * 10_000 * 10_000
+fn chain(size: Int) -> List<(Grade, Tonnes)> {
+  (in_bin, far_off) = (Tonnes(bin_tonnes).units, distant_loads * distant_tonnes.units)
+  var mass = in_bin + far_off, iron = in_bin * bin_grade.units + far_off * distant_grade.units
+  var loads = List<(Grade, Tonnes)>()
   for i in 0..size {
-    (grade, end) = if i % 2 == 0 { (6_725, 6_213) } else { (5_700, 6_212) }
-    tenths = (end * mass - iron) / (grade - end)
-    loads.push((Hundredths.units(grade), Tenths.units(tenths)))
+    (grade, end) = if i % 2 == 0 { (rich_grade, max_grade) } else { (poor_grade, min_grade) }
+    tenths = (end.units * mass - iron) / (grade - end).units
+    loads.push((grade, Tonnes.units(tenths)))
     mass += tenths
-    iron += tenths * grade
+    iron += tenths * grade.units
   }
 
   loads
 }
 
-fn load_with(api: web.Client, i: Int, grade: Hundredths, tonnes: Tenths) {
+fn load_with(api: web.Client, i: Int, grade: Grade, tonnes: Tonnes) {
   load(api, i, "crusher", 100)
   ore = json.object().put("material", "ore").put("grade", grade).put("tonnes", tonnes)
   send(api, "PUT", "/trucks/{name("t", i)}/load", ore.finish())
@@ -110,7 +104,7 @@ fn load_with(api: web.Client, i: Int, grade: Hundredths, tonnes: Tenths) {
 // The chain is loaded backward, so each pass over the fleet sends just one of its loads. And in
 // each pass, every empty truck tries 50 shovels against 46 stockpiles that the roads don't lead to.
 fn enter_chain(api: web.Client, size: Int) {
-  enter_crusher(api, 62.12, 62.13, 100_000, 50)
+  enter_crusher(api, min_grade, max_grade, bin_tonnes, bin_grade)
   for (dump, seconds) in [("far", 80_000), ("midway", 40_000)] {
     send(api, "PUT", "/dumps/{dump}", `{"tip_seconds":60}`)
     enter_road(api, dump, "crusher", seconds)
@@ -126,15 +120,15 @@ fn enter_chain(api: web.Client, size: Int) {
     enter_road(api, name("s", i), "crusher", 1)
   }
 
-  for i in 0..trucks { enter_truck(api, i, 1_000) }
-  for i in 0..distant_loads { load_with(api, i, 100, 1_000) }
+  for i in 0..trucks { enter_truck(api, name("t", i), 1_000) }
+  for i in 0..distant_loads { load_with(api, i, distant_grade, distant_tonnes) }
   for i, (grade, tonnes) in chain(size).reversed() {
     load_with(api, distant_loads + i, grade, tonnes)
   }
 
-  load_with(api, last_truck, 62.12, 0.1)
+  load_with(api, last_truck, min_grade, 0.1)
   for i in 0..distant_loads {
-    report(api, i, "ask", if i < 16 { "far" } else { "midway" })
+    report(api, i, "ask", if i < distant_loads / 2 { "far" } else { "midway" })
   }
 
   for i in distant_loads..trucks { report(api, i, "ask", "crusher") }
@@ -146,7 +140,7 @@ fn open_crusher(api: web.Client, path: Url, expected: Int) -> Duration {
   began = Clock.monotonic()
   send(api, "POST", path)
   took = Clock.monotonic() - began
-  if count_for_crusher(api) != expected { panic("a load wasn't sent") }
+  if count_bound_for(api, "crusher") != expected { panic("a load wasn't sent") }
   took
 }
 
