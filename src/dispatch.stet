@@ -24,7 +24,7 @@ pub fn settle(edit state: State, before: TruckTable, now: Moment, corrected: Nam
   claim state.is_clear_for_all()
   claim state.is_labelled_since(old state)
   claim work.is_all_handed_out(state)
-  claim state.has_room_for_all()
+  claim state.should_still_accept_all()
   claim state.is_ready_to_reclaim()
   claim state.has_kept_progress((old state).trucks)
   claim work.follows_directions(state, (old state).trucks)
@@ -219,7 +219,7 @@ fn next_status(planner: Planner, truck: Truck, before: Truck?, was: Truck?) -> S
     planner.may_send(load, "crusher")
       or (is_returning(before, truck)
         and planner.outlook is some(outlook)
-        and outlook.has_room_without_plans(load))
+        and outlook.should_accept_without_plans(load))
   }
 
   // No plan keeps a load on board from going back to the crusher.

@@ -35,14 +35,14 @@ pub fn Outlook.without(self, truck: Truck) -> Outlook {
 // A planned load may never be dug, so it can't make up for a real one. But it's likely to be, so
 // it isn't ignored either. The rule has to pass both with and without them.
 pub fn Outlook.accepts(self, load: Load) -> Bool {
-  claim result == @has_room_for(load)
+  claim result == @should_accept(load)
 
-  @keeps(load) and @range.allows(@planned, ore_in(load))
+  @accepts_without_plans(load) and @range.allows(@planned, ore_in(load))
 }
 
 // A load on board that's already for the crusher doesn't give way to plans.
-pub fn Outlook.keeps(self, load: Load) -> Bool {
-  claim result == @has_room_without_plans(load)
+pub fn Outlook.accepts_without_plans(self, load: Load) -> Bool {
+  claim result == @should_accept_without_plans(load)
 
   load.material is :ore(_) and @range.allows(@loaded, ore_in(load))
 }
@@ -64,6 +64,9 @@ pub fn ore_in(load: Load) -> Mix {
 }
 
 // ## What the claims mean by it
+//
+// `should_accept` specifies `accepts`, and `should_still_accept` asks the same of a truck that's
+// already counted. Each has a form `_without_plans`, which counts only the bin and loaded trucks.
 
 // The load that a truck has on board for the crusher, or with `counts_planned` is to fetch for it.
 pub spec fn on_its_way(truck: Truck, counts_planned: Bool) -> Load? {
@@ -102,12 +105,12 @@ pub spec fn Outlook.describes(self, crusher: Crusher, trucks: [Truck]) -> Bool {
     and is_projection(@planned, crusher, trucks, counts_planned: true)
 }
 
-pub spec fn Outlook.has_room_for(self, load: Load) -> Bool {
-  @has_room_without_plans(load)
+pub spec fn Outlook.should_accept(self, load: Load) -> Bool {
+  @should_accept_without_plans(load)
     and follows_blend_rule(@range, @planned.mass, @planned.iron, ore_mass(load), ore_iron(load))
 }
 
-pub spec fn Outlook.has_room_without_plans(self, load: Load) -> Bool {
+pub spec fn Outlook.should_accept_without_plans(self, load: Load) -> Bool {
   load.material is :ore(_)
     and follows_blend_rule(@range, @loaded.mass, @loaded.iron, ore_mass(load), ore_iron(load))
 }
@@ -121,23 +124,27 @@ pub spec fn is_returning(was: Truck?, truck: Truck) -> Bool {
 
 // If the truck is for the crusher and can still be turned away, the rule passes for its load,
 // counting the other loaded trucks. For a plan, it passes with the other plans counted too.
-pub spec fn is_still_wanted(truck: Truck, crusher: Crusher, trucks: [Truck]) -> Bool {
+pub spec fn should_still_accept(truck: Truck, crusher: Crusher, trucks: [Truck]) -> Bool {
   load = on_its_way(truck, counts_planned: true) else return true
   is_tipping(truck)
     or (load.material is :ore(_)
-      and suits_the_others(load, truck, crusher, trucks, counts_planned: false)
+      and passes_with_the_others(load, truck, crusher, trucks, counts_planned: false)
       and (truck.status is :hauling(_)
-        or suits_the_others(load, truck, crusher, trucks, counts_planned: true)))
+        or passes_with_the_others(load, truck, crusher, trucks, counts_planned: true)))
 }
 
 // The rule passes for the truck's load, counting only the bin and the other loaded trucks.
-pub spec fn suits_the_loaded(truck: Truck, crusher: Crusher, trucks: [Truck]) -> Bool {
+pub spec fn should_still_accept_without_plans(
+  truck: Truck,
+  crusher: Crusher,
+  trucks: [Truck],
+) -> Bool {
   on_its_way(truck, counts_planned: false) is some(load)
     and load.material is :ore(_)
-    and suits_the_others(load, truck, crusher, trucks, counts_planned: false)
+    and passes_with_the_others(load, truck, crusher, trucks, counts_planned: false)
 }
 
-spec fn suits_the_others(
+spec fn passes_with_the_others(
   load: Load,
   truck: Truck,
   crusher: Crusher,

@@ -58,7 +58,11 @@ pub fn Planner.return_to_crusher(self, load: Load, from: Name) -> Delivery? {
   claim if result is some(delivery) { delivery.destination == "crusher" }
 
   now = @forecast.now
-  if @outlook?.keeps(load) != true or @directed_outlet(load, from, now) is not none { return none }
+  if @outlook?.accepts_without_plans(load) != true
+      or @directed_outlet(load, from, now) is not none {
+    return none
+  }
+
   @delivery_to(try @forecast.sites.get(crusher_name), load, from, now)
 }
 
@@ -199,12 +203,12 @@ pub spec fn Planner.is_misdirected(self, load: Load, from: Name, destination: Na
 }
 
 pub spec fn Planner.may_send(self, load: Load, destination: Name) -> Bool {
-  destination != "crusher" or (@outlook is some(outlook) and outlook.has_room_for(load))
+  destination != "crusher" or (@outlook is some(outlook) and outlook.should_accept(load))
 }
 
 pub spec fn Planner.may_return(self, load: Load, from: Name) -> Bool {
   @outlook is some(outlook)
-    and outlook.has_room_without_plans(load)
+    and outlook.should_accept_without_plans(load)
     and @forecast.can_take("crusher", load.material)
     and @network.joins(from, "crusher")
     and not @is_misdirected(load, from, "crusher")

@@ -148,7 +148,7 @@ pub fn check_blend(edit state: State, now: Moment, corrected: Name?) -> Bool {
   claim state.has_only_withdrawn(old state)
   claim state.is_clear_for_all()
   claim state.has_kept_labels(old state)
-  claim state.has_room_for_all()
+  claim state.should_still_accept_all()
   claim if (old state).reclaims_only_for_crusher() { state.reclaims_only_for_crusher() }
   claim if (old state).has_stock_for_all() { state.has_stock_for_all() }
   claim result or identical(state, old state)
@@ -178,18 +178,23 @@ pub fn check_blend(edit state: State, now: Moment, corrected: Name?) -> Bool {
 // A load that has just been corrected goes first, since the others were accepted as they are. Empty
 // trucks are the cheapest to divert after that, and then those that are furthest away.
 fn next_to_divert(state: State, corrected: Name?) -> Name? {
-  claim if result is some(chosen) { may_divert(state, chosen) } else { state.has_room_for_all() }
+  claim if result is some(chosen) {
+    may_divert(state, chosen)
+  } else {
+    state.should_still_accept_all()
+  }
 
   // A plan never displaces a load on board.
-  claim if result is some(chosen) { not state.has_room_without_plans(chosen) }
+  claim if result is some(chosen) { not state.should_still_accept_without_plans(chosen) }
 
   outlook = try state.outlook()
   var unwanted = List<(Bool, Bool, (Int, Moment), Name)>()
   rows = state.trucks.all().to_list()
   for done, (name, truck) in rows {
-    invariant unwanted.size > 0 or every (_, seen) in rows[..done] { state.has_room_for(seen) }
+    invariant unwanted.size > 0
+      or every (_, seen) in rows[..done] { state.should_still_accept(seen) }
     invariant every (_, _, _, listed) in unwanted {
-      may_divert(state, listed) and not state.has_room_without_plans(listed)
+      may_divert(state, listed) and not state.should_still_accept_without_plans(listed)
     }
 
     load = crusher_load(truck) else continue
@@ -197,7 +202,7 @@ fn next_to_divert(state: State, corrected: Name?) -> Name? {
     is_empty = truck.status is :fetching(_)
     has_begun = not is_empty and stop.step is :serving(_)
     others = outlook.without(truck)
-    fits = if is_empty { others.accepts(load) } else { others.keeps(load) }
+    fits = if is_empty { others.accepts(load) } else { others.accepts_without_plans(load) }
     if not has_begun and not fits {
       unwanted.push((corrected == name, is_empty, stop.step.rank(), name))
     }

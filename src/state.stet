@@ -8,7 +8,8 @@ import ./blend { Crusher, Reading }
 import ./forecast { Forecast }
 import ./network { Network, Road }
 import ./outlook {
-  crusher_load, is_returning, is_still_wanted, on_its_way, Outlook, suits_the_loaded,
+  crusher_load, is_returning, should_still_accept, on_its_way, Outlook,
+  should_still_accept_without_plans,
 }
 import ./place { crusher_name, open_places, Place, takes }
 import ./rules
@@ -111,8 +112,8 @@ pub fn State.put_truck(edit self, name: Name, truck: Truck, before: Truck? = non
     (@trucks.row(name) is some(was) and has_same_load_for_crusher(was, truck))
       or (@outlook() is some(outlook)
         and not @is_counted(name)
-        and (outlook.has_room_for(load)
-          or (is_returning(before, truck) and outlook.has_room_without_plans(load))))
+        and (outlook.should_accept(load)
+          or (is_returning(before, truck) and outlook.should_accept_without_plans(load))))
   }
 
   // Any load is sent, or planned, only for a place that takes its material.
@@ -332,7 +333,7 @@ pub State is saved_state.Stored {
     // These never run. The tests that break a rule on purpose skip them.
     if not tx.skips_proof {
       proved require after.is_clear_for_all()
-      proved require after.has_room_for_all()
+      proved require after.should_still_accept_all()
       proved require work.is_all_handed_out(after)
       proved require work.follows_directions(after, before.trucks)
       proved require after.is_ready_to_reclaim()

@@ -122,22 +122,26 @@ pub spec fn State.is_ready_to_reclaim(self) -> Bool {
 // ## The blend
 
 // If the truck is for the crusher and hasn't begun tipping, its load still passes the blend rule.
-pub spec fn State.has_room_for(self, truck: Truck) -> Bool {
+pub spec fn State.should_still_accept(self, truck: Truck) -> Bool {
   some(:crusher(crusher)) = @places.row("crusher")?.kind else return true
-  is_still_wanted(truck, crusher, @trucks.entries().map(((_, other)) => other))
+  should_still_accept(truck, crusher, @trucks.entries().map(((_, other)) => other))
 }
 
-pub spec fn State.has_room_for_all(self) -> Bool {
+pub spec fn State.should_still_accept_all(self) -> Bool {
   every name: Name {
-    if @trucks.row(name) is some(truck) { @has_room_for(truck) }
+    if @trucks.row(name) is some(truck) { @should_still_accept(truck) }
   }
 }
 
 // The truck is loaded for the crusher, and the blend has room for that if no plan is counted.
-pub spec fn State.has_room_without_plans(self, name: Name) -> Bool {
+pub spec fn State.should_still_accept_without_plans(self, name: Name) -> Bool {
   @places.row("crusher")?.kind is some(:crusher(crusher))
     and @trucks.row(name) is some(truck)
-    and suits_the_loaded(truck, crusher, @trucks.entries().map(((_, other)) => other))
+    and should_still_accept_without_plans(
+      truck,
+      crusher,
+      @trucks.entries().map(((_, other)) => other),
+    )
 }
 
 // A load that the outlook has already would be counted twice.
