@@ -7,8 +7,8 @@ import ./planner { Delivery, Planner }
 import ./review
 import ./state { State, TruckTable }
 import ./truck {
-  cargo_of, Fetch, Haul, is_bound_for, is_on_course, is_only_reassigned, keeps_progress, Load,
-  reclaim_ahead, Status, Truck, Waiting,
+  cargo_of, Fetch, Haul, is_bound_for, is_going_as_directed, is_only_reassigned, keeps_progress,
+  Load, reclaim_ahead, Status, Truck, Waiting,
 }
 import ./units { Material, Name, Payload }
 import ./work
@@ -83,7 +83,7 @@ fn assign_trucks(
   claim if (old state).has_kept_progress(began) { state.has_kept_progress(began) }
   claim if work.follows_directions(old state, began) { work.follows_directions(state, began) }
   claim every name: Name {
-    if (old state).trucks.row(name) is some(was) and is_on_course(was) {
+    if (old state).trucks.row(name) is some(was) and is_going_as_directed(was) {
       state.trucks.row(name) == was
     }
   }
@@ -109,7 +109,7 @@ fn assign_trucks(
     invariant if (old state).has_kept_progress(began) { state.has_kept_progress(began) }
     invariant if work.follows_directions(old state, began) { work.follows_directions(state, began) }
     invariant every other: Name {
-      if (old state).trucks.row(other) is some(was) and is_on_course(was) {
+      if (old state).trucks.row(other) is some(was) and is_going_as_directed(was) {
         state.trucks.row(other) == was
       }
     }
@@ -173,8 +173,8 @@ fn priority(state: State, truck: Truck) -> (Int, Moment)? {
     :waiting(waiting) => (3, waiting.since)
     :hauling(haul) if is_outside_band(state, haul.load, haul.destination) => (1, haul.step.time())
     :fetching(fetch)
-      if is_diverted(fetch) or is_outside_band(state, fetch.load, fetch.destination) =>
-        (2, fetch.step.time())
+      if is_directed_to_another_outlet(fetch)
+        or is_outside_band(state, fetch.load, fetch.destination) => (2, fetch.step.time())
     :parked | :fetching(_) | :hauling(_) => none
   }
 }
@@ -197,8 +197,8 @@ fn priority_at_crusher(state: State, open: Set<Name>, truck: Truck, was: Truck?)
   (if earlier.status is :hauling(_) { 0 } else { 2 }, stop.step.rank())
 }
 
-// The truck isn't planned for the stockpile or dump that its shovel names.
-fn is_diverted(fetch: Fetch) -> Bool {
+// The load is directed to a stockpile or a dump that it isn't planned for, which may be closed.
+fn is_directed_to_another_outlet(fetch: Fetch) -> Bool {
   fetch.load.directed_to is some(name) and name != crusher_name and fetch.destination != name
 }
 
@@ -264,8 +264,8 @@ fn next_status(planner: Planner, truck: Truck, before: Truck?, was: Truck?) -> S
   claim if has_work_for(planner, truck) { result is not none }
 
   // Nothing draws a load or a plan away from its shovel's destination, even if that's the crusher.
-  claim if is_on_course(truck) { result is none }
-  claim if result is some(status) and is_sent_astray(planner, Truck { ..truck, status }) {
+  claim if is_going_as_directed(truck) { result is none }
+  claim if result is some(status) and haul_ignores_direction(planner, Truck { ..truck, status }) {
     was?.stop()?.place == Truck { ..truck, status }.destination()
   }
 
@@ -355,7 +355,7 @@ spec fn has_work_for(planner: Planner, truck: Truck) -> Bool {
         fetch.step is not :serving(_) or planner.has_outlet(fetch.load.material, fetch.load.shovel)
       some(planned) => reclaim_ahead(truck) is none
         and (planner.has_nearer_band(fetch.load, fetch.load.shovel, planned)
-          or planner.is_misdirected(fetch.load, fetch.load.shovel, planned))
+          or planner.ignores_direction(fetch.load, fetch.load.shovel, planned))
     }
     :hauling(haul) => haul.step is not :serving(_)
       and truck.last_place() is some(from)
@@ -369,14 +369,14 @@ proof fn planner_sees_work(state: State, planner: Planner, truck: Truck) {
   claim if work.is_passed_over(state, truck) { has_work_for(planner, truck) }
 }
 
-// `work.is_astray`, as the planner sees it.
-spec fn is_sent_astray(planner: Planner, truck: Truck) -> Bool {
+// `work.haul_ignores_direction`, as the planner sees it.
+spec fn haul_ignores_direction(planner: Planner, truck: Truck) -> Bool {
   truck.status is :hauling(haul)
     and truck.last_place() is some(from)
-    and planner.is_misdirected(haul.load, from, haul.destination)
+    and planner.ignores_direction(haul.load, from, haul.destination)
 }
 
 proof fn planner_sees_directions(state: State, planner: Planner, truck: Truck) {
   require state.is_shown_by(planner.forecast), state.is_mapped_by(planner.network)
-  claim if work.is_astray(state, truck) { is_sent_astray(planner, truck) }
+  claim if work.haul_ignores_direction(state, truck) { haul_ignores_direction(planner, truck) }
 }

@@ -10,7 +10,7 @@
 // - A load that's corrected to waste stays on its way to the crusher. The caller of
 //   `State.replace_load` has to prove that the truck's destination takes the new load.
 // - A load on board is altered by anything but a correction. `State.put_truck` and `State.end_hold`
-//   can't alter one, and the claims below say which route can. `State.drop_destination` only drops
+//   can't alter one, and the claims below say which route can. `State.drop_directed_to` only drops
 //   a destination that's been removed.
 // - A truck is let in where another is loading or tipping. That's proved at `State.put_truck` too,
 //   and the route for `begin` checks a stored reply before it repeats one.

@@ -146,7 +146,7 @@ fn drop_from_loads(edit state: State, removed: Name) {
         }
     }
 
-    if state.truck(name).on_board()?.directed_to == removed { state.drop_destination(name) }
+    if state.truck(name).on_board()?.directed_to == removed { state.drop_directed_to(name) }
   }
 }
 

@@ -19,7 +19,8 @@ pub table Kind.word(self) -> Str {
 }
 
 // A place serves one truck at a time, and takes `service_seconds` to load it at a shovel, or to tip
-// it anywhere else. `destination` is where a controller wants a shovel's loads to go.
+// it anywhere else. `destination` is where a controller wants a shovel's loads to go, and each load
+// keeps it as `Load.directed_to`.
 pub data Place {
   kind: Kind,
   service_seconds: Seconds,

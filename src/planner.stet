@@ -43,7 +43,7 @@ pub fn Planner.choose_destination(self, load: Load, from: Name, leaves: Moment) 
 
   // Naming the crusher makes no difference.
   claim (result?.destination == "crusher")
-    == (@suits_crusher(load, from, leaves) and not @is_misdirected(load, from, "crusher"))
+    == (@suits_crusher(load, from, leaves) and not @ignores_direction(load, from, "crusher"))
 
   @directed_outlet(load, from, leaves)
     else @crusher_delivery(load, from, leaves)
@@ -113,7 +113,7 @@ pub fn Planner.choose_nearer_band(
     delivery.destination != than
       and delivery.destination != "crusher"
       and @can_deliver(load, from, delivery)
-      and not @is_misdirected(load, from, delivery.destination)
+      and not @ignores_direction(load, from, delivery.destination)
   }
 
   claim if @has_nearer_band(load, from, than) { result is not none }
@@ -196,7 +196,7 @@ pub spec fn Planner.has_nearer_band(self, load: Load, from: Name, than: Name) ->
   }
 }
 
-pub spec fn Planner.is_misdirected(self, load: Load, from: Name, destination: Name) -> Bool {
+pub spec fn Planner.ignores_direction(self, load: Load, from: Name, destination: Name) -> Bool {
   load.directed_to is some(outlet)
     and outlet != destination
     and @is_outlet(outlet, load.material, from)
@@ -211,7 +211,7 @@ pub spec fn Planner.may_return(self, load: Load, from: Name) -> Bool {
     and outlook.should_accept_without_plans(load)
     and @forecast.can_take("crusher", load.material)
     and @network.joins(from, "crusher")
-    and not @is_misdirected(load, from, "crusher")
+    and not @ignores_direction(load, from, "crusher")
 }
 
 // The crusher can take the load, which passes the blend rule and suits the bin that's predicted.

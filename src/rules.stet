@@ -115,7 +115,7 @@ pub fn loads_keep_their_labels(before: State, after: State, may_correct: Bool) -
         and load.material == fetch.load.material
       (some(earlier), some(load)) => load == earlier
         or (may_correct and has_same_source(load, earlier) and was?.held_place() is none)
-        or has_lost_removed_destination(load, earlier, after)
+        or has_lost_removed_direction(load, earlier, after)
       (some(load), none) =>
         load.tonnes.units == after.tips.total_change(before.tips, tip => mass_from(name, tip))
     }
@@ -128,7 +128,7 @@ fn has_same_source(load: Load, other: Load) -> Bool {
     and load.directed_to == other.directed_to
 }
 
-fn has_lost_removed_destination(load: Load, earlier: Load, after: State) -> Bool {
+fn has_lost_removed_direction(load: Load, earlier: Load, after: State) -> Bool {
   earlier.directed_to is some(place)
     and not after.places.has(place)
     and load == Load { ..earlier, directed_to: none }

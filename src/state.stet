@@ -169,13 +169,13 @@ pub fn State.replace_load(edit self, name: Name, load: Load) {
   @trucks.put(name, truck.with_load(load))
 }
 
-// Drops a load's destination, which has been removed. Its trip is left to `dispatch.settle`.
-pub fn State.drop_destination(edit self, name: Name) {
+// Drops a load's direction to a place that has been removed. Its trip is left to `dispatch.settle`.
+pub fn State.drop_directed_to(edit self, name: Name) {
   proved require @trucks.row(name)?.on_board()?.directed_to is some(place)
     and @places.row(place) is none
 
   truck = @truck(name)
-  load = truck.on_board() else panic("only a load on board has a destination to drop")
+  load = truck.on_board() else panic("only a load on board has a direction to drop")
   @trucks.put(name, truck.with_load(Load { ..load, directed_to: none }))
 }
 

@@ -2,7 +2,8 @@
 import ./units { Material, Name, Payload, Tonnes }
 
 // `shovel` is where it's loaded, which is a stockpile if it `is_reclaimed`. `directed_to` is the
-// destination that its shovel gave it. Its trip is to another place if that one couldn't take it.
+// load's direction: the `Place.destination` that its shovel had. `Truck.destination` is where it's
+// really going, which is another place if that one couldn't take it.
 pub data Load {
   shovel: Name,
   material: Material,
@@ -175,8 +176,8 @@ pub spec fn cargo_of(truck: Truck) -> (Material, Name)? {
   }
 }
 
-// The truck is heading or planned for the destination that its load's shovel gave it.
-pub spec fn is_on_course(truck: Truck) -> Bool {
+// The truck is heading or planned for the place that its load is directed to.
+pub spec fn is_going_as_directed(truck: Truck) -> Bool {
   match truck.status {
     :fetching(fetch) => fetch.destination is some(planned) and fetch.load.directed_to == planned
     :hauling(haul) => haul.load.directed_to == haul.destination

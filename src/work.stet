@@ -25,7 +25,7 @@ pub spec fn is_passed_over(state: State, truck: Truck) -> Bool {
         fetch.step is not :serving(_) or has_outlet(state, fetch.load.material, fetch.load.shovel)
       some(planned) => reclaim_ahead(truck) is none
         and (has_nearer_band(state, fetch.load, fetch.load.shovel, planned)
-          or is_misdirected(state, fetch.load, fetch.load.shovel, planned))
+          or ignores_direction(state, fetch.load, fetch.load.shovel, planned))
     }
     :hauling(haul) => haul.step is not :serving(_)
       and truck.last_place() is some(from)
@@ -46,28 +46,27 @@ pub spec fn has_nearer_band(state: State, load: Load, from: Name, than: Name) ->
   }
 }
 
-// The load's shovel gave it a stockpile or a dump that can take it, and that isn't `destination`.
-pub spec fn is_misdirected(state: State, load: Load, from: Name, destination: Name) -> Bool {
+// The load is directed to a stockpile or a dump that can take it, and that isn't `destination`.
+pub spec fn ignores_direction(state: State, load: Load, from: Name, destination: Name) -> Bool {
   load.directed_to is some(outlet)
     and outlet != destination
     and is_outlet(state, outlet, load.material, from)
 }
 
-// A load on board is misdirected only if it `was` on its way to that same place already. So none
-// has left the destination that its shovel gave it, or been sent elsewhere, while it could go
-// there.
+// A haul ignores its load's direction only if it `was` on its way to that same place already. So no
+// load has left the place that it's directed to, or been sent elsewhere, while it could go there.
 pub spec fn follows_directions(state: State, was: TruckTable) -> Bool {
   every name: Name {
-    if state.trucks.row(name) is some(truck) and is_astray(state, truck) {
+    if state.trucks.row(name) is some(truck) and haul_ignores_direction(state, truck) {
       was.row(name)?.stop()?.place == truck.destination()
     }
   }
 }
 
-pub spec fn is_astray(state: State, truck: Truck) -> Bool {
+pub spec fn haul_ignores_direction(state: State, truck: Truck) -> Bool {
   truck.status is :hauling(haul)
     and truck.last_place() is some(from)
-    and is_misdirected(state, haul.load, from, haul.destination)
+    and ignores_direction(state, haul.load, from, haul.destination)
 }
 
 pub spec fn can_dig(state: State, shovel: Name) -> Bool {
@@ -90,12 +89,12 @@ spec fn is_outlet(state: State, outlet: Name, material: Material, from: Name) ->
     and if material is :waste { place.kind is :dump } else { place.kind is :stockpile(_) }
 }
 
-// Reassigning trucks opens no place and no road, so only those with a new trip can have gone
-// astray.
+// Reassigning trucks opens no place and no road, so only one with a new trip can have begun to
+// ignore its direction.
 pub proof fn still_follows_directions(state: State, earlier: State, was: TruckTable) {
   require state.has_only_reassigned(earlier)
   require every name: Name {
-    if state.trucks.row(name) is some(truck) and is_astray(earlier, truck) {
+    if state.trucks.row(name) is some(truck) and haul_ignores_direction(earlier, truck) {
       earlier.trucks.row(name)?.stop() == truck.stop()
         or was.row(name)?.stop()?.place == truck.destination()
     }
