@@ -23,7 +23,7 @@ pub fn settle(edit state: State, before: TruckTable, now: Moment, corrected: Nam
   claim state.has_only_reassigned(old state)
   claim state.is_clear_for_all()
   claim state.is_labelled_since(old state)
-  claim work.is_all_handed_out(state)
+  claim work.owes_no_assignment(state)
   claim state.should_still_accept_all()
   claim state.is_ready_to_reclaim()
   claim state.has_kept_progress((old state).trucks)
@@ -88,7 +88,7 @@ fn assign_trucks(
     }
   }
 
-  claim result or work.is_all_handed_out(state)
+  claim result or work.owes_no_assignment(state)
 
   var planner = planner_for(state, network, now, may_feed), has_assigned = false
   names = unassigned(state, before, began)
@@ -96,7 +96,7 @@ fn assign_trucks(
     invariant has_assigned or identical(state, old state)
     invariant has_assigned or every i in 0..done {
       (old state).trucks.row(names[i]) is some(skipped)
-        and not work.is_passed_over(old state, skipped)
+        and not work.is_owed_assignment(old state, skipped)
     }
 
     invariant state.has_only_reassigned(old state)
@@ -248,7 +248,7 @@ fn next_status(planner: Planner, truck: Truck, before: Truck?, was: Truck?) -> S
     match truck.status {
       :fetching(earlier) => fetch.load == earlier.load and fetch.step == earlier.step
       else => fetch.step is not :serving(_)
-        and planner.forecast.digs(fetch.load)
+        and planner.forecast.offers(fetch.load)
         and fetch.load.tonnes == truck.payload
     }
   }
@@ -261,7 +261,7 @@ fn next_status(planner: Planner, truck: Truck, before: Truck?, was: Truck?) -> S
     keeps_progress(earlier, Truck { ..truck, status })
   }
 
-  claim if has_work_for(planner, truck) { result is not none }
+  claim if is_owed_assignment(planner, truck) { result is not none }
 
   // Nothing draws a load or a plan away from its shovel's destination, even if that's the crusher.
   claim if is_going_as_directed(truck) { result is none }
@@ -335,7 +335,7 @@ fn new_trip(planner: Planner, payload: Payload, waiting: Waiting, before: Truck?
     return hauling(load, waiting.at, delivery)
   }
 
-  plan = try planner.choose_shovel(payload, waiting.at)
+  plan = try planner.choose_trip(payload, waiting.at)
   :fetching(Fetch {
     load: plan.load,
     destination: plan.delivery.destination,
@@ -343,8 +343,8 @@ fn new_trip(planner: Planner, payload: Payload, waiting: Waiting, before: Truck?
   })
 }
 
-// `work.is_passed_over`, as the planner sees it.
-spec fn has_work_for(planner: Planner, truck: Truck) -> Bool {
+// `work.is_owed_assignment`, as the planner sees it.
+spec fn is_owed_assignment(planner: Planner, truck: Truck) -> Bool {
   not truck.is_down and match truck.status {
     :waiting(waiting) => match waiting.load {
       some(load) => planner.has_outlet(load.material, waiting.at)
@@ -366,7 +366,7 @@ spec fn has_work_for(planner: Planner, truck: Truck) -> Bool {
 
 proof fn planner_sees_work(state: State, planner: Planner, truck: Truck) {
   require state.is_shown_by(planner.forecast), state.is_mapped_by(planner.network)
-  claim if work.is_passed_over(state, truck) { has_work_for(planner, truck) }
+  claim if work.is_owed_assignment(state, truck) { is_owed_assignment(planner, truck) }
 }
 
 // `work.haul_ignores_direction`, as the planner sees it.

@@ -36,6 +36,9 @@ pub fn Site.turn_to_load(self, arrives: Moment) -> Turn {
 
 pub fn Site.turn_to_tip(self, arrives: Moment) -> Turn { @queue.turn(arrives, @place.service()) }
 
+// How long a truck would wait for its turn, whether it came to load or to tip.
+pub fn Site.wait_on_arrival(self, arrives: Moment) -> Duration { @queue.wait(arrives) }
+
 // `feed` is none if the mine has no crusher.
 pub type Forecast {
   pub readonly now: Moment,
@@ -170,7 +173,8 @@ pub spec fn Forecast.is_sound(self) -> Bool {
 
 pub spec fn Forecast.is_open(self, place: Name) -> Bool { @sites.get(place)?.is_open == true }
 
-pub spec fn Forecast.digs(self, load: Load) -> Bool {
+// The load is what its shovel is digging, or what its stockpile has on offer.
+pub spec fn Forecast.offers(self, load: Load) -> Bool {
   load.directed_to == @sites.get(load.shovel)?.place.destination
     and match @sites.get(load.shovel)?.place.kind {
       some(:shovel(material)) => not load.is_reclaimed and material == load.material

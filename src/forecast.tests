@@ -21,7 +21,7 @@ fn wait_at(place: Name, arrives: Int, trucks: [Truck]) -> Duration {
     Road { from: "rom", to: "crusher", seconds: 600 },
   ])
 
-  Forecast(places, trucks, network, minute(100)).site(place).turn_to_tip(minute(arrives)).wait
+  Forecast(places, trucks, network, minute(100)).site(place).wait_on_arrival(minute(arrives))
 }
 
 test "a queue has the trucks that are being loaded, standing in it and driving to it" {
@@ -64,9 +64,7 @@ test "a loading that has outlasted its loader is expected to take as long as a t
     ("rom", Place { kind: :stockpile(Stockpile {}), service_seconds: 120 }),
   ]
   trucks = [fetching(reclaimed(62), none, :serving(minute(99)))]
-  expect Forecast(places, trucks, Network([]), minute(100))
-      .site("rom")
-      .turn_to_tip(minute(100)).wait
+  expect Forecast(places, trucks, Network([]), minute(100)).site("rom").wait_on_arrival(minute(100))
     == 1m
 }
 

@@ -24,7 +24,7 @@
 // - A load on board is turned away from the crusher for a plan. `review.next_to_divert` claims that
 //   it picks no such load, and `dispatch.next_status` that one which has lost its trip goes back.
 // - A truck drives further to dodge a queue than that's worth, or gets no trip because it's a long
-//   one. `Planner.choose_shovel` claims that neither happens.
+//   one. `Planner.choose_trip` claims that neither happens.
 // - Direct feed gets ore into the crusher that wouldn't suit the bin. `Planner.choose_destination`
 //   claims just when it picks the crusher, and naming that place plays no part.
 // - A repair, or any other valid change, is refused for its CPU time. That's only tested, by

@@ -79,7 +79,7 @@ fn view_site(
     service_seconds: place.service_seconds,
     trucks_queued: stops.count(stop => stop.step is :queued(_)),
     trucks_on_way: stops.count(stop => stop.step is :driving(_, _)),
-    wait_seconds: site.turn_to_tip(now).wait.seconds(),
+    wait_seconds: site.wait_on_arrival(now).seconds(),
     material: place.material().map(material => Text(material.word())),
     grade: place.material()?.grade(),
     destination: place.destination,

@@ -267,7 +267,7 @@ pub data Plan {
 pub spec fn Planner.allows(self, plan: Plan) -> Bool {
   @may_send(plan.load, plan.delivery.destination)
     and @forecast.is_open(plan.load.shovel)
-    and @forecast.digs(plan.load)
+    and @forecast.offers(plan.load)
     and (plan.delivery.destination == "crusher" or not plan.load.is_reclaimed)
     and @forecast.can_take(plan.delivery.destination, plan.load.material)
 }
@@ -275,7 +275,7 @@ pub spec fn Planner.allows(self, plan: Plan) -> Bool {
 // Each shovel offers one trip, and so may a stockpile with a loader. It takes the best of those
 // that no other rules out, which always leaves the cheapest. Returns none if no shovel can be
 // reached whose material has somewhere to go.
-pub fn Planner.choose_shovel(self, payload: Payload, from: Name) -> Plan? {
+pub fn Planner.choose_trip(self, payload: Payload, from: Name) -> Plan? {
   proved require @forecast.is_sound()
   claim if result is some(plan) { @allows(plan) and plan.load.tonnes == payload }
   claim if any shovel: Name { @can_dig(shovel, from) } { result is not none }

@@ -45,7 +45,7 @@ fn Scene.choice(self) -> Text {
   network = Network(roads)
   forecast = Forecast(places, @trucks, network, now)
   planner = Planner { network, forecast, outlook: Outlook(crusher, @trucks) }
-  plan = planner.choose_shovel(200, crusher_name) else return "nothing"
+  plan = planner.choose_trip(200, crusher_name) else return "nothing"
   "{plan.load.shovel} to {plan.delivery.destination}"
 }
 

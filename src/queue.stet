@@ -50,6 +50,9 @@ pub fn Queue.turn(self, arrives: Moment, service: Duration) -> Turn {
   Turn { wait: starts - arrives, leaves, delay_to_others }
 }
 
+// A truck's wait doesn't depend on how long it will take once its turn comes.
+pub fn Queue.wait(self, arrives: Moment) -> Duration { @turn(arrives, service: 0s).wait }
+
 pub fn Queue.add(edit self, arrives: Moment, service: Duration) {
   position = @position_for(arrives)
   @visits.insert(position, Visit { arrives, starts: arrives, service })

@@ -142,7 +142,7 @@ fn reclaimers(state: State) -> List<Name> {
 // whether it turned any away.
 pub fn check_blend(edit state: State, now: Moment, corrected: Name?) -> Bool {
   // The projection leaves out a load that's between assignments, though others may rely on it.
-  proved require work.is_all_handed_out(state)
+  proved require work.owes_no_assignment(state)
   proved require state.is_clear_for_all()
   claim state.has_only_reassigned(old state)
   claim state.has_only_withdrawn(old state)

@@ -334,7 +334,7 @@ pub State is saved_state.Stored {
     if not tx.skips_proof {
       proved require after.is_clear_for_all()
       proved require after.should_still_accept_all()
-      proved require work.is_all_handed_out(after)
+      proved require work.owes_no_assignment(after)
       proved require work.follows_directions(after, before.trucks)
       proved require after.is_ready_to_reclaim()
       proved require if before.is_ready_to_reclaim() { began_with_stock }

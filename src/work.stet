@@ -1,5 +1,5 @@
-// What the claims mean by there being work for a truck. They leave out the crusher, since whether
-// it takes a load depends on the blend.
+// What the claims mean by a truck's being owed an assignment, or a better one. They leave out the
+// crusher, since whether it takes a load depends on the blend.
 import ./state { State, TruckTable }
 import ./stockpile { is_nearer }
 import ./truck { Load, reclaim_ahead, Truck }
@@ -8,13 +8,13 @@ import ./units { Material, Name }
 // No working truck stands waiting, or lacks a destination, while there's somewhere for it to go.
 // Nor is one left for a stockpile while another has a nearer band, or planned for another place
 // while its shovel's destination can take the load.
-pub spec fn is_all_handed_out(state: State) -> Bool {
+pub spec fn owes_no_assignment(state: State) -> Bool {
   every name: Name {
-    if state.trucks.row(name) is some(truck) { not is_passed_over(state, truck) }
+    if state.trucks.row(name) is some(truck) { not is_owed_assignment(state, truck) }
   }
 }
 
-pub spec fn is_passed_over(state: State, truck: Truck) -> Bool {
+pub spec fn is_owed_assignment(state: State, truck: Truck) -> Bool {
   not truck.is_down and match truck.status {
     :waiting(waiting) => match waiting.load {
       some(load) => has_outlet(state, load.material, waiting.at)
