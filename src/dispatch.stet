@@ -1,5 +1,6 @@
-// Keeps every working truck assigned. `settle` runs at the end of each change, whatever it was, so
-// the other modules only record what has happened.
+// Keeps every working truck assigned. Each route that writes goes through `change`, which ends with
+// `settle`, so the other modules only record what has happened.
+import error
 import ./network { Network }
 import ./outlook { is_returning, on_its_way }
 import ./place { crusher_name }
@@ -16,6 +17,19 @@ import ./work
 // Loads could go on displacing each other from the crusher. After this many rounds no more are sent
 // there, so that a change comes to an end.
 const feeding_rounds = 3
+
+// Has `record` say what has happened, and then reassigns the trucks. `corrected` is the truck whose
+// load it corrects, if any.
+pub fn change(
+  edit state: State,
+  now: Moment,
+  corrected: Name? = none,
+  record: fn(edit State) fails error.Error,
+) {
+  before = copy state.trucks
+  record(edit state)
+  settle(edit state, before, now, corrected)
+}
 
 // `before` is the fleet before the change, and `corrected` the truck whose load it has corrected.
 pub fn settle(edit state: State, before: TruckTable, now: Moment, corrected: Name? = none) {

@@ -34,12 +34,10 @@ pub fn add_routes(edit router: http.Router<Text>) {
 fn change_mine(
   caller: Staff<Text>,
   request: Request,
-  change: fn(edit State) fails error.Error,
+  record: fn(edit State) fails error.Error,
 ) -> Response {
   database.write(request, caller, (state, tx) => {
-    before = copy state.trucks
-    change(edit state)
-    dispatch.settle(edit state, before, tx.now)
+    dispatch.change(edit state, tx.now, record)
     http.empty(204)
   })
 }
@@ -186,9 +184,10 @@ data LoadForm is Json { material: MaterialName, grade: Grade?, tonnes: Payload }
 fn correct_load(caller: Staff<Text>, request: Request, name: Name, form: LoadForm) -> Response {
   material = form.material.with_grade(form.grade)
   database.write(request, caller, (state, tx) => {
-    before = copy state.trucks
-    mine.correct_load(edit state, name, material, form.tonnes, tx.now)
-    dispatch.settle(edit state, before, tx.now, corrected: name)
+    dispatch.change(edit state, tx.now, corrected: name, changed => {
+      mine.correct_load(edit changed, name, material, form.tonnes, tx.now)
+    })
+
     http.json_of(200, view_truck(name, state.truck(name)))
   })
 }

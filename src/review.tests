@@ -43,9 +43,7 @@ fn Lineup.change_after(
     truck.status is :waiting(_) or truck.stop()?.step is some(:queued(_))
   })
 
-  before = copy @state.trucks
-  record(edit @state, @now)
-  dispatch.settle(edit @state, before, @now)
+  dispatch.change(edit @state, @now, state => record(edit state, @now))
   expect report.for_shift(@state, Shift.at(@now), @now).waiting_seconds.total == @stood.seconds()
 }
 

@@ -76,8 +76,7 @@ fn crowded_pit() -> State {
 fn take_report(edit state: State, truck: Str, record: fn(edit State, Moment) fails error.Error) {
   before = copy state
   var tx = saved_state.fake_tx(truck, Moment.epoch())
-  record(edit state, tx.now)
-  dispatch.settle(edit state, before.trucks, tx.now)
+  dispatch.change(edit state, tx.now, changed => record(edit changed, tx.now))
   saved_state.run_rules(before, state, edit tx)
   expect tx.broken_rule is none
 }

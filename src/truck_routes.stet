@@ -49,9 +49,7 @@ fn report(
 ) -> Response {
   database.write(request, caller, (state, tx) => {
     access.check_speaks_for(tx.user_id, tx.role, name)
-    before = copy state.trucks
-    record(edit state, name, edit tx)
-    dispatch.settle(edit state, before, tx.now)
+    dispatch.change(edit state, tx.now, changed => record(edit changed, name, edit tx))
     http.json_of(200, view_truck(name, state.truck(name)))
   })
 }
@@ -119,9 +117,7 @@ fn break_down(caller: SignedIn<Text>, request: Request, name: Name) -> Response 
 // Only a controller can put a truck back to work.
 fn repair(caller: Staff<Text>, request: Request, name: Name) -> Response {
   database.write(request, caller, (state, tx) => {
-    before = copy state.trucks
-    cycle.repair(edit state, name, tx.now)
-    dispatch.settle(edit state, before, tx.now)
+    dispatch.change(edit state, tx.now, changed => cycle.repair(edit changed, name, tx.now))
     http.json_of(200, view_truck(name, state.truck(name)))
   })
 }
