@@ -1,6 +1,7 @@
 // Keeps every working truck assigned. Each route that writes goes through `change`, which ends with
 // `settle`, so the other modules only record what has happened.
 import error
+import ./history { FleetHistory, History }
 import ./network { Network }
 import ./outlook { is_returning, on_its_way }
 import ./place { crusher_name }
@@ -26,13 +27,13 @@ pub fn change(
   corrected: Name? = none,
   record: fn(edit State) fails error.Error,
 ) {
-  before = copy state.trucks
+  before_request = copy state.trucks
   record(edit state)
-  settle(edit state, before, now, corrected)
+  settle(edit state, before_request, now, corrected)
 }
 
-// `before` is the fleet before the change, and `corrected` the truck whose load it has corrected.
-pub fn settle(edit state: State, before: TruckTable, now: Moment, corrected: Name? = none) {
+// Withdraws the assignments that no longer hold, and makes new ones.
+pub fn settle(edit state: State, before_request: TruckTable, now: Moment, corrected: Name? = none) {
   claim succeeds  // It never refuses the change that it follows.
   claim state.has_only_reassigned(old state)
   claim state.is_clear_for_all()
@@ -44,7 +45,8 @@ pub fn settle(edit state: State, before: TruckTable, now: Moment, corrected: Nam
   claim work.follows_directions(state, (old state).trucks)
 
   network = state.network()
-  began = copy state.trucks
+  before_review = copy state.trucks
+  history = FleetHistory { before_request, before_review }
   review.check_trips(edit state, network, now)
   review.check_stocks(edit state, now)
 
@@ -55,35 +57,33 @@ pub fn settle(edit state: State, before: TruckTable, now: Moment, corrected: Nam
     invariant state.is_labelled_since(old state)
     invariant state.reclaims_only_for_crusher() and state.has_stock_for_all()
     invariant state.is_mapped_by(network)
-    invariant work.follows_directions(state, began)
+    invariant work.follows_directions(state, before_review)
 
     // One truck's load may make room in the blend for another that has just been passed over.
-    while assign_trucks(edit state, before, began, network, now, may_feed: round < feeding_rounds) {
+    while assign_trucks(edit state, history, network, now, may_feed: round < feeding_rounds) {
       invariant state.has_only_reassigned(old state)
       invariant state.is_clear_for_all()
       invariant state.is_labelled_since(old state)
       invariant state.reclaims_only_for_crusher() and state.has_stock_for_all()
       invariant state.is_mapped_by(network)
-      invariant work.follows_directions(state, began)
+      invariant work.follows_directions(state, before_review)
     }
 
     // The change itself, or a new assignment, may have left an earlier load unwanted.
     spec assigned = state
     has_diverted = review.check_blend(edit state, now, corrected)
-    proof work.still_follows_directions(state, assigned, began)
+    proof work.still_follows_directions(state, assigned, before_review)
     if not has_diverted { break }
     round += 1
   }
 
-  state.record_waits(before, now)
+  state.record_waits(before_request, now)
 }
 
 // Returns whether any truck's assignment changed. Without `may_feed`, none is sent to the crusher.
-// `began` is the fleet once the change was recorded, before review.stet withdrew any of its trips.
 fn assign_trucks(
   edit state: State,
-  before: TruckTable,
-  began: TruckTable,
+  history: FleetHistory,
   network: Network,
   now: Moment,
   may_feed: Bool,
@@ -94,8 +94,14 @@ fn assign_trucks(
   claim state.has_only_reassigned(old state)
   claim state.is_clear_for_all()
   claim state.has_kept_labels(old state)
-  claim if (old state).has_kept_progress(began) { state.has_kept_progress(began) }
-  claim if work.follows_directions(old state, began) { work.follows_directions(state, began) }
+  claim if (old state).has_kept_progress(history.before_review) {
+    state.has_kept_progress(history.before_review)
+  }
+
+  claim if work.follows_directions(old state, history.before_review) {
+    work.follows_directions(state, history.before_review)
+  }
+
   claim every name: Name {
     if (old state).trucks.row(name) is some(was) and is_going_as_directed(was) {
       state.trucks.row(name) == was
@@ -105,7 +111,7 @@ fn assign_trucks(
   claim result or work.owes_no_assignment(state)
 
   var planner = planner_for(state, network, now, may_feed), has_assigned = false
-  names = unassigned(state, before, began)
+  names = unassigned(state, history)
   for done, name in names {
     invariant has_assigned or identical(state, old state)
     invariant has_assigned or every i in 0..done {
@@ -120,8 +126,14 @@ fn assign_trucks(
     invariant state.is_clear_for_all()
     invariant state.has_kept_labels(old state)
     invariant state.reclaims_only_for_crusher() and state.has_stock_for_all()
-    invariant if (old state).has_kept_progress(began) { state.has_kept_progress(began) }
-    invariant if work.follows_directions(old state, began) { work.follows_directions(state, began) }
+    invariant if (old state).has_kept_progress(history.before_review) {
+      state.has_kept_progress(history.before_review)
+    }
+
+    invariant if work.follows_directions(old state, history.before_review) {
+      work.follows_directions(state, history.before_review)
+    }
+
     invariant every other: Name {
       if (old state).trucks.row(other) is some(was) and is_going_as_directed(was) {
         state.trucks.row(other) == was
@@ -133,11 +145,12 @@ fn assign_trucks(
       if not has_assigned { planner_sees_work(state, planner, truck) }
     }
 
-    status = next_status(planner, truck, before.get(name), began.get(name)) else continue
+    past = history.of(name)
+    status = next_status(planner, truck, past) else continue
     spec earlier = state
     proof planner_sees_directions(state, planner, Truck { ..truck, status })
-    state.put_truck(name, Truck { ..truck, status }, before.get(name))
-    proof work.still_follows_directions(state, earlier, began)
+    state.put_truck(name, Truck { ..truck, status }, past.before_request)
+    proof work.still_follows_directions(state, earlier, history.before_review)
     planner = planner_for(state, network, now, may_feed)
     has_assigned = true
   }
@@ -151,7 +164,7 @@ fn planner_for(state: State, network: Network, now: Moment, may_feed: Bool) -> P
 }
 
 // The trucks that need an assignment, in the order that they get one.
-fn unassigned(state: State, before: TruckTable, began: TruckTable) -> List<Name> {
+fn unassigned(state: State, history: FleetHistory) -> List<Name> {
   claim every name: Name {
     if state.trucks.row(name) is some(truck) and priority(state, truck) is not none {
       result.has(name)
@@ -167,7 +180,12 @@ fn unassigned(state: State, before: TruckTable, began: TruckTable) -> List<Name>
     }
 
     (class, time) = priority(state, truck) else continue
-    was = if truck.on_board() is none { began.get(name) } else { before.get(name) }
+    was = (if truck.on_board() is none {
+      history.before_review
+    } else {
+      history.before_request
+    }).get(name)
+
     ranked.push((priority_at_crusher(state, open, truck, was) else (class, (0, time)), name))
   }
 
@@ -223,21 +241,20 @@ fn is_outside_band(state: State, load: Load, destination: Name?) -> Bool {
     and place.band_distance(load.material) > 0
 }
 
-// Returns none if the truck has to stay as it is. `before` is the truck before the change, and
-// `was` before its trip was withdrawn.
-fn next_status(planner: Planner, truck: Truck, before: Truck?, was: Truck?) -> Status? {
+// Returns none if the truck has to stay as it is.
+fn next_status(planner: Planner, truck: Truck, past: History) -> Status? {
   proved require planner.forecast.is_sound()
   claim if result is some(status) { is_only_reassigned(truck, Truck { ..truck, status }) }
   claim if result is some(status)
       and on_its_way(Truck { ..truck, status }, counts_planned: true) is some(load) {
     planner.may_send(load, "crusher")
-      or (is_returning(before, truck)
+      or (is_returning(past.before_request, truck)
         and planner.outlook is some(outlook)
         and outlook.should_accept_without_plans(load))
   }
 
   // No plan keeps a load on board from going back to the crusher.
-  claim if is_returning(before, truck)
+  claim if is_returning(past.before_request, truck)
       and not truck.is_down
       and truck.status is :waiting(waiting)
       and waiting.load is some(load)
@@ -271,7 +288,9 @@ fn next_status(planner: Planner, truck: Truck, before: Truck?, was: Truck?) -> S
     fetch.destination == "crusher"
   }
 
-  claim if result is some(status) and was is some(earlier) and keeps_progress(earlier, truck) {
+  claim if result is some(status)
+      and past.before_review is some(earlier)
+      and keeps_progress(earlier, truck) {
     keeps_progress(earlier, Truck { ..truck, status })
   }
 
@@ -280,14 +299,14 @@ fn next_status(planner: Planner, truck: Truck, before: Truck?, was: Truck?) -> S
   // Nothing draws a load or a plan away from its shovel's destination, even if that's the crusher.
   claim if is_going_as_directed(truck) { result is none }
   claim if result is some(status) and haul_ignores_direction(planner, Truck { ..truck, status }) {
-    was?.stop()?.place == Truck { ..truck, status }.destination()
+    past.before_review?.stop()?.place == Truck { ..truck, status }.destination()
   }
 
   if truck.is_down { return none }
   match truck.status {
     :waiting(waiting) => {
-      status = try new_trip(planner, truck.payload, waiting, before)
-      Truck { ..truck, status }.resuming(was).status
+      status = try new_trip(planner, truck.payload, waiting, past)
+      Truck { ..truck, status }.resuming(past.before_review).status
     }
     :fetching(fetch) => {
       planned = fetch.destination else return new_destination(planner, truck, fetch)
@@ -301,7 +320,9 @@ fn next_status(planner: Planner, truck: Truck, before: Truck?, was: Truck?) -> S
       from = truck.last_place() else panic("a truck on a trip has come from somewhere")
       now = planner.forecast.now
       delivery = try planner.choose_nearer_band(haul.load, from, now, than: haul.destination)
-      Truck { ..truck, status: hauling(haul.load, from, delivery) }.resuming(was).status
+      Truck { ..truck, status: hauling(haul.load, from, delivery) }.resuming(
+        past.before_review
+      ).status
     }
     :parked | :hauling(_) => none
   }
@@ -335,11 +356,11 @@ fn new_destination(planner: Planner, truck: Truck, fetch: Fetch) -> Status? {
   if truck.is_being_served() { none } else { truck.withdrawn(planner.forecast.now).status }
 }
 
-fn new_trip(planner: Planner, payload: Payload, waiting: Waiting, before: Truck?) -> Status? {
+fn new_trip(planner: Planner, payload: Payload, waiting: Waiting, past: History) -> Status? {
   proved require planner.forecast.is_sound()
 
   if waiting.load is some(load) {
-    if before?.status is some(:hauling(haul))
+    if past.before_request?.status is some(:hauling(haul))
         and haul.destination == crusher_name
         and planner.return_to_crusher(load, waiting.at) is some(back) {
       return hauling(load, waiting.at, back)

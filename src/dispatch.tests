@@ -503,6 +503,7 @@ test "once the feeding rounds are over, even good ore is planned for a stockpile
   cycle.ask(edit state, "t1", "rom", now)
   (may_feed, destination) = each((true, "crusher"), (false, "rom"))
   fleet = copy state.trucks
-  expect assign_trucks(edit state, fleet, fleet, state.network(), now, may_feed)
+  history = FleetHistory { before_request: fleet, before_review: fleet }
+  expect assign_trucks(edit state, history, state.network(), now, may_feed)
   expect state.truck("t1").destination() == destination
 }

@@ -115,10 +115,10 @@ pub spec fn Outlook.should_accept_without_plans(self, load: Load) -> Bool {
     and follows_blend_rule(@range, @loaded.mass, @loaded.iron, ore_mass(load), ore_iron(load))
 }
 
-// The truck has a load on board that `was` on its way to the crusher, perhaps before a correction.
-pub spec fn is_returning(was: Truck?, truck: Truck) -> Bool {
+// The truck has a load on board that was on its way to the crusher, perhaps before a correction.
+pub spec fn is_returning(before_request: Truck?, truck: Truck) -> Bool {
   truck.on_board() is not none
-    and was is some(earlier)
+    and before_request is some(earlier)
     and on_its_way(earlier, counts_planned: false) is not none
 }
 

@@ -104,8 +104,8 @@ pub fn State.forecast(self, network: Network, now: Moment) -> Forecast {
 }
 
 // Every change to a truck goes through here, apart from the end of a hold and one to its load.
-// `before` is the truck as it was when this change began.
-pub fn State.put_truck(edit self, name: Name, truck: Truck, before: Truck? = none) {
+// `before_request` is the truck as it was when this change began.
+pub fn State.put_truck(edit self, name: Name, truck: Truck, before_request: Truck? = none) {
   // Whenever a load is sent to the crusher, or planned for it, the projected blend has room for it.
   // Plans don't count against one that was on its way there when the change began.
   proved require if on_its_way(truck, counts_planned: true) is some(load) {
@@ -113,7 +113,7 @@ pub fn State.put_truck(edit self, name: Name, truck: Truck, before: Truck? = non
       or (@outlook() is some(outlook)
         and not @is_counted(name)
         and (outlook.should_accept(load)
-          or (is_returning(before, truck) and outlook.should_accept_without_plans(load))))
+          or (is_returning(before_request, truck) and outlook.should_accept_without_plans(load))))
   }
 
   // Any load is sent, or planned, only for a place that takes its material.
@@ -187,12 +187,12 @@ pub fn State.remove_truck(edit self, name: Name) {
   @trucks.remove(name)
 }
 
-// Records each wait that has ended since `before`. It's done once for a whole change, which may
-// take a truck out of its queue and put it back.
-pub fn State.record_waits(edit self, before: TruckTable, now: Moment) {
+// Records each wait that a change has ended. It's done once for the whole change, which may take a
+// truck out of its queue and put it back.
+pub fn State.record_waits(edit self, before_request: TruckTable, now: Moment) {
   claim identical(self, State { ..old self, waits: @waits, long_waits: @long_waits })
 
-  for (name, was) in before.all().to_list() {
+  for (name, was) in before_request.all().to_list() {
     wait = wait_of(was) else continue
     goes_on = @trucks.get(name) is some(truck) and wait_of(truck) == wait
     if not goes_on { record_wait(edit @waits, edit @long_waits, name, wait, now) }

@@ -128,10 +128,10 @@ pub fn Truck.withdrawn(self, now: Moment) -> Truck {
   Truck { ..self, status: :waiting(Waiting { at, load: @on_board(), since: now }) }
 }
 
-// The truck on its new trip, which carries on from the one that it `was` on if that was to the same
-// place.
-pub fn Truck.resuming(self, was: Truck?) -> Truck {
-  earlier = was?.stop() else return self
+// The truck on its new trip, which carries on from the one that it had before the review if that
+// was to the same place.
+pub fn Truck.resuming(self, before_review: Truck?) -> Truck {
+  earlier = before_review?.stop() else return self
   if @stop()?.place != earlier.place { return self }
   if earlier.step is :serving(_) { panic("a truck that has begun is never withdrawn") }
   @with_step(earlier.step)
