@@ -6,6 +6,7 @@ import ./network { Network }
 import ./outlook { is_returning, on_its_way }
 import ./place { crusher_name }
 import ./planner { Delivery, Planner }
+import ./priority
 import ./review
 import ./state { State, TruckTable }
 import ./truck {
@@ -111,7 +112,7 @@ fn assign_trucks(
   claim result or work.owes_no_assignment(state)
 
   var planner = planner_for(state, network, now, may_feed), has_assigned = false
-  names = unassigned(state, history)
+  names = priority.trucks_in_order(state, history)
   for done, name in names {
     invariant has_assigned or identical(state, old state)
     invariant has_assigned or every i in 0..done {
@@ -161,84 +162,6 @@ fn assign_trucks(
 fn planner_for(state: State, network: Network, now: Moment, may_feed: Bool) -> Planner {
   outlook = if may_feed { state.outlook() } else { none }
   Planner { network, forecast: state.forecast(network, now), outlook }
-}
-
-// The trucks that need an assignment, in the order that they get one.
-fn unassigned(state: State, history: FleetHistory) -> List<Name> {
-  claim every name: Name {
-    if state.trucks.row(name) is some(truck) and priority(state, truck) is not none {
-      result.has(name)
-    }
-  }
-
-  rows = state.trucks.all().to_list()
-  open = state.open_places()
-  var ranked = List<(Priority, Name)>()
-  for done, (name, truck) in rows {
-    invariant every (earlier, seen) in rows[..done] {
-      priority(state, seen) is none or any (_, listed) in ranked { listed == earlier }
-    }
-
-    (class, time) = priority(state, truck) else continue
-    was = (if truck.on_board() is none {
-      history.before_review
-    } else {
-      history.before_request
-    }).get(name)
-
-    ranked.push((priority_at_crusher(state, open, truck, was) else (class, (0, time)), name))
-  }
-
-  ranked.sorted().map(((_, name)) => copy name)
-}
-
-// Lower goes first. It's a truck's class, and then its order within that.
-type Priority = (Int, (Int, Moment))
-
-// Real loads get the first claim on the crusher, and then those that will be real soonest. Returns
-// none if the truck needs nothing.
-fn priority(state: State, truck: Truck) -> (Int, Moment)? {
-  if truck.is_down { return none }
-  match truck.status {
-    :waiting(waiting) if waiting.load is not none => (1, waiting.since)
-    :fetching(fetch) if fetch.destination is none => (2, fetch.step.time())
-    :waiting(waiting) => (3, waiting.since)
-    :hauling(haul) if is_outside_band(state, haul.load, haul.destination) => (1, haul.step.time())
-    :fetching(fetch)
-      if is_directed_to_another_outlet(fetch)
-        or is_outside_band(state, fetch.load, fetch.destination) => (2, fetch.step.time())
-    :parked | :fetching(_) | :hauling(_) => none
-  }
-}
-
-// The crusher is offered from the nearest to trucks that need a new plan, and to those that have
-// just lost a trip for it which could still be made. They go before any that were waiting already.
-// Returns none for any other truck.
-fn priority_at_crusher(state: State, open: Set<Name>, truck: Truck, was: Truck?) -> Priority? {
-  if not open.has(crusher_name) { return none }
-  if truck.status is :fetching(fetch) and fetch.destination is none {
-    return (2, fetch.step.rank())
-  }
-
-  earlier = try was
-  stop = try earlier.stop()
-  can_return = earlier.destination() == crusher_name
-    and open.has(stop.place)
-    and (not earlier.is_sent_to_reclaim() or state.stockpile(stop.place)?.on_offer() is not none)
-  if not can_return { return none }
-  (if earlier.status is :hauling(_) { 0 } else { 2 }, stop.step.rank())
-}
-
-// The load is directed to a stockpile or a dump that it isn't planned for, which may be closed.
-fn is_directed_to_another_outlet(fetch: Fetch) -> Bool {
-  fetch.load.directed_to is some(name) and name != crusher_name and fetch.destination != name
-}
-
-// Only such a load can have a nearer band to move to.
-fn is_outside_band(state: State, load: Load, destination: Name?) -> Bool {
-  destination is some(name)
-    and state.places.get(name) is some(place)
-    and place.band_distance(load.material) > 0
 }
 
 // Returns none if the truck has to stay as it is.
