@@ -3,7 +3,7 @@ import ./network { Network }
 import ./outlook { crusher_load }
 import ./place { crusher_name }
 import ./state { State }
-import ./truck { Fetch, is_tipping, Load, reclaim_ahead, Truck }
+import ./truck { Distance, Fetch, is_tipping, Load, reclaim_ahead, Truck }
 import ./units { Material, Name, Tonnes }
 import ./work
 
@@ -124,14 +124,14 @@ fn reclaimers(state: State) -> List<Name> {
   }
 
   rows = state.trucks.all().to_list()
-  var ranked = List<((Int, Moment), Name)>()
+  var ranked = List<(Distance, Name)>()
   for done, (name, truck) in rows {
     invariant every (earlier, seen) in rows[..done] {
       reclaim_ahead(seen) is none or any (_, listed) in ranked { listed == earlier }
     }
 
     :fetching(fetch) = truck.status else continue
-    if fetch.load.is_reclaimed { ranked.push((fetch.step.rank(), name)) }
+    if fetch.load.is_reclaimed { ranked.push((fetch.step.distance(), name)) }
   }
 
   ranked.sorted().map(((_, name)) => copy name)
@@ -175,8 +175,11 @@ pub fn check_blend(edit state: State, now: Moment, corrected: Name?) -> Bool {
   has_diverted
 }
 
-// A load that has just been corrected goes first, since the others were accepted as they are. Empty
-// trucks are the cheapest to divert after that, and then those that are furthest away.
+// A truck that the blend has no room for. The greatest is diverted first, going by these fields in
+// order. That's a load that has just been corrected, since the others were accepted as they are.
+// Empty trucks are the cheapest to divert after that, and then those that are furthest away.
+data Misfit is Ordered { is_corrected: Bool, is_empty: Bool, distance: Distance, name: Name }
+
 fn next_to_divert(state: State, corrected: Name?) -> Name? {
   claim if result is some(chosen) {
     may_divert(state, chosen)
@@ -188,13 +191,13 @@ fn next_to_divert(state: State, corrected: Name?) -> Name? {
   claim if result is some(chosen) { not state.should_still_accept_without_plans(chosen) }
 
   outlook = try state.outlook()
-  var unwanted = List<(Bool, Bool, (Int, Moment), Name)>()
+  var misfits = List<Misfit>()
   rows = state.trucks.all().to_list()
   for done, (name, truck) in rows {
-    invariant unwanted.size > 0
+    invariant misfits.size > 0
       or every (_, seen) in rows[..done] { state.should_still_accept(seen) }
-    invariant every (_, _, _, listed) in unwanted {
-      may_divert(state, listed) and not state.should_still_accept_without_plans(listed)
+    invariant every misfit in misfits {
+      may_divert(state, misfit.name) and not state.should_still_accept_without_plans(misfit.name)
     }
 
     load = crusher_load(truck) else continue
@@ -204,11 +207,12 @@ fn next_to_divert(state: State, corrected: Name?) -> Name? {
     others = outlook.without(truck)
     fits = if is_empty { others.accepts(load) } else { others.accepts_without_plans(load) }
     if not has_begun and not fits {
-      unwanted.push((corrected == name, is_empty, stop.step.rank(), name))
+      is_corrected = corrected == name
+      misfits.push(Misfit { is_corrected, is_empty, distance: stop.step.distance(), name })
     }
   }
 
-  (try unwanted.max()).3
+  (try misfits.max()).name
 }
 
 // Each truck is as it was, or has lost its trip or its plan.

@@ -22,12 +22,15 @@ pub fn Step.time(self) -> Moment {
   }
 }
 
-// Orders trucks from the nearest to the furthest. One that's still driving comes after those that
-// are there, however overdue it is, and those in a queue are in order of arrival.
-pub table Step.rank(self) -> (Int, Moment) {
-  :serving(since)  => (0, since)
-  :queued(since)   => (1, since)
-  :driving(_, due) => (2, due)
+// Orders trucks from the nearest to the furthest. `steps_left` is how many of `arrive` and `begin`
+// a truck has still to report. So one that's driving comes after those that are there, however
+// overdue it is, and those in a queue are in order of arrival.
+pub data Distance is Ordered { steps_left: Int, time: Moment }
+
+pub table Step.distance(self) -> Distance {
+  :serving(since)  => Distance { steps_left: 0, time: since }
+  :queued(since)   => Distance { steps_left: 1, time: since }
+  :driving(_, due) => Distance { steps_left: 2, time: due }
 }
 
 // The truck needs an assignment, and none can be given yet.
