@@ -1,19 +1,15 @@
 // Keeps every working truck assigned. Each route that writes goes through `change`, which ends with
 // `settle`, so the other modules only record what has happened.
 import error
-import ./history { FleetHistory, History }
+import ./assignment
+import ./history { FleetHistory }
 import ./network { Network }
-import ./outlook { is_returning, on_its_way }
-import ./place { crusher_name }
-import ./planner { Delivery, Planner }
+import ./planner { Planner }
 import ./priority
 import ./review
 import ./state { State, TruckTable }
-import ./truck {
-  cargo_of, Fetch, Haul, is_bound_for, is_going_as_directed, is_only_reassigned, keeps_progress,
-  Load, reclaim_ahead, Status, Truck, Waiting,
-}
-import ./units { Material, Name, Payload }
+import ./truck { is_going_as_directed }
+import ./units { Name }
 import ./work
 
 // Loads could go on displacing each other from the crusher. After this many rounds no more are sent
@@ -143,14 +139,14 @@ fn assign_trucks(
 
     truck = state.truck(name)
     proof {
-      if not has_assigned { planner_sees_work(state, planner, truck) }
+      if not has_assigned { assignment.planner_sees_work(state, planner, truck) }
     }
 
     past = history.of(name)
-    status = next_status(planner, truck, past) else continue
+    sent = assignment.reassigned(planner, truck, past) else continue
     spec earlier = state
-    proof planner_sees_directions(state, planner, Truck { ..truck, status })
-    state.put_truck(name, Truck { ..truck, status }, past.before_request)
+    proof assignment.planner_sees_directions(state, planner, sent)
+    state.put_truck(name, sent, past.before_request)
     proof work.still_follows_directions(state, earlier, history.before_review)
     planner = planner_for(state, network, now, may_feed)
     has_assigned = true
@@ -162,179 +158,4 @@ fn assign_trucks(
 fn planner_for(state: State, network: Network, now: Moment, may_feed: Bool) -> Planner {
   outlook = if may_feed { state.outlook() } else { none }
   Planner { network, forecast: state.forecast(network, now), outlook }
-}
-
-// Returns none if the truck has to stay as it is.
-fn next_status(planner: Planner, truck: Truck, past: History) -> Status? {
-  proved require planner.forecast.is_sound()
-  claim if result is some(status) { is_only_reassigned(truck, Truck { ..truck, status }) }
-  claim if result is some(status)
-      and on_its_way(Truck { ..truck, status }, counts_planned: true) is some(load) {
-    planner.may_send(load, "crusher")
-      or (is_returning(past.before_request, truck)
-        and planner.outlook is some(outlook)
-        and outlook.should_accept_without_plans(load))
-  }
-
-  // No plan keeps a load on board from going back to the crusher.
-  claim if is_returning(past.before_request, truck)
-      and not truck.is_down
-      and truck.status is :waiting(waiting)
-      and waiting.load is some(load)
-      and planner.may_return(load, waiting.at) {
-    result is some(:hauling(haul)) and haul.destination == "crusher"
-  }
-
-  claim if result is some(status) {
-    not truck.is_down and every place: Name {
-      if is_bound_for(Truck { ..truck, status }, place) {
-        is_bound_for(truck, place) or planner.forecast.is_open(place)
-      }
-    }
-  }
-
-  claim if result is some(status)
-      and cargo_of(Truck { ..truck, status }) is some((material, destination)) {
-    planner.forecast.can_take(destination, material)
-  }
-
-  claim if result is some(:fetching(fetch)) {
-    match truck.status {
-      :fetching(earlier) => fetch.load == earlier.load and fetch.step == earlier.step
-      else => fetch.step is not :serving(_)
-        and planner.forecast.offers(fetch.load)
-        and fetch.load.tonnes == truck.payload
-    }
-  }
-
-  claim if result is some(status) and reclaim_ahead(Truck { ..truck, status }) is some(fetch) {
-    fetch.destination == "crusher"
-  }
-
-  claim if result is some(status)
-      and past.before_review is some(earlier)
-      and keeps_progress(earlier, truck) {
-    keeps_progress(earlier, Truck { ..truck, status })
-  }
-
-  claim if is_owed_assignment(planner, truck) { result is not none }
-
-  // Nothing draws a load or a plan away from its shovel's destination, even if that's the crusher.
-  claim if is_going_as_directed(truck) { result is none }
-  claim if result is some(status) and haul_ignores_direction(planner, Truck { ..truck, status }) {
-    past.before_review?.stop()?.place == Truck { ..truck, status }.destination()
-  }
-
-  if truck.is_down { return none }
-  match truck.status {
-    :waiting(waiting) => {
-      status = try new_trip(planner, truck.payload, waiting, past)
-      Truck { ..truck, status }.resuming(past.before_review).status
-    }
-    :fetching(fetch) => {
-      planned = fetch.destination else return new_destination(planner, truck, fetch)
-      if truck.is_sent_to_reclaim() or fetch.load.directed_to == planned { return none }
-      (load, leaves) = (fetch.load, loading_ends(planner, fetch))
-      delivery = planner.directed_outlet(load, load.shovel, leaves)
-        else try planner.choose_nearer_band(load, load.shovel, leaves, than: planned)
-      :fetching(Fetch { ..fetch, destination: delivery.destination })
-    }
-    :hauling(haul) if haul.step is not :serving(_) => {
-      from = truck.last_place() else panic("a truck on a trip has come from somewhere")
-      now = planner.forecast.now
-      delivery = try planner.choose_nearer_band(haul.load, from, now, than: haul.destination)
-      Truck { ..truck, status: hauling(haul.load, from, delivery) }.resuming(
-        past.before_review
-      ).status
-    }
-    :parked | :hauling(_) => none
-  }
-}
-
-fn loading_ends(planner: Planner, fetch: Fetch) -> Moment {
-  shovel = planner.forecast.sites.get(fetch.load.shovel) else panic("the truck's shovel exists")
-  max(fetch.step.time(), planner.forecast.now) + shovel.place.loading_time()
-}
-
-fn hauling(load: Load, from: Name, delivery: Delivery) -> Status {
-  :hauling(Haul { load, destination: delivery.destination, step: :driving(from, delivery.arrives) })
-}
-
-// The truck keeps its shovel, and its place in the queue, unless the load would have nowhere to go.
-// Once its loading has begun, reclaimed ore may go wherever any other may.
-fn new_destination(planner: Planner, truck: Truck, fetch: Fetch) -> Status? {
-  proved require planner.forecast.is_sound()
-
-  leaves = loading_ends(planner, fetch)
-  chosen = if truck.is_being_served() {
-    planner.choose_destination(fetch.load, fetch.load.shovel, leaves)
-  } else {
-    planner.plan_destination(fetch.load, leaves)
-  }
-
-  if chosen is some(delivery) {
-    return :fetching(Fetch { ..fetch, destination: delivery.destination })
-  }
-
-  if truck.is_being_served() { none } else { truck.withdrawn(planner.forecast.now).status }
-}
-
-fn new_trip(planner: Planner, payload: Payload, waiting: Waiting, past: History) -> Status? {
-  proved require planner.forecast.is_sound()
-
-  if waiting.load is some(load) {
-    if past.before_request?.status is some(:hauling(haul))
-        and haul.destination == crusher_name
-        and planner.return_to_crusher(load, waiting.at) is some(back) {
-      return hauling(load, waiting.at, back)
-    }
-
-    delivery = try planner.choose_destination(load, waiting.at, planner.forecast.now)
-    return hauling(load, waiting.at, delivery)
-  }
-
-  plan = try planner.choose_trip(payload, waiting.at)
-  :fetching(Fetch {
-    load: plan.load,
-    destination: plan.delivery.destination,
-    step: :driving(waiting.at, plan.arrives),
-  })
-}
-
-// `work.is_owed_assignment`, as the planner sees it.
-spec fn is_owed_assignment(planner: Planner, truck: Truck) -> Bool {
-  not truck.is_down and match truck.status {
-    :waiting(waiting) => match waiting.load {
-      some(load) => planner.has_outlet(load.material, waiting.at)
-      none => any shovel: Name { planner.can_dig(shovel, waiting.at) }
-    }
-    :fetching(fetch) => match fetch.destination {
-      none =>
-        fetch.step is not :serving(_) or planner.has_outlet(fetch.load.material, fetch.load.shovel)
-      some(planned) => reclaim_ahead(truck) is none
-        and (planner.has_nearer_band(fetch.load, fetch.load.shovel, planned)
-          or planner.ignores_direction(fetch.load, fetch.load.shovel, planned))
-    }
-    :hauling(haul) => haul.step is not :serving(_)
-      and truck.last_place() is some(from)
-      and planner.has_nearer_band(haul.load, from, haul.destination)
-    :parked => false
-  }
-}
-
-proof fn planner_sees_work(state: State, planner: Planner, truck: Truck) {
-  require state.is_shown_by(planner.forecast), state.is_mapped_by(planner.network)
-  claim if work.is_owed_assignment(state, truck) { is_owed_assignment(planner, truck) }
-}
-
-// `work.haul_ignores_direction`, as the planner sees it.
-spec fn haul_ignores_direction(planner: Planner, truck: Truck) -> Bool {
-  truck.status is :hauling(haul)
-    and truck.last_place() is some(from)
-    and planner.ignores_direction(haul.load, from, haul.destination)
-}
-
-proof fn planner_sees_directions(state: State, planner: Planner, truck: Truck) {
-  require state.is_shown_by(planner.forecast), state.is_mapped_by(planner.network)
-  claim if work.haul_ignores_direction(state, truck) { haul_ignores_direction(planner, truck) }
 }

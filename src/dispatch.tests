@@ -9,7 +9,7 @@ import ./outlook { crusher_load }
 import ./place { Place }
 import ./stockpile { Band, Stock, Survey }
 import ./truck { Load }
-import ./units { Grade, Material, Percent, Tonnes }
+import ./units { Grade, Material, Payload, Percent, Tonnes }
 
 const truck_names: List<Name> = ["t1", "t2", "t3", "t4", "t5", "t6"]
 const shovel_names: List<Name> = ["s1", "s2", "s3"]
