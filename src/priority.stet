@@ -46,6 +46,12 @@ pub fn trucks_in_order(state: State, history: FleetHistory) -> List<Name> {
     ranked.push((priority_of(truck.status, for_crusher), name))
   }
 
+  names_in_order(ranked)
+}
+
+fn names_in_order(ranked: [(Priority, Name)]) -> List<Name> {
+  claim every (_, name) in ranked { result.has(name) }
+
   ranked.sorted().map(((_, name)) => copy name)
 }
 
