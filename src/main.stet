@@ -1,53 +1,32 @@
-// A mine dispatcher. It answers each empty truck with a shovel and a destination.
+// A mine dispatcher. README.md says what it does, and NOTES.md numbers the rules that must hold.
 //
-// A request changes the State through mine.stet (a controller's entries) or cycle.stet (a truck's
-// reports), and then calls `dispatch.settle`. That withdraws the assignments that no longer hold
-// (review.stet), and makes new ones (planner.stet, from forecast.stet and outlook.stet).
+// A route that writes calls `dispatch.change`. That records the request by mine.stet (a
+// controller's entries) or cycle.stet (a truck's reports). Then review.stet withdraws the
+// assignments that no longer hold, and assignment.stet makes new ones, in the order that
+// priority.stet gives and as planner.stet chooses.
 //
-// What must never happen, and what stops it:
-// - Waste is sent to the crusher, or a load that breaks the blend rule. Every caller of
-//   `State.put_truck` has to prove otherwise, and nothing else can assign a truck.
-// - A load that's corrected to waste stays on its way to the crusher. The caller of
-//   `State.replace_load` has to prove that the truck's destination takes the new load.
-// - A load on board is altered by anything but a correction. `State.put_truck` and `State.end_hold`
-//   can't alter one, and the claims below say which route can. `State.drop_directed_to` only drops
-//   a destination that's been removed.
-// - A truck is let in where another is loading or tipping. That's proved at `State.put_truck` too,
-//   and the route for `begin` checks a stored reply before it repeats one.
-// - A place is freed while a truck is still being served there. `State.put_truck` can't end a hold,
-//   and the claims below say which routes can.
-// - A truck that's queued at a free place is turned away, or any other valid report is refused.
-//   Each one in cycle.stet claims that it isn't. `dispatch.settle` claims that a truck which it
-//   doesn't send elsewhere keeps its progress, and so its order in the queue.
-// - A load is turned away while one that it relies on is between assignments. The callers of
-//   `review.check_blend` have to prove that the work has been handed out.
-// - A load on board is turned away from the crusher for a plan. `review.next_to_divert` claims that
-//   it picks no such load, and `dispatch.next_status` that one which has lost its trip goes back.
-// - A truck drives further to dodge a queue than that's worth, or gets no trip because it's a long
-//   one. `Planner.choose_trip` claims that neither happens.
-// - Direct feed gets ore into the crusher that wouldn't suit the bin. `Planner.choose_destination`
-//   claims just when it picks the crusher, and naming that place plays no part.
-// - A repair, or any other valid change, is refused for its CPU time. That's only tested, by
-//   test/slowest_changes.stet, and slow/slowest_change.sh allows the slowest a quarter of the
-//   limit.
-// - A wait gets too long to end. The callers of `shift.split` have to prove a limit on the span.
+// What guards the brief's rules:
+//  1. Waste       `State.put_truck` and `State.replace_load`, which every caller has to prove
+//  2. The blend   `State.put_truck` when a load is sent, and `State.rules` after each change
+//  3. Tonnes      `State.rules`, and the claims below on who may alter a load
 //
-// `State.rules` is proved for every route, and stops the rest:
-// - A tonne goes missing, or a recorded load changes.
-// - A load is labelled as something that its shovel wasn't digging, or is relabelled later by
-//   anyone but a controller.
-// - The bin that the blend rule reads drifts from what was tipped.
-// - A load stays on its way to the crusher once the blend has no room for it.
-// - A truck is left heading for a place that has broken down, or that a broken truck holds.
-// - A truck is left idle while there's work for it, or a load is left for a stockpile while another
-//   has a nearer band, unless its shovel directed it there.
-// - A load or a plan leaves the stockpile or dump that its shovel gave it, or is sent elsewhere,
-//   while that place can take it. For the crusher, `dispatch.assign_trucks` claims that it moves
-//   none.
-// - A truck heads to reclaim for anywhere but the crusher, or is let in without enough to fill it.
-// - A stock is changed by anything but a tip, a loading or a controller. Its type can't be
-//   negative.
-// - A truck changes the mine, or speaks for another. access.stet gives the refusal.
+// What guards the other rules:
+//  4. Breakdowns  `State.rules`
+//  5. Access      access.stet refuses, and `State.rules` checks the change
+//  6. Holds       `State.put_truck`, `cycle.begin`, its route, and the claims below
+//  7. Refusals    cycle.stet, `mine.set_place_down`, and for CPU time test/slowest_changes.stet
+//  8. Idle trucks `State.rules` by way of work.stet, and `Planner.choose_trip`
+//  9. Reclaiming  `State.rules`
+// 10. Stock       `State.rules`, and the type `Stock`
+// 11. Directions  `State.rules`, and for the crusher `dispatch.assign_trucks`
+// 12. Direct feed `Planner.choose_destination`
+// 13. Plans       `review.next_to_divert` and `assignment.reassigned`
+//
+// What guards the workings that those rely on:
+// - Loads have true labels, and the bin follows what's tipped: `State.rules`.
+// - A truck that stays in a queue keeps its place there: `dispatch.settle`.
+// - The blend isn't judged while a load is between assignments: `review.check_blend`.
+// - No wait is too long to record: `shift.split`.
 
 import cores
 import settings
