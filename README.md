@@ -1,23 +1,53 @@
 # Next Load for the Truck
 
-An HTTP service that dispatches an iron mine's trucks. It answers each empty truck with a shovel and
-a destination, keeping queues short while the crusher gets the blend that it needs. It reassigns
-trucks after breakdowns, reclaims stockpiled ore, accounts for every tonne, and reports on each shift.
+This is an HTTP service that dispatches the driverless trucks of an iron mine. People called
+*controllers* describe the mine to it. Each empty truck then asks it for work, and is told where to
+load and where to tip. The service keeps queues short while the crusher gets the blend of ore that it
+needs. It reassigns trucks after breakdowns, accounts for every tonne, and reports on each shift.
 
-SPEC.md is the brief. NOTES.md has the finer rules.
+SPEC.md is the brief, and NOTES.md has the finer rules. The top of src/main.stet is a map of the code.
+
+## The mine
+
+A mine has four kinds of *place*, which are joined by roads. Each serves one truck at a time.
+
+- A **shovel** digs rock and loads it onto trucks. It digs either waste or ore. The *grade* of ore is
+  the percent of it that's iron.
+- The **crusher** is where ore is wanted. It needs the grade to stay within a *range*.
+- A **stockpile** holds ore that the crusher can't take yet. If it has a loader, trucks can take that
+  ore on to the crusher later, which is called *reclaiming*. It takes no waste.
+- A **dump** takes waste, and no ore.
+
+The **bin** is the ore that the crusher is drawing on. It's taken to be well mixed and always full, so
+each load that's tipped there is stirred in, and as much is drawn off. The *blend* is the bin's grade.
+
+A **plan** is the destination that an empty truck is given along with its shovel. It's only a plan,
+because the destination is chosen again from the real load once the truck has been loaded.
+
+The **blend rule** says which loads may go to the crusher. The *projected blend* is the grade of the bin
+together with the loads on their way to it. A load may go only if that blend, with the load added, is in
+range or is nearer to the range than it was. To send a load there, or to make or keep a plan for it, the
+rule has to pass *both ways*: counting only the loaded trucks, and counting the plans too. A load that's
+sent somewhere else instead is *diverted*.
 
 ## Running it
 
-Build it with `stet build`, which writes tmp/main. Controllers and trucks sign in with bearer
-tokens, listed as `name:token,name:token`. A truck's token goes under the truck's name.
+This example takes one truck once around a small mine. Run it in bash, from the project's top. It
+needs `stet`, `openssl` and curl 7.82 or later.
 
+Build the server and start it. Controllers and trucks sign in with bearer tokens, which are listed as
+`name:token,name:token`, and a truck's token goes under the truck's name. The server prints
+`ready 8080`. The last line waits for that, and prints `ok`.
+
+    stet build
     KIM=$(openssl rand -hex 16) T1=$(openssl rand -hex 16)
-    CONTROLLER_TOKENS=kim:$KIM TRUCK_TOKENS=t1:$T1 tmp/main &
+    CONTROLLER_TOKENS=kim:$KIM TRUCK_TOKENS=t1:$T1 DATA=$(mktemp -d) tmp/main 2>tmp/log &
+    curl -s --retry 10 --retry-connrefused 127.0.0.1:8080/healthz; echo
 
-It listens on `HOST` and `PORT` (127.0.0.1:8080), and keeps its data in `DATA` (data/). Once it's
-ready, enter a small mine, take a truck once around, and read the report:
+Enter the mine as the controller kim. Each entry gets 204, so these print nothing.
 
-    enter() { curl -X PUT -H "Authorization: Bearer $KIM" 127.0.0.1:8080/$1 --json "$2"; }
+    kim() { curl -s -H "Authorization: Bearer $KIM" "127.0.0.1:8080/$1" "${@:2}"; }
+    enter() { kim "$1" -X PUT --json "$2"; }
     enter crusher '{"min_grade": 61, "max_grade": 63, "bin_tonnes": 4000, "tip_seconds": 60}'
     enter stockpiles/rom '{"tip_seconds": 45}'
     enter shovels/north '{"material": "ore", "grade": 64.5, "load_seconds": 200}'
@@ -25,26 +55,89 @@ ready, enter a small mine, take a truck once around, and read the report:
     enter roads/north/rom '{"seconds": 540}'
     enter trucks/t1 '{"payload_tonnes": 230}'
 
-    t1() { curl -H "Authorization: Bearer $T1" 127.0.0.1:8080/trucks/t1/$1 --json "$2"; echo; }
-    t1 ask '{"at": "crusher"}'      # ..."shovel":"north","destination":"crusher"...
-    t1 arrive '{"at": "north"}'
-    t1 begin '{"at": "north"}'
-    t1 loaded '{"tonnes": 228.4}'   # This settles the destination.
-    t1 arrive '{"at": "crusher"}'
-    t1 begin '{"at": "crusher"}'
-    t1 tipped '{}'
+Have the truck t1 ask for work.
 
-    curl -H "Authorization: Bearer $KIM" 127.0.0.1:8080/shifts/current
+    t1() { curl -s -H "Authorization: Bearer $T1" "127.0.0.1:8080/trucks/t1/$1" --json "$2"; echo; }
+    t1 ask '{"at": "crusher"}'
 
-**A change may use 60 s of CPU time,** and past that would get 422 `over_cpu`. The slowest valid one that
-has been found takes under 4 s on an idle machine, against the 15 s that's a quarter of the limit. It
-opens the crusher to 500 waiting trucks whose loads were contrived to fit only one at a time. With
-ordinary loads that takes about 0.3 s. Other changes wait meanwhile. `slow/slowest_change.sh` times it
-on your machine.
+It's sent to north, with a plan for the crusher. It's `due` at north 400 s from now.
+
+```json
+{"name":"t1","payload_tonnes":230.0,"status":"to_shovel","is_down":false,"last_place":"crusher",
+ "shovel":"north","destination":"crusher","due":"2027-01-09T20:14:13.960Z"}
+```
+
+The truck then reports each step. Each reply has that form, with the `status` that's shown here.
+
+    t1 arrive '{"at": "north"}'     # queued_to_load
+    t1 begin '{"at": "north"}'      # loading
+    t1 loaded '{"tonnes": 228.4}'   # to_destination, with its load and the destination crusher
+    t1 arrive '{"at": "crusher"}'   # queued_to_tip
+    t1 begin '{"at": "crusher"}'    # tipping
+    t1 tipped '{}'                  # parked
+
+Read the places and the shift report, which the next two sections explain, and stop the server.
+
+    kim places; echo
+    kim shifts/current; echo
+    kill $!
+
+The server listens on `HOST` and `PORT`, which default to 127.0.0.1 and 8080. It keeps its data in the
+folder `DATA`, which defaults to data/.
+
+## Reading the places
+
+`GET /places` has a list of `places`. This is the crusher at the end of the example.
+
+```json
+{"name":"crusher","kind":"crusher","is_down":false,"is_blocked":false,"service_seconds":60,
+ "trucks_queued":0,"trucks_on_way":0,"wait_seconds":0,
+ "blend":{"min_grade":61.00,"max_grade":63.00,"bin_tonnes":4000.0,"bin_grade":62.14,
+          "projected_grade":62.14,"planned_grade":62.14}}
+```
+
+- `service_seconds` is how long a loading takes at a shovel, or a tip anywhere else.
+- `trucks_queued` counts the trucks in its queue, and `trucks_on_way` those that are driving to it.
+  An empty truck is counted only at the place where it's to load.
+- `wait_seconds` is how long a truck is predicted to wait for its turn if it arrives now.
+- `held_by` is the truck that's loading or tipping there, and is left out if there's none.
+- `is_down` is true while the place has broken down. `is_blocked` is true while a broken truck holds
+  it, which doesn't change `is_down`.
+- `bin_grade` is the blend now. `projected_grade` also counts the loaded trucks that are for the
+  crusher, and `planned_grade` counts the plans for it as well.
+
+A shovel also shows its `material`, `grade` and `destination`. A stockpile shows its `stock_tonnes`,
+`stock_grade`, `min_grade`, `max_grade` and `load_seconds`. Any that a place doesn't have is left out.
+
+## Reading the shift report
+
+Shifts start at 06:00 and 18:00 in Western Australia (UTC+8). A load counts in the shift that tips it,
+and a wait is split at the handover. After the shift's date and times, the example's report has this.
+
+```json
+{"loads":1,
+ "tonnes":{"total":228.4,"crusher":228.4,"stockpiles":0.0,"dumps":0.0,"reclaimed":0.0},
+ "waiting_seconds":{"total":0,"at_shovels":0,"at_destinations":0,"unassigned":0},
+ "blend":{"grade":64.50,"lowest":62.14,"highest":62.14,"loads_out_of_range":0},
+ "shovels":[{"name":"north","loads":1,"tonnes":228.4,"grade":64.50,"waiting_seconds":0}],
+ "destinations":[{"name":"crusher","loads":1,"tonnes":228.4,"grade":64.50,"waiting_seconds":0}],
+ "trucks":[{"name":"t1","loads":1,"tonnes":228.4,"grade":64.50,"waiting_seconds":0}]}
+```
+
+- `tonnes` divides the `total` by where it was tipped. `reclaimed` is the part of the total that was
+  loaded at stockpiles.
+- `waiting_seconds` adds up the time that trucks queued to load, queued to tip, or had no assignment.
+  It includes waits that are still going on, but not time parked or broken down.
+- `blend` is left out if the crusher got nothing. Its `grade` is the average of the ore that was tipped
+  there. `lowest` and `highest` are the bin's grade just after a tip.
+- `loads_out_of_range` counts the tips that left the bin out of range. It goes by the grade before
+  that's rounded, so a bin that's shown on the edge of the range may count.
+- `shovels`, `destinations` and `trucks` give each one's share. A reclaimed load is listed in `shovels`
+  under its stockpile, and waiting for it counts as `at_shovels`.
 
 ## Routes
 
-Grades are percent iron, to two places, and tonnes have one place. An error is
+Grades have two decimal places, and tonnes have one. An error is
 `{"error": code, "message": text}`. Send an `idempotency-key` header with a write to retry it safely.
 
 A truck may call these for itself, and a controller for any truck. Each answers with the truck's
@@ -64,9 +157,10 @@ A truck may call these for itself, and a controller for any truck. Each answers 
 A report that isn't the truck's next step gets 409 `out_of_step`, as when it has been diverted. It
 should then read its assignment, or `ask` from where it stands.
 
-While another truck is loading or tipping at the place, `begin` gets 409 `place_busy`. The truck
-stays queued, its wait runs on, and it should try again. A `begin` that's repeated under its
-`idempotency-key` gets its 200 again only while the truck holds the place, and then `out_of_step`.
+A truck *holds* a place from an accepted `begin` until `loaded`, `tipped` or `abort`. Meanwhile another
+truck's `begin` gets 409 `place_busy`. That truck stays queued, its wait runs on, and it should try again.
+A `begin` that's repeated under its `idempotency-key` gets its 200 again only while the truck holds the
+place, and then `out_of_step`.
 
 The rest are for controllers. A field with `?` is optional.
 
@@ -86,15 +180,35 @@ The rest are for controllers. A field with `?` is optional.
 | `GET /shifts/:date/:half/tips?limit=&from=` | Each load that was tipped. Pass a page's `next` as `from` |
 | `GET /tonnes` | All that was ever loaded, and where it is now |
 
-A corrected load keeps its shovel, and the total loaded changes by the difference. Its truck keeps
-its destination, and its queue or `due` time, unless that place doesn't take the load, the blend no
-longer allows it even without the plans, or another stockpile's band is nearer and its shovel didn't
-send it to this one. Then it's reassigned, as are loads that relied on it. A broken truck's load can be
-corrected too. A truck with no load gets 409 `no_load`. One that has begun tipping gets 409
-`out_of_step`, and has to report `abort` first.
+## Stockpiles
 
-In `GET /places`, `held_by` is the truck that's loading or tipping at a place, and is left out if
-there's none. `is_blocked` is true while a broken truck holds it, which doesn't change its `is_down`.
+A stockpile has a stock, and may have a band and a loader. Entering it again keeps its stock unless a
+survey is sent, but **drops a band or a loader that's left out.** Removing it drops its stock.
+
+**Stock.** A stockpile has `stock_tonnes`, and a `stock_grade` unless it's empty. Each load tipped there
+is mixed in. It starts empty, as it does in data from before stock was kept, which older builds can't
+open afterwards. A *survey* is an entry that sends `stock_tonnes` (0 to 10,000,000), with
+`stock_grade` unless that's 0. It replaces the stock, and changes no other total.
+
+**Bands.** A stockpile's *band* is the grades that it's meant for, from `min_grade` to `max_grade` with
+the ends included. A missing end is open. Ore is stockpiled where the band is nearest, so no truck waits
+for want of one. After any change, a load or a plan moves to a strictly nearer band, unless it's being
+tipped or is for the destination that its shovel gave it.
+
+**Reclaiming.** `load_seconds` gives it a loader. It then offers an empty truck a trip to the crusher,
+with the stockpile as its `shovel`, if the crusher would take that load and the stock covers the
+truck's payload and those of the trucks already sent there. Trucks that haven't begun loading are
+reassigned when that's no longer so, from the last to arrive if stock is short. A truck that stays in a
+queue keeps its order of arrival, whatever changes come in between.
+
+> **A loader draws on its stock in ordinary running too,** and not only when a shovel is down. Trucks
+> reclaim in place of clearing waste, or of queuing at a shovel. To keep a stock in reserve, leave out
+> `load_seconds` until it's needed.
+
+A reclaimed load has the `stock_grade` that was shown when its loading began. `loaded` takes its tonnes
+off the stock, and a report of more than the stock empties it. From then on it's ordinary ore, which
+may be diverted, even back to that stockpile. Correcting it doesn't change the stock. A stockpile
+serves one truck at a time, whether it's loading or tipping.
 
 ## A shovel's destination
 
@@ -119,49 +233,26 @@ back to a stockpile or a dump as soon as it can. A diverted load doesn't turn ba
 reassigned for another reason.
 
 > **The destination `crusher` (direct feed) gets ore no better chance at the crusher.** It's accepted
-> and shown, but the blend comes first. Such ore is sent there just when ore with no destination would
-> be. It has to pass the blend rule, and suit the bin that's predicted for its arrival and the ten
-> minutes after.
+> and shown, but the blend comes first. Such ore is sent there just when ore with no destination would be.
 
-## Stockpiles
+## Correcting a load
 
-`GET /places` shows a stockpile's optional fields. Entering it again keeps its stock unless a survey is
-sent, but **drops a band or a loader that's left out.** Removing it drops its stock.
+A controller corrects a load on board with `PUT /trucks/:name/load`. The load keeps its shovel, and the
+total loaded changes by the difference.
 
-**Stock.** A stockpile has `stock_tonnes`, and a `stock_grade` unless it's empty. Each load tipped there
-is mixed in. It starts empty, as it does in data from before stock was kept, which older builds can't
-open afterwards. A survey sends `stock_tonnes` (0 to 10,000,000), with `stock_grade` unless that's 0.
-It replaces the stock, and changes no other total.
-
-**Bands.** `min_grade` and `max_grade` give the grades that it's meant for, ends included. A missing end
-is open. Ore is stockpiled where the band is nearest, so no truck waits for want of one. After any
-change, a load or a plan moves to a strictly nearer band, unless it's being tipped or is for the
-destination that its shovel gave it.
-
-**Reclaiming.** `load_seconds` gives it a loader. It then offers an empty truck a trip to the crusher,
-with the stockpile as its `shovel`, if the crusher would take that load and the stock covers the
-truck's payload and those of the trucks already sent there. Trucks that haven't begun loading are
-reassigned when that's no longer so, from the last to arrive if stock is short. A truck that stays in a
-queue keeps its order of arrival, whatever changes come in between.
-
-> **A loader draws on its stock in ordinary running too,** and not only when a shovel is down. Trucks
-> reclaim in place of clearing waste, or of queuing at a shovel. To keep a stock in reserve, leave out
-> `load_seconds` until it's needed.
-
-A reclaimed load has the `stock_grade` that was shown when its loading began. `loaded` takes its tonnes
-off the stock, and a report of more than the stock empties it. From then on it's ordinary ore, which
-may be diverted, even back to that stockpile. Correcting it doesn't change the stock. A stockpile
-serves one truck at a time, whether it's loading or tipping.
-
-In the shift report, `tonnes.reclaimed` is the part of `total` that was loaded at stockpiles. Those
-loads are listed in `shovels` under the stockpile, and waiting for them counts as `at_shovels`.
+Its truck keeps its destination, and its queue or `due` time, unless that place doesn't take the load,
+the blend no longer allows it even without the plans, or another stockpile's band is nearer and its
+shovel didn't send it to this one. Then it's reassigned, as are loads that relied on it. A broken
+truck's load can be corrected too. A truck with no load gets 409 `no_load`. One that has begun tipping
+gets 409 `out_of_step`, and has to report `abort` first.
 
 ## How it chooses
 
 A load goes to its shovel's destination if it can. Failing that, ore goes to the crusher if the blend
-allows, and otherwise to the quickest of the stockpiles with the nearest band. Waste goes to the
-quickest dump. That gives an empty truck one trip for each shovel, and one for each stockpile that
-offers it one.
+allows. It has to pass the blend rule, and also suit the bin that's predicted for its arrival and the
+ten minutes after. Other ore goes to the quickest of the stockpiles with the nearest band, and waste
+goes to the quickest dump. That gives an empty truck one trip for each shovel, and one for each
+stockpile that offers it one.
 
 A trip's cost is its driving time, to the shovel and on to its destination, plus ten times the
 waiting that it adds for the whole fleet at both places. A trip is ruled out if another costs less,
@@ -182,116 +273,78 @@ those queued it's the last to arrive.
 
 An overdue truck counts toward the blend until it's reported broken, however late it is.
 
-## What's proved, and what isn't
+## How long a change takes
+
+Any change may reassign the whole fleet, and other changes wait meanwhile. A change may use 60 s of CPU
+time, and past that would get 422 `over_cpu`. The slowest valid one that has been found opens the
+crusher to 500 waiting trucks whose loads were contrived to fit only one at a time. It has taken from
+about 3 s to 8 s, depending on the machine. With ordinary loads it took under a second.
+`slow/slowest_change.sh` times it on your machine, and fails if it takes a quarter of the limit.
+
+## What's proved, and what's only tested
+
+`stet prove` proves the claims in the code for every input, and `stet test --scripts` runs the tests.
+
+### The brief's three rules are proved for every route
+
+1. **Waste rock is never sent to the crusher,** or planned for it. That holds for a load that's
+   corrected to waste, too. Waste is sent only to a dump, and ore never is.
+2. **A load is sent or planned for the crusher only if it passes the blend rule** both ways, except
+   that plans don't count against a load that was already on its way there. After every change, each
+   plan still passes both ways, and each load that hasn't begun tipping still passes without the plans.
+3. **Every tonne loaded is on a truck or at a recorded destination.** That goes by the tonnes that
+   trucks report, as corrected. Each destination's total is the sum of its loads, and a recorded load
+   never changes.
+
+The second rule only limits what goes to the crusher. That any ore gets there is only tested, and so is
+how well the blend holds. In simulated shifts with a range one point wide, the bin strayed outside it
+after about 1 load in 100 or fewer, by at most 0.1 of a point.
+
+### These are proved for every route too
 
 A place is *open* unless it has broken down or a broken truck holds it. A stockpile or a dump *can take*
 a load if it's open, the roads lead there, and it's for that material.
 
-**Proved for every route:**
-- **Waste.** Only ore is ever sent to the crusher, or planned for it. Waste is sent only to a dump,
-  and ore never is. That holds for a corrected load too, so one that's corrected to waste is never
-  let in at the crusher.
-- **Labels.** A dug load has the material and grade that were on record for its shovel when its loading
-  ended, or is waste if the shovel was in waste at any time during the loading. A reclaimed one has
-  its stock's grade from when its loading began. It keeps them, and its tonnes, until it's recorded as
-  tipped at the place that it was sent to. Only a controller's `PUT /trucks/:name/load` alters it,
-  before it's being tipped, and that keeps its shovel, and whether it was reclaimed. That entering a
-  shovel records the material and grade that were sent is only tested.
-- **Destinations.** A load has the destination that its shovel had when its loading ended, and keeps it
-  unless that place is removed. If it's a stockpile or a dump that can take the load, a working truck
-  is planned or sent nowhere else, though a load that was already on its way elsewhere may carry on.
-- **The blend.** When a load, dug or reclaimed, is sent or planned for the crusher, the bin and the
-  loads on their way stay in range with it, or move toward the range. It never takes that projection
-  out of range, or further off to one side. That's so both with the plans counted and without, except
-  that they don't count against a load that was on its way there when the change began. After every
-  change, it's still true both ways of each plan, and without the plans of each load on board that
-  hasn't begun tipping.
-- **The bin.** Each load tipped at the crusher is stirred into the bin, which keeps its size.
-  Nothing else changes the bin, except a controller's request that tips nothing there.
-- **Stock.** Each load tipped at a stockpile is mixed into its stock. Each one loaded there takes off
-  its tonnes, down to nothing and no further, and leaves the grade. Nothing else changes a stock,
-  except a controller's request.
-- **Reclaiming.** After every change, a truck that's heading to load at a stockpile is for the crusher,
-  and that stockpile has a loader and holds the truck's payload. No truck is let in to load there
-  without both.
-- **Bands.** After every change, no load or plan is for a stockpile while the roads lead to an open one
-  with a strictly nearer band, unless it's being tipped or its shovel gave it that destination.
-- **Tonnes.** The tonnes that trucks report loading, as corrected, equal those on trucks plus those
-  recorded as tipped. Each destination's total is the sum of its loads, and a recorded load never
-  changes.
-- **One truck at a time.** A truck starts loading or tipping only at a place where no other is doing
-  so. It holds that place until the handler of `loaded`, `tipped` or `abort` ends its hold.
-- **Breakdowns.** After every change, no truck is driving to, queued at or planned for a place that
-  has broken down, or that a broken truck holds. A broken truck is on its way nowhere.
-- **Work.** After every change, no working truck is `waiting` with a load that a stockpile or a dump can
-  take. None is `waiting` empty if the roads lead to an open shovel whose load one of those can take,
-  however long the trip.
-- **Who changes what.** Only a controller changes the places, roads or fleet, or repairs a truck. A
-  truck's request never changes another's load or hold, or marks it broken.
+- No truck is left driving to, queued at or planned for a place that isn't open.
+- A truck begins loading or tipping only where no other is doing so.
+- No working truck is left `waiting` if a stockpile or a dump can take its load, or could take one from
+  an open shovel that it can reach. Work that only the crusher offers is only tested.
+- A load is labelled with what was on record for its shovel or its stock. Only a controller's
+  correction changes its material, grade or tonnes.
+- The bin and the stocks follow the loads that are tipped and loaded. Nothing else changes them except
+  a controller's request. Which of those requests can do so is only tested.
+- A truck heads to reclaim only for the crusher, and only while there's a loader and its payload. That
+  a stock covers all of its trucks together is only tested.
+- A working truck is sent or planned nowhere but the stockpile or dump that its shovel named, if that
+  can take the load. A load that was already on its way elsewhere may carry on.
+- No load or plan is left for a stockpile while the roads lead to an open one with a nearer band,
+  unless it's being tipped or its shovel named that stockpile.
+- Only a controller changes the places, roads or fleet, or repairs a truck. A truck's request never
+  changes another's load or hold, or marks it broken.
 
-**Proved of the function behind a route:**
-- Each of a truck's reports is accepted just when it's a step that the truck may take, and a refusal
-  changes nothing. So `begin` accepts every truck that's queued at a free place.
-- A breakdown or a repair is accepted for every truck or place that exists.
-- Entering a place is refused if its name is taken by another kind, or it's new and the mine is full.
-  Any other entry of a dump is accepted. For a shovel, a stockpile or the crusher, that's only tested.
-- Entering a shovel gives it just the destination that was sent, which is a place to tip at, and a
-  refusal changes nothing. Once a place is removed, no shovel or load on board has it as a destination.
-- When a load's destination is chosen afresh, it's the crusher just when that can take it, the blend rule
-  passes both ways, the load suits the predicted bin, and its shovel names no stockpile or dump that can
-  take it. Naming the crusher plays no part in that. The prediction is only tested, and so is the plan
-  of a truck that's sent to reclaim.
-- A load on board is picked for diversion only if it fails the blend rule without the plans. One that
-  was for the crusher and has lost its trip is given it back whenever it's tried and passes that way,
-  unless the crusher is closed or cut off, its shovel's destination can take it, or the change has had
-  to divert loads three times over.
-- Moving loads to nearer bands never takes one away from its destination `crusher`.
-- A correction is accepted just when the truck has a load and isn't tipping it, and a refusal changes
-  nothing. It stores the load that was sent, changes no stock, and itself ends the truck's trip just
-  if that place doesn't take the load.
-- Entering the crusher again keeps its bin's grade, unless `bin_grade` is sent.
-- Entering a stockpile gives it just the band and loader that were sent. It keeps its stock unless a
-  survey is sent, and changes no other place or total.
-- Dispatching never parks a truck, or sends out a parked one. A truck that it leaves for the same
-  place stays in its queue with its time of arrival, or keeps its `due` time.
-- The trip that's chosen for an empty truck isn't one that another trip on offer rules out. That's by
-  the predicted drives, queues and blend, which are only tested, as is the choice among the rest.
+### These are proved of one function, and only tested over a whole request
 
-**Where the proofs stop:**
-- They limit what goes to the crusher, but don't show that any ore gets there, even on direct feed.
-- They take the store library on trust, and the role that a caller was given at sign-in.
-- They cover the changes that come to an end. That none panics, loops or runs out of time is only
-  tested, on random changes to a small mine and on the largest and slowest ones. Such a change would save nothing.
-- They're about the stored data. Reading a request, passing it to the right function and writing the
-  reply are only tested. That includes giving a repeated `begin` its 200 only during the hold.
-- Which loads were on their way to the crusher when a change began is read from a copy of the fleet.
-  That each route hands the dispatcher a true one is only tested.
-- The rules about loads read a truck's load by `Truck.on_board`, as the code does.
-- Older data may have two trucks being served at one place, and both may finish.
-- What's proved of a truck that begins to reclaim rests on the change before it having left the same
-  true. Every change does, and older data has no such truck.
+- A truck's report is accepted just when it's a step that the truck may take, and so a truck that's
+  queued at a free place is let in.
+- A breakdown or a repair is accepted for any truck or place that exists.
+- A correction is accepted just when the truck has a load and isn't tipping it.
+- A loaded truck that's for the crusher is picked for diversion only if it fails the blend rule without
+  the plans.
+- When a load's destination is chosen afresh, it makes no difference that its shovel named the crusher.
+- A truck that the dispatcher leaves for the same place keeps its order in the queue, or its `due` time.
+- An empty truck's trip isn't one that another on offer rules out, going by the predictions.
 
-The rules in `State.rules` that have a name are also checked on every change, which is refused if it
-breaks one. No rule rests on that check alone.
+`stet prove --list-claims` lists these and the smaller claims, such as what each entry stores.
 
-**Only tested:**
-- That the crusher gets the ore that the blend allows, that a change which leaves the blend as it was
-  turns no load away, and that a truck gets work when only the crusher can take its load.
-- That the furthest trucks are the ones that lose the crusher, and that each wait is counted once.
-- That a stockpile offers a trip whenever it should, that its stock covers all of the trucks sent there
-  together, and that the last to arrive goes first when it's short.
-- That a load leaves its stockpile only for a strictly nearer band, and the choice among equal bands.
-- That a mine with no destinations is dispatched as it was, and so is a load whose destination can't
-  take it. That a whole mine on direct feed is dispatched just like one that isn't.
-- That a change of destination leaves the trips of loads on board alone, and that over a whole change no
-  load loses the crusher which it would have kept with no empty truck at work.
-- That dispatching leaves a corrected truck its trip while the blend allows and no band is nearer, and
-  that a corrected load which doesn't fit is the first to be diverted.
-- That no controller's route but those that enter or remove the crusher sets its bin, and the same of
-  a stockpile and its stock. That valid entries of roads and trucks, and removals, are accepted.
-- That a drive follows the entered roads, by the quickest way.
-- That trucks are dispatched around a place that a broken truck holds just as if it had broken down.
-- The queue predictions, the quality of the choices, `held_by`, `is_blocked` and the reports. In
-  simulated shifts with a range one point wide, with or without direct feed, the crusher's average was
-  in range, and the bin strayed outside it after about 1 load in 100 or fewer, by at most 0.1 of a point.
-- Who may call each route, and that crashes and retries lose or repeat nothing.
+### Everything else is only tested
+
+- The predictions of queues and of the bin are only tested. So are the quickest way over the roads, the
+  choice among the trips that remain, and the order in which trucks get or lose the crusher or a stock.
+- The proofs are about the stored data. Signing in, reading a request and writing its reply are only
+  tested, as are `GET /places`, the shift report and the answer to a repeated `begin`.
+- The proofs take the store library on trust. Tests check that crashes and retries lose or repeat nothing.
+- The proofs cover the changes that come to an end. That none panics, loops or runs out of time is
+  tested on random changes, and on the largest and slowest ones. Such a change would save nothing.
+- The claims share a few small helpers with the code, such as `Truck.on_board`. They also trust the copy
+  of the fleet that says which loads were on their way when a change began, and the proof that a truck
+  begins to reclaim with enough stock relies on the change before it.
