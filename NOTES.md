@@ -24,65 +24,60 @@
 13. No loaded truck is diverted from the crusher for a load that hasn't been dug or reclaimed yet.
 
 ## Other rules
-- The blend is measured over the crusher's bin, which is well mixed, and whose size the controller
-  gives. Each tipped load is stirred in, and as much is drawn off.
-- The bin starts full, at a grade that the controller gives, or else in the middle of the range. The
-  shift report counts only real loads. Its `loads_out_of_range` goes by the bin's grade before that's
-  rounded for display.
-- To send a load to the crusher, or to make or keep a plan for it, the blend rule has to pass both
-  ways: counting only the loaded trucks bound for the crusher, and counting the empty ones planned for
-  it too.
-- Once a loaded truck is for the crusher, the blend diverts it only if it fails the rule counting the
-  bin and the loaded trucks alone, whatever bin is predicted for its arrival. That's so too when it's
-  corrected, asks again from another place, or aborts its tip.
-- A load that carries the blend past the range "moves toward it" only if the blend ends up nearer to
-  the range than it was.
+
+### The blend
+- Grade is only iron, and there's only one crusher.
+- The bin starts at the grade that the controller gives, or else in the middle of the range. Entering
+  the crusher again keeps its bin's grade, unless `bin_grade` is sent. The shift report counts only real
+  loads, and not what the bin started with.
+- A loaded truck that's for the crusher isn't judged by the plans, or by the bin that's predicted for its
+  arrival, even when it's corrected, asks again from another place, or aborts its tip.
+- A long queue at the crusher doesn't divert a load.
+- After every change, a load or a plan that no longer fits the blend is diverted: a load that has
+  just been corrected first, then empty trucks, and then the furthest. That includes one that the
+  change's own new assignments have displaced. It's judged once the trucks that need an assignment
+  have one, so their loads count too.
+- A load on board that no longer fits is tried again once the others that don't have been turned
+  away, and keeps the crusher if it then passes the rule without the plans.
+- A truck that's queued is further than one that's being loaded. Among those driving, the furthest is
+  the last that's due. Among those that joined a queue in the same millisecond, it's the last by name.
+- Trucks that lose the crusher or their plan during a change are offered the crusher from the nearest:
+  loaded ones before any other load, and empty ones before any empty truck that was already waiting.
+- A change that has had to divert loads three times over sends no more to the crusher. A truck that
+  has nowhere else to go then waits for the next change.
+- A load on its way to a stockpile isn't called back by a repair, a new range or a correction to better
+  ore. One that moves to a nearer band isn't offered to the crusher first, even if that's its shovel's
+  destination.
+- An empty truck's plan isn't called back either when the blend gains room. It's made again when the
+  truck's payload changes, or its shovel's material, grade or destination, even to or from `crusher`.
+
+### Choosing a trip
 - There's no target for waste, and the crusher comes first. Trucks go to waste when feeding the
   crusher, from a shovel or a stockpile, isn't possible, or would mean queuing and cost no less.
 - Cost chooses where a truck loads, and not among the dumps or stockpiles where it might tip.
 - In a trip's cost, the waiting is taken to the nearest second. How far a trip leaves the blend from
   the middle half of the range is taken to 0.01 of a point.
-- Shifts start at 06:00 and 18:00 in Western Australia (UTC+8).
-- Grade is only iron, and there's only one crusher.
-- An empty truck's destination is only a plan. It's chosen again from the real load.
-- Ore that passes the blend rule is still diverted if it wouldn't suit the bin as predicted for its
-  arrival and the ten minutes after. A long queue at the crusher doesn't divert a load.
-- After every change, a load or a plan that no longer fits the blend is diverted: a load that has
-  just been corrected first, then empty trucks, and then the furthest. That includes one that the
-  change's own new assignments have displaced. It's judged once the trucks that need an assignment
-  have one, so their loads count too. A load on its way to a stockpile isn't called back, even if
-  it's corrected to better ore.
-- A truck that's still driving, however overdue, is further than one that's queued, and that's further
-  than one that's being loaded. Among those driving, the furthest is the last that's due. Among those
-  queued it's the last to arrive, or the last by name if they came in the same millisecond.
-- Trucks that lose the crusher or their plan during a change are offered the crusher from the nearest:
-  loaded ones before any other load, and empty ones before any empty truck that was already waiting.
-- A load that moves to a nearer band isn't offered to the crusher first, even if that's its shovel's
-  destination.
 - A load that has been diverted from its shovel's destination still has it, and goes there if it can
-  whenever it's next reassigned. An empty truck's plan goes back to a stockpile or a dump as soon as it
-  can, and is offered to the crusher again when its loading ends.
-- Giving a shovel the destination `crusher`, or dropping it, still makes new plans for its empty
-  trucks, as any change of destination does.
-- A diverted load doesn't turn back after a repair or a new range.
-- A load on board that no longer fits is tried again once the others that don't have been turned
-  away, and keeps the crusher if it then passes the rule without the plans.
-- A change that has had to divert loads three times over sends no more to the crusher. A truck that
-  has nowhere else to go then waits for the next change.
-- A truck that has begun loading or tipping is never sent elsewhere, even by a breakdown. It has to
-  report `loaded`, `tipped` or `abort`. A tip is always of the whole load.
+  whenever it's next reassigned.
 - A truck with nowhere to go waits, keeping its load, and is assigned by the first change that allows
   it. An empty truck isn't sent to dig what has nowhere to go.
-- A broken truck keeps its load, which stops counting toward the blend unless it's being tipped. It's
-  reassigned when a controller reports its repair. A silent truck counts until it's reported broken.
-- A truck that breaks down while loading or tipping still holds its place. Until it's repaired or its
-  hold ends, other trucks are dispatched exactly as if the place had broken down, though the place's
-  `is_down` doesn't change. One that breaks down while driving or queued holds nothing.
-- Older data may have trucks heading for a place that a broken truck holds. They're reassigned at the
-  next change.
+- A drive takes the quickest way over the entered roads, through other places if need be. A diverted
+  truck's drive is timed from the last place that it reported. One that a change leaves for the same
+  place keeps its `due` time, even if its road's time has changed. A wait is counted once.
+
+### Loading, tipping and breakdowns
+- Once a place is free, any truck queued there may begin, whichever came first.
+- A truck that has begun loading or tipping is never sent elsewhere, even by a breakdown. A tip is
+  always of the whole load.
 - A dug load has the grade of its shovel when loading ends. It's waste if the shovel was in waste at any
   time during the loading. Entering a shovel relabels no load that's already dug.
-- Stockpiles take only ore, and dumps only waste.
+- A broken truck keeps its load, which stops counting toward the blend unless it's being tipped. It's
+  reassigned when a controller reports its repair.
+- While a broken truck holds a place, other trucks are dispatched exactly as if the place had broken
+  down. One that breaks down while driving or queued holds nothing.
+- Entering a broken place again doesn't repair it.
+
+### Stockpiles
 - A stock's grade is shown to 0.01 of a point, but kept more finely, so many small tips do move a large
   stock. Tips may take a stock past the 10,000,000 t that a survey can send.
 - A stockpile with no band is as near as any to every grade.
@@ -93,19 +88,14 @@
   cover is reassigned. So a later truck stays in place of an earlier one only if it's smaller.
 - A loading that outlasts its stockpile's loader is predicted to take as long as a tip there.
 - A load stays `reclaimed` whatever it's corrected to, and whatever becomes of its stockpile.
-- Each place serves one truck at a time. A truck holds it from an accepted `begin` until `loaded`,
-  `tipped` or `abort`. Once it's free, any truck queued there may begin, whichever came first.
-- Older data may have two trucks being served at one place. Both may finish, and no third begins
-  until they have. `held_by` is the first by name, and `is_blocked` is true if either is broken.
-- A drive takes the quickest way over the entered roads, through other places if need be. A diverted
-  truck's drive is timed from the last place that it reported. One that a change leaves for the same
-  place keeps its order of arrival in the queue, or its `due` time. Its wait is counted once.
-- A load counts in the shift that tips it. A wait is split at the handover. Waiting is time in a queue
-  or without an assignment, and not time parked or broken down.
-- Entering the crusher again keeps its bin's grade, unless `bin_grade` is sent. Entering a broken
-  place again doesn't repair it.
+
+### Limits and older data
 - A truck can't be removed with a load or while loading, nor a place that a working or broken truck
   last reported from. Records of what was tipped are kept for good.
 - A mine has at most 100 places and 500 trucks. A name is 1 to 40 letters, digits or hyphens, and case
   matters. A load is at most 1,000 t, the bin is 100 t to 100,000 t, and a time is 1 s to a day.
 - Changing a token takes a restart.
+- Older data may have trucks heading for a place that a broken truck holds. They're reassigned at the
+  next change.
+- Older data may have two trucks being served at one place. Both may finish, and no third begins
+  until they have. `held_by` is the first by name, and `is_blocked` is true if either is broken.
