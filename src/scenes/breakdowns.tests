@@ -123,7 +123,7 @@ test "a truck is diverted when its only road is closed" {
 }
 
 test "when a truck pulls in as the crusher breaks down, it's either let in or diverted" {
-  with_mine(small_mine, () => {
+  with_mine(small_mine.with_only(["t1"]), () => {
     queue_at("t1", fetch("t1", 200))
     (begun, _) = simulate(only: [], () => {
       tasks.all(() => begin("t1", "crusher"), () => command("/places/crusher/breakdown"))

@@ -154,7 +154,7 @@ test "a correction needs a controller, a valid load, and one on board that isn't
 }
 
 test "when a truck pulls in as its load is corrected to waste, just one of the two is accepted" {
-  with_mine(north_mine, () => {
+  with_mine(north_mine.with_only(["t1"]), () => {
     queue_at("t1", fetch("t1", 230))
     (begun, corrected) = simulate(only: [], () => {
       tasks.all(() => begin("t1", "crusher"), () => outcome_of(correct("t1", :waste)))

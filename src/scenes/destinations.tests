@@ -2,7 +2,7 @@
 import tasks
 import server/scenarios { kill, move_clock, start }
 import ../units { Material }
-import ./mines { bare_mine, north_mine, wide_mine, with_mine }
+import ./mines { bare_mine, north_mine, one_road_mine, wide_mine, with_mine }
 import ./steps {
   ask, begin, blend_field, client, command, controller, correct, destination_of, enter_road,
   enter_shovel, enter_stockpile, expect_trip, fetch, field_of, haul_in, loaded, outcome_of, pull_in,
@@ -251,7 +251,9 @@ test "a diverted load follows the bands, but goes to its own destination if it h
 }
 
 test "when a loading ends as its destination changes, the load keeps the one that it was told" {
-  with_mine(wide_mine, () => {
+  with_mine(one_road_mine.with_only(["t1", "t2"]), () => {
+    enter_stockpile("lean")
+    enter_road("north", "lean", 700)
     enter_shovel("north", :ore(62), "lean")
     pull_in("t1", ask("t1").text_at("shovel"))
     (told, _) = simulate(only: [], () => {

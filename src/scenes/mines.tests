@@ -6,10 +6,11 @@ import ./steps { enter_crusher, enter_dump, enter_road, enter_shovel, enter_stoc
 pub data Shovel { name: Text, grade: Grade }
 pub data Road { from: Text, to: Text, seconds: Int, return_seconds: Int? = none }
 
-// In every mine, the crusher takes 61% to 63%, and the trucks t1 to t4 start parked.
+// In every mine, the crusher takes 61% to 63%, and the trucks start parked.
 pub data Mine {
   bin_tonnes: Tonnes = 4_000,
   bin_grade: Grade = 62,
+  trucks: List<Text> = ["t1", "t2", "t3", "t4"],
   payload_tonnes: Tonnes = 230,
   shovels: List<Shovel> = [],
   stockpiles: List<Text> = ["rom"],
@@ -58,6 +59,9 @@ pub const small_mine = Mine {
 
 pub fn Mine.with_bin_at(self, bin_grade: Grade) -> Mine { Mine { ..self, bin_grade } }
 
+// The less that a race has to enter, the more orders its tasks are tried in.
+pub fn Mine.with_only(self, trucks: List<Text>) -> Mine { Mine { ..self, trucks } }
+
 // Starts a server, enters the mine, and plays the scene.
 pub fn with_mine(mine: Mine, scene: fn()) {
   with_server(() => {
@@ -69,7 +73,7 @@ pub fn with_mine(mine: Mine, scene: fn()) {
       enter_road(road.from, road.to, road.seconds, road.return_seconds)
     }
 
-    for name in ["t1", "t2", "t3", "t4"] { enter_truck(name, mine.payload_tonnes) }
+    for name in mine.trucks { enter_truck(name, mine.payload_tonnes) }
     scene()
   })
 }

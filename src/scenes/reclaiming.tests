@@ -222,8 +222,8 @@ test "the last to arrive goes first even if it was the first to ask" {
 }
 
 test "when trucks ask at once, the stock is promised only once" {
-  with_mine(wide_mine, () => {
-    leave_only_rom_to_load_at()
+  with_mine(bare_mine, () => {
+    offer_stock("rom", 500, 64)
     answers =
       simulate(only: [], () => tasks.map(["t1", "t2", "t3"], truck => ask(truck).text_at("status")))
     expect answers.sorted() == ["to_shovel", "to_shovel", "waiting"]
@@ -231,8 +231,8 @@ test "when trucks ask at once, the stock is promised only once" {
 }
 
 test "when a truck pulls in as a survey finds too little, it's let in only if it came first" {
-  with_mine(wide_mine, () => {
-    leave_only_rom_to_load_at()
+  with_mine(bare_mine, () => {
+    offer_stock("rom", 500, 64)
     queue_at("t1", ask("t1").text_at("shovel"))
     (begun, _) = simulate(only: [], () => {
       tasks.all(() => begin("t1", "rom"), () => offer_stock("rom", 100, 64))
